@@ -1,0 +1,44 @@
+# Notes
+
+A *server* here is a person who serves at parties. A *place* is one server's job at one party, and its *holder* is the person responsible for it. A holder who passes a place on is its *sponsor*, and whoever takes it is their *stand-in*.
+
+## Open questions
+The brief is silent on these. Each says what the app does today.
+
+- **Is a server with fewer than three stand-ins trusted?** No. The right has to be earned, so it takes three.
+- **Must the three be different people?** No. Sending the same reliable friend three times counts as three.
+- **Which three are the "last"?** They go by when the parties began, and not by when they were marked. A stand-in who isn't marked yet doesn't count either way. If two began at the same moment, a no-show counts as the later one, so a tie never hides it.
+- **When is the sponsor's record looked at?** When the stand-in accepts. A handover that's already waiting goes on waiting if the sponsor then earns the right, and one that's done stays done if they lose it.
+- **What if a handover is still pending when the party begins?** It lapses, and the holder stays responsible. Approving it afterward could blame a stand-in who was never told to come.
+- **May a place go back to someone who had it before?** Yes. That's a handover like any other, and whoever passes it back is its sponsor.
+
+## Rules that always hold
+### Who may see and do what
+- A **caterer** keeps the list, plans parties, books servers, approves or refuses handovers, and marks who came. Nobody else does any of those. Caterers see everything, and hold no places.
+- A **server on the list** offers their own places, and answers the offers made to them. They see those places, the ones they've passed on, and their own record.
+- Of another server, they see the name, how often they've turned up, and whether they're free for the party in question. A stand-in is also told whether the handover will need approval.
+- Only its owner and the caterers see a phone number or an email address.
+- **Anyone else,** including someone who has asked to join and is still waiting, sees nothing but their own account.
+
+### Places
+- Every place has exactly one person responsible for it. While a handover is pending, that's still the person who offered it.
+- Only its holder can offer a place, to one other person on the list at a time.
+- Nobody is handed a place by another server without accepting it themselves.
+- A handover waits for the caterer, unless the sponsor's last three stand-ins all came.
+- A result counts toward the record of only the last person who passed the place on.
+- Only someone on the list is given a place, and nobody leaves the list with a place still to come.
+- Nobody has two places at the same time.
+- Once a party has begun or is called off, its details and who is responsible for each place are fixed.
+- Nobody is marked before the party begins, or for a party that's called off.
+- A place's history is never rewritten.
+
+## Other rules
+- All times are Lagos time, wherever the reader is.
+- A party may be on any day, since public holidays are busy too, and up to two years ahead. If its closing time isn't after its reporting time, it ends the next day.
+- A party can be called off until somebody has been marked for it. That can't be undone.
+- Until a handover is done, the holder can withdraw it, the stand-in can back out, and the caterer can refuse it.
+- When the caterer gives a place to someone else, any pending handover ends, and the place has no sponsor.
+- The caterer can correct or clear a mark at any time, and the sponsor's record follows.
+- Anyone can ask to join, and then waits for the caterer. Someone whom the caterer invites is on the list at once.
+- Taking someone off the list signs them out, ends the offers made to them, and keeps their record. They can be put back.
+- Only a caterer changes a name, so that nobody can pass as someone else.
