@@ -1,0 +1,10 @@
+// A person, as they're saved. Their email address and their role belong to their account.
+
+// A form shows the message that follows each `where`.
+pub type Name = Text
+  where not it.is_blank() and it.char_count() <= 60, "Enter a name of up to 60 characters."
+
+// Only someone who is `listed` can hold a place. Caterers and those who have left are `unlisted`.
+pub type Listing = waiting | listed | unlisted
+
+pub data Person { name: Name, listing: Listing }
