@@ -41,3 +41,16 @@ h2 { font-size: 1.35rem }
 .sign-in-again > .row { order: -1 }
 .sign-in-again::backdrop { background: var(--background) }
 fieldset[name=code] { display: contents }
+
+/* A party's date and details */
+.date-tile {
+  flex: none; display: grid; justify-items: center; width: 3.5rem; padding-block: .4rem;
+  border-radius: var(--radius); background: var(--selected); color: var(--primary-text);
+  font-size: .7rem; font-weight: 600; letter-spacing: .06em; line-height: 1.2; text-transform: uppercase;
+}
+.date-tile b { font: 700 1.5rem/1.1 var(--font-heading); letter-spacing: 0 }
+.facts { display: flex; flex-wrap: wrap; gap: .3rem 1.25rem; padding: 0; list-style: none; color: var(--muted-foreground) }
+.facts li { display: flex; gap: .4rem; overflow-wrap: anywhere }
+.facts svg { flex: none; margin-top: .2em }
+.plan { max-width: 42rem }
+.plan .columns { --column-width: 9rem; --gap: 1rem }

@@ -1,8 +1,10 @@
+import calls { Edit }
 import server/access_test { Customer }
 import server/scenarios { anonymous }
 import server/two_worlds
 import ./account { joined, signed_in }
 import ./main { play }
+import ./parties { plan }
 import ./people { account_of, invited }
 
 with scenarios
@@ -34,11 +36,14 @@ fn set_up_users(name: Str) -> Customer {
   (user, signed_out, caterer) = (joined(name), joined("old-{name}"), signed_in("caterer"))
   expect signed_out.post("/_calls/sign_out", "").status() == 204
   caterer.send(Server.people.admit(account_of(caterer, name), :server))
+  wedding = plan("{name}'s wedding", 6)
+  party_id = caterer.send(Server.parties.add(wedding))
+  _ = caterer.send(Server.parties.update(party_id, Edit.of(wedding, wedding)))
   (leaver, _) = invited("left-{name}", :caterer)
   Customer {
     people: [user],
     staff: [copy caterer],
-    staff_only: ["/_calls/people/*"],
+    staff_only: ["/_calls/people/* /_calls/parties/*"],
     refused: [(signed_out, "/_calls/account/me")],
     leavers: [
       (leaver, caterer.new_call(Server.people.take_off(account_of(caterer, "left-{name}")))),

@@ -2,11 +2,20 @@
 import server/members
 import server/saved_state
 import server/store
+import ./party { Party }
+import ./rules
 import ./person { Person }
 import ./roles { Role }
 
+pub data PartyIndexes { starts: store.Index<Moment> }
+
+pub PartyIndexes is store.Indexes<Text, Party> {
+  fn add_keys(edit self, _id: Text, saved: Party) { @starts.add(saved.starts) }
+}
+
 pub type State {
   pub people: store.Table<Text, Person> = store.Table(),  // by account id
+  pub parties: store.Table<Text, Party, store.InMemory, PartyIndexes> = store.Table(),
 }
 
 pub State is store.Tables
@@ -30,7 +39,7 @@ pub State is saved_state.Stored {
   // This runs after every change, whichever mutation made it. If a rule is broken, nothing is
   // saved.
   fn rules(before: State, after: State, edit tx: saved_state.Tx) {
-    State { people } = after
+    State { people, parties } = after
     is_caterer = roles.is_caterer(tx.role)
 
     is_just_joining = people.all_changes(before.people, (id, was, person) => {
@@ -39,6 +48,17 @@ pub State is saved_state.Stored {
 
     kept_list = tx.keeps_rule("only a caterer keeps the list", is_caterer or is_just_joining)
     proved require kept_list
+
+    has_same_parties = parties.all_changes(before.parties, (_, _, _) => false)
+    kept_plans = tx.keeps_rule("only a caterer plans parties", is_caterer or has_same_parties)
+    proved require kept_plans
+
+    are_fixed = parties.all_changes(
+      before.parties,
+      (_, was, now_is) => rules.party_stays_fixed(was, now_is, tx.now),
+    )
+    kept_past = tx.keeps_rule("a party is fixed once it has begun or is called off", are_fixed)
+    proved require kept_past
   }
 }
 
@@ -47,3 +67,8 @@ pub fn State.name_of(self, person_id: Str) -> Text {
 }
 
 pub fn State.is_listed(self, person_id: Str) -> Bool { @people.get(person_id)?.listing == :listed }
+
+// This is for an id that a saved row has. One from the page goes through access.stet.
+pub fn State.party(self, id: Str) -> Party {
+  @parties.get(id) else panic("no party is ever removed")
+}

@@ -5,7 +5,10 @@ import site
 import ./layout { Layout }
 import ./account_screen
 import ./home_screen
+import ./parties_screen
+import ./party_screen
 import ./people_screen
+import ./plan_screens
 import ./reset_screens
 import ./sign_in { Welcome }
 

@@ -1,0 +1,96 @@
+// Planning parties, which only a caterer does.
+import calls { Edit, Seen }
+import fields
+import time { Date, TimeOfDay }
+import server/backend { Now, Staff, Tx }
+import ../share/lagos
+import ./access
+import ./party { Naira, Note, Party, Title, Venue }
+import ./shown { party_view, PartyView }
+import ./state { State }
+
+// A party as its form has it, in Lagos time.
+pub data Plan {
+  title: Title,
+  venue: Venue,
+  day: Date,
+  report_at: TimeOfDay,
+  close_at: TimeOfDay,
+  pay: Naira,
+  note: Note,
+}
+
+// This is two years. A date beyond that is taken for a slip in typing the year.
+const furthest_ahead = 24h * 731
+
+fn Plan.new(saved: Party) -> Plan {
+  Party { title, venue, starts, ends, pay, note, .. } = saved
+  (report_at, close_at) = (lagos.time_of_day(starts), lagos.time_of_day(ends))
+  Plan { title, venue, day: lagos.date(starts), report_at, close_at, pay, note }
+}
+
+fn planned_party(plan: Plan, now: Moment) -> Party {
+  Plan { title, venue, day, report_at, close_at, pay, note } = plan
+  (starts, closes) = (lagos.moment(day, report_at), lagos.moment(day, close_at))
+  if starts <= now {
+    fail calls.invalid("That day and time have already passed.", field: "day")
+  }
+
+  if starts > now + furthest_ahead {
+    fail calls.invalid("That's over two years away. Check the year.", field: "day")
+  }
+
+  Party {
+    title,
+    venue,
+    starts,
+    ends: if closes > starts { closes } else { closes + 24h },
+    pay,
+    note,
+  }
+}
+
+pub data Summary { party: PartyView }
+
+pub Summary is fields.Fields
+
+export query list(_: Staff, db: State, now: Now) -> List<Summary> {
+  db.parties.all().keys().map(id => Summary { party: party_view(db, id, now) })
+}
+
+export query get(staff: Staff, db: State, now: Now, id: Text) -> Summary {
+  _ = access.any_party(db, staff, id)
+  Summary { party: party_view(db, id, now) }
+}
+
+export query plan_of(staff: Staff, db: State, id: Text) -> Plan {
+  Plan(access.any_party(db, staff, id))
+}
+
+export mutation add(_: Staff, edit db: State, edit tx: Tx, plan: Plan) -> Text {
+  id = tx.new_id()
+  db.parties.insert(id, planned_party(plan, tx.now))
+  id
+}
+
+export mutation update(
+  staff: Staff,
+  edit db: State,
+  edit tx: Tx,
+  id: Text,
+  plan: Edit<Plan>,
+) -> Plan {
+  saved = access.any_party(db, staff, id)
+  access.check_upcoming(saved, tx.now)
+  changed = planned_party(plan.over(Plan(saved)), tx.now)
+  db.parties.put(id, changed)
+  Plan(changed)
+}
+
+export mutation call_off(staff: Staff, edit db: State, edit tx: Tx, seen: Seen<PartyView>) {
+  id = seen.value.id
+  saved = access.any_party(db, staff, id)
+  if saved.is_called_off { return }
+  seen.check_unchanged(party_view(db, id, tx.now))
+  db.parties.put(id, Party { ..saved, is_called_off: true })
+}

@@ -1,0 +1,29 @@
+// A party, as it's saved.
+
+pub type Title = Text
+  where not it.is_blank() and it.char_count() <= 80, "Name the party, in up to 80 characters."
+
+pub type Venue = Text
+  where not it.is_blank() and it.char_count() <= 120, "Say where it is, in up to 120 characters."
+
+pub type Note = Text where it.char_count() <= 300, "Keep this to 300 characters."
+pub type Naira = Int where 0 <= it <= 1_000_000, "Enter whole naira, up to ₦1,000,000."
+
+pub data Party {
+  title: Title,
+  venue: Venue,
+  starts: Moment,  // when the servers have to report
+  ends: Moment,
+  pay: Naira,  // for each place
+  note: Note,
+  is_called_off: Bool = false,
+}
+
+pub type Stage = upcoming | begun | called_off
+
+pub fn Party.stage(self, now: Moment) -> Stage {
+  claim (result == :upcoming) == (not @is_called_off and now < @starts)
+  claim (result == :begun) == (not @is_called_off and now >= @starts)
+
+  if @is_called_off { :called_off } else if now < @starts { :upcoming } else { :begun }
+}
