@@ -1,8 +1,11 @@
 // Who may see and do what, and when. Queries and mutations get their rows from these functions. One
 // that takes `Staff` is for caterers alone.
-import calls
-import server/backend { Staff }
+import calls { Seen }
+import server/backend { Staff, User }
 import ./party { Party }
+import ./place { Place }
+import ./roles
+import ./shown { place_view, PlaceView }
 import ./state { State }
 
 pub fn any_party(db: State, _: Staff, id: Str) -> Party {
@@ -15,4 +18,32 @@ pub fn check_upcoming(saved: Party, now: Moment) {
     :begun => fail calls.invalid("It's too late for that, since the party has begun.")
     :called_off => fail calls.invalid("That party has been called off.")
   }
+}
+
+// Who is free for a party is only told to a caterer, or to someone who has a place there to offer.
+pub fn check_may_fill(db: State, user: User, party_id: Str, now: Moment) {
+  has_place = db.places.count_by(it => it.party_and_holder, (party_id, user.id)) > 0
+  if not db.parties.has(party_id) or not (has_place or roles.is_caterer(user.role)) {
+    fail calls.not_found("You have no place at that party.")
+  }
+
+  check_upcoming(db.party(party_id), now)
+}
+
+pub fn own_place_ids(db: State, user: User) -> List<Text> {
+  db.places.all_with_key(it => it.holder, user.id).keys()
+}
+
+// ## Places to change
+// `seen` comes from the browser, so it's only compared. The saved row says what's allowed.
+
+pub fn place_to_arrange(db: State, _: Staff, seen: Seen<PlaceView>, now: Moment) -> Place {
+  saved = db.places.get(seen.value.id) else fail calls.not_found("That place has been removed.")
+  check_open(db, saved, seen, now)
+  saved
+}
+
+fn check_open(db: State, saved: Place, seen: Seen<PlaceView>, now: Moment) {
+  check_upcoming(db.party(saved.party_id), now)
+  seen.check_unchanged(place_view(db, seen.value.id, now))
 }

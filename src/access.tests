@@ -6,6 +6,7 @@ import ./account { joined, signed_in }
 import ./main { play }
 import ./parties { plan }
 import ./people { account_of, invited }
+import ./bookings
 
 with scenarios
 
@@ -13,7 +14,11 @@ with scenarios
 // finds each export by itself.
 test "each route keeps users apart" {
   set_time_limit(5m)
-  access_test.run(play, set_up_users, [:shared("/_calls/account/join"), :shared("/_calls/reset/*")])
+  access_test.run(play, set_up_users, [
+    :shared("/_calls/account/join"),
+    :shared("/_calls/reset/*"),
+    :shared_reply("/_calls/places/candidates"),
+  ])
 }
 
 // This plays a scene twice, changing only a secret, and fails if any route then sends an outsider
@@ -39,11 +44,12 @@ fn set_up_users(name: Str) -> Customer {
   wedding = plan("{name}'s wedding", 6)
   party_id = caterer.send(Server.parties.add(wedding))
   _ = caterer.send(Server.parties.update(party_id, Edit.of(wedding, wedding)))
+  caterer.send(Server.bookings.book(party_id, [user.send(Server.account.me()).id]))
   (leaver, _) = invited("left-{name}", :caterer)
   Customer {
     people: [user],
     staff: [copy caterer],
-    staff_only: ["/_calls/people/* /_calls/parties/*"],
+    staff_only: ["/_calls/people/* /_calls/parties/* /_calls/bookings/*"],
     refused: [(signed_out, "/_calls/account/me")],
     leavers: [
       (leaver, caterer.new_call(Server.people.take_off(account_of(caterer, "left-{name}")))),

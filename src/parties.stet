@@ -6,7 +6,8 @@ import server/backend { Now, Staff, Tx }
 import ../share/lagos
 import ./access
 import ./party { Naira, Note, Party, Title, Venue }
-import ./shown { party_view, PartyView }
+import ./schedule
+import ./shown { party_view, PartyView, place_view, PlaceView }
 import ./state { State }
 
 // A party as its form has it, in Lagos time.
@@ -50,17 +51,29 @@ fn planned_party(plan: Plan, now: Moment) -> Party {
   }
 }
 
-pub data Summary { party: PartyView }
+pub data Summary { party: PartyView, booked: Int }
 
 pub Summary is fields.Fields
 
-export query list(_: Staff, db: State, now: Now) -> List<Summary> {
-  db.parties.all().keys().map(id => Summary { party: party_view(db, id, now) })
+pub fn Summary.new(db: State, id: Str, now: Moment) -> Summary {
+  places = db.places.all_with_key(it => it.party, id).values()
+  Summary { party: party_view(db, id, now), booked: places.size }
 }
 
-export query get(staff: Staff, db: State, now: Now, id: Text) -> Summary {
+export query list(_: Staff, db: State, now: Now) -> List<Summary> {
+  db.parties.all().keys().map(id => Summary(db, id, now))
+}
+
+pub data Roster { summary: Summary, places: List<PlaceView> }
+
+export query get(staff: Staff, db: State, now: Now, id: Text) -> Roster {
   _ = access.any_party(db, staff, id)
-  Summary { party: party_view(db, id, now) }
+  places =
+    db.places.all_with_key(it => it.party, id).keys().map(place_id => place_view(db, place_id, now))
+  Roster {
+    summary: Summary(db, id, now),
+    places: places.sorted_by(it => it.holder.name.lower_ascii()),
+  }
 }
 
 export query plan_of(staff: Staff, db: State, id: Text) -> Plan {
@@ -84,6 +97,10 @@ export mutation update(
   access.check_upcoming(saved, tx.now)
   changed = planned_party(plan.over(Plan(saved)), tx.now)
   db.parties.put(id, changed)
+  if schedule.double_booked(db, id) is some(person_id) {
+    fail calls.invalid("{db.name_of(person_id)} has a place at another party at that time.")
+  }
+
   Plan(changed)
 }
 

@@ -19,7 +19,7 @@ pub fn plan(title: Str, day: Int, from: Int = 12, until: Int = 18) -> Plan {
 }
 
 pub fn seen_party(caterer: TestClient, id: Str) -> Seen<PartyView> {
-  Seen.of(caterer.send(Server.parties.get(id)).party)
+  Seen.of(caterer.send(Server.parties.get(id)).summary.party)
 }
 
 fn fill_in(tab: BrowserTab, day: Str, report_at: Str) {

@@ -27,3 +27,8 @@ pub fn Party.stage(self, now: Moment) -> Stage {
 
   if @is_called_off { :called_off } else if now < @starts { :upcoming } else { :begun }
 }
+
+// A party that's called off takes up nobody's time.
+pub fn Party.overlaps(self, other: Party) -> Bool {
+  not @is_called_off and not other.is_called_off and @starts < other.ends and other.starts < @ends
+}

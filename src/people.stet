@@ -11,6 +11,7 @@ import server/password_reset
 import ./account_mail
 import ./person { Name, Person }
 import ./roles { Role }
+import ./schedule
 import ./state { database, State }
 
 pub table Status | label: Str {
@@ -91,7 +92,7 @@ export mutation admit(staff: Staff, edit db: State, edit tx: Tx, seen: Seen<Acco
 export mutation take_off(staff: Staff, edit db: State, edit tx: Tx, seen: Seen<Account>) {
   id = checked_id(db, tx, seen)
   members.disable(edit tx, id, members.as_staff(staff), database)
-  unlist(edit db, id)
+  unlist(edit db, edit tx, id)
 }
 
 fn checked_id(db: State, tx: Tx, seen: Seen<Account>) -> Text {
@@ -108,10 +109,16 @@ fn give_role(staff: Staff, edit db: State, edit tx: Tx, id: Str, role: Role) {
   members.set_role(edit tx, id, role.rank(), members.as_staff(staff), database)
   match role {
     :server => _ = db.people.update(id, saved => { saved.listing = :listed })
-    :caterer => unlist(edit db, id)
+    :caterer => unlist(edit db, edit tx, id)
   }
 }
 
-fn unlist(edit db: State, id: Str) {
+fn unlist(edit db: State, edit tx: Tx, id: Str) {
+  if schedule.has_place_to_come(db, id, tx.now) {
+    fail calls.invalid(
+      "{db.name_of(id)} is booked for a party to come. Give their places to others first."
+    )
+  }
+
   _ = db.people.update(id, saved => { saved.listing = :unlisted })
 }

@@ -3,7 +3,9 @@ import server/backend
 import server/http
 import ./account
 import ./account_mail
+import ./bookings
 import ./parties
+import ./places
 import ./people
 import ./reset
 import ./state { database }
@@ -17,8 +19,10 @@ pub fn config() -> http.Config {
 // A file's add_routes serves its queries and mutations.
 pub fn add(edit router: backend.Router) {
   account.add_routes(edit router)
+  bookings.add_routes(edit router)
   parties.add_routes(edit router)
   people.add_routes(edit router)
+  places.add_routes(edit router)
   reset.add_routes(edit router)
   backend.add_sign_out(edit router, database)
   router.background(() => account_mail.send_codes(database))

@@ -3,7 +3,9 @@ import server/members
 import server/saved_state
 import server/store
 import ./party { Party }
+import ./place { Place, PlaceIndexes }
 import ./rules
+import ./schedule
 import ./person { Person }
 import ./roles { Role }
 
@@ -16,6 +18,7 @@ pub PartyIndexes is store.Indexes<Text, Party> {
 pub type State {
   pub people: store.Table<Text, Person> = store.Table(),  // by account id
   pub parties: store.Table<Text, Party, store.InMemory, PartyIndexes> = store.Table(),
+  pub places: store.Table<Text, Place, store.InMemory, PlaceIndexes> = store.Table(),
 }
 
 pub State is store.Tables
@@ -39,7 +42,7 @@ pub State is saved_state.Stored {
   // This runs after every change, whichever mutation made it. If a rule is broken, nothing is
   // saved.
   fn rules(before: State, after: State, edit tx: saved_state.Tx) {
-    State { people, parties } = after
+    State { people, parties, places } = after
     is_caterer = roles.is_caterer(tx.role)
 
     is_just_joining = people.all_changes(before.people, (id, was, person) => {
@@ -59,6 +62,41 @@ pub State is saved_state.Stored {
     )
     kept_past = tx.keeps_rule("a party is fixed once it has begun or is called off", are_fixed)
     proved require kept_past
+
+    has_same_places =
+      places.all_changes(before.places, (_, was, now_is) => was is not none and now_is is not none)
+    kept_bookings =
+      tx.keeps_rule("only a caterer adds or removes a place", is_caterer or has_same_places)
+    proved require kept_bookings
+
+    are_listed = places.all_new_values(before.places, it => it.holder_id, id => after.is_listed(id))
+    kept_listed = tx.keeps_rule("only someone on the list is given a place", are_listed)
+    proved require kept_listed
+
+    are_in_time = places.all_changes(
+      before.places,
+      (_, was, now_is) => rules.holder_stays_fixed(before, was, now_is, tx.now),
+    )
+    kept_holders =
+      tx.keeps_rule("places are fixed once their party has begun or is called off", are_in_time)
+    proved require kept_holders
+
+    has_no_clash = places.all_new_values(
+      before.places,
+      it => (it.holder_id, it.party_id),
+      ((holder_id, party_id)) => schedule.places_during(after, holder_id, party_id) <= 1,
+    )
+      and parties.all_changes(
+        before.parties,
+        (id, _, _) => schedule.double_booked(after, id) is none,
+      )
+    tx.guard_rule("nobody has two places at the same time", has_no_clash)
+
+    leaves_no_gap = people.all_changes(
+      before.people,
+      (id, _, _) => after.is_listed(id) or not schedule.has_place_to_come(after, id, tx.now),
+    )
+    tx.guard_rule("nobody leaves the list with a place still to come", leaves_no_gap)
   }
 }
 

@@ -6,7 +6,8 @@ import ./layout { Shell }
 import ./party_parts { Facts }
 
 view PartyScreen(id: Text) at "/parties/{id}" in Shell {
-  live summary = await Server.parties.get(id)
+  live roster = await Server.parties.get(id)
+  live summary = @roster.summary
   live party = @summary.party
 
   <title>{@party.title}</title>

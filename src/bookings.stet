@@ -1,0 +1,41 @@
+// How a caterer fills a party's places.
+import calls { Seen }
+import server/backend { Staff, Tx }
+import ./access
+import ./place { Place }
+import ./schedule
+import ./shown { PlaceView }
+import ./state { State }
+
+// If any of them can't be booked, none is.
+export mutation book(
+  staff: Staff,
+  edit db: State,
+  edit tx: Tx,
+  party_id: Text,
+  person_ids: List<Text>,
+) {
+  access.check_upcoming(access.any_party(db, staff, party_id), tx.now)
+  for holder_id in person_ids {
+    schedule.check_free(db, holder_id, party_id)
+    db.places.insert(tx.new_id(), Place { party_id, holder_id })
+  }
+}
+
+export mutation give_to(
+  staff: Staff,
+  edit db: State,
+  edit tx: Tx,
+  seen: Seen<PlaceView>,
+  holder_id: Text,
+) {
+  party_id = access.place_to_arrange(db, staff, seen, tx.now).party_id
+  schedule.check_free(db, holder_id, party_id)
+  db.places.put(seen.value.id, Place { party_id, holder_id })
+}
+
+// For a party that needs fewer servers than were booked.
+export mutation remove(staff: Staff, edit db: State, edit tx: Tx, seen: Seen<PlaceView>) {
+  _ = access.place_to_arrange(db, staff, seen, tx.now)
+  db.places.remove(seen.value.id)
+}

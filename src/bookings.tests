@@ -1,0 +1,88 @@
+import calls { Edit }
+import server/scenarios { move_clock }
+import ./account { joined }
+import ./main { play }
+import ./parties { plan, seen_party }
+import ./people { account_of }
+import ./team { Team }
+import ./places
+
+with scenarios
+
+test "nobody is booked for two parties at once, though one may follow another" {
+  play(() => {
+    team = Team(["Ada", "Bisi"])
+    overnight = team.party(plan("All night", 6, from: 20, until: 8), ["Ada"])
+    breakfast = team.party(plan("Breakfast", 7, from: 7), [])
+    booking = Server.bookings.book(if each(true, false) { overnight } else { breakfast }, [
+      team.id("Bisi"), team.id("Ada"),
+    ])
+    expect team.caterer.send(booking) fails e
+      and e.message == "Ada already has a place at that time."
+    expect team.holders(overnight) == ["Ada"] and team.holders(breakfast).is_empty()
+    expect team.holders(team.party(plan("Brunch", 7, from: 8), ["Ada"])) == ["Ada"]
+  })
+}
+
+test "a party can't be moved onto another of its servers', unless that's called off" {
+  play(() => {
+    team = Team(["Ada"])
+    (wedding, naming) =
+      (team.party(plan("Wedding", 6), ["Ada"]), team.party(plan("Naming", 7), ["Ada"]))
+    moving = Server.parties.update(naming, Edit.of(plan("Naming", 7), plan("Naming", 6)))
+    expect team.caterer.send(moving) fails e
+      and e.message == "Ada has a place at another party at that time."
+    team.caterer.send(Server.parties.call_off(seen_party(team.caterer, wedding)))
+    _ = team.caterer.send(moving)
+  })
+}
+
+test "only someone on the list is booked, and they stay on it until their places are given away" {
+  play(() => {
+    team = Team(["Ada", "Bisi"])
+    wedding = team.party(plan("Wedding", 6), ["Ada"])
+    newcomer = joined("Mallam").send(Server.account.me())
+    expect team.caterer.send(Server.bookings.book(wedding, [newcomer.id])) fails e
+      and e.message == "That person isn't on the list."
+
+    ada = account_of(team.caterer, "Ada")
+    leaving = if each(true, false) {
+      Server.people.take_off(ada)
+    } else {
+      Server.people.admit(ada, :caterer)
+    }
+
+    expect team.caterer.send(leaving) fails e and e.message.starts_with("Ada is booked for a party")
+    team.caterer.send(Server.bookings.give_to(team.place(wedding), team.id("Bisi")))
+    team.caterer.send(leaving)
+  })
+}
+
+test "the bookings are fixed once the party has begun" {
+  play(() => {
+    team = Team(["Ada", "Bisi"])
+    wedding = team.party(plan("Wedding", 1), ["Ada"])
+    move_clock(2h)
+    (place, bisi) = (team.place(wedding), team.id("Bisi"))
+    for call in [
+      Server.bookings.book(wedding, [bisi]),
+      Server.bookings.give_to(place, bisi),
+      Server.bookings.remove(place),
+    ] {
+      expect team.caterer.send(call) fails e and e.message.starts_with("It's too late")
+    }
+  })
+}
+
+test "a server sees their own places, and who is free only for those" {
+  play(() => {
+    team = Team(["Ada", "Bisi", "Chidi"])
+    _ = team.party(plan("Naming", 7), ["Ada"])
+    (wedding, burial) =
+      (team.party(plan("Wedding", 6), ["Ada"]), team.party(plan("Burial", 6), ["Bisi"]))
+    ada = team.client("Ada")
+    expect ada.send(Server.places.mine()).map(it => it.party.title) == ["Wedding", "Naming"]
+    expect ada.send(Server.places.candidates(wedding)).map(it => it.person.name) == ["Chidi"]
+    expect ada.send(Server.places.candidates(burial)) fails e and e.kind is :not_found
+  })
+}
