@@ -54,3 +54,20 @@ fieldset[name=code] { display: contents }
 .facts svg { flex: none; margin-top: .2em }
 .plan { max-width: 42rem }
 .plan .columns { --column-width: 9rem; --gap: 1rem }
+
+/* A place, drawn as a ticket with a stub */
+.ticket { border: 1px solid var(--border); border-radius: calc(var(--radius) + 4px); background: var(--card); overflow: clip }
+.ticket .face { display: flex; align-items: start; gap: 1rem; padding: 1rem }
+.ticket h3 { margin-bottom: .35rem; font-size: 1.2rem; overflow-wrap: anywhere }
+.ticket > footer {
+  display: flex; flex-wrap: wrap; align-items: center; gap: .6rem; padding: .8rem 1rem;
+  border-top: 1px dashed var(--input); background: var(--muted);
+}
+.ticket > footer > :is(p, div):first-child { flex: 1 1 16rem }
+.ticket.called-off h3 { text-decoration: line-through }
+
+/* Choosing servers */
+.booking { display: grid; grid-template-columns: 1fr auto; align-items: start; gap: .5rem }
+.picker [role=listbox] { max-height: 15rem; margin-top: .4rem; overflow-y: auto }
+.picker [role=option] { display: flex; justify-content: space-between; gap: 1rem }
+.chosen { padding: .7rem; border-radius: var(--radius); background: var(--selected) }

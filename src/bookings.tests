@@ -1,10 +1,11 @@
 import calls { Edit }
+import test_tabs { css }
 import server/scenarios { move_clock }
 import ./account { joined }
 import ./main { play }
 import ./parties { plan, seen_party }
 import ./people { account_of }
-import ./team { Team }
+import ./team { pick, Team }
 import ./places
 
 with scenarios
@@ -84,5 +85,38 @@ test "a server sees their own places, and who is free only for those" {
     expect ada.send(Server.places.mine()).map(it => it.party.title) == ["Wedding", "Naming"]
     expect ada.send(Server.places.candidates(wedding)).map(it => it.person.name) == ["Chidi"]
     expect ada.send(Server.places.candidates(burial)) fails e and e.kind is :not_found
+  })
+}
+
+// ## Through the page
+
+test "the caterer books two servers, swaps one and removes the other" with test_tabs {
+  play(() => {
+    team = Team(["Bisi", "Ada", "Chidi"])
+    office = team.caterer.open_tab("/parties/{team.party(plan("Wedding", 6), [])}")
+    expect office.is_visible("Nobody is booked.")
+    for name in ["Bisi", "Ada"] {
+      office.type("Servers to book", name)
+      office.click(css("[role=option]"))
+    }
+
+    office.click("Book")
+    expect office.is_visible("2 places") and office.texts(css(".holder")) == ["Ada", "Bisi"]
+
+    office.click("More for Ada")
+    office.click("Give to someone else")
+    expect office.texts(css("[role=option] .name")) == ["Chidi"]
+    pick(office, "Chidi")
+    office.click("Give the place")
+    office.click("More for Bisi")
+    office.click("Remove this place")
+    office.click("Remove")
+    expect office.is_visible("1 place") and office.texts(css(".holder")) == ["Chidi"]
+
+    expect team.client("Ada").open_tab("/").is_visible("You aren't booked for any party just now.")
+    chidi = team.client("Chidi").open_tab("/")
+    expect chidi.texts(css(".ticket h3")) == ["Wedding"]
+    expect chidi.texts(css(".facts li"))
+      == ["Sat 6 Mar 2027, 12pm to 6pm", "The Haven, Ikeja", "₦15,000"]
   })
 }

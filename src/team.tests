@@ -1,5 +1,6 @@
 // A caterer and her servers, for scenes to start from. Everyone is known by their name.
 import calls { Seen }
+import test_tabs { BrowserTab, css }
 import server/scenarios { TestClient }
 import ./account { signed_in }
 import ./parties { Plan }
@@ -33,3 +34,6 @@ pub fn Team.place(self, party_id: Str) -> Seen<PlaceView> {
 pub fn Team.holders(self, party_id: Str) -> List<Text> {
   @caterer.send(Server.parties.get(party_id)).places.map(it => it.holder.name)
 }
+
+// Chooses someone in the dialog that's open.
+pub fn pick(tab: BrowserTab, name: Str) { tab.click(css("[role=option] .name", text: name)) }

@@ -1,11 +1,16 @@
 // The first screen, which depends on who is signed in.
 import ../../src/account
+import ../../src/places
 import ./layout { Shell }
+import ./my_places { MyPlaces }
 
 view HomeScreen() at "/" in Shell {
   live me = await Server.account.me()
+  live mine = await Server.places.mine()
 
-  if @me.is_caterer or @me.is_listed {
+  if @me.is_listed {
+    <MyPlaces places={@mine}/>
+  } else if @me.is_caterer {
     <h1>"Welcome, {@me.name}"</h1>
   } else {
     <h1>"You've asked to join"</h1>

@@ -39,6 +39,7 @@ view PartyTable(summaries: List<Summary>, sort: Str) {
     data_table.column("party.title", "Party", cell_class: "wrap"),
     data_table.column("party.starts", "When"),
     data_table.column("party.venue", "Where", cell_class: "wrap"),
+    data_table.column("booked", "Places"),
   ]
   live table = data_table.table(summaries, it => it.party.id, @columns, default_sort: sort)
 

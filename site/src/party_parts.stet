@@ -14,3 +14,22 @@ pub view Facts(party: PartyView) {
     if not party.note.is_blank() { <li><Icon name={icons.shirt}/>{party.note}</li> }
   </ul>
 }
+
+pub view DateTile(at: Moment) {
+  <span class="date-tile" aria-hidden="true">
+    <span>{lagos.weekday(at)}</span>
+    <b>"{lagos.date(at).day}"</b>
+    <span>{lagos.month(at)}</span>
+  </span>
+}
+
+// A party, with a stub below it that says where the reader stands.
+pub view Ticket(party: PartyView, children: view(), ...article) {
+  <article class="ticket" class.called-off={party.stage is :called_off} ...>
+    <div class="face">
+      <DateTile at={party.starts}/>
+      <div><h3>{party.title}</h3><Facts party={party}/></div>
+    </div>
+    <footer>children()</footer>
+  </article>
+}

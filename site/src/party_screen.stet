@@ -4,6 +4,8 @@ import widgets/dialog
 import ../../src/parties { Summary }
 import ./layout { Shell }
 import ./party_parts { Facts }
+import ./picker { BookingForm }
+import ./roster { RosterRow }
 
 view PartyScreen(id: Text) at "/parties/{id}" in Shell {
   live roster = await Server.parties.get(id)
@@ -14,6 +16,14 @@ view PartyScreen(id: Text) at "/parties/{id}" in Shell {
   <PartyHeader summary={@summary}/>
   <Facts party={@party}/>
   if @party.stage is :called_off { <p class="alert warning">"This party was called off."</p> }
+  <section>
+    <h2>{@summary.booked.with_noun("place", "places")}</h2>
+    if @party.stage is :upcoming { <BookingForm party_id={id}/> }
+    if @roster.places.is_empty() { <p class="empty">"Nobody is booked."</p> }
+    <ul class="list roster">
+      for place in @roster.places { <RosterRow place={place}/> }
+    </ul>
+  </section>
 }
 
 view PartyHeader(summary: Summary) {

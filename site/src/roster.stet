@@ -1,0 +1,70 @@
+// One place in the caterer's list for a party, and what she can do with it.
+import avatar { Avatar }
+import calls
+import icons { Icon }
+import widgets/dialog
+import widgets/menus { Menu, MenuItem }
+import ../../src/bookings
+import ../../src/shown { Named, PlaceView }
+import ./picker { ServerPicker }
+
+pub view RosterRow(place: PlaceView) {
+  <li>
+    <Avatar name={place.holder.name}/>
+    <div>
+      <strong class="holder">{place.holder.name}</strong>
+    </div>
+    <PlaceMenu place={place}/>
+  </li>
+}
+
+view PlaceMenu(place: PlaceView) {
+  live decision = calls.deciding_on(place)
+  var is_giving = false
+
+  action remove() {
+    skip if running
+
+    question = "Remove {place.holder.name}'s place?"
+    detail = "The party will have one server fewer."
+    if await dialog.confirm(question, detail, accept: "Remove", is_destructive: true) {
+      await Server.bookings.remove(@decision.seen)
+    }
+  }
+
+  if place.party.stage is :upcoming {
+    <Menu aria-label="More for {place.holder.name}" class="ghost icon">
+      view label() { <Icon name={icons.ellipsis}/> }
+      <MenuItem on.click={@is_giving = true}>"Give to someone else"</MenuItem>
+      <MenuItem on.click={remove()}>"Remove this place"</MenuItem>
+    </Menu>
+  }
+  if @is_giving {
+    <GiveDialog place={place} on.close={@is_giving = false}/>
+  }
+}
+
+view GiveDialog(place: PlaceView, on.close) {
+  live decision = calls.deciding_on(place)
+  var chosen: Named? = none
+
+  <dialog.Dialog aria-label="Giving a place" on.close={on.close()}>
+    <form
+      on.submit={
+        person = @chosen else return
+        await Server.bookings.give_to(@decision.seen, person.id)
+        on.close()
+      }
+    >
+      <hgroup>
+        <h2>"Who takes {place.holder.name}'s place?"</h2>
+        <p>"This is your own choice, so it goes on no sponsor's record."</p>
+      </hgroup>
+      <ServerPicker party_id={place.party.id} chosen={edit @chosen}/>
+      <footer>
+        <button type="button" on.click={on.close()}>"Cancel"</button>
+        <button class="primary" disabled={@chosen is none}>"Give the place"</button>
+      </footer>
+    </form>
+  </dialog.Dialog>
+}
