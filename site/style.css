@@ -71,3 +71,8 @@ fieldset[name=code] { display: contents }
 .picker [role=listbox] { max-height: 15rem; margin-top: .4rem; overflow-y: auto }
 .picker [role=option] { display: flex; justify-content: space-between; gap: 1rem }
 .chosen { padding: .7rem; border-radius: var(--radius); background: var(--selected) }
+
+/* Marking who came */
+.tally, .marks { display: inline-flex; flex-wrap: wrap; gap: .4rem }
+.marks .came[aria-pressed=true] { background: var(--success-soft); border-color: var(--success-mark); color: var(--success) }
+.marks .no_show[aria-pressed=true] { background: var(--destructive-soft); border-color: var(--destructive); color: var(--destructive) }

@@ -43,6 +43,18 @@ pub fn place_to_arrange(db: State, _: Staff, seen: Seen<PlaceView>, now: Moment)
   saved
 }
 
+pub fn place_to_mark(db: State, _: Staff, seen: Seen<PlaceView>, now: Moment) -> Place {
+  saved = db.places.get(seen.value.id) else fail calls.not_found("That place has been removed.")
+  match db.party(saved.party_id).stage(now) {
+    :begun => {}
+    :upcoming => fail calls.invalid("You can mark who came once the party has begun.")
+    :called_off => fail calls.invalid("That party has been called off.")
+  }
+
+  seen.check_unchanged(place_view(db, seen.value.id, now))
+  saved
+}
+
 fn check_open(db: State, saved: Place, seen: Seen<PlaceView>, now: Moment) {
   check_upcoming(db.party(saved.party_id), now)
   seen.check_unchanged(place_view(db, seen.value.id, now))

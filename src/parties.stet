@@ -51,13 +51,20 @@ fn planned_party(plan: Plan, now: Moment) -> Party {
   }
 }
 
-pub data Summary { party: PartyView, booked: Int }
+pub data Summary { party: PartyView, booked: Int, came: Int, missed: Int, to_mark: Int }
 
 pub Summary is fields.Fields
 
 pub fn Summary.new(db: State, id: Str, now: Moment) -> Summary {
   places = db.places.all_with_key(it => it.party, id).values()
-  Summary { party: party_view(db, id, now), booked: places.size }
+  shown_party = party_view(db, id, now)
+  Summary {
+    booked: places.size,
+    came: places.count(it => it.mark == :came),
+    missed: places.count(it => it.mark == :no_show),
+    to_mark: if shown_party.stage is :begun { places.count(it => it.mark is none) } else { 0 },
+    party: shown_party,
+  }
 }
 
 export query list(_: Staff, db: State, now: Now) -> List<Summary> {
@@ -109,5 +116,9 @@ export mutation call_off(staff: Staff, edit db: State, edit tx: Tx, seen: Seen<P
   saved = access.any_party(db, staff, id)
   if saved.is_called_off { return }
   seen.check_unchanged(party_view(db, id, tx.now))
+  if db.places.count_by(it => it.marked, id) > 0 {
+    fail calls.invalid("Someone has been marked for this party, so it can't be called off.")
+  }
+
   db.parties.put(id, Party { ..saved, is_called_off: true })
 }

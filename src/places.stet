@@ -1,6 +1,7 @@
 // What a server reads about places.
 import server/backend { Now, User }
 import ./access
+import ./attendance { Turnout }
 import ./schedule
 import ./shown { Named, place_view, PlaceView }
 import ./state { State }
@@ -11,7 +12,7 @@ export query mine(user: User, db: State, now: Now) -> List<PlaceView> {
   places.filter(it => it.party.ends > now).sorted_by(it => it.party.starts)
 }
 
-pub data Candidate { person: Named }
+pub data Candidate { person: Named, turnout: Turnout }
 
 // Those who could take a place at this party, by name.
 export query candidates(user: User, db: State, now: Now, party_id: Text) -> List<Candidate> {
@@ -19,5 +20,7 @@ export query candidates(user: User, db: State, now: Now, party_id: Text) -> List
   free = db.people.all()
     .keys()
     .filter(id => db.is_listed(id) and schedule.places_during(db, id, party_id) == 0)
-  free.map(id => Candidate { person: Named(db, id) }).sorted_by(it => it.person.name.lower_ascii())
+  free
+    .map(id => Candidate { person: Named(db, id), turnout: attendance.turnout_of(db, id) })
+    .sorted_by(it => it.person.name.lower_ascii())
 }

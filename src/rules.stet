@@ -24,3 +24,15 @@ pub fn holder_stays_fixed(db: State, was: Place?, now_is: Place?, now: Moment) -
     (none, none) => true
   }
 }
+
+pub fn is_marked_fairly(
+  db: State,
+  was: Place?,
+  now_is: Place?,
+  is_caterer: Bool,
+  now: Moment,
+) -> Bool {
+  later = now_is else return true
+  has_begun = db.parties.get(later.party_id)?.stage(now) == :begun
+  later.mark == was?.mark or (is_caterer and (has_begun or later.mark is none))
+}

@@ -81,6 +81,19 @@ pub State is saved_state.Stored {
       tx.keeps_rule("places are fixed once their party has begun or is called off", are_in_time)
     proved require kept_holders
 
+    are_marked_fairly = places.all_changes(
+      before.places,
+      (_, was, now_is) => rules.is_marked_fairly(before, was, now_is, is_caterer, tx.now),
+    )
+      and parties.all_changes(
+        before.parties,
+        (id, _, now_is) => now_is?.is_called_off != true
+          or places.count_by(it => it.marked, id) == 0,
+      )
+    kept_marks =
+      tx.keeps_rule("only a caterer marks, and only for a party that has begun", are_marked_fairly)
+    proved require kept_marks
+
     has_no_clash = places.all_new_values(
       before.places,
       it => (it.holder_id, it.party_id),

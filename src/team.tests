@@ -5,6 +5,8 @@ import server/scenarios { TestClient }
 import ./account { signed_in }
 import ./parties { Plan }
 import ./people { invited }
+import ./attendance
+import ./place { Mark }
 import ./shown { PlaceView }
 import ./bookings
 
@@ -33,6 +35,10 @@ pub fn Team.place(self, party_id: Str) -> Seen<PlaceView> {
 
 pub fn Team.holders(self, party_id: Str) -> List<Text> {
   @caterer.send(Server.parties.get(party_id)).places.map(it => it.holder.name)
+}
+
+pub fn Team.mark(self, party_id: Str, mark: Mark?) {
+  @caterer.send(Server.attendance.set_mark(@place(party_id), mark))
 }
 
 // Chooses someone in the dialog that's open.

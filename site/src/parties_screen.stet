@@ -5,6 +5,7 @@ import widgets/tabs
 import ../../share/lagos
 import ../../src/parties { Summary }
 import ./layout { Shell }
+import ./party_parts { Tally }
 
 table Period | label: Str            | sort: Str {
   upcoming   | "Coming up"           | "party.starts"
@@ -40,6 +41,7 @@ view PartyTable(summaries: List<Summary>, sort: Str) {
     data_table.column("party.starts", "When"),
     data_table.column("party.venue", "Where", cell_class: "wrap"),
     data_table.column("booked", "Places"),
+    data_table.column("tally", "How it stands", has_data: false),
   ]
   live table = data_table.table(summaries, it => it.party.id, @columns, default_sort: sort)
 
@@ -49,6 +51,7 @@ view PartyTable(summaries: List<Summary>, sort: Str) {
       match field {
         "party.title" => <a class="row-link" href="/parties/{party.id}">{party.title}</a>
         "party.starts" => "{lagos.day_text(party.starts)}, {lagos.clock_text(party.starts)}"
+        "tally" => <Tally summary={summary}/>
         else => "{@table.cell_text(summary, field)}"
       }
     }

@@ -1,6 +1,7 @@
 // The pieces that describe a party, on any screen.
 import icons { Icon }
 import ../../share/lagos
+import ../../src/parties { Summary }
 import ../../src/shown { PartyView }
 
 pub view Facts(party: PartyView) {
@@ -32,4 +33,17 @@ pub view Ticket(party: PartyView, children: view(), ...article) {
     </div>
     <footer>children()</footer>
   </article>
+}
+
+pub view Tally(summary: Summary) {
+  <span class="tally">
+    if summary.party.stage is :called_off { <span class="badge">"Called off"</span> }
+    if summary.to_mark > 0 {
+      <span class="badge warning">"{summary.to_mark} to mark"</span>
+    }
+    if summary.came > 0 { <span class="badge success">"{summary.came} came"</span> }
+    if summary.missed > 0 {
+      <span class="badge danger">{summary.missed.with_noun("no-show", "no-shows")}</span>
+    }
+  </span>
 }

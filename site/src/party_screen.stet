@@ -3,7 +3,7 @@ import calls
 import widgets/dialog
 import ../../src/parties { Summary }
 import ./layout { Shell }
-import ./party_parts { Facts }
+import ./party_parts { Facts, Tally }
 import ./picker { BookingForm }
 import ./roster { RosterRow }
 
@@ -12,12 +12,25 @@ view PartyScreen(id: Text) at "/parties/{id}" in Shell {
   live summary = @roster.summary
   live party = @summary.party
 
+  // Nothing is saved when a party begins, so the page has to ask for the buttons that mark it.
+  task watch_for_start {
+    restart on @party.starts
+
+    while @party.stage is :upcoming {
+      await sleep((@party.starts - Clock.now()).clamp(5s, 1h))
+      Server.refresh()
+    }
+  }
+
   <title>{@party.title}</title>
   <PartyHeader summary={@summary}/>
   <Facts party={@party}/>
   if @party.stage is :called_off { <p class="alert warning">"This party was called off."</p> }
   <section>
-    <h2>{@summary.booked.with_noun("place", "places")}</h2>
+    <header>
+      <h2>{@summary.booked.with_noun("place", "places")}</h2>
+      <Tally summary={@summary}/>
+    </header>
     if @party.stage is :upcoming { <BookingForm party_id={id}/> }
     if @roster.places.is_empty() { <p class="empty">"Nobody is booked."</p> }
     <ul class="list roster">
@@ -49,7 +62,7 @@ view PartyHeader(summary: Summary) {
     if @party.stage is :upcoming {
       <a class="button" href="/parties/{@party.id}/edit">"Edit"</a>
     }
-    if @party.stage is not :called_off {
+    if @party.stage is not :called_off and summary.came + summary.missed == 0 {
       <button class="ghost" on.click={call_off()}>"Call off"</button>
     }
   </header>

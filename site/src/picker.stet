@@ -5,6 +5,7 @@ import widgets/combobox { Combobox, MultiSelect, Option }
 import ../../src/bookings
 import ../../src/places { Candidate }
 import ../../src/shown { Named }
+import ./marks { turnout_text }
 
 fn matching(candidates: List<Candidate>?, typed: Str) -> List<Candidate> {
   (candidates else []).filter(it => text_search.contains(it.person.name, typed))
@@ -35,6 +36,7 @@ pub view ServerPicker(party_id: Text, edit chosen: Named?) {
       >
         view row(candidate) {
           <span class="name">{candidate.person.name}</span>
+          <small class="muted">{turnout_text(candidate.turnout)}</small>
         }
       </Combobox>
     </div>

@@ -6,6 +6,7 @@ import widgets/dialog
 import widgets/menus { Menu, MenuItem }
 import ../../src/bookings
 import ../../src/shown { Named, PlaceView }
+import ./marks { MarkButtons }
 import ./picker { ServerPicker }
 
 pub view RosterRow(place: PlaceView) {
@@ -14,6 +15,7 @@ pub view RosterRow(place: PlaceView) {
     <div>
       <strong class="holder">{place.holder.name}</strong>
     </div>
+    if place.party.stage is :begun { <MarkButtons place={place}/> }
     <PlaceMenu place={place}/>
   </li>
 }

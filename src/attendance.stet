@@ -1,0 +1,29 @@
+// Marking who turned up.
+import calls { Seen }
+import server/backend { Staff, Tx }
+import ./access
+import ./place { Mark, Place }
+import ./shown { PlaceView }
+import ./state { State }
+
+// Passing none clears a mark that was made by mistake.
+export mutation set_mark(
+  staff: Staff,
+  edit db: State,
+  edit tx: Tx,
+  seen: Seen<PlaceView>,
+  mark: Mark?,
+) {
+  saved = access.place_to_mark(db, staff, seen, tx.now)
+  db.places.put(seen.value.id, Place { ..saved, mark })
+}
+
+// How often someone has turned up for the places that were theirs on the day.
+pub data Turnout { came: Int, missed: Int }
+
+pub fn turnout_of(db: State, person_id: Str) -> Turnout {
+  Turnout {
+    came: db.places.count_by(it => it.came, person_id),
+    missed: db.places.count_by(it => it.missed, person_id),
+  }
+}

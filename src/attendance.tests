@@ -1,0 +1,58 @@
+import test_tabs { css }
+import server/scenarios { move_clock, wait }
+import ./main { play }
+import ./parties { plan, seen_party }
+import ./team { Team }
+
+with scenarios
+
+test "nobody is marked before the party begins, or once it's called off" {
+  play(() => {
+    team = Team(["Ada"])
+    wedding = team.party(plan("Wedding", 1), ["Ada"])
+    expect team.mark(wedding, :came) fails e
+      and e.message == "You can mark who came once the party has begun."
+    move_clock(2h)
+    team.caterer.send(Server.parties.call_off(seen_party(team.caterer, wedding)))
+    expect team.mark(wedding, :no_show) fails e and e.message == "That party has been called off."
+  })
+}
+
+test "only a caterer marks, and a party that's marked can't be called off" {
+  play(() => {
+    team = Team(["Ada"])
+    wedding = team.party(plan("Wedding", 1), ["Ada"])
+    move_clock(2h)
+    unmarked = team.place(wedding)
+    expect team.client("Ada").send(Server.attendance.set_mark(unmarked, :came)) fails e
+      and e.kind is :forbidden
+    team.mark(wedding, :no_show)
+    expect team.caterer.send(Server.attendance.set_mark(unmarked, :came)) fails e
+      and e.code == "changed_elsewhere"
+    expect team.caterer.send(Server.parties.call_off(seen_party(team.caterer, wedding))) fails e
+      and e.message.starts_with("Someone has been marked")
+  })
+}
+
+test "the caterer marks who came, corrects a mark and clears another" with test_tabs {
+  play(() => {
+    team = Team(["Ada", "Bisi", "Chidi"])
+    wedding = team.party(plan("Wedding", 1), ["Ada", "Bisi", "Chidi"])
+    move_clock(119m)
+    tab = team.caterer.open_tab("/parties/{wedding}")
+    expect tab.count(css(".marks")) == 0
+
+    // The buttons come by themselves when the party begins.
+    wait(70s)
+    for button in ["Ada: Came", "Bisi: Came", "Chidi: No-show"] { tab.click(button) }
+    expect tab.texts(css(".tally .badge")) == ["2 came", "1 no-show"]
+    expect not tab.is_visible("Call off")
+    tab.click("Bisi: No-show")
+    tab.click("Ada: Came")
+    expect tab.attribute("Bisi: No-show", "aria-pressed") == "true"
+    expect tab.texts(css(".tally .badge")) == ["1 to mark", "2 no-shows"]
+
+    tab.visit("/parties?period=past")
+    expect tab.texts(css(".tally .badge")) == ["1 to mark", "2 no-shows"]
+  })
+}
