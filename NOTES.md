@@ -37,6 +37,7 @@ The brief is silent on these. Each says what the app does today.
 - A party may be on any day, since public holidays are busy too, and up to two years ahead. If its closing time isn't after its reporting time, it ends the next day.
 - A party can be called off until somebody has been marked for it. That can't be undone.
 - Until a handover is done, the holder can withdraw it, the stand-in can back out, and the caterer can refuse it.
+- A stand-in who has accepted one place can't accept another at the same time, even while the caterer is deciding.
 - When the caterer gives a place to someone else, any pending handover ends, and the place has no sponsor.
 - The caterer can correct or clear a mark at any time, and the sponsor's record follows.
 - Anyone can ask to join, and then waits for the caterer. Someone whom the caterer invites is on the list at once.

@@ -1,7 +1,7 @@
 // Who may see and do what, and when. Queries and mutations get their rows from these functions. One
 // that takes `Staff` is for caterers alone.
 import calls { Seen }
-import server/backend { Staff, User }
+import server/backend { Staff, Tx, User }
 import ./party { Party }
 import ./place { Place }
 import ./roles
@@ -36,6 +36,24 @@ pub fn own_place_ids(db: State, user: User) -> List<Text> {
 
 // ## Places to change
 // `seen` comes from the browser, so it's only compared. The saved row says what's allowed.
+
+pub fn own_place(db: State, tx: Tx, seen: Seen<PlaceView>) -> Place {
+  if db.places.get(seen.value.id) is some(saved) and saved.holder_id == tx.user_id {
+    check_open(db, saved, seen, tx.now)
+    return saved
+  }
+
+  fail calls.not_found("That place isn't yours. It may have just changed hands.")
+}
+
+pub fn offered_place(db: State, tx: Tx, seen: Seen<PlaceView>) -> Place {
+  if db.places.get(seen.value.id) is some(saved) and saved.offer?.stand_in_id == tx.user_id {
+    check_open(db, saved, seen, tx.now)
+    return saved
+  }
+
+  fail calls.not_found("That place isn't on offer to you. The offer may have been withdrawn.")
+}
 
 pub fn place_to_arrange(db: State, _: Staff, seen: Seen<PlaceView>, now: Moment) -> Place {
   saved = db.places.get(seen.value.id) else fail calls.not_found("That place has been removed.")

@@ -49,7 +49,10 @@ fn set_up_users(name: Str) -> Customer {
   Customer {
     people: [user],
     staff: [copy caterer],
-    staff_only: ["/_calls/people/* /_calls/parties/* /_calls/bookings/*"],
+    staff_only: [
+      "/_calls/people/* /_calls/parties/* /_calls/bookings/* /_calls/attendance/*",
+      "/_calls/handovers/approve /_calls/handovers/refuse",
+    ],
     refused: [(signed_out, "/_calls/account/me")],
     leavers: [
       (leaver, caterer.new_call(Server.people.take_off(account_of(caterer, "left-{name}")))),

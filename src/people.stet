@@ -9,6 +9,7 @@ import server/backend { After, Staff, Tx }
 import server/members { Member }
 import server/password_reset
 import ./account_mail
+import ./handovers
 import ./person { Name, Person }
 import ./roles { Role }
 import ./schedule
@@ -120,5 +121,6 @@ fn unlist(edit db: State, edit tx: Tx, id: Str) {
     )
   }
 
+  handovers.refuse_offers_to(edit db, edit tx, id)
   _ = db.people.update(id, saved => { saved.listing = :unlisted })
 }

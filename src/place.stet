@@ -1,19 +1,39 @@
 // A place, as it's saved: one server's job at one party.
 import server/store
+import ./party { Note }
 
 pub table Mark | label: Str {
   came         | "Came"
   no_show      | "No-show"
 }
 
-// `holder_id` is the one person who is responsible. There's no way to write a place with nobody in
-// it, or with two.
-pub data Place { party_id: Text, holder_id: Text, mark: Mark? = none }
+// A handover that's pending. It waits for the stand-in, and once it's accepted, for the caterer.
+pub data Offer { stand_in_id: Text, note: Note, is_accepted: Bool = false }
+
+pub data Place {
+  party_id: Text,
+
+  // The one person who is responsible. A place can't be written with nobody in it, or with two.
+  holder_id: Text,
+
+  // Whoever passed it to the holder. Each handover replaces this, so a result has only one sponsor.
+  sponsor_id: Text? = none,
+  offer: Offer? = none,
+  mark: Mark? = none,
+}
+
+pub fn Place.passed_to(self, stand_in_id: Str) -> Place {
+  claim result.holder_id == stand_in_id and result.sponsor_id == @holder_id
+
+  Place { ..self, holder_id: stand_in_id, sponsor_id: @holder_id, offer: none }
+}
 
 pub data PlaceIndexes {
   party: store.Index<Text>,
   holder: store.Index<Text>,
   party_and_holder: store.Index<(Text, Text)>,
+  sponsor: store.Index<Text>,
+  stand_in: store.Index<Text>,
   marked: store.Index<Text>,  // by party
   came: store.Index<Text>,    // by holder
   missed: store.Index<Text>,  // by holder
@@ -24,6 +44,8 @@ pub PlaceIndexes is store.Indexes<Text, Place> {
     @party.add(saved.party_id)
     @holder.add(saved.holder_id)
     @party_and_holder.add((saved.party_id, saved.holder_id))
+    if saved.sponsor_id is some(id) { @sponsor.add(id) }
+    if saved.offer is some(offer) { @stand_in.add(offer.stand_in_id) }
 
     mark = saved.mark else return
     @marked.add(saved.party_id)

@@ -41,3 +41,18 @@ pub fn check_free(db: State, person_id: Str, party_id: Str) {
     fail calls.invalid("{db.name_of(person_id)} already has a place at that time.")
   }
 }
+
+// A stand-in can't say yes to two people for the same time, even while the caterer is deciding.
+pub fn check_may_accept(db: State, person_id: Str, party_id: Str, now: Moment) {
+  if not db.is_listed(person_id) { fail calls.forbidden("You aren't on the list.") }
+  if places_during(db, person_id, party_id) > 0 {
+    fail calls.invalid("You already have a place at that time.")
+  }
+
+  wanted = db.party(party_id)
+  offered = db.places.all_with_key(it => it.stand_in, person_id).values()
+  promised = offered.filter(it => it.offer?.is_accepted == true).map(it => db.party(it.party_id))
+  if promised.any(party => party.stage(now) == :upcoming and party.overlaps(wanted)) {
+    fail calls.invalid("You've already accepted another place at that time.")
+  }
+}

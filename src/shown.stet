@@ -24,9 +24,18 @@ pub data Named { key id: Text, name: Text }
 
 pub fn Named.new(db: State, id: Str) -> Named { Named { id, name: db.name_of(id) } }
 
+pub data OfferView { stand_in: Named, note: Text, is_accepted: Bool }
+
 // A mutation is passed this back, and refuses if any of it has changed. So it has all that a
 // decision about the place depends on.
-pub data PlaceView { key id: Text, party: PartyView, holder: Named, mark: Mark? }
+pub data PlaceView {
+  key id: Text,
+  party: PartyView,
+  holder: Named,
+  sponsor: Named?,
+  offer: OfferView?,
+  mark: Mark?,
+}
 
 pub fn place_view(db: State, id: Str, now: Moment) -> PlaceView {
   saved = db.places.get(id) else panic("the caller has just found this place")
@@ -34,6 +43,12 @@ pub fn place_view(db: State, id: Str, now: Moment) -> PlaceView {
     id,
     party: party_view(db, saved.party_id, now),
     holder: Named(db, saved.holder_id),
+    sponsor: saved.sponsor_id.map(sponsor_id => Named(db, sponsor_id)),
+    offer: saved.offer.map(it => OfferView {
+      stand_in: Named(db, it.stand_in_id),
+      note: it.note,
+      is_accepted: it.is_accepted,
+    }),
     mark: saved.mark,
   }
 }

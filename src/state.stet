@@ -94,6 +94,34 @@ pub State is saved_state.Stored {
       tx.keeps_rule("only a caterer marks, and only for a party that has begun", are_marked_fairly)
     proved require kept_marks
 
+    are_offered_fairly = places.all_changes(
+      before.places,
+      (_, was, now_is) => rules.is_offered_fairly(was, now_is, tx.user_id, is_caterer),
+    )
+    kept_offers = tx.keeps_rule(
+      "only its holder offers a place, and only the stand-in accepts",
+      are_offered_fairly,
+    )
+    proved require kept_offers
+
+    change_hands_fairly = places.all_changes(
+      before.places,
+      (_, was, now_is) => rules.changes_hands_fairly(before, was, now_is, tx.user_id, is_caterer),
+    )
+    kept_handovers = tx.keeps_rule(
+      "a handover takes acceptance, and either trust or approval",
+      change_hands_fairly,
+    )
+    proved require kept_handovers
+
+    have_right_sponsors = places.all_changes(
+      before.places,
+      (_, was, now_is) => rules.has_right_sponsor(was, now_is, is_caterer),
+    )
+    kept_sponsors =
+      tx.keeps_rule("a place's sponsor is the last person who passed it", have_right_sponsors)
+    proved require kept_sponsors
+
     has_no_clash = places.all_new_values(
       before.places,
       it => (it.holder_id, it.party_id),

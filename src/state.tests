@@ -1,6 +1,8 @@
 // These tests break each rule on purpose. The mutations never do, so nothing else would notice if a
 // rule were weakened or removed.
 
+import ./place { Offer }
+
 const starts = Moment.epoch() + 24h
 
 const wedding = Party {
@@ -14,8 +16,7 @@ const wedding = Party {
 
 const adas_place = Place { party_id: "wedding", holder_id: "ada" }
 
-// Ada has a place at the wedding.
-fn sample_state() -> State {
+fn sample_state(first_place: Place) -> State {
   var sample = State {}
   for id in ["ada", "bisi", "chidi"] {
     sample.people.insert(id, Person { name: id, listing: :listed })
@@ -23,13 +24,18 @@ fn sample_state() -> State {
 
   sample.people.insert("newcomer", Person { name: "Newcomer", listing: :waiting })
   sample.parties.insert("wedding", wedding)
-  sample.places.insert("1", adas_place)
+  sample.places.insert("1", first_place)
   sample
 }
 
 // Returns the name of the rule that stops `user_id` from making this edit, or "" if none does.
-fn broken_by(user_id: Str, at: Moment = Moment.epoch(), make_edit: fn(edit State)) -> Text {
-  before = sample_state()
+fn broken_by(
+  user_id: Str,
+  at: Moment = Moment.epoch(),
+  from: Place = adas_place,
+  make_edit: fn(edit State),
+) -> Text {
+  before = sample_state(from)
   role = if user_id == "caterer" { Role.caterer } else { Role.server }
   var after = copy before, tx = saved_state.fake_tx(user_id, at, role.rank())
   make_edit(edit after)
@@ -82,4 +88,54 @@ test "whoever has a place to come is on the list" {
 test "nobody has two places at the same time" {
   expect broken_by("caterer", db => db.places.put("2", adas_place))
     == "nobody has two places at the same time"
+}
+
+// The same, for one change to the place at the wedding.
+fn broken_by_step(user_id: Str, from: Place, to: Place) -> Text {
+  broken_by(user_id, from: from, db => db.places.put("1", to))
+}
+
+const offered = Place { ..adas_place, offer: Offer { stand_in_id: "bisi", note: "" } }
+
+const accepted = Place {
+  ..adas_place,
+  offer: Offer { stand_in_id: "bisi", note: "", is_accepted: true },
+}
+
+const passed = Place { ..adas_place, holder_id: "bisi", sponsor_id: "ada" }
+
+test "only a caterer marks, and only for a party that has begun" {
+  rule = "only a caterer marks, and only for a party that has begun"
+  marked = Place { ..adas_place, mark: :came }
+  expect broken_by("caterer", at: starts, db => db.places.put("1", marked)) == ""
+  expect broken_by("ada", at: starts, db => db.places.put("1", marked)) == rule
+  expect broken_by_step("caterer", adas_place, marked) == rule
+  called_off = Party { ..wedding, is_called_off: true }
+  expect broken_by("caterer", from: marked, db => db.parties.put("wedding", called_off)) == rule
+}
+
+test "only its holder offers a place, and only the stand-in accepts" {
+  rule = "only its holder offers a place, and only the stand-in accepts"
+  expect broken_by_step("ada", adas_place, offered) == ""
+  expect broken_by_step("bisi", offered, accepted) == ""
+  expect broken_by_step(each("bisi", "caterer"), adas_place, offered) == rule
+  expect broken_by_step(each("ada", "chidi", "caterer"), offered, accepted) == rule
+  expect broken_by_step(each("ada", "bisi"), adas_place, accepted) == rule
+  expect broken_by_step("chidi", offered, adas_place) == rule
+}
+
+test "a handover takes acceptance, and either trust or approval" {
+  rule = "a handover takes acceptance, and either trust or approval"
+  expect broken_by_step("caterer", accepted, passed) == ""
+  expect broken_by_step(each("ada", "bisi", "caterer"), offered, passed) == rule
+  expect broken_by_step(each("ada", "bisi"), accepted, passed) == rule
+  expect broken_by_step("caterer", accepted, Place { ..passed, holder_id: "chidi" }) == rule
+}
+
+test "a place's sponsor is the last person who passed it" {
+  rule = "a place's sponsor is the last person who passed it"
+  from_chidi = Place { ..accepted, sponsor_id: "chidi" }
+  expect broken_by_step("caterer", from_chidi, Place { ..passed, sponsor_id: "chidi" }) == rule
+  expect broken_by_step(each("ada", "caterer"), passed, Place { ..passed, sponsor_id: none })
+    == rule
 }

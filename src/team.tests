@@ -1,8 +1,9 @@
 // A caterer and her servers, for scenes to start from. Everyone is known by their name.
 import calls { Seen }
 import test_tabs { BrowserTab, css }
-import server/scenarios { TestClient }
+import server/scenarios { TestClient, move_clock }
 import ./account { signed_in }
+import ./handovers { Acceptance }
 import ./parties { Plan }
 import ./people { invited }
 import ./attendance
@@ -39,6 +40,40 @@ pub fn Team.holders(self, party_id: Str) -> List<Text> {
 
 pub fn Team.mark(self, party_id: Str, mark: Mark?) {
   @caterer.send(Server.attendance.set_mark(@place(party_id), mark))
+}
+
+// The holder of the party's first place offers it.
+pub fn Team.offer(self, party_id: Str, to: Str) {
+  seen = @place(party_id)
+  @client(seen.value.holder.name).send(Server.handovers.offer(seen, @id(to), ""))
+}
+
+pub fn Team.accept(self, party_id: Str, name: Str) -> Acceptance {
+  @client(name).send(Server.handovers.accept(@place(party_id)))
+}
+
+pub fn Team.approve(self, party_id: Str) {
+  @caterer.send(Server.handovers.approve(@place(party_id)))
+}
+
+// A whole handover, with the caterer's approval if it needs that.
+pub fn Team.pass(self, party_id: Str, to: Str) {
+  @offer(party_id, to)
+  if @accept(party_id, to) is :awaiting_approval { @approve(party_id) }
+}
+
+// Has `sponsor` send `stand_in` to a party on each of the scene's first days, with these results.
+// It's then Friday 5 March. Returns the parties' ids.
+pub fn Team.build_record(self, sponsor: Str, stand_in: Str, marks: [Mark]) -> List<Text> {
+  var ids = List<Text>()
+  for day in 1..=marks.size {
+    ids.push(@party(parties.plan("Day {day}", day), [sponsor]))
+    @pass(ids[day - 1], stand_in)
+  }
+
+  move_clock(96h)
+  for i, mark in marks { @mark(ids[i], mark) }
+  ids
 }
 
 // Chooses someone in the dialog that's open.

@@ -1,0 +1,89 @@
+// Passing a place on. Its holder offers it, the stand-in accepts, and then it's theirs: at once if
+// the holder is trusted, and otherwise when a caterer approves.
+import calls { Seen }
+import server/backend { Staff, Tx }
+import ./access
+import ./party { Note }
+import ./place { Offer, Place }
+import ./schedule
+import ./shown { PlaceView }
+import ./sponsors
+import ./state { State }
+
+export mutation offer(
+  edit db: State,
+  edit tx: Tx,
+  seen: Seen<PlaceView>,
+  stand_in_id: Text,
+  note: Note,
+) {
+  saved = access.own_place(db, tx, seen)
+  if saved.offer is not none {
+    fail calls.invalid("You've already offered this place. Withdraw that offer first.")
+  }
+
+  if stand_in_id == saved.holder_id { fail calls.invalid("You can't stand in for yourself.") }
+  schedule.check_free(db, stand_in_id, saved.party_id)
+  db.places.put(seen.value.id, Place { ..saved, offer: Offer { stand_in_id, note } })
+}
+
+export mutation withdraw(edit db: State, edit tx: Tx, seen: Seen<PlaceView>) {
+  saved = access.own_place(db, tx, seen)
+  end_offer(edit db, seen.value.id, saved)
+}
+
+pub type Acceptance = handed_over | awaiting_approval
+
+export mutation accept(edit db: State, edit tx: Tx, seen: Seen<PlaceView>) -> Acceptance {
+  saved = access.offered_place(db, tx, seen)
+  pending = pending_offer(saved)
+  if pending.is_accepted { return :awaiting_approval }
+  schedule.check_may_accept(db, tx.user_id, saved.party_id, tx.now)
+  if sponsors.is_trusted(db, saved.holder_id) {
+    db.places.put(seen.value.id, saved.passed_to(pending.stand_in_id))
+    :handed_over
+  } else {
+    db.places.put(seen.value.id, Place { ..saved, offer: Offer { ..pending, is_accepted: true } })
+    :awaiting_approval
+  }
+}
+
+// This is also how a stand-in backs out while the caterer is deciding.
+export mutation decline(edit db: State, edit tx: Tx, seen: Seen<PlaceView>) {
+  saved = access.offered_place(db, tx, seen)
+  end_offer(edit db, seen.value.id, saved)
+}
+
+export mutation approve(staff: Staff, edit db: State, edit tx: Tx, seen: Seen<PlaceView>) {
+  saved = access.place_to_arrange(db, staff, seen, tx.now)
+  Offer { stand_in_id, is_accepted, .. } = pending_offer(saved)
+  if not is_accepted {
+    fail calls.invalid("{db.name_of(stand_in_id)} hasn't accepted yet.")
+  }
+
+  // They may have been booked elsewhere since they accepted.
+  schedule.check_free(db, stand_in_id, saved.party_id)
+  db.places.put(seen.value.id, saved.passed_to(stand_in_id))
+}
+
+export mutation refuse(staff: Staff, edit db: State, edit tx: Tx, seen: Seen<PlaceView>) {
+  saved = access.place_to_arrange(db, staff, seen, tx.now)
+  end_offer(edit db, seen.value.id, saved)
+}
+
+// For someone who is leaving the list, so that nobody goes on waiting for their answer.
+pub fn refuse_offers_to(edit db: State, edit tx: Tx, person_id: Str) {
+  for id in db.places.all_with_key(it => it.stand_in, person_id).keys() {
+    saved = db.places.get(id) else continue
+    if db.party(saved.party_id).stage(tx.now) is :upcoming { end_offer(edit db, id, saved) }
+  }
+}
+
+fn pending_offer(saved: Place) -> Offer {
+  saved.offer else fail calls.invalid("That place isn't on offer.")
+}
+
+fn end_offer(edit db: State, id: Str, saved: Place) {
+  _ = pending_offer(saved)
+  db.places.put(id, Place { ..saved, offer: none })
+}
