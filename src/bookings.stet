@@ -29,7 +29,9 @@ export mutation give_to(
   seen: Seen<PlaceView>,
   holder_id: Text,
 ) {
-  party_id = access.place_to_arrange(db, staff, seen, tx.now).party_id
+  saved = access.place_to_arrange(db, staff, seen, tx.now)
+  party_id = saved.party_id
+  if holder_id == saved.holder_id { fail calls.invalid("That place is already theirs.") }
   schedule.check_free(db, holder_id, party_id)
   db.places.put(seen.value.id, Place { party_id, holder_id })
 }

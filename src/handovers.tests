@@ -1,6 +1,9 @@
-import server/scenarios { move_clock }
+import calls { Edit, Seen }
+import server/scenarios { anonymous, move_clock }
+import ./account { joined }
+import ./people { account_of }
 import ./main { play }
-import ./parties { plan }
+import ./parties { plan, seen_party }
 import ./team { Team }
 
 with scenarios
@@ -57,5 +60,140 @@ test "trust doesn't travel with a place, or come from turning up yourself" {
     team.pass(wedding, "Bisi")
     team.offer(wedding, "Chidi")
     expect team.accept(wedding, "Chidi") == :awaiting_approval
+  })
+}
+
+// ## What's refused
+
+test "any of the three can end a pending handover, and the place stays with its holder" {
+  play(() => {
+    team = Team(["Ada", "Bisi"])
+    wedding = team.party(plan("Wedding", 6), ["Ada"])
+    for who in ["holder", "stand-in", "caterer"] {
+      team.offer(wedding, "Bisi")
+      _ = team.accept(wedding, "Bisi")
+      seen = team.place(wedding)
+      match who {
+        "holder" => team.client("Ada").send(Server.handovers.withdraw(seen))
+        "stand-in" => team.client("Bisi").send(Server.handovers.decline(seen))
+        else => team.caterer.send(Server.handovers.refuse(seen))
+      }
+
+      expect team.caterer.send(Server.handovers.approve(seen)) fails e
+        and e.code == "changed_elsewhere"
+      expect team.accept(wedding, "Bisi") fails e
+        and e.message.starts_with("That place isn't on offer to you.")
+      expect team.holders(wedding) == ["Ada"] and team.place(wedding).value.sponsor is none
+    }
+  })
+}
+
+test "a place is offered to one other person at a time, who is on the list and free" {
+  play(() => {
+    team = Team(["Ada", "Bisi", "Chidi", "Dayo"])
+    wedding = team.party(plan("Wedding", 6), ["Ada", "Bisi"])
+    expect team.offer(wedding, "Ada") fails e and e.message == "You can't stand in for yourself."
+    expect team.offer(wedding, "Bisi") fails e
+      and e.message == "Bisi already has a place at that time."
+    for id in [joined("Mallam").send(Server.account.me()).id, "nobody"] {
+      expect team.client("Ada").send(Server.handovers.offer(team.place(wedding), id, "")) fails e
+        and e.message == "That person isn't on the list."
+    }
+
+    team.offer(wedding, "Chidi")
+    expect team.offer(wedding, "Dayo") fails e and e.message.starts_with("You've already offered")
+  })
+}
+
+test "nobody can take a step that's someone else's, even with a forged view of the place" {
+  play(() => {
+    team = Team(["Ada", "Bisi", "Chidi"])
+    wedding = team.party(plan("Wedding", 6), ["Ada"])
+    team.offer(wedding, "Bisi")
+    seen = team.place(wedding)
+    for name in ["Ada", "Bisi", "Chidi"] {
+      user = team.client(name)
+      expect user.send(Server.handovers.approve(seen)) fails e and e.kind is :forbidden
+      expect user.send(Server.handovers.refuse(seen)) fails e and e.kind is :forbidden
+      if name != "Ada" {
+        expect user.send(Server.handovers.withdraw(seen)) fails e and e.kind is :not_found
+      }
+
+      if name != "Bisi" {
+        expect user.send(Server.handovers.accept(seen)) fails e and e.kind is :not_found
+        expect user.send(Server.handovers.decline(seen)) fails e and e.kind is :not_found
+      }
+    }
+
+    var forged = copy seen.value
+    forged.holder.id = team.id("Chidi")
+    expect team.client("Chidi")
+        .send(Server.handovers.offer(Seen.of(forged), team.id("Bisi"), "")) fails e
+      and e.kind is :not_found
+    expect anonymous().send(Server.handovers.accept(seen)) fails e and e.kind is :signed_out
+  })
+}
+
+test "an offer can't be accepted unread after the party has moved" {
+  play(() => {
+    team = Team(["Ada", "Bisi"])
+    wedding = team.party(plan("Wedding", 6), ["Ada"])
+    team.offer(wedding, "Bisi")
+    seen = team.place(wedding)
+    _ = team.caterer.send(
+      Server.parties.update(wedding, Edit.of(plan("Wedding", 6), plan("Wedding", 7)))
+    )
+    expect team.client("Bisi").send(Server.handovers.accept(seen)) fails e
+      and e.code == "changed_elsewhere"
+  })
+}
+
+test "a pending handover lapses when the party begins or is called off" {
+  play(() => {
+    team = Team(["Ada", "Bisi", "Chidi"])
+    wedding = team.party(plan("Wedding", 1), ["Ada"])
+    team.offer(wedding, "Bisi")
+    _ = team.accept(wedding, "Bisi")
+    reason = each("the party has begun.", "has been called off.")
+    if reason.contains("begun") {
+      move_clock(2h)
+    } else {
+      team.caterer.send(Server.parties.call_off(seen_party(team.caterer, wedding)))
+    }
+
+    expect team.accept(wedding, "Bisi") fails e and e.message.ends_with(reason)
+    expect team.approve(wedding) fails e and e.message.ends_with(reason)
+    expect team.holders(wedding) == ["Ada"]
+
+    // Bisi's yes has lapsed too, so she's free for another party that afternoon.
+    team.pass(team.party(plan("Naming", 1, from: 14), ["Chidi"]), "Bisi")
+  })
+}
+
+test "a stand-in can't promise two places at once, or be approved once they're booked elsewhere" {
+  play(() => {
+    team = Team(["Ada", "Bisi", "Chidi"])
+    (wedding, naming) =
+      (team.party(plan("Wedding", 6), ["Ada"]), team.party(plan("Naming", 6), ["Bisi"]))
+    team.offer(wedding, "Chidi")
+    team.offer(naming, "Chidi")
+    _ = team.accept(wedding, "Chidi")
+    expect team.accept(naming, "Chidi") fails e
+      and e.message == "You've already accepted another place at that time."
+
+    _ = team.party(plan("Burial", 6), ["Chidi"])
+    expect team.approve(wedding) fails e and e.message == "Chidi already has a place at that time."
+    expect team.accept(naming, "Chidi") fails e
+      and e.message == "You already have a place at that time."
+  })
+}
+
+test "taking someone off the list ends the offers made to them" {
+  play(() => {
+    team = Team(["Ada", "Bisi"])
+    wedding = team.party(plan("Wedding", 6), ["Ada"])
+    team.offer(wedding, "Bisi")
+    team.caterer.send(Server.people.take_off(account_of(team.caterer, "Bisi")))
+    expect team.place(wedding).value.offer is none
   })
 }

@@ -20,7 +20,7 @@ pub data Place {
   sponsor_id: Text? = none,
   offer: Offer? = none,
   mark: Mark? = none,
-}
+} where offer?.stand_in_id != holder_id
 
 pub fn Place.passed_to(self, stand_in_id: Str) -> Place {
   claim result.holder_id == stand_in_id and result.sponsor_id == @holder_id
