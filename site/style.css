@@ -18,6 +18,11 @@ h2 { font-size: 1.35rem }
 .shell > header { border-top: 5px solid; border-image: var(--aso-oke) 5 0 0 }
 .me { display: flex; align-items: center; gap: .5rem; color: inherit; text-decoration: none }
 
+.with-aside { display: grid; gap: 2rem; align-items: start }
+@media (min-width: 58rem) { .with-aside { grid-template-columns: minmax(0, 1fr) 21rem } }
+.groups { display: grid; gap: 2rem }
+.groups > section { display: grid; gap: .8rem }
+
 .adire {
   color: white;
   background: radial-gradient(circle, #fff1 0 3px, #0000 4px 10px, #ffffff0d 11px 13px, #0000 14px)
@@ -64,6 +69,9 @@ fieldset[name=code] { display: contents }
   border-top: 1px dashed var(--input); background: var(--muted);
 }
 .ticket > footer > :is(p, div):first-child { flex: 1 1 16rem }
+.ticket > footer p > :is(small, q) { display: block; font-size: .9em; color: var(--muted-foreground); overflow-wrap: anywhere }
+.ticket.asking { border-color: var(--gold); box-shadow: 0 0 0 3px color-mix(in srgb, var(--gold) 22%, transparent) }
+.ticket.asking > footer { background: var(--warning-soft) }
 .ticket.called-off h3 { text-decoration: line-through }
 
 /* Choosing servers */

@@ -30,8 +30,19 @@ pub fn check_may_fill(db: State, user: User, party_id: Str, now: Moment) {
   check_upcoming(db.party(party_id), now)
 }
 
-pub fn own_place_ids(db: State, user: User) -> List<Text> {
-  db.places.all_with_key(it => it.holder, user.id).keys()
+// What a server has to do with a place, which is their only way to see it.
+pub type Tie = holder | stand_in | sponsor
+
+pub fn own_places(db: State, user: User, tie: Tie, now: Moment) -> List<PlaceView> {
+  ids = match tie {
+    :holder => db.places.all_with_key(it => it.holder, user.id).keys()
+    :stand_in => db.places.all_with_key(it => it.stand_in, user.id).keys()
+    :sponsor => db.places.all_with_key(it => it.sponsor, user.id).keys()
+  }
+
+  // An offer and its note are between the holder, the stand-in and the caterer.
+  places = ids.map(id => place_view(db, id, now))
+  if tie is :sponsor { places.map(it => PlaceView { ..it, offer: none }) } else { places }
 }
 
 // ## Places to change

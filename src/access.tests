@@ -6,7 +6,8 @@ import ./account { joined, signed_in }
 import ./main { play }
 import ./parties { plan }
 import ./people { account_of, invited }
-import ./bookings
+import ./handovers
+import ./team { Team }
 
 with scenarios
 
@@ -36,18 +37,25 @@ test "only a caterer can tell what a server's email address is" {
   })
 }
 
-// This is called for each of two users, on one server.
+// This is called twice on one server. Each "customer" is a pair of servers, who make every call
+// between them so that the test has one to copy.
 fn set_up_users(name: Str) -> Customer {
-  (user, signed_out, caterer) = (joined(name), joined("old-{name}"), signed_in("caterer"))
+  friend = "friend-{name}"
+  (team, signed_out) = (Team([name, friend]), joined("old-{name}"))
+  (caterer, (leaver, _)) = (copy team.caterer, invited("left-{name}", :caterer))
   expect signed_out.post("/_calls/sign_out", "").status() == 204
-  caterer.send(Server.people.admit(account_of(caterer, name), :server))
+
   wedding = plan("{name}'s wedding", 6)
-  party_id = caterer.send(Server.parties.add(wedding))
+  party_id = team.party(wedding, [name])
   _ = caterer.send(Server.parties.update(party_id, Edit.of(wedding, wedding)))
-  caterer.send(Server.bookings.book(party_id, [user.send(Server.account.me()).id]))
-  (leaver, _) = invited("left-{name}", :caterer)
+  team.offer(party_id, friend)
+  team.client(name).send(Server.handovers.withdraw(team.place(party_id)))
+  team.offer(party_id, friend)
+  team.client(friend).send(Server.handovers.decline(team.place(party_id)))
+  team.pass(party_id, friend)
+
   Customer {
-    people: [user],
+    people: [team.client(name), team.client(friend)],
     staff: [copy caterer],
     staff_only: [
       "/_calls/people/* /_calls/parties/* /_calls/bookings/* /_calls/attendance/*",

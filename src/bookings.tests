@@ -82,7 +82,7 @@ test "a server sees their own places, and who is free only for those" {
     (wedding, burial) =
       (team.party(plan("Wedding", 6), ["Ada"]), team.party(plan("Burial", 6), ["Bisi"]))
     ada = team.client("Ada")
-    expect ada.send(Server.places.mine()).map(it => it.party.title) == ["Wedding", "Naming"]
+    expect ada.send(Server.places.mine()).held.map(it => it.party.title) == ["Wedding", "Naming"]
     expect ada.send(Server.places.candidates(wedding)).map(it => it.person.name) == ["Chidi"]
     expect ada.send(Server.places.candidates(burial)) fails e and e.kind is :not_found
   })

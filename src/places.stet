@@ -3,13 +3,34 @@ import server/backend { Now, User }
 import ./access
 import ./attendance { Turnout }
 import ./schedule
-import ./shown { Named, place_view, PlaceView }
+import ./shown { Named, PlaceView }
+import ./sponsors
 import ./state { State }
 
 // The user's places at parties that aren't over, soonest first.
-export query mine(user: User, db: State, now: Now) -> List<PlaceView> {
-  places = access.own_place_ids(db, user).map(id => place_view(db, id, now))
-  places.filter(it => it.party.ends > now).sorted_by(it => it.party.starts)
+pub data Mine {
+  held: List<PlaceView>,
+  offered: List<PlaceView>,
+  passed_on: List<PlaceView>,
+  is_trusted: Bool,
+}
+
+export query mine(user: User, db: State, now: Now) -> Mine {
+  offered = current(db, user, :stand_in, now)
+
+  // A place that's being offered back to its sponsor is only listed as an offer.
+  passed_on = current(db, user, :sponsor, now).filter(it => offered.all(other => other.id != it.id))
+  Mine {
+    held: current(db, user, :holder, now),
+    offered,
+    passed_on,
+    is_trusted: sponsors.is_trusted(db, user.id),
+  }
+}
+
+fn current(db: State, user: User, tie: access.Tie, now: Moment) -> List<PlaceView> {
+  not_over = access.own_places(db, user, tie, now).filter(it => it.party.ends > now)
+  not_over.sorted_by(it => it.party.starts)
 }
 
 pub data Candidate { person: Named, turnout: Turnout }

@@ -5,15 +5,6 @@ import ./state { State }
 // A party's form can't describe one that's longer.
 const longest_party = 24h
 
-// The ids of the parties that aren't over at `at`, soonest first.
-pub fn parties_ending_after(db: State, at: Moment) -> List<Text> {
-  db.parties
-    .all_by(it => it.starts)
-    .from(at - longest_party)
-    .keys()
-    .filter(id => db.party(id).ends > at)
-}
-
 // How many places someone holds during a party, counting any at that party itself.
 pub fn places_during(db: State, person_id: Str, party_id: Str) -> Int {
   wanted = db.party(party_id)

@@ -9,7 +9,7 @@ view HomeScreen() at "/" in Shell {
   live mine = await Server.places.mine()
 
   if @me.is_listed {
-    <MyPlaces places={@mine}/>
+    <MyPlaces mine={@mine}/>
   } else if @me.is_caterer {
     <h1>"Welcome, {@me.name}"</h1>
   } else {

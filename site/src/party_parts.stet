@@ -31,7 +31,9 @@ pub view Ticket(party: PartyView, children: view(), ...article) {
       <DateTile at={party.starts}/>
       <div><h3>{party.title}</h3><Facts party={party}/></div>
     </div>
-    <footer>children()</footer>
+    <footer>
+      if party.stage is :called_off { "Called off. Nobody needs to come." } else { children() }
+    </footer>
   </article>
 }
 

@@ -1,0 +1,118 @@
+// A place as its holder, its stand-in and its sponsor see it. Each says who is responsible.
+import calls
+import widgets/toasts
+import ../../src/handovers
+import ../../src/shown { PlaceView }
+import ./offer_dialog { OfferDialog }
+import ./party_parts { Ticket }
+
+pub view HeldTicket(place: PlaceView, is_trusted: Bool) {
+  live decision = calls.deciding_on(place)
+  var is_offering = false
+
+  <Ticket party={place.party}>
+    <p>
+      if place.mark is some(mark) {
+        <strong>"The caterer has marked you: {mark.label}"</strong>
+      } else {
+        <strong>"You're responsible for this place."</strong>
+        if offer_status(place) is some(status) { <small>{status}</small> }
+      }
+    </p>
+    if place.party.stage is :upcoming {
+      if place.offer is none {
+        <button aria-label="Send someone to {place.party.title}" on.click={@is_offering = true}>
+          "Send someone"
+        </button>
+      } else {
+        <button
+          aria-label="Withdraw the offer for {place.party.title}"
+          on.click={await Server.handovers.withdraw(@decision.seen)}
+        >
+          "Withdraw the offer"
+        </button>
+      }
+    }
+  </Ticket>
+  if @is_offering {
+    <OfferDialog place={place} is_trusted={is_trusted} on.close={@is_offering = false}/>
+  }
+}
+
+// How far a pending handover has got, for its holder or the caterer.
+pub fn offer_status(place: PlaceView) -> Text? {
+  offer = try place.offer
+  name = offer.stand_in.name
+  match place.party.stage {
+    :upcoming if offer.is_accepted => "{name} has accepted, and it's waiting for approval."
+    :upcoming => "Offered to {name}, who hasn't answered yet."
+    else => "The handover to {name} wasn't finished in time."
+  }
+}
+
+pub view OfferedTicket(place: PlaceView) {
+  live decision = calls.deciding_on(place)
+  live holder = place.holder.name
+
+  offer = place.offer else return
+
+  <Ticket party={place.party} class.asking={not offer.is_accepted}>
+    if place.party.stage is :begun {
+      <p>
+        <strong>"{@holder} is responsible for this place."</strong>
+        <small>"The handover wasn't finished in time, so you needn't come."</small>
+      </p>
+    } else if offer.is_accepted {
+      <p>
+        <strong>"You've accepted."</strong>
+        <small>"{@holder} is responsible until the caterer approves."</small>
+      </p>
+      <button
+        aria-label="Back out of {place.party.title}"
+        on.click={await Server.handovers.decline(@decision.seen)}
+      >
+        "Back out"
+      </button>
+    } else {
+      <p>
+        <strong>"{@holder} asks you to stand in."</strong>
+        if not offer.note.is_blank() { <q>{offer.note}</q> }
+      </p>
+      <button
+        aria-label="Decline {place.party.title}"
+        on.click={await Server.handovers.decline(@decision.seen)}
+      >
+        "Decline"
+      </button>
+      <button
+        class="primary"
+        aria-label="Accept {place.party.title}"
+        on.click={announce(await Server.handovers.accept(@decision.seen))}
+      >
+        "Accept"
+      </button>
+    }
+  </Ticket>
+}
+
+fn announce(acceptance: handovers.Acceptance) {
+  match acceptance {
+    :handed_over => toasts.show("The place is yours.", kind: :success)
+    :awaiting_approval => toasts.show("Now it's waiting for the caterer's approval.")
+  }
+}
+
+pub view PassedTicket(place: PlaceView) {
+  <Ticket party={place.party}>
+    <p>
+      <strong>"{place.holder.name} is responsible for this place."</strong>
+      <small>
+        if place.mark is some(mark) {
+          "On your record: {mark.label}"
+        } else {
+          "Whether they come goes on your record."
+        }
+      </small>
+    </p>
+  </Ticket>
+}
