@@ -19,7 +19,11 @@ h2 { font-size: 1.35rem }
 .me { display: flex; align-items: center; gap: .5rem; color: inherit; text-decoration: none }
 
 .with-aside { display: grid; gap: 2rem; align-items: start }
-@media (min-width: 58rem) { .with-aside { grid-template-columns: minmax(0, 1fr) 21rem } }
+.with-aside > aside { display: grid; gap: 1.5rem }
+@media (min-width: 58rem) {
+  .with-aside { grid-template-columns: minmax(0, 1fr) 21rem }
+  .with-aside > aside { order: 1 }
+}
 .groups { display: grid; gap: 2rem }
 .groups > section { display: grid; gap: .8rem }
 
@@ -84,3 +88,15 @@ fieldset[name=code] { display: contents }
 .tally, .marks { display: inline-flex; flex-wrap: wrap; gap: .4rem }
 .marks .came[aria-pressed=true] { background: var(--success-soft); border-color: var(--success-mark); color: var(--success) }
 .marks .no_show[aria-pressed=true] { background: var(--destructive-soft); border-color: var(--destructive); color: var(--destructive) }
+
+/* People and their records */
+.person, .right { display: inline-flex; align-items: center; gap: .65rem }
+.person small { display: block; font-weight: normal; color: var(--muted-foreground) }
+.beads { display: inline-flex; gap: .2em; vertical-align: middle }
+.bead { display: grid; place-items: center; width: 1.4em; height: 1.4em; border: 1.5px dashed var(--input); border-radius: 50% }
+.bead svg { width: .85em; height: .85em; stroke-width: 3.5 }
+.bead.came { border: 0; background: var(--gold); color: var(--indigo) }
+.bead.missed { border: 0; background: #c8402a; color: white }
+.standing { display: grid; gap: .5rem; padding: 1.5rem; border-radius: calc(var(--radius) + 4px) }
+.standing .beads { margin-bottom: .5rem; font-size: 2rem }
+.standing p { color: #dcdef7 }

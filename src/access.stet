@@ -30,14 +30,25 @@ pub fn check_may_fill(db: State, user: User, party_id: Str, now: Moment) {
   check_upcoming(db.party(party_id), now)
 }
 
+// Someone whose affairs the user may look into. Only this module can make one.
+pub check Subject { pub readonly id: Text }
+
+pub fn look_into(db: State, user: User, person_id: Str) -> Subject {
+  claim if succeeds { result.id == user.id or roles.is_caterer(user.role) }
+
+  may_look = person_id == user.id or roles.is_caterer(user.role)
+  if not may_look or not db.people.has(person_id) { fail calls.not_found() }
+  Subject { id: person_id }
+}
+
 // What a server has to do with a place, which is their only way to see it.
 pub type Tie = holder | stand_in | sponsor
 
-pub fn own_places(db: State, user: User, tie: Tie, now: Moment) -> List<PlaceView> {
+pub fn places_of(db: State, subject: Subject, tie: Tie, now: Moment) -> List<PlaceView> {
   ids = match tie {
-    :holder => db.places.all_with_key(it => it.holder, user.id).keys()
-    :stand_in => db.places.all_with_key(it => it.stand_in, user.id).keys()
-    :sponsor => db.places.all_with_key(it => it.sponsor, user.id).keys()
+    :holder => db.places.all_with_key(it => it.holder, subject.id).keys()
+    :stand_in => db.places.all_with_key(it => it.stand_in, subject.id).keys()
+    :sponsor => db.places.all_with_key(it => it.sponsor, subject.id).keys()
   }
 
   // An offer and its note are between the holder, the stand-in and the caterer.

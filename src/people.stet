@@ -9,10 +9,12 @@ import server/backend { After, Staff, Tx }
 import server/members { Member }
 import server/password_reset
 import ./account_mail
+import ./attendance { Turnout }
 import ./handovers
 import ./person { Name, Person }
 import ./roles { Role }
 import ./schedule
+import ./sponsors { Standing }
 import ./state { database, State }
 
 pub table Status | label: Str {
@@ -24,8 +26,6 @@ pub table Status | label: Str {
 }
 
 pub data Account { key id: Text, name: Text, email: Text, status: Status }
-
-pub Account is fields.Fields
 
 fn Account.new(db: State, member: Member) -> Account {
   status = status_of(
@@ -60,8 +60,20 @@ pub fn add_first_caterer() {
   )
 }
 
-export query list(_: Staff) -> List<Account> {
-  database.members().list().items.map(member => Account(database.state(), member))
+pub data Row { account: Account, turnout: Turnout, standing: Standing }
+
+pub Row is fields.Fields
+
+fn Row.new(db: State, member: Member) -> Row {
+  Row {
+    account: Account(db, member),
+    turnout: attendance.turnout_of(db, member.id),
+    standing: Standing(db, member.id),
+  }
+}
+
+export query list(_: Staff) -> List<Row> {
+  database.members().list().items.map(member => Row(database.state(), member))
 }
 
 // Adds someone, and mails them a link. Until they've used it, inviting them again sends a new one.

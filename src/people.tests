@@ -15,7 +15,8 @@ pub fn invited(name: Str, role: Role = :server) -> (TestClient, Text) {
 }
 
 pub fn account_of(caterer: TestClient, name: Str) -> Seen<Account> {
-  Seen.of(caterer.send(Server.people.list()).first_where(it => it.name == name) else never)
+  accounts = caterer.send(Server.people.list()).map(it => it.account)
+  Seen.of(accounts.first_where(it => it.name == name) else never)
 }
 
 test "someone who asks to join waits until the caterer puts them on the list" with test_tabs {

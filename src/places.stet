@@ -4,7 +4,7 @@ import ./access
 import ./attendance { Turnout }
 import ./schedule
 import ./shown { Named, PlaceView }
-import ./sponsors
+import ./sponsors { Standing }
 import ./state { State }
 
 // The user's places at parties that aren't over, soonest first.
@@ -12,7 +12,7 @@ pub data Mine {
   held: List<PlaceView>,
   offered: List<PlaceView>,
   passed_on: List<PlaceView>,
-  is_trusted: Bool,
+  standing: Standing,
 }
 
 export query mine(user: User, db: State, now: Now) -> Mine {
@@ -24,12 +24,13 @@ export query mine(user: User, db: State, now: Now) -> Mine {
     held: current(db, user, :holder, now),
     offered,
     passed_on,
-    is_trusted: sponsors.is_trusted(db, user.id),
+    standing: Standing(db, user.id),
   }
 }
 
 fn current(db: State, user: User, tie: access.Tie, now: Moment) -> List<PlaceView> {
-  not_over = access.own_places(db, user, tie, now).filter(it => it.party.ends > now)
+  subject = access.look_into(db, user, user.id)
+  not_over = access.places_of(db, subject, tie, now).filter(it => it.party.ends > now)
   not_over.sorted_by(it => it.party.starts)
 }
 

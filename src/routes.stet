@@ -9,6 +9,7 @@ import ./handovers
 import ./parties
 import ./places
 import ./people
+import ./records
 import ./reset
 import ./state { database }
 
@@ -27,6 +28,7 @@ pub fn add(edit router: backend.Router) {
   parties.add_routes(edit router)
   people.add_routes(edit router)
   places.add_routes(edit router)
+  records.add_routes(edit router)
   reset.add_routes(edit router)
   backend.add_sign_out(edit router, database)
   router.background(() => account_mail.send_codes(database))

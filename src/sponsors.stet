@@ -41,3 +41,11 @@ fn outcome_of(db: State, place: Place) -> Outcome? {
 pub fn is_trusted(db: State, sponsor_id: Str) -> Bool {
   trust.is_trusted(outcomes_of(db, sponsor_id))
 }
+
+// What the page is sent. `last_three` is latest first.
+pub data Standing { last_three: List<Bool>, is_trusted: Bool }
+
+pub fn Standing.new(db: State, sponsor_id: Str) -> Standing {
+  outcomes = outcomes_of(db, sponsor_id)
+  Standing { last_three: trust.last_three(outcomes), is_trusted: trust.is_trusted(outcomes) }
+}

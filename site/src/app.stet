@@ -9,6 +9,7 @@ import ./parties_screen
 import ./party_screen
 import ./people_screen
 import ./plan_screens
+import ./record_screens
 import ./reset_screens
 import ./sign_in { Welcome }
 

@@ -35,6 +35,9 @@ pub view Shell(children: view()) in Layout {
         if @me.is_caterer {
           <NavLink section="parties"><Icon name={icons.party_popper}/>"Parties"</NavLink>
           <NavLink section="people"><Icon name={icons.users}/>"The list"</NavLink>
+        } else if @me.is_listed {
+          <NavLink section=""><Icon name={icons.ticket}/>"My places"</NavLink>
+          <NavLink section="record"><Icon name={icons.award}/>"My record"</NavLink>
         }
       </nav>
       <div class="row">

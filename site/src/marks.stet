@@ -31,6 +31,12 @@ pub view MarkIcon(came: Bool) {
   if came { <Icon name={icons.check}/> } else { <Icon name={icons.x}/> }
 }
 
+pub view MarkBadge(mark: Mark?) {
+  <span class="badge" class.success={mark == :came} class.danger={mark == :no_show}>
+    {mark?.label else "Not marked yet"}
+  </span>
+}
+
 pub fn turnout_text(turnout: Turnout) -> Text {
   total = turnout.came + turnout.missed
   if total == 0 { "No parties yet" } else { "Came to {turnout.came} of {total}" }

@@ -1,5 +1,6 @@
 // A server's first screen: what needs their answer, where they're due, and whom they've sent.
 import ../../src/places { Mine }
+import ./standing { StandingCard }
 import ./tickets { HeldTicket, OfferedTicket, PassedTicket }
 
 pub view MyPlaces(mine: Mine) {
@@ -18,7 +19,9 @@ pub view MyPlaces(mine: Mine) {
         if mine.held.is_empty() {
           <p class="empty">"You aren't booked for any party just now."</p>
         }
-        for place in mine.held { <HeldTicket place={place} is_trusted={mine.is_trusted}/> }
+        for place in mine.held {
+          <HeldTicket place={place} is_trusted={mine.standing.is_trusted}/>
+        }
       </section>
       if not mine.passed_on.is_empty() {
         <section class="passed">
@@ -27,5 +30,6 @@ pub view MyPlaces(mine: Mine) {
         </section>
       }
     </div>
+    <aside><StandingCard standing={mine.standing}/></aside>
   </div>
 }
