@@ -100,3 +100,14 @@ fieldset[name=code] { display: contents }
 .standing { display: grid; gap: .5rem; padding: 1.5rem; border-radius: calc(var(--radius) + 4px) }
 .standing .beads { margin-bottom: .5rem; font-size: 2rem }
 .standing p { color: #dcdef7 }
+
+/* The caterer's desk and rosters */
+.handover { display: flex; flex-wrap: wrap; align-items: start; gap: .4rem 1rem }
+.handover .note { flex-basis: 100% }
+.party-links { display: grid; margin-block: .5rem }
+.party-links a { display: flex; align-items: center; gap: .8rem; margin-inline: -.5rem; padding: .5rem; border-radius: var(--radius); color: inherit; text-decoration: none }
+.party-links a:hover { background: var(--muted) }
+.party-links a > :last-child { display: grid; justify-items: start; gap: .1rem; overflow-wrap: anywhere }
+.party-links small { color: var(--muted-foreground) }
+.holder { color: inherit; font-weight: 600; text-decoration: none }
+.holder:hover { text-decoration: underline }

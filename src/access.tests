@@ -59,7 +59,7 @@ fn set_up_users(name: Str) -> Customer {
     staff: [copy caterer],
     staff_only: [
       "/_calls/people/* /_calls/parties/* /_calls/bookings/* /_calls/attendance/*",
-      "/_calls/handovers/approve /_calls/handovers/refuse",
+      "/_calls/desk/* /_calls/handovers/approve /_calls/handovers/refuse",
     ],
     refused: [(signed_out, "/_calls/account/me")],
     leavers: [

@@ -51,7 +51,14 @@ fn planned_party(plan: Plan, now: Moment) -> Party {
   }
 }
 
-pub data Summary { party: PartyView, booked: Int, came: Int, missed: Int, to_mark: Int }
+pub data Summary {
+  party: PartyView,
+  booked: Int,
+  pending: Int,
+  came: Int,
+  missed: Int,
+  to_mark: Int,
+}
 
 pub Summary is fields.Fields
 
@@ -60,6 +67,11 @@ pub fn Summary.new(db: State, id: Str, now: Moment) -> Summary {
   shown_party = party_view(db, id, now)
   Summary {
     booked: places.size,
+    pending: if shown_party.stage is :upcoming {
+      places.count(it => it.offer is not none)
+    } else {
+      0
+    },
     came: places.count(it => it.mark == :came),
     missed: places.count(it => it.mark == :no_show),
     to_mark: if shown_party.stage is :begun { places.count(it => it.mark is none) } else { 0 },

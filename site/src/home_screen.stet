@@ -1,6 +1,7 @@
 // The first screen, which depends on who is signed in.
 import ../../src/account
 import ../../src/places
+import ./caterers_desk { CaterersDesk }
 import ./layout { Shell }
 import ./my_places { MyPlaces }
 
@@ -11,7 +12,7 @@ view HomeScreen() at "/" in Shell {
   if @me.is_listed {
     <MyPlaces mine={@mine}/>
   } else if @me.is_caterer {
-    <h1>"Welcome, {@me.name}"</h1>
+    <CaterersDesk/>
   } else {
     <h1>"You've asked to join"</h1>
     <p class="empty">"Your places will show here once the caterer has put you on the list."</p>

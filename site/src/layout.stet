@@ -33,6 +33,7 @@ pub view Shell(children: view()) in Layout {
       <a class="brand" href="/"><Icon name={icons.hand_platter}/>"In My Place"</a>
       <nav>
         if @me.is_caterer {
+          <NavLink section=""><Icon name={icons.clipboard_check}/>"Desk"</NavLink>
           <NavLink section="parties"><Icon name={icons.party_popper}/>"Parties"</NavLink>
           <NavLink section="people"><Icon name={icons.users}/>"The list"</NavLink>
         } else if @me.is_listed {

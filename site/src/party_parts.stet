@@ -40,6 +40,11 @@ pub view Ticket(party: PartyView, children: view(), ...article) {
 pub view Tally(summary: Summary) {
   <span class="tally">
     if summary.party.stage is :called_off { <span class="badge">"Called off"</span> }
+    if summary.pending > 0 {
+      <span class="badge warning">
+        "{summary.pending.with_noun("handover", "handovers")} pending"
+      </span>
+    }
     if summary.to_mark > 0 {
       <span class="badge warning">"{summary.to_mark} to mark"</span>
     }

@@ -6,6 +6,8 @@ import widgets/dialog
 import widgets/menus { Menu, MenuItem }
 import ../../src/bookings
 import ../../src/shown { Named, PlaceView }
+import ./approvals { ApprovalButtons }
+import ./tickets { offer_status }
 import ./marks { MarkButtons }
 import ./picker { ServerPicker }
 
@@ -13,8 +15,11 @@ pub view RosterRow(place: PlaceView) {
   <li>
     <Avatar name={place.holder.name}/>
     <div>
-      <strong class="holder">{place.holder.name}</strong>
+      <a class="holder" href="/people/{place.holder.id}">{place.holder.name}</a>
+      if place.sponsor is some(sponsor) { <small>"Sent by {sponsor.name}"</small> }
+      if offer_status(place) is some(status) { <small class="warning">{status}</small> }
     </div>
+    if place.party.stage is :upcoming { <ApprovalButtons place={place}/> }
     if place.party.stage is :begun { <MarkButtons place={place}/> }
     <PlaceMenu place={place}/>
   </li>
