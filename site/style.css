@@ -13,7 +13,7 @@
 }
 
 h1 { font-size: 2rem; overflow-wrap: anywhere }
-h2 { font-size: 1.35rem }
+h2 { font-family: var(--font-heading); font-size: 1.4rem }
 
 .shell > header { border-top: 5px solid; border-image: var(--aso-oke) 5 0 0 }
 .me { display: flex; align-items: center; gap: .5rem; color: inherit; text-decoration: none }
@@ -25,11 +25,12 @@ h2 { font-size: 1.35rem }
   .with-aside > aside { order: 1 }
 }
 .groups { display: grid; gap: 2rem }
-.groups > section { display: grid; gap: .8rem }
+.groups > section { display: grid; grid-template-columns: minmax(0, 1fr); gap: .8rem }
+.groups > section > *, .ticket :is(p, ul), .standing > * { margin: 0 }
 
 .adire {
   color: white;
-  background: radial-gradient(circle, #fff1 0 3px, #0000 4px 10px, #ffffff0d 11px 13px, #0000 14px)
+  background: radial-gradient(circle, #ffffff0d 0 3px, #0000 4px 10px, #ffffff08 11px 13px, #0000 14px)
     0 0 / 44px 44px var(--indigo);
 }
 
@@ -70,9 +71,10 @@ fieldset[name=code] { display: contents }
 .ticket h3 { margin-bottom: .35rem; font-size: 1.2rem; overflow-wrap: anywhere }
 .ticket > footer {
   display: flex; flex-wrap: wrap; align-items: center; gap: .6rem; padding: .8rem 1rem;
-  border-top: 1px dashed var(--input); background: var(--muted);
+  border-top: 1px dashed var(--input);
 }
 .ticket > footer > :is(p, div):first-child { flex: 1 1 16rem }
+.ticket.asking button:not(.primary, :hover) { background: var(--card) }
 .ticket > footer p > :is(small, q) { display: block; font-size: .9em; color: var(--muted-foreground); overflow-wrap: anywhere }
 .ticket.asking { border-color: var(--gold); box-shadow: 0 0 0 3px color-mix(in srgb, var(--gold) 22%, transparent) }
 .ticket.asking > footer { background: var(--warning-soft) }
@@ -80,14 +82,15 @@ fieldset[name=code] { display: contents }
 
 /* Choosing servers */
 .booking { display: grid; grid-template-columns: 1fr auto; align-items: start; gap: .5rem }
+.picker input { width: 100% }
 .picker [role=listbox] { max-height: 15rem; margin-top: .4rem; overflow-y: auto }
 .picker [role=option] { display: flex; justify-content: space-between; gap: 1rem }
 .chosen { padding: .7rem; border-radius: var(--radius); background: var(--selected) }
 
 /* Marking who came */
 .tally, .marks { display: inline-flex; flex-wrap: wrap; gap: .4rem }
-.marks .came[aria-pressed=true] { background: var(--success-soft); border-color: var(--success-mark); color: var(--success) }
-.marks .no_show[aria-pressed=true] { background: var(--destructive-soft); border-color: var(--destructive); color: var(--destructive) }
+.marks .came[aria-pressed=true] { background: var(--success); color: var(--background) }
+.marks .no_show[aria-pressed=true] { background: var(--destructive); color: var(--background) }
 
 /* People and their records */
 .person, .right { display: inline-flex; align-items: center; gap: .65rem }
@@ -109,5 +112,12 @@ fieldset[name=code] { display: contents }
 .party-links a:hover { background: var(--muted) }
 .party-links a > :last-child { display: grid; justify-items: start; gap: .1rem; overflow-wrap: anywhere }
 .party-links small { color: var(--muted-foreground) }
+.roster > li { flex-wrap: wrap; align-items: center }
+.roster > li > div:first-of-type { flex: 1 1 12rem }
+.roster small { white-space: normal }
+@media (max-width: 40rem) {
+  .roster :is(.marks, .row) { order: 1; flex: 1 0 100% }
+  .roster :is(.marks, .row) button { flex: 1 }
+}
 .holder { color: inherit; font-weight: 600; text-decoration: none }
 .holder:hover { text-decoration: underline }

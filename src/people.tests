@@ -1,6 +1,6 @@
 import test_tabs { css, open_tab }
 import server/scenarios { TestClient, anonymous, becomes_true, checkpoint }
-import ./account { join_by_form, joined, mailed_code, signed_in }
+import ./account { address_of, join_by_form, joined, mailed_code, signed_in }
 import ./main { play }
 import ./reset
 
@@ -9,7 +9,7 @@ with scenarios
 // Returns someone whom the caterer has invited, and their account's id.
 pub fn invited(name: Str, role: Role = :server) -> (TestClient, Text) {
   (caterer, since) = (signed_in("caterer"), checkpoint())
-  caterer.send(Server.people.invite(name, "{name.lower_ascii()}@example.com", role))
+  caterer.send(Server.people.invite(name, address_of(name), role))
   anonymous().send(Server.reset.set_password(mailed_code(name, since), "a-password"))
   (signed_in(name), account_of(caterer, name).value.id)
 }

@@ -52,9 +52,15 @@ view RecordTables(record: Record) {
 
 view EntryTable(entries: List<Entry>, label: Str, shows_holder: Bool) {
   live columns = [
-    data_table.column("holder", "Stand-in", hidden: not shows_holder, cell_class: "wrap"),
-    data_table.column("party", "Party", cell_class: "wrap"),
-    data_table.column("starts", "When"),
+    data_table.column(
+      "holder",
+      "Stand-in",
+      sortable: false,
+      hidden: not shows_holder,
+      cell_class: "wrap",
+    ),
+    data_table.column("party", "Party", sortable: false, cell_class: "wrap"),
+    data_table.column("starts", "When", sortable: false),
     data_table.column("result", "Result", cell_class: "card-top", has_data: false),
   ]
   live table = data_table.table(entries, it => it.id, @columns)

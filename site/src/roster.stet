@@ -17,7 +17,7 @@ pub view RosterRow(place: PlaceView) {
     <div>
       <a class="holder" href="/people/{place.holder.id}">{place.holder.name}</a>
       if place.sponsor is some(sponsor) { <small>"Sent by {sponsor.name}"</small> }
-      if offer_status(place) is some(status) { <small class="warning">{status}</small> }
+      if offer_status(place) is some(status) { <small>{status}</small> }
     </div>
     if place.party.stage is :upcoming { <ApprovalButtons place={place}/> }
     if place.party.stage is :begun { <MarkButtons place={place}/> }
