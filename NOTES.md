@@ -30,7 +30,7 @@ The brief is silent on these. Each says what the app does today.
 - Nobody has two places at the same time.
 - Once a party has begun or is called off, its details and who is responsible for each place are fixed.
 - Nobody is marked before the party begins, or for a party that's called off.
-- A place's history is never rewritten.
+- A party's history is never rewritten.
 
 ## Other rules
 - All times are Lagos time, wherever the reader is.
@@ -40,6 +40,7 @@ The brief is silent on these. Each says what the app does today.
 - A stand-in who has accepted one place can't accept another at the same time, even while the caterer is deciding.
 - When the caterer gives a place to someone else, any pending handover ends, and the place has no sponsor.
 - The caterer can correct or clear a mark at any time, and the sponsor's record follows.
+- A server sees the last 20 things that concerned them. A caterer sees all of a party's history.
 - Anyone can ask to join, and then waits for the caterer. Someone whom the caterer invites is on the list at once.
 - Taking someone off the list signs them out, ends the offers made to them, and keeps their record. They can be put back.
 - Only a caterer changes a name, so that nobody can pass as someone else.

@@ -121,3 +121,11 @@ fieldset[name=code] { display: contents }
 }
 .holder { color: inherit; font-weight: 600; text-decoration: none }
 .holder:hover { text-decoration: underline }
+
+/* News, strung on a line */
+.news { max-height: 32rem; margin: .8rem 0 0; padding: 0 0 0 .3rem; overflow-y: auto; list-style: none }
+.news li { position: relative; padding: 0 0 .9rem 1rem; border-inline-start: 1px solid var(--border); overflow-wrap: anywhere }
+.news li::before { content: ""; position: absolute; top: .45em; left: -4px; width: 7px; height: 7px; border-radius: 50%; background: var(--input) }
+.news li:first-child::before { background: var(--primary) }
+.news p { margin: 0 }
+.news small { color: var(--muted-foreground) }

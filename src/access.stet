@@ -2,6 +2,7 @@
 // that takes `Staff` is for caterers alone.
 import calls { Seen }
 import server/backend { Staff, Tx, User }
+import ./history { News }
 import ./party { Party }
 import ./place { Place }
 import ./roles
@@ -54,6 +55,11 @@ pub fn places_of(db: State, subject: Subject, tie: Tie, now: Moment) -> List<Pla
   // An offer and its note are between the holder, the stand-in and the caterer.
   places = ids.map(id => place_view(db, id, now))
   if tie is :sponsor { places.map(it => PlaceView { ..it, offer: none }) } else { places }
+}
+
+pub fn own_news(db: State, user: User, count: Int) -> List<News> {
+  newest = db.events.all_with_key(it => it.told, user.id).reversed().limit(count)
+  newest.map(row => News(db, row.key(), row.value(), user.id))
 }
 
 // ## Places to change

@@ -2,6 +2,8 @@
 import calls { Seen }
 import server/backend { Staff, Tx }
 import ./access
+import ./event { PersonStep }
+import ./history
 import ./place { Mark, Place }
 import ./shown { PlaceView }
 import ./state { State }
@@ -16,6 +18,13 @@ export mutation set_mark(
 ) {
   saved = access.place_to_mark(db, staff, seen, tx.now)
   db.places.put(seen.value.id, Place { ..saved, mark })
+  step: PersonStep = match mark {
+    some(:came) => :came
+    some(:no_show) => :no_show
+    none => :unmarked
+  }
+
+  history.note_holder(edit db, edit tx, saved, step)
 }
 
 // How often someone has turned up for the places that were theirs on the day.

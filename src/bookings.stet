@@ -2,6 +2,7 @@
 import calls { Seen }
 import server/backend { Staff, Tx }
 import ./access
+import ./history
 import ./place { Place }
 import ./schedule
 import ./shown { PlaceView }
@@ -18,7 +19,9 @@ export mutation book(
   access.check_upcoming(access.any_party(db, staff, party_id), tx.now)
   for holder_id in person_ids {
     schedule.check_free(db, holder_id, party_id)
-    db.places.insert(tx.new_id(), Place { party_id, holder_id })
+    booked = Place { party_id, holder_id }
+    db.places.insert(tx.new_id(), booked)
+    history.note_holder(edit db, edit tx, booked, :booked)
   }
 }
 
@@ -34,10 +37,19 @@ export mutation give_to(
   if holder_id == saved.holder_id { fail calls.invalid("That place is already theirs.") }
   schedule.check_free(db, holder_id, party_id)
   db.places.put(seen.value.id, Place { party_id, holder_id })
+  note_ended_offer(edit db, edit tx, saved)
+  history.note_handover(edit db, edit tx, saved, :rebooked, holder_id)
 }
 
 // For a party that needs fewer servers than were booked.
 export mutation remove(staff: Staff, edit db: State, edit tx: Tx, seen: Seen<PlaceView>) {
-  _ = access.place_to_arrange(db, staff, seen, tx.now)
+  saved = access.place_to_arrange(db, staff, seen, tx.now)
   db.places.remove(seen.value.id)
+  note_ended_offer(edit db, edit tx, saved)
+  history.note_holder(edit db, edit tx, saved, :removed)
+}
+
+fn note_ended_offer(edit db: State, edit tx: Tx, saved: Place) {
+  offer = saved.offer else return
+  history.note_handover(edit db, edit tx, saved, :overtaken, offer.stand_in_id)
 }

@@ -3,6 +3,8 @@
 import calls { Seen }
 import server/backend { Staff, Tx }
 import ./access
+import ./event { HandoverStep }
+import ./history
 import ./party { Note }
 import ./place { Offer, Place }
 import ./schedule
@@ -25,11 +27,12 @@ export mutation offer(
   if stand_in_id == saved.holder_id { fail calls.invalid("You can't stand in for yourself.") }
   schedule.check_free(db, stand_in_id, saved.party_id)
   db.places.put(seen.value.id, Place { ..saved, offer: Offer { stand_in_id, note } })
+  history.note_handover(edit db, edit tx, saved, :offered, stand_in_id)
 }
 
 export mutation withdraw(edit db: State, edit tx: Tx, seen: Seen<PlaceView>) {
   saved = access.own_place(db, tx, seen)
-  end_offer(edit db, seen.value.id, saved)
+  end_offer(edit db, edit tx, seen.value.id, saved, :withdrawn)
 }
 
 pub type Acceptance = handed_over | awaiting_approval
@@ -41,9 +44,11 @@ export mutation accept(edit db: State, edit tx: Tx, seen: Seen<PlaceView>) -> Ac
   schedule.check_may_accept(db, tx.user_id, saved.party_id, tx.now)
   if sponsors.is_trusted(db, saved.holder_id) {
     db.places.put(seen.value.id, saved.passed_to(pending.stand_in_id))
+    history.note_handover(edit db, edit tx, saved, :handed_over, pending.stand_in_id)
     :handed_over
   } else {
     db.places.put(seen.value.id, Place { ..saved, offer: Offer { ..pending, is_accepted: true } })
+    history.note_handover(edit db, edit tx, saved, :accepted, pending.stand_in_id)
     :awaiting_approval
   }
 }
@@ -51,7 +56,7 @@ export mutation accept(edit db: State, edit tx: Tx, seen: Seen<PlaceView>) -> Ac
 // This is also how a stand-in backs out while the caterer is deciding.
 export mutation decline(edit db: State, edit tx: Tx, seen: Seen<PlaceView>) {
   saved = access.offered_place(db, tx, seen)
-  end_offer(edit db, seen.value.id, saved)
+  end_offer(edit db, edit tx, seen.value.id, saved, :declined)
 }
 
 export mutation approve(staff: Staff, edit db: State, edit tx: Tx, seen: Seen<PlaceView>) {
@@ -64,18 +69,21 @@ export mutation approve(staff: Staff, edit db: State, edit tx: Tx, seen: Seen<Pl
   // They may have been booked elsewhere since they accepted.
   schedule.check_free(db, stand_in_id, saved.party_id)
   db.places.put(seen.value.id, saved.passed_to(stand_in_id))
+  history.note_handover(edit db, edit tx, saved, :approved, stand_in_id)
 }
 
 export mutation refuse(staff: Staff, edit db: State, edit tx: Tx, seen: Seen<PlaceView>) {
   saved = access.place_to_arrange(db, staff, seen, tx.now)
-  end_offer(edit db, seen.value.id, saved)
+  end_offer(edit db, edit tx, seen.value.id, saved, :refused)
 }
 
 // For someone who is leaving the list, so that nobody goes on waiting for their answer.
 pub fn refuse_offers_to(edit db: State, edit tx: Tx, person_id: Str) {
   for id in db.places.all_with_key(it => it.stand_in, person_id).keys() {
     saved = db.places.get(id) else continue
-    if db.party(saved.party_id).stage(tx.now) is :upcoming { end_offer(edit db, id, saved) }
+    if db.party(saved.party_id).stage(tx.now) is :upcoming {
+      end_offer(edit db, edit tx, id, saved, :refused)
+    }
   }
 }
 
@@ -83,7 +91,7 @@ fn pending_offer(saved: Place) -> Offer {
   saved.offer else fail calls.invalid("That place isn't on offer.")
 }
 
-fn end_offer(edit db: State, id: Str, saved: Place) {
-  _ = pending_offer(saved)
+fn end_offer(edit db: State, edit tx: Tx, id: Str, saved: Place, step: HandoverStep) {
+  history.note_handover(edit db, edit tx, saved, step, pending_offer(saved).stand_in_id)
   db.places.put(id, Place { ..saved, offer: none })
 }

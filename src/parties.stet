@@ -5,6 +5,7 @@ import time { Date, TimeOfDay }
 import server/backend { Now, Staff, Tx }
 import ../share/lagos
 import ./access
+import ./history { News }
 import ./party { Naira, Note, Party, Title, Venue }
 import ./schedule
 import ./shown { party_view, PartyView, place_view, PlaceView }
@@ -83,13 +84,15 @@ export query list(_: Staff, db: State, now: Now) -> List<Summary> {
   db.parties.all().keys().map(id => Summary(db, id, now))
 }
 
-pub data Roster { summary: Summary, places: List<PlaceView> }
+pub data Roster { summary: Summary, places: List<PlaceView>, news: List<News> }
 
 export query get(staff: Staff, db: State, now: Now, id: Text) -> Roster {
   _ = access.any_party(db, staff, id)
   places =
     db.places.all_with_key(it => it.party, id).keys().map(place_id => place_view(db, place_id, now))
+  newest_first = db.events.all_with_key(it => it.party, id).reversed()
   Roster {
+    news: newest_first.map(row => News(db, row.key(), row.value(), staff.id)),
     summary: Summary(db, id, now),
     places: places.sorted_by(it => it.holder.name.lower_ascii()),
   }
@@ -120,6 +123,7 @@ export mutation update(
     fail calls.invalid("{db.name_of(person_id)} has a place at another party at that time.")
   }
 
+  if changed != saved { history.note_party(edit db, edit tx, id, :changed) }
   Plan(changed)
 }
 
@@ -133,4 +137,5 @@ export mutation call_off(staff: Staff, edit db: State, edit tx: Tx, seen: Seen<P
   }
 
   db.parties.put(id, Party { ..saved, is_called_off: true })
+  history.note_party(edit db, edit tx, id, :called_off)
 }

@@ -2,6 +2,7 @@
 import server/backend { Now, User }
 import ./access
 import ./attendance { Turnout }
+import ./history { News }
 import ./schedule
 import ./shown { Named, PlaceView }
 import ./sponsors { Standing }
@@ -13,6 +14,7 @@ pub data Mine {
   offered: List<PlaceView>,
   passed_on: List<PlaceView>,
   standing: Standing,
+  news: List<News>,
 }
 
 export query mine(user: User, db: State, now: Now) -> Mine {
@@ -25,6 +27,7 @@ export query mine(user: User, db: State, now: Now) -> Mine {
     offered,
     passed_on,
     standing: Standing(db, user.id),
+    news: access.own_news(db, user, count: 20),
   }
 }
 

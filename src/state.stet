@@ -2,6 +2,7 @@
 import server/members
 import server/saved_state
 import server/store
+import ./event { Event, EventIndexes }
 import ./party { Party }
 import ./place { Place, PlaceIndexes }
 import ./rules
@@ -19,6 +20,7 @@ pub type State {
   pub people: store.Table<Text, Person> = store.Table(),  // by account id
   pub parties: store.Table<Text, Party, store.InMemory, PartyIndexes> = store.Table(),
   pub places: store.Table<Text, Place, store.InMemory, PlaceIndexes> = store.Table(),
+  pub events: store.Table<Text, Event, store.InMemory, EventIndexes> = store.Table(),
 }
 
 pub State is store.Tables
@@ -42,7 +44,7 @@ pub State is saved_state.Stored {
   // This runs after every change, whichever mutation made it. If a rule is broken, nothing is
   // saved.
   fn rules(before: State, after: State, edit tx: saved_state.Tx) {
-    State { people, parties, places } = after
+    State { people, parties, places, events } = after
     is_caterer = roles.is_caterer(tx.role)
 
     is_just_joining = people.all_changes(before.people, (id, was, person) => {
@@ -121,6 +123,12 @@ pub State is saved_state.Stored {
     kept_sponsors =
       tx.keeps_rule("a place's sponsor is the last person who passed it", have_right_sponsors)
     proved require kept_sponsors
+
+    kept_history = tx.keeps_rule(
+      "the history is never rewritten",
+      events.all_old_rows(before.events, _ => false),
+    )
+    proved require kept_history
 
     has_no_clash = places.all_new_values(
       before.places,

@@ -25,6 +25,13 @@ fn sample_state(first_place: Place) -> State {
   sample.people.insert("newcomer", Person { name: "Newcomer", listing: :waiting })
   sample.parties.insert("wedding", wedding)
   sample.places.insert("1", first_place)
+  sample.events.insert("1", Event {
+    party_id: "wedding",
+    at: starts,
+    what: :to_party(:changed),
+    told: [],
+  })
+
   sample
 }
 
@@ -138,4 +145,8 @@ test "a place's sponsor is the last person who passed it" {
   expect broken_by_step("caterer", from_chidi, Place { ..passed, sponsor_id: "chidi" }) == rule
   expect broken_by_step(each("ada", "caterer"), passed, Place { ..passed, sponsor_id: none })
     == rule
+}
+
+test "the history is never rewritten" {
+  expect broken_by("caterer", db => db.events.remove("1")) == "the history is never rewritten"
 }

@@ -1,5 +1,6 @@
 // A server's first screen: what needs their answer, where they're due, and whom they've sent.
 import ../../src/places { Mine }
+import ./news_list { NewsList }
 import ./standing { StandingCard }
 import ./tickets { HeldTicket, OfferedTicket, PassedTicket }
 
@@ -30,6 +31,9 @@ pub view MyPlaces(mine: Mine) {
         </section>
       }
     </div>
-    <aside><StandingCard standing={mine.standing}/></aside>
+    <aside>
+      <StandingCard standing={mine.standing}/>
+      <NewsList title="Lately" news={mine.news} names_party={true}/>
+    </aside>
   </div>
 }

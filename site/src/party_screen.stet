@@ -1,8 +1,9 @@
 // One party, as the caterer sees it.
 import calls
 import widgets/dialog
-import ../../src/parties { Summary }
+import ../../src/parties { Roster, Summary }
 import ./layout { Shell }
+import ./news_list { NewsList }
 import ./party_parts { Facts, Tally }
 import ./picker { BookingForm }
 import ./roster { RosterRow }
@@ -26,15 +27,24 @@ view PartyScreen(id: Text) at "/parties/{id}" in Shell {
   <PartyHeader summary={@summary}/>
   <Facts party={@party}/>
   if @party.stage is :called_off { <p class="alert warning">"This party was called off."</p> }
+  <div class="with-aside">
+    <div class="groups"><Places roster={@roster}/></div>
+    <aside><NewsList title="History" news={@roster.news} names_party={false}/></aside>
+  </div>
+}
+
+view Places(roster: Roster) {
+  summary = roster.summary
+
   <section>
-    <header>
-      <h2>{@summary.booked.with_noun("place", "places")}</h2>
-      <Tally summary={@summary}/>
+    <header class="row">
+      <h2>{summary.booked.with_noun("place", "places")}</h2>
+      <Tally summary={summary}/>
     </header>
-    if @party.stage is :upcoming { <BookingForm party_id={id}/> }
-    if @roster.places.is_empty() { <p class="empty">"Nobody is booked."</p> }
+    if summary.party.stage is :upcoming { <BookingForm party_id={summary.party.id}/> }
+    if roster.places.is_empty() { <p class="empty">"Nobody is booked."</p> }
     <ul class="list roster">
-      for place in @roster.places { <RosterRow place={place}/> }
+      for place in roster.places { <RosterRow place={place}/> }
     </ul>
   </section>
 }

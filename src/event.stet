@@ -1,0 +1,33 @@
+// One line of a party's history, as it's saved.
+import server/store
+
+pub type PartyStep = changed | called_off
+pub type PersonStep = booked | removed | came | no_show | unmarked | freed_as_sponsor
+
+pub type HandoverStep =
+  | offered
+  | withdrawn
+  | declined
+  | accepted
+  | refused
+  | approved
+  | handed_over
+  | rebooked
+  | overtaken
+
+pub type Happening =
+  | to_party(PartyStep)
+  | to_person(step: PersonStep, person_id: Text)
+  | between(step: HandoverStep, from_id: Text, to_id: Text)
+
+// `told` has the ids of the servers who see this among their news.
+pub data Event { party_id: Text, at: Moment, what: Happening, told: List<Text> }
+
+pub data EventIndexes { party: store.Index<Text>, told: store.Index<Text> }
+
+pub EventIndexes is store.Indexes<Text, Event> {
+  fn add_keys(edit self, _id: Text, saved: Event) {
+    @party.add(saved.party_id)
+    for id in saved.told { @told.add(id) }
+  }
+}

@@ -1,0 +1,82 @@
+// Keeps the history of each party and its places, and puts it into words.
+import server/backend { Tx }
+import ./event { Event, HandoverStep, Happening, PartyStep, PersonStep }
+import ./place { Place }
+import ./state { State }
+
+// Everyone who has a place there, or has been offered one, is told.
+pub fn note_party(edit db: State, edit tx: Tx, party_id: Str, step: PartyStep) {
+  places = db.places.all_with_key(it => it.party, party_id).values()
+  told = places.map(it => it.holder_id) + places.filter_map(it => it.offer?.stand_in_id)
+  add(edit db, edit tx, party_id, :to_party(step), told)
+}
+
+// The holder and their sponsor are told.
+pub fn note_holder(edit db: State, edit tx: Tx, saved: Place, step: PersonStep) {
+  told: List<Text> = [saved.holder_id, saved.sponsor_id else saved.holder_id]
+  add(edit db, edit tx, saved.party_id, :to_person(step, saved.holder_id), told)
+}
+
+// `saved` is the place as it was before this step.
+pub fn note_handover(edit db: State, edit tx: Tx, saved: Place, step: HandoverStep, to_id: Text) {
+  Place { party_id, holder_id, .. } = saved
+  add(edit db, edit tx, party_id, :between(step, holder_id, to_id), [holder_id, to_id])
+  if step is (:approved | :handed_over | :rebooked) and saved.sponsor_id is some(id) {
+    add(edit db, edit tx, party_id, :to_person(:freed_as_sponsor, id), [id])
+  }
+}
+
+fn add(edit db: State, edit tx: Tx, party_id: Str, what: Happening, people: [Text]) {
+  told = Set.of(people).into_list()
+  db.events.insert(tx.new_id(), Event { party_id, at: tx.now, what, told })
+}
+
+pub data News { key id: Text, at: Moment, party: Text, text: Text }
+
+pub fn News.new(db: State, id: Str, saved: Event, reader_id: Str) -> News {
+  text = match saved.what {
+    :to_party(:changed) => "The caterer changed the party's details."
+    :to_party(:called_off) => "The caterer called the party off."
+    :to_person(step, person_id) => person_text(step, mention(db, person_id, reader_id))
+    :between(step, from_id, to_id) =>
+      handover_text(step, mention(db, from_id, reader_id), mention(db, to_id, reader_id))
+  }
+
+  News { id, at: saved.at, party: db.party(saved.party_id).title, text }
+}
+
+// What to call someone at the start of a sentence, and later in one.
+data Mention { first: Text, later: Text }
+
+fn mention(db: State, person_id: Str, reader_id: Str) -> Mention {
+  if person_id == reader_id { return Mention { first: "You", later: "you" } }
+  Mention { first: db.name_of(person_id), later: db.name_of(person_id) }
+}
+
+fn person_text(step: PersonStep, who: Mention) -> Text {
+  match step {
+    :booked => "The caterer booked {who.later}."
+    :removed => "The caterer no longer needs {who.later}."
+    :came => "{who.first} came."
+    :no_show => "The caterer marked {who.later} as a no-show."
+    :unmarked => "The caterer cleared the mark for {who.later}."
+    :freed_as_sponsor =>
+      "The place changed hands again, so it no longer counts for {who.later} as a sponsor."
+  }
+}
+
+fn handover_text(step: HandoverStep, from: Mention, to: Mention) -> Text {
+  match step {
+    :offered => "{from.first} asked {to.later} to stand in."
+    :withdrawn => "{from.first} withdrew the offer to {to.later}."
+    :declined => "{to.first} declined, so the place stayed with {from.later}."
+    :accepted => "{to.first} agreed to stand in for {from.later}, if the caterer approves."
+    :refused =>
+      "The caterer refused the handover to {to.later}, so the place stayed with {from.later}."
+    :approved => "The caterer approved, and {to.later} took over from {from.later}."
+    :handed_over => "{to.first} took over from {from.later}, with no approval needed."
+    :overtaken =>
+      "The offer from {from.later} to {to.later} ended, since the caterer changed the booking."
+    :rebooked => "The caterer moved the place from {from.later} to {to.later}."
+  }
+}

@@ -1,0 +1,77 @@
+import calls { Edit }
+import test_tabs { css }
+import server/scenarios { move_clock }
+import ./bookings
+import ./handovers
+import ./main { play }
+import ./parties { plan, seen_party }
+import ./team { Team }
+
+with scenarios, test_tabs
+
+fn news_for(team: Team, name: Str) -> List<Text> {
+  team.client(name).open_tab("/").texts(css(".news p")).reversed()
+}
+
+test "the caterer reads a party's whole history, and each server their own part of it" {
+  play(() => {
+    team = Team(["Ada", "Bisi", "Chidi"])
+    wedding = team.party(plan("Wedding", 1), ["Ada"])
+    team.pass(wedding, "Bisi")
+    team.pass(wedding, "Chidi")
+    move_clock(2h)
+    team.mark(wedding, :no_show)
+    expect news_for(team, "Ada") == [
+      "The caterer booked you.",
+      "You asked Bisi to stand in.",
+      "Bisi agreed to stand in for you, if the caterer approves.",
+      "The caterer approved, and Bisi took over from you.",
+      "The place changed hands again, so it no longer counts for you as a sponsor.",
+    ]
+    expect news_for(team, "Bisi").last() == "The caterer marked Chidi as a no-show."
+    expect news_for(team, "Chidi").first() == "Bisi asked you to stand in."
+    expect team.caterer.open_tab("/parties/{wedding}").count(css(".news p")) == 9
+  })
+}
+
+test "a server is told why an offer or a place has gone" {
+  play(() => {
+    team = Team(["Ada", "Bisi"])
+    wedding = team.party(plan("Wedding", 6), ["Ada"])
+    team.offer(wedding, "Bisi")
+    team.client("Ada").send(Server.handovers.withdraw(team.place(wedding)))
+    team.offer(wedding, "Bisi")
+    team.client("Bisi").send(Server.handovers.decline(team.place(wedding)))
+    team.offer(wedding, "Bisi")
+    team.caterer.send(Server.handovers.refuse(team.place(wedding)))
+    team.caterer.send(Server.bookings.give_to(team.place(wedding), team.id("Bisi")))
+    team.offer(wedding, "Ada")
+    team.caterer.send(Server.bookings.remove(team.place(wedding)))
+    expect news_for(team, "Bisi").filter(it => not it.contains("asked")) == [
+      "Ada withdrew the offer to you.",
+      "You declined, so the place stayed with Ada.",
+      "The caterer refused the handover to you, so the place stayed with Ada.",
+      "The caterer moved the place from Ada to you.",
+      "The offer from you to Ada ended, since the caterer changed the booking.",
+      "The caterer no longer needs you.",
+    ]
+  })
+}
+
+test "those with a place or an offer hear once that a party has changed or is called off" {
+  play(() => {
+    team = Team(["Ada", "Bisi", "Chidi"])
+    (first, moved) = (plan("Wedding", 6), plan("Wedding", 7))
+    wedding = team.party(first, ["Ada"])
+    team.offer(wedding, "Bisi")
+    for change in [Edit.of(first, first), Edit.of(first, moved)] {
+      _ = team.caterer.send(Server.parties.update(wedding, change))
+    }
+
+    team.caterer.send(Server.parties.call_off(seen_party(team.caterer, wedding)))
+    (name, earlier_lines) = each(("Ada", 2), ("Bisi", 1))
+    expect news_for(team, name)[earlier_lines..]
+      == ["The caterer changed the party's details.", "The caterer called the party off."]
+    expect news_for(team, "Chidi").is_empty()
+  })
+}
