@@ -40,9 +40,10 @@ test "only a caterer can tell what a server's email address is" {
 // This is called twice on one server. Each "customer" is a pair of servers, who make every call
 // between them so that the test has one to copy.
 fn set_up_users(name: Str) -> Customer {
-  friend = "friend-{name}"
+  // A caterer is rightly mailed about both pairs, so her address mustn't look like one pair's data.
+  (friend, partner) = ("friend-{name}", "partner-{name.first_bytes(1)}")
   (team, signed_out) = (Team([name, friend]), joined("old-{name}"))
-  (caterer, (leaver, _)) = (copy team.caterer, invited("left-{name}", :caterer))
+  (caterer, (leaver, _)) = (copy team.caterer, invited(partner, :caterer))
   expect signed_out.post("/_calls/sign_out", "").status() == 204
 
   wedding = plan("{name}'s wedding", 6)
@@ -62,8 +63,6 @@ fn set_up_users(name: Str) -> Customer {
       "/_calls/desk/* /_calls/handovers/approve /_calls/handovers/refuse",
     ],
     refused: [(signed_out, "/_calls/account/me")],
-    leavers: [
-      (leaver, caterer.new_call(Server.people.take_off(account_of(caterer, "left-{name}")))),
-    ],
+    leavers: [(leaver, caterer.new_call(Server.people.take_off(account_of(caterer, partner))))],
   }
 }

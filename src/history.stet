@@ -1,6 +1,7 @@
 // Keeps the history of each party and its places, and puts it into words.
 import server/backend { Tx }
 import ./event { Event, HandoverStep, Happening, PartyStep, PersonStep }
+import ./news_mail
 import ./place { Place }
 import ./state { State }
 
@@ -27,8 +28,10 @@ pub fn note_handover(edit db: State, edit tx: Tx, saved: Place, step: HandoverSt
 }
 
 fn add(edit db: State, edit tx: Tx, party_id: Str, what: Happening, people: [Text]) {
-  told = Set.of(people).into_list()
-  db.events.insert(tx.new_id(), Event { party_id, at: tx.now, what, told })
+  (id, added) =
+    (tx.new_id(), Event { party_id, at: tx.now, what, told: Set.of(people).into_list() })
+  news_mail.queue(edit tx, id, added)
+  db.events.insert(id, added)
 }
 
 pub data News { key id: Text, at: Moment, party: Text, text: Text }

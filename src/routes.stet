@@ -7,6 +7,7 @@ import ./attendance
 import ./bookings
 import ./desk
 import ./handovers
+import ./news_mail
 import ./parties
 import ./places
 import ./people
@@ -35,6 +36,7 @@ pub fn add(edit router: backend.Router) {
   backend.add_sign_out(edit router, database)
   router.background(() => account_mail.send_codes(database))
   router.background(() => account_mail.send_links(database))
+  router.background(() => news_mail.send_queued())
 }
 
 // Says who sent each request.

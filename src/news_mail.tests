@@ -1,0 +1,56 @@
+import server/scenarios { Checkpoint, checkpoint, kill, set_peer, start, wait }
+import ./account { address_of }
+import ./bookings
+import ./main { play }
+import ./parties { plan }
+import ./people { account_of }
+import ./team { Team }
+
+with scenarios
+
+fn mail_to(name: Str, since: Checkpoint) -> List<Text> {
+  since.outgoing_calls("MAIL {address_of(name)}").map(it => Text(it.body.lines()[0]))
+}
+
+test "each step of a handover is mailed to those who didn't take it" {
+  play(() => {
+    team = Team(["Ada", "Bisi", "Chidi"])
+    since = checkpoint()
+    team.pass(team.party(plan("Wedding", 6), ["Ada"]), "Bisi")
+    wait(10s)
+    expect mail_to("Bisi", since).sorted()
+      == ["Ada asked you to stand in.", "The caterer approved, and you took over from Ada."]
+    expect mail_to("caterer", since)
+      == ["Bisi agreed to stand in for Ada, if the caterer approves."]
+    expect mail_to("Ada", since).size == 3 and mail_to("Chidi", since).is_empty()
+    expect since.outgoing_calls("MAIL ada@example.com")[0].body
+      .contains("Sat 6 Mar 2027, 12pm to 6pm")
+  })
+}
+
+test "mail waits out a relay that's down, and a restart" {
+  play(() => {
+    team = Team(["Ada"])
+    set_peer("smtp", :down)
+    _ = team.party(plan("Wedding", 6), ["Ada"])
+    wait(5s)
+    kill()
+    set_peer("smtp", :ok)
+    since = checkpoint()
+    start([])
+    wait(2m)
+    expect mail_to("Ada", since) == ["The caterer booked you."]
+  })
+}
+
+test "no news goes to an address whose invitation hasn't been accepted" {
+  play(() => {
+    team = Team([])
+    team.caterer.send(Server.people.invite("Ada", "ada@example.com", :server))
+    wait(10s)
+    (since, ada) = (checkpoint(), account_of(team.caterer, "Ada"))
+    team.caterer.send(Server.bookings.book(team.party(plan("Wedding", 6), []), [ada.value.id]))
+    wait(10s)
+    expect mail_to("Ada", since).is_empty()
+  })
+}
