@@ -2,6 +2,8 @@
 // that takes `Staff` is for caterers alone.
 import calls { Seen }
 import server/backend { Staff, Tx, User }
+import server/private_rows
+import ./person { Phone }
 import ./history { News }
 import ./party { Party }
 import ./place { Place }
@@ -40,6 +42,18 @@ pub fn look_into(db: State, user: User, person_id: Str) -> Subject {
   may_look = person_id == user.id or roles.is_caterer(user.role)
   if not may_look or not db.people.has(person_id) { fail calls.not_found() }
   Subject { id: person_id }
+}
+
+// This is the only function that can look inside a saved number (see main.stet).
+pub fn phone_of(db: State, subject: Subject) -> Phone {
+  claim result.is_empty() or db.phones.row(subject.id)?.owner == subject.id
+
+  stored = db.phones.get(subject.id) else return ""
+  stored.read(private_rows.read_as(subject.id)) else ""
+}
+
+pub fn check_may_rename(tx: Tx) {
+  if not roles.is_caterer(tx.role) { fail calls.forbidden("Ask the caterer to change your name.") }
 }
 
 // What a server has to do with a place, which is their only way to see it.

@@ -3,6 +3,7 @@ import server/access_test { Customer }
 import server/scenarios { anonymous }
 import server/two_worlds
 import ./account { joined, signed_in }
+import ./contacts { Contact }
 import ./main { play }
 import ./parties { plan }
 import ./people { account_of, invited }
@@ -37,6 +38,23 @@ test "only a caterer can tell what a server's email address is" {
   })
 }
 
+test "another server can't tell what someone's phone number is" {
+  set_time_limit(5m)
+  two_worlds.run(play, worlds => {
+    team = Team(["Ada", "Bisi"])
+    team.pass(team.party(plan("Wedding", 6), ["Ada"]), "Bisi")
+    (ada, blank) = (team.client("Ada"), Contact { name: "Ada", phone: "" })
+    _ = worlds.secretly(
+      owner: ada,
+      outsiders: [team.client("Bisi"), joined("Mallam"), anonymous()],
+      () => ada.post_call(Server.contacts.update(none, Edit.of(blank, Contact {
+        ..blank,
+        phone: "0803 555 0100",
+      }))),
+    )
+  })
+}
+
 // This is called twice on one server. Each "customer" is a pair of servers, who make every call
 // between them so that the test has one to copy.
 fn set_up_users(name: Str) -> Customer {
@@ -45,6 +63,9 @@ fn set_up_users(name: Str) -> Customer {
   (team, signed_out) = (Team([name, friend]), joined("old-{name}"))
   (caterer, (leaver, _)) = (copy team.caterer, invited(partner, :caterer))
   expect signed_out.post("/_calls/sign_out", "").status() == 204
+
+  blank = team.client(name).send(Server.contacts.get(none))
+  _ = team.client(name).send(Server.contacts.update(team.id(name), Edit.of(blank, blank)))
 
   wedding = plan("{name}'s wedding", 6)
   party_id = team.party(wedding, [name])

@@ -4,6 +4,11 @@
 pub type Name = Text
   where not it.is_blank() and it.char_count() <= 60, "Enter a name of up to 60 characters."
 
+// This is empty if they haven't given one.
+pub type Phone = Text
+  where it.size <= 20 and it.bytes.all(c => c is ('0'..='9' | '+' | ' ' | '-' | '(' | ')')),
+    "Enter a number such as 0803 123 4567."
+
 // Only someone who is `listed` can hold a place. Caterers and those who have left are `unlisted`.
 pub type Listing = waiting | listed | unlisted
 

@@ -5,6 +5,7 @@ import ./account
 import ./account_mail
 import ./attendance
 import ./bookings
+import ./contacts
 import ./desk
 import ./handovers
 import ./news_mail
@@ -26,6 +27,7 @@ pub fn add(edit router: backend.Router) {
   account.add_routes(edit router)
   attendance.add_routes(edit router)
   bookings.add_routes(edit router)
+  contacts.add_routes(edit router)
   desk.add_routes(edit router)
   handovers.add_routes(edit router)
   parties.add_routes(edit router)

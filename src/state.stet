@@ -1,5 +1,6 @@
 // What the server saves, and the rules that every change has to follow.
 import server/members
+import server/private_rows { Private }
 import server/saved_state
 import server/store
 import ./event { Event, EventIndexes }
@@ -7,7 +8,7 @@ import ./party { Party }
 import ./place { Place, PlaceIndexes }
 import ./rules
 import ./schedule
-import ./person { Person }
+import ./person { Person, Phone }
 import ./roles { Role }
 
 pub data PartyIndexes { starts: store.Index<Moment> }
@@ -17,7 +18,8 @@ pub PartyIndexes is store.Indexes<Text, Party> {
 }
 
 pub type State {
-  pub people: store.Table<Text, Person> = store.Table(),  // by account id
+  pub people: store.Table<Text, Person> = store.Table(),          // by account id
+  pub phones: store.Table<Text, Private<Phone>> = store.Table(),  // by account id
   pub parties: store.Table<Text, Party, store.InMemory, PartyIndexes> = store.Table(),
   pub places: store.Table<Text, Place, store.InMemory, PlaceIndexes> = store.Table(),
   pub events: store.Table<Text, Event, store.InMemory, EventIndexes> = store.Table(),
@@ -44,7 +46,7 @@ pub State is saved_state.Stored {
   // This runs after every change, whichever mutation made it. If a rule is broken, nothing is
   // saved.
   fn rules(before: State, after: State, edit tx: saved_state.Tx) {
-    State { people, parties, places, events } = after
+    State { people, phones, parties, places, events } = after
     is_caterer = roles.is_caterer(tx.role)
 
     is_just_joining = people.all_changes(before.people, (id, was, person) => {
@@ -53,6 +55,9 @@ pub State is saved_state.Stored {
 
     kept_list = tx.keeps_rule("only a caterer keeps the list", is_caterer or is_just_joining)
     proved require kept_list
+
+    is_own_phone = phones.all_changes(before.phones, (id, _, _) => id == tx.user_id)
+    tx.guard_rule("only its owner or a caterer changes a phone number", is_caterer or is_own_phone)
 
     has_same_parties = parties.all_changes(before.parties, (_, _, _) => false)
     kept_plans = tx.keeps_rule("only a caterer plans parties", is_caterer or has_same_parties)

@@ -150,3 +150,10 @@ test "a place's sponsor is the last person who passed it" {
 test "the history is never rewritten" {
   expect broken_by("caterer", db => db.events.remove("1")) == "the history is never rewritten"
 }
+
+test "only its owner or a caterer changes a phone number" {
+  number: Phone = "0803 555 0100"
+  expect broken_by(each("ada", "caterer"), db => db.phones.put("ada", Private("ada", number))) == ""
+  expect broken_by("bisi", db => db.phones.put("ada", Private("ada", number)))
+    == "only its owner or a caterer changes a phone number"
+}

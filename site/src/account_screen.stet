@@ -1,12 +1,24 @@
 // A user's own account.
 import ../../src/account
+import ../../src/contacts
+import ./contact_form { ContactForm }
 import ./layout { Field, Shell }
 
 view AccountScreen() at "/account" in Shell {
-  var is_changed = false
+  live me = await Server.account.me()
+  live contact = await Server.contacts.get(none)
 
   <title>"Your account"</title>
   <h1>"Your account"</h1>
+  <div class="columns">
+    <ContactForm id={none} contact={@contact} may_rename={@me.is_caterer}/>
+    <PasswordForm/>
+  </div>
+}
+
+view PasswordForm() {
+  var is_changed = false
+
   <form
     class="card"
     on.submit={

@@ -2,6 +2,8 @@
 import extra/data_table
 import ../../share/lagos
 import ../../src/records { Entry, Record }
+import ../../src/contacts
+import ./contact_form { ContactForm }
 import ./layout { Shell }
 import ./marks { MarkBadge, turnout_text }
 import ./standing { StandingCard }
@@ -19,11 +21,15 @@ view MyRecordScreen() at "/record" in Shell {
 
 view PersonScreen(id: Text) at "/people/{id}" in Shell {
   live record = await Server.records.get(id)
+  live contact = await Server.contacts.get(id)
 
   <title>{@record.person.name}</title>
   <h1>{@record.person.name}</h1>
   <div class="with-aside">
-    <aside><StandingCard standing={@record.standing}/></aside>
+    <aside>
+      <StandingCard standing={@record.standing}/>
+      <ContactForm id={id} contact={@contact} may_rename={true}/>
+    </aside>
     <RecordTables record={@record}/>
   </div>
 }
