@@ -1,6 +1,6 @@
 import calls { Edit }
 import server/access_test { Customer }
-import server/scenarios { anonymous }
+import server/scenarios { anonymous, move_clock }
 import server/two_worlds
 import ./account { joined, signed_in }
 import ./contacts { Contact }
@@ -74,7 +74,17 @@ fn set_up_users(name: Str) -> Customer {
   team.client(name).send(Server.handovers.withdraw(team.place(party_id)))
   team.offer(party_id, friend)
   team.client(friend).send(Server.handovers.decline(team.place(party_id)))
+  team.offer(party_id, friend)
+  caterer.send(Server.handovers.refuse(team.place(party_id)))
   team.pass(party_id, friend)
+  _ = team.party(plan("{name}'s naming", 7), [name, friend])
+  caterer.send(Server.people.admit(account_of(caterer, "old-{name}"), :server))
+  caterer.send(Server.people.take_off(account_of(caterer, "old-{name}")))
+
+  lunch =
+    team.party(plan("{name}'s lunch", if name == access_test.names[0] { 2 } else { 4 }), [name])
+  move_clock(48h)
+  team.mark(lunch, :came)
 
   Customer {
     people: [team.client(name), team.client(friend)],
