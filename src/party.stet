@@ -9,6 +9,9 @@ pub type Venue = Text
 pub type Note = Text where it.char_count() <= 300, "Keep this to 300 characters."
 pub type Naira = Int where 0 <= it <= 1_000_000, "Enter whole naira, up to ₦1,000,000."
 
+// Its form has just one day on it. The search for clashes relies on this limit.
+pub const longest_party = 24h
+
 pub data Party {
   title: Title,
   venue: Venue,
@@ -17,7 +20,7 @@ pub data Party {
   pay: Naira,  // for each place
   note: Note,
   is_called_off: Bool = false,
-}
+} where starts < ends <= starts + longest_party
 
 pub type Stage = upcoming | begun | called_off
 

@@ -10,3 +10,5 @@ pub table Role.rank(self) -> Int {
 }
 
 pub fn is_caterer(rank: Int) -> Bool { rank >= Role.caterer.rank() }
+
+claim every role: Role { is_caterer(role.rank()) == (role is :caterer) }

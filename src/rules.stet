@@ -1,78 +1,147 @@
-// What may happen to one row in one change. `State.rules` holds every mutation to these. They're
-// written apart from the mutations, so that one slip can't change both.
-import ./party { Party }
+// What may happen in one change. `State.rules` holds every mutation to these. They're written apart
+// from the mutations, so that one slip can't change both.
+//
+// `all_changes` passes each row that changed, as it was and as it is. It's none before it's added,
+// and after it's removed.
+import server/saved_state { Tx }
+import ./party { Party, Stage }
 import ./place { Offer, Place }
+import ./roles { is_caterer }
+import ./schedule
 import ./sponsors
 import ./state { State }
 
-// Once a party has begun or is called off, all that can happen to it is being called off.
-pub fn party_stays_fixed(was: Party?, now_is: Party?, now: Moment) -> Bool {
-  earlier = was else return true
-  later = now_is else return false
-  earlier.stage(now) == :upcoming or later == Party { ..earlier, is_called_off: true }
+// ## People
+
+pub fn caterer_keeps_list(before: State, after: State, tx: Tx) -> Bool {
+  is_just_joining = after.people.all_changes(before.people, (id, was, person) => {
+    id == tx.user_id and was is none and person?.listing != :listed
+  })
+
+  is_caterer(tx.role) or is_just_joining
 }
 
-fn is_upcoming(db: State, place: Place, now: Moment) -> Bool {
-  db.parties.get(place.party_id)?.stage(now) == :upcoming
+pub fn owner_keeps_phone(before: State, after: State, tx: Tx) -> Bool {
+  is_caterer(tx.role) or after.phones.all_changes(before.phones, (id, _, _) => id == tx.user_id)
+}
+
+pub fn leavers_hold_nothing(before: State, after: State, tx: Tx) -> Bool {
+  after.people.all_changes(before.people, (id, _, _) => {
+    after.is_listed(id) or not schedule.has_place_to_come(after, id, tx.now)
+  })
+}
+
+// ## Parties and bookings
+
+pub fn caterer_plans(before: State, after: State, tx: Tx) -> Bool {
+  is_caterer(tx.role) or after.parties.all_changes(before.parties, (_, _, _) => false)
+}
+
+// Once a party has begun, all that can happen to it is being called off.
+pub fn parties_stay_fixed(before: State, after: State, tx: Tx) -> Bool {
+  after.parties.all_changes(before.parties, (_, was, now_is) => {
+    earlier = was else return true
+    later = now_is else return false
+    earlier.stage(tx.now) == :upcoming or later == Party { ..earlier, is_called_off: true }
+  })
+}
+
+pub fn caterer_books(before: State, after: State, tx: Tx) -> Bool {
+  are_only_edited = after.places.all_changes(before.places, (_, was, now_is) => {
+    was is not none and now_is is not none
+  })
+
+  is_caterer(tx.role) or are_only_edited
+}
+
+pub fn holders_are_listed(before: State, after: State) -> Bool {
+  after.places.all_new_values(before.places, it => it.holder_id, id => after.is_listed(id))
 }
 
 // A place stays at its party, and can only be added, removed or given to someone else beforehand.
-pub fn holder_stays_fixed(db: State, was: Place?, now_is: Place?, now: Moment) -> Bool {
-  match (was, now_is) {
+pub fn places_stay_fixed(before: State, after: State, tx: Tx) -> Bool {
+  after.places.all_changes(before.places, (_, was, now_is) => match (was, now_is) {
     (some(earlier), some(later)) => earlier.party_id == later.party_id
-      and (earlier.holder_id == later.holder_id or is_upcoming(db, earlier, now))
-    (some(place), none) | (none, some(place)) => is_upcoming(db, place, now)
+      and (earlier.holder_id == later.holder_id or stage(before, earlier, tx) == :upcoming)
+    (some(place), none) | (none, some(place)) => stage(before, place, tx) == :upcoming
     (none, none) => true
-  }
+  })
 }
 
-pub fn is_marked_fairly(
-  db: State,
-  was: Place?,
-  now_is: Place?,
-  is_caterer: Bool,
-  now: Moment,
-) -> Bool {
-  later = now_is else return true
-  has_begun = db.parties.get(later.party_id)?.stage(now) == :begun
-  later.mark == was?.mark or (is_caterer and (has_begun or later.mark is none))
+// A clash can come from giving someone a place, or from moving a party.
+pub fn nobody_clashes(before: State, after: State) -> Bool {
+  holders_are_free = after.places.all_new_values(
+    before.places,
+    it => (it.holder_id, it.party_id),
+    ((holder_id, party_id)) => schedule.places_during(after, holder_id, party_id) <= 1,
+  )
+
+  parties_fit = after.parties.all_changes(before.parties, (id, _, _) => {
+    schedule.double_booked(after, id) is none
+  })
+
+  holders_are_free and parties_fit
 }
+
+pub fn marks_are_fair(before: State, after: State, tx: Tx) -> Bool {
+  are_in_time = after.places.all_changes(before.places, (_, was, now_is) => {
+    later = now_is else return true
+    has_begun = stage(before, later, tx) == :begun
+    later.mark == was?.mark or (is_caterer(tx.role) and (has_begun or later.mark is none))
+  })
+
+  none_is_called_off = after.parties.all_changes(before.parties, (id, _, now_is) => {
+    now_is?.is_called_off != true or after.places.count_by(it => it.marked, id) == 0
+  })
+
+  are_in_time and none_is_called_off
+}
+
+fn stage(db: State, place: Place, tx: Tx) -> Stage? {
+  db.parties.get(place.party_id)?.stage(tx.now)
+}
+
+// ## Handovers
 
 // The holder makes an offer, and the stand-in accepts it. Either of them or a caterer can end it.
-pub fn is_offered_fairly(was: Place?, now_is: Place?, user_id: Str, is_caterer: Bool) -> Bool {
-  later = now_is else return true
-  if later.offer == was?.offer { return true }
-  earlier = was else return false
-  (is_holder, is_stand_in) = (earlier.holder_id == user_id, earlier.offer?.stand_in_id == user_id)
-  match later.offer {
-    none => is_holder or is_stand_in or is_caterer
-    some(offer) if offer.is_accepted => is_stand_in
-      and earlier.offer == Offer { ..offer, is_accepted: false }
-    some(offer) => is_holder and earlier.offer is none and offer.stand_in_id != user_id
-  }
+pub fn offers_are_fair(before: State, after: State, tx: Tx) -> Bool {
+  after.places.all_changes(before.places, (_, was, now_is) => {
+    later = now_is else return true
+    if later.offer == was?.offer { return true }
+    earlier = was else return false
+    is_holder = earlier.holder_id == tx.user_id
+    is_stand_in = earlier.offer?.stand_in_id == tx.user_id
+    match later.offer {
+      none => is_holder or is_stand_in or is_caterer(tx.role)
+      some(offer) if offer.is_accepted => is_stand_in
+        and earlier.offer == Offer { ..offer, is_accepted: false }
+      some(offer) => is_holder and earlier.offer is none and before.is_listed(offer.stand_in_id)
+    }
+  })
 }
 
-pub fn changes_hands_fairly(
-  db: State,
-  was: Place?,
-  now_is: Place?,
-  user_id: Str,
-  is_caterer: Bool,
-) -> Bool {
-  (some(earlier), some(later)) = (was, now_is) else return true
-  if later.holder_id == earlier.holder_id { return true }
+pub fn handovers_are_fair(before: State, after: State, tx: Tx) -> Bool {
+  after.places.all_changes(before.places, (_, was, now_is) => {
+    (some(earlier), some(later)) = (was, now_is) else return true
+    if later.holder_id == earlier.holder_id { return true }
 
-  is_to_stand_in = earlier.offer?.stand_in_id == later.holder_id
-  is_approved = is_caterer and is_to_stand_in and earlier.offer?.is_accepted == true
-  is_direct =
-    is_to_stand_in and later.holder_id == user_id and sponsors.is_trusted(db, earlier.holder_id)
-  is_rebooked = is_caterer and later.sponsor_id is none
-  later.offer is none and (is_approved or is_direct or is_rebooked)
+    is_to_stand_in = earlier.offer?.stand_in_id == later.holder_id
+    is_approved = is_caterer(tx.role) and earlier.offer?.is_accepted == true
+    is_direct = later.holder_id == tx.user_id and sponsors.is_trusted(before, earlier.holder_id)
+    is_rebooked = is_caterer(tx.role) and later.sponsor_id is none
+    later.offer is none and ((is_to_stand_in and (is_approved or is_direct)) or is_rebooked)
+  })
 }
 
-pub fn has_right_sponsor(was: Place?, now_is: Place?, is_caterer: Bool) -> Bool {
-  later = now_is else return true
-  earlier = was else return later.sponsor_id is none
-  if later.holder_id == earlier.holder_id { return later.sponsor_id == earlier.sponsor_id }
-  later.sponsor_id == earlier.holder_id or (is_caterer and later.sponsor_id is none)
+pub fn sponsors_are_right(before: State, after: State, tx: Tx) -> Bool {
+  after.places.all_changes(before.places, (_, was, now_is) => {
+    later = now_is else return true
+    earlier = was else return later.sponsor_id is none
+    if later.holder_id == earlier.holder_id { return later.sponsor_id == earlier.sponsor_id }
+    later.sponsor_id == earlier.holder_id or (is_caterer(tx.role) and later.sponsor_id is none)
+  })
+}
+
+pub fn history_stays(before: State, after: State) -> Bool {
+  after.events.all_old_rows(before.events, _ => false)
 }

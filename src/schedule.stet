@@ -1,9 +1,7 @@
 // Who is working when.
 import calls
+import ./party { longest_party }
 import ./state { State }
-
-// A party's form can't describe one that's longer.
-const longest_party = 24h
 
 // How many places someone holds during a party, counting any at that party itself.
 pub fn places_during(db: State, person_id: Str, party_id: Str) -> Int {

@@ -46,111 +46,80 @@ pub State is saved_state.Stored {
   // This runs after every change, whichever mutation made it. If a rule is broken, nothing is
   // saved.
   fn rules(before: State, after: State, edit tx: saved_state.Tx) {
-    State { people, phones, parties, places, events } = after
-    is_caterer = roles.is_caterer(tx.role)
+    // A new table won't compile until it's listed here, as a reminder to give it a rule.
+    State { people: _, phones: _, parties: _, places: _, events: _ } = after
 
-    is_just_joining = people.all_changes(before.people, (id, was, person) => {
-      id == tx.user_id and was is none and person?.listing != :listed
-    })
-
-    kept_list = tx.keeps_rule("only a caterer keeps the list", is_caterer or is_just_joining)
+    // These are proved for every mutation, including any that's added later.
+    kept_list =
+      tx.keeps_rule("only a caterer keeps the list", rules.caterer_keeps_list(before, after, tx))
     proved require kept_list
 
-    is_own_phone = phones.all_changes(before.phones, (id, _, _) => id == tx.user_id)
-    tx.guard_rule("only its owner or a caterer changes a phone number", is_caterer or is_own_phone)
-
-    has_same_parties = parties.all_changes(before.parties, (_, _, _) => false)
-    kept_plans = tx.keeps_rule("only a caterer plans parties", is_caterer or has_same_parties)
+    kept_plans =
+      tx.keeps_rule("only a caterer plans parties", rules.caterer_plans(before, after, tx))
     proved require kept_plans
 
-    are_fixed = parties.all_changes(
-      before.parties,
-      (_, was, now_is) => rules.party_stays_fixed(was, now_is, tx.now),
+    kept_parties = tx.keeps_rule(
+      "a party is fixed once it has begun or is called off",
+      rules.parties_stay_fixed(before, after, tx),
     )
-    kept_past = tx.keeps_rule("a party is fixed once it has begun or is called off", are_fixed)
-    proved require kept_past
+    proved require kept_parties
 
-    has_same_places =
-      places.all_changes(before.places, (_, was, now_is) => was is not none and now_is is not none)
-    kept_bookings =
-      tx.keeps_rule("only a caterer adds or removes a place", is_caterer or has_same_places)
+    kept_bookings = tx.keeps_rule(
+      "only a caterer adds or removes a place",
+      rules.caterer_books(before, after, tx),
+    )
     proved require kept_bookings
 
-    are_listed = places.all_new_values(before.places, it => it.holder_id, id => after.is_listed(id))
-    kept_listed = tx.keeps_rule("only someone on the list is given a place", are_listed)
-    proved require kept_listed
-
-    are_in_time = places.all_changes(
-      before.places,
-      (_, was, now_is) => rules.holder_stays_fixed(before, was, now_is, tx.now),
+    kept_holders = tx.keeps_rule(
+      "only someone on the list is given a place",
+      rules.holders_are_listed(before, after),
     )
-    kept_holders =
-      tx.keeps_rule("places are fixed once their party has begun or is called off", are_in_time)
     proved require kept_holders
 
-    are_marked_fairly = places.all_changes(
-      before.places,
-      (_, was, now_is) => rules.is_marked_fairly(before, was, now_is, is_caterer, tx.now),
+    kept_places = tx.keeps_rule(
+      "places are fixed once their party has begun or is called off",
+      rules.places_stay_fixed(before, after, tx),
     )
-      and parties.all_changes(
-        before.parties,
-        (id, _, now_is) => now_is?.is_called_off != true
-          or places.count_by(it => it.marked, id) == 0,
-      )
-    kept_marks =
-      tx.keeps_rule("only a caterer marks, and only for a party that has begun", are_marked_fairly)
+    proved require kept_places
+
+    kept_marks = tx.keeps_rule(
+      "only a caterer marks, and only for a party that has begun",
+      rules.marks_are_fair(before, after, tx),
+    )
     proved require kept_marks
 
-    are_offered_fairly = places.all_changes(
-      before.places,
-      (_, was, now_is) => rules.is_offered_fairly(was, now_is, tx.user_id, is_caterer),
-    )
     kept_offers = tx.keeps_rule(
       "only its holder offers a place, and only the stand-in accepts",
-      are_offered_fairly,
+      rules.offers_are_fair(before, after, tx),
     )
     proved require kept_offers
 
-    change_hands_fairly = places.all_changes(
-      before.places,
-      (_, was, now_is) => rules.changes_hands_fairly(before, was, now_is, tx.user_id, is_caterer),
-    )
     kept_handovers = tx.keeps_rule(
       "a handover takes acceptance, and either trust or approval",
-      change_hands_fairly,
+      rules.handovers_are_fair(before, after, tx),
     )
     proved require kept_handovers
 
-    have_right_sponsors = places.all_changes(
-      before.places,
-      (_, was, now_is) => rules.has_right_sponsor(was, now_is, is_caterer),
+    kept_sponsors = tx.keeps_rule(
+      "a place's sponsor is the last person who passed it",
+      rules.sponsors_are_right(before, after, tx),
     )
-    kept_sponsors =
-      tx.keeps_rule("a place's sponsor is the last person who passed it", have_right_sponsors)
     proved require kept_sponsors
 
-    kept_history = tx.keeps_rule(
-      "the history is never rewritten",
-      events.all_old_rows(before.events, _ => false),
-    )
+    kept_history =
+      tx.keeps_rule("the history is never rewritten", rules.history_stays(before, after))
     proved require kept_history
 
-    has_no_clash = places.all_new_values(
-      before.places,
-      it => (it.holder_id, it.party_id),
-      ((holder_id, party_id)) => schedule.places_during(after, holder_id, party_id) <= 1,
+    // These are only checked as each change is made.
+    tx.guard_rule(
+      "only its owner or a caterer changes a phone number",
+      rules.owner_keeps_phone(before, after, tx),
     )
-      and parties.all_changes(
-        before.parties,
-        (id, _, _) => schedule.double_booked(after, id) is none,
-      )
-    tx.guard_rule("nobody has two places at the same time", has_no_clash)
-
-    leaves_no_gap = people.all_changes(
-      before.people,
-      (id, _, _) => after.is_listed(id) or not schedule.has_place_to_come(after, id, tx.now),
+    tx.guard_rule("nobody has two places at the same time", rules.nobody_clashes(before, after))
+    tx.guard_rule(
+      "nobody leaves the list with a place still to come",
+      rules.leavers_hold_nothing(before, after, tx),
     )
-    tx.guard_rule("nobody leaves the list with a place still to come", leaves_no_gap)
   }
 }
 
@@ -158,7 +127,12 @@ pub fn State.name_of(self, person_id: Str) -> Text {
   @people.get(person_id)?.name else panic("every account has a person")
 }
 
-pub fn State.is_listed(self, person_id: Str) -> Bool { @people.get(person_id)?.listing == :listed }
+pub fn State.is_listed(self, person_id: Str) -> Bool {
+  // The rules and the mutations both call this, so only this claim would notice a mistake in it.
+  claim result == (@people.row(person_id) is some(saved) and saved.listing is :listed)
+
+  @people.get(person_id)?.listing == :listed
+}
 
 // This is for an id that a saved row has. One from the page goes through access.stet.
 pub fn State.party(self, id: Str) -> Party {
