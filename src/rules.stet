@@ -2,7 +2,7 @@
 // from the mutations, so that one slip can't change both.
 //
 // `all_changes` passes each row that changed, as it was and as it is. It's none before it's added,
-// and after it's removed.
+// and after it's removed. The rules are `inline` so that a proof can follow them through a loop.
 import server/saved_state { Tx }
 import ./party { Party, Stage }
 import ./place { Offer, Place }
@@ -13,7 +13,7 @@ import ./state { State }
 
 // ## People
 
-pub fn caterer_keeps_list(before: State, after: State, tx: Tx) -> Bool {
+pub inline fn caterer_keeps_list(before: State, after: State, tx: Tx) -> Bool {
   is_just_joining = after.people.all_changes(before.people, (id, was, person) => {
     id == tx.user_id and was is none and person?.listing != :listed
   })
@@ -21,11 +21,11 @@ pub fn caterer_keeps_list(before: State, after: State, tx: Tx) -> Bool {
   is_caterer(tx.role) or is_just_joining
 }
 
-pub fn owner_keeps_phone(before: State, after: State, tx: Tx) -> Bool {
+pub inline fn owner_keeps_phone(before: State, after: State, tx: Tx) -> Bool {
   is_caterer(tx.role) or after.phones.all_changes(before.phones, (id, _, _) => id == tx.user_id)
 }
 
-pub fn leavers_hold_nothing(before: State, after: State, tx: Tx) -> Bool {
+pub inline fn leavers_hold_nothing(before: State, after: State, tx: Tx) -> Bool {
   after.people.all_changes(before.people, (id, _, _) => {
     after.is_listed(id) or not schedule.has_place_to_come(after, id, tx.now)
   })
@@ -33,12 +33,12 @@ pub fn leavers_hold_nothing(before: State, after: State, tx: Tx) -> Bool {
 
 // ## Parties and bookings
 
-pub fn caterer_plans(before: State, after: State, tx: Tx) -> Bool {
+pub inline fn caterer_plans(before: State, after: State, tx: Tx) -> Bool {
   is_caterer(tx.role) or after.parties.all_changes(before.parties, (_, _, _) => false)
 }
 
 // Once a party has begun, all that can happen to it is being called off.
-pub fn parties_stay_fixed(before: State, after: State, tx: Tx) -> Bool {
+pub inline fn parties_stay_fixed(before: State, after: State, tx: Tx) -> Bool {
   after.parties.all_changes(before.parties, (_, was, now_is) => {
     earlier = was else return true
     later = now_is else return false
@@ -46,7 +46,7 @@ pub fn parties_stay_fixed(before: State, after: State, tx: Tx) -> Bool {
   })
 }
 
-pub fn caterer_books(before: State, after: State, tx: Tx) -> Bool {
+pub inline fn caterer_books(before: State, after: State, tx: Tx) -> Bool {
   are_only_edited = after.places.all_changes(before.places, (_, was, now_is) => {
     was is not none and now_is is not none
   })
@@ -54,12 +54,12 @@ pub fn caterer_books(before: State, after: State, tx: Tx) -> Bool {
   is_caterer(tx.role) or are_only_edited
 }
 
-pub fn holders_are_listed(before: State, after: State) -> Bool {
+pub inline fn holders_are_listed(before: State, after: State) -> Bool {
   after.places.all_new_values(before.places, it => it.holder_id, id => after.is_listed(id))
 }
 
 // A place stays at its party, and can only be added, removed or given to someone else beforehand.
-pub fn places_stay_fixed(before: State, after: State, tx: Tx) -> Bool {
+pub inline fn places_stay_fixed(before: State, after: State, tx: Tx) -> Bool {
   after.places.all_changes(before.places, (_, was, now_is) => match (was, now_is) {
     (some(earlier), some(later)) => earlier.party_id == later.party_id
       and (earlier.holder_id == later.holder_id or stage(before, earlier, tx) == :upcoming)
@@ -69,7 +69,7 @@ pub fn places_stay_fixed(before: State, after: State, tx: Tx) -> Bool {
 }
 
 // A clash can come from giving someone a place, or from moving a party.
-pub fn nobody_clashes(before: State, after: State) -> Bool {
+pub inline fn nobody_clashes(before: State, after: State) -> Bool {
   holders_are_free = after.places.all_new_values(
     before.places,
     it => (it.holder_id, it.party_id),
@@ -83,7 +83,7 @@ pub fn nobody_clashes(before: State, after: State) -> Bool {
   holders_are_free and parties_fit
 }
 
-pub fn marks_are_fair(before: State, after: State, tx: Tx) -> Bool {
+pub inline fn marks_are_fair(before: State, after: State, tx: Tx) -> Bool {
   are_in_time = after.places.all_changes(before.places, (_, was, now_is) => {
     later = now_is else return true
     has_begun = stage(before, later, tx) == :begun
@@ -104,7 +104,7 @@ fn stage(db: State, place: Place, tx: Tx) -> Stage? {
 // ## Handovers
 
 // The holder makes an offer, and the stand-in accepts it. Either of them or a caterer can end it.
-pub fn offers_are_fair(before: State, after: State, tx: Tx) -> Bool {
+pub inline fn offers_are_fair(before: State, after: State, tx: Tx) -> Bool {
   after.places.all_changes(before.places, (_, was, now_is) => {
     later = now_is else return true
     if later.offer == was?.offer { return true }
@@ -120,7 +120,7 @@ pub fn offers_are_fair(before: State, after: State, tx: Tx) -> Bool {
   })
 }
 
-pub fn handovers_are_fair(before: State, after: State, tx: Tx) -> Bool {
+pub inline fn handovers_are_fair(before: State, after: State, tx: Tx) -> Bool {
   after.places.all_changes(before.places, (_, was, now_is) => {
     (some(earlier), some(later)) = (was, now_is) else return true
     if later.holder_id == earlier.holder_id { return true }
@@ -133,7 +133,7 @@ pub fn handovers_are_fair(before: State, after: State, tx: Tx) -> Bool {
   })
 }
 
-pub fn sponsors_are_right(before: State, after: State, tx: Tx) -> Bool {
+pub inline fn sponsors_are_right(before: State, after: State, tx: Tx) -> Bool {
   after.places.all_changes(before.places, (_, was, now_is) => {
     later = now_is else return true
     earlier = was else return later.sponsor_id is none
@@ -142,6 +142,6 @@ pub fn sponsors_are_right(before: State, after: State, tx: Tx) -> Bool {
   })
 }
 
-pub fn history_stays(before: State, after: State) -> Bool {
+pub inline fn history_stays(before: State, after: State) -> Bool {
   after.events.all_old_rows(before.events, _ => false)
 }
