@@ -1,5 +1,6 @@
 import calls { Edit }
 import server/access_test { Customer }
+import server/request_search
 import server/scenarios { anonymous, move_clock }
 import server/two_worlds
 import ./account { joined, signed_in }
@@ -21,6 +22,13 @@ test "each route keeps users apart" {
     :shared("/_calls/reset/*"),
     :shared_reply("/_calls/places/candidates"),
   ])
+}
+
+// A 500 here would mean that a mutation relies on a rule to stop it, and gives no reason of its
+// own.
+test "no request breaks a rule" (seed: request_search.Seed) {
+  set_time_limit(5m)
+  request_search.run(play, seed, set_up_users)
 }
 
 // This plays a scene twice, changing only a secret, and fails if any route then sends an outsider
@@ -78,8 +86,9 @@ fn set_up_users(name: Str) -> Customer {
   caterer.send(Server.handovers.refuse(team.place(party_id)))
   team.pass(party_id, friend)
   _ = team.party(plan("{name}'s naming", 7), [name, friend])
-  caterer.send(Server.people.admit(account_of(caterer, "old-{name}"), :server))
-  caterer.send(Server.people.take_off(account_of(caterer, "old-{name}")))
+  _ = joined("new-{name}")
+  caterer.send(Server.people.admit(account_of(caterer, "new-{name}"), :server))
+  caterer.send(Server.people.take_off(account_of(caterer, "new-{name}")))
 
   lunch =
     team.party(plan("{name}'s lunch", if name == access_test.names[0] { 2 } else { 4 }), [name])

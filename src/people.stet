@@ -60,20 +60,21 @@ pub fn add_first_caterer() {
   )
 }
 
-pub data Row { account: Account, turnout: Turnout, standing: Standing }
+pub data Row { account: Account, turnout: Turnout, standing: Standing, is_me: Bool }
 
 pub Row is fields.Fields
 
-fn Row.new(db: State, member: Member) -> Row {
+fn Row.new(db: State, member: Member, reader_id: Str) -> Row {
   Row {
     account: Account(db, member),
     turnout: attendance.turnout_of(db, member.id),
     standing: Standing(db, member.id),
+    is_me: member.id == reader_id,
   }
 }
 
-export query list(_: Staff) -> List<Row> {
-  database.members().list().items.map(member => Row(database.state(), member))
+export query list(staff: Staff) -> List<Row> {
+  database.members().list().items.map(member => Row(database.state(), member, staff.id))
 }
 
 // Adds someone, and mails them a link. Until they've used it, inviting them again sends a new one.
@@ -88,6 +89,10 @@ data Invitation { name: Name, email: Text, role: Role }
 
 Invitation is backend.Change {
   fn save(self, staff: Staff, edit db: State, edit tx: Tx) {
+    if tx.members.by_name(@email) is some(known) and (known.disabled or not known.invited) {
+      fail calls.invalid("That address already has an account. Look for it on the list.")
+    }
+
     member = password_reset.invite(edit tx, @email, members.as_staff(staff), database)
     db.people.put(member.id, Person { name: @name, listing: :waiting })
     give_role(staff, edit db, edit tx, member.id, @role)

@@ -1,5 +1,5 @@
 import test_tabs { css, open_tab }
-import server/scenarios { TestClient, anonymous, becomes_true, checkpoint }
+import server/scenarios { TestClient, anonymous, becomes_true, checkpoint, wait }
 import ./account { address_of, join_by_form, joined, mailed_code, signed_in }
 import ./main { play }
 import ./reset
@@ -77,5 +77,26 @@ test "a caterer isn't on the list, and can remove another caterer but not themse
       and e.message == "Only another caterer can change your role."
     ada.send(Server.people.take_off(account_of(ada, "Caterer")))
     expect first.send(Server.people.list()) fails e and e.kind is :signed_out
+  })
+}
+
+test "an invitation can be sent again, but not to someone who has joined or been taken off"
+    with test_tabs {
+  play(() => {
+    (caterer, _) = (signed_in("caterer"), joined("Bisi"))
+    inviting = Server.people.invite("Ada", "ada@example.com", :server)
+    caterer.send(inviting)
+    wait(15m)
+    (office, since) = (caterer.open_tab("/people"), checkpoint())
+    expect not office.is_visible("Change Caterer")
+    office.click("Change Ada")
+    office.click("Invite again")
+    _ = mailed_code("Ada", since)
+
+    caterer.send(Server.people.take_off(account_of(caterer, "Ada")))
+    for call in [inviting, Server.people.invite("Bisi", "BISI@example.com", :server)] {
+      expect caterer.send(call) fails e
+        and e.message == "That address already has an account. Look for it on the list."
+    }
   })
 }

@@ -45,6 +45,16 @@ pub view AccountMenu(account: Account) {
     if listing_label(account.status) is some(words) {
       <MenuItem on.click={await Server.people.admit(@decision.seen, :server)}>{words}</MenuItem>
     }
+    if account.status is :invited {
+      <MenuItem
+        on.click={
+          await Server.people.invite(account.name, account.email, :server)
+          toasts.show("A new link is on its way.", kind: :success)
+        }
+      >
+        "Invite again"
+      </MenuItem>
+    }
     if account.status is not (:caterer | :left) {
       <MenuItem on.click={make_caterer(@decision.seen)}>"Make a caterer"</MenuItem>
     }

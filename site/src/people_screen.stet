@@ -56,7 +56,7 @@ view PersonCell(row: Row, field: Text) {
     "account.status" => <span class="badge" class.warning={account.status is :waiting}>
       {account.status.label}
     </span>
-    "actions" => <AccountMenu account={account}/>
+    "actions" if not row.is_me => <AccountMenu account={account}/>
     else => {}
   }
 }
