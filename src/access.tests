@@ -95,8 +95,10 @@ fn set_up_users(name: Str) -> Customer {
   move_clock(48h)
   team.mark(lunch, :came)
 
+  changing = Server.account.change_password("a-password", "a-password")
+  renewed = team.client(name).with_login(team.client(name).post_call(changing))
   Customer {
-    people: [team.client(name), team.client(friend)],
+    people: [renewed, team.client(friend)],
     staff: [copy caterer],
     staff_only: [
       "/_calls/people/* /_calls/parties/* /_calls/bookings/* /_calls/attendance/*",

@@ -59,6 +59,21 @@ test "only someone on the list is booked, and they stay on it until their places
   })
 }
 
+test "a server can't book themselves, or give away or remove their own place" {
+  play(() => {
+    team = Team(["Ada", "Bisi"])
+    wedding = team.party(plan("Wedding", 6), ["Ada"])
+    (place, bisi, user) = (team.place(wedding), team.id("Bisi"), team.client(each("Ada", "Bisi")))
+    for call in [
+      Server.bookings.book(wedding, [bisi]),
+      Server.bookings.give_to(place, bisi),
+      Server.bookings.remove(place),
+    ] {
+      expect user.send(call) fails e and e.kind is :forbidden
+    }
+  })
+}
+
 test "the bookings are fixed once the party has begun" {
   play(() => {
     team = Team(["Ada", "Bisi"])
