@@ -26,7 +26,10 @@ h2 { font-family: var(--font-heading); font-size: 1.4rem }
 }
 .groups { display: grid; gap: 2rem }
 .groups > section { display: grid; grid-template-columns: minmax(0, 1fr); gap: .8rem }
-.groups > section > *, .ticket :is(p, ul), .standing > * { margin: 0 }
+.groups > section > :is(h2, hgroup, header, article, form, ul, p), .ticket :is(p, ul, footer), .standing > * { margin: 0 }
+
+.problem { max-width: 40rem; margin: 3rem auto; padding-inline: 1rem }
+form.card { align-content: start }
 
 .adire {
   color: white;
@@ -60,6 +63,7 @@ fieldset[name=code] { display: contents }
 }
 .date-tile b { font: 700 1.5rem/1.1 var(--font-heading); letter-spacing: 0 }
 .facts { display: flex; flex-wrap: wrap; gap: .3rem 1.25rem; padding: 0; list-style: none; color: var(--muted-foreground) }
+main > .facts { margin-block: -.75rem 2.25rem }
 .facts li { display: flex; gap: .4rem; overflow-wrap: anywhere }
 .facts svg { flex: none; margin-top: .2em }
 .plan { max-width: 42rem }
@@ -67,7 +71,7 @@ fieldset[name=code] { display: contents }
 
 /* A place, drawn as a ticket with a stub */
 .ticket { border: 1px solid var(--border); border-radius: calc(var(--radius) + 4px); background: var(--card); overflow: clip }
-.ticket .face { display: flex; align-items: start; gap: 1rem; padding: 1rem }
+.ticket .face { display: flex; align-items: start; gap: 1rem; margin: 0; padding: 1rem }
 .ticket h3 { margin-bottom: .35rem; font-size: 1.2rem; overflow-wrap: anywhere }
 .ticket > footer {
   display: flex; flex-wrap: wrap; align-items: center; gap: .6rem; padding: .8rem 1rem;
@@ -123,7 +127,10 @@ fieldset[name=code] { display: contents }
 .holder:hover { text-decoration: underline }
 
 /* News, strung on a line */
-.news { max-height: 32rem; margin: .8rem 0 0; padding: 0 0 0 .3rem; overflow-y: auto; list-style: none }
+.news {
+  max-height: 36rem; margin: .8rem 0 0; padding: 0 0 2.5rem .3rem; overflow-y: auto; list-style: none;
+  mask-image: linear-gradient(to top, #0000, #000 3rem); /* The fade shows that there's more to scroll to. */
+}
 .news li { position: relative; padding: 0 0 .9rem 1rem; border-inline-start: 1px solid var(--border); overflow-wrap: anywhere }
 .news li::before { content: ""; position: absolute; top: .45em; left: -4px; width: 7px; height: 7px; border-radius: 50%; background: var(--input) }
 .news li:first-child::before { background: var(--primary) }

@@ -28,6 +28,7 @@ pub view ServerPicker(party_id: Text, edit chosen: Named?) {
       <Combobox
         aria-label="Who is free"
         placeholder="Search those who are free"
+        data-never-store=""
         mode={:always_open}
         text={@typed}
         options={matching(@candidates, @typed)}
@@ -50,6 +51,7 @@ pub view BookingForm(party_id: Text) {
 
   <form
     class="booking"
+    data-never-store=""
     on.submit={
       await Server.bookings.book(party_id, @chosen.map(it => it.value))
       @chosen = []
