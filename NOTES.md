@@ -14,7 +14,7 @@ The brief is silent on these. Each says what the app does today.
 
 ## Rules that always hold
 ### Who may see and do what
-- A **caterer** keeps the list, plans parties, books servers, approves or refuses handovers, and marks who came. Nobody else does any of those. Caterers see everything, and hold no places.
+- A **caterer** keeps the list, plans parties, books servers, approves or refuses handovers, and marks who came. Nobody else does any of those. Caterers see everything, and can't be booked.
 - A **server on the list** offers their own places, and answers the offers made to them. They see those places, the ones they've passed on, and their own record.
 - Of another server, they see the name, how often they've turned up, and whether they're free for the party in question. A stand-in also finds out whether the handover needs approval.
 - Only its owner and the caterers see a phone number or an email address.
@@ -35,6 +35,7 @@ The brief is silent on these. Each says what the app does today.
 ## Other rules
 - All times are Lagos time, wherever the reader is.
 - A party may be on any day, since public holidays are busy too, and up to two years ahead. If its closing time isn't after its reporting time, it ends the next day.
+- When a party is edited, its bookings and pending handovers stand, and everyone in them is told.
 - A party can be called off until somebody has been marked for it. That can't be undone.
 - Until a handover is done, the holder can withdraw it, the stand-in can back out, and the caterer can refuse it.
 - A stand-in who has accepted one place can't accept another at the same time, even while the caterer is deciding.
