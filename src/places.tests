@@ -111,3 +111,17 @@ test "a sponsor isn't shown their stand-in's own offer, unless it's to them" {
     expect adas.passed_on.all(it => it.offer is none)
   })
 }
+
+test "during the party, the stand-in and their sponsor both see its date and the mark" {
+  play(() => {
+    team = Team(["Ada", "Bisi"])
+    wedding = team.party(plan("Wedding", 1), ["Ada"])
+    team.pass(wedding, "Bisi")
+    move_clock(2h)
+    team.mark(wedding, :no_show)
+    (ada, bisi) = (team.client("Ada").open_tab("/"), team.client("Bisi").open_tab("/"))
+    expect ada.texts(css(".date-tile > *")) == ["Mon", "1", "Mar"]
+    expect ada.is_visible("On your record: No-show")
+    expect bisi.is_visible("The caterer has marked you: No-show")
+  })
+}

@@ -88,3 +88,18 @@ test "the caterer's list has each server's turnout and standing, and leads to th
     expect office.has_text(css(".sent hgroup"), "3 of 4 came.")
   })
 }
+
+test "the beads and the words count only the stand-ins who came since the last no-show"
+    with test_tabs {
+  play(() => {
+    team = Team(["Ada", "Bisi"])
+    days = team.build_record("Ada", "Bisi", [:came, :no_show, :came])
+    ada = team.client("Ada").open_tab("/")
+    expect ada.is_visible("If the next two stand-ins come, there'll be no need to ask.")
+    team.mark(days[2], none)
+    ada.reload()
+    expect ada.has_text(css(".standing"), "It takes three stand-ins in a row")
+    expect (ada.count(css(".bead")), ada.count(css(".bead.came")), ada.count(css(".bead.missed")))
+      == (3, 1, 1)
+  })
+}
