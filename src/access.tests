@@ -28,7 +28,7 @@ test "each route keeps users apart" {
 // own.
 test "no request breaks a rule" (seed: request_search.Seed) {
   set_time_limit(5m)
-  request_search.run(play, seed, set_up_users, requests: 200)
+  request_search.run(play, seed, set_up_users)
 }
 
 // This plays a scene twice, changing only a secret, and fails if any route then sends an outsider
