@@ -1,8 +1,19 @@
 // A sponsor's record. It isn't saved, but is read from the places, so correcting a mark corrects
 // it.
+part proofs/sponsors
+
 import ./place { Place }
 import ./state { State }
 import ./trust { Outcome }
+
+// What a record should be, with no index: a result for each marked place that they sponsor.
+pub spec fn record_of(db: State, sponsor_id: Str) -> [Outcome] {
+  sponsored_ids(db, sponsor_id).filter_map(id => outcome_at(db, id))
+}
+
+spec fn sponsored_ids(db: State, sponsor_id: Str) -> [Text] {
+  db.places.contents().keys().filter(id => db.places.row(id)?.sponsor_id == sponsor_id)
+}
 
 // How each stand-in did, for the marked places that this person was the last to pass on.
 pub fn outcomes_of(db: State, sponsor_id: Str) -> List<Outcome> {
@@ -23,8 +34,23 @@ pub fn outcomes_of(db: State, sponsor_id: Str) -> List<Outcome> {
     }
   }
 
-  sponsored = db.places.all_with_key(it => it.sponsor, sponsor_id).values()
-  sponsored.filter_map(place => outcome_of(db, place))
+  // It's there just once.
+  claim is_permutation(result, record_of(db, sponsor_id))
+
+  ids = db.places.all_with_key(it => it.sponsor, sponsor_id).keys()
+  spec sponsored = sponsored_ids(db, sponsor_id)
+  prove ids.all_distinct(id => id)
+  prove sponsored.all_distinct(id => id)
+  prove every id in ids { sponsored.has(id) }
+  prove every id in sponsored { ids.has(id) }
+  proof permutation_filter_map(ids, sponsored, id => outcome_at(db, id))
+  ids.filter_map(id => outcome_at(db, id))
+}
+
+fn outcome_at(db: State, place_id: Str) -> Outcome? {
+  claim result == if db.places.row(place_id) is some(place) { outcome_of(db, place) } else { none }
+
+  outcome_of(db, try db.places.get(place_id))
 }
 
 fn outcome_of(db: State, place: Place) -> Outcome? {
@@ -39,6 +65,10 @@ fn outcome_of(db: State, place: Place) -> Outcome? {
 }
 
 pub fn is_trusted(db: State, sponsor_id: Str) -> Bool {
+  // The rules and `handovers.accept` both call this, so only this claim would notice a mistake in
+  // it.
+  claim result == trust.is_earned(record_of(db, sponsor_id))
+
   trust.is_trusted(outcomes_of(db, sponsor_id))
 }
 
@@ -46,6 +76,9 @@ pub fn is_trusted(db: State, sponsor_id: Str) -> Bool {
 pub data Standing { last_three: List<Bool>, is_trusted: Bool }
 
 pub fn Standing.new(db: State, sponsor_id: Str) -> Standing {
+  claim result.is_trusted == trust.is_earned(record_of(db, sponsor_id))
+  claim result.is_trusted == (result.last_three == [true, true, true])
+
   outcomes = outcomes_of(db, sponsor_id)
   Standing { last_three: trust.last_three(outcomes), is_trusted: trust.is_trusted(outcomes) }
 }

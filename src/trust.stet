@@ -17,12 +17,14 @@ fn latest_first(outcomes: [Outcome]) -> List<Outcome> {
   outcomes.sorted_by(it => it.order())
 }
 
+// The rule, without sorting: it takes three stand-ins, and every no-show has to have been followed
+// by three who came.
+pub spec fn is_earned(outcomes: [Outcome]) -> Bool {
+  outcomes.size >= 3 and every one in outcomes { one.came or came_after(outcomes, one.at) >= 3 }
+}
+
 pub fn is_trusted(outcomes: [Outcome]) -> Bool {
-  // This says the same without sorting: it takes three stand-ins, and every no-show has to have
-  // been followed by three who came.
-  claim result
-    == (outcomes.size >= 3
-      and every one in outcomes { one.came or came_after(outcomes, one.at) >= 3 })
+  claim result == is_earned(outcomes)
 
   spec sorted = latest_first(outcomes)
   prove every one in outcomes { came_after(outcomes, one.at) == came_after(sorted, one.at) }
