@@ -28,7 +28,8 @@ The brief is silent on these. Each says what the app does today.
 - A result counts toward the record of only the last person who passed the place on.
 - Only someone on the list is given a place, and nobody leaves the list with a place still to come.
 - Nobody has two places at the same time.
-- Once a party has begun or is called off, its details and who is responsible for each place are fixed.
+- Once a party has begun or is called off, its details, its offers and who is responsible for each place are fixed.
+- A party is never set for a time that has passed.
 - Nobody is marked before the party begins, or for a party that's called off.
 - A party's history is never rewritten.
 

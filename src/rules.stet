@@ -46,6 +46,11 @@ pub inline fn parties_stay_fixed(before: State, after: State, tx: Tx) -> Bool {
   })
 }
 
+// Otherwise a party could be made to begin, and its servers marked, before they could hand over.
+pub inline fn parties_are_planned_ahead(before: State, after: State, tx: Tx) -> Bool {
+  after.parties.all_new_values(before.parties, it => it.starts, starts => starts > tx.now)
+}
+
 pub inline fn caterer_books(before: State, after: State, tx: Tx) -> Bool {
   are_only_edited = after.places.all_changes(before.places, (_, was, now_is) => {
     was is not none and now_is is not none
@@ -117,6 +122,14 @@ pub inline fn offers_are_fair(before: State, after: State, tx: Tx) -> Bool {
         and earlier.offer == Offer { ..offer, is_accepted: false }
       some(offer) => is_holder and earlier.offer is none and before.is_listed(offer.stand_in_id)
     }
+  })
+}
+
+// An offer that has lapsed stays as it was, so that its two servers can be told what became of it.
+pub inline fn offers_are_in_time(before: State, after: State, tx: Tx) -> Bool {
+  after.places.all_changes(before.places, (_, was, now_is) => {
+    later = now_is else return true
+    later.offer == was?.offer or stage(before, later, tx) == :upcoming
   })
 }
 

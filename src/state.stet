@@ -64,6 +64,12 @@ pub State is saved_state.Stored {
     )
     proved require kept_parties
 
+    kept_dates = tx.keeps_rule(
+      "a party is never set for a time that has passed",
+      rules.parties_are_planned_ahead(before, after, tx),
+    )
+    proved require kept_dates
+
     kept_bookings = tx.keeps_rule(
       "only a caterer adds or removes a place",
       rules.caterer_books(before, after, tx),
@@ -93,6 +99,12 @@ pub State is saved_state.Stored {
       rules.offers_are_fair(before, after, tx),
     )
     proved require kept_offers
+
+    kept_deadline = tx.keeps_rule(
+      "offers are fixed once their party has begun or is called off",
+      rules.offers_are_in_time(before, after, tx),
+    )
+    proved require kept_deadline
 
     kept_handovers = tx.keeps_rule(
       "a handover takes acceptance, and either trust or approval",

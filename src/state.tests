@@ -14,16 +14,17 @@ const wedding = Party {
   note: "",
 }
 
+const called_off = Party { ..wedding, is_called_off: true }
 const adas_place = Place { party_id: "wedding", holder_id: "ada" }
 
-fn sample_state(first_place: Place) -> State {
+fn sample_state(party: Party, first_place: Place) -> State {
   var sample = State {}
   for id in ["ada", "bisi", "chidi"] {
     sample.people.insert(id, Person { name: id, listing: :listed })
   }
 
   sample.people.insert("newcomer", Person { name: "Newcomer", listing: :waiting })
-  sample.parties.insert("wedding", wedding)
+  sample.parties.insert("wedding", party)
   sample.places.insert("1", first_place)
   sample.events.insert("1", Event {
     party_id: "wedding",
@@ -39,10 +40,11 @@ fn sample_state(first_place: Place) -> State {
 fn broken_by(
   user_id: Str,
   at: Moment = Moment.epoch(),
+  party: Party = wedding,
   from: Place = adas_place,
   make_edit: fn(edit State),
 ) -> Text {
-  before = sample_state(from)
+  before = sample_state(party, from)
   role = if user_id == "caterer" { Role.caterer } else { Role.server }
   var after = copy before, tx = saved_state.fake_tx(user_id, at, role.rank())
   make_edit(edit after)
@@ -68,6 +70,18 @@ test "only a caterer plans parties, and only beforehand" {
   expect broken_by("ada", db => db.parties.put(each("wedding", "new"), later))
     == "only a caterer plans parties"
   expect broken_by("caterer", at: starts, db => db.parties.put("wedding", later)) == rule
+}
+
+test "a party is never set for a time that has passed" {
+  (id, earlier) = (each("wedding", "new"), Party { ..wedding, starts: starts - 2h })
+  expect broken_by("caterer", at: starts - 121m, db => db.parties.put(id, earlier)) == ""
+  expect broken_by("caterer", at: starts - each(2h, 1h), db => db.parties.put(id, earlier))
+    == "a party is never set for a time that has passed"
+}
+
+test "calling a party off can't be undone" {
+  expect broken_by("caterer", party: called_off, db => db.parties.put("wedding", wedding))
+    == "a party is fixed once it has begun or is called off"
 }
 
 test "only a caterer adds or removes a place, and only beforehand" {
@@ -117,7 +131,6 @@ test "only a caterer marks, and only for a party that has begun" {
   expect broken_by("caterer", at: starts, db => db.places.put("1", marked)) == ""
   expect broken_by("ada", at: starts, db => db.places.put("1", marked)) == rule
   expect broken_by_step("caterer", adas_place, marked) == rule
-  called_off = Party { ..wedding, is_called_off: true }
   expect broken_by("caterer", from: marked, db => db.parties.put("wedding", called_off)) == rule
 }
 
@@ -129,6 +142,15 @@ test "only its holder offers a place, and only the stand-in accepts" {
   expect broken_by_step(each("ada", "chidi", "caterer"), offered, accepted) == rule
   expect broken_by_step(each("ada", "bisi"), adas_place, accepted) == rule
   expect broken_by_step("chidi", offered, adas_place) == rule
+}
+
+test "an offer is only made, accepted or ended before the party" {
+  rule = "offers are fixed once their party has begun or is called off"
+  (user_id, from, to) =
+    each(("ada", adas_place, offered), ("bisi", offered, accepted), ("bisi", accepted, adas_place))
+  expect broken_by(user_id, at: starts - 1ms, from: from, db => db.places.put("1", to)) == ""
+  expect broken_by(user_id, at: starts, from: from, db => db.places.put("1", to)) == rule
+  expect broken_by(user_id, party: called_off, from: from, db => db.places.put("1", to)) == rule
 }
 
 test "a handover takes acceptance, and either trust or approval" {
