@@ -11,6 +11,7 @@ import ./schedule
 import ./shown { PlaceView }
 import ./sponsors
 import ./state { State }
+import ./valid
 
 export mutation offer(
   edit db: State,
@@ -80,6 +81,8 @@ export mutation refuse(staff: Staff, edit db: State, edit tx: Tx, seen: Seen<Pla
 // For someone who is leaving the list, so that nobody goes on waiting for their answer.
 pub fn refuse_offers_to(edit db: State, edit tx: Tx, person_id: Str) {
   for id in db.places.all_with_key(it => it.stand_in, person_id).keys() {
+    invariant if valid.is_valid(old db) { valid.is_valid(db) }
+
     saved = db.places.get(id) else continue
     if db.party(saved.party_id).stage(tx.now) is :upcoming {
       end_offer(edit db, edit tx, id, saved, :refused)

@@ -42,9 +42,8 @@ pub data Candidate { person: Named, turnout: Turnout }
 // Those who could take a place at this party, by name.
 export query candidates(user: User, db: State, now: Now, party_id: Text) -> List<Candidate> {
   access.check_may_fill(db, user, party_id, now)
-  free = db.people.all()
-    .keys()
-    .filter(id => db.is_listed(id) and schedule.places_during(db, id, party_id) == 0)
+  free =
+    db.people.all().keys().filter(id => db.is_listed(id) and not schedule.is_busy(db, id, party_id))
   free
     .map(id => Candidate { person: Named(db, id), turnout: attendance.turnout_of(db, id) })
     .sorted_by(it => it.person.name.lower_ascii())

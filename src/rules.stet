@@ -73,13 +73,17 @@ pub inline fn places_stay_fixed(before: State, after: State, tx: Tx) -> Bool {
   })
 }
 
+pub inline fn places_have_parties(before: State, after: State) -> Bool {
+  after.places.all_new_values(before.places, it => it.party_id, id => after.parties.has(id))
+    and after.parties.all_changes(before.parties, (_, _, now_is) => now_is is not none)
+}
+
 // A clash can come from giving someone a place, or from moving a party.
 pub inline fn nobody_clashes(before: State, after: State) -> Bool {
-  holders_are_free = after.places.all_new_values(
-    before.places,
-    it => (it.holder_id, it.party_id),
-    ((holder_id, party_id)) => schedule.places_during(after, holder_id, party_id) <= 1,
-  )
+  holders_are_free = after.places.all_changes(before.places, (id, was, now_is) => {
+    (was?.holder_id == now_is?.holder_id and was?.party_id == now_is?.party_id)
+      or not schedule.clashes(after, id)
+  })
 
   parties_fit = after.parties.all_changes(before.parties, (id, _, _) => {
     schedule.double_booked(after, id) is none

@@ -7,9 +7,9 @@ import ./event { Event, EventIndexes }
 import ./party { Party }
 import ./place { Place, PlaceIndexes }
 import ./rules
-import ./schedule
 import ./person { Person, Phone }
 import ./roles { Role }
+import ./valid
 
 pub data PartyIndexes { starts: store.Index<Moment> }
 
@@ -127,11 +127,22 @@ pub State is saved_state.Stored {
       "only its owner or a caterer changes a phone number",
       rules.owner_keeps_phone(before, after, tx),
     )
-    tx.guard_rule("nobody has two places at the same time", rules.nobody_clashes(before, after))
     tx.guard_rule(
       "nobody leaves the list with a place still to come",
       rules.leavers_hold_nothing(before, after, tx),
     )
+
+    if not tx.skips_proof {
+      // So no mutation gives anyone two places at once, even without `invariants` to stop it.
+      proved require if valid.is_valid(before) { valid.is_valid(after) }
+    }
+  }
+
+  // This runs after every change too, and a new release runs it on all the rows that it starts
+  // with.
+  fn invariants(before: State, after: State, edit checks: saved_state.Checks) {
+    checks.guard_rule("a place's party exists", rules.places_have_parties(before, after))
+    checks.guard_rule("nobody has two places at the same time", rules.nobody_clashes(before, after))
   }
 }
 

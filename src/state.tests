@@ -44,7 +44,10 @@ fn broken_by(
   from: Place = adas_place,
   make_edit: fn(edit State),
 ) -> Text {
-  before = sample_state(party, from)
+  broken_in(sample_state(party, from), user_id, at, make_edit)
+}
+
+fn broken_in(before: State, user_id: Str, at: Moment, make_edit: fn(edit State)) -> Text {
   role = if user_id == "caterer" { Role.caterer } else { Role.server }
   var after = copy before, tx = saved_state.fake_tx(user_id, at, role.rank())
   make_edit(edit after)
@@ -109,6 +112,35 @@ test "whoever has a place to come is on the list" {
 test "nobody has two places at the same time" {
   expect broken_by("caterer", db => db.places.put("2", adas_place))
     == "nobody has two places at the same time"
+}
+
+test "two parties clash for a server just when they share a moment, however that comes about" {
+  // The wedding lasts for six hours.
+  (later_by, length, is_clash) = each(
+    (0h, 6h, true),
+    (1h, 1h, true),
+    (359m, 1h, true),
+    (6h, 1h, false),
+    (1m - 24h, 24h, true),
+    (0h - 24h, 24h, false),
+  )
+  naming = Party { ..wedding, starts: starts + later_by, ends: starts + later_by + length }
+  (second, now) = (Place { ..adas_place, party_id: "naming" }, starts - 48h)
+  expected = if is_clash { "nobody has two places at the same time" } else { "" }
+
+  var before = sample_state(wedding, adas_place)
+  before.parties.put("naming", naming)
+  expect broken_in(before, "caterer", now, db => db.places.put("2", second)) == expected
+
+  before.places.put("2", Place { ..second, holder_id: "bisi" })
+  expect broken_in(before, "caterer", now, db => db.places.put("2", second)) == expected
+
+  before.parties.put("naming", Party { ..wedding, starts: starts + 48h, ends: starts + 49h })
+  before.places.put("3", second)
+  expect broken_in(before, "caterer", now, db => db.parties.put("naming", naming)) == expected
+
+  before.parties.put("wedding", called_off)
+  expect broken_in(before, "caterer", now, db => db.parties.put("naming", naming)) == ""
 }
 
 // The same, for one change to the place at the wedding.

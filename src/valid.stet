@@ -1,0 +1,39 @@
+// What has to be true of all the saved rows together. This is only for proofs, and calls none of
+// the code that it judges.
+import ./state { State }
+
+pub spec fn is_valid(db: State) -> Bool {
+  every id: Text { has_party(db, id) and is_only_place(db, id) }
+}
+
+pub proof fn a_new_state_is_valid() { claim is_valid(State {}) }
+
+spec fn has_party(db: State, place_id: Str) -> Bool {
+  if db.places.row(place_id) is some(place) {
+    db.parties.row(place.party_id) is not none
+  } else {
+    true
+  }
+}
+
+// Its holder has no other place at the same time.
+pub spec fn is_only_place(db: State, place_id: Str) -> Bool {
+  place = db.places.row(place_id) else return true
+  every id: Text {
+    id == place_id or not is_held_during(db, id, place.holder_id, place.party_id)
+  }
+}
+
+pub spec fn is_held_during(db: State, place_id: Str, person_id: Str, party_id: Str) -> Bool {
+  db.places.row(place_id) is some(place)
+    and place.holder_id == person_id
+    and are_at_once(db, place.party_id, party_id)
+}
+
+// Both parties are going ahead, and the later begins before either has ended.
+pub spec fn are_at_once(db: State, party_id: Str, other_id: Str) -> Bool {
+  db.parties.row(party_id) is some(one)
+    and db.parties.row(other_id) is some(other)
+    and not (one.is_called_off or other.is_called_off)
+    and (one.starts <= other.starts < one.ends or other.starts <= one.starts < other.ends)
+}
