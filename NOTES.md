@@ -26,7 +26,7 @@ The brief is silent on these. Each says what the app does today.
 - Nobody is handed a place by another server without accepting it themselves.
 - A handover waits for the caterer, unless the sponsor's last three stand-ins all came.
 - A result counts toward the record of only the last person who passed the place on.
-- Only someone on the list is given a place, and nobody leaves the list with a place still to come.
+- Only someone on the list is given a place, and nobody leaves the list with a place still to come, or with an offer to them still open.
 - Nobody has two places at the same time.
 - Once a party has begun or is called off, its details, its offers and who is responsible for each place are fixed.
 - A party is never set for a time that has passed.

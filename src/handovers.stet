@@ -80,7 +80,19 @@ export mutation refuse(staff: Staff, edit db: State, edit tx: Tx, seen: Seen<Pla
 
 // For someone who is leaving the list, so that nobody goes on waiting for their answer.
 pub fn refuse_offers_to(edit db: State, edit tx: Tx, person_id: Str) {
-  for id in db.places.all_with_key(it => it.stand_in, person_id).keys() {
+  ids = db.places.all_with_key(it => it.stand_in, person_id).keys()
+  for done, id in ids {
+    invariant every other: Text {
+      if valid.is_open_offer(db, other, person_id, tx.now) { ids[done..].has(other) }
+    }
+
+    invariant every other: Text {
+      if db.places.row(other) is some(place) {
+        (old db).places.row(other) is some(was)
+          and (place == was or place == Place { ..was, offer: none })
+      }
+    }
+
     invariant if valid.is_valid(old db) { valid.is_valid(db) }
 
     saved = db.places.get(id) else continue

@@ -31,6 +31,17 @@ pub inline fn leavers_hold_nothing(before: State, after: State, tx: Tx) -> Bool 
   })
 }
 
+pub inline fn leavers_are_offered_nothing(before: State, after: State, tx: Tx) -> Bool {
+  after.people.all_changes(before.people, (id, _, _) => {
+    after.is_listed(id) or not schedule.has_open_offer(after, id, tx.now)
+  })
+}
+
+// Places and the history go on naming someone who has left.
+pub inline fn people_are_kept(before: State, after: State) -> Bool {
+  after.people.all_changes(before.people, (_, _, now_is) => now_is is not none)
+}
+
 // ## Parties and bookings
 
 pub inline fn caterer_plans(before: State, after: State, tx: Tx) -> Bool {

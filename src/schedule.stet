@@ -62,8 +62,25 @@ pub fn clashes(db: State, place_id: Text) -> Bool {
 }
 
 pub fn has_place_to_come(db: State, person_id: Str, now: Moment) -> Bool {
-  held = db.places.all_with_key(it => it.holder, person_id).values()
-  held.any(place => db.party(place.party_id).stage(now) == :upcoming)
+  claim result == any id: Text {
+    db.places.row(id) is some(place)
+      and place.holder_id == person_id
+      and valid.is_to_come(db, place, now)
+  }
+
+  db.places.all_with_key(it => it.holder, person_id).keys().any(id => is_to_come(db, id, now))
+}
+
+pub fn has_open_offer(db: State, person_id: Str, now: Moment) -> Bool {
+  claim result == any id: Text { valid.is_open_offer(db, id, person_id, now) }
+
+  db.places.all_with_key(it => it.stand_in, person_id).keys().any(id => is_to_come(db, id, now))
+}
+
+fn is_to_come(db: State, place_id: Str, now: Moment) -> Bool {
+  claim result == (db.places.row(place_id) is some(place) and valid.is_to_come(db, place, now))
+
+  db.places.get(place_id) is some(place) and db.party(place.party_id).stage(now) == :upcoming
 }
 
 // Refuses anyone who can't be given a place at this party.

@@ -54,6 +54,9 @@ pub State is saved_state.Stored {
       tx.keeps_rule("only a caterer keeps the list", rules.caterer_keeps_list(before, after, tx))
     proved require kept_list
 
+    kept_people = tx.keeps_rule("nobody's record is removed", rules.people_are_kept(before, after))
+    proved require kept_people
+
     kept_plans =
       tx.keeps_rule("only a caterer plans parties", rules.caterer_plans(before, after, tx))
     proved require kept_plans
@@ -131,8 +134,16 @@ pub State is saved_state.Stored {
       "nobody leaves the list with a place still to come",
       rules.leavers_hold_nothing(before, after, tx),
     )
+    tx.guard_rule(
+      "nobody leaves the list with an offer still open",
+      rules.leavers_are_offered_nothing(before, after, tx),
+    )
 
     if not tx.skips_proof {
+      proved require if valid.is_valid(before) and valid.relies_on_the_listed(before, tx.now) {
+        valid.relies_on_the_listed(after, tx.now)
+      }
+
       // So no mutation gives anyone two places at once, even without `invariants` to stop it.
       proved require if valid.is_valid(before) { valid.is_valid(after) }
     }

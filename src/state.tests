@@ -185,6 +185,20 @@ test "an offer is only made, accepted or ended before the party" {
   expect broken_by(user_id, party: called_off, from: from, db => db.places.put("1", to)) == rule
 }
 
+test "nobody leaves the list with an offer still open, and nobody's record is removed" {
+  left = Person { name: "Bisi", listing: each(:waiting, :unlisted) }
+  pending = each(offered, accepted)
+  expect broken_by("caterer", from: pending, db => db.people.put("bisi", left))
+    == "nobody leaves the list with an offer still open"
+  expect broken_by(
+    "caterer",
+    at: starts,
+    from: pending,
+    db => db.people.put(each("ada", "bisi"), left),
+  ) == ""
+  expect broken_by("caterer", db => db.people.remove("chidi")) == "nobody's record is removed"
+}
+
 test "a handover takes acceptance, and either trust or approval" {
   rule = "a handover takes acceptance, and either trust or approval"
   expect broken_by_step("caterer", accepted, passed) == ""
