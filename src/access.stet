@@ -39,7 +39,18 @@ pub check Subject { pub readonly id: Text }
 pub fn look_into(db: State, user: User, person_id: Str) -> Subject {
   claim if succeeds { result.id == user.id or roles.is_caterer(user.role) }
 
-  may_look = person_id == user.id or roles.is_caterer(user.role)
+  subject_for(db, user.id, user.role, person_id)
+}
+
+// The same, in a mutation. A proof doesn't know that a `User` is the one whom the change is for.
+pub fn person_to_edit(db: State, tx: Tx, person_id: Str) -> Subject {
+  claim if succeeds { result.id == tx.user_id or roles.is_caterer(tx.role) }
+
+  subject_for(db, tx.user_id, tx.role, person_id)
+}
+
+fn subject_for(db: State, user_id: Str, role: Int, person_id: Str) -> Subject {
+  may_look = person_id == user_id or roles.is_caterer(role)
   if not may_look or not db.people.has(person_id) { fail calls.not_found() }
   Subject { id: person_id }
 }

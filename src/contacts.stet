@@ -17,14 +17,8 @@ export query get(user: User, db: State, id: Text?) -> Contact {
   Contact(db, access.look_into(db, user, id else user.id))
 }
 
-export mutation update(
-  user: User,
-  edit db: State,
-  edit tx: Tx,
-  id: Text?,
-  change: Edit<Contact>,
-) -> Contact {
-  subject = access.look_into(db, user, id else user.id)
+export mutation update(edit db: State, edit tx: Tx, id: Text?, change: Edit<Contact>) -> Contact {
+  subject = access.person_to_edit(db, tx, id else tx.user_id)
   saved = Contact(db, subject)
   typed = change.over(saved)
   if typed.name != saved.name {

@@ -20,7 +20,8 @@ test "a server gives their number, and the caterer calls it and corrects their n
     expect office.attribute("Call", "href") == "tel:+2348035550100"
     office.type("Name", "Ada Okonkwo")
     office.click("Save")
-    expect team.client("Ada").send(Server.contacts.get(none)).name == "Ada Okonkwo"
+    expect team.client("Ada").send(Server.contacts.get(none))
+      == Contact { name: "Ada Okonkwo", phone: "+234 803 555 0100" }
   })
 }
 

@@ -11,6 +11,7 @@ import ./schedule
 import ./shown { PlaceView }
 import ./sponsors
 import ./state { State }
+import ./trust
 import ./valid
 
 export mutation offer(
@@ -36,9 +37,24 @@ export mutation withdraw(edit db: State, edit tx: Tx, seen: Seen<PlaceView>) {
   end_offer(edit db, edit tx, seen.value.id, saved, :withdrawn)
 }
 
+// The place is now its stand-in's, and its sponsor is whoever held it.
+spec fn is_passed_on(before: State, after: State, id: Str) -> Bool {
+  before.places.row(id) is some(was)
+    and after.places.row(id) is some(place)
+    and was.offer?.stand_in_id == place.holder_id
+    and place.sponsor_id == was.holder_id
+}
+
 pub type Acceptance = handed_over | awaiting_approval
 
 export mutation accept(edit db: State, edit tx: Tx, seen: Seen<PlaceView>) -> Acceptance {
+  // The rules would let every handover wait, and this says that a trusted holder's doesn't.
+  claim if succeeds and (old db).places.row(seen.value.id) is some(was) {
+    is_direct =
+      was.offer?.is_accepted == false and trust.is_earned(sponsors.record_of(old db, was.holder_id))
+    (result == :handed_over) == is_direct and is_passed_on(old db, db, seen.value.id) == is_direct
+  }
+
   saved = access.offered_place(db, tx, seen)
   pending = pending_offer(saved)
   if pending.is_accepted { return :awaiting_approval }
@@ -61,6 +77,8 @@ export mutation decline(edit db: State, edit tx: Tx, seen: Seen<PlaceView>) {
 }
 
 export mutation approve(staff: Staff, edit db: State, edit tx: Tx, seen: Seen<PlaceView>) {
+  claim if succeeds { is_passed_on(old db, db, seen.value.id) }
+
   saved = access.place_to_arrange(db, staff, seen, tx.now)
   Offer { stand_in_id, is_accepted, .. } = pending_offer(saved)
   if not is_accepted {

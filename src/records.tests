@@ -41,6 +41,25 @@ test "a sponsor answers for neither the caterer's own choice nor a party that's 
   })
 }
 
+test "an accepted stand-in counts for the holder if they're approved, and not if they're rebooked" {
+  play(() => {
+    team = Team(["Ada", "Bisi"])
+    wedding = team.party(plan("Wedding", 1), ["Ada"])
+    team.offer(wedding, "Bisi")
+    _ = team.accept(wedding, "Bisi")
+    is_approved = each(true, false)
+    if is_approved {
+      team.approve(wedding)
+    } else {
+      team.caterer.send(Server.bookings.give_to(team.place(wedding), team.id("Bisi")))
+    }
+
+    move_clock(2h)
+    team.mark(wedding, :no_show)
+    expect record_of(team, "Ada").standing.last_three.size == Int(is_approved)
+  })
+}
+
 test "a server can't read another's record" {
   play(() => {
     team = Team(["Ada", "Bisi"])

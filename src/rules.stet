@@ -4,6 +4,7 @@
 // `all_changes` passes each row that changed, as it was and as it is. It's none before it's added,
 // and after it's removed. The rules are `inline` so that a proof can follow them through a loop.
 import server/saved_state { Tx }
+import ./event { Happening }
 import ./party { Party, Stage }
 import ./place { Offer, Place }
 import ./roles { is_caterer }
@@ -22,7 +23,9 @@ pub inline fn caterer_keeps_list(before: State, after: State, tx: Tx) -> Bool {
 }
 
 pub inline fn owner_keeps_phone(before: State, after: State, tx: Tx) -> Bool {
-  is_caterer(tx.role) or after.phones.all_changes(before.phones, (id, _, _) => id == tx.user_id)
+  after.phones.all_changes(before.phones, (id, _, now_is) => {
+    (id == tx.user_id or is_caterer(tx.role)) and (now_is is none or now_is?.owner == id)
+  })
 }
 
 pub inline fn leavers_hold_nothing(before: State, after: State, tx: Tx) -> Bool {
@@ -167,6 +170,35 @@ pub inline fn sponsors_are_right(before: State, after: State, tx: Tx) -> Bool {
     earlier = was else return later.sponsor_id is none
     if later.holder_id == earlier.holder_id { return later.sponsor_id == earlier.sponsor_id }
     later.sponsor_id == earlier.holder_id or (is_caterer(tx.role) and later.sponsor_id is none)
+  })
+}
+
+// A caterer may rebook a place to the very stand-in who has accepted it, so only the history tells
+// an approval from a rebooking. It has to name the step, and only a rebooking leaves no sponsor.
+pub inline fn handovers_leave_a_sponsor(before: State, after: State) -> Bool {
+  after.places.all_changes(before.places, (_, was, now_is) => {
+    (some(earlier), some(later)) = (was, now_is) else return true
+    (from, to) = (earlier.holder_id, later.holder_id)
+    if to == from { return true }
+
+    is_recorded(before, after, later.party_id, what => match later.sponsor_id {
+      none => what == :between(:rebooked, from, to)
+      some(_) => what == :between(:approved, from, to) or what == :between(:handed_over, from, to)
+    })
+  })
+}
+
+// ## The history
+
+// Whether this change adds such a line to the party's history.
+inline fn is_recorded(
+  before: State,
+  after: State,
+  party_id: Str,
+  is_wanted: fn(Happening) -> Bool,
+) -> Bool {
+  not after.events.all_changes(before.events, (_, _, now_is) => {
+    not (now_is is some(line) and line.party_id == party_id and is_wanted(line.what))
   })
 }
 

@@ -121,15 +121,24 @@ pub State is saved_state.Stored {
     )
     proved require kept_sponsors
 
+    kept_approvals = tx.keeps_rule(
+      "only a rebooking leaves no sponsor, and the history says which it was",
+      rules.handovers_leave_a_sponsor(before, after),
+    )
+    proved require kept_approvals
+
     kept_history =
       tx.keeps_rule("the history is never rewritten", rules.history_stays(before, after))
     proved require kept_history
 
-    // These are only checked as each change is made.
-    tx.guard_rule(
+    kept_phones = tx.keeps_rule(
       "only its owner or a caterer changes a phone number",
       rules.owner_keeps_phone(before, after, tx),
     )
+    proved require kept_phones
+
+    // These two are checked on each change. Their proof is the next one, which is about all the
+    // rows.
     tx.guard_rule(
       "nobody leaves the list with a place still to come",
       rules.leavers_hold_nothing(before, after, tx),

@@ -1,6 +1,7 @@
 // These tests break each rule on purpose. The mutations never do, so nothing else would notice if a
 // rule were weakened or removed.
 
+import ./event { HandoverStep }
 import ./place { Offer }
 
 const starts = Moment.epoch() + 24h
@@ -133,7 +134,11 @@ test "two parties clash for a server just when they share a moment, however that
   expect broken_in(before, "caterer", now, db => db.places.put("2", second)) == expected
 
   before.places.put("2", Place { ..second, holder_id: "bisi" })
-  expect broken_in(before, "caterer", now, db => db.places.put("2", second)) == expected
+  line = Event { party_id: "naming", at: now, what: :between(:rebooked, "bisi", "ada"), told: [] }
+  expect broken_in(before, "caterer", now, db => {
+    db.places.put("2", second)
+    db.events.put("2", line)
+  }) == expected
 
   before.parties.put("naming", Party { ..wedding, starts: starts + 48h, ends: starts + 49h })
   before.places.put("3", second)
@@ -199,9 +204,24 @@ test "nobody leaves the list with an offer still open, and nobody's record is re
   expect broken_by("caterer", db => db.people.remove("chidi")) == "nobody's record is removed"
 }
 
+// The caterer settles an offer that Bisi has accepted, and writes that in the history.
+fn broken_by_caterer(settled: Place, recorded_as: HandoverStep) -> Text {
+  line = Event {
+    party_id: "wedding",
+    at: starts,
+    what: :between(recorded_as, "ada", "bisi"),
+    told: [],
+  }
+
+  broken_by("caterer", from: accepted, db => {
+    db.places.put("1", settled)
+    db.events.put("2", line)
+  })
+}
+
 test "a handover takes acceptance, and either trust or approval" {
   rule = "a handover takes acceptance, and either trust or approval"
-  expect broken_by_step("caterer", accepted, passed) == ""
+  expect broken_by_caterer(passed, recorded_as: :approved) == ""
   expect broken_by_step(each("ada", "bisi", "caterer"), offered, passed) == rule
   expect broken_by_step(each("ada", "bisi"), accepted, passed) == rule
   expect broken_by_step("caterer", accepted, Place { ..passed, holder_id: "chidi" }) == rule
@@ -215,6 +235,15 @@ test "a place's sponsor is the last person who passed it" {
     == rule
 }
 
+test "an approval can't pass as a rebooking, or a rebooking as an approval" {
+  rule = "only a rebooking leaves no sponsor, and the history says which it was"
+  unsponsored = Place { ..passed, sponsor_id: none }
+  expect broken_by_caterer(unsponsored, recorded_as: :rebooked) == ""
+  expect broken_by_caterer(unsponsored, recorded_as: each(:approved, :handed_over)) == rule
+  expect broken_by_caterer(passed, recorded_as: :rebooked) == rule
+  expect broken_by_step("caterer", accepted, each(passed, unsponsored)) == rule
+}
+
 test "the history is never rewritten" {
   expect broken_by("caterer", db => db.events.remove("1")) == "the history is never rewritten"
 }
@@ -223,5 +252,7 @@ test "only its owner or a caterer changes a phone number" {
   number: Phone = "0803 555 0100"
   expect broken_by(each("ada", "caterer"), db => db.phones.put("ada", Private("ada", number))) == ""
   expect broken_by("bisi", db => db.phones.put("ada", Private("ada", number)))
+    == "only its owner or a caterer changes a phone number"
+  expect broken_by("caterer", db => db.phones.put("ada", Private("caterer", number)))
     == "only its owner or a caterer changes a phone number"
 }
