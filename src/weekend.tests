@@ -1,0 +1,291 @@
+// Takes every kind of step at random on the real server, beside a plain model of NOTES.md. The
+// proofs say what can't happen, and this also shows that whatever is allowed goes through.
+import calls { Edit, Seen }
+import random { Rng }
+import server/scenarios { move_clock }
+import ./account { signed_in }
+import ./attendance
+import ./bookings
+import ./handovers
+import ./main { play }
+import ./parties { Plan, plan, seen_party }
+import ./people { account_of }
+import ./place { Mark }
+import ./places
+import ./shown { PlaceView }
+import ./team { Team }
+
+const names: List<Text> = ["Ada", "Bisi", "Chidi", "Dayo", "Efe"]
+
+// Who has to take each kind of step, and how often it's tried.
+type Actor = caterer | holder | stand_in
+
+table Kind   | actor: Actor | weight: Int {
+  add_party  | :caterer     | 2
+  move_party | :caterer     | 2
+  call_off   | :caterer     | 1
+  book       | :caterer     | 5
+  take_off   | :caterer     | 1
+  admit      | :caterer     | 3
+  mark       | :caterer     | 3
+  give_to    | :caterer     | 2
+  remove     | :caterer     | 1
+  offer      | :holder      | 12
+  withdraw   | :holder      | 2
+  accept     | :stand_in    | 12
+  decline    | :stand_in    | 2
+  approve    | :caterer     | 12
+  refuse     | :caterer     | 2
+}
+
+// Times are in hours since March began. `party` and `place` are positions in the model's lists.
+data Step { kind: Kind, by: Text, party: Int, place: Int, name: Text, slot: Slot, mark: Mark? }
+data Slot { from: Int, until: Int, is_called_off: Bool = false }
+
+data Job {
+  party: Int,
+  holder: Text,
+  sponsor: Text? = none,
+  stand_in: Text? = none,
+  is_accepted: Bool = false,
+  mark: Mark? = none,
+}
+
+// ## The model
+
+data Model { now: Int, listed: Set<Text>, slots: List<Slot>, jobs: List<Job> }
+
+fn Model.is_to_come(self, party: Int) -> Bool {
+  not @slots[party].is_called_off and @slots[party].from > @now
+}
+
+fn Model.share_an_hour(self, party: Int, other: Int) -> Bool {
+  (a, b) = (@slots[party], @slots[other])
+  not (a.is_called_off or b.is_called_off) and max(a.from, b.from) < min(a.until, b.until)
+}
+
+fn Model.jobs_during(self, name: Str, party: Int) -> Int {
+  @jobs.count(it => it.holder == name and @share_an_hour(it.party, party))
+}
+
+fn Model.is_free(self, name: Str, party: Int) -> Bool {
+  @listed.has(name) and @jobs_during(name, party) == 0
+}
+
+fn Model.last_three(self, name: Str) -> List<Bool> {
+  marked = @jobs.filter(it => it.sponsor == name and it.mark is not none)
+  latest_first = marked.map(it => (-@slots[it.party].from, it.mark == :came)).sorted()
+  latest_first[..min(3, marked.size)].map(it => it.1)
+}
+
+fn Model.actor(self, kind: Kind, place: Int) -> Text? {
+  match kind.actor {
+    :caterer => "caterer"
+    :holder => @jobs[place].holder
+    :stand_in => @jobs[place].stand_in
+  }
+}
+
+// Returns none if the step isn't allowed.
+fn Model.after(self, step: Step) -> Model? {
+  Step { kind, by, party, place, name, slot, mark } = step
+  if by != @actor(kind, place) { return none }
+
+  var next = copy self
+  match kind {
+    :add_party if slot.from > @now => next.slots.push(slot)
+    :move_party if slot.from > @now and @is_to_come(party) => next.slots[party] = slot
+    :call_off if @jobs.all(it => it.party != party or it.mark is none) =>
+      next.slots[party].is_called_off = true
+    :book if @is_to_come(party) and @is_free(name, party) =>
+      next.jobs.push(Job { party, holder: name })
+    :take_off if @jobs.all(it => it.holder != name or not @is_to_come(it.party)) => {
+      _ = next.listed.swap_remove(name)
+      for edit job in next.jobs {
+        if job.stand_in == name and @is_to_come(job.party) { job = job.unoffered() }
+      }
+    }
+    :admit => _ = next.listed.add(name)
+    :mark if not @slots[party].is_called_off and not @is_to_come(party) =>
+      next.jobs[place].mark = mark
+    :remove if @is_to_come(party) => _ = next.jobs.remove(place)
+    _ if @is_to_come(party) => next.jobs[place] = try @job_after(step)
+    else => return none
+  }
+
+  if next.jobs.any(it => next.jobs_during(it.holder, it.party) > 1) { none } else { next }
+}
+
+fn Model.job_after(self, step: Step) -> Job? {
+  (job, name, party) = (@jobs[step.place], step.name, step.party)
+  stand_in = job.stand_in else ""
+  passed = Job { party, holder: stand_in, sponsor: job.holder }
+  has_promised = @jobs.any(it => {
+    it.stand_in == stand_in
+      and it.is_accepted
+      and @is_to_come(it.party)
+      and @share_an_hour(it.party, party)
+  })
+
+  match step.kind {
+    :give_to if @is_free(name, party) => Job { party, holder: name }
+    :offer if job.stand_in is none and @is_free(name, party) => Job { ..job, stand_in: name }
+    :withdraw | :decline | :refuse if job.stand_in is not none => job.unoffered()
+    :accept if job.is_accepted => job
+    :accept if @is_free(stand_in, party) and not has_promised => if @last_three(job.holder)
+        == [true, true, true] {
+      passed
+    } else {
+      Job { ..job, is_accepted: true }
+    }
+    :approve if job.is_accepted and @is_free(stand_in, party) => passed
+    else => none
+  }
+}
+
+fn Job.unoffered(self) -> Job { Job { ..self, stand_in: none, is_accepted: false } }
+
+// Few steps are allowed by chance, so this often draws again.
+fn Model.next_step(self, edit dice: Rng) -> Step {
+  for _ in 0..20 * dice.below(3) {
+    step = @draw_step(edit dice)
+    if @after(step) is some(next) and next != self { return step }
+  }
+
+  @draw_step(edit dice)
+}
+
+// Most steps are taken by the right person, and are about one of the latest parties or places.
+fn Model.draw_step(self, edit dice: Rng) -> Step {
+  kinds = Kind.all.flat_map(it => List.filled(it.weight, it))
+  kind = kinds[dice.below(kinds.size)]
+  place = @jobs.size - 1 - dice.below(if kind is :mark { @jobs.size } else { min(5, @jobs.size) })
+  (anyone, from) = ((names + ["caterer"])[dice.below(names.size + 1)], @now + dice.below(9))
+  is_about_party = kind is (:move_party | :call_off | :book)
+  Step {
+    kind,
+    by: if dice.below(8) == 0 { anyone } else { @actor(kind, place) else anyone },
+    party: if is_about_party { @slots.size - 1 - dice.below(3) } else { @jobs[place].party },
+    place,
+    name: names[dice.below(names.size)],
+    slot: Slot { from, until: from + if dice.below(20) == 0 { 24 } else { 1 + dice.below(3) } },
+    mark: [none, some(Mark.no_show), some(Mark.came), some(Mark.came)][dice.below(4)],
+  }
+}
+
+// ## The server
+
+data Real { team: Team, party_ids: List<Text> }
+
+fn Real.job_of(self, place: PlaceView) -> Job {
+  Job {
+    party: @party_ids.find(place.party.id) else never,
+    holder: place.holder.name,
+    sponsor: place.sponsor?.name,
+    stand_in: place.offer?.stand_in.name,
+    is_accepted: place.offer?.is_accepted == true,
+    mark: place.mark,
+  }
+}
+
+fn Real.places_at(self, party: Int) -> List<PlaceView> {
+  @team.caterer.send(Server.parties.get(@party_ids[party])).places
+}
+
+fn Real.seen(self, job: Job) -> Seen<PlaceView> {
+  Seen.of(@places_at(job.party).first_where(it => it.holder.name == job.holder) else never)
+}
+
+fn Slot.plan(self) -> Plan {
+  plan("Party", 1 + @from / 24, from: @from % 24, until: @until % 24)
+}
+
+fn Real.send(edit self, step: Step, job: Job) {
+  (caterer, party_id, id) = (@team.caterer, @party_ids[step.party], @team.id(step.name))
+  user = if step.by == "caterer" { copy caterer } else { @team.client(step.by) }
+  match step.kind {
+    :add_party => @party_ids.push(user.send(Server.parties.add(step.slot.plan())))
+    :move_party => {
+      saved = caterer.send(Server.parties.plan_of(party_id))
+      _ = user.send(Server.parties.update(party_id, Edit.of(saved, step.slot.plan())))
+    }
+    :call_off => user.send(Server.parties.call_off(seen_party(caterer, party_id)))
+    :book => user.send(Server.bookings.book(party_id, [id]))
+    :take_off => user.send(Server.people.take_off(account_of(caterer, step.name)))
+    :admit => {
+      account = account_of(caterer, step.name)
+      user.send(Server.people.admit(account, :server))
+      if account.value.status is :left { @team.servers[step.name] = (signed_in(step.name), id) }
+    }
+    :mark => user.send(Server.attendance.set_mark(@seen(job), step.mark))
+    :give_to => user.send(Server.bookings.give_to(@seen(job), id))
+    :remove => user.send(Server.bookings.remove(@seen(job)))
+    :offer => user.send(Server.handovers.offer(@seen(job), id, ""))
+    :withdraw => user.send(Server.handovers.withdraw(@seen(job)))
+    :accept => _ = user.send(Server.handovers.accept(@seen(job)))
+    :decline => user.send(Server.handovers.decline(@seen(job)))
+    :approve => user.send(Server.handovers.approve(@seen(job)))
+    :refuse => user.send(Server.handovers.refuse(@seen(job)))
+  }
+}
+
+fn Real.expect_same(self, places: [PlaceView], jobs: [Job]) {
+  expect places.map(it => @job_of(it)).sorted_by(it => (it.party, it.holder[..]))
+    == jobs.sorted_by(it => (it.party, it.holder[..]))
+}
+
+// Compares the step's party as the caterer sees it, and one server's first screen.
+fn Real.expect_agreement(self, model: Model, party: Int, name: Str) {
+  @expect_same(@places_at(party), model.jobs.filter(it => it.party == party))
+  if model.is_to_come(party) {
+    free = @team.caterer.send(Server.places.candidates(@party_ids[party]))
+    expect free.map(it => it.person.name) == names.filter(it => model.is_free(it, party))
+  }
+
+  if not model.listed.has(name) { return }
+  mine = @team.client(name).send(Server.places.mine())
+  current = model.jobs.filter(it => model.slots[it.party].until > model.now)
+  sent = current.filter(it => it.sponsor == name and it.stand_in != name)
+  @expect_same(mine.held, current.filter(it => it.holder == name))
+  @expect_same(mine.offered, current.filter(it => it.stand_in == name))
+  @expect_same(mine.passed_on, sent.map(it => it.unoffered()))
+  expect mine.standing.last_three == model.last_three(name)
+}
+
+test "the server allows just what the model does, and ends up the same" with scenarios {
+  set_time_limit(5m)
+  var dice = random.new(each(1..=6))
+  play(() => {
+    // Ada begins as a trusted sponsor.
+    team = Team(["Ada", "Bisi", "Chidi", "Dayo", "Efe"])
+    var real = Real { party_ids: team.build_record("Ada", "Bisi", [:came, :came, :came]), team }
+    var model = Model {
+      now: 4 * 24 + 10,
+      listed: Set.of(names),
+      slots: List.filled_by(3, day => Slot { from: 24 * day + 12, until: 24 * day + 18 }),
+      jobs: List.filled_by(3, party => Job { party, holder: "Bisi", sponsor: "Ada", mark: :came }),
+    }
+
+    var saved = Set<Kind>()
+    for turn in 1..=400 {
+      step = model.next_step(edit dice)
+      if model.after(step) is some(next) {
+        real.send(step, model.jobs[step.place])
+        if next != model { _ = saved.add(step.kind) }
+        model = next
+      } else {
+        expect real.send(step, model.jobs[step.place]) fails e
+          and e.kind is (:invalid | :forbidden | :not_found | :signed_out)
+      }
+
+      real.expect_agreement(model, step.party, step.name)
+      if turn % 15 == 0 {
+        move_clock(1h)
+        model.now += 1
+      }
+    }
+
+    // Otherwise the run was too quiet to have tested them.
+    expect Kind.all.filter(it => not saved.has(it)) == []
+  })
+}
