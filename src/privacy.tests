@@ -1,0 +1,70 @@
+// What's private but isn't proved so. Each scene is played twice, changing only its secret, and
+// fails if any route then sends an outsider something different. access.tests has two more.
+import server/scenarios { anonymous, move_clock }
+import server/two_worlds
+import ./account { joined }
+import ./bookings
+import ./handovers
+import ./main { play }
+import ./parties { plan }
+import ./team { Team }
+
+with scenarios
+
+test "nobody else can tell that a place has been offered, not even its sponsor" {
+  set_time_limit(5m)
+  two_worlds.run(play, worlds => {
+    team = Team(["Ada", "Bisi", "Chidi", "Dayo"])
+    wedding = team.party(plan("Wedding", 6), ["Ada", "Dayo"])
+    team.pass(wedding, "Bisi")
+    seen = team.place(wedding)
+    _ = worlds.secretly(
+      owner: team.client("Chidi"),
+      outsiders: [team.client("Ada"), team.client("Dayo")],
+      () => team.client("Bisi")
+        .post_call(Server.handovers.offer(seen, team.id("Chidi"), "I'm ill.")),
+    )
+
+    // These would tell if they compared the place before asking whose it is.
+    for name in ["Ada", "Dayo"] {
+      _ = team.client(name).post_call(Server.handovers.withdraw(seen))
+      _ = team.client(name).post_call(Server.handovers.decline(seen))
+    }
+  })
+}
+
+test "another server can't tell whether a no-show is on someone's record as a sponsor" {
+  set_time_limit(5m)
+  two_worlds.run(play, worlds => {
+    team = Team(["Ada", "Bisi", "Chidi"])
+    lunch = team.party(plan("Lunch", 1), ["Ada", "Chidi"])
+    team.offer(lunch, "Bisi")
+    _ = team.accept(lunch, "Bisi")
+    seen = team.place(lunch)
+    _ = worlds.secretly_either(
+      owner: team.client("Ada"),
+      outsiders: [team.client("Chidi")],
+      () => team.caterer.post_call(Server.handovers.approve(seen)),
+      () => team.caterer.post_call(Server.bookings.give_to(seen, team.id("Bisi"))),
+    )
+    move_clock(2h)
+    team.mark(lunch, :no_show)
+
+    // Chidi comes across Ada both as a candidate and as someone who asks him to stand in.
+    _ = team.party(plan("Wedding", 6), ["Chidi"])
+    team.offer(team.party(plan("Naming", 7), ["Ada"]), "Chidi")
+  })
+}
+
+test "someone who is waiting to join can't tell who is booked" {
+  set_time_limit(5m)
+  two_worlds.run(play, worlds => {
+    team = Team(["Ada"])
+    wedding = team.party(plan("Wedding", 6), [])
+    _ = worlds.secretly(
+      owner: team.client("Ada"),
+      outsiders: [joined("Mallam"), anonymous()],
+      () => team.caterer.post_call(Server.bookings.book(wedding, [team.id("Ada")])),
+    )
+  })
+}
