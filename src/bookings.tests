@@ -25,6 +25,13 @@ test "nobody is booked for two parties at once, though one may follow another" {
   })
 }
 
+test "someone who is named twice in one booking isn't given two places" {
+  play(() => {
+    expect Team(["Ada"]).party(plan("Wedding", 6), ["Ada", "Ada"]) fails e
+      and e.message == "Ada already has a place at that time."
+  })
+}
+
 test "a party can't be moved onto another of its servers', unless that's called off" {
   play(() => {
     team = Team(["Ada"])
@@ -56,6 +63,20 @@ test "only someone on the list is booked, and they stay on it until their places
     expect team.caterer.send(leaving) fails e and e.message.starts_with("Ada is booked for a party")
     team.caterer.send(Server.bookings.give_to(team.place(wedding), team.id("Bisi")))
     team.caterer.send(leaving)
+  })
+}
+
+test "a caterer can't be booked, however they became one" {
+  play(() => {
+    team = Team(["Ada"])
+    team.caterer.send(Server.people.admit(account_of(team.caterer, "Ada"), :caterer))
+    team.caterer.send(Server.people.invite("Bisi", "bisi@example.com", :server))
+    team.caterer.send(Server.people.invite("Bisi", "bisi@example.com", :caterer))
+    wedding = team.party(plan("Wedding", 6), [])
+    for name in ["Caterer", "Ada", "Bisi"] {
+      booking = Server.bookings.book(wedding, [account_of(team.caterer, name).value.id])
+      expect team.caterer.send(booking) fails e and e.message == "That person isn't on the list."
+    }
   })
 }
 

@@ -75,3 +75,18 @@ test "those with a place or an offer hear once that a party has changed or is ca
     expect news_for(team, "Chidi").is_empty()
   })
 }
+
+test "a server sees their last 20 lines, and the caterer all of a party's" {
+  play(() => {
+    team = Team(["Ada", "Bisi"])
+    wedding = team.party(plan("Wedding", 6), ["Ada"])
+    for _ in 0..10 {
+      team.offer(wedding, "Bisi")
+      team.client("Bisi").send(Server.handovers.decline(team.place(wedding)))
+    }
+
+    lines = news_for(team, "Ada")
+    expect lines.size == 20 and not lines.has("The caterer booked you.")
+    expect team.caterer.send(Server.parties.get(wedding)).news.size == 21
+  })
+}

@@ -2,9 +2,11 @@
 import tasks
 import test_tabs { css }
 import server/scenarios { kill, start, wait }
+import ./bookings
 import ./handovers
 import ./main { play }
 import ./parties { plan }
+import ./people { account_of }
 import ./team { Team }
 
 with scenarios
@@ -41,6 +43,26 @@ test "an approval races a withdrawal and a change of mind, and just one of them 
     won = simulate(only: [], () => tasks.map_index(3, i => racing[i].send().status() == 200))
     expect won.count(it => it) == 1
     expect team.holders(wedding) == [if won[0] { "Bisi" } else { "Ada" }]
+  })
+}
+
+test "an approval, a booking for the same time and leaving the list race, and just one happens" {
+  set_time_limit(5m)
+  play(() => {
+    team = Team(["Ada", "Bisi"])
+    (wedding, naming) = (team.party(plan("Wedding", 6), ["Ada"]), team.party(plan("Naming", 6), []))
+    team.offer(wedding, "Bisi")
+    _ = team.accept(wedding, "Bisi")
+    racing = [
+      team.caterer.new_call(Server.handovers.approve(team.place(wedding))),
+      team.caterer.new_call(Server.bookings.book(naming, [team.id("Bisi")])),
+      team.caterer.new_call(Server.people.take_off(account_of(team.caterer, "Bisi"))),
+    ]
+    won = simulate(only: [], () => tasks.map_index(3, i => racing[i].send().status() == 200))
+    expect won.count(it => it) == 1
+    expect team.holders(wedding).has("Bisi") == won[0]
+      and team.holders(naming).has("Bisi") == won[1]
+    expect (account_of(team.caterer, "Bisi").value.status == :left) == won[2]
   })
 }
 

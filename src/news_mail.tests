@@ -5,6 +5,7 @@ import ./main { play }
 import ./parties { plan }
 import ./people { account_of }
 import ./team { Team }
+import ./place
 
 with scenarios
 
@@ -25,6 +26,19 @@ test "each step of a handover is mailed to those who didn't take it" {
     expect mail_to("Ada", since).size == 3 and mail_to("Chidi", since).is_empty()
     expect since.outgoing_calls("MAIL ada@example.com")[0].body
       .contains("Sat 6 Mar 2027, 12pm to 6pm")
+  })
+}
+
+test "a no-show is mailed to them and their sponsor, but a mark of Came or a cleared one isn't" {
+  play(() => {
+    team = Team(["Ada", "Bisi"])
+    lunch = team.build_record("Ada", "Bisi", [:came])[0]
+    wait(10s)
+    since = checkpoint()
+    for mark in [some(place.Mark.no_show), none, some(place.Mark.came)] { team.mark(lunch, mark) }
+    wait(10s)
+    expect mail_to("Ada", since) == ["The caterer marked Bisi as a no-show."]
+    expect mail_to("Bisi", since) == ["The caterer marked you as a no-show."]
   })
 }
 

@@ -66,6 +66,14 @@ test "a time that has passed in Lagos is refused, and so is a mistyped year" wit
   })
 }
 
+test "a party may be from a moment to two years ahead, and may last a whole day" {
+  all_day = plan("Wedding", 6, from: 12, until: 12)
+  starts = time.parse("2027-03-06T11:00:00Z") else never
+  planned = planned_party(all_day, starts - each(1ms, 24h * 731))
+  expect (planned.starts, planned.ends) == (starts, starts + 24h)
+  expect planned_party(all_day, starts - each(0ms, 24h * 731 + 1ms)) fails _
+}
+
 test "parties to come are listed soonest first, and the rest latest first" with test_tabs {
   play(() => {
     caterer = signed_in("caterer")
