@@ -155,6 +155,8 @@ pub State is saved_state.Stored {
 
       // So no mutation gives anyone two places at once, even without `invariants` to stop it.
       proved require if valid.is_valid(before) { valid.is_valid(after) }
+
+      proved require if valid.has_no_mark_called_off(before) { valid.has_no_mark_called_off(after) }
     }
   }
 

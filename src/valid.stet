@@ -3,12 +3,14 @@
 import ./place { Place }
 import ./state { State }
 
+// Every place has a party, and nobody has two places at the same time.
 pub spec fn is_valid(db: State) -> Bool {
   every id: Text { has_party(db, id) and is_only_place(db, id) }
 }
 
 pub proof fn a_new_state_is_valid(now: Moment) {
   claim is_valid(State {}) and relies_on_the_listed(State {}, now)
+  claim has_no_mark_called_off(State {})
 }
 
 spec fn has_party(db: State, place_id: Str) -> Bool {
@@ -69,4 +71,13 @@ pub spec fn is_open_offer(db: State, place_id: Str, person_id: Str, now: Moment)
 
 spec fn is_listed(db: State, person_id: Str) -> Bool {
   db.people.row(person_id)?.listing == :listed
+}
+
+// The rule and `parties.call_off` both count marks by an index, and this doesn't rely on it.
+pub spec fn has_no_mark_called_off(db: State) -> Bool {
+  every id: Text {
+    if db.places.row(id) is some(place) and place.mark is not none {
+      db.parties.row(place.party_id)?.is_called_off == false
+    }
+  }
 }
