@@ -1,14 +1,16 @@
-import calls { Edit }
+import calls { Edit, Seen }
 import server/access_test { Customer }
 import server/request_search
 import server/scenarios { anonymous, move_clock }
 import server/two_worlds
-import ./account { joined, signed_in }
+import ./account { address_of, joined, signed_in }
+import ./bookings
 import ./contacts { Contact }
 import ./main { play }
 import ./parties { plan }
 import ./people { account_of, invited }
 import ./handovers
+import ./shown { PlaceView }
 import ./team { Team }
 
 with scenarios
@@ -21,6 +23,7 @@ test "each route keeps users apart" {
     :shared("/_calls/account/join"),
     :shared("/_calls/reset/*"),
     :shared_reply("/_calls/places/candidates"),
+    :shared_input("/_calls/handovers/offer", "stand_in_id"),  // Anyone on the list can be asked.
   ])
 }
 
@@ -28,7 +31,9 @@ test "each route keeps users apart" {
 // own.
 test "no request breaks a rule" (seed: request_search.Seed) {
   set_time_limit(5m)
-  request_search.run(play, seed, set_up_users)
+
+  // Setting a password takes a mailed code, which the search would spend a long time guessing at.
+  request_search.run(play, seed, set_up_search, except: ["POST /_calls/reset/set_password"])
 }
 
 // This plays a scene twice, changing only a secret, and fails if any route then sends an outsider
@@ -43,6 +48,11 @@ test "only a caterer can tell what a server's email address is" {
       () => caterer.post_call(Server.people.invite("Ada", "ada@example.com", :server)),
       () => caterer.post_call(Server.people.invite("Ada", "obi@example.com", :server)),
     )
+
+    // The test can't make up these calls by itself.
+    wedding = plan("Wedding", 6)
+    _ = bisi.post_call(Server.parties.add(wedding))
+    _ = bisi.post_call(Server.parties.update("wedding", Edit.of(wedding, wedding)))
   })
 }
 
@@ -50,7 +60,10 @@ test "another server can't tell what someone's phone number is" {
   set_time_limit(5m)
   two_worlds.run(play, worlds => {
     team = Team(["Ada", "Bisi"])
-    team.pass(team.party(plan("Wedding", 6), ["Ada"]), "Bisi")
+    wedding = team.party(plan("Wedding", 6), ["Ada"])
+    team.pass(wedding, "Bisi")
+    team.offer(wedding, "Ada")
+    team.client("Bisi").send(Server.handovers.withdraw(team.place(wedding)))
     (ada, blank) = (team.client("Ada"), Contact { name: "Ada", phone: "" })
     _ = worlds.secretly(
       owner: ada,
@@ -63,8 +76,9 @@ test "another server can't tell what someone's phone number is" {
   })
 }
 
-// This is called twice on one server. Each "customer" is a pair of servers, who make every call
-// between them so that the test has one to copy.
+// This is called twice on one server. Each "customer" is a pair of servers. It leaves a row for
+// each of the caterer's calls to work on, and sends as few of those as it can, since one that has
+// been sent can't be tried again.
 fn set_up_users(name: Str) -> Customer {
   // A caterer is rightly mailed about both pairs, so her address mustn't look like one pair's data.
   (friend, partner) = ("friend-{name}", "partner-{name.first_bytes(1)}")
@@ -72,39 +86,87 @@ fn set_up_users(name: Str) -> Customer {
   (caterer, (leaver, _)) = (copy team.caterer, invited(partner, :caterer))
   expect signed_out.post("/_calls/sign_out", "").status() == 204
 
+  wedding = edited_party(team, name)
+  team.offer(wedding, friend)
+  team.client(name).send(Server.handovers.withdraw(team.place(wedding)))
+  team.offer(wedding, friend)
+  team.client(friend).send(Server.handovers.decline(team.place(wedding)))
+  _ = offered_party(team, name, day: 7)
+  _ = team.accept(offered_party(team, name, day: 8), friend)
+
+  // These three work any number of times.
+  _ = team.party(plan("{name}'s feast", 9), [])
+  caterer.send(Server.people.invite("new-{name}", address_of("new-{name}"), :server))
+  team.mark(begun_party(team, name), none)
+
+  Customer {
+    ..as_customer(team, name),
+    refused: [(signed_out, "/_calls/account/me")],
+    leavers: [(leaver, caterer.new_call(Server.people.take_off(account_of(caterer, partner))))],
+  }
+}
+
+// The search sends these calls again, each with the row as its sender first saw it. So each is
+// undone here, and all that can end an offer are sent for the same one, which is left accepted.
+fn set_up_search(name: Str) -> Customer {
+  (friend, spare) = ("friend-{name}", "spare-{name}")
+  team = Team([name, friend])
+  caterer = team.caterer
+  caterer.send(Server.people.invite(spare, address_of(spare), :server))
+  caterer.send(Server.people.take_off(account_of(caterer, spare)))
+  caterer.send(Server.people.admit(account_of(caterer, spare), :server))
+
+  lunch = begun_party(team, name)
+  team.mark(lunch, :came)
+  team.mark(lunch, none)
+
+  wedding = edited_party(team, name)
+  team.client(name).send(Server.handovers.withdraw(accepted(team, wedding, friend)))
+  team.client(friend).send(Server.handovers.decline(accepted(team, wedding, friend)))
+  caterer.send(Server.handovers.refuse(accepted(team, wedding, friend)))
+  caterer.send(Server.handovers.approve(accepted(team, wedding, friend)))
+  caterer.send(Server.bookings.give_to(team.place(wedding), team.id(name)))
+  _ = accepted(team, wedding, friend)
+  as_customer(team, name)
+}
+
+fn accepted(team: Team, party_id: Str, stand_in: Str) -> Seen<PlaceView> {
+  team.offer(party_id, stand_in)
+  _ = team.accept(party_id, stand_in)
+  team.place(party_id)
+}
+
+fn begun_party(team: Team, name: Str) -> Text {
+  id = team.party(plan("{name}'s lunch", if name == access_test.names[0] { 2 } else { 4 }), [name])
+  move_clock(48h)
+  id
+}
+
+fn edited_party(team: Team, name: Str) -> Text {
+  wedding = plan("{name}'s wedding", 6)
+  id = team.party(wedding, [name])
+  _ = team.caterer.send(Server.parties.update(id, Edit.of(wedding, wedding)))
+  id
+}
+
+fn offered_party(team: Team, name: Str, day: Int) -> Text {
+  id = team.party(plan("{name}'s naming", day), [name])
+  team.offer(id, "friend-{name}")
+  id
+}
+
+// This ends a set-up, since changing a password signs the team's client out.
+fn as_customer(team: Team, name: Str) -> Customer {
   blank = team.client(name).send(Server.contacts.get(none))
   _ = team.client(name).send(Server.contacts.update(team.id(name), Edit.of(blank, blank)))
-
-  wedding = plan("{name}'s wedding", 6)
-  party_id = team.party(wedding, [name])
-  _ = caterer.send(Server.parties.update(party_id, Edit.of(wedding, wedding)))
-  team.offer(party_id, friend)
-  team.client(name).send(Server.handovers.withdraw(team.place(party_id)))
-  team.offer(party_id, friend)
-  team.client(friend).send(Server.handovers.decline(team.place(party_id)))
-  team.offer(party_id, friend)
-  caterer.send(Server.handovers.refuse(team.place(party_id)))
-  team.pass(party_id, friend)
-  _ = team.party(plan("{name}'s naming", 7), [name, friend])
-  _ = joined("new-{name}")
-  caterer.send(Server.people.admit(account_of(caterer, "new-{name}"), :server))
-  caterer.send(Server.people.take_off(account_of(caterer, "new-{name}")))
-
-  lunch =
-    team.party(plan("{name}'s lunch", if name == access_test.names[0] { 2 } else { 4 }), [name])
-  move_clock(48h)
-  team.mark(lunch, :came)
-
   changing = Server.account.change_password("a-password", "a-password")
   renewed = team.client(name).with_login(team.client(name).post_call(changing))
   Customer {
-    people: [renewed, team.client(friend)],
-    staff: [copy caterer],
+    people: [renewed, team.client("friend-{name}")],
+    staff: [copy team.caterer],
     staff_only: [
       "/_calls/people/* /_calls/parties/* /_calls/bookings/* /_calls/attendance/*",
       "/_calls/desk/* /_calls/handovers/approve /_calls/handovers/refuse",
     ],
-    refused: [(signed_out, "/_calls/account/me")],
-    leavers: [(leaver, caterer.new_call(Server.people.take_off(account_of(caterer, partner))))],
   }
 }
