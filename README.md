@@ -16,26 +16,38 @@ Open http://127.0.0.1:8081 and sign in with those, as the caterer. Invite server
 
 ## What's proved, and what's only tested
 
-**Proved for every change that the server can make** (src/rules.stet):
-- A place changes hands in only three ways: the stand-in accepts a trusted holder's offer, a caterer approves an offer that was accepted, or a caterer rebooks it with no sponsor. Its type has room for exactly one holder.
+**Proved for every change that the server can make,** and checked again as each is made (src/rules.stet):
+- A place changes hands in only three ways: the stand-in accepts a trusted holder's offer, a caterer approves an offer that was accepted, or a caterer rebooks it. Its type has room for exactly one holder.
+- Each of those is written in the history. A handover, direct or approved, makes the previous holder the sponsor, and only what the history calls a rebooking leaves none. Nothing else changes a sponsor.
 - Only its holder offers a place, only to someone on the list, and only that person accepts.
-- A place's sponsor changes only when its holder does, and is then the previous holder, or nobody if a caterer made the change. That an approval does leave a sponsor is only tested.
 - Only a caterer puts people on the list, plans parties, adds or removes places, and marks who came. Only someone on the list is given a place.
-- Once a party has begun or is called off, its details and its holders are fixed. Nobody is marked before it begins, or if it's called off.
-- The history is never rewritten. That each step is written to it is only tested.
+- A party is never set for a time that has passed. Once it has begun or is called off, its details, its holders and its offers are fixed. Nobody is marked before it begins, or once it's called off.
+- Only its owner or a caterer changes a phone number.
+- The history is never rewritten, and no person or party is removed.
 
-Those say what can't happen. That an allowed step goes through is only tested.
+**Proved of all the saved rows together** (src/valid.stet). These are true of a new server, and every change keeps them true:
+- Nobody has two places at the same time. A new release also checks this on the rows that it starts with.
+- Whoever holds a place at a party to come, or has been offered one, is on the list. This supposes that the server's clock is never set back past the start of a party.
+- A party that's called off has no marks.
 
 **Also proved:**
-- A record is trusted exactly when it has three results, and every no-show in it was followed by three who came (src/trust.stet).
-- A record has the result of every marked place that its owner sponsors, and of no others (src/sponsors.stet). That none is counted twice is only tested.
+- A record has the result of every marked place that its owner sponsors, once each, and no others (src/sponsors.stet).
+- A sponsor is trusted, and is sent a standing that says so, exactly when that record has at least three results and every no-show in it was followed by three who came (src/trust.stet).
+- When an offer is accepted, the place changes hands at once exactly if its holder is trusted. When one is approved, the stand-in holds the place and the holder sponsors it (src/handovers.stet).
+- Another person's phone number makes no difference to what a server or a newcomer gets from any query, or from editing a name or number, refusals included (src/privacy.stet). That covers the queries listed there, and not timing. The compiler checks that just one function can open a saved number.
 
-**Checked on every change, and tested:** nobody has two places at the same time, nobody leaves the list with a place to come, and only its owner or a caterer changes a phone number.
+**Where the proofs stop.** They take Stet's store and sign-in on trust, including who is calling and in what role. They don't cover rows that an upgrade converts or that other code saved. And they say what can't happen, but not that an allowed step goes through.
 
-**Only tested:** who sees what, the mail, and everything on the page. Phone numbers are private rows, and the compiler checks that just one function can open them. The tests include races, lost replies, crashes, and a month of random handovers beside a plain model (src/season.tests).
+**Only tested:**
+- That each allowed step goes through. Two plain models check this on random steps: every kind of step in src/weekend.tests, and a month of earning and losing trust in src/season.tests.
+- That a caterer can't be booked, and that a stand-in can't accept two offers for the same time.
+- Who sees what, apart from phone numbers. Scenes that are played with and without a secret cover email addresses, offers, sponsor records and bookings.
+- The turnout figures, the three results that a record shows, the history's other lines and who is told of them, the mail, and everything on the page.
+- Races, lost replies and crashes.
+- That every route keeps servers apart, and that no generated request gets a 500 (src/access.tests). Only a thorough run gets that search to save every kind of step, and it takes about a quarter of an hour on 8 cores. It never sets a password, which a scene tests.
 
 ## Where things are
-- src/ is the server. Start at place.stet and handovers.stet. state.stet has the tables and names the rules, and access.stet says who may see what.
+- src/ is the server. Start at place.stet and handovers.stet. state.stet has the tables and names the rules, valid.stet says what's true of all the rows, and access.stet says who may see what.
 - site/ is the page, which starts in site/src/app.stet. share/ has Lagos time, for both.
 - The page uses Stet's look, data tables, dialogs, menus, tabs, toasts and comboboxes. A party's roster is a plain list and not a data table, since each row is a name and its buttons, with no columns to sort.
 

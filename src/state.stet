@@ -137,8 +137,7 @@ pub State is saved_state.Stored {
     )
     proved require kept_phones
 
-    // These two are checked on each change. Their proof is the next one, which is about all the
-    // rows.
+    // These two are checked on each change. `relies_on_the_listed` proves them of all the rows.
     tx.guard_rule(
       "nobody leaves the list with a place still to come",
       rules.leavers_hold_nothing(before, after, tx),
