@@ -1,10 +1,12 @@
 import calls { Edit, Seen }
 import server/scenarios { anonymous, move_clock }
 import ./account { joined }
+import ./bookings
 import ./people { account_of }
 import ./main { play }
 import ./parties { plan, seen_party }
 import ./team { Team }
+import ./places
 
 with scenarios
 
@@ -85,6 +87,22 @@ test "any of the three can end a pending handover, and the place stays with its 
         and e.message.starts_with("That place isn't on offer to you.")
       expect team.holders(wedding) == ["Ada"] and team.place(wedding).value.sponsor is none
     }
+  })
+}
+
+test "a stand-in who has accepted can't be given the place behind their sponsor's back" {
+  play(() => {
+    team = Team(["Ada", "Bisi"])
+    wedding = team.party(plan("Wedding", 1), ["Ada"])
+    team.offer(wedding, "Bisi")
+    _ = team.accept(wedding, "Bisi")
+    expect team.caterer.send(Server.bookings.give_to(team.place(wedding), team.id("Bisi"))) fails e
+      and e.message == "Bisi has agreed to stand in for Ada. Approve that, or refuse it first."
+
+    team.approve(wedding)
+    move_clock(2h)
+    team.mark(wedding, :no_show)
+    expect team.client("Ada").send(Server.places.mine()).standing.last_three == [false]
   })
 }
 
