@@ -173,8 +173,17 @@ pub inline fn sponsors_are_right(before: State, after: State, tx: Tx) -> Bool {
   })
 }
 
-// A caterer may rebook a place to the very stand-in who has accepted it, so only the history tells
-// an approval from a rebooking. It has to name the step, and only a rebooking leaves no sponsor.
+// However a place reaches the stand-in who has accepted it, they were sent by whoever asked them.
+pub inline fn accepted_stand_ins_are_sponsored(before: State, after: State) -> Bool {
+  after.places.all_changes(before.places, (_, was, now_is) => {
+    (some(earlier), some(later)) = (was, now_is) else return true
+    has_accepted =
+      earlier.offer?.is_accepted == true and earlier.offer?.stand_in_id == later.holder_id
+    not has_accepted or later.sponsor_id == earlier.holder_id
+  })
+}
+
+// The history has to name each change of holder, and only a rebooking leaves no sponsor.
 pub inline fn handovers_leave_a_sponsor(before: State, after: State) -> Bool {
   after.places.all_changes(before.places, (_, was, now_is) => {
     (some(earlier), some(later)) = (was, now_is) else return true

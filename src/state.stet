@@ -121,6 +121,12 @@ pub State is saved_state.Stored {
     )
     proved require kept_sponsors
 
+    kept_vouching = tx.keeps_rule(
+      "a stand-in who has accepted a place only gets it with a sponsor",
+      rules.accepted_stand_ins_are_sponsored(before, after),
+    )
+    proved require kept_vouching
+
     kept_approvals = tx.keeps_rule(
       "only a rebooking leaves no sponsor, and the history says which it was",
       rules.handovers_leave_a_sponsor(before, after),

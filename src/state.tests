@@ -209,7 +209,7 @@ fn broken_by_caterer(settled: Place, recorded_as: HandoverStep) -> Text {
   line = Event {
     party_id: "wedding",
     at: starts,
-    what: :between(recorded_as, "ada", "bisi"),
+    what: :between(recorded_as, "ada", settled.holder_id),
     told: [],
   }
 
@@ -235,13 +235,19 @@ test "a place's sponsor is the last person who passed it" {
     == rule
 }
 
+test "a stand-in who has accepted a place only gets it with a sponsor" {
+  unsponsored = Place { ..passed, sponsor_id: none }
+  expect broken_by_caterer(unsponsored, recorded_as: each(:rebooked, :approved, :handed_over))
+    == "a stand-in who has accepted a place only gets it with a sponsor"
+}
+
 test "an approval can't pass as a rebooking, or a rebooking as an approval" {
   rule = "only a rebooking leaves no sponsor, and the history says which it was"
-  unsponsored = Place { ..passed, sponsor_id: none }
-  expect broken_by_caterer(unsponsored, recorded_as: :rebooked) == ""
-  expect broken_by_caterer(unsponsored, recorded_as: each(:approved, :handed_over)) == rule
+  rebooked = Place { ..adas_place, holder_id: "chidi" }
+  expect broken_by_caterer(rebooked, recorded_as: :rebooked) == ""
+  expect broken_by_caterer(rebooked, recorded_as: each(:approved, :handed_over)) == rule
   expect broken_by_caterer(passed, recorded_as: :rebooked) == rule
-  expect broken_by_step("caterer", accepted, each(passed, unsponsored)) == rule
+  expect broken_by_step("caterer", accepted, each(passed, rebooked)) == rule
 }
 
 test "the history is never rewritten" {
