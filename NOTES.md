@@ -11,7 +11,7 @@ The brief is silent on these. Each says what the app does today.
 - **When is the sponsor's record looked at?** When the stand-in accepts. A handover that's already waiting goes on waiting if the sponsor then earns the right, and one that's done stays done if they lose it.
 - **What if a handover is still pending when the party begins?** It lapses, and the holder stays responsible. Approving it afterward could blame a stand-in who was never told to come.
 - **May a place go back to someone who had it before?** Yes. That's a handover like any other, and whoever passes it back is its sponsor.
-- **What if the caterer gives a place to the very stand-in who has accepted it, instead of approving?** That's the caterer's own choice, so it goes on no sponsor's record. The history shows which it was.
+- **What if the caterer gives a place to someone who was offered it, but hasn't accepted or was refused?** That's the caterer's own choice, so it goes on no sponsor's record. So does a yes that's given to her by phone.
 
 ## Rules that always hold
 ### Who may see and do what
@@ -27,6 +27,7 @@ The brief is silent on these. Each says what the app does today.
 - Nobody is handed a place by another server without accepting it themselves.
 - A handover waits for the caterer, unless the sponsor's last three stand-ins all came.
 - A result counts once, toward the record of only the last person who passed the place on, whether that was direct or approved.
+- A stand-in who has accepted a place only gets it with a sponsor. The caterer has to approve or refuse, and can't just give it to them.
 - Only someone on the list is given a place, and nobody leaves the list with a place still to come, or with an offer to them still open.
 - Nobody has two places at the same time.
 - Once a party has begun or is called off, its details, its offers and who is responsible for each place are fixed.

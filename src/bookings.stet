@@ -35,6 +35,15 @@ export mutation give_to(
   saved = access.place_to_arrange(db, staff, seen, tx.now)
   party_id = saved.party_id
   if holder_id == saved.holder_id { fail calls.invalid("That place is already theirs.") }
+
+  // A rebooking has no sponsor, so this would keep a stand-in off the record of whoever sent them.
+  if saved.offer is some(offer) and offer.is_accepted and offer.stand_in_id == holder_id {
+    (stand_in, sponsor) = (db.name_of(holder_id), db.name_of(saved.holder_id))
+    fail calls.invalid(
+      "{stand_in} has agreed to stand in for {sponsor}. Approve that, or refuse it first."
+    )
+  }
+
   schedule.check_free(db, holder_id, party_id)
   db.places.put(seen.value.id, Place { party_id, holder_id })
   note_ended_offer(edit db, edit tx, saved)

@@ -45,7 +45,10 @@ test "another server can't tell whether a no-show is on someone's record as a sp
       owner: team.client("Ada"),
       outsiders: [team.client("Chidi")],
       () => team.caterer.post_call(Server.handovers.approve(seen)),
-      () => team.caterer.post_call(Server.bookings.give_to(seen, team.id("Bisi"))),
+      () => {
+        team.caterer.send(Server.handovers.refuse(seen))
+        team.caterer.post_call(Server.bookings.give_to(team.place(lunch), team.id("Bisi")))
+      },
     )
     move_clock(2h)
     team.mark(lunch, :no_show)

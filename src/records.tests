@@ -4,6 +4,7 @@ import ./bookings
 import ./main { play }
 import ./parties { plan, seen_party }
 import ./team { Team }
+import ./handovers
 
 with scenarios
 
@@ -41,7 +42,7 @@ test "a sponsor answers for neither the caterer's own choice nor a party that's 
   })
 }
 
-test "an accepted stand-in counts for the holder if they're approved, and not if they're rebooked" {
+test "an accepted stand-in counts for the holder if approved, and not if refused and rebooked" {
   play(() => {
     team = Team(["Ada", "Bisi"])
     wedding = team.party(plan("Wedding", 1), ["Ada"])
@@ -51,6 +52,7 @@ test "an accepted stand-in counts for the holder if they're approved, and not if
     if is_approved {
       team.approve(wedding)
     } else {
+      team.caterer.send(Server.handovers.refuse(team.place(wedding)))
       team.caterer.send(Server.bookings.give_to(team.place(wedding), team.id("Bisi")))
     }
 

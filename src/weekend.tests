@@ -128,6 +128,7 @@ fn Model.job_after(self, step: Step) -> Job? {
   })
 
   match step.kind {
+    :give_to if job.is_accepted and name == stand_in => none
     :give_to if @is_free(name, party) => Job { party, holder: name }
     :offer if job.stand_in is none and @is_free(name, party) => Job { ..job, stand_in: name }
     :withdraw | :decline | :refuse if job.stand_in is not none => job.unoffered()
