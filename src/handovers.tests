@@ -123,6 +123,26 @@ test "a place is offered to one other person at a time, who is on the list and f
   })
 }
 
+test "nobody is asked over ten times by one server for one party, which stops no other offer" {
+  play(() => {
+    team = Team(["Ada", "Bisi", "Chidi", "Dayo"])
+    wedding = team.party(plan("Wedding", 6), ["Ada"])
+    for name in ["Bisi", "Chidi", "Dayo"] {
+      for _ in 0..10 {
+        team.offer(wedding, name)
+        team.client("Ada").send(Server.handovers.withdraw(team.place(wedding)))
+      }
+
+      expect team.offer(wedding, name) fails e
+        and e.message == "You've asked {name} 10 times for this party. Ask someone else."
+    }
+
+    team.pass(team.party(plan("Naming", 7), ["Ada"]), "Bisi")
+    team.caterer.send(Server.bookings.give_to(team.place(wedding), team.id("Chidi")))
+    team.pass(wedding, "Bisi")
+  })
+}
+
 test "nobody can take a step that's someone else's, even with a forged view of the place" {
   play(() => {
     team = Team(["Ada", "Bisi", "Chidi"])
