@@ -23,11 +23,16 @@ pub type Happening =
 // `told` has the ids of the servers who see this among their news.
 pub data Event { party_id: Text, at: Moment, what: Happening, told: List<Text> }
 
-pub data EventIndexes { party: store.Index<Text>, told: store.Index<Text> }
+pub data EventIndexes {
+  party: store.Index<Text>,
+  told: store.Index<Text>,
+  offered: store.Index<(Text, Text, Text)>,  // by party, holder and stand-in
+}
 
 pub EventIndexes is store.Indexes<Text, Event> {
   fn add_keys(edit self, _id: Text, saved: Event) {
     @party.add(saved.party_id)
     for id in saved.told { @told.add(id) }
+    if saved.what is :between(:offered, from, to) { @offered.add((saved.party_id, from, to)) }
   }
 }

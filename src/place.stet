@@ -10,6 +10,10 @@ pub table Mark | label: Str {
 // A handover that's pending. It waits for the stand-in, and once it's accepted, for the caterer.
 pub data Offer { stand_in_id: Text, note: Note, is_accepted: Bool = false }
 
+// How often one server may ask another to stand in at one party. Every step of a handover is saved
+// and mailed, and each begins with an offer, so this limits all that a server can pile up.
+pub const most_offers = 10
+
 pub data Place {
   party_id: Text,
 

@@ -6,7 +6,7 @@
 import server/saved_state { Tx }
 import ./event { Happening }
 import ./party { Party, Stage }
-import ./place { Offer, Place }
+import ./place { most_offers, Offer, Place }
 import ./roles { is_caterer }
 import ./schedule
 import ./sponsors
@@ -148,6 +148,17 @@ pub inline fn offers_are_in_time(before: State, after: State, tx: Tx) -> Bool {
   after.places.all_changes(before.places, (_, was, now_is) => {
     later = now_is else return true
     later.offer == was?.offer or stage(before, later, tx) == :upcoming
+  })
+}
+
+// Offers are counted from the history, so each has to be written there.
+pub inline fn offers_are_limited(before: State, after: State) -> Bool {
+  after.places.all_changes(before.places, (_, was, now_is) => {
+    (none, some(later)) = (was?.offer, now_is) else return true
+    offer = later.offer else return true
+    (party_id, from, to) = (later.party_id, later.holder_id, offer.stand_in_id)
+    before.events.count_by(it => it.offered, (party_id, from, to)) < most_offers
+      and is_recorded(before, after, party_id, what => what == :between(:offered, from, to))
   })
 }
 

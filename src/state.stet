@@ -109,6 +109,12 @@ pub State is saved_state.Stored {
     )
     proved require kept_deadline
 
+    kept_limit = tx.keeps_rule(
+      "each offer is in the history, and there's a limit to them",
+      rules.offers_are_limited(before, after),
+    )
+    proved require kept_limit
+
     kept_handovers = tx.keeps_rule(
       "a handover takes acceptance, and either trust or approval",
       rules.handovers_are_fair(before, after, tx),

@@ -148,9 +148,21 @@ test "two parties clash for a server just when they share a moment, however that
   expect broken_in(before, "caterer", now, db => db.parties.put("naming", naming)) == ""
 }
 
-// The same, for one change to the place at the wedding.
+const asking = Event {
+  party_id: "wedding",
+  at: starts,
+  what: :between(:offered, "ada", "bisi"),
+  told: [],
+}
+
+// Changes the place at the wedding. If that makes an offer, it's written in the history.
+fn take_step(edit db: State, to: Place) {
+  db.places.put("1", to)
+  if to == offered { db.events.put("2", asking) }
+}
+
 fn broken_by_step(user_id: Str, from: Place, to: Place) -> Text {
-  broken_by(user_id, from: from, db => db.places.put("1", to))
+  broken_by(user_id, from: from, db => take_step(edit db, to))
 }
 
 const offered = Place { ..adas_place, offer: Offer { stand_in_id: "bisi", note: "" } }
@@ -185,9 +197,21 @@ test "an offer is only made, accepted or ended before the party" {
   rule = "offers are fixed once their party has begun or is called off"
   (user_id, from, to) =
     each(("ada", adas_place, offered), ("bisi", offered, accepted), ("bisi", accepted, adas_place))
-  expect broken_by(user_id, at: starts - 1ms, from: from, db => db.places.put("1", to)) == ""
-  expect broken_by(user_id, at: starts, from: from, db => db.places.put("1", to)) == rule
-  expect broken_by(user_id, party: called_off, from: from, db => db.places.put("1", to)) == rule
+  expect broken_by(user_id, at: starts - 1ms, from: from, db => take_step(edit db, to)) == ""
+  expect broken_by(user_id, at: starts, from: from, db => take_step(edit db, to)) == rule
+  expect broken_by(user_id, party: called_off, from: from, db => take_step(edit db, to)) == rule
+}
+
+test "each offer is in the history, and there's a limit to them" {
+  rule = "each offer is in the history, and there's a limit to them"
+  expect broken_by("ada", db => db.places.put("1", offered)) == rule
+
+  var before = sample_state(wedding, adas_place)
+  for earlier in 0..=10 {
+    expect broken_in(before, "ada", Moment.epoch(), db => take_step(edit db, offered))
+      == if earlier < 10 { "" } else { rule }
+    before.events.put("earlier {earlier}", asking)
+  }
 }
 
 test "nobody leaves the list with an offer still open, and nobody's record is removed" {
