@@ -24,6 +24,7 @@ The brief is silent on these. Each says what the app does today.
 ### Places
 - Every place has exactly one person responsible for it. While a handover is pending, that's still the person who offered it.
 - Only its holder can offer a place, to one other person on the list at a time.
+- A server can ask the same person at most 10 times for one party, since each offer is saved and mailed. They can still ask anyone else.
 - Nobody is handed a place by another server without accepting it themselves.
 - A handover waits for the caterer, unless the sponsor's last three stand-ins all came.
 - A result counts once, toward the record of only the last person who passed the place on, whether that was direct or approved.

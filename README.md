@@ -19,7 +19,7 @@ Open http://127.0.0.1:8081 and sign in with those, as the caterer. Invite server
 **Proved for every change that the server can make,** and checked again as each is made (src/rules.stet):
 - A place changes hands in only three ways: the stand-in accepts a trusted holder's offer, a caterer approves an offer that was accepted, or a caterer rebooks it. Its type has room for exactly one holder.
 - Each of those is written in the history. A handover, direct or approved, makes the previous holder the sponsor, and only what the history calls a rebooking leaves none. Nothing else changes a sponsor. A place is never rebooked to a stand-in whose acceptance is waiting for approval.
-- Only its holder offers a place, only to someone on the list, and only that person accepts.
+- Only its holder offers a place, only to someone on the list, and only that person accepts. Each offer is written in the history, and none is made once that shows 10 between the same holder and stand-in for that party.
 - Only a caterer puts people on the list, plans parties, adds or removes places, and marks who came. Only someone on the list is given a place.
 - A party is never set for a time that has passed. Once it has begun or is called off, its details, its holders and its offers are fixed. Nobody is marked before it begins, or once it's called off.
 - Only its owner or a caterer changes a phone number.

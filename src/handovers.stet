@@ -6,7 +6,7 @@ import ./access
 import ./event { HandoverStep }
 import ./history
 import ./party { Note }
-import ./place { Offer, Place }
+import ./place { most_offers, Offer, Place }
 import ./schedule
 import ./shown { PlaceView }
 import ./sponsors
@@ -28,6 +28,13 @@ export mutation offer(
 
   if stand_in_id == saved.holder_id { fail calls.invalid("You can't stand in for yourself.") }
   schedule.check_free(db, stand_in_id, saved.party_id)
+  asked = db.events.count_by(it => it.offered, (saved.party_id, saved.holder_id, stand_in_id))
+  if asked >= most_offers {
+    fail calls.invalid(
+      "You've asked {db.name_of(stand_in_id)} {asked} times for this party. Ask someone else."
+    )
+  }
+
   db.places.put(seen.value.id, Place { ..saved, offer: Offer { stand_in_id, note } })
   history.note_handover(edit db, edit tx, saved, :offered, stand_in_id)
 }
