@@ -1,4 +1,4 @@
-import server/scenarios { Checkpoint, checkpoint, kill, set_peer, start, wait }
+import server/scenarios { Checkpoint, checkpoint, kill, last_as_reply, set_peer, start, wait }
 import ./account { address_of }
 import ./bookings
 import ./main { play }
@@ -66,5 +66,25 @@ test "no news goes to an address whose invitation hasn't been accepted" {
     team.caterer.send(Server.bookings.book(team.party(plan("Wedding", 6), []), [ada.value.id]))
     wait(10s)
     expect mail_to("Ada", since).is_empty()
+  })
+}
+
+// The last mail to reach someone, for a scene in which they've been sent at least one.
+fn last_mail_to(name: Str, since: Checkpoint) -> Text {
+  Text(last_as_reply(since.outgoing_calls("MAIL {address_of(name)}")).body)
+}
+
+test "a booking whose mail was held up doesn't send someone to a place that has gone" {
+  play(() => {
+    team = Team(["Ada"])
+    set_peer("smtp", :down)
+    wedding = team.party(plan("Wedding", 6), ["Ada"])
+    wait(30m)
+    set_peer("smtp", :ok)
+    since = checkpoint()
+    team.caterer.send(Server.bookings.remove(team.place(wedding)))
+    wait(20m)
+    expect mail_to("Ada", since) == ["The caterer no longer needs you.", "The caterer booked you."]
+    expect last_mail_to("Ada", since).contains("As we send this, you aren't booked for that party.")
   })
 }
