@@ -1,8 +1,9 @@
+import random
 import server/scenarios { Checkpoint, checkpoint, kill, last_as_reply, set_peer, start, wait }
 import ./account { address_of }
 import ./bookings
 import ./main { play }
-import ./parties { plan }
+import ./parties { plan, seen_party }
 import ./people { account_of }
 import ./team { Team }
 import ./place
@@ -86,5 +87,42 @@ test "a booking whose mail was held up doesn't send someone to a place that has 
     wait(20m)
     expect mail_to("Ada", since) == ["The caterer no longer needs you.", "The caterer booked you."]
     expect last_mail_to("Ada", since).contains("As we send this, you aren't booked for that party.")
+  })
+}
+
+test "whatever the relay does, each server's last mail says whether they're due" {
+  var dice = random.new(each(1..=8))
+  play(() => {
+    team = Team(["Ada", "Bisi", "Chidi"])
+    since = checkpoint()
+    wedding = team.party(plan("Wedding", 6), ["Ada"])
+    for _ in 0..8 {
+      set_peer("smtp", if dice.below(2) == 0 { :down } else { :ok }, optional: true)
+      others = team.servers.keys().filter(it => not team.holders(wedding).has(it))
+      name = others[dice.below(others.size)]
+      match dice.below(3) {
+        0 => team.pass(wedding, name)
+        1 => team.caterer.send(Server.bookings.give_to(team.place(wedding), team.id(name)))
+        else => {
+          team.caterer.send(Server.bookings.remove(team.place(wedding)))
+          team.caterer.send(Server.bookings.book(wedding, [team.id(name)]))
+        }
+      }
+
+      wait(1m * dice.below(4))
+    }
+
+    set_peer("smtp", :ok, optional: true)
+    is_called_off = dice.below(4) == 0
+    if is_called_off {
+      team.caterer.send(Server.parties.call_off(seen_party(team.caterer, wedding)))
+    }
+
+    wait(30m)
+    for name in team.servers.keys().filter(it => not mail_to(it, since).is_empty()) {
+      is_due = team.holders(wedding).has(name) and not is_called_off
+      expect last_mail_to(name, since).contains("you're booked for that party") == is_due
+      expect last_mail_to(name, since).contains("you aren't booked for that party") != is_due
+    }
   })
 }
