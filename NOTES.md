@@ -47,6 +47,7 @@ The brief is silent on these. Each says what the app does today.
 - The caterer can correct or clear a mark at any time, and the sponsor's record follows.
 - A server sees the last 20 things that concerned them. A caterer sees all of a party's history.
 - That news is emailed too, apart from one's own actions, a mark of Came, and a cleared mark. Caterers are emailed when a handover needs approval. Nothing goes to someone who hasn't accepted their invitation.
+- Mail that's held up can arrive after later news, so each mail to a server also says whether they're booked for that party as it's sent.
 - Anyone can ask to join, and then waits for the caterer. Someone whom the caterer invites is on the list at once.
 - Taking someone off the list signs them out, ends the offers made to them, and keeps their record. They can be put back.
 - Only a caterer changes a name, so that nobody can pass as someone else.

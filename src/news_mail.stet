@@ -37,9 +37,11 @@ pub fn queue(edit tx: Tx, event_id: Str, saved: Event) {
   }
 }
 
-// Runs until the server stops. A mail that fails is tried again later.
+// Runs until the server stops. A mail that fails is tried again later. Each person's go one at a
+// time, so the last to be written is the last to be sent.
 pub fn send_queued() {
-  Notices {}.run_calls(database, :one_peer, job => send(job.value))
+  options = jobs.Options { max_concurrent_per_owner: 1 }
+  Notices {}.run_calls(database, :one_peer, job => send(job.value), options: options)
 }
 
 fn send(notice: Notice) {
@@ -67,5 +69,21 @@ fn compose(db: State, notice: Notice) -> (Text, Text) {
   news = News(db, notice.event_id, saved, notice.reader_id)
   party = db.party(saved.party_id)
   (day, hours) = (lagos.day_text(party.starts), lagos.hours_text(party.starts, party.ends))
-  ("About the party on {day}", "{news.text}\n\n{party.title}\n{day}, {hours}\n{party.venue}")
+  var text = "{news.text}\n\n{party.title}\n{day}, {hours}\n{party.venue}"
+
+  // A mail that's tried again can come after later news, so each tells a server where they stand.
+  if saved.told.has(notice.reader_id) {
+    text.add("\n\nAs we send this, {booking_text(db, saved.party_id, notice.reader_id)}.")
+  }
+
+  ("About the party on {day}", text)
+}
+
+fn booking_text(db: State, party_id: Str, person_id: Str) -> Str {
+  has_place = db.places.count_by(it => it.party_and_holder, (party_id, person_id)) > 0
+  if has_place and not db.party(party_id).is_called_off {
+    "you're booked for that party"
+  } else {
+    "you aren't booked for that party"
+  }
 }

@@ -126,3 +126,18 @@ test "whatever the relay does, each server's last mail says whether they're due"
     }
   })
 }
+
+test "a mail that's slow to go isn't overtaken by the next one to that person" {
+  play(() => {
+    team = Team(["Ada"])
+    set_peer("smtp", :slow(5s))
+    since = checkpoint()
+    wedding = team.party(plan("Wedding", 6), ["Ada"])
+    wait(1s)
+    set_peer("smtp", :ok)
+    team.caterer.send(Server.bookings.remove(team.place(wedding)))
+    wait(1m)
+    calls = since.outgoing_calls("MAIL ada@example.com")
+    expect calls.size == 2 and calls[1].at - calls[0].at >= 5s.ms()
+  })
+}
