@@ -4,7 +4,7 @@ import ./account { address_of }
 import ./bookings
 import ./main { play }
 import ./parties { plan, seen_party }
-import ./people { account_of }
+import ./people { account_of, invited }
 import ./team { Team }
 import ./place
 
@@ -139,5 +139,21 @@ test "a mail that's slow to go isn't overtaken by the next one to that person" {
     wait(1m)
     calls = since.outgoing_calls("MAIL ada@example.com")
     expect calls.size == 2 and calls[1].at - calls[0].at >= 5s.ms()
+  })
+}
+
+test "a handover's mail that was held up doesn't go to someone who is no longer a caterer" {
+  play(() => {
+    (team, _) = (Team(["Ada", "Bisi"]), invited("Kemi", :caterer))
+    wedding = team.party(plan("Wedding", 6), ["Ada"])
+    team.offer(wedding, "Bisi")
+    set_peer("smtp", :down)
+    _ = team.accept(wedding, "Bisi")
+    kemi = account_of(team.caterer, "Kemi")
+    team.caterer.send(each(Server.people.admit(kemi, :server), Server.people.take_off(kemi)))
+    since = checkpoint()
+    set_peer("smtp", :ok)
+    wait(20m)
+    expect mail_to("Kemi", since).is_empty() and mail_to("caterer", since).size == 1
   })
 }
