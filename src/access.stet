@@ -87,6 +87,12 @@ pub fn own_news(db: State, user: User, count: Int) -> List<News> {
   newest.map(row => News(db, row.key(), row.value(), user.id))
 }
 
+// All of a party's history, with the newest first.
+pub fn party_news(db: State, staff: Staff, party_id: Str) -> List<News> {
+  newest = db.events.all_with_key(it => it.party, party_id).reversed()
+  newest.map(row => News(db, row.key(), row.value(), staff.id))
+}
+
 // ## Places to change
 // `seen` comes from the browser, so it's only compared. The saved row says what's allowed.
 

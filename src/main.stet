@@ -13,6 +13,7 @@ import server/http
 import server/private_rows
 import server/saved_state
 import ./access
+import ./history
 import ./people
 import ./privacy
 import ./routes
@@ -20,6 +21,9 @@ import ./state { database }
 
 // Reading a phone number takes an `access.Subject`, which only its owner or a caterer can get.
 claim never uses private_rows.read_as except [access.phone_of]
+
+// Only access.stet puts the history into words, whether for the page or for a mail.
+claim never uses history.News.new except [access.own_news, access.party_news]
 
 fn main() {
   system.private_file_modes()  // so that this machine's other users can't read what it saves

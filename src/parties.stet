@@ -90,9 +90,8 @@ export query get(staff: Staff, db: State, now: Now, id: Text) -> Roster {
   _ = access.any_party(db, staff, id)
   places =
     db.places.all_with_key(it => it.party, id).keys().map(place_id => place_view(db, place_id, now))
-  newest_first = db.events.all_with_key(it => it.party, id).reversed()
   Roster {
-    news: newest_first.map(row => News(db, row.key(), row.value(), staff.id)),
+    news: access.party_news(db, staff, id),
     summary: Summary(db, id, now),
     places: places.sorted_by(it => it.holder.name.lower_ascii()),
   }
