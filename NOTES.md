@@ -46,7 +46,7 @@ The brief is silent on these. Each says what the app does today.
 - When the caterer gives a place to someone else, any pending handover ends, and the place has no sponsor.
 - The caterer can correct or clear a mark at any time, and the sponsor's record follows.
 - A server sees the last 20 things that concerned them. A caterer sees all of a party's history.
-- That news is emailed too, apart from one's own actions, a mark of Came, and a cleared mark. Caterers are emailed when a handover needs approval. Nothing goes to someone who hasn't accepted their invitation.
+- That news is emailed too, apart from one's own actions, a mark of Came, and a cleared mark. Caterers are emailed when a handover needs approval. Nothing goes to someone who hasn't accepted their invitation, or who may no longer see it by the time that it's sent.
 - Mail that's held up can arrive after later news, so each mail to a server also says whether they're booked for that party as it's sent.
 - Anyone can ask to join, and then waits for the caterer. Someone whom the caterer invites is on the list at once.
 - Taking someone off the list signs them out, ends the offers made to them, and keeps their record. They can be put back.

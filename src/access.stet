@@ -2,6 +2,7 @@
 // that takes `Staff` is for caterers alone.
 import calls { Seen }
 import server/backend { Staff, Tx, User }
+import server/members { Member }
 import server/private_rows
 import ./person { Phone }
 import ./history { News }
@@ -91,6 +92,18 @@ pub fn own_news(db: State, user: User, count: Int) -> List<News> {
 pub fn party_news(db: State, staff: Staff, party_id: Str) -> List<News> {
   newest = db.events.all_with_key(it => it.party, party_id).reversed()
   newest.map(row => News(db, row.key(), row.value(), staff.id))
+}
+
+// One line, for a mail. It may have waited, so this goes by the role that the reader has now.
+pub fn news_for(db: State, reader: Member, event_id: Str) -> News? {
+  claim if result is not none {
+    roles.is_caterer(reader.role)
+      or (db.events.row(event_id) is some(line) and line.told.has(reader.id))
+  }
+
+  saved = try db.events.get(event_id)
+  if not (roles.is_caterer(reader.role) or saved.told.has(reader.id)) { return none }
+  News(db, event_id, saved, reader.id)
 }
 
 // ## Places to change

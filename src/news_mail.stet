@@ -6,6 +6,7 @@ import server/backend { Tx }
 import server/jobs
 import server/mail
 import ../share/lagos
+import ./access
 import ./event { Event }
 import ./history { News }
 import ./mail_settings
@@ -49,10 +50,11 @@ fn send(notice: Notice) {
   reader = database.members().get(notice.reader_id) else return
   if reader.invited or reader.disabled { return }
 
+  news = access.news_for(database.state(), reader, notice.event_id) else return
   address =
     smtp.Address.parse_international(reader.name) else fail jobs.give_up(error.other("bad address"))
   (mailer, site_url) = (mail_settings.mailer(), mail_settings.site_url())
-  (subject, text) = compose(database.state(), notice)
+  (subject, text) = compose(database.state(), notice, news)
   message = smtp.Mail {
     sender: smtp.Mailbox { name: "In My Place", address: mailer.sender },
     to: [smtp.Mailbox { name: "", address }],
@@ -64,9 +66,8 @@ fn send(notice: Notice) {
 }
 
 // Returns the subject and the text.
-fn compose(db: State, notice: Notice) -> (Text, Text) {
+fn compose(db: State, notice: Notice, news: News) -> (Text, Text) {
   saved = db.events.get(notice.event_id) else panic("the history is never rewritten")
-  news = News(db, notice.event_id, saved, notice.reader_id)
   party = db.party(saved.party_id)
   (day, hours) = (lagos.day_text(party.starts), lagos.hours_text(party.starts, party.ends))
   var text = "{news.text}\n\n{party.title}\n{day}, {hours}\n{party.venue}"
