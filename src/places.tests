@@ -125,3 +125,20 @@ test "during the party, the stand-in and their sponsor both see its date and the
     expect bisi.is_visible("The caterer has marked you: No-show")
   })
 }
+
+test "someone who was only asked isn't sent the place's sponsor, or its mark" {
+  play(() => {
+    team = Team(["Ada", "Bisi", "Chidi"])
+    wedding = team.party(plan("Wedding", 1), ["Ada"])
+    team.pass(wedding, "Bisi")
+    team.offer(wedding, "Chidi")
+    chidi = team.client("Chidi").open_tab("/")
+    chidi.click("Accept Wedding")
+    expect chidi.is_visible("Bisi is responsible until the caterer approves.")
+
+    move_clock(2h)
+    team.mark(wedding, :no_show)
+    [lapsed] = team.client("Chidi").send(Server.places.mine()).offered else never
+    expect lapsed.sponsor is none and lapsed.mark is none
+  })
+}
