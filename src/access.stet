@@ -71,7 +71,16 @@ pub fn check_may_rename(tx: Tx) {
 // What a server has to do with a place, which is their only way to see it.
 pub type Tie = holder | stand_in | sponsor
 
+// An offer is between the holder and the stand-in, and a result between the holder and the sponsor.
+spec fn is_fit_for(place: PlaceView, reader_id: Str) -> Bool {
+  place.holder.id == reader_id
+    or ((place.offer is none or place.offer?.stand_in.id == reader_id)
+      and (place.sponsor?.id == reader_id or (place.sponsor is none and place.mark is none)))
+}
+
 pub fn places_of(db: State, subject: Subject, tie: Tie, now: Moment) -> List<PlaceView> {
+  claim every place in result { is_fit_for(place, subject.id) }
+
   ids = match tie {
     :holder => db.places.all_with_key(it => it.holder, subject.id).keys()
     :stand_in => db.places.all_with_key(it => it.stand_in, subject.id).keys()
