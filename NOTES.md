@@ -17,7 +17,7 @@ The brief is silent on these. Each says what the app does today.
 ### Who may see and do what
 - A **caterer** keeps the list, plans parties, books servers, approves or refuses handovers, and marks who came. Nobody else does any of those. Caterers see everything, and can't be booked.
 - A **server on the list** offers their own places, and answers the offers made to them. They see those places, the ones they've passed on, and their own record.
-- Of another server, they see the name, how often they've turned up, and whether they're free for the party in question. A stand-in also finds out whether the handover needs approval.
+- Of another server, they see the name, how often they've turned up, and whether they're free for the party in question. A stand-in also finds out whether the handover needs approval. Someone who has only been offered a place isn't told its sponsor or its mark.
 - Only its owner and the caterers see a phone number or an email address.
 - **Anyone else,** including someone who has asked to join and is still waiting, sees nothing but their own account.
 

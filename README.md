@@ -35,6 +35,7 @@ Open http://127.0.0.1:8081 and sign in with those, as the caterer. Invite server
 - A sponsor is trusted, and is sent a standing that says so, exactly when that record has at least three results and every no-show in it was followed by three who came (src/trust.stet).
 - When an offer is accepted, the place changes hands at once exactly if its holder is trusted. When one is approved, the stand-in holds the place and the holder sponsors it (src/handovers.stet).
 - Another person's phone number makes no difference to what a server or a newcomer gets from any query, or from editing a name or number, refusals included (src/privacy.stet). That covers the queries listed there, and not timing. The compiler checks that just one function can open a saved number.
+- A server's lists of places only give an offer to its holder and its stand-in, and only give a sponsor or a mark to the holder and that sponsor (`access.places_of`). That the queries use those lists is only tested.
 - A line of the history is only written up as a mail for a caterer, or for a server who was to be told of it (`access.news_for`). The compiler checks that only access.stet puts those lines into words. Addressing the mail is only tested.
 
 **Where the proofs stop.** They take Stet's store and sign-in on trust, including who is calling and in what role. They don't cover rows that an upgrade converts or that other code saved. And they say what can't happen, but not that an allowed step goes through.

@@ -87,9 +87,15 @@ pub fn places_of(db: State, subject: Subject, tie: Tie, now: Moment) -> List<Pla
     :sponsor => db.places.all_with_key(it => it.sponsor, subject.id).keys()
   }
 
-  // An offer and its note are between the holder, the stand-in and the caterer.
-  places = ids.map(id => place_view(db, id, now))
-  if tie is :sponsor { places.map(it => PlaceView { ..it, offer: none }) } else { places }
+  ids.map(id => shown_to(tie, place_view(db, id, now)))
+}
+
+fn shown_to(tie: Tie, take place: PlaceView) -> PlaceView {
+  match tie {
+    :holder => place
+    :stand_in => PlaceView { ..place, sponsor: none, mark: none }
+    :sponsor => PlaceView { ..place, offer: none }
+  }
 }
 
 pub fn own_news(db: State, user: User, count: Int) -> List<News> {
@@ -129,7 +135,11 @@ pub fn own_place(db: State, tx: Tx, seen: Seen<PlaceView>) -> Place {
 
 pub fn offered_place(db: State, tx: Tx, seen: Seen<PlaceView>) -> Place {
   if db.places.get(seen.value.id) is some(saved) and saved.offer?.stand_in_id == tx.user_id {
-    check_open(db, saved, seen, tx.now)
+    check_upcoming(db.party(saved.party_id), tx.now)
+
+    // A stand-in isn't sent the sponsor, so a guess at that mustn't change the answer.
+    current = place_view(db, seen.value.id, tx.now)
+    seen.check_unchanged(PlaceView { ..current, sponsor: seen.value.sponsor })
     return saved
   }
 
