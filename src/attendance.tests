@@ -1,8 +1,11 @@
+import calls { Edit }
 import test_tabs { css }
 import server/scenarios { move_clock, wait }
 import ./main { play }
 import ./parties { plan, seen_party }
 import ./team { Team }
+import ./handovers
+import ./bookings
 
 with scenarios
 
@@ -54,5 +57,32 @@ test "the caterer marks who came, corrects a mark and clears another" with test_
 
     tab.visit("/parties?period=past")
     expect tab.texts(css(".tally .badge")) == ["1 to mark", "2 no-shows"]
+  })
+}
+
+test "a no-show stays with its server and sponsor, even if the clock is set back" {
+  play(() => {
+    team = Team(["Ada", "Bisi", "Chidi"])
+    wedding = team.party(plan("Wedding", 1), ["Ada"])
+    team.pass(wedding, "Bisi")
+    team.offer(wedding, "Chidi")
+    _ = team.accept(wedding, "Chidi")
+    move_clock(2h)
+    team.mark(wedding, :no_show)
+
+    move_clock(0h - 1h)
+    (place, too_late) = (team.place(wedding), "It's too late for that, since the party has begun.")
+    for call in [
+      Server.handovers.approve(place),
+      Server.bookings.give_to(place, team.id("Ada")),
+      Server.bookings.remove(place),
+    ] {
+      expect team.caterer.send(call) fails e and e.message == too_late
+    }
+
+    moving = Server.parties.update(wedding, Edit.of(plan("Wedding", 1), plan("Wedding", 6)))
+    expect team.caterer.send(moving) fails e and e.message == too_late
+    expect team.accept(wedding, "Chidi") fails e and e.message == too_late
+    expect team.place(wedding).value == place.value
   })
 }
