@@ -120,6 +120,20 @@ pub inline fn marks_are_fair(before: State, after: State, tx: Tx) -> Bool {
   are_in_time and none_is_called_off
 }
 
+// This doesn't look at the time, so it holds even if the clock is set back.
+pub inline fn results_stay_put(before: State, after: State) -> Bool {
+  people_stay = after.places.all_changes(before.places, (_, was, now_is) => {
+    was?.mark is none
+      or (now_is?.holder_id == was?.holder_id and now_is?.sponsor_id == was?.sponsor_id)
+  })
+
+  parties_stay = after.parties.all_changes(before.parties, (id, was, _) => {
+    was is none or before.places.count_by(it => it.marked, id) == 0
+  })
+
+  people_stay and parties_stay
+}
+
 fn stage(db: State, place: Place, tx: Tx) -> Stage? {
   db.parties.get(place.party_id)?.stage(tx.now)
 }

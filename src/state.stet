@@ -97,6 +97,12 @@ pub State is saved_state.Stored {
     )
     proved require kept_marks
 
+    kept_results = tx.keeps_rule(
+      "a mark keeps its holder, its sponsor and its party's details",
+      rules.results_stay_put(before, after),
+    )
+    proved require kept_results
+
     kept_offers = tx.keeps_rule(
       "only its holder offers a place, and only the stand-in accepts",
       rules.offers_are_fair(before, after, tx),

@@ -183,6 +183,23 @@ test "only a caterer marks, and only for a party that has begun" {
   expect broken_by("caterer", from: marked, db => db.parties.put("wedding", called_off)) == rule
 }
 
+test "a mark keeps its holder, its sponsor and its party's details, whatever the clock says" {
+  (marked, rule) = (
+    Place { ..passed, mark: :no_show },
+    "a mark keeps its holder, its sponsor and its party's details",
+  )
+  expect broken_by_step("caterer", marked, passed) == ""
+  expect broken_by_step(
+    "caterer",
+    marked,
+    each(adas_place, Place { ..marked, holder_id: "chidi" }, Place { ..marked, sponsor_id: none }),
+  ) == rule
+  expect broken_by("caterer", from: marked, db => db.places.remove("1")) == rule
+
+  later = Party { ..wedding, starts: starts + 1h }
+  expect broken_by("caterer", from: marked, db => db.parties.put("wedding", later)) == rule
+}
+
 test "only its holder offers a place, and only the stand-in accepts" {
   rule = "only its holder offers a place, and only the stand-in accepts"
   expect broken_by_step("ada", adas_place, offered) == ""
