@@ -34,6 +34,7 @@ The brief is silent on these. Each says what the app does today.
 - Once a party has begun or is called off, its details, its offers and who is responsible for each place are fixed.
 - A party is never set for a time that has passed.
 - Nobody is marked before the party begins, or for a party that's called off.
+- A mark stays with its holder and its sponsor, and its party is fixed, even if the server's clock is set back.
 - A party's history has every change of holder, and is never rewritten.
 
 ## Other rules

@@ -22,6 +22,7 @@ Open http://127.0.0.1:8081 and sign in with those, as the caterer. Invite server
 - Only its holder offers a place, only to someone on the list, and only that person accepts. Each offer is written in the history, and none is made once that shows 10 between the same holder and stand-in for that party.
 - Only a caterer puts people on the list, plans parties, adds or removes places, and marks who came. Only someone on the list is given a place.
 - A party is never set for a time that has passed. Once it has begun or is called off, its details, its holders and its offers are fixed. Nobody is marked before it begins, or once it's called off.
+- A place that's marked keeps its holder and its sponsor, and its party keeps its details, whatever the clock says.
 - Only its owner or a caterer changes a phone number.
 - The history is never rewritten, and no person or party is removed.
 

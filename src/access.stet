@@ -16,10 +16,11 @@ pub fn any_party(db: State, _: Staff, id: Str) -> Party {
   db.parties.get(id) else fail calls.not_found("There's no such party.")
 }
 
-pub fn check_upcoming(saved: Party, now: Moment) {
-  match saved.stage(now) {
-    :upcoming => {}
-    :begun => fail calls.invalid("It's too late for that, since the party has begun.")
+// A mark shows that a party has begun, even if the clock has since been set back.
+pub fn check_upcoming(db: State, party_id: Str, now: Moment) {
+  match db.party(party_id).stage(now) {
+    :upcoming if db.places.count_by(it => it.marked, party_id) == 0 => {}
+    :upcoming | :begun => fail calls.invalid("It's too late for that, since the party has begun.")
     :called_off => fail calls.invalid("That party has been called off.")
   }
 }
@@ -31,7 +32,7 @@ pub fn check_may_fill(db: State, user: User, party_id: Str, now: Moment) {
     fail calls.not_found("You have no place at that party.")
   }
 
-  check_upcoming(db.party(party_id), now)
+  check_upcoming(db, party_id, now)
 }
 
 // Someone whose affairs the user may look into. Only this module can make one.
@@ -135,7 +136,7 @@ pub fn own_place(db: State, tx: Tx, seen: Seen<PlaceView>) -> Place {
 
 pub fn offered_place(db: State, tx: Tx, seen: Seen<PlaceView>) -> Place {
   if db.places.get(seen.value.id) is some(saved) and saved.offer?.stand_in_id == tx.user_id {
-    check_upcoming(db.party(saved.party_id), tx.now)
+    check_upcoming(db, saved.party_id, tx.now)
 
     // A stand-in isn't sent the sponsor, so a guess at that mustn't change the answer.
     current = place_view(db, seen.value.id, tx.now)
@@ -165,6 +166,6 @@ pub fn place_to_mark(db: State, _: Staff, seen: Seen<PlaceView>, now: Moment) ->
 }
 
 fn check_open(db: State, saved: Place, seen: Seen<PlaceView>, now: Moment) {
-  check_upcoming(db.party(saved.party_id), now)
+  check_upcoming(db, saved.party_id, now)
   seen.check_unchanged(place_view(db, seen.value.id, now))
 }

@@ -16,7 +16,8 @@ export mutation book(
   party_id: Text,
   person_ids: List<Text>,
 ) {
-  access.check_upcoming(access.any_party(db, staff, party_id), tx.now)
+  _ = access.any_party(db, staff, party_id)
+  access.check_upcoming(db, party_id, tx.now)
   for holder_id in person_ids {
     schedule.check_free(db, holder_id, party_id)
     booked = Place { party_id, holder_id }

@@ -115,7 +115,7 @@ export mutation update(
   plan: Edit<Plan>,
 ) -> Plan {
   saved = access.any_party(db, staff, id)
-  access.check_upcoming(saved, tx.now)
+  access.check_upcoming(db, id, tx.now)
   changed = planned_party(plan.over(Plan(saved)), tx.now)
   db.parties.put(id, changed)
   if schedule.double_booked(db, id) is some(person_id) {
