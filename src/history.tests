@@ -76,6 +76,17 @@ test "those with a place or an offer hear once that a party has changed or is ca
   })
 }
 
+test "a stand-in who has taken over hears that the party has changed" {
+  play(() => {
+    team = Team(["Ada", "Bisi"])
+    wedding = team.party(plan("Wedding", 6), ["Ada"])
+    team.pass(wedding, "Bisi")
+    moving = Edit.of(plan("Wedding", 6), plan("Wedding", 7))
+    _ = team.caterer.send(Server.parties.update(wedding, moving))
+    expect news_for(team, "Bisi").last() == "The caterer changed the party's details."
+  })
+}
+
 test "a server sees their last 20 lines, and the caterer all of a party's" {
   play(() => {
     team = Team(["Ada", "Bisi"])

@@ -101,3 +101,13 @@ test "a party can't be edited from a screen that's behind, or once it has begun"
       and e.message == "It's too late for that, since the party has begun."
   })
 }
+
+test "a party that has moved since it was shown isn't called off" {
+  play(() => {
+    caterer = signed_in("caterer")
+    id = caterer.send(Server.parties.add(plan("Wedding", 6)))
+    seen = seen_party(caterer, id)
+    _ = caterer.send(Server.parties.update(id, Edit.of(plan("Wedding", 6), plan("Wedding", 7))))
+    expect caterer.send(Server.parties.call_off(seen)) fails e and e.code == "changed_elsewhere"
+  })
+}

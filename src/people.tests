@@ -1,3 +1,4 @@
+import tasks
 import test_tabs { css, open_tab }
 import server/scenarios { TestClient, anonymous, becomes_true, checkpoint, wait }
 import ./account { address_of, join_by_form, joined, mailed_code, signed_in }
@@ -77,6 +78,30 @@ test "a caterer isn't on the list, and can remove another caterer but not themse
       and e.message == "Only another caterer can change your role."
     ada.send(Server.people.take_off(account_of(ada, "Caterer")))
     expect first.send(Server.people.list()) fails e and e.kind is :signed_out
+  })
+}
+
+test "a screen that's out of date can't let in someone who has just been turned away" {
+  play(() => {
+    (caterer, _) = (signed_in("caterer"), joined("Mallam"))
+    waiting = account_of(caterer, "Mallam")
+    caterer.send(Server.people.take_off(waiting))
+    expect caterer.send(Server.people.admit(waiting, :server)) fails e
+      and e.code == "changed_elsewhere"
+  })
+}
+
+test "two caterers who remove each other at once leave one of them in charge" {
+  play(() => {
+    (first, (ada, _)) = (signed_in("caterer"), invited("Ada", :caterer))
+    (adas, firsts) = (account_of(first, "Ada"), account_of(first, "Caterer"))
+    racing = [
+      first.new_call(each(Server.people.take_off(adas), Server.people.admit(adas, :server))),
+      ada.new_call(Server.people.admit(firsts, :server)),
+    ]
+    won = simulate(only: [], () => tasks.map_index(2, i => racing[i].send().status() == 200))
+    expect won[0] != won[1]
+    expect (if won[0] { first } else { ada }).send(Server.account.me()).is_caterer
   })
 }
 
