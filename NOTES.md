@@ -3,11 +3,14 @@
 A *server* here is a person who serves at parties. A *place* is one server's job at one party, and its *holder* is the person responsible for it. A holder who passes a place on is its *sponsor*, and whoever takes it is their *stand-in*.
 
 ## Open questions
-The brief is silent on these. Each says what the app does today.
+The brief is silent on these. Each says what the app does today. The first three can wrong someone, so they need the owner's answer before a release.
 
+- **May two people on the list have the same name?** Yes. A newcomer chooses their own, and whoever is booking or offering a place sees only names and turnout. So a server can vouch for the wrong Bisi, until the caterer renames one. The alternative is to refuse to list a name that's taken.
+- **Does a stand-in's yes hold if the party is then moved?** Yes, like any booking. They're told, and can back out until it's approved. So they can become responsible for a day that they never agreed to, or have said yes to two parties at once, of which only one can be approved. The alternative is to ask them again.
+- **Does a sponsor still answer for a stand-in if the party is moved after the handover?** Yes, and the sponsor isn't told of the move, though their screen shows the new day. The alternative is to tell them, or to free them.
 - **Is a server with fewer than three stand-ins trusted?** No. The right has to be earned, so it takes three.
 - **Must the three be different people?** No. Sending the same reliable friend three times counts as three.
-- **Which three are the "last"?** They go by when the parties began, and not by when they were marked. A stand-in who isn't marked yet doesn't count either way. If two began at the same moment, a no-show counts as the later one, so a tie never hides it.
+- **Which three are the "last"?** They go by when the parties began, and not by when they were marked. A stand-in who isn't marked yet doesn't count either way, so a sponsor keeps the right until the caterer marks the no-show. If two began at the same moment, a no-show counts as the later one, so a tie never hides it.
 - **When is the sponsor's record looked at?** When the stand-in accepts. A handover that's already waiting goes on waiting if the sponsor then earns the right, and one that's done stays done if they lose it.
 - **What if a handover is still pending when the party begins?** It lapses, and the holder stays responsible. Approving it afterward could blame a stand-in who was never told to come.
 - **May a place go back to someone who had it before?** Yes. That's a handover like any other, and whoever passes it back is its sponsor.
@@ -51,4 +54,4 @@ The brief is silent on these. Each says what the app does today.
 - Mail that's held up can arrive after later news, so each mail to a server also says whether they're booked for that party as it's sent.
 - Anyone can ask to join, and then waits for the caterer. Someone whom the caterer invites is on the list at once.
 - Taking someone off the list signs them out, ends the offers made to them, and keeps their record. They can be put back.
-- Only a caterer changes a name, so that nobody can pass as someone else.
+- Only a caterer changes a name once it has been given.

@@ -19,7 +19,7 @@ Open http://127.0.0.1:8081 and sign in with those, as the caterer. Invite server
 **Proved for every change that the server can make,** and checked again as each is made (src/rules.stet):
 - A place changes hands in only three ways: the stand-in accepts a trusted holder's offer, a caterer approves an offer that was accepted, or a caterer rebooks it. Its type has room for exactly one holder.
 - Each of those is written in the history. A handover, direct or approved, makes the previous holder the sponsor, and only what the history calls a rebooking leaves none. Nothing else changes a sponsor. A place is never rebooked to a stand-in whose acceptance is waiting for approval.
-- Only its holder offers a place, only to someone on the list, and only that person accepts. Each offer is written in the history, and none is made once that shows 10 between the same holder and stand-in for that party.
+- Only its holder offers a place, only to someone on the list, and only that person accepts. Each offer is written in the history, and none is made once 10 are counted there for the same holder, stand-in and party. The index that counts them is only tested.
 - Only a caterer puts people on the list, plans parties, adds or removes places, and marks who came. Only someone on the list is given a place.
 - A party is never set for a time that has passed. Once it has begun or is called off, its details, its holders and its offers are fixed. Nobody is marked before it begins, or once it's called off.
 - A place that's marked keeps its holder and its sponsor, and its party keeps its details, whatever the clock says.
@@ -28,7 +28,7 @@ Open http://127.0.0.1:8081 and sign in with those, as the caterer. Invite server
 
 **Proved of all the saved rows together** (src/valid.stet). These are true of a new server, and every change keeps them true:
 - Nobody has two places at the same time. A new release also checks this on the rows that it starts with.
-- Whoever holds a place at a party to come, or has been offered one, is on the list. This supposes that the server's clock is never set back past the start of a party.
+- Whoever holds a place at a party to come, or has been offered one, is on the list. This supposes that the server's clock is never set back past the start of a party. If it is, someone who has since left the list still holds their place there.
 - A party that's called off has no marks.
 
 **Also proved:**
@@ -44,8 +44,8 @@ Open http://127.0.0.1:8081 and sign in with those, as the caterer. Invite server
 **Only tested:**
 - That each allowed step goes through. Two plain models check this on random steps: every kind of step in src/weekend.tests, and a month of earning and losing trust in src/season.tests.
 - That a caterer can't be booked, and that a stand-in can't accept two offers for the same time.
-- Who sees what, apart from phone numbers. Scenes that are played with and without a secret cover email addresses, offers, sponsor records and bookings.
-- The turnout figures, the three results that a record shows, the history's other lines and who is told of them, the mail, and everything on the page.
+- The rest of who sees what. Scenes that are played with and without a secret cover email addresses, offers, sponsor records and bookings.
+- The turnout figures, the three results that a record shows, the history's other lines and who is told of them, what the mail says, even after an outage, and everything on the page.
 - Races, lost replies and crashes.
 - That every route keeps servers apart, and that no generated request gets a 500 (src/access.tests). Only a thorough run gets that search to save every kind of step, and it takes about a quarter of an hour on 8 cores. It never sets a password, which a scene tests.
 
