@@ -156,3 +156,17 @@ test "the caterer books two servers, swaps one and removes the other" with test_
       == ["Sat 6 Mar 2027, 12pm to 6pm", "The Haven, Ikeja", "₦15,000"]
   })
 }
+
+test "on a phone, the caterer sees whom she has chosen above the button that gives the place"
+    with test_tabs {
+  set_time_limit(2m)
+  play(() => {
+    team = Team(["Ada", "Bisi"])
+    office = team.caterer.open_tab("/parties/{team.party(plan("Wedding", 6), ["Ada"])}")
+    office.resize(390, 800)
+    office.click("More for Ada")
+    office.click("Give to someone else")
+    pick(office, "Bisi")
+    expect office.bounding_box(css(".chosen")).y < office.bounding_box("Give the place").y
+  })
+}
