@@ -1,6 +1,6 @@
 import calls { Edit }
 import test_tabs { css }
-import server/scenarios { move_clock }
+import server/scenarios { TestClient, move_clock }
 import ./account { joined }
 import ./main { play }
 import ./parties { plan, seen_party }
@@ -157,16 +157,26 @@ test "the caterer books two servers, swaps one and removes the other" with test_
   })
 }
 
-test "on a phone, the caterer sees whom she has chosen above the button that gives the place"
-    with test_tabs {
+test "each dialog is drawn in the order that it's read, on a phone too" with test_tabs {
   set_time_limit(2m)
   play(() => {
     team = Team(["Ada", "Bisi"])
-    office = team.caterer.open_tab("/parties/{team.party(plan("Wedding", 6), ["Ada"])}")
-    office.resize(390, 800)
-    office.click("More for Ada")
-    office.click("Give to someone else")
-    pick(office, "Bisi")
-    expect office.bounding_box(css(".chosen")).y < office.bounding_box("Give the place").y
+    wedding = team.party(plan("Wedding", 6), ["Ada"])
+    dialogs: List<(TestClient, Text, List<Text>)> = [
+      (copy team.caterer, "/parties/{wedding}", ["More for Ada", "Give to someone else"]),
+      (copy team.caterer, "/people", ["Invite someone"]),
+      (team.client("Ada"), "/", ["Send someone to Wedding"]),
+    ]
+
+    for (user, address, buttons) in dialogs {
+      tab = user.open_tab(address)
+      for button in buttons { tab.click(button) }
+      if address != "/people" { pick(tab, "Bisi") }
+      for width in [390, 1280] {
+        tab.resize(width, 800)
+        tops = tab.bounding_boxes(css("dialog form > *")).map(it => it.y)
+        expect tops.size >= 3 and every i in 1..tops.size { tops[i - 1] < tops[i] }
+      }
+    }
   })
 }
