@@ -8,7 +8,7 @@ SPEC.md is the brief. NOTES.md has the rules, and what was decided where the bri
 
     ADMIN_EMAIL=you@example.com ADMIN_PASSWORD=choose-one stet run --watch
 
-Open http://127.0.0.1:8081 and sign in with those, as the caterer. Invite servers from **The list**, or have them ask to join, and then plan a party. Mail is printed in the terminal until there's a relay. The app also starts with no settings, but then has no caterer to let anyone in. This and the tests need Node 22.15 or later, and the tests need Chromium too.
+Open http://127.0.0.1:8081 and sign in with those, as the caterer. Invite servers from **The list**, or have them ask to join, and then plan a party. Mail is printed in the terminal until there's a relay. The app also starts with no settings, but then has no caterer to let anyone in. This and the tests need Node 22.15 or later, and one test needs Chromium too.
 
     stet prove --thorough
     stet test --thorough --scripts

@@ -120,8 +120,8 @@ main > .facts { margin-block: -.75rem 2.25rem }
 .roster > li > div:first-of-type { flex: 1 1 12rem }
 .roster small { white-space: normal }
 @media (max-width: 40rem) {
-  .roster :is(.marks, .row) { order: 1; flex: 1 0 100% }
-  .roster :is(.marks, .row) button { flex: 1 }
+  .roster > li > :is(.marks, .row) { order: 1; flex: 1 0 100% }
+  .roster > li > :is(.marks, .row) button { flex: 1 }
 }
 .holder { color: inherit; font-weight: 600; text-decoration: none }
 .holder:hover { text-decoration: underline }
