@@ -3,18 +3,11 @@
 A *server* here is a person who serves at parties. A *place* is one server's job at one party, and its *holder* is the person responsible for it. A holder who passes a place on is its *sponsor*, and whoever takes it is their *stand-in*.
 
 ## Open questions
-The brief is silent on these. Each says what the app does today. The first three can wrong someone, so they need the owner's answer before a release.
+The brief is silent on these. Each says what the app does today. They can wrong someone, and TICKET.md has the owner's answers.
 
 - **May two people on the list have the same name?** Yes. A newcomer chooses their own, and whoever is booking or offering a place sees only names and turnout. So a server can vouch for the wrong Bisi, until the caterer renames one. The alternative is to refuse to list a name that's taken.
 - **Does a stand-in's yes hold if the party is then moved?** Yes, like any booking. They're told, and can back out until it's approved. So they can become responsible for a day that they never agreed to, or have said yes to two parties at once, of which only one can be approved. The alternative is to ask them again.
 - **Does a sponsor still answer for a stand-in if the party is moved after the handover?** Yes, and the sponsor isn't told of the move, though their screen shows the new day. The alternative is to tell them, or to free them.
-- **Is a server with fewer than three stand-ins trusted?** No. The right has to be earned, so it takes three.
-- **Must the three be different people?** No. Sending the same reliable friend three times counts as three.
-- **Which three are the "last"?** They go by when the parties began, and not by when they were marked. A stand-in who isn't marked yet doesn't count either way, so a sponsor keeps the right until the caterer marks the no-show. If two began at the same moment, a no-show counts as the later one, so a tie never hides it.
-- **When is the sponsor's record looked at?** When the stand-in accepts. A handover that's already waiting goes on waiting if the sponsor then earns the right, and one that's done stays done if they lose it.
-- **What if a handover is still pending when the party begins?** It lapses, and the holder stays responsible. Approving it afterward could blame a stand-in who was never told to come.
-- **May a place go back to someone who had it before?** Yes. That's a handover like any other, and whoever passes it back is its sponsor.
-- **What if the caterer gives a place to someone who was offered it, but hasn't accepted or was refused?** That's the caterer's own choice, so it goes on no sponsor's record. So does a yes that's given to her by phone.
 
 ## Rules that always hold
 ### Who may see and do what
@@ -29,7 +22,10 @@ The brief is silent on these. Each says what the app does today. The first three
 - Only its holder can offer a place, to one other person on the list at a time.
 - A server can ask the same person at most 10 times for one party, since each offer is saved and mailed. They can still ask anyone else.
 - Nobody is handed a place by another server without accepting it themselves.
-- A handover waits for the caterer, unless the sponsor's last three stand-ins all came.
+- A handover waits for the caterer, unless the sponsor's last three stand-ins all came. A server with fewer than three isn't trusted, and sending the same friend three times counts as three.
+- The last three go by when the parties began, and not by when they were marked. A stand-in who isn't marked yet doesn't count either way. If two began at the same moment, a no-show counts as the later one.
+- The sponsor's record is looked at when the stand-in accepts. A handover that's waiting goes on waiting if the sponsor then earns the right, and one that's done stays done if they lose it.
+- A handover that's still pending when the party begins lapses, and the holder stays responsible.
 - A result counts once, toward the record of only the last person who passed the place on, whether that was direct or approved.
 - A stand-in who has accepted a place only gets it with a sponsor. The caterer has to approve or refuse, and can't just give it to them.
 - Only someone on the list is given a place, and nobody leaves the list with a place still to come, or with an offer to them still open.
@@ -47,7 +43,8 @@ The brief is silent on these. Each says what the app does today. The first three
 - A party can be called off until somebody has been marked for it. That can't be undone.
 - Until a handover is done, the holder can withdraw it, the stand-in can back out, and the caterer can refuse it.
 - A stand-in who has accepted one place can't accept another at the same time, even while the caterer is deciding.
-- When the caterer gives a place to someone else, any pending handover ends, and the place has no sponsor.
+- A place may go back to someone who had it before. That's a handover like any other, and whoever passes it back is its sponsor.
+- When the caterer gives a place to someone else, any pending handover ends, and the place has no sponsor. That includes giving it to someone who was offered it but hasn't accepted, who was refused, or who said yes to her by phone.
 - The caterer can correct or clear a mark at any time, and the sponsor's record follows.
 - A server sees the last 20 things that concerned them. A caterer sees all of a party's history.
 - That news is emailed too, apart from one's own actions, a mark of Came, and a cleared mark. Caterers are emailed when a handover needs approval. Nothing goes to someone who hasn't accepted their invitation, or who may no longer see it by the time that it's sent.
