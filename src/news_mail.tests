@@ -10,7 +10,8 @@ import ./place
 
 with scenarios
 
-fn mail_to(name: Str, since: Checkpoint) -> List<Text> {
+// The first line of each mail.
+pub fn mail_to(name: Str, since: Checkpoint) -> List<Text> {
   since.outgoing_calls("MAIL {address_of(name)}").map(it => Text(it.body.lines()[0]))
 }
 

@@ -1,5 +1,5 @@
 // A caterer and her servers, for scenes to start from. Everyone is known by their name.
-import calls { Seen }
+import calls { Edit, Seen }
 import test_tabs { BrowserTab, css }
 import server/scenarios { TestClient, move_clock }
 import ./account { signed_in }
@@ -8,6 +8,7 @@ import ./parties { Plan }
 import ./people { invited }
 import ./attendance
 import ./place { Mark }
+import ./places
 import ./shown { PlaceView }
 import ./bookings
 
@@ -27,6 +28,16 @@ pub fn Team.party(self, plan: Plan, booked: [Str]) -> Text {
   id = @caterer.send(Server.parties.add(plan))
   @caterer.send(Server.bookings.book(id, booked.map(name => @id(name))))
   id
+}
+
+pub fn Team.replan(self, party_id: Str, plan: Plan) {
+  saved = @caterer.send(Server.parties.plan_of(party_id))
+  _ = @caterer.send(Server.parties.update(party_id, Edit.of(saved, plan)))
+}
+
+// A server's news, oldest first.
+pub fn Team.news(self, name: Str) -> List<Text> {
+  @client(name).send(Server.places.mine()).news.map(it => it.text).reversed()
 }
 
 // A party's first place, as it is now.

@@ -1,0 +1,139 @@
+// What moving a party does to its handovers, and who hears of it.
+import calls { Edit }
+import tasks
+import test_tabs { css }
+import server/scenarios { checkpoint, wait }
+import ./desk
+import ./handovers
+import ./main { play }
+import ./news_mail { mail_to }
+import ./parties { Plan, plan }
+import ./team { Team }
+
+with scenarios
+
+// The parties that have a handover on the caterer's desk.
+fn requests(team: Team) -> List<Text> {
+  team.caterer.send(Server.desk.get()).requests.map(it => it.place.party.title)
+}
+
+// Adds a party, at which Bisi has accepted the holder's place and waits for approval.
+fn accepted_by_bisi(team: Team, planned: Plan, holder: Str) -> Text {
+  id = team.party(planned, [holder])
+  team.client(holder).send(Server.handovers.offer(team.place(id), team.id("Bisi"), "I'm away."))
+  expect team.accept(id, "Bisi") == :awaiting_approval
+  id
+}
+
+test "a move asks the stand-in again, even if it's undone, and another edit doesn't"
+    with test_tabs {
+  play(() => {
+    team = Team(["Ada", "Bisi", "Chidi"])
+    wedding = accepted_by_bisi(team, plan("Wedding", 6), "Ada")
+    grander = Plan { ..plan("Wedding", 6), venue: "Eko Hotel", pay: 20_000 }
+    team.replan(wedding, grander)
+    expect requests(team) == ["Wedding"]
+
+    wait(10s)
+    since = checkpoint()
+    team.replan(wedding, Plan { ..grander, day: plan("Wedding", 13).day })
+    expect requests(team).is_empty()
+    expect team.approve(wedding) fails e and e.message == "Bisi hasn't accepted yet."
+    expect team.holders(wedding) == ["Ada"]
+
+    wait(10s)
+    to_ada = "The party moved, so a new yes is needed for Bisi to stand in for you."
+    to_bisi = "The party moved, so a new yes is needed for you to stand in for Ada."
+    expect team.news("Ada").last() == to_ada and mail_to("Ada", since).has(to_ada)
+    expect team.news("Bisi").last() == to_bisi and mail_to("Bisi", since).has(to_bisi)
+    bisi = team.client("Bisi").open_tab("/")
+    expect bisi.is_visible("Ada asks you to stand in.") and bisi.texts(css("q")) == ["I'm away."]
+
+    team.replan(wedding, grander)
+    expect team.approve(wedding) fails e and e.message == "Bisi hasn't accepted yet."
+    expect team.news("Bisi").count(it => it == to_bisi) == 1
+
+    bisi.reload()
+    bisi.click("Accept Wedding")
+    team.approve(wedding)
+    expect team.holders(wedding) == ["Bisi"] and team.place(wedding).value.sponsor?.name == "Ada"
+  })
+}
+
+test "new hours are a move too, and asking again isn't one of the ten offers" {
+  play(() => {
+    team = Team(["Ada", "Bisi", "Chidi"])
+    wedding = team.party(plan("Wedding", 6), ["Ada"])
+    for _ in 0..9 {
+      team.offer(wedding, "Bisi")
+      team.client("Ada").send(Server.handovers.withdraw(team.place(wedding)))
+    }
+
+    team.offer(wedding, "Bisi")
+    _ = team.accept(wedding, "Bisi")
+    team.replan(wedding, each(plan("Wedding", 6, until: 20), plan("Wedding", 6, from: 11)))
+    expect team.approve(wedding) fails e and e.message == "Bisi hasn't accepted yet."
+    _ = team.accept(wedding, "Bisi")
+    team.approve(wedding)
+    expect team.holders(wedding) == ["Bisi"]
+  })
+}
+
+test "a holder has all of their other offers left after ten moves" {
+  play(() => {
+    team = Team(["Ada", "Bisi"])
+    wedding = accepted_by_bisi(team, plan("Wedding", 6), "Ada")
+    for day in 7..17 {
+      team.replan(wedding, plan("Wedding", day))
+      _ = team.accept(wedding, "Bisi")
+    }
+
+    for _ in 0..9 {
+      team.client("Ada").send(Server.handovers.withdraw(team.place(wedding)))
+      team.offer(wedding, "Bisi")
+    }
+  })
+}
+
+test "a move leaves a yes at another party alone, and the new yes can't clash with that" {
+  play(() => {
+    team = Team(["Ada", "Bisi", "Chidi"])
+    wedding = accepted_by_bisi(team, plan("Wedding", 6), "Ada")
+    naming = accepted_by_bisi(team, plan("Naming", 7), "Chidi")
+    team.replan(wedding, plan("Wedding", 7))
+    expect requests(team) == ["Naming"]
+    expect team.accept(wedding, "Bisi") fails e
+      and e.message == "You've already accepted another place at that time."
+    team.client("Bisi").send(Server.handovers.decline(team.place(naming)))
+    expect team.accept(wedding, "Bisi") == :awaiting_approval and requests(team) == ["Wedding"]
+  })
+}
+
+test "the sponsor's record is looked at when the new yes is given" {
+  play(() => {
+    team = Team(["Ada", "Bisi", "Chidi"])
+    third = team.build_record("Ada", "Chidi", [:came, :came, :came])[2]
+    team.mark(third, none)
+    wedding = accepted_by_bisi(team, plan("Wedding", 6), "Ada")
+    team.mark(third, :came)
+    team.replan(wedding, plan("Wedding", 13))
+    expect team.holders(wedding) == ["Ada"]
+    expect team.accept(wedding, "Bisi") == :handed_over
+    expect team.holders(wedding) == ["Bisi"] and team.place(wedding).value.sponsor?.name == "Ada"
+  })
+}
+
+test "a move races an acceptance, and leaves no yes whichever comes first" {
+  play(() => {
+    team = Team(["Ada", "Bisi"])
+    wedding = team.party(plan("Wedding", 6), ["Ada"])
+    team.offer(wedding, "Bisi")
+    moving = Server.parties.update(wedding, Edit.of(plan("Wedding", 6), plan("Wedding", 13)))
+    racing = [
+      team.client("Bisi").new_call(Server.handovers.accept(team.place(wedding))),
+      team.caterer.new_call(moving),
+    ]
+    won = simulate(only: [], () => tasks.map_index(2, i => racing[i].send().status() == 200))
+    expect won[1] and team.place(wedding).value.offer?.is_accepted == false
+  })
+}
