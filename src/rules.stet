@@ -165,6 +165,31 @@ pub inline fn offers_are_in_time(before: State, after: State, tx: Tx) -> Bool {
   })
 }
 
+// A yes is to a day and its hours. So a change that moves a party leaves no yes there, and doesn't
+// act on one either.
+pub inline fn no_yes_outlives_a_move(before: State, after: State) -> Bool {
+  none_is_left = after.parties.all_changes(before.parties, (id, _, _) => {
+    not is_moved(before, after, id)
+      or after.places
+        .all_with_key(it => it.party, id)
+        .keys()
+        .all(place_id => { after.places.get(place_id)?.offer?.is_accepted != true })
+  })
+
+  none_is_used = after.places.all_changes(before.places, (_, was, now_is) => {
+    (some(earlier), some(later)) = (was, now_is) else return true
+    later.holder_id == earlier.holder_id or not is_moved(before, after, earlier.party_id)
+  })
+
+  none_is_left and none_is_used
+}
+
+fn is_moved(before: State, after: State, party_id: Str) -> Bool {
+  (some(was), some(party)) =
+    (before.parties.get(party_id), after.parties.get(party_id)) else return false
+  party.starts != was.starts or party.ends != was.ends
+}
+
 // Offers are counted from the history, so each has to be written there.
 pub inline fn offers_are_limited(before: State, after: State) -> Bool {
   after.places.all_changes(before.places, (_, was, now_is) => {

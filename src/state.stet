@@ -115,6 +115,12 @@ pub State is saved_state.Stored {
     )
     proved require kept_deadline
 
+    kept_answers = tx.keeps_rule(
+      "no yes outlives a move of its party",
+      rules.no_yes_outlives_a_move(before, after),
+    )
+    proved require kept_answers
+
     kept_limit = tx.keeps_rule(
       "each offer is in the history, and there's a limit to them",
       rules.offers_are_limited(before, after),

@@ -219,6 +219,29 @@ test "an offer is only made, accepted or ended before the party" {
   expect broken_by(user_id, party: called_off, from: from, db => take_step(edit db, to)) == rule
 }
 
+const moves: List<Party> = [
+  Party { ..wedding, starts: starts + 1h },
+  Party { ..wedding, ends: starts + 7h },
+  Party { ..wedding, starts: starts + 24h, ends: starts + 30h },
+]
+
+// The caterer gives the wedding these details, and changes its place.
+fn broken_by_replanning(party: Party, from: Place, to: Place) -> Text {
+  broken_by("caterer", from: from, db => {
+    db.parties.put("wedding", party)
+    db.places.put("1", to)
+  })
+}
+
+test "no yes outlives a move of its party" {
+  rule = "no yes outlives a move of its party"
+  moved = moves[each(0..moves.size)]
+  expect broken_by_replanning(moved, offered, offered) == ""
+  expect broken_by_replanning(moved, accepted, accepted) == rule
+  expect broken_by_replanning(moved, accepted, passed) == rule
+  expect broken_by_replanning(Party { ..wedding, venue: "Lekki" }, accepted, accepted) == ""
+}
+
 test "each offer is in the history, and there's a limit to them" {
   rule = "each offer is in the history, and there's a limit to them"
   expect broken_by("ada", db => db.places.put("1", offered)) == rule

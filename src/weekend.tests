@@ -9,6 +9,7 @@ import ./bookings
 import ./handovers
 import ./main { play }
 import ./parties { Plan, plan, seen_party }
+import ./party { Naira }
 import ./people { account_of }
 import ./place { Mark }
 import ./places
@@ -22,7 +23,8 @@ type Actor = caterer | holder | stand_in
 
 table Kind   | actor: Actor | weight: Int {
   add_party  | :caterer     | 2
-  move_party | :caterer     | 2
+  move_party | :caterer     | 3
+  edit_party | :caterer     | 1
   call_off   | :caterer     | 1
   book       | :caterer     | 5
   take_off   | :caterer     | 1
@@ -40,7 +42,7 @@ table Kind   | actor: Actor | weight: Int {
 
 // Times are in hours since March began. `party` and `place` are positions in the model's lists.
 data Step { kind: Kind, by: Text, party: Int, place: Int, name: Text, slot: Slot, mark: Mark? }
-data Slot { from: Int, until: Int, is_called_off: Bool = false }
+data Slot { from: Int, until: Int, pay: Naira = 0, is_called_off: Bool = false }
 
 data Job {
   party: Int,
@@ -54,6 +56,8 @@ data Job {
 // ## The model
 
 data Model { now: Int, listed: Set<Text>, slots: List<Slot>, jobs: List<Job> }
+
+fn Slot.is_move_from(self, was: Slot) -> Bool { (@from, @until) != (was.from, was.until) }
 
 fn Model.is_to_come(self, party: Int) -> Bool {
   not @slots[party].is_called_off and @slots[party].from > @now
@@ -94,7 +98,13 @@ fn Model.after(self, step: Step) -> Model? {
   var next = copy self
   match kind {
     :add_party if slot.from > @now => next.slots.push(slot)
-    :move_party if slot.from > @now and @is_to_come(party) => next.slots[party] = slot
+    :move_party if slot.from > @now and @is_to_come(party) => {
+      next.slots[party] = slot
+      for edit job in next.jobs {
+        if job.party == party and slot.is_move_from(@slots[party]) { job.is_accepted = false }
+      }
+    }
+    :edit_party if @is_to_come(party) => next.slots[party] = slot
     :call_off if @jobs.all(it => it.party != party or it.mark is none) =>
       next.slots[party].is_called_off = true
     :book if @is_to_come(party) and @is_free(name, party) =>
@@ -162,14 +172,18 @@ fn Model.draw_step(self, edit dice: Rng) -> Step {
   kind = kinds[dice.below(kinds.size)]
   place = @jobs.size - 1 - dice.below(if kind is :mark { @jobs.size } else { min(5, @jobs.size) })
   (anyone, from) = ((names + ["caterer"])[dice.below(names.size + 1)], @now + dice.below(9))
-  is_about_party = kind is (:move_party | :call_off | :book)
+  is_about_party =
+    kind is (:call_off | :book) or (kind is (:move_party | :edit_party) and dice.below(2) == 0)
+  party = if is_about_party { @slots.size - 1 - dice.below(3) } else { @jobs[place].party }
+  until = from + if dice.below(20) == 0 { 24 } else { 1 + dice.below(3) }
+  hours = if kind is :edit_party { @slots[party] } else { Slot { from, until } }
   Step {
     kind,
     by: if dice.below(8) == 0 { anyone } else { @actor(kind, place) else anyone },
-    party: if is_about_party { @slots.size - 1 - dice.below(3) } else { @jobs[place].party },
+    party,
     place,
     name: names[dice.below(names.size)],
-    slot: Slot { from, until: from + if dice.below(20) == 0 { 24 } else { 1 + dice.below(3) } },
+    slot: Slot { ..hours, pay: dice.below(2) },
     mark: [none, some(Mark.no_show), some(Mark.came), some(Mark.came)][dice.below(4)],
   }
 }
@@ -198,7 +212,7 @@ fn Real.seen(self, job: Job) -> Seen<PlaceView> {
 }
 
 fn Slot.plan(self) -> Plan {
-  plan("Party", 1 + @from / 24, from: @from % 24, until: @until % 24)
+  Plan { ..plan("Party", 1 + @from / 24, from: @from % 24, until: @until % 24), pay: @pay }
 }
 
 fn Real.send(edit self, step: Step, job: Job) {
@@ -206,7 +220,7 @@ fn Real.send(edit self, step: Step, job: Job) {
   user = if step.by == "caterer" { copy caterer } else { @team.client(step.by) }
   match step.kind {
     :add_party => @party_ids.push(user.send(Server.parties.add(step.slot.plan())))
-    :move_party => {
+    :move_party | :edit_party => {
       saved = caterer.send(Server.parties.plan_of(party_id))
       _ = user.send(Server.parties.update(party_id, Edit.of(saved, step.slot.plan())))
     }
