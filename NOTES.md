@@ -1,12 +1,11 @@
 # Notes
 
-A *server* here is a person who serves at parties. A *place* is one server's job at one party, and its *holder* is the person responsible for it. A holder who passes a place on is its *sponsor*, and whoever takes it is their *stand-in*.
+A *server* here is a person who serves at parties. A *place* is one server's job at one party, and its *holder* is the person responsible for it. A holder who passes a place on is its *sponsor*, and whoever takes it is their *stand-in*. A party is *moved* when an edit changes its day, its reporting time or its closing time.
 
 ## Open questions
 The brief is silent on these. Each says what the app does today. They can wrong someone, and TICKET.md has the owner's answers.
 
 - **May two people on the list have the same name?** Yes. A newcomer chooses their own, and whoever is booking or offering a place sees only names and turnout. So a server can vouch for the wrong Bisi, until the caterer renames one. The alternative is to refuse to list a name that's taken.
-- **Does a stand-in's yes hold if the party is then moved?** Yes, like any booking. They're told, and can back out until it's approved. So they can become responsible for a day that they never agreed to, or have said yes to two parties at once, of which only one can be approved. The alternative is to ask them again.
 - **Does a sponsor still answer for a stand-in if the party is moved after the handover?** Yes, and the sponsor isn't told of the move, though their screen shows the new day. The alternative is to tell them, or to free them.
 
 ## Rules that always hold
@@ -22,6 +21,7 @@ The brief is silent on these. Each says what the app does today. They can wrong 
 - Only its holder can offer a place, to one other person on the list at a time.
 - A server can ask the same person at most 10 times for one party, since each offer is saved and mailed. They can still ask anyone else.
 - Nobody is handed a place by another server without accepting it themselves.
+- Nobody takes over a place on a yes that they gave before the party was moved, even if it's moved back. A yes that was saved before this rule counts for the party's present time.
 - A handover waits for the caterer, unless the sponsor's last three stand-ins all came. A server with fewer than three isn't trusted, and sending the same friend three times counts as three.
 - The last three go by when the parties began, and not by when they were marked. A stand-in who isn't marked yet doesn't count either way. If two began at the same moment, a no-show counts as the later one.
 - The sponsor's record is looked at when the stand-in accepts. A handover that's waiting goes on waiting if the sponsor then earns the right, and one that's done stays done if they lose it.
@@ -39,7 +39,8 @@ The brief is silent on these. Each says what the app does today. They can wrong 
 ## Other rules
 - All times are Lagos time, wherever the reader is.
 - A party may be on any day, since public holidays are busy too, and up to two years ahead. If its closing time isn't after its reporting time, it ends the next day.
-- When a party is edited, its bookings and pending handovers stand, and everyone in them is told.
+- When a party is edited, its bookings, offers and finished handovers stand, and everyone who has a place or an offer there is told.
+- A move turns each accepted handover at that party back into an unanswered offer, with its note, and tells the holder and the stand-in that a new yes is needed. That uses none of the holder's 10 offers, and the new yes is like any other. Any other edit leaves a yes alone.
 - A party can be called off until somebody has been marked for it. That can't be undone.
 - Until a handover is done, the holder can withdraw it, the stand-in can back out, and the caterer can refuse it.
 - A stand-in who has accepted one place can't accept another at the same time, even while the caterer is deciding.

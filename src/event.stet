@@ -14,6 +14,7 @@ pub type HandoverStep =
   | handed_over
   | rebooked
   | overtaken
+  | asked_again
 
 pub type Happening =
   | to_party(PartyStep)

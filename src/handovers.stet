@@ -127,6 +127,33 @@ pub fn refuse_offers_to(edit db: State, edit tx: Tx, person_id: Str) {
   }
 }
 
+// For a party that has moved, since a stand-in only agreed to its old day and hours.
+pub fn ask_again(edit db: State, edit tx: Tx, party_id: Str) {
+  ids = db.places.all_with_key(it => it.party, party_id).keys()
+  for done, id in ids {
+    invariant every other: Text {
+      if db.places.row(other) is some(place)
+          and place.party_id == party_id
+          and place.offer?.is_accepted == true {
+        ids[done..].has(other)
+      }
+    }
+
+    invariant every other: Text {
+      if db.places.row(other) is some(place) {
+        (old db).places.row(other) is some(was)
+          and (place == was or (was.party_id == party_id and place == was.unanswered()))
+      }
+    }
+
+    saved = db.places.get(id) else continue
+    if saved.offer is some(offer) and offer.is_accepted {
+      db.places.put(id, saved.unanswered())
+      history.note_handover(edit db, edit tx, saved, :asked_again, offer.stand_in_id)
+    }
+  }
+}
+
 fn pending_offer(saved: Place) -> Offer {
   saved.offer else fail calls.invalid("That place isn't on offer.")
 }

@@ -80,6 +80,8 @@ fn handover_text(step: HandoverStep, from: Mention, to: Mention) -> Text {
     :handed_over => "{to.first} took over from {from.later}, with no approval needed."
     :overtaken =>
       "The offer from {from.later} to {to.later} ended, since the caterer changed the booking."
+    :asked_again =>
+      "The party moved, so a new yes is needed for {to.later} to stand in for {from.later}."
     :rebooked => "The caterer moved the place from {from.later} to {to.later}."
   }
 }

@@ -5,6 +5,7 @@ import time { Date, TimeOfDay }
 import server/backend { Now, Staff, Tx }
 import ../share/lagos
 import ./access
+import ./handovers
 import ./history { News }
 import ./party { Naira, Note, Party, Title, Venue }
 import ./schedule
@@ -123,6 +124,7 @@ export mutation update(
   }
 
   if changed != saved { history.note_party(edit db, edit tx, id, :changed) }
+  if changed.is_moved_from(saved) { handovers.ask_again(edit db, edit tx, id) }
   Plan(changed)
 }
 

@@ -31,6 +31,11 @@ pub fn Party.stage(self, now: Moment) -> Stage {
   if @is_called_off { :called_off } else if now < @starts { :upcoming } else { :begun }
 }
 
+// Whether an edit has changed its day, its reporting time or its closing time.
+pub fn Party.is_moved_from(self, earlier: Party) -> Bool {
+  @starts != earlier.starts or @ends != earlier.ends
+}
+
 // A party that's called off takes up nobody's time.
 pub fn Party.overlaps(self, other: Party) -> Bool {
   not @is_called_off and not other.is_called_off and @starts < other.ends and other.starts < @ends

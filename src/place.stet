@@ -32,6 +32,12 @@ pub fn Place.passed_to(self, stand_in_id: Str) -> Place {
   Place { ..self, holder_id: stand_in_id, sponsor_id: @holder_id, offer: none }
 }
 
+// The same place, with any offer waiting for the stand-in again.
+pub fn Place.unanswered(self) -> Place {
+  pending = @offer else return self
+  Place { ..self, offer: Offer { ..pending, is_accepted: false } }
+}
+
 pub data PlaceIndexes {
   party: store.Index<Text>,
   holder: store.Index<Text>,

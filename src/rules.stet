@@ -141,6 +141,7 @@ fn stage(db: State, place: Place, tx: Tx) -> Stage? {
 // ## Handovers
 
 // The holder makes an offer, and the stand-in accepts it. Either of them or a caterer can end it.
+// Only a move of the party takes back a yes and leaves the offer.
 pub inline fn offers_are_fair(before: State, after: State, tx: Tx) -> Bool {
   after.places.all_changes(before.places, (_, was, now_is) => {
     later = now_is else return true
@@ -152,6 +153,8 @@ pub inline fn offers_are_fair(before: State, after: State, tx: Tx) -> Bool {
       none => is_holder or is_stand_in or is_caterer(tx.role)
       some(offer) if offer.is_accepted => is_stand_in
         and earlier.offer == Offer { ..offer, is_accepted: false }
+      some(offer) if earlier.offer == Offer { ..offer, is_accepted: true } =>
+        is_moved(before, after, later.party_id)
       some(offer) => is_holder and earlier.offer is none and before.is_listed(offer.stand_in_id)
     }
   })

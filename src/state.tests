@@ -242,6 +242,19 @@ test "no yes outlives a move of its party" {
   expect broken_by_replanning(Party { ..wedding, venue: "Lekki" }, accepted, accepted) == ""
 }
 
+test "only a move takes back a yes, and it leaves the same offer" {
+  rule = "only its holder offers a place, and only the stand-in accepts"
+  moved = moves[each(0..moves.size)]
+  expect broken_by_replanning(moved, accepted, offered) == ""
+  expect broken_by_replanning(Party { ..wedding, venue: "Lekki" }, accepted, offered) == rule
+  for offer in [
+    Offer { stand_in_id: "chidi", note: "" },
+    Offer { stand_in_id: "bisi", note: "New" },
+  ] {
+    expect broken_by_replanning(moved, accepted, Place { ..adas_place, offer }) == rule
+  }
+}
+
 test "each offer is in the history, and there's a limit to them" {
   rule = "each offer is in the history, and there's a limit to them"
   expect broken_by("ada", db => db.places.put("1", offered)) == rule
