@@ -2,12 +2,14 @@
 import calls { Edit }
 import tasks
 import test_tabs { css }
-import server/scenarios { checkpoint, wait }
+import server/scenarios { checkpoint, move_clock, set_peer, wait }
+import ./bookings
 import ./desk
 import ./handovers
 import ./main { play }
 import ./news_mail { mail_to }
 import ./parties { Plan, plan }
+import ./places
 import ./team { Team }
 
 with scenarios
@@ -135,5 +137,90 @@ test "a move races an acceptance, and leaves no yes whichever comes first" {
     ]
     won = simulate(only: [], () => tasks.map_index(2, i => racing[i].send().status() == 200))
     expect won[1] and team.place(wedding).value.offer?.is_accepted == false
+  })
+}
+
+// ## Who hears of it
+
+const to_the_13th =
+  "The caterer moved the party from Sat 6 Mar 2027, 12pm to 6pm, to Sat 13 Mar 2027, 2pm to 8pm."
+
+test "the holder and their sponsor hear of a move, and that sponsor still answers for them" {
+  play(() => {
+    team = Team(["Ada", "Bisi", "Chidi"])
+    wedding = team.party(plan("Wedding", 6), ["Ada"])
+    team.pass(wedding, "Bisi")
+    team.pass(wedding, "Chidi")
+    wait(10s)
+    (since, earlier) = (checkpoint(), Map.of(team.servers.keys(), it => (it, team.news(it).size)))
+    team.replan(wedding, plan("Wedding", 13, from: 14, until: 20))
+    wait(10s)
+    for name, count in earlier {
+      expected: List<Text> = if name == "Ada" { [] } else { [to_the_13th] }
+      expect team.news(name)[count..] == expected and mail_to(name, since) == expected
+    }
+
+    team.replan(wedding, plan("Wedding", 20, from: 14, until: 20))
+    expect team.news("Bisi").reversed()[..2] == [
+      "The caterer moved the party from Sat 13 Mar 2027, 2pm to 8pm, to Sat 20 Mar 2027, 2pm to 8pm.",
+      to_the_13th,
+    ]
+
+    move_clock(24h * 20)
+    team.mark(wedding, :no_show)
+    records = team.servers.keys().map(it => team.client(it).send(Server.places.mine()).standing)
+    expect records.map(it => it.last_three) == [[], [false], []]
+  })
+}
+
+test "someone who holds, sponsors and is offered places at a party hears of its move once" {
+  play(() => {
+    team = Team(["Ada", "Bisi", "Chidi"])
+    wedding = team.party(plan("Wedding", 6), ["Ada"])
+    team.pass(wedding, "Chidi")
+    team.caterer.send(Server.bookings.book(wedding, [team.id("Bisi")]))
+    team.offer(wedding, "Ada")
+    team.caterer.send(Server.bookings.book(wedding, [team.id("Ada")]))
+    wait(10s)
+    since = checkpoint()
+    team.replan(wedding, plan("Wedding", 13, from: 14, until: 20))
+    wait(10s)
+    expect team.news("Ada").count(it => it == to_the_13th) == 1
+    expect mail_to("Ada", since) == [to_the_13th]
+  })
+}
+
+test "a move's mail that's held up past the next move still gives its own two times" {
+  play(() => {
+    team = Team(["Ada", "Bisi"])
+    wedding = team.party(plan("Wedding", 6), ["Ada"])
+    team.pass(wedding, "Bisi")
+    wait(10s)
+    set_peer("smtp", :down)
+    team.replan(wedding, plan("Wedding", 13, from: 14, until: 20))
+    team.replan(wedding, plan("Wedding", 20))
+    wait(10s)
+    since = checkpoint()
+    set_peer("smtp", :ok)
+    wait(20m)
+    expect mail_to("Ada", since).size == 2 and mail_to("Ada", since).has(to_the_13th)
+  })
+}
+
+test "a move's line says if other details changed too, and a sponsor hears of no other edit"
+    with test_tabs {
+  play(() => {
+    team = Team(["Ada", "Bisi"])
+    wedding = team.party(plan("Wedding", 6), ["Ada"])
+    team.pass(wedding, "Bisi")
+    earlier = team.news("Ada")
+    team.replan(wedding, Plan { ..plan("Wedding", 6), venue: "Eko Hotel" })
+    expect team.news("Bisi").last() == "The caterer changed the party's details."
+    expect team.news("Ada") == earlier
+
+    team.replan(wedding, plan("Wedding", 13, from: 14, until: 20))
+    for tab in [team.client("Ada").open_tab("/"), team.caterer.open_tab("/parties/{wedding}")] {
+      expect tab.texts(css(".news p"))[0] == "{to_the_13th} Other details changed too."
+    }
   })
 }
