@@ -4,7 +4,7 @@
 // `all_changes` passes each row that changed, as it was and as it is. It's none before it's added,
 // and after it's removed. The rules are `inline` so that a proof can follow them through a loop.
 import server/saved_state { Tx }
-import ./event { Happening }
+import ./event { Event }
 import ./party { Party, Stage }
 import ./place { most_offers, Offer, Place }
 import ./roles { is_caterer }
@@ -200,7 +200,7 @@ pub inline fn offers_are_limited(before: State, after: State) -> Bool {
     offer = later.offer else return true
     (party_id, from, to) = (later.party_id, later.holder_id, offer.stand_in_id)
     before.events.count_by(it => it.offered, (party_id, from, to)) < most_offers
-      and is_recorded(before, after, party_id, what => what == :between(:offered, from, to))
+      and is_recorded(before, after, party_id, line => line.what == :between(:offered, from, to))
   })
 }
 
@@ -243,24 +243,45 @@ pub inline fn handovers_leave_a_sponsor(before: State, after: State) -> Bool {
     (from, to) = (earlier.holder_id, later.holder_id)
     if to == from { return true }
 
-    is_recorded(before, after, later.party_id, what => match later.sponsor_id {
-      none => what == :between(:rebooked, from, to)
-      some(_) => what == :between(:approved, from, to) or what == :between(:handed_over, from, to)
+    is_recorded(before, after, later.party_id, line => match later.sponsor_id {
+      none => line.what == :between(:rebooked, from, to)
+      some(_) =>
+        line.what == :between(:approved, from, to) or line.what == :between(:handed_over, from, to)
     })
   })
 }
 
 // ## The history
 
+// Whoever has a place at a party, has been offered one or answers for one has the move in their
+// news.
+pub inline fn moves_are_told(before: State, after: State) -> Bool {
+  after.parties.all_changes(before.parties, (id, _, _) => {
+    if not is_moved(before, after, id) { return true }
+    place_ids = before.places.all_with_key(it => it.party, id).keys()
+    is_recorded(before, after, id, line => {
+      line.what is :to_party(_)
+        and place_ids.all(place_id => is_told_to_all(line, before, place_id))
+    })
+  })
+}
+
+fn is_told_to_all(line: Event, db: State, place_id: Str) -> Bool {
+  place = db.places.get(place_id) else return true
+  line.told.has(place.holder_id)
+    and (place.sponsor_id is not some(sponsor_id) or line.told.has(sponsor_id))
+    and (place.offer is not some(offer) or line.told.has(offer.stand_in_id))
+}
+
 // Whether this change adds such a line to the party's history.
 inline fn is_recorded(
   before: State,
   after: State,
   party_id: Str,
-  is_wanted: fn(Happening) -> Bool,
+  is_wanted: fn(Event) -> Bool,
 ) -> Bool {
   not after.events.all_changes(before.events, (_, _, now_is) => {
-    not (now_is is some(line) and line.party_id == party_id and is_wanted(line.what))
+    not (now_is is some(line) and line.party_id == party_id and is_wanted(line))
   })
 }
 

@@ -151,6 +151,12 @@ pub State is saved_state.Stored {
     )
     proved require kept_approvals
 
+    kept_news = tx.keeps_rule(
+      "a move is told to each holder, stand-in and sponsor",
+      rules.moves_are_told(before, after),
+    )
+    proved require kept_news
+
     kept_history =
       tx.keeps_rule("the history is never rewritten", rules.history_stays(before, after))
     proved require kept_history

@@ -67,10 +67,16 @@ test "only a caterer keeps the list" {
   expect broken_by("ada", db => db.people.put("ada", listed)) == rule
 }
 
+// Gives a party these details, and writes that in its history.
+fn replan(edit db: State, id: Str, party: Party, told: [Text] = ["ada", "bisi", "chidi"]) {
+  db.parties.put(id, party)
+  db.events.put("move", Event { party_id: id, at: starts, what: :to_party(:changed), told })
+}
+
 test "only a caterer plans parties, and only beforehand" {
   later = Party { ..wedding, starts: starts + 1h }
   rule = "a party is fixed once it has begun or is called off"
-  expect broken_by("caterer", db => db.parties.put("wedding", later)) == ""
+  expect broken_by("caterer", db => replan(edit db, "wedding", later)) == ""
   expect broken_by("ada", db => db.parties.put(each("wedding", "new"), later))
     == "only a caterer plans parties"
   expect broken_by("caterer", at: starts, db => db.parties.put("wedding", later)) == rule
@@ -78,7 +84,7 @@ test "only a caterer plans parties, and only beforehand" {
 
 test "a party is never set for a time that has passed" {
   (id, earlier) = (each("wedding", "new"), Party { ..wedding, starts: starts - 2h })
-  expect broken_by("caterer", at: starts - 121m, db => db.parties.put(id, earlier)) == ""
+  expect broken_by("caterer", at: starts - 121m, db => replan(edit db, id, earlier)) == ""
   expect broken_by("caterer", at: starts - each(2h, 1h), db => db.parties.put(id, earlier))
     == "a party is never set for a time that has passed"
 }
@@ -142,10 +148,10 @@ test "two parties clash for a server just when they share a moment, however that
 
   before.parties.put("naming", Party { ..wedding, starts: starts + 48h, ends: starts + 49h })
   before.places.put("3", second)
-  expect broken_in(before, "caterer", now, db => db.parties.put("naming", naming)) == expected
+  expect broken_in(before, "caterer", now, db => replan(edit db, "naming", naming)) == expected
 
   before.parties.put("wedding", called_off)
-  expect broken_in(before, "caterer", now, db => db.parties.put("naming", naming)) == ""
+  expect broken_in(before, "caterer", now, db => replan(edit db, "naming", naming)) == ""
 }
 
 const asking = Event {
@@ -228,7 +234,7 @@ const moves: List<Party> = [
 // The caterer gives the wedding these details, and changes its place.
 fn broken_by_replanning(party: Party, from: Place, to: Place) -> Text {
   broken_by("caterer", from: from, db => {
-    db.parties.put("wedding", party)
+    replan(edit db, "wedding", party)
     db.places.put("1", to)
   })
 }
@@ -253,6 +259,17 @@ test "only a move takes back a yes, and it leaves the same offer" {
   ] {
     expect broken_by_replanning(moved, accepted, Place { ..adas_place, offer }) == rule
   }
+}
+
+test "a move is told to each holder, stand-in and sponsor" {
+  rule = "a move is told to each holder, stand-in and sponsor"
+  (moved, place) = (moves[each(0..moves.size)], Place { ..offered, sponsor_id: "chidi" })
+  expect broken_by("caterer", from: place, db => replan(edit db, "wedding", moved)) == ""
+  expect broken_by("caterer", from: place, db => db.parties.put("wedding", moved)) == rule
+
+  told: List<Text> = each(["ada", "bisi"], ["ada", "chidi"], ["bisi", "chidi"])
+  expect broken_by("caterer", from: place, db => replan(edit db, "wedding", moved, told: told))
+    == rule
 }
 
 test "each offer is in the history, and there's a limit to them" {

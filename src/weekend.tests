@@ -156,6 +156,18 @@ fn Model.job_after(self, step: Step) -> Job? {
 
 fn Job.unoffered(self) -> Job { Job { ..self, stand_in: none, is_accepted: false } }
 
+// How many lines of news someone gets from this edit of a party.
+fn Model.lines_for(self, name: Str, step: Step) -> Int {
+  jobs = @jobs.filter(it => it.party == step.party)
+  is_due_or_asked = jobs.any(it => it.holder == name or it.stand_in == name)
+  if not step.slot.is_move_from(@slots[step.party]) {
+    return if is_due_or_asked and step.slot != @slots[step.party] { 1 } else { 0 }
+  }
+
+  asked_again = jobs.count(it => it.is_accepted and (it.holder == name or it.stand_in == name))
+  asked_again + if is_due_or_asked or jobs.any(it => it.sponsor == name) { 1 } else { 0 }
+}
+
 // Few steps are allowed by chance, so this often draws again.
 fn Model.next_step(self, edit dice: Rng) -> Step {
   for _ in 0..20 * dice.below(3) {
@@ -244,6 +256,20 @@ fn Real.send(edit self, step: Step, job: Job) {
   }
 }
 
+fn Real.news_ids(self, name: Str) -> List<Text> {
+  @team.client(name).send(Server.places.mine()).news.map(it => it.id)
+}
+
+// Takes a step that's allowed. If it edits a party, this also compares who hears of that.
+fn Real.take_step(edit self, model: Model, step: Step) {
+  readers = names.filter(it => step.kind is (:move_party | :edit_party) and model.listed.has(it))
+  earlier = Map.of(readers, it => (it, @news_ids(it)))
+  @send(step, model.jobs[step.place])
+  for name, ids in earlier {
+    expect @news_ids(name).count(it => not ids.has(it)) == model.lines_for(name, step)
+  }
+}
+
 fn Real.expect_same(self, places: [PlaceView], jobs: [Job]) {
   expect places.map(it => @job_of(it)).sorted_by(it => (it.party, it.holder[..]))
     == jobs.sorted_by(it => (it.party, it.holder[..]))
@@ -286,7 +312,7 @@ test "the server allows just what the model does, and ends up the same" with sce
     for turn in 1..=400 {
       step = model.next_step(edit dice)
       if model.after(step) is some(next) {
-        real.send(step, model.jobs[step.place])
+        real.take_step(model, step)
         if next != model { _ = saved.add(step.kind) }
         model = next
       } else {
