@@ -6,7 +6,6 @@ A *server* here is a person who serves at parties. A *place* is one server's job
 The brief is silent on these. Each says what the app does today. They can wrong someone, and TICKET.md has the owner's answers.
 
 - **May two people on the list have the same name?** Yes. A newcomer chooses their own, and whoever is booking or offering a place sees only names and turnout. So a server can vouch for the wrong Bisi, until the caterer renames one. The alternative is to refuse to list a name that's taken.
-- **Does a sponsor still answer for a stand-in if the party is moved after the handover?** Yes, and the sponsor isn't told of the move, though their screen shows the new day. The alternative is to tell them, or to free them.
 
 ## Rules that always hold
 ### Who may see and do what
@@ -27,6 +26,7 @@ The brief is silent on these. Each says what the app does today. They can wrong 
 - The sponsor's record is looked at when the stand-in accepts. A handover that's waiting goes on waiting if the sponsor then earns the right, and one that's done stays done if they lose it.
 - A handover that's still pending when the party begins lapses, and the holder stays responsible.
 - A result counts once, toward the record of only the last person who passed the place on, whether that was direct or approved.
+- A sponsor still answers for their stand-in if the party is moved, and is told of the move.
 - A stand-in who has accepted a place only gets it with a sponsor. The caterer has to approve or refuse, and can't just give it to them.
 - Only someone on the list is given a place, and nobody leaves the list with a place still to come, or with an offer to them still open.
 - Nobody has two places at the same time.
@@ -40,6 +40,7 @@ The brief is silent on these. Each says what the app does today. They can wrong 
 - All times are Lagos time, wherever the reader is.
 - A party may be on any day, since public holidays are busy too, and up to two years ahead. If its closing time isn't after its reporting time, it ends the next day.
 - When a party is edited, its bookings, offers and finished handovers stand, and everyone who has a place or an offer there is told.
+- A move is also told to each place's sponsor, but not to earlier passers. Each person gets one line for it, which always gives that move's old and new day and hours, and says if other details changed too. A sponsor isn't told of any other edit.
 - A move turns each accepted handover at that party back into an unanswered offer, with its note, and tells the holder and the stand-in that a new yes is needed. That uses none of the holder's 10 offers, and the new yes is like any other. Any other edit leaves a yes alone.
 - A party can be called off until somebody has been marked for it. That can't be undone.
 - Until a handover is done, the holder can withdraw it, the stand-in can back out, and the caterer can refuse it.

@@ -21,6 +21,7 @@ Open http://127.0.0.1:8081 and sign in with those, as the caterer. Invite server
 - Each of those is written in the history. A handover, direct or approved, makes the previous holder the sponsor, and only what the history calls a rebooking leaves none. Nothing else changes a sponsor. A place is never rebooked to a stand-in whose acceptance is waiting for approval.
 - Only its holder offers a place, only to someone on the list, and only that person accepts. Each offer is written in the history, and none is made once 10 are counted there for the same holder, stand-in and party. The index that counts them is only tested.
 - A change that moves a party leaves no accepted offer there, and gives none of its places to someone else. So a handover always rests on a yes that came after the latest move, or on one that an earlier release saved. Nothing but a move turns a yes back into an offer.
+- Each move is written in the history with the old hours and the new, as news for every holder, stand-in and sponsor at that party. Its wording, its mail, and that nobody else gets it or gets it twice are only tested.
 - Only a caterer puts people on the list, plans parties, adds or removes places, and marks who came. Only someone on the list is given a place.
 - A party is never set for a time that has passed. Once it has begun or is called off, its details, its holders and its offers are fixed. Nobody is marked before it begins, or once it's called off.
 - A place that's marked keeps its holder and its sponsor, and its party keeps its details, whatever the clock says.

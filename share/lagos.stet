@@ -25,4 +25,8 @@ pub fn hours_text(starts: Moment, ends: Moment) -> Text {
   "{clock_text(starts)} to {clock_text(ends)}{next_day}"
 }
 
+pub fn when_text(starts: Moment, ends: Moment) -> Text {
+  "{day_text(starts)}, {hours_text(starts, ends)}"
+}
+
 pub fn naira(amount: Int) -> Text { "₦{amount.with_commas()}" }

@@ -16,10 +16,14 @@ pub type HandoverStep =
   | overtaken
   | asked_again
 
+// When a party was to be. A move keeps its own copies, since the party may move again.
+pub data Hours { starts: Moment, ends: Moment }
+
 pub type Happening =
   | to_party(PartyStep)
   | to_person(step: PersonStep, person_id: Text)
   | between(step: HandoverStep, from_id: Text, to_id: Text)
+  | moved(from: Hours, to: Hours, has_other_changes: Bool)
 
 // `told` has the ids of the servers who see this among their news.
 pub data Event { party_id: Text, at: Moment, what: Happening, told: List<Text> }

@@ -146,6 +146,10 @@ pub fn ask_again(edit db: State, edit tx: Tx, party_id: Str) {
       }
     }
 
+    invariant every line_id: Text {
+      if (old db).events.row(line_id) is some(line) { db.events.row(line_id) == line }
+    }
+
     saved = db.places.get(id) else continue
     if saved.offer is some(offer) and offer.is_accepted {
       db.places.put(id, saved.unanswered())

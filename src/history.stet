@@ -1,15 +1,43 @@
 // Keeps the history of each party and its places, and puts it into words.
 import server/backend { Tx }
-import ./event { Event, HandoverStep, Happening, PartyStep, PersonStep }
+import ../share/lagos
+import ./event { Event, HandoverStep, Happening, Hours, PartyStep, PersonStep }
 import ./news_mail
+import ./party { Party }
 import ./place { Place }
 import ./state { State }
+import ./valid
 
 // Everyone who has a place there, or has been offered one, is told.
 pub fn note_party(edit db: State, edit tx: Tx, party_id: Str, step: PartyStep) {
   places = db.places.all_with_key(it => it.party, party_id).values()
-  told = places.map(it => it.holder_id) + places.filter_map(it => it.offer?.stand_in_id)
-  add(edit db, edit tx, party_id, :to_party(step), told)
+  add(edit db, edit tx, party_id, :to_party(step), holders_and_stand_ins(places))
+}
+
+// Sponsors are told of this too, so that they can remind whoever they answer for.
+pub fn note_move(edit db: State, edit tx: Tx, party_id: Str, was: Party, party: Party) {
+  told = concerned_by_move(db, party_id)
+  (from, to) =
+    (Hours { starts: was.starts, ends: was.ends }, Hours { starts: party.starts, ends: party.ends })
+  has_other_changes = party != Party { ..was, starts: party.starts, ends: party.ends }
+  add(edit db, edit tx, party_id, :moved(from, to, has_other_changes), told)
+}
+
+fn concerned_by_move(db: State, party_id: Str) -> List<Text> {
+  claim valid.has_all_concerned(result, db, party_id)
+
+  places = db.places.all_with_key(it => it.party, party_id).values()
+  holders_and_stand_ins(places) + places.filter_map(it => it.sponsor_id)
+}
+
+fn once_each(people: [Text]) -> List<Text> {
+  claim every id: Text { result.has(id) == people.has(id) }
+
+  Set.of(people).into_list()
+}
+
+fn holders_and_stand_ins(places: [Place]) -> List<Text> {
+  places.map(it => it.holder_id) + places.filter_map(it => it.offer?.stand_in_id)
 }
 
 // The holder and their sponsor are told.
@@ -28,8 +56,7 @@ pub fn note_handover(edit db: State, edit tx: Tx, saved: Place, step: HandoverSt
 }
 
 fn add(edit db: State, edit tx: Tx, party_id: Str, what: Happening, people: [Text]) {
-  (id, added) =
-    (tx.new_id(), Event { party_id, at: tx.now, what, told: Set.of(people).into_list() })
+  (id, added) = (tx.new_id(), Event { party_id, at: tx.now, what, told: once_each(people) })
   news_mail.queue(edit tx, id, added)
   db.events.insert(id, added)
 }
@@ -40,12 +67,19 @@ pub fn News.new(db: State, id: Str, saved: Event, reader_id: Str) -> News {
   text = match saved.what {
     :to_party(:changed) => "The caterer changed the party's details."
     :to_party(:called_off) => "The caterer called the party off."
+    :moved(from, to, has_other_changes) => move_text(from, to, has_other_changes)
     :to_person(step, person_id) => person_text(step, mention(db, person_id, reader_id))
     :between(step, from_id, to_id) =>
       handover_text(step, mention(db, from_id, reader_id), mention(db, to_id, reader_id))
   }
 
   News { id, at: saved.at, party: db.party(saved.party_id).title, text }
+}
+
+fn move_text(from: Hours, to: Hours, has_other_changes: Bool) -> Text {
+  (was, is_now) = (lagos.when_text(from.starts, from.ends), lagos.when_text(to.starts, to.ends))
+  more = if has_other_changes { " Other details changed too." } else { "" }
+  "The caterer moved the party from {was}, to {is_now}.{more}"
 }
 
 // What to call someone at the start of a sentence, and later in one.

@@ -58,20 +58,26 @@ test "a server is told why an offer or a place has gone" {
   })
 }
 
+const moved_a_day =
+  "The caterer moved the party from Sat 6 Mar 2027, 12pm to 6pm, to Sun 7 Mar 2027, 12pm to 6pm."
+
 test "those with a place or an offer hear once that a party has changed or is called off" {
   play(() => {
     team = Team(["Ada", "Bisi", "Chidi"])
-    (first, moved) = (plan("Wedding", 6), plan("Wedding", 7))
+    (first, renamed, moved) = (plan("Wedding", 6), plan("Feast", 6), plan("Feast", 7))
     wedding = team.party(first, ["Ada"])
     team.offer(wedding, "Bisi")
-    for change in [Edit.of(first, first), Edit.of(first, moved)] {
+    for change in [Edit.of(first, first), Edit.of(first, renamed), Edit.of(renamed, moved)] {
       _ = team.caterer.send(Server.parties.update(wedding, change))
     }
 
     team.caterer.send(Server.parties.call_off(seen_party(team.caterer, wedding)))
     (name, earlier_lines) = each(("Ada", 2), ("Bisi", 1))
-    expect news_for(team, name)[earlier_lines..]
-      == ["The caterer changed the party's details.", "The caterer called the party off."]
+    expect news_for(team, name)[earlier_lines..] == [
+      "The caterer changed the party's details.",
+      moved_a_day,
+      "The caterer called the party off.",
+    ]
     expect news_for(team, "Chidi").is_empty()
   })
 }
@@ -83,7 +89,7 @@ test "a stand-in who has taken over hears that the party has changed" {
     team.pass(wedding, "Bisi")
     moving = Edit.of(plan("Wedding", 6), plan("Wedding", 7))
     _ = team.caterer.send(Server.parties.update(wedding, moving))
-    expect news_for(team, "Bisi").last() == "The caterer changed the party's details."
+    expect news_for(team, "Bisi").last() == moved_a_day
   })
 }
 

@@ -69,15 +69,15 @@ fn send(notice: Notice) {
 fn compose(db: State, notice: Notice, news: News) -> (Text, Text) {
   saved = db.events.get(notice.event_id) else panic("the history is never rewritten")
   party = db.party(saved.party_id)
-  (day, hours) = (lagos.day_text(party.starts), lagos.hours_text(party.starts, party.ends))
-  var text = "{news.text}\n\n{party.title}\n{day}, {hours}\n{party.venue}"
+  when = lagos.when_text(party.starts, party.ends)
+  var text = "{news.text}\n\n{party.title}\n{when}\n{party.venue}"
 
   // A mail that's tried again can come after later news, so each tells a server where they stand.
   if saved.told.has(notice.reader_id) {
     text.add("\n\nAs we send this, {booking_text(db, saved.party_id, notice.reader_id)}.")
   }
 
-  ("About the party on {day}", text)
+  ("About the party on {lagos.day_text(party.starts)}", text)
 }
 
 fn booking_text(db: State, party_id: Str, person_id: Str) -> Str {

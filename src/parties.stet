@@ -123,8 +123,13 @@ export mutation update(
     fail calls.invalid("{db.name_of(person_id)} has a place at another party at that time.")
   }
 
-  if changed != saved { history.note_party(edit db, edit tx, id, :changed) }
-  if changed.is_moved_from(saved) { handovers.ask_again(edit db, edit tx, id) }
+  if changed.is_moved_from(saved) {
+    history.note_move(edit db, edit tx, id, saved, changed)
+    handovers.ask_again(edit db, edit tx, id)
+  } else if changed != saved {
+    history.note_party(edit db, edit tx, id, :changed)
+  }
+
   Plan(changed)
 }
 

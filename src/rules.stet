@@ -253,24 +253,27 @@ pub inline fn handovers_leave_a_sponsor(before: State, after: State) -> Bool {
 
 // ## The history
 
-// Whoever has a place at a party, has been offered one or answers for one has the move in their
-// news.
+// One line has the old hours and the new, for whoever holds a place there, has been offered one or
+// answers for one.
 pub inline fn moves_are_told(before: State, after: State) -> Bool {
-  after.parties.all_changes(before.parties, (id, _, _) => {
+  after.parties.all_changes(before.parties, (id, was, now_is) => {
+    (some(earlier), some(later)) = (was, now_is) else return true
     if not is_moved(before, after, id) { return true }
-    place_ids = before.places.all_with_key(it => it.party, id).keys()
     is_recorded(before, after, id, line => {
-      line.what is :to_party(_)
-        and place_ids.all(place_id => is_told_to_all(line, before, place_id))
+      line.what is :moved(from, to, _)
+        and (from.starts, from.ends) == (earlier.starts, earlier.ends)
+        and (to.starts, to.ends) == (later.starts, later.ends)
+        and is_told_to_all(line, before, id)
     })
   })
 }
 
-fn is_told_to_all(line: Event, db: State, place_id: Str) -> Bool {
-  place = db.places.get(place_id) else return true
-  line.told.has(place.holder_id)
-    and (place.sponsor_id is not some(sponsor_id) or line.told.has(sponsor_id))
-    and (place.offer is not some(offer) or line.told.has(offer.stand_in_id))
+fn is_told_to_all(line: Event, db: State, party_id: Str) -> Bool {
+  db.places.all_with_key(it => it.party, party_id).values().all(place => {
+    line.told.has(place.holder_id)
+      and (place.sponsor_id is not some(sponsor_id) or line.told.has(sponsor_id))
+      and (place.offer is not some(offer) or line.told.has(offer.stand_in_id))
+  })
 }
 
 // Whether this change adds such a line to the party's history.

@@ -151,12 +151,6 @@ pub State is saved_state.Stored {
     )
     proved require kept_approvals
 
-    kept_news = tx.keeps_rule(
-      "a move is told to each holder, stand-in and sponsor",
-      rules.moves_are_told(before, after),
-    )
-    proved require kept_news
-
     kept_history =
       tx.keeps_rule("the history is never rewritten", rules.history_stays(before, after))
     proved require kept_history
@@ -177,7 +171,15 @@ pub State is saved_state.Stored {
       rules.leavers_are_offered_nothing(before, after, tx),
     )
 
+    // This is checked on each change too, and `has_news_of_each_move` proves it.
+    tx.guard_rule(
+      "a move is told to each holder, stand-in and sponsor",
+      rules.moves_are_told(before, after),
+    )
+
     if not tx.skips_proof {
+      proved require valid.has_news_of_each_move(before, after)
+
       proved require if valid.is_valid(before) and valid.relies_on_the_listed(before, tx.now) {
         valid.relies_on_the_listed(after, tx.now)
       }

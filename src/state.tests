@@ -1,7 +1,7 @@
 // These tests break each rule on purpose. The mutations never do, so nothing else would notice if a
 // rule were weakened or removed.
 
-import ./event { HandoverStep }
+import ./event { HandoverStep, Happening, Hours }
 import ./place { Offer }
 
 const starts = Moment.epoch() + 24h
@@ -69,8 +69,17 @@ test "only a caterer keeps the list" {
 
 // Gives a party these details, and writes that in its history.
 fn replan(edit db: State, id: Str, party: Party, told: [Text] = ["ada", "bisi", "chidi"]) {
+  was = db.parties.get(id) else party
   db.parties.put(id, party)
-  db.events.put("move", Event { party_id: id, at: starts, what: :to_party(:changed), told })
+  db.events.put("move", Event { party_id: id, at: starts, what: move_line(was, party), told })
+}
+
+fn move_line(from: Party, to: Party) -> Happening {
+  :moved(
+    Hours { starts: from.starts, ends: from.ends },
+    Hours { starts: to.starts, ends: to.ends },
+    false,
+  )
 }
 
 test "only a caterer plans parties, and only beforehand" {
@@ -270,6 +279,15 @@ test "a move is told to each holder, stand-in and sponsor" {
   told: List<Text> = each(["ada", "bisi"], ["ada", "chidi"], ["bisi", "chidi"])
   expect broken_by("caterer", from: place, db => replan(edit db, "wedding", moved, told: told))
     == rule
+}
+
+test "a move's line has the old hours and the new" {
+  moved = moves[each(0..moves.size)]
+  what: Happening = each(:to_party(:changed), move_line(wedding, wedding), move_line(moved, moved))
+  expect broken_by("caterer", db => {
+    db.parties.put("wedding", moved)
+    db.events.put("move", Event { party_id: "wedding", at: starts, what, told: ["ada"] })
+  }) == "a move is told to each holder, stand-in and sponsor"
 }
 
 test "each offer is in the history, and there's a limit to them" {

@@ -81,3 +81,33 @@ pub spec fn has_no_mark_called_off(db: State) -> Bool {
     }
   }
 }
+
+// These people include each holder, sponsor and stand-in at the party.
+pub spec fn has_all_concerned(people: [Text], db: State, party_id: Str) -> Bool {
+  every id: Text {
+    if db.places.row(id) is some(place) and place.party_id == party_id {
+      people.has(place.holder_id)
+        and (place.sponsor_id is not some(sponsor_id) or people.has(sponsor_id))
+        and (place.offer is not some(offer) or people.has(offer.stand_in_id))
+    }
+  }
+}
+
+// Each party whose hours differ has a new line of history, which gives both and reaches everyone.
+pub spec fn has_news_of_each_move(before: State, after: State) -> Bool {
+  every id: Text {
+    if before.parties.row(id) is some(was)
+        and after.parties.row(id) is some(party)
+        and (was.starts != party.starts or was.ends != party.ends) {
+      any line_id: Text {
+        before.events.row(line_id) is none
+          and after.events.row(line_id) is some(line)
+          and line.party_id == id
+          and line.what is :moved(from, to, _)
+          and (from.starts, from.ends, to.starts, to.ends)
+            == (was.starts, was.ends, party.starts, party.ends)
+          and has_all_concerned(line.told, before, id)
+      }
+    }
+  }
+}

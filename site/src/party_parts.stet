@@ -8,7 +8,7 @@ pub view Facts(party: PartyView) {
   <ul class="facts">
     <li>
       <Icon name={icons.clock}/>
-      "{lagos.day_text(party.starts)}, {lagos.hours_text(party.starts, party.ends)}"
+      {lagos.when_text(party.starts, party.ends)}
     </li>
     <li><Icon name={icons.map_pin}/>{party.venue}</li>
     <li><Icon name={icons.banknote}/>{lagos.naira(party.pay)}</li>
