@@ -16,6 +16,7 @@ import ./roles { Role }
 import ./schedule
 import ./sponsors { Standing }
 import ./state { database, State }
+import ./valid
 
 pub table Status | label: Str {
   waiting        | "Asking to join"
@@ -89,6 +90,8 @@ data Invitation { name: Name, email: Text, role: Role }
 
 Invitation is backend.Change {
   fn save(self, staff: Staff, edit db: State, edit tx: Tx) {
+    claim valid.keeps_names(old db, db)
+
     if tx.members.by_name(@email) is some(known) and (known.disabled or not known.invited) {
       fail calls.invalid("That address already has an account. Look for it on the list.")
     }
@@ -101,6 +104,8 @@ Invitation is backend.Change {
 
 // Lets in someone who is waiting, takes back someone who has left, or changes a role.
 export mutation admit(staff: Staff, edit db: State, edit tx: Tx, seen: Seen<Account>, role: Role) {
+  claim valid.keeps_names(old db, db)
+
   id = checked_id(db, tx, seen)
   members.enable(edit tx, id, members.as_staff(staff), database)
   give_role(staff, edit db, edit tx, id, role)
@@ -108,6 +113,8 @@ export mutation admit(staff: Staff, edit db: State, edit tx: Tx, seen: Seen<Acco
 
 // They're signed out and can't sign in, and their record stays.
 export mutation take_off(staff: Staff, edit db: State, edit tx: Tx, seen: Seen<Account>) {
+  claim valid.keeps_names(old db, db)
+
   id = checked_id(db, tx, seen)
   members.disable(edit tx, id, members.as_staff(staff), database)
   unlist(edit db, edit tx, id)

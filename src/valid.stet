@@ -111,3 +111,10 @@ pub spec fn has_news_of_each_move(before: State, after: State) -> Bool {
     }
   }
 }
+
+// Everyone who had a name still has it, spelled as it was.
+pub spec fn keeps_names(before: State, after: State) -> Bool {
+  every id: Text {
+    if before.people.row(id) is some(was) { after.people.row(id)?.name == was.name }
+  }
+}
