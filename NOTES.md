@@ -15,6 +15,9 @@ The brief is silent on these. Each says what the app does today. They can wrong 
 - Only its owner and the caterers see a phone number or an email address.
 - **Anyone else,** including someone who has asked to join and is still waiting, sees nothing but their own account.
 
+### Names
+- An invitation never changes anyone's name.
+
 ### Places
 - Every place has exactly one person responsible for it. While a handover is pending, that's still the person who offered it.
 - Only its holder can offer a place, to one other person on the list at a time.
@@ -52,5 +55,7 @@ The brief is silent on these. Each says what the app does today. They can wrong 
 - That news is emailed too, apart from one's own actions, a mark of Came, and a cleared mark. Caterers are emailed when a handover needs approval. Nothing goes to someone who hasn't accepted their invitation, or who may no longer see it by the time that it's sent.
 - Mail that's held up can arrive after later news, so each mail to a server also says whether they're booked for that party as it's sent.
 - Anyone can ask to join, and then waits for the caterer. Someone whom the caterer invites is on the list at once.
+- Inviting an address that's already invited sends a new link if the name is the same, and keeps the name's first spelling. Under any other name it's refused, saying whose address it is, and the first link still works.
+- Two names are the same if they differ only in capitals, in spaces at either end, or in how many spaces part the words.
 - Taking someone off the list signs them out, ends the offers made to them, and keeps their record. They can be put back.
 - Only a caterer changes a name once it has been given.

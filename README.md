@@ -37,6 +37,7 @@ Open http://127.0.0.1:8081 and sign in with those, as the caterer. Invite server
 - A record has the result of every marked place that its owner sponsors, once each, and no others (src/sponsors.stet).
 - A sponsor is trusted, and is sent a standing that says so, exactly when that record has at least three results and every no-show in it was followed by three who came (src/trust.stet).
 - When an offer is accepted, the place changes hands at once exactly if its holder is trusted. When one is approved, the stand-in holds the place and the holder sponsors it (src/handovers.stet).
+- Inviting someone, letting them in, changing their role and taking them off never change anyone's name (src/people.stet).
 - Another person's phone number makes no difference to what a server or a newcomer gets from any query, or from editing a name or number, refusals included (src/privacy.stet). That covers the queries listed there, and not timing. The compiler checks that just one function can open a saved number.
 - A server's lists of places only give an offer to its holder and its stand-in, and only give a sponsor or a mark to the holder and that sponsor (`access.places_of`). That the queries use those lists is only tested.
 - A line of the history is only written up as a mail for a caterer, or for a server who was to be told of it (`access.news_for`). The compiler checks that only access.stet puts those lines into words. Addressing the mail is only tested.

@@ -11,7 +11,7 @@ import server/password_reset
 import ./account_mail
 import ./attendance { Turnout }
 import ./handovers
-import ./person { Name, Person }
+import ./person { Name, name_key, Person }
 import ./roles { Role }
 import ./schedule
 import ./sponsors { Standing }
@@ -78,7 +78,9 @@ export query list(staff: Staff) -> List<Row> {
   database.members().list().items.map(member => Row(database.state(), member, staff.id))
 }
 
-// Adds someone, and mails them a link. Until they've used it, inviting them again sends a new one.
+// Adds someone, and mails them a link. Until they've used it, inviting them again under the same
+// name sends a new one.
+//
 // Checking the mail settings needs a port, which a transaction can't use. So this returns `After`,
 // and Invitation's `save` is the transaction.
 export mutation invite(_: Staff, name: Name, email: Text, role: Role) -> After<Invitation, ()> {
@@ -97,7 +99,17 @@ Invitation is backend.Change {
     }
 
     member = password_reset.invite(edit tx, @email, members.as_staff(staff), database)
-    db.people.put(member.id, Person { name: @name, listing: :waiting })
+    if db.people.get(member.id) is some(invitee) {
+      if name_key(invitee.name) != name_key(@name) {
+        fail calls.invalid(
+          "That address is {invitee.name}'s, who has already been invited.",
+          field: "email",
+        )
+      }
+    } else {
+      db.people.insert(member.id, Person { name: @name, listing: :waiting })
+    }
+
     give_role(staff, edit db, edit tx, member.id, @role)
   }
 }

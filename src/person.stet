@@ -1,8 +1,13 @@
 // A person, as they're saved. Their email address and their role belong to their account.
+import unicode
 
 // A form shows the message that follows each `where`.
 pub type Name = Text
   where not it.is_blank() and it.char_count() <= 60, "Enter a name of up to 60 characters."
+
+// Two names are the same if they have the same key. It ignores capitals and extra spaces, but not
+// tone marks or dots.
+pub fn name_key(name: Str) -> Text { unicode.name_key(unicode.words(name).join(" ")) }
 
 // This is empty if they haven't given one.
 pub type Phone = Text
