@@ -1,11 +1,14 @@
 // Who may have which name, and what may change one.
+import calls { Edit }
+import tasks
 import test_tabs { css }
-import server/scenarios { anonymous, checkpoint, wait }
-import ./account { mailed_code, signed_in }
+import server/scenarios { TestClient, anonymous, checkpoint, wait }
+import ./account { joined, joined_as, mailed_code, signed_in }
 import ./bookings
+import ./contacts { Contact }
 import ./main { play }
 import ./parties { plan }
-import ./people { account_of }
+import ./people { account_of, account_at }
 import ./reset
 import ./team { Team }
 
@@ -47,5 +50,127 @@ test "inviting someone again sends a new link, and keeps their name as it was fi
     expect link != old_link
     anonymous().send(Server.reset.set_password(link, "a-password"))
     expect signed_in("Dayo").send(Server.account.me()).name == "Dayo Ola"
+  })
+}
+
+// ## One name each
+
+fn taken(name: Str) -> Text {
+  "{name} is already on the list. Add a surname to tell them apart."
+}
+
+pub fn rename(caterer: TestClient, mailbox: Str, name: Str) {
+  id = account_at(caterer, mailbox).value.id
+  saved = caterer.send(Server.contacts.get(id))
+  _ = caterer.send(Server.contacts.update(id, Edit.of(saved, Contact { ..saved, name })))
+}
+
+fn listed_names(caterer: TestClient) -> List<Text> {
+  accounts = caterer.send(Server.people.list()).map(it => it.account)
+  accounts.filter(it => it.status is (:listed | :invited)).map(it => it.name).sorted()
+}
+
+test "nobody is invited or renamed to a name that's on the list" {
+  play(() => {
+    caterer = Team(["Ada", "Bisi", "Chidi"]).caterer
+    (since, everyone) = (checkpoint(), caterer.send(Server.people.list()))
+    expect caterer.send(Server.people.invite(" bisi ", "new@example.com", :server)) fails e
+      and e.message == taken("Bisi")
+    expect rename(caterer, "chidi", "BISI") fails e and e.message == taken("Bisi")
+    wait(1m)
+    expect caterer.send(Server.people.list()) == everyone
+      and since.outgoing_calls("MAIL").is_empty()
+
+    rename(caterer, "bisi", "BISI")
+    caterer.send(Server.people.invite("Bisi Ade", "new@example.com", :server))
+    expect caterer.send(Server.people.invite("bisi   ade", "other@example.com", :server)) fails e
+      and e.message == taken("Bisi Ade")
+    caterer.send(Server.people.invite("Bísí", "other@example.com", :server))
+    expect listed_names(caterer) == ["Ada", "BISI", "Bisi Ade", "Bísí", "Chidi"]
+  })
+}
+
+test "a newcomer may ask to join under a name that's taken, and is renamed before being let in"
+    with test_tabs {
+  play(() => {
+    caterer = Team(["Ada", "Bisi", "Chidi"]).caterer
+    newcomer = joined_as("Chidi", "obi")
+    expect newcomer.open_tab("/").is_visible("You've asked to join")
+
+    office = caterer.open_tab("/people")
+    office.click(css("tr:has(.warning) button[aria-label='Change Chidi']"))
+    office.click("Put on the list")
+    expect not newcomer.send(Server.account.me()).is_listed
+    expect office.screen().contains(taken("Chidi"))
+
+    office.visit("/people/{account_at(caterer, "obi").value.id}")
+    office.type("Name", "Chidi Obi")
+    office.click("Save")
+    office.visit("/people")
+    office.click("Change Chidi Obi")
+    office.click("Put on the list")
+    expect listed_names(caterer) == ["Ada", "Bisi", "Chidi", "Chidi Obi"]
+  })
+}
+
+test "someone who has left and a caterer don't hold a name, and can't bring it onto the list" {
+  play(() => {
+    caterer = Team(["Ada", "Bisi", "Chidi"]).caterer
+    caterer.send(Server.people.take_off(account_at(caterer, "bisi")))
+    caterer.send(Server.people.invite("Bisi", "new@example.com", :server))
+    expect caterer.send(Server.people.admit(account_at(caterer, "bisi"), :server)) fails e
+      and e.message == taken("Bisi")
+    expect account_at(caterer, "bisi").value.status == :left
+
+    caterer.send(Server.people.invite("Ada", "partner@example.com", :caterer))
+    demoting = each(
+      Server.people.admit(account_at(caterer, "partner"), :server),
+      Server.people.invite("Ada", "partner@example.com", :server),
+    )
+    expect caterer.send(demoting) fails e and e.message == taken("Ada")
+    expect account_at(caterer, "partner").value.status == :caterer
+  })
+}
+
+test "the forms show why a name is refused, and keep what was typed" with test_tabs {
+  play(() => {
+    team = Team(["Bisi", "Chidi"])
+    var office = team.caterer.open_tab("/people/{team.id("Chidi")}")
+    office.type("Name", "bisi")
+    office.click("Save")
+    expect office.is_visible(taken("Bisi")) and office.value("Name") == "bisi"
+
+    office = team.caterer.open_tab("/people")
+    office.click("Invite someone")
+    office.type("Their name", "chidi")
+    office.type("Their email", "new@example.com")
+    office.click("Invite")
+    expect office.is_visible(taken("Chidi")) and office.value("Their name") == "chidi"
+  })
+}
+
+test "an invitation, an admission and a renaming race for a name, and just one gets it" {
+  set_time_limit(5m)
+  play(() => {
+    (team, _) = (Team(["Ada"]), joined("Bisi"))
+    renaming = Edit.of(Contact { name: "Ada", phone: "" }, Contact { name: "Bisi", phone: "" })
+    racing = [
+      team.caterer.new_call(Server.people.invite("Bisi", "new@example.com", :server)),
+      team.caterer.new_call(Server.people.admit(account_at(team.caterer, "bisi"), :server)),
+      team.caterer.new_call(Server.contacts.update(team.id("Ada"), renaming)),
+    ]
+    statuses = simulate(only: [], () => tasks.map_index(3, i => racing[i].send().status()))
+    expect statuses.sorted() == [200, 400, 400]
+    expect listed_names(team.caterer).count(it => it == "Bisi") == 1
+  })
+}
+
+test "a newcomer who tries to take a name gets the same answer whether or not it's on the list" {
+  play(() => {
+    (_, newcomer) = (Team(["Bisi"]), joined("Mallam"))
+    saved = Contact { name: "Mallam", phone: "" }
+    renaming = Edit.of(saved, Contact { ..saved, name: each("Bisi", "Efe") })
+    expect newcomer.send(Server.contacts.update(none, renaming)) fails e
+      and e.message == "Ask the caterer to change your name."
   })
 }

@@ -20,6 +20,12 @@ pub fn account_of(caterer: TestClient, name: Str) -> Seen<Account> {
   Seen.of(accounts.first_where(it => it.name == name) else never)
 }
 
+// For someone whose name may not be theirs alone.
+pub fn account_at(caterer: TestClient, mailbox: Str) -> Seen<Account> {
+  accounts = caterer.send(Server.people.list()).map(it => it.account)
+  Seen.of(accounts.first_where(it => it.email == address_of(mailbox)) else never)
+}
+
 test "someone who asks to join waits until the caterer puts them on the list" with test_tabs {
   play(() => {
     ada = open_tab("/")
