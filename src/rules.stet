@@ -5,6 +5,7 @@
 // and after it's removed. The rules are `inline` so that a proof can follow them through a loop.
 import server/saved_state { Tx }
 import ./event { Event }
+import ./names
 import ./party { Party, Stage }
 import ./place { most_offers, Offer, Place }
 import ./roles { is_caterer }
@@ -20,6 +21,11 @@ pub inline fn caterer_keeps_list(before: State, after: State, tx: Tx) -> Bool {
   })
 
   is_caterer(tx.role) or is_just_joining
+}
+
+// Two who were saved with one name by an earlier release can stay as they are.
+pub inline fn names_stay_apart(before: State, after: State) -> Bool {
+  after.people.all_changes(before.people, (id, _, _) => names.namesake_of(after, id) is none)
 }
 
 pub inline fn owner_keeps_phone(before: State, after: State, tx: Tx) -> Bool {

@@ -57,6 +57,12 @@ pub State is saved_state.Stored {
     kept_people = tx.keeps_rule("nobody's record is removed", rules.people_are_kept(before, after))
     proved require kept_people
 
+    kept_names = tx.keeps_rule(
+      "nobody on the list is given a name that's taken",
+      rules.names_stay_apart(before, after),
+    )
+    proved require kept_names
+
     kept_plans =
       tx.keeps_rule("only a caterer plans parties", rules.caterer_plans(before, after, tx))
     proved require kept_plans
@@ -179,6 +185,7 @@ pub State is saved_state.Stored {
 
     if not tx.skips_proof {
       proved require valid.has_news_of_each_move(before, after)
+      proved require valid.adds_no_namesakes(before, after)
 
       proved require if valid.is_valid(before) and valid.relies_on_the_listed(before, tx.now) {
         valid.relies_on_the_listed(after, tx.now)

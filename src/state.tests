@@ -67,6 +67,18 @@ test "only a caterer keeps the list" {
   expect broken_by("ada", db => db.people.put("ada", listed)) == rule
 }
 
+test "nobody on the list is given a name that's taken" {
+  rule = "nobody on the list is given a name that's taken"
+  (id, second) = (each("chidi", "newcomer", "dayo"), Person { name: " BISI", listing: :listed })
+  expect broken_by("caterer", db => db.people.put(id, second)) == rule
+  expect broken_by("caterer", db => db.people.put("bisi", second)) == ""
+  expect broken_by("caterer", db => db.people.put(id, Person { ..second, name: "Newcomer" })) == ""
+  expect broken_by("caterer", db => db.people.put(id, Person {
+    ..second,
+    listing: each(:waiting, :unlisted),
+  })) == ""
+}
+
 // Gives a party these details, and writes that in its history.
 fn replan(edit db: State, id: Str, party: Party, told: [Text] = ["ada", "bisi", "chidi"]) {
   was = db.parties.get(id) else party
