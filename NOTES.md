@@ -3,9 +3,7 @@
 A *server* here is a person who serves at parties. A *place* is one server's job at one party, and its *holder* is the person responsible for it. A holder who passes a place on is its *sponsor*, and whoever takes it is their *stand-in*. A party is *moved* when an edit changes its day, its reporting time or its closing time.
 
 ## Open questions
-The brief is silent on these. Each says what the app does today. They can wrong someone, and TICKET.md has the owner's answers.
-
-- **May two people on the list have the same name?** Yes. A newcomer chooses their own, and whoever is booking or offering a place sees only names and turnout. So a server can vouch for the wrong Bisi, until the caterer renames one. The alternative is to refuse to list a name that's taken.
+There are none.
 
 ## Rules that always hold
 ### Who may see and do what
@@ -16,6 +14,8 @@ The brief is silent on these. Each says what the app does today. They can wrong 
 - **Anyone else,** including someone who has asked to join and is still waiting, sees nothing but their own account.
 
 ### Names
+- No step gives two people on the list the same name. Those who are only invited count as on the list. Caterers, those waiting and those who have left don't.
+- Anyone may ask to join under any name, and learns nothing of who is listed.
 - An invitation never changes anyone's name.
 
 ### Places
@@ -57,5 +57,7 @@ The brief is silent on these. Each says what the app does today. They can wrong 
 - Anyone can ask to join, and then waits for the caterer. Someone whom the caterer invites is on the list at once.
 - Inviting an address that's already invited sends a new link if the name is the same, and keeps the name's first spelling. Under any other name it's refused, saying whose address it is, and the first link still works.
 - Two names are the same if they differ only in capitals, in spaces at either end, or in how many spaces part the words.
+- Putting someone on the list, or renaming someone on it, is refused if another person there has that name. The refusal names them and suggests a surname, changes nothing and sends no mail. The caterer renames a newcomer before letting them in.
+- Two who were saved with one name before that rule both work as before, until the caterer renames one. A change of capitals alone is refused for them, and one who is taken off has to be renamed before coming back.
 - Taking someone off the list signs them out, ends the offers made to them, and keeps their record. They can be put back.
 - Only a caterer changes a name once it has been given.

@@ -4,6 +4,8 @@ A Lagos caterer's stand-in list. The caterer books servers for parties, and one 
 
 SPEC.md is the brief. NOTES.md has the rules, and what was decided where the brief is silent.
 
+Everyone on the list has a name of their own, ignoring capitals and extra spaces. **Tone marks and dots make a different name,** so Bisi and Bísí can both be listed, and so can Ola and Ọla. So can two names that differ by a full stop, a look-alike letter or an invisible character.
+
 ## Starting it
 
     ADMIN_EMAIL=you@example.com ADMIN_PASSWORD=choose-one stet run --watch
@@ -25,6 +27,7 @@ Open http://127.0.0.1:8081 and sign in with those, as the caterer. Invite server
 - Only a caterer puts people on the list, plans parties, adds or removes places, and marks who came. Only someone on the list is given a place.
 - A party is never set for a time that has passed. Once it has begun or is called off, its details, its holders and its offers are fixed. Nobody is marked before it begins, or once it's called off.
 - A place that's marked keeps its holder and its sponsor, and its party keeps its details, whatever the clock says.
+- No change gives two people on the list the same name, though two that an earlier release saved can stay. Which names count as the same is only tested.
 - Only its owner or a caterer changes a phone number.
 - The history is never rewritten, and no person or party is removed.
 

@@ -3,6 +3,7 @@ import calls { Edit }
 import server/backend { Tx, User }
 import server/private_rows { Private }
 import ./access { Subject }
+import ./names
 import ./person { Name, Phone }
 import ./state { State }
 
@@ -24,6 +25,7 @@ export mutation update(edit db: State, edit tx: Tx, id: Text?, change: Edit<Cont
   if typed.name != saved.name {
     access.check_may_rename(tx)
     _ = db.people.update(subject.id, it => { it.name = typed.name })
+    names.check_not_taken(db, subject.id)
   }
 
   db.phones.put(subject.id, Private(subject.id, typed.phone))

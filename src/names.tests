@@ -2,6 +2,7 @@
 import calls { Edit }
 import tasks
 import test_tabs { css }
+import server/saved_state
 import server/scenarios { TestClient, anonymous, checkpoint, wait }
 import ./account { joined, joined_as, mailed_code, signed_in }
 import ./bookings
@@ -9,7 +10,9 @@ import ./contacts { Contact }
 import ./main { play }
 import ./parties { plan }
 import ./people { account_of, account_at }
+import ./person { Person }
 import ./reset
+import ./roles { Role }
 import ./team { Team }
 
 with scenarios
@@ -173,4 +176,35 @@ test "a newcomer who tries to take a name gets the same answer whether or not it
     expect newcomer.send(Server.contacts.update(none, renaming)) fails e
       and e.message == "Ask the caterer to change your name."
   })
+}
+
+// ## Saved before the rule
+
+// This release can't save these, so they're tested without a server.
+pub fn two_bisis() -> State {
+  var saved = State {}
+  for id in ["first", "second"] {
+    saved.people.insert(id, Person { name: "Bisi", listing: :listed })
+  }
+
+  saved
+}
+
+fn after_editing(user_id: Str, role: Role, contact: Contact) -> State {
+  var db = two_bisis(), tx = saved_state.fake_tx(user_id, Moment.epoch(), role.rank())
+  change = Edit.of(Contact { name: "Bisi", phone: "" }, contact)
+  _ = contacts.update(edit db, edit tx, "second", change)
+  saved_state.run_rules(two_bisis(), db, edit tx)
+  expect tx.broken_rule is none
+  db
+}
+
+test "two who were saved with one name can edit their numbers, and either can be renamed" {
+  (user_id, role) = each(("second", Role.server), ("caterer", Role.caterer))
+  with_number = after_editing(user_id, role, Contact { name: "Bisi", phone: "0803 555 0100" })
+  expect with_number.phones.has("second") and namesake_of(with_number, "first") == "second"
+
+  renamed = after_editing("caterer", :caterer, Contact { name: "Bisi Obi", phone: "" })
+  expect renamed.name_of("second") == "Bisi Obi" and namesake_of(renamed, "first") is none
+  expect after_editing("caterer", :caterer, Contact { name: "BISI", phone: "" }) fails _
 }

@@ -11,6 +11,7 @@ import server/password_reset
 import ./account_mail
 import ./attendance { Turnout }
 import ./handovers
+import ./names
 import ./person { Name, name_key, Person }
 import ./roles { Role }
 import ./schedule
@@ -145,9 +146,16 @@ fn checked_id(db: State, tx: Tx, seen: Seen<Account>) -> Text {
 fn give_role(staff: Staff, edit db: State, edit tx: Tx, id: Str, role: Role) {
   members.set_role(edit tx, id, role.rank(), members.as_staff(staff), database)
   match role {
-    :server => _ = db.people.update(id, saved => { saved.listing = :listed })
+    :server => enlist(edit db, id)
     :caterer => unlist(edit db, edit tx, id)
   }
+}
+
+fn enlist(edit db: State, id: Str) {
+  // Two who were saved with one name can each still be sent a new link.
+  if db.is_listed(id) { return }
+  _ = db.people.update(id, saved => { saved.listing = :listed })
+  names.check_not_taken(db, id)
 }
 
 fn unlist(edit db: State, edit tx: Tx, id: Str) {

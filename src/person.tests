@@ -13,3 +13,7 @@ test "a marked letter is the same whether a keyboard sends it as one character o
   expect name_key("Bi\u{301}si\u{301}") == name_key("B\u{ed}s\u{ed}")
   expect name_key("O\u{301}\u{323}la") == name_key("\u{1ecc}\u{301}la")
 }
+
+test "any text has a key, which more spaces don't change" (name: Text) {
+  expect name_key(" {name.replace(" ", "  ")} ") == name_key(name)
+}

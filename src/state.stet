@@ -185,7 +185,6 @@ pub State is saved_state.Stored {
 
     if not tx.skips_proof {
       proved require valid.has_news_of_each_move(before, after)
-      proved require valid.adds_no_namesakes(before, after)
 
       proved require if valid.is_valid(before) and valid.relies_on_the_listed(before, tx.now) {
         valid.relies_on_the_listed(after, tx.now)

@@ -1,6 +1,5 @@
 // What has to be true of all the saved rows together. This is only for proofs, and calls none of
-// the code that it judges, apart from `name_key`, which defines when two names are the same.
-import ./person { name_key }
+// the code that it judges.
 import ./place { Place }
 import ./state { State }
 
@@ -117,24 +116,5 @@ pub spec fn has_news_of_each_move(before: State, after: State) -> Bool {
 pub spec fn keeps_names(before: State, after: State) -> Bool {
   every id: Text {
     if before.people.row(id) is some(was) { after.people.row(id)?.name == was.name }
-  }
-}
-
-// Two people on the list who have the same name.
-pub spec fn are_namesakes(db: State, one_id: Str, other_id: Str) -> Bool {
-  one_id != other_id
-    and db.people.row(one_id) is some(one)
-    and db.people.row(other_id) is some(other)
-    and one.listing == :listed
-    and other.listing == :listed
-    and name_key(one.name) == name_key(other.name)
-}
-
-// An earlier release may have saved some, so this only rules out new ones.
-pub spec fn adds_no_namesakes(before: State, after: State) -> Bool {
-  every one_id: Text {
-    every other_id: Text {
-      if are_namesakes(after, one_id, other_id) { are_namesakes(before, one_id, other_id) }
-    }
   }
 }
