@@ -49,7 +49,7 @@ There are none.
 - Until a handover is done, the holder can withdraw it, the stand-in can back out, and the caterer can refuse it.
 - A stand-in who has accepted one place can't accept another at the same time, even while the caterer is deciding.
 - A place may go back to someone who had it before. That's a handover like any other, and whoever passes it back is its sponsor.
-- When the caterer gives a place to someone else, any pending handover ends, and the place has no sponsor. That includes giving it to someone who was offered it but hasn't accepted, who was refused, or who said yes to her by phone.
+- When the caterer gives a place to someone else, any pending handover ends, and the place has no sponsor. That includes giving it to someone who was offered it but hasn't accepted (or hasn't since a move), who was refused, or who said yes to her by phone.
 - The caterer can correct or clear a mark at any time, and the sponsor's record follows.
 - A server sees the last 20 things that concerned them. A caterer sees all of a party's history.
 - That news is emailed too, apart from one's own actions, a mark of Came, and a cleared mark. Caterers are emailed when a handover needs approval. Nothing goes to someone who hasn't accepted their invitation, or who may no longer see it by the time that it's sent.

@@ -23,7 +23,7 @@ Open http://127.0.0.1:8081 and sign in with those, as the caterer. Invite server
 - Each of those is written in the history. A handover, direct or approved, makes the previous holder the sponsor, and only what the history calls a rebooking leaves none. Nothing else changes a sponsor. A place is never rebooked to a stand-in whose acceptance is waiting for approval.
 - Only its holder offers a place, only to someone on the list, and only that person accepts. Each offer is written in the history, and none is made once 10 are counted there for the same holder, stand-in and party. The index that counts them is only tested.
 - A change that moves a party leaves no accepted offer there, and gives none of its places to someone else. So a handover always rests on a yes that came after the latest move, or on one that an earlier release saved. Nothing but a move turns a yes back into an offer.
-- Each move is written in the history with the old hours and the new, as news for every holder, stand-in and sponsor at that party. Its wording, its mail, and that nobody else gets it or gets it twice are only tested.
+- Each move is written in the history with the old hours and the new, and addressed to every holder, stand-in and sponsor at that party. That it reaches their news and their mail, once each, and nobody else's, is only tested.
 - Only a caterer puts people on the list, plans parties, adds or removes places, and marks who came. Only someone on the list is given a place.
 - A party is never set for a time that has passed. Once it has begun or is called off, its details, its holders and its offers are fixed. Nobody is marked before it begins, or once it's called off.
 - A place that's marked keeps its holder and its sponsor, and its party keeps its details, whatever the clock says.
@@ -45,11 +45,12 @@ Open http://127.0.0.1:8081 and sign in with those, as the caterer. Invite server
 - A server's lists of places only give an offer to its holder and its stand-in, and only give a sponsor or a mark to the holder and that sponsor (`access.places_of`). That the queries use those lists is only tested.
 - A line of the history is only written up as a mail for a caterer, or for a server who was to be told of it (`access.news_for`). The compiler checks that only access.stet puts those lines into words. Addressing the mail is only tested.
 
-**Where the proofs stop.** They take Stet's store and sign-in on trust, including who is calling and in what role. They don't cover rows that an upgrade converts or that other code saved. And they say what can't happen, but not that an allowed step goes through.
+**Where the proofs stop.** They take Stet's store and sign-in on trust, including who is calling and in what role, and suppose that its Unicode functions return. They don't cover rows that an upgrade converts or that other code saved. And they say what can't happen, but not that an allowed step goes through.
 
 **Only tested:**
-- That each allowed step goes through. Two plain models check this on random steps: every kind of step in src/weekend.tests, and a month of earning and losing trust in src/season.tests.
+- That each allowed step goes through. Three plain models check this on random steps: every kind of step with parties and places in src/weekend.tests, a month of earning and losing trust in src/season.tests, and names on the list in src/list.tests.
 - That a caterer can't be booked, and that a stand-in can't accept two offers for the same time.
+- That a move keeps the offer for the stand-in to answer again, tells both servers so, and uses none of the 10 offers.
 - The rest of who sees what. Scenes that are played with and without a secret cover email addresses, offers, sponsor records and bookings.
 - The turnout figures, the three results that a record shows, the history's other lines and who is told of them, what the mail says, even after an outage, and everything on the page.
 - Races, lost replies and crashes.
@@ -62,6 +63,8 @@ Open http://127.0.0.1:8081 and sign in with those, as the caterer. Invite server
 
 ## Putting it online
 Stet's pages are experimental, and `stet doc KNOWN.pages` lists their known bugs.
+
+Back up before you upgrade, since once a party has been moved, a release that doesn't record moves can't read the history.
 
 For a hosting service, run `stet release --verify --target x86_64-linux-gnu` and then `stet deploy docker`, which adds a Dockerfile and out/backup. Ship everything in out/, and give it these settings. `stet doc DEPLOY BACKUPS` has the rest.
 - HOST=0.0.0.0 serves other machines, and PORT is 8080 by default. HOSTS lists the names that people call it by, separated by commas, such as notes.example.com or a router's nas.lan or nas.fritz.box. The server refuses any other, apart from an address or a local name such as localhost.
