@@ -80,6 +80,10 @@ test "another server can't tell what someone's phone number is" {
 // each of the caterer's calls to work on, and sends as few of those as it can, since one that has
 // been sent can't be tried again.
 fn set_up_users(name: Str) -> Customer {
+  // The test copies the first invitation and the first booking, and these work any number of times.
+  signed_in("caterer").send(Server.people.invite("new-{name}", address_of("new-{name}"), :server))
+  _ = Team([]).party(plan("{name}'s feast", 9), [])
+
   // A caterer is rightly mailed about both pairs, so her address mustn't look like one pair's data.
   (friend, partner) = ("friend-{name}", "partner-{name.first_bytes(1)}")
   (team, signed_out) = (Team([name, friend]), joined("old-{name}"))
@@ -94,9 +98,7 @@ fn set_up_users(name: Str) -> Customer {
   _ = offered_party(team, name, day: 7)
   _ = team.accept(offered_party(team, name, day: 8), friend)
 
-  // These three work any number of times.
-  _ = team.party(plan("{name}'s feast", 9), [])
-  caterer.send(Server.people.invite("new-{name}", address_of("new-{name}"), :server))
+  // This works any number of times.
   team.mark(begun_party(team, name), none)
 
   Customer {
