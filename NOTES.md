@@ -1,13 +1,13 @@
 # Notes
 
-A *server* here is a person who serves at parties. A *place* is one server's job at one party, and its *holder* is the person responsible for it. A holder who passes a place on is its *sponsor*, and whoever takes it is their *stand-in*. A party is *moved* when an edit changes its day, its reporting time or its closing time.
+A *server* here is a person who serves at parties. A *place* is one server's job at one party, and its *holder* is the person responsible for it. A holder who passes a place on is its *sponsor*, and whoever takes it is their *stand-in*. A party is *moved* when an edit changes its day, its reporting time or its closing time. The two *late steps* are recording that a stand-in *came instead*, and *calling someone in*.
 
 ## Open questions
 There are none.
 
 ## Rules that always hold
 ### Who may see and do what
-- A **caterer** keeps the list, plans parties, books servers, approves or refuses handovers, and marks who came. Nobody else does any of those. Caterers see everything, and can't be booked.
+- A **caterer** keeps the list, plans parties, books servers, approves or refuses handovers, marks who came, and makes or takes back late steps. Nobody else does any of those. Caterers see everything, and can't be booked.
 - A **server on the list** offers their own places, and answers the offers made to them. They see those places, the ones they've passed on, and their own record.
 - Of another server, they see the name, how often they've turned up, and whether they're free for the party in question. A stand-in also finds out whether the handover needs approval. Someone who has only been offered a place isn't told its sponsor or its mark.
 - Only its owner and the caterers see a phone number or an email address.
@@ -27,17 +27,27 @@ There are none.
 - A handover waits for the caterer, unless the sponsor's last three stand-ins all came. A server with fewer than three isn't trusted, and sending the same friend three times counts as three.
 - The last three go by when the parties began, and not by when they were marked. A stand-in who isn't marked yet doesn't count either way. If two began at the same moment, a no-show counts as the later one.
 - The sponsor's record is looked at when the stand-in accepts. A handover that's waiting goes on waiting if the sponsor then earns the right, and one that's done stays done if they lose it.
-- A handover that's still pending when the party begins lapses, and the holder stays responsible.
-- A result counts once, toward the record of only the last person who passed the place on, whether that was direct or approved.
+- A handover that's still pending when the party begins lapses, and the holder stays responsible unless the stand-in is recorded as having come instead.
+- A result counts once, toward the record of only the last person who passed the place on, whether that was direct, approved or by coming instead.
 - A sponsor still answers for their stand-in if the party is moved, and is told of the move.
 - A stand-in who has accepted a place only gets it with a sponsor. The caterer has to approve or refuse, and can't just give it to them.
 - Only someone on the list is given a place, and nobody leaves the list with a place still to come, or with an offer to them still open.
 - Nobody has two places at the same time.
-- Once a party has begun or is called off, its details, its offers and who is responsible for each place are fixed.
+- Once a party has begun or is called off, its details, its offers and who is responsible for each place are fixed. The late steps and their taking back are the only exceptions.
 - A party is never set for a time that has passed.
 - Nobody is marked before the party begins, or for a party that's called off.
-- A mark stays with its holder and its sponsor, and its party is fixed, even if the server's clock is set back.
+- A mark stays with its holder and its sponsor, and its party is fixed, even if the server's clock is set back. Only taking back a late step removes a mark together with its holder.
+- A no-show only ever falls on the person who was responsible for that place at reporting time, and on whoever was its sponsor then.
 - A party's history has every change of holder, and is never rewritten.
+
+### Late steps
+- A late step is made or taken back from reporting time on, however much later, and never at a party that's called off.
+- A stand-in only comes instead on a handover that they had accepted and that lapsed, at a place with no mark. They then hold it, marked Came, and the earlier holder is its only sponsor.
+- Calling someone in makes a new place, marked Came, with no sponsor, and changes no other place.
+- The mark that a late step made can't be changed or cleared.
+- Taking back a late step undoes all that it did to the roster, the pay, turnout and sponsor records. A called-in place is removed. Any other returns to its earlier holder, unmarked, with its earlier sponsor and its lapsed handover, so it's refused while that holder is off the list or has another place at that time.
+- Each late step and each taking back is in the history, and is told to whoever gains or loses the place, or starts or stops being its sponsor.
+- "Mark the rest" never replaces a mark, and never marks a place whose accepted handover lapsed.
 
 ## Other rules
 - All times are Lagos time, wherever the reader is.
@@ -50,9 +60,15 @@ There are none.
 - A stand-in who has accepted one place can't accept another at the same time, even while the caterer is deciding.
 - A place may go back to someone who had it before. That's a handover like any other, and whoever passes it back is its sponsor.
 - When the caterer gives a place to someone else, any pending handover ends, and the place has no sponsor. That includes giving it to someone who was offered it but hasn't accepted (or hasn't since a move), who was refused, or who said yes to her by phone.
-- The caterer can correct or clear a mark at any time, and the sponsor's record follows.
+- The caterer can correct or clear an ordinary mark at any time, and the sponsor's record follows.
+- "Mark the rest" asks with a count, and names the places that it skips. It marks only the places that she was asked about and that are still unmarked, and says how many that was. Each mark is an ordinary one, with its own line of history.
+- Those who are free to call in are those who could be booked. That includes a stand-in whose handover lapsed, and a holder whose stand-in came instead. Calling one in then blocks "came instead", or taking it back, until the call-in is taken back.
+- An earlier sponsor is told that the place no longer counts for them, or counts again, but not who came instead.
+- Taking back asks first, and works even if the person who came has since left the list. A direct handover that the step's result allowed in the meantime stays done.
+- The roster gives the number of each holder, sponsor and stand-in as a link that dials it, or says that there's none. One that can't be dialled, such as "0803+1", is shown as plain text.
+- Once a party has begun, its screen shows what's owed, which is its pay times the places marked Came, and how many unmarked places aren't counted yet. One that's called off shows neither.
 - A server sees the last 20 things that concerned them. A caterer sees all of a party's history.
-- That news is emailed too, apart from one's own actions, a mark of Came, and a cleared mark. Caterers are emailed when a handover needs approval. Nothing goes to someone who hasn't accepted their invitation, or who may no longer see it by the time that it's sent.
+- That news is emailed too, apart from one's own actions, an ordinary mark of Came, and a cleared mark. Caterers are emailed when a handover needs approval. Nothing goes to someone who hasn't accepted their invitation, or who may no longer see it by the time that it's sent.
 - Mail that's held up can arrive after later news, so each mail to a server also says whether they're booked for that party as it's sent.
 - Anyone can ask to join, and then waits for the caterer. Someone whom the caterer invites is on the list at once.
 - Inviting an address that's already invited sends a new link if the name is the same, and keeps the name's first spelling. Under any other name it's refused, saying whose address it is, and the first link still works.
