@@ -116,6 +116,8 @@ main > .facts { margin-block: -.75rem 2.25rem }
 .party-links a:hover { background: var(--muted) }
 .party-links a > :last-child { display: grid; justify-items: start; gap: .1rem; overflow-wrap: anywhere }
 .party-links small { color: var(--muted-foreground) }
+.pay { display: flex; flex-wrap: wrap; align-items: baseline; gap: .1rem .5rem; padding: .8rem 1rem; border-radius: var(--radius); background: var(--selected) }
+.pay strong { flex-basis: 100%; font: 700 1.4rem var(--font-heading) }
 .roster > li { flex-wrap: wrap; align-items: center }
 .roster > li > div:first-of-type { flex: 1 1 12rem }
 .roster small { white-space: normal }

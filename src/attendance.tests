@@ -86,3 +86,29 @@ test "a no-show stays with its server and sponsor, even if the clock is set back
     expect team.place(wedding).value == place.value
   })
 }
+
+test "from reporting time, the party's screen shows what's owed and what isn't counted"
+    with test_tabs {
+  play(() => {
+    team = Team(["Ada", "Bisi", "Chidi"])
+    wedding = team.party(plan("Wedding", 1), ["Ada", "Bisi", "Chidi"])
+    tab = team.caterer.open_tab("/parties/{wedding}")
+    expect tab.count(css(".pay")) == 0
+
+    move_clock(2h)
+    tab.reload()
+    expect tab.texts(css(".pay > *"))
+      == ["You owe ₦0", "0 came, at ₦15,000 each.", "3 unmarked places aren't counted yet."]
+    for button in ["Ada: Came", "Bisi: No-show"] { tab.click(button) }
+    expect tab.texts(css(".pay > *"))
+      == ["You owe ₦15,000", "1 came, at ₦15,000 each.", "1 unmarked place isn't counted yet."]
+    tab.click("Chidi: Came")
+    expect tab.texts(css(".pay > *")) == ["You owe ₦30,000", "2 came, at ₦15,000 each."]
+
+    for button in ["Ada: Came", "Bisi: No-show", "Chidi: Came", "Call off", "Call it off"] {
+      tab.click(button)
+    }
+
+    expect tab.is_visible("This party was called off.") and tab.count(css(".pay")) == 0
+  })
+}

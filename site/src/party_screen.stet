@@ -1,6 +1,7 @@
 // One party, as the caterer sees it.
 import calls
 import widgets/dialog
+import ../../share/lagos
 import ../../src/parties { Roster, Summary }
 import ./layout { Shell }
 import ./news_list { NewsList }
@@ -27,10 +28,23 @@ view PartyScreen(id: Text) at "/parties/{id}" in Shell {
   <PartyHeader summary={@summary}/>
   <Facts party={@party}/>
   if @party.stage is :called_off { <p class="alert warning">"This party was called off."</p> }
+  if @party.stage is :begun { <Pay summary={@summary}/> }
   <div class="with-aside">
     <div class="groups"><Places roster={@roster}/></div>
     <aside><NewsList title="History" news={@roster.news} names_party={false}/></aside>
   </div>
+}
+
+view Pay(summary: Summary) {
+  Summary { party, came, to_mark, .. } = summary
+
+  <p class="pay">
+    <strong>"You owe {lagos.naira(party.pay * came)}"</strong>
+    <span>"{came} came, at {lagos.naira(party.pay)} each."</span>
+    if to_mark > 0 {
+      <span>"{to_mark.with_noun("unmarked place isn't", "unmarked places aren't")} counted yet."</span>
+    }
+  </p>
 }
 
 view Places(roster: Roster) {
