@@ -118,9 +118,10 @@ main > .facts { margin-block: -.75rem 2.25rem }
 .party-links small { color: var(--muted-foreground) }
 .pay { display: flex; flex-wrap: wrap; align-items: baseline; gap: .1rem .5rem; padding: .8rem 1rem; border-radius: var(--radius); background: var(--selected) }
 .pay strong { flex-basis: 100%; font: 700 1.4rem var(--font-heading) }
-.roster > li { flex-wrap: wrap; align-items: center }
-.roster > li > div:first-of-type { flex: 1 1 12rem }
-.roster small { white-space: normal }
+.roster > li { flex-wrap: wrap; align-items: center; row-gap: .1rem }
+.roster > li > .who { flex: 1 1 0; display: grid; justify-items: start; overflow-wrap: anywhere }
+.roster .tie { order: 1; flex: 1 0 100%; display: flex; flex-wrap: wrap; align-items: center; gap: 0 .6rem; margin: 0; font-size: .875rem; color: var(--muted-foreground); overflow-wrap: anywhere }
+.phone { display: inline-flex; align-items: center; gap: .3rem; min-height: 1.75rem; font-size: .875rem; white-space: nowrap }
 @media (max-width: 40rem) {
   .roster > li > :is(.marks, .row) { order: 1; flex: 1 0 100% }
   .roster > li > :is(.marks, .row) button { flex: 1 }

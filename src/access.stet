@@ -65,6 +65,10 @@ pub fn phone_of(db: State, subject: Subject) -> Phone {
   stored.read(private_rows.read_as(subject.id)) else ""
 }
 
+pub fn any_phone(db: State, _: Staff, person_id: Str) -> Phone {
+  phone_of(db, Subject { id: person_id })
+}
+
 pub fn check_may_rename(tx: Tx) {
   if not roles.is_caterer(tx.role) { fail calls.forbidden("Ask the caterer to change your name.") }
 }

@@ -1,6 +1,7 @@
-import test_tabs
-import server/scenarios
+import test_tabs { css }
+import server/scenarios { move_clock }
 import ./main { play }
+import ./parties { plan }
 import ./team { Team }
 
 with scenarios
@@ -38,5 +39,38 @@ test "a server can't rename themselves, or read or change another's number" {
     expect bisi.send(Server.contacts.get(team.id("Ada"))) fails e and e.kind is :not_found
     expect bisi.send(Server.contacts.update(team.id("Ada"), Edit.of(saved, saved))) fails e
       and e.kind is :not_found
+  })
+}
+
+// Ada passes her place at the wedding to Chidi, who has no number, and he offers it to Bisi.
+pub fn wedding_with_numbers(team: Team) -> Text {
+  team.set_phone("Ada", "0803 111 2222")
+  team.set_phone("Bisi", "0805 333 4444")
+  team.set_phone("Dayo", "0807 555 6666")
+  wedding = team.party(plan("Wedding", 6), ["Ada"])
+  team.pass(wedding, "Chidi")
+  team.offer(wedding, "Bisi")
+  wedding
+}
+
+test "the roster dials each holder, sponsor and stand-in, or says there's no number"
+    with test_tabs {
+  play(() => {
+    team = Team(["Ada", "Bisi", "Chidi", "Dayo"])
+    wedding = wedding_with_numbers(team)
+    move_clock(each(0h, 122h))
+    tab = team.caterer.open_tab("/parties/{wedding}")
+    tab.resize(390, 800)
+    expect tab.texts(css(".who > *")) == ["Chidi", "No number"]
+    expect tab.texts(css(".tie .phone")) == ["0803 111 2222", "0805 333 4444"]
+    expect tab.attribute("Call Ada on 0803 111 2222", "href") == "tel:08031112222"
+    expect tab.attribute("Call Bisi on 0805 333 4444", "href") == "tel:08053334444"
+
+    team.set_phone("Chidi", "+234 809 777 8888")
+    team.set_phone("Ada", "0803+1")
+    team.set_phone("Bisi", " ")
+    tab.reload()
+    expect tab.attribute(css(".roster a.phone"), "href") == "tel:+2348097778888"
+    expect tab.texts(css(".tie .phone")) == ["0803+1", "No number"]
   })
 }

@@ -85,13 +85,23 @@ export query list(_: Staff, db: State, now: Now) -> List<Summary> {
   db.parties.all().keys().map(id => Summary(db, id, now))
 }
 
-pub data Roster { summary: Summary, places: List<PlaceView>, news: List<News> }
+// Servers are sent places too, so the numbers are kept apart from those.
+pub data Roster {
+  summary: Summary,
+  places: List<PlaceView>,
+  phones: Map<Text, Text>,  // of each holder, sponsor and stand-in, by their id
+  news: List<News>,
+}
 
 export query get(staff: Staff, db: State, now: Now, id: Text) -> Roster {
   _ = access.any_party(db, staff, id)
   places =
     db.places.all_with_key(it => it.party, id).keys().map(place_id => place_view(db, place_id, now))
+  named = places.map(it => it.holder)
+    + places.filter_map(it => it.sponsor)
+    + places.filter_map(it => it.offer?.stand_in)
   Roster {
+    phones: Map.of(named, it => (it.id, Text(access.any_phone(db, staff, it.id)))),
     news: access.party_news(db, staff, id),
     summary: Summary(db, id, now),
     places: places.sorted_by(it => it.holder.name.lower_ascii()),

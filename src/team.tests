@@ -3,9 +3,11 @@ import calls { Edit, Seen }
 import test_tabs { BrowserTab, css }
 import server/scenarios { TestClient, move_clock }
 import ./account { signed_in }
+import ./contacts { Contact }
 import ./handovers { Acceptance }
 import ./parties { Plan }
 import ./people { invited }
+import ./person { Phone }
 import ./attendance
 import ./place { Mark }
 import ./places
@@ -33,6 +35,11 @@ pub fn Team.party(self, plan: Plan, booked: [Str]) -> Text {
 pub fn Team.replan(self, party_id: Str, plan: Plan) {
   saved = @caterer.send(Server.parties.plan_of(party_id))
   _ = @caterer.send(Server.parties.update(party_id, Edit.of(saved, plan)))
+}
+
+pub fn Team.set_phone(self, name: Str, phone: Phone) {
+  saved = @caterer.send(Server.contacts.get(@id(name)))
+  _ = @caterer.send(Server.contacts.update(@id(name), Edit.of(saved, Contact { ..saved, phone })))
 }
 
 // A server's news, oldest first.

@@ -58,7 +58,7 @@ view Places(roster: Roster) {
     if summary.party.stage is :upcoming { <BookingForm party_id={summary.party.id}/> }
     if roster.places.is_empty() { <p class="empty">"Nobody is booked."</p> }
     <ul class="list roster">
-      for place in roster.places { <RosterRow place={place}/> }
+      for place in roster.places { <RosterRow place={place} phones={roster.phones}/> }
     </ul>
   </section>
 }

@@ -9,20 +9,32 @@ import ../../src/shown { Named, PlaceView }
 import ./approvals { ApprovalButtons }
 import ./tickets { offer_status }
 import ./marks { MarkButtons }
+import ./phone_link { PhoneLink }
 import ./picker { ServerPicker }
 
-pub view RosterRow(place: PlaceView) {
+pub view RosterRow(place: PlaceView, phones: Map<Text, Text>) {
   <li>
     <Avatar name={place.holder.name}/>
-    <div>
+    <div class="who">
       <a class="holder" href="/people/{place.holder.id}">{place.holder.name}</a>
-      if place.sponsor is some(sponsor) { <small>"Sent by {sponsor.name}"</small> }
-      if offer_status(place) is some(status) { <small>{status}</small> }
+      <Number person={place.holder} phones={phones}/>
     </div>
+    if place.sponsor is some(sponsor) {
+      <p class="tie"><span>"Sent by {sponsor.name}"</span><Number person={sponsor} phones={phones}/></p>
+    }
+    if place.offer is some(offer) and offer_status(place) is some(status) {
+      <p class="tie"><span>{status}</span><Number person={offer.stand_in} phones={phones}/></p>
+    }
     if place.party.stage is :upcoming { <ApprovalButtons place={place}/> }
     if place.party.stage is :begun { <MarkButtons place={place}/> }
     <PlaceMenu place={place}/>
   </li>
+}
+
+view Number(person: Named, phones: Map<Text, Text>) {
+  phone = phones.get(person.id) else panic("a roster has an entry for everyone that it names")
+
+  <PhoneLink name={person.name} phone={phone}/>
 }
 
 view PlaceMenu(place: PlaceView) {
