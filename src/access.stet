@@ -25,6 +25,14 @@ pub fn check_upcoming(db: State, party_id: Str, now: Moment) {
   }
 }
 
+pub fn check_begun(db: State, party_id: Str, now: Moment) {
+  match db.party(party_id).stage(now) {
+    :begun => {}
+    :upcoming => fail calls.invalid("You can mark who came once the party has begun.")
+    :called_off => fail calls.invalid("That party has been called off.")
+  }
+}
+
 // Who is free for a party is only told to a caterer, or to someone who has a place there to offer.
 pub fn check_may_fill(db: State, user: User, party_id: Str, now: Moment) {
   has_place = db.places.count_by(it => it.party_and_holder, (party_id, user.id)) > 0
@@ -80,7 +88,7 @@ pub type Tie = holder | stand_in | sponsor
 spec fn is_fit_for(place: PlaceView, reader_id: Str) -> Bool {
   place.holder.id == reader_id
     or ((place.offer is none or place.offer?.stand_in.id == reader_id)
-      and (place.sponsor?.id == reader_id or (place.sponsor is none and place.mark is none)))
+      and (place.sponsor?.id == reader_id or (place.sponsor is none and place.mark is none and place.late_step is none)))
 }
 
 pub fn places_of(db: State, subject: Subject, tie: Tie, now: Moment) -> List<PlaceView> {
@@ -98,7 +106,7 @@ pub fn places_of(db: State, subject: Subject, tie: Tie, now: Moment) -> List<Pla
 fn shown_to(tie: Tie, take place: PlaceView) -> PlaceView {
   match tie {
     :holder => place
-    :stand_in => PlaceView { ..place, sponsor: none, mark: none }
+    :stand_in => PlaceView { ..place, sponsor: none, mark: none, late_step: none }
     :sponsor => PlaceView { ..place, offer: none }
   }
 }
@@ -157,14 +165,9 @@ pub fn place_to_arrange(db: State, _: Staff, seen: Seen<PlaceView>, now: Moment)
   saved
 }
 
-pub fn place_to_mark(db: State, _: Staff, seen: Seen<PlaceView>, now: Moment) -> Place {
+pub fn place_on_the_day(db: State, _: Staff, seen: Seen<PlaceView>, now: Moment) -> Place {
   saved = db.places.get(seen.value.id) else fail calls.not_found("That place has been removed.")
-  match db.party(saved.party_id).stage(now) {
-    :begun => {}
-    :upcoming => fail calls.invalid("You can mark who came once the party has begun.")
-    :called_off => fail calls.invalid("That party has been called off.")
-  }
-
+  check_begun(db, saved.party_id, now)
   seen.check_unchanged(place_view(db, seen.value.id, now))
   saved
 }

@@ -16,7 +16,11 @@ export mutation set_mark(
   seen: Seen<PlaceView>,
   mark: Mark?,
 ) {
-  saved = access.place_to_mark(db, staff, seen, tx.now)
+  saved = access.place_on_the_day(db, staff, seen, tx.now)
+  if saved.late_step is not none {
+    fail calls.invalid("That mark can't be changed. Take back the step that made it.")
+  }
+
   db.places.put(seen.value.id, Place { ..saved, mark })
   step: PersonStep = match mark {
     some(:came) => :came

@@ -15,6 +15,7 @@ pub type HandoverStep =
   | rebooked
   | overtaken
   | asked_again
+  | came_instead
 
 // When a party was to be. A move keeps its own copies, since the party may move again.
 pub data Hours { starts: Moment, ends: Moment }

@@ -50,7 +50,7 @@ pub fn note_holder(edit db: State, edit tx: Tx, saved: Place, step: PersonStep) 
 pub fn note_handover(edit db: State, edit tx: Tx, saved: Place, step: HandoverStep, to_id: Text) {
   Place { party_id, holder_id, .. } = saved
   add(edit db, edit tx, party_id, :between(step, holder_id, to_id), [holder_id, to_id])
-  if step is (:approved | :handed_over | :rebooked) and saved.sponsor_id is some(id) {
+  if step is (:approved | :handed_over | :rebooked | :came_instead) and saved.sponsor_id is some(id) {
     add(edit db, edit tx, party_id, :to_person(:freed_as_sponsor, id), [id])
   }
 }
@@ -117,5 +117,6 @@ fn handover_text(step: HandoverStep, from: Mention, to: Mention) -> Text {
     :asked_again =>
       "The party moved, so a new yes is needed for {to.later} to stand in for {from.later}."
     :rebooked => "The caterer moved the place from {from.later} to {to.later}."
+    :came_instead => "The caterer recorded that {to.later} came instead of {from.later}."
   }
 }

@@ -14,6 +14,9 @@ pub data Offer { stand_in_id: Text, note: Note, is_accepted: Bool = false }
 // and mailed, and each begins with an offer, so this limits all that a server can pile up.
 pub const most_offers = 10
 
+// How a place got its holder after reporting time. It keeps what taking the step back has to restore.
+pub type LateStep = came_instead(earlier_sponsor_id: Text?, note: Note)
+
 pub data Place {
   party_id: Text,
 
@@ -24,12 +27,19 @@ pub data Place {
   sponsor_id: Text? = none,
   offer: Offer? = none,
   mark: Mark? = none,
+  late_step: LateStep? = none,
 } where offer?.stand_in_id != holder_id
+  and (late_step is none or (mark == :came and offer is none and sponsor_id != holder_id))
 
 pub fn Place.passed_to(self, stand_in_id: Str) -> Place {
   claim result.holder_id == stand_in_id and result.sponsor_id == @holder_id
 
   Place { ..self, holder_id: stand_in_id, sponsor_id: @holder_id, offer: none }
+}
+
+// The same place, once the stand-in of its lapsed handover has come instead.
+pub fn Place.filled_by(self, lapsed: Offer) -> Place {
+  Place { ..@passed_to(lapsed.stand_in_id), mark: :came, late_step: :came_instead(@sponsor_id, lapsed.note) }
 }
 
 // The same place, with any offer waiting for the stand-in again.

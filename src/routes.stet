@@ -8,6 +8,7 @@ import ./bookings
 import ./contacts
 import ./desk
 import ./handovers
+import ./late_steps
 import ./news_mail
 import ./parties
 import ./places
@@ -30,6 +31,7 @@ pub fn add(edit router: backend.Router) {
   contacts.add_routes(edit router)
   desk.add_routes(edit router)
   handovers.add_routes(edit router)
+  late_steps.add_routes(edit router)
   parties.add_routes(edit router)
   people.add_routes(edit router)
   places.add_routes(edit router)

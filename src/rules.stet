@@ -84,8 +84,10 @@ pub inline fn holders_are_listed(before: State, after: State) -> Bool {
 }
 
 // A place stays at its party, and can only be added, removed or given to someone else beforehand.
+// The late steps are the exception.
 pub inline fn places_stay_fixed(before: State, after: State, tx: Tx) -> Bool {
   after.places.all_changes(before.places, (_, was, now_is) => match (was, now_is) {
+    _ if is_late_step(was, now_is) => true
     (some(earlier), some(later)) => earlier.party_id == later.party_id
       and (earlier.holder_id == later.holder_id or stage(before, earlier, tx) == :upcoming)
     (some(place), none) | (none, some(place)) => stage(before, place, tx) == :upcoming
@@ -170,7 +172,7 @@ pub inline fn offers_are_fair(before: State, after: State, tx: Tx) -> Bool {
 pub inline fn offers_are_in_time(before: State, after: State, tx: Tx) -> Bool {
   after.places.all_changes(before.places, (_, was, now_is) => {
     later = now_is else return true
-    later.offer == was?.offer or stage(before, later, tx) == :upcoming
+    later.offer == was?.offer or stage(before, later, tx) == :upcoming or is_late_step(was, now_is)
   })
 }
 
@@ -251,10 +253,34 @@ pub inline fn handovers_leave_a_sponsor(before: State, after: State) -> Bool {
 
     is_recorded(before, after, later.party_id, line => match later.sponsor_id {
       none => line.what == :between(:rebooked, from, to)
+      some(_) if later.late_step is not none => line.what == :between(:came_instead, from, to)
       some(_) =>
         line.what == :between(:approved, from, to) or line.what == :between(:handed_over, from, to)
     })
   })
+}
+
+// ## Late steps
+
+// Nothing else gives a place a late step, or touches one that has it.
+pub inline fn late_steps_are_fair(before: State, after: State, tx: Tx) -> Bool {
+  after.places.all_changes(before.places, (_, was, now_is) => {
+    if was == now_is or (was?.late_step is none and now_is?.late_step is none) { return true }
+    (some(place), _) | (none, some(place)) = (was, now_is) else return true
+    is_caterer(tx.role) and stage(before, place, tx) == :begun and is_late_step(was, now_is)
+  })
+}
+
+// Whether one row comes from the other by a late step, and by nothing more.
+fn is_late_step(from: Place?, to: Place?) -> Bool {
+  (some(earlier), some(later)) = (from, to) else return false
+  lapsed = earlier.offer else return false
+  lapsed.is_accepted
+    and earlier.mark is none
+    and later.party_id == earlier.party_id
+    and later.holder_id == lapsed.stand_in_id
+    and later.sponsor_id == earlier.holder_id
+    and later.late_step == :came_instead(earlier.sponsor_id, lapsed.note)
 }
 
 // ## The history

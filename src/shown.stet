@@ -26,6 +26,11 @@ pub fn Named.new(db: State, id: Str) -> Named { Named { id, name: db.name_of(id)
 
 pub data OfferView { stand_in: Named, note: Text, is_accepted: Bool }
 
+// This leaves out the earlier sponsor, whom the holder and their sponsor aren't told of.
+pub table LateStepView | label: Str {
+  came_instead | "Came instead"
+}
+
 // A mutation is passed this back, and refuses if any of it has changed. So it has all that a
 // decision about the place depends on.
 pub data PlaceView {
@@ -35,6 +40,7 @@ pub data PlaceView {
   sponsor: Named?,
   offer: OfferView?,
   mark: Mark?,
+  late_step: LateStepView?,
 }
 
 pub fn place_view(db: State, id: Str, now: Moment) -> PlaceView {
@@ -50,5 +56,9 @@ pub fn place_view(db: State, id: Str, now: Moment) -> PlaceView {
       is_accepted: it.is_accepted,
     }),
     mark: saved.mark,
+    late_step: match saved.late_step {
+      some(:came_instead(_, _)) => :came_instead
+      none => none
+    },
   }
 }

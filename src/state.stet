@@ -157,6 +157,12 @@ pub State is saved_state.Stored {
     )
     proved require kept_approvals
 
+    kept_late_steps = tx.keeps_rule(
+      "only a caterer makes a late step, on the day, and its mark stays",
+      rules.late_steps_are_fair(before, after, tx),
+    )
+    proved require kept_late_steps
+
     kept_history =
       tx.keeps_rule("the history is never rewritten", rules.history_stays(before, after))
     proved require kept_history

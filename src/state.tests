@@ -386,3 +386,64 @@ test "only its owner or a caterer changes a phone number" {
   expect broken_by("caterer", db => db.phones.put("ada", Private("caterer", number)))
     == "only its owner or a caterer changes a phone number"
 }
+
+// ## Late steps
+
+const late_rule = "only a caterer makes a late step, on the day, and its mark stays"
+const lapsed = Place { ..accepted, sponsor_id: "chidi" }
+const filled = Place { ..passed, mark: :came, late_step: :came_instead("chidi", "") }
+
+// Changes the place at the wedding, with these lines in the history, and tells everyone.
+fn broken_late(
+  from: Place,
+  to: Place,
+  lines: [Happening],
+  user_id: Str = "caterer",
+  at: Moment = starts,
+  party: Party = wedding,
+) -> Text {
+  broken_by(user_id, at: at, party: party, from: from, db => {
+    db.places.put("1", to)
+    for i, what in lines {
+      db.events.put("late {i}", Event {
+        party_id: "wedding",
+        at,
+        what,
+        told: ["ada", "bisi", "chidi"],
+      })
+    }
+  })
+}
+
+const filling: List<Happening> = [
+  :between(:came_instead, "ada", "bisi"),
+  :to_person(:freed_as_sponsor, "chidi"),
+]
+
+test "only a caterer says that a stand-in came instead, and only once the party has begun" {
+  unfair = "only a caterer marks, and only for a party that has begun"
+  expect broken_late(lapsed, filled, filling) == ""
+  expect broken_late(lapsed, filled, filling, user_id: each("ada", "bisi")) == unfair
+  expect broken_late(lapsed, filled, filling, at: starts - 1ms) == unfair
+  expect broken_late(lapsed, filled, filling, party: called_off) == unfair
+}
+
+test "coming instead takes a yes and no mark, and keeps what it replaced" {
+  (from, to) = each(
+    (Place { ..offered, sponsor_id: "chidi" }, filled),
+    (Place { ..lapsed, offer: none }, filled),
+    (Place { ..lapsed, mark: :no_show }, filled),
+    (lapsed, Place { ..filled, holder_id: "chidi" }),
+    (lapsed, Place { ..filled, sponsor_id: "chidi" }),
+    (lapsed, Place { ..filled, late_step: none }),
+    (lapsed, Place { ..filled, late_step: :came_instead(none, "") }),
+    (lapsed, Place { ..filled, late_step: :came_instead("chidi", "Another note") }),
+  )
+  expect broken_late(from, to, filling)
+    == "places are fixed once their party has begun or is called off"
+}
+
+test "a late step's mark isn't changed, and an ordinary one doesn't become one" {
+  expect broken_late(filled, Place { ..passed, mark: each(none, :came, :no_show) }, []) == late_rule
+  expect broken_late(Place { ..passed, mark: :came }, filled, filling) == late_rule
+}

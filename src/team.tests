@@ -8,7 +8,9 @@ import ./handovers { Acceptance }
 import ./parties { Plan }
 import ./people { invited }
 import ./person { Phone }
-import ./attendance
+import ./attendance { Turnout }
+import ./late_steps
+import ./records
 import ./place { Mark }
 import ./places
 import ./shown { PlaceView }
@@ -52,6 +54,11 @@ pub fn Team.place(self, party_id: Str) -> Seen<PlaceView> {
   Seen.of(@caterer.send(Server.parties.get(party_id)).places[0])
 }
 
+pub fn Team.place_of(self, party_id: Str, holder: Str) -> Seen<PlaceView> {
+  places_there = @caterer.send(Server.parties.get(party_id)).places
+  Seen.of(places_there.first_where(it => it.holder.name == holder) else never)
+}
+
 pub fn Team.holders(self, party_id: Str) -> List<Text> {
   @caterer.send(Server.parties.get(party_id)).places.map(it => it.holder.name)
 }
@@ -92,6 +99,29 @@ pub fn Team.build_record(self, sponsor: Str, stand_in: Str, marks: [Mark]) -> Li
   move_clock(96h)
   for i, mark in marks { @mark(ids[i], mark) }
   ids
+}
+
+pub fn Team.came_instead(self, party_id: Str, of: Str) {
+  @caterer.send(Server.late_steps.came_instead(@place_of(party_id, of)))
+}
+
+pub fn Team.mark_one(self, party_id: Str, name: Str, mark: Mark?) {
+  @caterer.send(Server.attendance.set_mark(@place_of(party_id, name), mark))
+}
+
+// Each place's holder, sponsor and mark.
+pub fn Team.roster(self, party_id: Str) -> List<Text> {
+  @caterer.send(Server.parties.get(party_id)).places.map(it => {
+    sent = if it.sponsor is some(sponsor) { " sent by {sponsor.name}" } else { "" }
+    "{it.holder.name}{sent}: {it.mark?.label else "unmarked"}"
+  })
+}
+
+pub fn Team.turnout(self, name: Str) -> Turnout { @caterer.send(Server.records.get(@id(name))).turnout }
+
+// Whether each of their last stand-ins came.
+pub fn Team.results(self, name: Str) -> List<Bool> {
+  @caterer.send(Server.records.get(@id(name))).standing.last_three
 }
 
 // Chooses someone in the dialog that's open.

@@ -8,6 +8,7 @@ import ../../src/bookings
 import ../../src/shown { Named, PlaceView }
 import ./approvals { ApprovalButtons }
 import ./tickets { offer_status }
+import ./late_buttons { CameInsteadButton }
 import ./marks { MarkButtons }
 import ./phone_link { PhoneLink }
 import ./picker { ServerPicker }
@@ -26,7 +27,12 @@ pub view RosterRow(place: PlaceView, phones: Map<Text, Text>) {
       <p class="tie"><span>{status}</span><Number person={offer.stand_in} phones={phones}/></p>
     }
     if place.party.stage is :upcoming { <ApprovalButtons place={place}/> }
-    if place.party.stage is :begun { <MarkButtons place={place}/> }
+    if place.late_step is some(step) {
+      <span class="late"><span class="badge success">{step.label}</span></span>
+    } else if place.party.stage is :begun {
+      <MarkButtons place={place}/>
+      <CameInsteadButton place={place}/>
+    }
     <PlaceMenu place={place}/>
   </li>
 }

@@ -1,0 +1,133 @@
+// The day of a wedding on Saturday 6 March, 12pm to 6pm, for which Ada is booked.
+import test_tabs { css }
+import server/scenarios { checkpoint, move_clock, wait }
+import ./attendance { Turnout }
+import ./bookings
+import ./handovers
+import ./main { play }
+import ./news_mail { mail_to }
+import ./parties { plan, seen_party }
+import ./people { account_of }
+import ./place { Mark }
+import ./team { Team }
+
+with scenarios
+
+pub fn wedding_team() -> (Team, Text) {
+  team = Team(["Ada", "Bisi", "Chidi", "Dayo", "Efe"])
+  (copy team, team.party(plan("Wedding", 6), ["Ada"]))
+}
+
+// From the start of a scene until the wedding's reporting time.
+pub const until_noon = 122h
+
+// Bisi accepts the wedding's first place, and nobody approves that.
+pub fn bisi_accepts(team: Team, wedding: Str) {
+  team.offer(wedding, "Bisi")
+  expect team.accept(wedding, "Bisi") == :awaiting_approval
+}
+
+const no_turnout = Turnout { came: 0, missed: 0 }
+const too_early = "You can mark who came once the party has begun."
+const locked = "That mark can't be changed. Take back the step that made it."
+
+// ## Came instead
+
+test "a stand-in who came instead holds the place, and counts for whoever asked" with test_tabs {
+  play(() => {
+    (team, wedding) = wedding_team()
+    bisi_accepts(team, wedding)
+    move_clock(until_noon - 1m)
+    expect team.came_instead(wedding, of: "Ada") fails e and e.message == too_early
+    tab = team.caterer.open_tab("/parties/{wedding}")
+    expect not tab.is_visible("Bisi came instead of Ada")
+
+    wait(70s)
+    since = checkpoint()
+    tab.click("Bisi came instead of Ada")
+    expect team.roster(wedding) == ["Bisi sent by Ada: Came"]
+    expect tab.texts(css(".roster .badge")) == ["Came instead"] and tab.count(css(".marks")) == 0
+    expect tab.is_visible("You owe ₦15,000")
+    expect team.turnout("Bisi") == Turnout { came: 1, missed: 0 }
+      and team.turnout("Ada") == no_turnout
+    expect team.results("Ada") == [true]
+
+    wait(10s)
+    for (name, line) in [
+      ("Ada", "The caterer recorded that Bisi came instead of you."),
+      ("Bisi", "The caterer recorded that you came instead of Ada."),
+    ] {
+      expect team.news(name).last() == line and mail_to(name, since) == [line]
+    }
+
+    for mark in [some(Mark.no_show), none, some(Mark.came)] {
+      expect team.mark(wedding, mark) fails e and e.message == locked
+    }
+  })
+}
+
+// Ada has passed the place to Chidi, and Bisi's yes to him has lapsed.
+fn twice_passed() -> (Team, Text) {
+  (team, wedding) = wedding_team()
+  team.pass(wedding, "Chidi")
+  bisi_accepts(team, wedding)
+  move_clock(until_noon)
+  (team, wedding)
+}
+
+test "a mark has to be cleared first, and the result then leaves the earlier sponsor's record" {
+  play(() => {
+    (team, wedding) = twice_passed()
+    team.mark(wedding, :no_show)
+    expect team.results("Ada") == [false]
+    expect team.came_instead(wedding, of: "Chidi") fails e
+      and e.message == "Clear Chidi's mark first, by pressing it again."
+    team.mark(wedding, none)
+    team.came_instead(wedding, of: "Chidi")
+    expect team.roster(wedding) == ["Bisi sent by Chidi: Came"]
+    expect team.results("Chidi") == [true] and team.results("Ada") == []
+  })
+}
+
+// Bisi's yes to Ada was taken away by a move, and Dayo never answered Efe. It's 12:30pm.
+fn unanswered() -> (Team, Text) {
+  (team, wedding) = wedding_team()
+  bisi_accepts(team, wedding)
+  team.replan(wedding, plan("Wedding", 6, until: 19))
+  team.caterer.send(Server.bookings.book(wedding, [team.id("Efe")]))
+  team.client("Efe")
+    .send(Server.handovers.offer(team.place_of(wedding, "Efe"), team.id("Dayo"), ""))
+  move_clock(until_noon + 30m)
+  (team, wedding)
+}
+
+test "nobody comes instead on an offer that's unanswered, or whose yes a move took" with test_tabs {
+  play(() => {
+    (team, wedding) = unanswered()
+    expect team.came_instead(wedding, of: "Ada") fails e
+      and e.message == "Bisi hadn't accepted that place."
+    expect team.came_instead(wedding, of: "Efe") fails e
+      and e.message == "Dayo hadn't accepted that place."
+    expect team.caterer.open_tab("/parties/{wedding}").count(css(".instead")) == 0
+  })
+}
+
+test "a stand-in who came instead has to be free and on the list, even days later" {
+  play(() => {
+    (team, wedding) = wedding_team()
+    bisi_accepts(team, wedding)
+    naming = team.party(plan("Naming", 6, from: 14, until: 20), ["Bisi"])
+    move_clock(until_noon + 30m)
+    expect team.came_instead(wedding, of: "Ada") fails e
+      and e.message == "Bisi already has a place at that time."
+    team.caterer.send(Server.parties.call_off(seen_party(team.caterer, naming)))
+
+    move_clock(each(0h, 72h))
+    team.caterer.send(Server.people.take_off(account_of(team.caterer, "Bisi")))
+    expect team.came_instead(wedding, of: "Ada") fails e
+      and e.message == "That person isn't on the list."
+    team.caterer.send(Server.people.admit(account_of(team.caterer, "Bisi"), :server))
+    team.came_instead(wedding, of: "Ada")
+    expect team.roster(wedding) == ["Bisi sent by Ada: Came"]
+  })
+}
