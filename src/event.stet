@@ -2,7 +2,7 @@
 import server/store
 
 pub type PartyStep = changed | called_off
-pub type PersonStep = booked | removed | came | no_show | unmarked | freed_as_sponsor
+pub type PersonStep = booked | removed | came | no_show | unmarked | freed_as_sponsor | called_in
 
 pub type HandoverStep =
   | offered

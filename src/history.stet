@@ -99,6 +99,7 @@ fn person_text(step: PersonStep, who: Mention) -> Text {
     :unmarked => "The caterer cleared the mark for {who.later}."
     :freed_as_sponsor =>
       "The place changed hands again, so it no longer counts for {who.later} as a sponsor."
+    :called_in => "The caterer called {who.later} in."
   }
 }
 

@@ -1,8 +1,11 @@
 // What a caterer can still do to a roster once its party has begun.
 import calls { Seen }
-import server/backend { Staff, Tx }
+import fields
+import server/backend { Now, Staff, Tx }
 import ./access
 import ./history
+import ./place { Place }
+import ./places { Candidate }
 import ./schedule
 import ./shown { PlaceView }
 import ./state { State }
@@ -22,4 +25,32 @@ export mutation came_instead(staff: Staff, edit db: State, edit tx: Tx, seen: Se
   schedule.check_free(db, lapsed.stand_in_id, saved.party_id)
   db.places.put(seen.value.id, saved.filled_by(lapsed))
   history.note_handover(edit db, edit tx, saved, :came_instead, lapsed.stand_in_id)
+}
+
+// Someone who is free to be called in. Servers are sent candidates too, so the number is kept
+// apart.
+pub data Reserve { candidate: Candidate, phone: Text }
+
+pub Reserve is fields.Fields
+
+export query reserves(staff: Staff, db: State, now: Now, party_id: Text) -> List<Reserve> {
+  _ = access.any_party(db, staff, party_id)
+  access.check_begun(db, party_id, now)
+  places.free_for(db, party_id)
+    .map(it => Reserve { candidate: it, phone: access.any_phone(db, staff, it.person.id) })
+}
+
+export mutation call_in(
+  staff: Staff,
+  edit db: State,
+  edit tx: Tx,
+  party_id: Text,
+  holder_id: Text,
+) {
+  _ = access.any_party(db, staff, party_id)
+  access.check_begun(db, party_id, tx.now)
+  schedule.check_free(db, holder_id, party_id)
+  added = Place { party_id, holder_id, mark: :came, late_step: :called_in }
+  db.places.insert(tx.new_id(), added)
+  history.note_holder(edit db, edit tx, added, :called_in)
 }

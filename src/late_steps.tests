@@ -3,12 +3,15 @@ import test_tabs { css }
 import server/scenarios { checkpoint, move_clock, wait }
 import ./attendance { Turnout }
 import ./bookings
+import ./contacts { wedding_with_numbers }
 import ./handovers
 import ./main { play }
 import ./news_mail { mail_to }
 import ./parties { plan, seen_party }
 import ./people { account_of }
 import ./place { Mark }
+import ./places
+import ./records
 import ./team { Team }
 
 with scenarios
@@ -39,8 +42,9 @@ test "a stand-in who came instead holds the place, and counts for whoever asked"
     bisi_accepts(team, wedding)
     move_clock(until_noon - 1m)
     expect team.came_instead(wedding, of: "Ada") fails e and e.message == too_early
+    expect team.call_in(wedding, "Dayo") fails e and e.message == too_early
     tab = team.caterer.open_tab("/parties/{wedding}")
-    expect not tab.is_visible("Bisi came instead of Ada")
+    expect not tab.is_visible("Bisi came instead of Ada") and not tab.is_visible("Call someone in")
 
     wait(70s)
     since = checkpoint()
@@ -129,5 +133,87 @@ test "a stand-in who came instead has to be free and on the list, even days late
     team.caterer.send(Server.people.admit(account_of(team.caterer, "Bisi"), :server))
     team.came_instead(wedding, of: "Ada")
     expect team.roster(wedding) == ["Bisi sent by Ada: Came"]
+  })
+}
+
+// ## Calling someone in
+
+test "a stand-in who is called in gets a new place, which is on nobody's record" {
+  play(() => {
+    (team, wedding) = unanswered()
+    team.call_in(wedding, "Bisi")
+    expect team.roster(wedding) == ["Ada: unmarked", "Bisi: Came", "Efe: unmarked"]
+    expect team.servers.keys().all(name => team.results(name) == [])
+  })
+}
+
+// Efe came and Ada didn't. Chidi is at a naming from 5pm, and Dayo at a dinner from 6pm. It's 1pm.
+fn one_short() -> (Team, Text) {
+  (team, wedding) = wedding_team()
+  team.caterer.send(Server.bookings.book(wedding, [team.id("Efe")]))
+  _ = team.party(plan("Naming", 6, from: 17, until: 21), ["Chidi"])
+  _ = team.party(plan("Dinner", 6, from: 18, until: 22), ["Dayo"])
+  move_clock(until_noon + 1h)
+  team.mark_one(wedding, "Ada", :no_show)
+  team.mark_one(wedding, "Efe", :came)
+  (team, wedding)
+}
+
+test "the caterer calls in someone who is free, and a no-show stays one" with test_tabs {
+  play(() => {
+    (team, wedding) = one_short()
+    for name in ["Chidi", "Ada"] {
+      expect team.call_in(wedding, name) fails e
+        and e.message == "{name} already has a place at that time."
+    }
+
+    (tab, since) = (team.caterer.open_tab("/parties/{wedding}"), checkpoint())
+    tab.click("Call someone in")
+    expect tab.texts(css(".call-in .name")) == ["Bisi", "Dayo"]
+    tab.click("Add Dayo")
+    expect team.roster(wedding) == ["Ada: No-show", "Dayo: Came", "Efe: Came"]
+    expect tab.is_visible("3 places") and tab.is_visible("You owe ₦30,000")
+    expect tab.texts(css(".roster .badge")) == ["Called in"] and not tab.is_visible("Dayo: No-show")
+    expect team.turnout("Dayo") == Turnout { came: 1, missed: 0 }
+    expect team.mark_one(wedding, "Dayo", each(some(Mark.no_show), none)) fails e
+      and e.message == locked
+    expect team.party(plan("Tea", 6, from: 15, until: 16), ["Dayo"]) fails e
+      and e.message == "Dayo already has a place at that time."
+
+    tab.click("Ada: Came")
+    expect tab.is_visible("You owe ₦45,000")
+    wait(10s)
+    expect team.news("Dayo").last() == "The caterer called you in."
+    expect mail_to("Dayo", since).has("The caterer called you in.")
+  })
+}
+
+test "the caterer sees the turnout and number of each who is free, and a server sees none"
+    with test_tabs {
+  play(() => {
+    team = Team(["Ada", "Bisi", "Chidi", "Dayo", "Efe"])
+    since = checkpoint()
+    (wedding, lunch) = (wedding_with_numbers(team), team.party(plan("Lunch", 2), ["Dayo"]))
+    chidi = team.client("Chidi")
+    var sent = "{chidi.send(Server.places.mine())} {chidi.send(Server.places.candidates(wedding))}"
+    move_clock(until_noon)
+    team.mark(lunch, :came)
+
+    tab = team.caterer.open_tab("/parties/{wedding}")
+    tab.click("Call someone in")
+    expect tab.texts(css(".call-in .name")) == ["Ada", "Bisi", "Dayo", "Efe"]
+    expect tab.texts(css(".call-in .turnout"))
+      == ["No parties yet", "No parties yet", "Came to 1 of 1", "No parties yet"]
+    expect tab.texts(css(".call-in .phone"))
+      == ["0803 111 2222", "0805 333 4444", "0807 555 6666", "No number"]
+    expect tab.attribute("Call Dayo on 0807 555 6666", "href") == "tel:08075556666"
+
+    expect chidi.send(Server.late_steps.reserves(wedding)) fails e and e.kind is :forbidden
+    expect chidi.send(Server.parties.get(wedding)) fails e and e.kind is :forbidden
+    wait(10s)
+    sent.add("{chidi.send(Server.places.mine())} {chidi.send(Server.records.get(none))}")
+    for mail in since.outgoing_calls("MAIL chidi@example.com") { sent.add(mail.body) }
+    expect sent.contains("Bisi")
+      and ["111 2222", "333 4444", "555 6666"].all(it => not sent.contains(it))
   })
 }

@@ -15,7 +15,7 @@ pub data Offer { stand_in_id: Text, note: Note, is_accepted: Bool = false }
 pub const most_offers = 10
 
 // How a place got its holder after reporting time. It keeps what taking the step back has to restore.
-pub type LateStep = came_instead(earlier_sponsor_id: Text?, note: Note)
+pub type LateStep = came_instead(earlier_sponsor_id: Text?, note: Note) | called_in
 
 pub data Place {
   party_id: Text,
@@ -30,6 +30,7 @@ pub data Place {
   late_step: LateStep? = none,
 } where offer?.stand_in_id != holder_id
   and (late_step is none or (mark == :came and offer is none and sponsor_id != holder_id))
+  and (late_step is none or (sponsor_id is none) == (late_step == :called_in))
 
 pub fn Place.passed_to(self, stand_in_id: Str) -> Place {
   claim result.holder_id == stand_in_id and result.sponsor_id == @holder_id

@@ -39,9 +39,13 @@ fn current(db: State, user: User, tie: access.Tie, now: Moment) -> List<PlaceVie
 
 pub data Candidate { person: Named, turnout: Turnout }
 
-// Those who could take a place at this party, by name.
 export query candidates(user: User, db: State, now: Now, party_id: Text) -> List<Candidate> {
   access.check_may_fill(db, user, party_id, now)
+  free_for(db, party_id)
+}
+
+// Those who could take a place at this party, by name.
+pub fn free_for(db: State, party_id: Str) -> List<Candidate> {
   free =
     db.people.all().keys().filter(id => db.is_listed(id) and not schedule.is_busy(db, id, party_id))
   free

@@ -273,7 +273,8 @@ pub inline fn late_steps_are_fair(before: State, after: State, tx: Tx) -> Bool {
 
 // Whether one row comes from the other by a late step, and by nothing more.
 fn is_late_step(from: Place?, to: Place?) -> Bool {
-  (some(earlier), some(later)) = (from, to) else return false
+  later = to else return false
+  earlier = from else return later.late_step == :called_in
   lapsed = earlier.offer else return false
   lapsed.is_accepted
     and earlier.mark is none

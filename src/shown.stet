@@ -29,6 +29,7 @@ pub data OfferView { stand_in: Named, note: Text, is_accepted: Bool }
 // This leaves out the earlier sponsor, whom the holder and their sponsor aren't told of.
 pub table LateStepView | label: Str {
   came_instead | "Came instead"
+  called_in | "Called in"
 }
 
 // A mutation is passed this back, and refuses if any of it has changed. So it has all that a
@@ -58,6 +59,7 @@ pub fn place_view(db: State, id: Str, now: Moment) -> PlaceView {
     mark: saved.mark,
     late_step: match saved.late_step {
       some(:came_instead(_, _)) => :came_instead
+      some(:called_in) => :called_in
       none => none
     },
   }

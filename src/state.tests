@@ -390,6 +390,8 @@ test "only its owner or a caterer changes a phone number" {
 // ## Late steps
 
 const late_rule = "only a caterer makes a late step, on the day, and its mark stays"
+const unfair_mark = "only a caterer marks, and only for a party that has begun"
+const frozen = "places are fixed once their party has begun or is called off"
 const lapsed = Place { ..accepted, sponsor_id: "chidi" }
 const filled = Place { ..passed, mark: :came, late_step: :came_instead("chidi", "") }
 
@@ -421,11 +423,10 @@ const filling: List<Happening> = [
 ]
 
 test "only a caterer says that a stand-in came instead, and only once the party has begun" {
-  unfair = "only a caterer marks, and only for a party that has begun"
   expect broken_late(lapsed, filled, filling) == ""
-  expect broken_late(lapsed, filled, filling, user_id: each("ada", "bisi")) == unfair
-  expect broken_late(lapsed, filled, filling, at: starts - 1ms) == unfair
-  expect broken_late(lapsed, filled, filling, party: called_off) == unfair
+  expect broken_late(lapsed, filled, filling, user_id: each("ada", "bisi")) == unfair_mark
+  expect broken_late(lapsed, filled, filling, at: starts - 1ms) == unfair_mark
+  expect broken_late(lapsed, filled, filling, party: called_off) == unfair_mark
 }
 
 test "coming instead takes a yes and no mark, and keeps what it replaced" {
@@ -439,11 +440,42 @@ test "coming instead takes a yes and no mark, and keeps what it replaced" {
     (lapsed, Place { ..filled, late_step: :came_instead(none, "") }),
     (lapsed, Place { ..filled, late_step: :came_instead("chidi", "Another note") }),
   )
-  expect broken_late(from, to, filling)
-    == "places are fixed once their party has begun or is called off"
+  expect broken_late(from, to, filling) == frozen
 }
 
 test "a late step's mark isn't changed, and an ordinary one doesn't become one" {
   expect broken_late(filled, Place { ..passed, mark: each(none, :came, :no_show) }, []) == late_rule
   expect broken_late(Place { ..passed, mark: :came }, filled, filling) == late_rule
+}
+
+const called_in = Place { ..adas_place, holder_id: "bisi", mark: :came, late_step: :called_in }
+
+test "a place is only added on the day by a caterer's call-in, of someone who is listed and free" {
+  (added, user_id, at, party, rule) = each(
+    (called_in, "caterer", starts, wedding, ""),
+    (called_in, "bisi", starts, wedding, "only a caterer adds or removes a place"),
+    (called_in, "caterer", starts - 1ms, wedding, unfair_mark),
+    (called_in, "caterer", starts, called_off, unfair_mark),
+    (Place { ..called_in, late_step: none }, "caterer", starts, wedding, frozen),
+    (filled, "caterer", starts, wedding, frozen),
+    (
+      Place { ..called_in, holder_id: "newcomer" },
+      "caterer",
+      starts,
+      wedding,
+      "only someone on the list is given a place",
+    ),
+    (
+      Place { ..called_in, holder_id: "ada" },
+      "caterer",
+      starts,
+      wedding,
+      "nobody has two places at the same time",
+    ),
+  )
+  what: Happening = :to_person(:called_in, added.holder_id)
+  expect broken_by(user_id, at: at, party: party, db => {
+    db.places.put("2", added)
+    db.events.put("2", Event { party_id: "wedding", at, what, told: [added.holder_id] })
+  }) == rule
 }

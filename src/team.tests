@@ -105,6 +105,10 @@ pub fn Team.came_instead(self, party_id: Str, of: Str) {
   @caterer.send(Server.late_steps.came_instead(@place_of(party_id, of)))
 }
 
+pub fn Team.call_in(self, party_id: Str, name: Str) {
+  @caterer.send(Server.late_steps.call_in(party_id, @id(name)))
+}
+
 pub fn Team.mark_one(self, party_id: Str, name: Str, mark: Mark?) {
   @caterer.send(Server.attendance.set_mark(@place_of(party_id, name), mark))
 }

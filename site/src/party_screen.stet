@@ -1,8 +1,10 @@
 // One party, as the caterer sees it.
 import calls
+import icons { Icon }
 import widgets/dialog
 import ../../share/lagos
 import ../../src/parties { Roster, Summary }
+import ./call_in_dialog { CallInDialog }
 import ./layout { Shell }
 import ./news_list { NewsList }
 import ./party_parts { Facts, Tally }
@@ -56,11 +58,23 @@ view Places(roster: Roster) {
       <Tally summary={summary}/>
     </header>
     if summary.party.stage is :upcoming { <BookingForm party_id={summary.party.id}/> }
+    if summary.party.stage is :begun { <DayTools roster={roster}/> }
     if roster.places.is_empty() { <p class="empty">"Nobody is booked."</p> }
     <ul class="list roster">
       for place in roster.places { <RosterRow place={place} phones={roster.phones}/> }
     </ul>
   </section>
+}
+
+view DayTools(roster: Roster) {
+  var is_calling = false
+
+  <div class="row day-tools">
+    <button on.click={@is_calling = true}><Icon name={icons.phone}/>"Call someone in"</button>
+  </div>
+  if @is_calling {
+    <CallInDialog party_id={roster.summary.party.id} on.close={@is_calling = false}/>
+  }
 }
 
 view PartyHeader(summary: Summary) {
