@@ -2,7 +2,7 @@
 import server/store
 
 pub type PartyStep = changed | called_off
-pub type PersonStep = booked | removed | came | no_show | unmarked | freed_as_sponsor | called_in
+pub type PersonStep = booked | removed | came | no_show | unmarked | freed_as_sponsor | sponsor_again | called_in | call_in_taken_back
 
 pub type HandoverStep =
   | offered
@@ -16,6 +16,7 @@ pub type HandoverStep =
   | overtaken
   | asked_again
   | came_instead
+  | taken_back
 
 // When a party was to be. A move keeps its own copies, since the party may move again.
 pub data Hours { starts: Moment, ends: Moment }

@@ -55,6 +55,14 @@ pub fn note_handover(edit db: State, edit tx: Tx, saved: Place, step: HandoverSt
   }
 }
 
+// `saved` is the place that a stand-in came to instead, and `restored` is what it has gone back to.
+pub fn note_return(edit db: State, edit tx: Tx, saved: Place, restored: Place) {
+  note_handover(edit db, edit tx, saved, :taken_back, restored.holder_id)
+  if restored.sponsor_id is some(id) {
+    add(edit db, edit tx, saved.party_id, :to_person(:sponsor_again, id), [id])
+  }
+}
+
 fn add(edit db: State, edit tx: Tx, party_id: Str, what: Happening, people: [Text]) {
   (id, added) = (tx.new_id(), Event { party_id, at: tx.now, what, told: once_each(people) })
   news_mail.queue(edit tx, id, added)
@@ -99,6 +107,9 @@ fn person_text(step: PersonStep, who: Mention) -> Text {
     :unmarked => "The caterer cleared the mark for {who.later}."
     :freed_as_sponsor =>
       "The place changed hands again, so it no longer counts for {who.later} as a sponsor."
+    :sponsor_again =>
+      "The caterer took back a change of hands, so the place counts for {who.later} as a sponsor again."
+    :call_in_taken_back => "The caterer took back calling {who.later} in, so that place is removed."
     :called_in => "The caterer called {who.later} in."
   }
 }
@@ -119,5 +130,7 @@ fn handover_text(step: HandoverStep, from: Mention, to: Mention) -> Text {
       "The party moved, so a new yes is needed for {to.later} to stand in for {from.later}."
     :rebooked => "The caterer moved the place from {from.later} to {to.later}."
     :came_instead => "The caterer recorded that {to.later} came instead of {from.later}."
+    :taken_back =>
+      "The caterer took back that {from.later} came instead, so the place returned to {to.later}."
   }
 }

@@ -54,3 +54,27 @@ export mutation call_in(
   db.places.insert(tx.new_id(), added)
   history.note_holder(edit db, edit tx, added, :called_in)
 }
+
+export mutation take_back(staff: Staff, edit db: State, edit tx: Tx, seen: Seen<PlaceView>) {
+  saved = access.place_on_the_day(db, staff, seen, tx.now)
+  if saved.late_step is none {
+    fail calls.invalid("That place has no late step to take back.")
+  }
+
+  if saved.taken_back() is some(restored) {
+    check_may_return(db, restored)
+    db.places.put(seen.value.id, restored)
+    history.note_return(edit db, edit tx, saved, restored)
+  } else {
+    db.places.remove(seen.value.id)
+    history.note_holder(edit db, edit tx, saved, :call_in_taken_back)
+  }
+}
+
+fn check_may_return(db: State, restored: Place) {
+  refusal = "The place can't go back to {db.name_of(restored.holder_id)}"
+  if not db.is_listed(restored.holder_id) { fail calls.invalid("{refusal}, who is off the list.") }
+  if schedule.is_busy(db, restored.holder_id, restored.party_id) {
+    fail calls.invalid("{refusal}, who has another place at that time.")
+  }
+}

@@ -1,6 +1,6 @@
 // The day of a wedding on Saturday 6 March, 12pm to 6pm, for which Ada is booked.
 import test_tabs { css }
-import server/scenarios { checkpoint, move_clock, wait }
+import server/scenarios { checkpoint, kill, move_clock, start, wait }
 import ./attendance { Turnout }
 import ./bookings
 import ./contacts { wedding_with_numbers }
@@ -215,5 +215,133 @@ test "the caterer sees the turnout and number of each who is free, and a server 
     for mail in since.outgoing_calls("MAIL chidi@example.com") { sent.add(mail.body) }
     expect sent.contains("Bisi")
       and ["111 2222", "333 4444", "555 6666"].all(it => not sent.contains(it))
+  })
+}
+
+// ## Taking back
+
+test "taking back returns the place as it was, and all three are told of both steps"
+    with test_tabs {
+  play(() => {
+    (team, wedding) = twice_passed()
+    wait(10s)
+    (before, since) = (team.place(wedding).value, checkpoint())
+    tab = team.caterer.open_tab("/parties/{wedding}")
+    tab.click("Bisi came instead of Chidi")
+    tab.click("Take back Bisi's place")
+    tab.click("Keep it")
+    expect team.roster(wedding) == ["Bisi sent by Chidi: Came"]
+    tab.click("Take back Bisi's place")
+    expect tab.is_visible("The place returns to Chidi, unmarked.")
+    tab.click("Take it back")
+    expect team.roster(wedding) == ["Chidi sent by Ada: unmarked"]
+      and team.place(wedding).value == before
+    expect team.servers.keys()
+      .all(name => team.results(name) == [] and team.turnout(name) == no_turnout)
+    expect tab.is_visible("Bisi came instead of Chidi") and tab.is_visible("You owe ₦0")
+
+    wait(10s)
+    news: List<(Text, List<Text>)> = [
+      (
+        "Ada",
+        [
+          "The place changed hands again, so it no longer counts for you as a sponsor.",
+          "The caterer took back a change of hands, so the place counts for you as a sponsor again.",
+        ],
+      ),
+      (
+        "Bisi",
+        [
+          "The caterer recorded that you came instead of Chidi.",
+          "The caterer took back that you came instead, so the place returned to Chidi.",
+        ],
+      ),
+      (
+        "Chidi",
+        [
+          "The caterer recorded that Bisi came instead of you.",
+          "The caterer took back that Bisi came instead, so the place returned to you.",
+        ],
+      ),
+    ]
+
+    for (name, lines) in news {
+      expect team.news(name).reversed()[..2].reversed() == lines and mail_to(name, since) == lines
+    }
+
+    expect team.news("Dayo").is_empty()
+    tab.click("Chidi: No-show")
+    expect team.servers.keys().map(name => team.results(name)) == [[false], [], [], [], []]
+  })
+}
+
+test "taking back a call-in removes its place, even of someone who has left" with test_tabs {
+  play(() => {
+    (team, wedding) = one_short()
+    team.call_in(wedding, "Dayo")
+    team.mark_one(wedding, "Ada", :came)
+    expect team.take_back(wedding, "Ada") fails e
+      and e.message == "That place has no late step to take back."
+    wait(10s)
+    (tab, since) = (team.caterer.open_tab("/parties/{wedding}"), checkpoint())
+    tab.click("Take back Dayo's place")
+    tab.click("Take it back")
+    expect tab.is_visible("2 places") and tab.is_visible("You owe ₦30,000")
+    expect team.roster(wedding) == ["Ada: Came", "Efe: Came"] and team.turnout("Dayo") == no_turnout
+    expect tab.texts(css(".news p")).filter(it => it.contains("Dayo")) == [
+      "The caterer took back calling Dayo in, so that place is removed.",
+      "The caterer called Dayo in.",
+    ]
+    wait(10s)
+    expect mail_to("Dayo", since)
+      == ["The caterer took back calling you in, so that place is removed."]
+
+    team.call_in(wedding, "Bisi")
+    team.caterer.send(Server.people.take_off(account_of(team.caterer, "Bisi")))
+    team.take_back(wedding, "Bisi")
+    expect team.holders(wedding) == ["Ada", "Efe"]
+  })
+}
+
+test "a place doesn't return to someone who is busy or off the list" {
+  play(() => {
+    (team, wedding) = wedding_team()
+    bisi_accepts(team, wedding)
+    move_clock(until_noon + 30m)
+    team.came_instead(wedding, of: "Ada")
+    naming = team.party(plan("Naming", 6, from: 17, until: 21), ["Ada"])
+    expect team.caterer.send(Server.bookings.book(naming, [team.id("Bisi")])) fails e
+      and e.message == "Bisi already has a place at that time."
+    expect team.take_back(wedding, "Bisi") fails e
+      and e.message == "The place can't go back to Ada, who has another place at that time."
+
+    team.caterer.send(Server.bookings.remove(team.place(naming)))
+    team.caterer.send(Server.people.take_off(account_of(team.caterer, "Ada")))
+    expect team.take_back(wedding, "Bisi") fails e
+      and e.message == "The place can't go back to Ada, who is off the list."
+
+    team.caterer.send(Server.people.admit(account_of(team.caterer, "Ada"), :server))
+    team.take_back(wedding, "Bisi")
+    expect team.roster(wedding) == ["Ada: unmarked"]
+  })
+}
+
+test "a place that was offered back to its sponsor returns with its note and that sponsor" {
+  play(() => {
+    (team, wedding) = wedding_team()
+    team.pass(wedding, "Chidi")
+    team.client("Chidi")
+      .send(Server.handovers.offer(team.place(wedding), team.id("Ada"), "I'm ill."))
+    _ = team.accept(wedding, "Ada")
+    move_clock(until_noon)
+    before = team.place(wedding).value
+    for _ in 0..2 {
+      team.came_instead(wedding, of: "Chidi")
+      expect team.roster(wedding) == ["Ada sent by Chidi: Came"]
+      kill()
+      start([])
+      team.take_back(wedding, "Ada")
+      expect team.place(wedding).value == before
+    }
   })
 }

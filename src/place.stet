@@ -43,6 +43,15 @@ pub fn Place.filled_by(self, lapsed: Offer) -> Place {
   Place { ..@passed_to(lapsed.stand_in_id), mark: :came, late_step: :came_instead(@sponsor_id, lapsed.note) }
 }
 
+// The place as it was before its late step. One that was called in didn't exist.
+pub fn Place.taken_back(self) -> Place? {
+  require @late_step is not none
+
+  (some(:came_instead(sponsor_id, note)), some(holder_id)) = (@late_step, @sponsor_id) else return none
+  offer = Offer { stand_in_id: @holder_id, note, is_accepted: true }
+  Place { party_id: @party_id, holder_id, sponsor_id, offer }
+}
+
 // The same place, with any offer waiting for the stand-in again.
 pub fn Place.unanswered(self) -> Place {
   pending = @offer else return self

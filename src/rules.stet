@@ -4,7 +4,7 @@
 // `all_changes` passes each row that changed, as it was and as it is. It's none before it's added,
 // and after it's removed. The rules are `inline` so that a proof can follow them through a loop.
 import server/saved_state { Tx }
-import ./event { Event }
+import ./event { Event, HandoverStep, PersonStep }
 import ./names
 import ./party { Party, Stage }
 import ./place { most_offers, Offer, Place }
@@ -84,10 +84,10 @@ pub inline fn holders_are_listed(before: State, after: State) -> Bool {
 }
 
 // A place stays at its party, and can only be added, removed or given to someone else beforehand.
-// The late steps are the exception.
+// The late steps and their taking back are the exceptions.
 pub inline fn places_stay_fixed(before: State, after: State, tx: Tx) -> Bool {
   after.places.all_changes(before.places, (_, was, now_is) => match (was, now_is) {
-    _ if is_late_step(was, now_is) => true
+    _ if is_late_change(was, now_is) => true
     (some(earlier), some(later)) => earlier.party_id == later.party_id
       and (earlier.holder_id == later.holder_id or stage(before, earlier, tx) == :upcoming)
     (some(place), none) | (none, some(place)) => stage(before, place, tx) == :upcoming
@@ -132,6 +132,7 @@ pub inline fn marks_are_fair(before: State, after: State, tx: Tx) -> Bool {
 pub inline fn results_stay_put(before: State, after: State) -> Bool {
   people_stay = after.places.all_changes(before.places, (_, was, now_is) => {
     was?.mark is none
+      or is_taking_back(was, now_is)
       or (now_is?.holder_id == was?.holder_id and now_is?.sponsor_id == was?.sponsor_id)
   })
 
@@ -153,7 +154,7 @@ fn stage(db: State, place: Place, tx: Tx) -> Stage? {
 pub inline fn offers_are_fair(before: State, after: State, tx: Tx) -> Bool {
   after.places.all_changes(before.places, (_, was, now_is) => {
     later = now_is else return true
-    if later.offer == was?.offer { return true }
+    if later.offer == was?.offer or is_taking_back(was, now_is) { return true }
     earlier = was else return false
     is_holder = earlier.holder_id == tx.user_id
     is_stand_in = earlier.offer?.stand_in_id == tx.user_id
@@ -172,7 +173,7 @@ pub inline fn offers_are_fair(before: State, after: State, tx: Tx) -> Bool {
 pub inline fn offers_are_in_time(before: State, after: State, tx: Tx) -> Bool {
   after.places.all_changes(before.places, (_, was, now_is) => {
     later = now_is else return true
-    later.offer == was?.offer or stage(before, later, tx) == :upcoming or is_late_step(was, now_is)
+    later.offer == was?.offer or stage(before, later, tx) == :upcoming or is_late_change(was, now_is)
   })
 }
 
@@ -206,6 +207,7 @@ pub inline fn offers_are_limited(before: State, after: State) -> Bool {
   after.places.all_changes(before.places, (_, was, now_is) => {
     (none, some(later)) = (was?.offer, now_is) else return true
     offer = later.offer else return true
+    if is_taking_back(was, now_is) { return true }
     (party_id, from, to) = (later.party_id, later.holder_id, offer.stand_in_id)
     before.events.count_by(it => it.offered, (party_id, from, to)) < most_offers
       and is_recorded(before, after, party_id, line => line.what == :between(:offered, from, to))
@@ -215,7 +217,7 @@ pub inline fn offers_are_limited(before: State, after: State) -> Bool {
 pub inline fn handovers_are_fair(before: State, after: State, tx: Tx) -> Bool {
   after.places.all_changes(before.places, (_, was, now_is) => {
     (some(earlier), some(later)) = (was, now_is) else return true
-    if later.holder_id == earlier.holder_id { return true }
+    if later.holder_id == earlier.holder_id or is_taking_back(was, now_is) { return true }
 
     is_to_stand_in = earlier.offer?.stand_in_id == later.holder_id
     is_approved = is_caterer(tx.role) and earlier.offer?.is_accepted == true
@@ -229,6 +231,7 @@ pub inline fn sponsors_are_right(before: State, after: State, tx: Tx) -> Bool {
   after.places.all_changes(before.places, (_, was, now_is) => {
     later = now_is else return true
     earlier = was else return later.sponsor_id is none
+    if is_taking_back(was, now_is) { return true }
     if later.holder_id == earlier.holder_id { return later.sponsor_id == earlier.sponsor_id }
     later.sponsor_id == earlier.holder_id or (is_caterer(tx.role) and later.sponsor_id is none)
   })
@@ -245,15 +248,15 @@ pub inline fn accepted_stand_ins_are_sponsored(before: State, after: State) -> B
 }
 
 // The history has to name each change of holder, and only a rebooking leaves no sponsor.
+// `late_steps_are_told` has the lines for a late step.
 pub inline fn handovers_leave_a_sponsor(before: State, after: State) -> Bool {
   after.places.all_changes(before.places, (_, was, now_is) => {
     (some(earlier), some(later)) = (was, now_is) else return true
     (from, to) = (earlier.holder_id, later.holder_id)
-    if to == from { return true }
+    if to == from or is_late_change(was, now_is) { return true }
 
     is_recorded(before, after, later.party_id, line => match later.sponsor_id {
       none => line.what == :between(:rebooked, from, to)
-      some(_) if later.late_step is not none => line.what == :between(:came_instead, from, to)
       some(_) =>
         line.what == :between(:approved, from, to) or line.what == :between(:handed_over, from, to)
     })
@@ -267,9 +270,16 @@ pub inline fn late_steps_are_fair(before: State, after: State, tx: Tx) -> Bool {
   after.places.all_changes(before.places, (_, was, now_is) => {
     if was == now_is or (was?.late_step is none and now_is?.late_step is none) { return true }
     (some(place), _) | (none, some(place)) = (was, now_is) else return true
-    is_caterer(tx.role) and stage(before, place, tx) == :begun and is_late_step(was, now_is)
+    is_caterer(tx.role) and stage(before, place, tx) == :begun and is_late_change(was, now_is)
   })
 }
+
+fn is_late_change(was: Place?, now_is: Place?) -> Bool {
+  is_late_step(was, now_is) or is_taking_back(was, now_is)
+}
+
+// It has to leave just the row that the step was made from.
+fn is_taking_back(was: Place?, now_is: Place?) -> Bool { is_late_step(now_is, was) }
 
 // Whether one row comes from the other by a late step, and by nothing more.
 fn is_late_step(from: Place?, to: Place?) -> Bool {
@@ -299,6 +309,34 @@ pub inline fn moves_are_told(before: State, after: State) -> Bool {
         and is_told_to_all(line, before, id)
     })
   })
+}
+
+// Whoever gains or loses the place is told, and so is a sponsor who is freed or counts again.
+pub inline fn late_steps_are_told(before: State, after: State) -> Bool {
+  after.places.all_changes(before.places, (_, was, now_is) => match (was, now_is) {
+    _ if not is_late_change(was, now_is) => true
+    (none, some(place)) => tells_one(before, after, place.party_id, :called_in, place.holder_id)
+    (some(place), none) => tells_one(before, after, place.party_id, :call_in_taken_back, place.holder_id)
+    (some(earlier), some(later)) => {
+      (party_id, from, to) = (later.party_id, earlier.holder_id, later.holder_id)
+      (step, sponsor_step, sponsor_id) = if is_late_step(was, now_is) {
+        (HandoverStep.came_instead, PersonStep.freed_as_sponsor, earlier.sponsor_id)
+      } else {
+        (HandoverStep.taken_back, PersonStep.sponsor_again, later.sponsor_id)
+      }
+
+      are_both_told = is_recorded(before, after, party_id, line => {
+        line.what == :between(step, from, to) and line.told.has(from) and line.told.has(to)
+      })
+
+      are_both_told and (sponsor_id is not some(id) or tells_one(before, after, party_id, sponsor_step, id))
+    }
+    (none, none) => true
+  })
+}
+
+inline fn tells_one(before: State, after: State, party_id: Str, step: PersonStep, id: Text) -> Bool {
+  is_recorded(before, after, party_id, line => line.what == :to_person(step, id) and line.told.has(id))
 }
 
 fn is_told_to_all(line: Event, db: State, party_id: Str) -> Bool {

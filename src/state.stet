@@ -158,10 +158,16 @@ pub State is saved_state.Stored {
     proved require kept_approvals
 
     kept_late_steps = tx.keeps_rule(
-      "only a caterer makes a late step, on the day, and its mark stays",
+      "a late step is only made or taken back whole, by a caterer, once its party has begun",
       rules.late_steps_are_fair(before, after, tx),
     )
     proved require kept_late_steps
+
+    kept_late_news = tx.keeps_rule(
+      "a late step and its taking back are told to everyone concerned",
+      rules.late_steps_are_told(before, after),
+    )
+    proved require kept_late_news
 
     kept_history =
       tx.keeps_rule("the history is never rewritten", rules.history_stays(before, after))

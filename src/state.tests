@@ -389,13 +389,15 @@ test "only its owner or a caterer changes a phone number" {
 
 // ## Late steps
 
-const late_rule = "only a caterer makes a late step, on the day, and its mark stays"
+const late_rule =
+  "a late step is only made or taken back whole, by a caterer, once its party has begun"
+
 const unfair_mark = "only a caterer marks, and only for a party that has begun"
 const frozen = "places are fixed once their party has begun or is called off"
 const lapsed = Place { ..accepted, sponsor_id: "chidi" }
 const filled = Place { ..passed, mark: :came, late_step: :came_instead("chidi", "") }
 
-// Changes the place at the wedding, with these lines in the history, and tells everyone.
+// Changes the place at the wedding, with these lines in the history.
 fn broken_late(
   from: Place,
   to: Place,
@@ -403,16 +405,12 @@ fn broken_late(
   user_id: Str = "caterer",
   at: Moment = starts,
   party: Party = wedding,
+  told: [Text] = ["ada", "bisi", "chidi"],
 ) -> Text {
   broken_by(user_id, at: at, party: party, from: from, db => {
     db.places.put("1", to)
     for i, what in lines {
-      db.events.put("late {i}", Event {
-        party_id: "wedding",
-        at,
-        what,
-        told: ["ada", "bisi", "chidi"],
-      })
+      db.events.put("late {i}", Event { party_id: "wedding", at, what, told })
     }
   })
 }
@@ -478,4 +476,54 @@ test "a place is only added on the day by a caterer's call-in, of someone who is
     db.places.put("2", added)
     db.events.put("2", Event { party_id: "wedding", at, what, told: [added.holder_id] })
   }) == rule
+}
+
+const returning: List<Happening> = [
+  :between(:taken_back, "bisi", "ada"),
+  :to_person(:sponsor_again, "chidi"),
+]
+
+test "only a caterer takes a step back, and it leaves the place as it was" {
+  expect broken_late(filled, lapsed, returning) == ""
+  expect broken_late(filled, lapsed, returning, user_id: each("ada", "bisi")) == unfair_mark
+  expect broken_late(filled, lapsed, returning, at: starts - 1ms) == late_rule
+
+  wrong = each(
+    Place { ..lapsed, mark: :no_show },
+    Place { ..lapsed, sponsor_id: none },
+    Place { ..lapsed, offer: none },
+    Place { ..offered, sponsor_id: "chidi" },
+    Place { ..lapsed, holder_id: "chidi" },
+  )
+  expect broken_late(filled, wrong, returning) == frozen
+  expect broken_late(Place { ..filled, late_step: none }, lapsed, returning) == frozen
+}
+
+test "of a party that has begun, only a called-in place is removed" {
+  (place, told, rule) = each(
+    (called_in, "bisi", ""),
+    (called_in, "ada", untold),
+    (filled, "bisi", frozen),
+    (Place { ..called_in, late_step: none }, "bisi", frozen),
+  )
+  what: Happening = :to_person(:call_in_taken_back, "bisi")
+  expect broken_by("caterer", at: starts, from: place, db => {
+    db.places.remove("1")
+    db.events.put("2", Event { party_id: "wedding", at: starts, what, told: [told] })
+  }) == rule
+}
+
+const untold = "a late step and its taking back are told to everyone concerned"
+
+test "a late step and its taking back are told to everyone concerned" {
+  expect broken_by("caterer", at: starts, db => db.places.put("2", called_in)) == untold
+
+  (from, to, lines) = each((lapsed, filled, filling), (filled, lapsed, returning))
+  expect broken_late(from, to, lines[..1]) == untold and broken_late(from, to, lines[1..]) == untold
+  expect broken_late(
+    from,
+    to,
+    lines,
+    told: each(["ada", "bisi"], ["ada", "chidi"], ["bisi", "chidi"]),
+  ) == untold
 }

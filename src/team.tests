@@ -109,6 +109,10 @@ pub fn Team.call_in(self, party_id: Str, name: Str) {
   @caterer.send(Server.late_steps.call_in(party_id, @id(name)))
 }
 
+pub fn Team.take_back(self, party_id: Str, name: Str) {
+  @caterer.send(Server.late_steps.take_back(@place_of(party_id, name)))
+}
+
 pub fn Team.mark_one(self, party_id: Str, name: Str, mark: Mark?) {
   @caterer.send(Server.attendance.set_mark(@place_of(party_id, name), mark))
 }

@@ -8,7 +8,7 @@ import ../../src/bookings
 import ../../src/shown { Named, PlaceView }
 import ./approvals { ApprovalButtons }
 import ./tickets { offer_status }
-import ./late_buttons { CameInsteadButton }
+import ./late_buttons { CameInsteadButton, TakeBackButton }
 import ./marks { MarkButtons }
 import ./phone_link { PhoneLink }
 import ./picker { ServerPicker }
@@ -28,7 +28,7 @@ pub view RosterRow(place: PlaceView, phones: Map<Text, Text>) {
     }
     if place.party.stage is :upcoming { <ApprovalButtons place={place}/> }
     if place.late_step is some(step) {
-      <span class="late"><span class="badge success">{step.label}</span></span>
+      <span class="late"><span class="badge success">{step.label}</span><TakeBackButton place={place}/></span>
     } else if place.party.stage is :begun {
       <MarkButtons place={place}/>
       <CameInsteadButton place={place}/>
