@@ -122,6 +122,7 @@ main > .facts { margin-block: -.75rem 2.25rem }
 .roster > li > .who { flex: 1 1 0; display: grid; justify-items: start; overflow-wrap: anywhere }
 .roster .tie { order: 1; flex: 1 0 100%; display: flex; flex-wrap: wrap; align-items: center; gap: 0 .6rem; margin: 0; font-size: .875rem; color: var(--muted-foreground); overflow-wrap: anywhere }
 .roster .instead { order: 2 }
+.skipped { flex-basis: 100%; margin: 0; font-size: .875rem }
 dialog.call-in { width: 42rem }
 .phone { display: inline-flex; align-items: center; gap: .3rem; min-height: 1.75rem; font-size: .875rem; white-space: nowrap }
 @media (max-width: 40rem) {

@@ -172,6 +172,11 @@ pub fn place_on_the_day(db: State, _: Staff, seen: Seen<PlaceView>, now: Moment)
   saved
 }
 
+pub fn place_at(db: State, _: Staff, party_id: Str, id: Str) -> Place {
+  if db.places.get(id) is some(saved) and saved.party_id == party_id { return saved }
+  fail calls.not_found("That party has no such place.")
+}
+
 fn check_open(db: State, saved: Place, seen: Seen<PlaceView>, now: Moment) {
   check_upcoming(db, saved.party_id, now)
   seen.check_unchanged(place_view(db, seen.value.id, now))

@@ -31,6 +31,30 @@ export mutation set_mark(
   history.note_holder(edit db, edit tx, saved, step)
 }
 
+// Marks the places that the caterer was asked about as Came, and returns how many that was. It
+// skips any that has a mark by now, and any where she has to say whether the holder or the stand-in
+// came.
+export mutation mark_rest(
+  staff: Staff,
+  edit db: State,
+  edit tx: Tx,
+  party_id: Text,
+  place_ids: List<Text>,
+) -> Int {
+  _ = access.any_party(db, staff, party_id)
+  access.check_begun(db, party_id, tx.now)
+  var marked = 0
+  for id in place_ids {
+    saved = access.place_at(db, staff, party_id, id)
+    if saved.mark is not none or saved.offer?.is_accepted == true { continue }
+    db.places.put(id, Place { ..saved, mark: :came })
+    history.note_holder(edit db, edit tx, saved, :came)
+    marked += 1
+  }
+
+  marked
+}
+
 // How often someone has turned up for the places that were theirs on the day.
 pub data Turnout { came: Int, missed: Int }
 

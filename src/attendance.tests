@@ -1,8 +1,11 @@
 import calls { Edit }
 import test_tabs { css }
 import server/scenarios { move_clock, wait }
+import ./late_steps { bisi_accepts, wedding_team }
 import ./main { play }
 import ./parties { plan, seen_party }
+import ./people { invited }
+import ./records
 import ./team { Team }
 import ./handovers
 import ./bookings
@@ -110,5 +113,89 @@ test "from reporting time, the party's screen shows what's owed and what isn't c
     }
 
     expect tab.is_visible("This party was called off.") and tab.count(css(".pay")) == 0
+  })
+}
+
+// ## Marking the rest
+
+// Ada has sent two stand-ins who came. At the wedding, Bisi's yes to her has lapsed, Chidi and Efe
+// are unmarked, and Dayo is a no-show.
+fn half_marked() -> (Team, Text) {
+  (team, wedding) = wedding_team()
+  _ = team.build_record("Ada", "Bisi", [:came, :came])
+  team.caterer.send(Server.bookings.book(wedding, ["Chidi", "Dayo", "Efe"].map(it => team.id(it))))
+  bisi_accepts(team, wedding)
+
+  // An offer that was never accepted is no reason to skip a place.
+  team.client("Efe")
+    .send(Server.handovers.offer(team.place_of(wedding, "Efe"), team.id("Bisi"), ""))
+  move_clock(26h)
+  team.mark_one(wedding, "Dayo", :no_show)
+  (team, wedding)
+}
+
+fn is_trusted(team: Team, name: Str) -> Bool {
+  team.client(name).send(Server.records.get(none)).standing.is_trusted
+}
+
+test "marking the rest asks first, and leaves her to say whether a stand-in came" with test_tabs {
+  play(() => {
+    (team, wedding) = half_marked()
+    tab = team.caterer.open_tab("/parties/{wedding}")
+    skipping = "Marking the rest skips 1 place whose accepted handover lapsed. Say which of the two came: Ada or Bisi."
+    tab.click("Mark the rest as Came")
+    expect tab.is_visible("Mark 2 places as Came?") and tab.has_text(css("dialog"), skipping)
+    tab.click("Cancel")
+    expect tab.is_visible("You owe ₦0")
+
+    tab.click("Mark the rest as Came")
+    tab.click("Mark as Came")
+    expect team.roster(wedding) == ["Ada: unmarked", "Chidi: Came", "Dayo: No-show", "Efe: Came"]
+    expect tab.texts(css(".news p"))[..3]
+      == ["Efe came.", "Chidi came.", "The caterer marked Dayo as a no-show."]
+    expect tab.is_visible("You owe ₦30,000")
+      and tab.is_visible("1 unmarked place isn't counted yet.")
+    expect tab.is_visible(skipping) and not tab.is_visible("Mark the rest as Came")
+
+    tab.click("Bisi came instead of Ada")
+    expect tab.is_visible("You owe ₦45,000") and is_trusted(team, "Ada")
+    tab.click("Take back Bisi's place")
+    tab.click("Take it back")
+    expect tab.is_visible("You owe ₦30,000") and not is_trusted(team, "Ada")
+
+    tab.click("Efe: No-show")
+    expect team.roster(wedding) == ["Ada: unmarked", "Chidi: Came", "Dayo: No-show", "Efe: No-show"]
+  })
+}
+
+test "what another caterer does while the question is open stays" with test_tabs {
+  play(() => {
+    (team, wedding) = half_marked()
+    (kemi, _) = invited("Kemi", :caterer)
+    tab = team.caterer.open_tab("/parties/{wedding}")
+    tab.click("Mark the rest as Came")
+    kemi.send(Server.attendance.set_mark(team.place_of(wedding, "Efe"), :no_show))
+    kemi.send(Server.attendance.set_mark(team.place_of(wedding, "Dayo"), none))
+    wait(each(0s, 10s))
+    tab.click("Mark as Came")
+    expect team.roster(wedding)
+      == ["Ada: unmarked", "Chidi: Came", "Dayo: unmarked", "Efe: No-show"]
+    expect tab.is_visible("Marked 1 place as Came. Marks made in the meantime were kept.")
+  })
+}
+
+test "the server skips a lapsed yes and a repeat by itself, and refuses another party's place" {
+  play(() => {
+    (team, wedding) = half_marked()
+    naming = team.party(plan("Naming", 7), ["Ada"])
+    ids = ["Ada", "Chidi", "Chidi", "Dayo"].map(it => team.place_of(wedding, it).value.id)
+    other = team.place(naming).value.id
+    expect team.caterer.send(Server.attendance.mark_rest(wedding, ids + [other])) fails e
+      and e.kind is :not_found
+    expect team.caterer.send(Server.attendance.mark_rest(naming, [other])) fails e
+      and e.message == "You can mark who came once the party has begun."
+    expect team.caterer.send(Server.attendance.mark_rest(wedding, ids)) == 1
+    expect team.roster(wedding)
+      == ["Ada: unmarked", "Chidi: Came", "Dayo: No-show", "Efe: unmarked"]
   })
 }

@@ -1,6 +1,7 @@
 // The day of a wedding on Saturday 6 March, 12pm to 6pm, for which Ada is booked.
+import calls { CallError }
 import test_tabs { css }
-import server/scenarios { checkpoint, kill, move_clock, start, wait }
+import server/scenarios { TestClient, checkpoint, kill, move_clock, start, wait }
 import ./attendance { Turnout }
 import ./bookings
 import ./contacts { wedding_with_numbers }
@@ -343,5 +344,49 @@ test "a place that was offered back to its sponsor returns with its note and tha
       team.take_back(wedding, "Ada")
       expect team.place(wedding).value == before
     }
+  })
+}
+
+// ## Who may, and when
+
+fn expect_refusals(team: Team, user: TestClient, wedding: Str, is_right: fn(CallError) -> Bool) {
+  seen = team.place(wedding)
+  expect user.send(Server.late_steps.came_instead(seen)) fails e and is_right(e)
+  expect user.send(Server.late_steps.call_in(wedding, team.id("Dayo"))) fails e and is_right(e)
+  expect user.send(Server.late_steps.reserves(wedding)) fails e and is_right(e)
+  expect user.send(Server.late_steps.take_back(seen)) fails e and is_right(e)
+  expect user.send(Server.attendance.mark_rest(wedding, [seen.value.id])) fails e and is_right(e)
+}
+
+fn expect_closed_to_servers(team: Team, wedding: Str) {
+  for name in ["Ada", "Bisi", "Dayo"] {
+    expect_refusals(team, team.client(name), wedding, e => e.kind is :forbidden)
+  }
+}
+
+test "a server can never do any of this, and nobody can at a party that's called off"
+    with test_tabs {
+  play(() => {
+    (team, wedding) = wedding_team()
+    bisi_accepts(team, wedding)
+    expect_closed_to_servers(team, wedding)
+    move_clock(until_noon + 30m)
+    expect_closed_to_servers(team, wedding)
+    team.came_instead(wedding, of: "Ada")
+    expect_closed_to_servers(team, wedding)
+
+    calling_off = Server.parties.call_off(seen_party(team.caterer, wedding))
+    expect team.caterer.send(calling_off) fails e
+      and e.message.starts_with("Someone has been marked")
+    team.take_back(wedding, "Bisi")
+    team.caterer.send(calling_off)
+    expect_refusals(
+      team,
+      team.caterer,
+      wedding,
+      e => e.message == "That party has been called off.",
+    )
+    expect_closed_to_servers(team, wedding)
+    expect team.caterer.open_tab("/parties/{wedding}").count(css("main button")) == 0
   })
 }

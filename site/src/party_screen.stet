@@ -6,6 +6,7 @@ import ../../share/lagos
 import ../../src/parties { Roster, Summary }
 import ./call_in_dialog { CallInDialog }
 import ./layout { Shell }
+import ./mark_rest { MarkRestButton }
 import ./news_list { NewsList }
 import ./party_parts { Facts, Tally }
 import ./picker { BookingForm }
@@ -71,6 +72,7 @@ view DayTools(roster: Roster) {
 
   <div class="row day-tools">
     <button on.click={@is_calling = true}><Icon name={icons.phone}/>"Call someone in"</button>
+    <MarkRestButton party_id={roster.summary.party.id} places={roster.places}/>
   </div>
   if @is_calling {
     <CallInDialog party_id={roster.summary.party.id} on.close={@is_calling = false}/>
