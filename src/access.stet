@@ -88,7 +88,8 @@ pub type Tie = holder | stand_in | sponsor
 spec fn is_fit_for(place: PlaceView, reader_id: Str) -> Bool {
   place.holder.id == reader_id
     or ((place.offer is none or place.offer?.stand_in.id == reader_id)
-      and (place.sponsor?.id == reader_id or (place.sponsor is none and place.mark is none and place.late_step is none)))
+      and (place.sponsor?.id == reader_id
+        or (place.sponsor is none and place.mark is none and place.late_step is none)))
 }
 
 pub fn places_of(db: State, subject: Subject, tie: Tie, now: Moment) -> List<PlaceView> {

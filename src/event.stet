@@ -2,7 +2,17 @@
 import server/store
 
 pub type PartyStep = changed | called_off
-pub type PersonStep = booked | removed | came | no_show | unmarked | freed_as_sponsor | sponsor_again | called_in | call_in_taken_back
+
+pub type PersonStep =
+  | booked
+  | removed
+  | came
+  | no_show
+  | unmarked
+  | freed_as_sponsor
+  | sponsor_again
+  | called_in
+  | call_in_taken_back
 
 pub type HandoverStep =
   | offered

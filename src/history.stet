@@ -50,7 +50,8 @@ pub fn note_holder(edit db: State, edit tx: Tx, saved: Place, step: PersonStep) 
 pub fn note_handover(edit db: State, edit tx: Tx, saved: Place, step: HandoverStep, to_id: Text) {
   Place { party_id, holder_id, .. } = saved
   add(edit db, edit tx, party_id, :between(step, holder_id, to_id), [holder_id, to_id])
-  if step is (:approved | :handed_over | :rebooked | :came_instead) and saved.sponsor_id is some(id) {
+  if step is (:approved | :handed_over | :rebooked | :came_instead)
+      and saved.sponsor_id is some(id) {
     add(edit db, edit tx, party_id, :to_person(:freed_as_sponsor, id), [id])
   }
 }
@@ -107,8 +108,7 @@ fn person_text(step: PersonStep, who: Mention) -> Text {
     :unmarked => "The caterer cleared the mark for {who.later}."
     :freed_as_sponsor =>
       "The place changed hands again, so it no longer counts for {who.later} as a sponsor."
-    :sponsor_again =>
-      "The caterer took back a change of hands, so the place counts for {who.later} as a sponsor again."
+    :sponsor_again => "The caterer took back a change of hands, so the place counts for {who.later} as a sponsor again."
     :call_in_taken_back => "The caterer took back calling {who.later} in, so that place is removed."
     :called_in => "The caterer called {who.later} in."
   }

@@ -14,7 +14,8 @@ pub data Offer { stand_in_id: Text, note: Note, is_accepted: Bool = false }
 // and mailed, and each begins with an offer, so this limits all that a server can pile up.
 pub const most_offers = 10
 
-// How a place got its holder after reporting time. It keeps what taking the step back has to restore.
+// How a place got its holder after reporting time. It keeps what taking the step back has to
+// restore.
 pub type LateStep = came_instead(earlier_sponsor_id: Text?, note: Note) | called_in
 
 pub data Place {
@@ -28,9 +29,10 @@ pub data Place {
   offer: Offer? = none,
   mark: Mark? = none,
   late_step: LateStep? = none,
-} where offer?.stand_in_id != holder_id
-  and (late_step is none or (mark == :came and offer is none and sponsor_id != holder_id))
-  and (late_step is none or (sponsor_id is none) == (late_step == :called_in))
+}
+  where offer?.stand_in_id != holder_id
+    and (late_step is none or (mark == :came and offer is none and sponsor_id != holder_id))
+    and (late_step is none or (sponsor_id is none) == (late_step == :called_in))
 
 pub fn Place.passed_to(self, stand_in_id: Str) -> Place {
   claim result.holder_id == stand_in_id and result.sponsor_id == @holder_id
@@ -40,16 +42,21 @@ pub fn Place.passed_to(self, stand_in_id: Str) -> Place {
 
 // The same place, once the stand-in of its lapsed handover has come instead.
 pub fn Place.filled_by(self, lapsed: Offer) -> Place {
-  Place { ..@passed_to(lapsed.stand_in_id), mark: :came, late_step: :came_instead(@sponsor_id, lapsed.note) }
+  Place {
+    ..@passed_to(lapsed.stand_in_id),
+    mark: :came,
+    late_step: :came_instead(@sponsor_id, lapsed.note),
+  }
 }
 
 // The place as it was before its late step. One that was called in didn't exist.
 pub fn Place.taken_back(self) -> Place? {
   require @late_step is not none
 
-  (some(:came_instead(sponsor_id, note)), some(holder_id)) = (@late_step, @sponsor_id) else return none
+  (some(:came_instead(sponsor_id, note)), some(holder_id)) =
+    (@late_step, @sponsor_id) else return none
   offer = Offer { stand_in_id: @holder_id, note, is_accepted: true }
-  Place { party_id: @party_id, holder_id, sponsor_id, offer }
+  Place { ..self, holder_id, sponsor_id, offer, mark: none, late_step: none }
 }
 
 // The same place, with any offer waiting for the stand-in again.

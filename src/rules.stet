@@ -173,7 +173,9 @@ pub inline fn offers_are_fair(before: State, after: State, tx: Tx) -> Bool {
 pub inline fn offers_are_in_time(before: State, after: State, tx: Tx) -> Bool {
   after.places.all_changes(before.places, (_, was, now_is) => {
     later = now_is else return true
-    later.offer == was?.offer or stage(before, later, tx) == :upcoming or is_late_change(was, now_is)
+    later.offer == was?.offer
+      or stage(before, later, tx) == :upcoming
+      or is_late_change(was, now_is)
   })
 }
 
@@ -316,7 +318,8 @@ pub inline fn late_steps_are_told(before: State, after: State) -> Bool {
   after.places.all_changes(before.places, (_, was, now_is) => match (was, now_is) {
     _ if not is_late_change(was, now_is) => true
     (none, some(place)) => tells_one(before, after, place.party_id, :called_in, place.holder_id)
-    (some(place), none) => tells_one(before, after, place.party_id, :call_in_taken_back, place.holder_id)
+    (some(place), none) =>
+      tells_one(before, after, place.party_id, :call_in_taken_back, place.holder_id)
     (some(earlier), some(later)) => {
       (party_id, from, to) = (later.party_id, earlier.holder_id, later.holder_id)
       (step, sponsor_step, sponsor_id) = if is_late_step(was, now_is) {
@@ -329,14 +332,26 @@ pub inline fn late_steps_are_told(before: State, after: State) -> Bool {
         line.what == :between(step, from, to) and line.told.has(from) and line.told.has(to)
       })
 
-      are_both_told and (sponsor_id is not some(id) or tells_one(before, after, party_id, sponsor_step, id))
+      are_both_told
+        and (sponsor_id is not some(id) or tells_one(before, after, party_id, sponsor_step, id))
     }
     (none, none) => true
   })
 }
 
-inline fn tells_one(before: State, after: State, party_id: Str, step: PersonStep, id: Text) -> Bool {
-  is_recorded(before, after, party_id, line => line.what == :to_person(step, id) and line.told.has(id))
+inline fn tells_one(
+  before: State,
+  after: State,
+  party_id: Str,
+  step: PersonStep,
+  id: Text,
+) -> Bool {
+  is_recorded(
+    before,
+    after,
+    party_id,
+    line => line.what == :to_person(step, id) and line.told.has(id),
+  )
 }
 
 fn is_told_to_all(line: Event, db: State, party_id: Str) -> Bool {

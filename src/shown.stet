@@ -28,8 +28,8 @@ pub data OfferView { stand_in: Named, note: Text, is_accepted: Bool }
 
 // This leaves out the earlier sponsor, whom the holder and their sponsor aren't told of.
 pub table LateStepView | label: Str {
-  came_instead | "Came instead"
-  called_in | "Called in"
+  came_instead         | "Came instead"
+  called_in            | "Called in"
 }
 
 // A mutation is passed this back, and refuses if any of it has changed. So it has all that a

@@ -125,7 +125,9 @@ pub fn Team.roster(self, party_id: Str) -> List<Text> {
   })
 }
 
-pub fn Team.turnout(self, name: Str) -> Turnout { @caterer.send(Server.records.get(@id(name))).turnout }
+pub fn Team.turnout(self, name: Str) -> Turnout {
+  @caterer.send(Server.records.get(@id(name))).turnout
+}
 
 // Whether each of their last stand-ins came.
 pub fn Team.results(self, name: Str) -> List<Bool> {

@@ -21,12 +21,18 @@ pub view CallInDialog(party_id: Text, on.close) {
       <p>"Add them when they arrive. They get a new place, marked Came."</p>
     </hgroup>
     if @reserves.failure is some(error) { <p class="alert danger">{error.message}</p> }
-    <DataTable table={@table} label="Free servers" empty="Nobody else on the list is free at that time.">
+    <DataTable
+      table={@table}
+      label="Free servers"
+      empty="Nobody else on the list is free at that time."
+    >
       view cell(reserve, field) {
         person = reserve.candidate.person
         match field {
           "candidate.person.name" => <strong class="name">{person.name}</strong>
-          "candidate.turnout.came" => <span class="turnout">{turnout_text(reserve.candidate.turnout)}</span>
+          "candidate.turnout.came" => <span class="turnout">
+            {turnout_text(reserve.candidate.turnout)}
+          </span>
           "phone" => <PhoneLink name={person.name} phone={reserve.phone}/>
           else => <button
             aria-label="Add {person.name}"

@@ -27,14 +27,23 @@ pub view TakeBackButton(place: PlaceView) {
 
     name = place.holder.name
     (question, detail) = match place.sponsor {
-      some(sponsor) => ("Take back that {name} came instead?", "The place returns to {sponsor.name}, unmarked.")
+      some(sponsor) =>
+        ("Take back that {name} came instead?", "The place returns to {sponsor.name}, unmarked.")
       none => ("Take back calling {name} in?", "Their place is removed, with its mark and its pay.")
     }
 
-    if await dialog.confirm(question, detail, accept: "Take it back", decline: "Keep it", is_destructive: true) {
+    if await dialog.confirm(
+      question,
+      detail,
+      accept: "Take it back",
+      decline: "Keep it",
+      is_destructive: true,
+    ) {
       await Server.late_steps.take_back(@decision.seen)
     }
   }
 
-  <button aria-label="Take back {place.holder.name}'s place" on.click={take_back()}>"Take back"</button>
+  <button aria-label="Take back {place.holder.name}'s place" on.click={take_back()}>
+    "Take back"
+  </button>
 }

@@ -25,14 +25,17 @@ pub view MarkRestButton(party_id: Text, places: List<PlaceView>) {
   }
 
   if not @rest.is_empty() {
-    <button class="primary" on.click={mark_rest()}><Icon name={icons.check_check}/>"Mark the rest as Came"</button>
+    <button class="primary" on.click={mark_rest()}>
+      <Icon name={icons.check_check}/>"Mark the rest as Came"
+    </button>
   }
   if skipping_text(@skipped) is some(text) { <p class="skipped muted">{text}</p> }
 }
 
 fn skipping_text(skipped: [PlaceView]) -> Text? {
   if skipped.is_empty() { return none }
-  pairs = skipped.filter_map(it => it.offer.map(offer => "{it.holder.name} or {offer.stand_in.name}"))
+  pairs =
+    skipped.filter_map(it => it.offer.map(offer => "{it.holder.name} or {offer.stand_in.name}"))
   places = skipped.size.with_noun("place", "places")
   "Marking the rest skips {places} whose accepted handover lapsed. Say which of the two came: {pairs.join("; ")}."
 }

@@ -45,7 +45,9 @@ view Pay(summary: Summary) {
     <strong>"You owe {lagos.naira(party.pay * came)}"</strong>
     <span>"{came} came, at {lagos.naira(party.pay)} each."</span>
     if to_mark > 0 {
-      <span>"{to_mark.with_noun("unmarked place isn't", "unmarked places aren't")} counted yet."</span>
+      <span>
+        "{to_mark.with_noun("unmarked place isn't", "unmarked places aren't")} counted yet."
+      </span>
     }
   </p>
 }

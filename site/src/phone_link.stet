@@ -9,6 +9,8 @@ pub view PhoneLink(name: Str, phone: Str) {
       {phone}
     </a>
   } else {
-    <span class="phone muted">{if phone.is_blank() { "No number" } else { phone }}</span>
+    <span class="phone muted">
+      {if phone.is_blank() { "No number" } else { phone }}
+    </span>
   }
 }

@@ -21,14 +21,18 @@ pub view RosterRow(place: PlaceView, phones: Map<Text, Text>) {
       <Number person={place.holder} phones={phones}/>
     </div>
     if place.sponsor is some(sponsor) {
-      <p class="tie"><span>"Sent by {sponsor.name}"</span><Number person={sponsor} phones={phones}/></p>
+      <p class="tie">
+        <span>"Sent by {sponsor.name}"</span><Number person={sponsor} phones={phones}/>
+      </p>
     }
     if place.offer is some(offer) and offer_status(place) is some(status) {
       <p class="tie"><span>{status}</span><Number person={offer.stand_in} phones={phones}/></p>
     }
     if place.party.stage is :upcoming { <ApprovalButtons place={place}/> }
     if place.late_step is some(step) {
-      <span class="late"><span class="badge success">{step.label}</span><TakeBackButton place={place}/></span>
+      <span class="late">
+        <span class="badge success">{step.label}</span><TakeBackButton place={place}/>
+      </span>
     } else if place.party.stage is :begun {
       <MarkButtons place={place}/>
       <CameInsteadButton place={place}/>
