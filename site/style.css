@@ -118,16 +118,24 @@ main > .facts { margin-block: -.75rem 2.25rem }
 .party-links small { color: var(--muted-foreground) }
 .pay { display: flex; flex-wrap: wrap; align-items: baseline; gap: .1rem .5rem; padding: .8rem 1rem; border-radius: var(--radius); background: var(--selected) }
 .pay strong { flex-basis: 100%; font: 700 1.4rem var(--font-heading) }
-.roster > li { flex-wrap: wrap; align-items: center; row-gap: .1rem }
-.roster > li > .who { flex: 1 1 0; display: grid; justify-items: start; overflow-wrap: anywhere }
-.roster .tie { order: 1; flex: 1 0 100%; display: flex; flex-wrap: wrap; align-items: center; gap: 0 .6rem; margin: 0; font-size: .875rem; color: var(--muted-foreground); overflow-wrap: anywhere }
-.roster .instead { order: 2 }
+.roster > li { flex-wrap: wrap; align-items: center; gap: .1rem .75rem }
+.roster > li > .who { flex: 1 1 0; min-width: 0; display: grid; justify-items: start; overflow-wrap: anywhere }
+.roster .tie { order: 1; flex: 1 0 100%; display: flex; flex-wrap: wrap; align-items: center; gap: 0 .6rem; margin: 0; padding-inline-start: .6rem; border-inline-start: 2px solid var(--border); font-size: .875rem; color: var(--muted-foreground); overflow-wrap: anywhere }
+.roster .instead { order: 2; margin-top: .3rem }
 .skipped { flex-basis: 100%; margin: 0; font-size: .875rem }
 dialog.call-in { width: 42rem }
-.phone { display: inline-flex; align-items: center; gap: .3rem; min-height: 1.75rem; font-size: .875rem; white-space: nowrap }
+.call-in > header h2 { margin: 0 }
+.phone { display: inline-flex; align-items: center; gap: .3rem; min-height: 1.75rem; font-size: .875rem }
+.phone svg { flex: none }
+span.phone { font-style: italic }
+.late { display: inline-flex; align-items: center; gap: .4rem }
 @media (max-width: 40rem) {
-  .roster > li > :is(.marks, .row) { order: 1; flex: 1 0 100% }
-  .roster > li > :is(.marks, .row) button { flex: 1 }
+  /* A plain place takes one line, with its buttons in a column down the right. */
+  .roster > li { column-gap: .5rem; padding-block: .4rem }
+  .roster > li > .avatar { display: none }
+  .roster .marks button { padding-inline: .55rem }
+  .roster > li > .row { order: 2; flex: 1 0 100%; margin-top: .3rem }
+  .roster > li > .row button, .roster .instead, .day-tools > button { flex: 1 }
 }
 .holder { color: inherit; font-weight: 600; text-decoration: none }
 .holder:hover { text-decoration: underline }

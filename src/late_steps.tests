@@ -51,7 +51,8 @@ test "a stand-in who came instead holds the place, and counts for whoever asked"
     since = checkpoint()
     tab.click("Bisi came instead of Ada")
     expect team.roster(wedding) == ["Bisi sent by Ada: Came"]
-    expect tab.texts(css(".roster .badge")) == ["Came instead"] and tab.count(css(".marks")) == 0
+    expect tab.texts(css(".roster .badge")) == ["Came instead", "Came"]
+      and tab.count(css(".marks")) == 0
     expect tab.is_visible("You owe ₦15,000")
     expect team.turnout("Bisi") == Turnout { came: 1, missed: 0 }
       and team.turnout("Ada") == no_turnout
@@ -174,7 +175,8 @@ test "the caterer calls in someone who is free, and a no-show stays one" with te
     tab.click("Add Dayo")
     expect team.roster(wedding) == ["Ada: No-show", "Dayo: Came", "Efe: Came"]
     expect tab.is_visible("3 places") and tab.is_visible("You owe ₦30,000")
-    expect tab.texts(css(".roster .badge")) == ["Called in"] and not tab.is_visible("Dayo: No-show")
+    expect tab.texts(css(".roster .badge")) == ["Called in", "Came"]
+      and not tab.is_visible("Dayo: No-show")
     expect team.turnout("Dayo") == Turnout { came: 1, missed: 0 }
     expect team.mark_one(wedding, "Dayo", each(some(Mark.no_show), none)) fails e
       and e.message == locked

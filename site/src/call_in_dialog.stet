@@ -11,15 +11,17 @@ pub view CallInDialog(party_id: Text, on.close) {
     data_table.column("candidate.person.name", "Name", cell_class: "wrap"),
     data_table.column("candidate.turnout.came", "Turnout", searchable: false),
     data_table.column("phone", "Phone", sortable: false),
-    data_table.actions_column("Actions"),
+    data_table.column("add", "Arrived?", cell_class: "card-top", has_data: false),
   ]
   live table = data_table.table(@reserves, it => it.candidate.person.id, @columns)
 
   <dialog.Dialog aria-label="Calling someone in" class="call-in" on.close={on.close()}>
-    <hgroup>
+    // The list may be long, so the way out is above it.
+    <header class="row">
       <h2>"Who is free?"</h2>
-      <p>"Add them when they arrive. They get a new place, marked Came."</p>
-    </hgroup>
+      <button class="end" on.click={on.close()}>"Close"</button>
+    </header>
+    <p class="muted">"Add them when they arrive. They get a new place, marked Came."</p>
     if @reserves.failure is some(error) { <p class="alert danger">{error.message}</p> }
     <DataTable
       table={@table}
@@ -46,6 +48,5 @@ pub view CallInDialog(party_id: Text, on.close) {
         }
       }
     </DataTable>
-    <footer><button type="button" on.click={on.close()}>"Close"</button></footer>
   </dialog.Dialog>
 }

@@ -31,9 +31,11 @@ view PartyScreen(id: Text) at "/parties/{id}" in Shell {
   <PartyHeader summary={@summary}/>
   <Facts party={@party}/>
   if @party.stage is :called_off { <p class="alert warning">"This party was called off."</p> }
-  if @party.stage is :begun { <Pay summary={@summary}/> }
   <div class="with-aside">
-    <div class="groups"><Places roster={@roster}/></div>
+    <div class="groups">
+      if @party.stage is :begun { <Pay summary={@summary}/> }
+      <Places roster={@roster}/>
+    </div>
     <aside><NewsList title="History" news={@roster.news} names_party={false}/></aside>
   </div>
 }
@@ -41,7 +43,7 @@ view PartyScreen(id: Text) at "/parties/{id}" in Shell {
 view Pay(summary: Summary) {
   Summary { party, came, to_mark, .. } = summary
 
-  <p class="pay">
+  <div class="pay">
     <strong>"You owe {lagos.naira(party.pay * came)}"</strong>
     <span>"{came} came, at {lagos.naira(party.pay)} each."</span>
     if to_mark > 0 {
@@ -49,7 +51,7 @@ view Pay(summary: Summary) {
         "{to_mark.with_noun("unmarked place isn't", "unmarked places aren't")} counted yet."
       </span>
     }
-  </p>
+  </div>
 }
 
 view Places(roster: Roster) {
@@ -105,7 +107,7 @@ view PartyHeader(summary: Summary) {
       <a class="button" href="/parties/{@party.id}/edit">"Edit"</a>
     }
     if @party.stage is not :called_off and summary.came + summary.missed == 0 {
-      <button class="ghost" on.click={call_off()}>"Call off"</button>
+      <button on.click={call_off()}>"Call off"</button>
     }
   </header>
 }

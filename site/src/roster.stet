@@ -9,7 +9,7 @@ import ../../src/shown { Named, PlaceView }
 import ./approvals { ApprovalButtons }
 import ./tickets { offer_status }
 import ./late_buttons { CameInsteadButton, TakeBackButton }
-import ./marks { MarkButtons }
+import ./marks { MarkBadge, MarkButtons }
 import ./phone_link { PhoneLink }
 import ./picker { ServerPicker }
 
@@ -18,6 +18,7 @@ pub view RosterRow(place: PlaceView, phones: Map<Text, Text>) {
     <Avatar name={place.holder.name}/>
     <div class="who">
       <a class="holder" href="/people/{place.holder.id}">{place.holder.name}</a>
+      if place.late_step is some(step) { <span class="badge primary">{step.label}</span> }
       <Number person={place.holder} phones={phones}/>
     </div>
     if place.sponsor is some(sponsor) {
@@ -29,10 +30,8 @@ pub view RosterRow(place: PlaceView, phones: Map<Text, Text>) {
       <p class="tie"><span>{status}</span><Number person={offer.stand_in} phones={phones}/></p>
     }
     if place.party.stage is :upcoming { <ApprovalButtons place={place}/> }
-    if place.late_step is some(step) {
-      <span class="late">
-        <span class="badge success">{step.label}</span><TakeBackButton place={place}/>
-      </span>
+    if place.late_step is not none {
+      <span class="late"><MarkBadge mark={place.mark}/><TakeBackButton place={place}/></span>
     } else if place.party.stage is :begun {
       <MarkButtons place={place}/>
       <CameInsteadButton place={place}/>
