@@ -4,9 +4,10 @@ import calls { Edit, Seen }
 import random { Rng }
 import server/scenarios { move_clock }
 import ./account { signed_in }
-import ./attendance
+import ./attendance { Turnout }
 import ./bookings
 import ./handovers
+import ./late_steps
 import ./main { play }
 import ./parties { Plan, plan, seen_party }
 import ./party { Naira }
@@ -21,23 +22,27 @@ const names: List<Text> = ["Ada", "Bisi", "Chidi", "Dayo", "Efe"]
 // Who has to take each kind of step, and how often it's tried.
 type Actor = caterer | holder | stand_in
 
-table Kind   | actor: Actor | weight: Int {
-  add_party  | :caterer     | 2
-  move_party | :caterer     | 3
-  edit_party | :caterer     | 1
-  call_off   | :caterer     | 1
-  book       | :caterer     | 5
-  take_off   | :caterer     | 1
-  admit      | :caterer     | 3
-  mark       | :caterer     | 3
-  give_to    | :caterer     | 2
-  remove     | :caterer     | 1
-  offer      | :holder      | 12
-  withdraw   | :holder      | 2
-  accept     | :stand_in    | 12
-  decline    | :stand_in    | 2
-  approve    | :caterer     | 12
-  refuse     | :caterer     | 2
+table Kind     | actor: Actor | weight: Int {
+  add_party    | :caterer     | 2
+  move_party   | :caterer     | 3
+  edit_party   | :caterer     | 1
+  call_off     | :caterer     | 1
+  book         | :caterer     | 5
+  take_off     | :caterer     | 1
+  admit        | :caterer     | 3
+  mark         | :caterer     | 3
+  give_to      | :caterer     | 2
+  remove       | :caterer     | 1
+  offer        | :holder      | 12
+  withdraw     | :holder      | 2
+  accept       | :stand_in    | 12
+  decline      | :stand_in    | 2
+  approve      | :caterer     | 12
+  refuse       | :caterer     | 2
+  came_instead | :caterer     | 6
+  call_in      | :caterer     | 1
+  take_back    | :caterer     | 4
+  mark_rest    | :caterer     | 1
 }
 
 // Times are in hours since March began. `party` and `place` are positions in the model's lists.
@@ -51,16 +56,27 @@ data Job {
   stand_in: Text? = none,
   is_accepted: Bool = false,
   mark: Mark? = none,
+  is_late: Bool = false,
 }
 
 // ## The model
 
-data Model { now: Int, listed: Set<Text>, slots: List<Slot>, jobs: List<Job> }
+data Model {
+  now: Int,
+  listed: Set<Text>,
+  slots: List<Slot>,
+  jobs: List<Job>,
+  replaced: Map<(Int, Text), Job> = Map(),  // by the party, and whoever came instead
+}
 
 fn Slot.is_move_from(self, was: Slot) -> Bool { (@from, @until) != (was.from, was.until) }
 
 fn Model.is_to_come(self, party: Int) -> Bool {
   not @slots[party].is_called_off and @slots[party].from > @now
+}
+
+fn Model.has_begun(self, party: Int) -> Bool {
+  not @slots[party].is_called_off and @slots[party].from <= @now
 }
 
 fn Model.share_an_hour(self, party: Int, other: Int) -> Bool {
@@ -116,14 +132,52 @@ fn Model.after(self, step: Step) -> Model? {
       }
     }
     :admit => _ = next.listed.add(name)
-    :mark if not @slots[party].is_called_off and not @is_to_come(party) =>
-      next.jobs[place].mark = mark
+    :mark if @has_begun(party) and not @jobs[place].is_late => next.jobs[place].mark = mark
+    :came_instead | :call_in | :take_back | :mark_rest => next = try @after_late(step)
     :remove if @is_to_come(party) => _ = next.jobs.remove(place)
     _ if @is_to_come(party) => next.jobs[place] = try @job_after(step)
     else => return none
   }
 
   if next.jobs.any(it => next.jobs_during(it.holder, it.party) > 1) { none } else { next }
+}
+
+fn Model.after_late(self, step: Step) -> Model? {
+  Step { kind, party, place, name, .. } = step
+  if not @has_begun(party) { return none }
+
+  var next = copy self
+  job = @jobs[place]
+  stand_in = job.stand_in else ""
+  match kind {
+    :came_instead if job.is_accepted and job.mark is none and @is_free(stand_in, party) => {
+      next.replaced[(party, stand_in)] = job
+      next.jobs[place] = Job {
+        party,
+        holder: stand_in,
+        sponsor: job.holder,
+        mark: :came,
+        is_late: true,
+      }
+    }
+    :call_in if @is_free(name, party) =>
+      next.jobs.push(Job { party, holder: name, mark: :came, is_late: true })
+    :take_back if job.is_late => match next.replaced.swap_remove((party, job.holder)) {
+      some(earlier) if @is_free(earlier.holder, party) => next.jobs[place] = earlier
+      some(_) => return none
+      none => _ = next.jobs.remove(place)
+    }
+    :mark_rest => {
+      for edit other in next.jobs {
+        if other.party == party and other.mark is none and not other.is_accepted {
+          other.mark = :came
+        }
+      }
+    }
+    else => return none
+  }
+
+  next
 }
 
 fn Model.job_after(self, step: Step) -> Job? {
@@ -168,6 +222,12 @@ fn Model.lines_for(self, name: Str, step: Step) -> Int {
   asked_again + if is_due_or_asked or jobs.any(it => it.sponsor == name) { 1 } else { 0 }
 }
 
+// A yes is usually settled within the hour, so few would lapse if the clock never jumped.
+fn Model.hours_until_a_lapse(self) -> Int? {
+  waiting = @jobs.filter(it => it.is_accepted and @is_to_come(it.party))
+  waiting.map(it => @slots[it.party].from - @now).min()
+}
+
 // Few steps are allowed by chance, so this often draws again.
 fn Model.next_step(self, edit dice: Rng) -> Step {
   for _ in 0..20 * dice.below(3) {
@@ -182,7 +242,7 @@ fn Model.next_step(self, edit dice: Rng) -> Step {
 fn Model.draw_step(self, edit dice: Rng) -> Step {
   kinds = Kind.all.flat_map(it => List.filled(it.weight, it))
   kind = kinds[dice.below(kinds.size)]
-  place = @jobs.size - 1 - dice.below(if kind is :mark { @jobs.size } else { min(5, @jobs.size) })
+  place = @draw_place(kind, edit dice)
   (anyone, from) = ((names + ["caterer"])[dice.below(names.size + 1)], @now + dice.below(9))
   is_about_party =
     kind is (:call_off | :book) or (kind is (:move_party | :edit_party) and dice.below(2) == 0)
@@ -200,6 +260,17 @@ fn Model.draw_step(self, edit dice: Rng) -> Step {
   }
 }
 
+fn Model.draw_place(self, kind: Kind, edit dice: Rng) -> Int {
+  if kind is :came_instead and dice.below(4) > 0 {
+    if @jobs.find_last_where(it => it.is_accepted and @has_begun(it.party)) is some(place) {
+      return place
+    }
+  }
+
+  is_on_the_day = kind is (:mark | :came_instead | :call_in | :take_back | :mark_rest)
+  @jobs.size - 1 - dice.below(if is_on_the_day { @jobs.size } else { min(5, @jobs.size) })
+}
+
 // ## The server
 
 data Real { team: Team, party_ids: List<Text> }
@@ -212,6 +283,7 @@ fn Real.job_of(self, place: PlaceView) -> Job {
     stand_in: place.offer?.stand_in.name,
     is_accepted: place.offer?.is_accepted == true,
     mark: place.mark,
+    is_late: place.late_step is not none,
   }
 }
 
@@ -253,6 +325,11 @@ fn Real.send(edit self, step: Step, job: Job) {
     :decline => user.send(Server.handovers.decline(@seen(job)))
     :approve => user.send(Server.handovers.approve(@seen(job)))
     :refuse => user.send(Server.handovers.refuse(@seen(job)))
+    :came_instead => user.send(Server.late_steps.came_instead(@seen(job)))
+    :call_in => user.send(Server.late_steps.call_in(party_id, id))
+    :take_back => user.send(Server.late_steps.take_back(@seen(job)))
+    :mark_rest =>
+      _ = user.send(Server.attendance.mark_rest(party_id, @places_at(step.party).map(it => it.id)))
   }
 }
 
@@ -283,6 +360,14 @@ fn Real.expect_agreement(self, model: Model, party: Int, name: Str) {
     expect free.map(it => it.person.name) == names.filter(it => model.is_free(it, party))
   }
 
+  if model.has_begun(party) {
+    free = @team.caterer.send(Server.late_steps.reserves(@party_ids[party]))
+    expect free.map(it => it.candidate.person.name) == names.filter(it => model.is_free(it, party))
+  }
+
+  marks = model.jobs.filter(it => it.holder == name).filter_map(it => it.mark)
+  expect @team.turnout(name)
+    == Turnout { came: marks.count(it => it == :came), missed: marks.count(it => it == :no_show) }
   if not model.listed.has(name) { return }
   mine = @team.client(name).send(Server.places.mine())
   current = model.jobs.filter(it => model.slots[it.party].until > model.now)
@@ -309,7 +394,7 @@ test "the server allows just what the model does, and ends up the same" with sce
     }
 
     var saved = Set<Kind>()
-    for turn in 1..=400 {
+    for turn in 1..=500 {
       step = model.next_step(edit dice)
       if model.after(step) is some(next) {
         real.take_step(model, step)
@@ -322,8 +407,9 @@ test "the server allows just what the model does, and ends up the same" with sce
 
       real.expect_agreement(model, step.party, step.name)
       if turn % 15 == 0 {
-        move_clock(1h)
-        model.now += 1
+        hours = if turn % 30 == 0 { model.hours_until_a_lapse() else 1 } else { 1 }
+        move_clock(1h * hours)
+        model.now += hours
       }
     }
 
