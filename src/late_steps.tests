@@ -329,6 +329,19 @@ test "a place doesn't return to someone who is busy or off the list" {
   })
 }
 
+test "a late step stays as it is while the clock is set back before the party" {
+  play(() => {
+    (team, wedding) = twice_passed()
+    team.came_instead(wedding, of: "Chidi")
+    move_clock(0h - 1h)
+    expect team.take_back(wedding, "Bisi") fails e and e.message == too_early
+    expect team.mark(wedding, none) fails e and e.message == too_early
+    expect team.caterer.send(Server.bookings.give_to(team.place(wedding), team.id("Dayo"))) fails e
+      and e.message == "It's too late for that, since the party has begun."
+    expect team.roster(wedding) == ["Bisi sent by Chidi: Came"]
+  })
+}
+
 test "a place that was offered back to its sponsor returns with its note and that sponsor" {
   play(() => {
     (team, wedding) = wedding_team()

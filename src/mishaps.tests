@@ -1,12 +1,14 @@
 // What happens between people: two acting at once, a bad network, and a server that crashes.
 import tasks
 import test_tabs { css }
-import server/scenarios { kill, start, wait }
+import server/scenarios { kill, move_clock, start, wait }
+import ./attendance
 import ./bookings
 import ./handovers
+import ./late_steps { bisi_accepts, until_noon, wedding_team }
 import ./main { play }
 import ./parties { plan }
-import ./people { account_of }
+import ./people { account_of, invited }
 import ./team { Team }
 
 with scenarios
@@ -106,5 +108,73 @@ test "an approval is saved once, even if the server crashes or its disk fails" {
     same_call.send(approving)
     expect team.holders(wedding) == ["Bisi"]
     expect team.caterer.send(Server.parties.get(wedding)).news.size == 4
+  })
+}
+
+// ## On the day
+
+test "coming instead races a no-show and a call-in, and nobody is blamed or paid wrongly" {
+  set_time_limit(5m)
+  play(() => {
+    ((team, wedding), (kemi, _)) = (wedding_team(), invited("Kemi", :caterer))
+    bisi_accepts(team, wedding)
+    move_clock(until_noon)
+    seen = team.place(wedding)
+    racing = [
+      team.caterer.new_call(Server.late_steps.came_instead(seen)),
+      kemi.new_call(Server.attendance.set_mark(seen, :no_show)),
+      kemi.new_call(Server.late_steps.call_in(wedding, team.id("Bisi"))),
+    ]
+    won = simulate(only: [], () => tasks.map_index(3, i => racing[i].send().status() == 200))
+    expect won[1] != won[0] and won[2] != won[0]
+    expect team.roster(wedding)
+      == if won[0] { ["Bisi sent by Ada: Came"] } else { ["Ada: No-show", "Bisi: Came"] }
+  })
+}
+
+test "taking a step back races a call-in of the earlier holder, and just one happens" {
+  play(() => {
+    ((team, wedding), (kemi, _)) = (wedding_team(), invited("Kemi", :caterer))
+    bisi_accepts(team, wedding)
+    move_clock(until_noon)
+    team.came_instead(wedding, of: "Ada")
+    racing = [
+      team.caterer.new_call(Server.late_steps.take_back(team.place(wedding))),
+      kemi.new_call(Server.late_steps.call_in(wedding, team.id("Ada"))),
+    ]
+    won = simulate(only: [], () => tasks.map_index(2, i => racing[i].send().status() == 200))
+    expect won[0] != won[1]
+    expect team.roster(wedding)
+      == if won[0] { ["Ada: unmarked"] } else { ["Ada: Came", "Bisi sent by Ada: Came"] }
+  })
+}
+
+test "marking the rest races a no-show, and never replaces one that was saved" {
+  play(() => {
+    (team, (kemi, _)) = (Team(["Ada", "Bisi"]), invited("Kemi", :caterer))
+    wedding = team.party(plan("Wedding", 6), ["Ada", "Bisi"])
+    move_clock(until_noon)
+    ids = ["Ada", "Bisi"].map(name => team.place_of(wedding, name).value.id)
+    racing = [
+      team.caterer.new_call(Server.attendance.mark_rest(wedding, ids)),
+      kemi.new_call(Server.attendance.set_mark(team.place(wedding), :no_show)),
+    ]
+    won = simulate(only: [], () => tasks.map_index(2, i => racing[i].send().status() == 200))
+    expect won[0]
+    expect team.roster(wedding) == [if won[1] { "Ada: No-show" } else { "Ada: Came" }, "Bisi: Came"]
+  })
+}
+
+test "someone is called in once, whatever the network does" with test_tabs {
+  play(() => {
+    (team, wedding) = wedding_team()
+    move_clock(until_noon)
+    tab = team.caterer.open_tab("/parties/{wedding}")
+    tab.click("Call someone in")
+    tab.set_network(each(:lost_request(1), :lost_reply(1), :repeat(5s)))
+    tab.click("Add Dayo")
+    wait(45s)
+    expect tab.texts(css(".holder")) == ["Ada", "Dayo"] and tab.count(css(".call-in")) == 0
+    expect team.news("Dayo") == ["The caterer called you in."]
   })
 }
