@@ -4,8 +4,10 @@ import server/request_search
 import server/scenarios { anonymous, move_clock }
 import server/two_worlds
 import ./account { address_of, joined, signed_in }
+import ./attendance
 import ./bookings
 import ./contacts { Contact }
+import ./late_steps
 import ./main { play }
 import ./parties { plan }
 import ./people { account_of, invited }
@@ -81,8 +83,15 @@ test "another server can't tell what someone's phone number is" {
 // been sent can't be tried again.
 fn set_up_users(name: Str) -> Customer {
   // The test copies the first invitation and the first booking, and these work any number of times.
-  signed_in("caterer").send(Server.people.invite("new-{name}", address_of("new-{name}"), :server))
+  // The invitation is a caterer's, since the test would book a server or call them in.
+  office = signed_in("caterer")
+  office.send(Server.people.invite("new-{name}", address_of("new-{name}"), :caterer))
   _ = Team([]).party(plan("{name}'s feast", 9), [])
+
+  // Without these, it runs out of servers to give a place to, or to take off the list.
+  for spare in ["a-{name}", "b-{name}", "c-{name}"] {
+    office.send(Server.people.invite(spare, address_of(spare), :server))
+  }
 
   // A caterer is rightly mailed about both pairs, so her address mustn't look like one pair's data.
   (friend, partner) = ("friend-{name}", "partner-{name.first_bytes(1)}")
@@ -99,7 +108,13 @@ fn set_up_users(name: Str) -> Customer {
   _ = team.accept(offered_party(team, name, day: 8), friend)
 
   // This works any number of times.
+  (tea, dinner) = (lapsing_party(team, name, from: 18), lapsing_party(team, name, from: 19))
   team.mark(begun_party(team, name), none)
+
+  // These leave the first of each kind so that it can be sent again.
+  for id in [tea, dinner] { team.came_instead(id, of: name) }
+  for id in [dinner, tea] { team.take_back(id, friend) }
+  team.came_instead(dinner, of: name)
 
   Customer {
     ..as_customer(team, name),
@@ -118,9 +133,16 @@ fn set_up_search(name: Str) -> Customer {
   caterer.send(Server.people.take_off(account_of(caterer, spare)))
   caterer.send(Server.people.admit(account_of(caterer, spare), :server))
 
+  tea = lapsing_party(team, name, from: 18)
   lunch = begun_party(team, name)
   team.mark(lunch, :came)
   team.mark(lunch, none)
+  _ = caterer.send(Server.attendance.mark_rest(lunch, [team.place(lunch).value.id]))
+  team.mark(lunch, none)
+  team.call_in(lunch, friend)
+  team.take_back(lunch, friend)
+  team.came_instead(tea, of: name)
+  team.take_back(tea, friend)
 
   wedding = edited_party(team, name)
   team.client(name).send(Server.handovers.withdraw(accepted(team, wedding, friend)))
@@ -138,9 +160,20 @@ fn accepted(team: Team, party_id: Str, stand_in: Str) -> Seen<PlaceView> {
   team.place(party_id)
 }
 
+fn early_day(name: Str) -> Int {
+  if name == access_test.names[0] { 2 } else { 4 }
+}
+
 fn begun_party(team: Team, name: Str) -> Text {
-  id = team.party(plan("{name}'s lunch", if name == access_test.names[0] { 2 } else { 4 }), [name])
+  id = team.party(plan("{name}'s lunch", early_day(name)), [name])
   move_clock(48h)
+  id
+}
+
+// The friend's yes here lapses when `begun_party` moves the clock.
+fn lapsing_party(team: Team, name: Str, from: Int) -> Text {
+  id = team.party(plan("{name}'s tea", early_day(name), from: from, until: from + 1), [name])
+  _ = accepted(team, id, "friend-{name}")
   id
 }
 
@@ -168,7 +201,7 @@ fn as_customer(team: Team, name: Str) -> Customer {
     staff: [copy team.caterer],
     staff_only: [
       "/_calls/people/* /_calls/parties/* /_calls/bookings/* /_calls/attendance/*",
-      "/_calls/desk/* /_calls/handovers/approve /_calls/handovers/refuse",
+      "/_calls/desk/* /_calls/handovers/approve /_calls/handovers/refuse /_calls/late_steps/*",
     ],
   }
 }
