@@ -7,7 +7,6 @@ import ./account { address_of, joined, signed_in }
 import ./attendance
 import ./bookings
 import ./contacts { Contact }
-import ./late_steps
 import ./main { play }
 import ./parties { plan }
 import ./people { account_of, invited }

@@ -41,6 +41,14 @@ export mutation mark_rest(
   party_id: Text,
   place_ids: List<Text>,
 ) -> Int {
+  claim every id: Text {
+    if succeeds and (old db).places.row(id) is some(was) {
+      is_plain = was.mark is none and was.offer?.is_accepted != true
+      db.places.row(id)
+        == if is_plain and place_ids.has(id) { Place { ..was, mark: :came } } else { was }
+    }
+  }
+
   _ = access.any_party(db, staff, party_id)
   access.check_begun(db, party_id, tx.now)
   var marked = 0

@@ -9,9 +9,12 @@ import ./places { Candidate }
 import ./schedule
 import ./shown { PlaceView }
 import ./state { State }
+import ./valid
 
 // For a stand-in who had accepted, and who turned up although the handover lapsed.
 export mutation came_instead(staff: Staff, edit db: State, edit tx: Tx, seen: Seen<PlaceView>) {
+  claim if succeeds { valid.is_undoable_step(old db, db, seen.value.id) }
+
   saved = access.place_on_the_day(db, staff, seen, tx.now)
   lapsed = saved.offer else fail calls.invalid("No handover of that place has lapsed.")
   if not lapsed.is_accepted {
@@ -47,6 +50,13 @@ export mutation call_in(
   party_id: Text,
   holder_id: Text,
 ) {
+  claim if succeeds {
+    any id: Text {
+      valid.is_undoable_step(old db, db, id)
+        and db.places.row(id) == Place { party_id, holder_id, mark: :came, late_step: :called_in }
+    }
+  }
+
   _ = access.any_party(db, staff, party_id)
   access.check_begun(db, party_id, tx.now)
   schedule.check_free(db, holder_id, party_id)
@@ -56,6 +66,9 @@ export mutation call_in(
 }
 
 export mutation take_back(staff: Staff, edit db: State, edit tx: Tx, seen: Seen<PlaceView>) {
+  // It's a late step with its two states swapped.
+  claim if succeeds { valid.is_undoable_step(db, old db, seen.value.id) }
+
   saved = access.place_on_the_day(db, staff, seen, tx.now)
   if saved.late_step is none {
     fail calls.invalid("That place has no late step to take back.")

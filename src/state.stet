@@ -197,6 +197,7 @@ pub State is saved_state.Stored {
 
     if not tx.skips_proof {
       proved require valid.has_news_of_each_move(before, after)
+      proved require valid.blames_only_the_answerable(before, after, tx.now)
 
       proved require if valid.is_valid(before) and valid.relies_on_the_listed(before, tx.now) {
         valid.relies_on_the_listed(after, tx.now)

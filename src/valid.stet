@@ -82,6 +82,48 @@ pub spec fn has_no_mark_called_off(db: State) -> Bool {
   }
 }
 
+// Who was responsible for a place at reporting time, and who was its sponsor then. For one that was
+// called in, there's nobody.
+spec fn answerable(row: Place?) -> (Text?, Text?) {
+  place = row else return (none, none)
+  match place.late_step {
+    none => (place.holder_id, place.sponsor_id)
+    some(:came_instead(earlier_sponsor_id, _)) => (place.sponsor_id, earlier_sponsor_id)
+    some(:called_in) => (none, none)
+  }
+}
+
+// From reporting time on, no change alters who those two were, and a no-show falls on nobody else.
+pub spec fn blames_only_the_answerable(before: State, after: State, now: Moment) -> Bool {
+  every id: Text {
+    (was, row) = (before.places.row(id), after.places.row(id))
+    if has_begun(before, was, now) or has_begun(before, row, now) {
+      answerable(row) == answerable(was)
+        and (row?.mark != :no_show or (row?.holder_id, row?.sponsor_id) == answerable(was))
+    }
+  }
+}
+
+spec fn has_begun(db: State, row: Place?, now: Moment) -> Bool {
+  row is some(place) and db.parties.row(place.party_id) is some(party) and party.starts <= now
+}
+
+// The roster, the pay, turnout and sponsor records are all worked out from the places and parties.
+pub spec fn changes_only_place(before: State, after: State, place_id: Str) -> Bool {
+  every id: Text {
+    (id == place_id or after.places.row(id) == before.places.row(id))
+      and after.parties.row(id) == before.parties.row(id)
+  }
+}
+
+// This place had a late step made, and taking that back would give the row as it was, or none.
+pub spec fn is_undoable_step(before: State, after: State, id: Str) -> Bool {
+  after.places.row(id) is some(place)
+    and place.late_step is not none
+    and place.taken_back() == before.places.row(id)
+    and changes_only_place(before, after, id)
+}
+
 // These people include each holder, sponsor and stand-in at the party.
 pub spec fn has_all_concerned(people: [Text], db: State, party_id: Str) -> Bool {
   every id: Text {
