@@ -60,7 +60,7 @@ Open http://127.0.0.1:8081 and sign in with those, as the caterer. Invite server
 - Who is shown as free to call in, the numbers on a roster, and what's owed.
 - The turnout figures, the three results that a record shows, the history's other lines and who is told of them, what the mail says, even after an outage, and everything on the page.
 - Races, lost replies and crashes.
-- That every route keeps servers apart, and that no generated request gets a 500 (src/access.tests). Only a thorough run gets that search to save every kind of step, and it takes about a quarter of an hour on 8 cores. It never sets a password, which a scene tests.
+- That every route keeps servers apart, and that no generated request gets a 500 (src/access.tests). A thorough run of that search takes about 20 minutes on 8 cores, and may still miss some kinds of step, which its notes name. When last run, it never saved a refusal or a rebooking, which src/weekend.tests covers. It never sets a password, which a scene tests.
 
 ## Where things are
 - src/ is the server. Start at place.stet, handovers.stet and late_steps.stet. state.stet has the tables and names the rules, valid.stet says what's true of all the rows, and access.stet says who may see what.
