@@ -3,11 +3,13 @@
 A *server* here is a person who serves at parties. A *place* is one server's job at one party, and its *holder* is the person responsible for it. A holder who passes a place on is its *sponsor*, and whoever takes it is their *stand-in*. A party is *moved* when an edit changes its day, its reporting time or its closing time. The two *late steps* are recording that a stand-in *came instead*, and *calling someone in*.
 
 ## Open questions
-There are none.
+- **What should putting a party back on do if things changed while it was off?** The ticket doesn't say, and restoring everything would break two rules under "Places". For now:
+  - It's refused, naming them, while any holder has another place at that time or is off the list. The caterer frees them from the other party, or puts them back on the list, and tries again. The alternative is to put the party back without their places.
+  - An offer to someone who is now off the list ends, as it would have when they left, and the party goes back on.
 
 ## Rules that always hold
 ### Who may see and do what
-- A **caterer** keeps the list, plans parties, books servers, approves or refuses handovers, marks who came, and makes or takes back late steps. Nobody else does any of those. Caterers see everything, and can't be booked.
+- A **caterer** keeps the list, plans parties, calls them off and puts them back on, books servers, approves or refuses handovers, marks who came, and makes or takes back late steps. Nobody else does any of those. Caterers see everything, and can't be booked.
 - A **server on the list** offers their own places, and answers the offers made to them. They see those places, the ones they've passed on, and their own record.
 - Of another server, they see the name, how often they've turned up, and whether they're free for the party in question. A stand-in also finds out whether the handover needs approval. Someone who has only been offered a place isn't told its sponsor or its mark.
 - Only its owner and the caterers see a phone number or an email address.
@@ -24,6 +26,7 @@ There are none.
 - A server can ask the same person at most 10 times for one party, since each offer is saved and mailed. They can still ask anyone else.
 - Nobody is handed a place by another server without accepting it themselves.
 - Nobody takes over a place on a yes that they gave before the party was moved, even if it's moved back. A yes that was saved before this rule counts for the party's present time.
+- Nobody takes over a place on a yes that they gave before the party was called off, even one that only reaches the server once it's back on.
 - A handover waits for the caterer, unless the sponsor's last three stand-ins all came. A server with fewer than three isn't trusted, and sending the same friend three times counts as three.
 - The last three go by when the parties began, and not by when they were marked. A stand-in who isn't marked yet doesn't count either way. If two began at the same moment, a no-show counts as the later one.
 - The sponsor's record is looked at when the stand-in accepts. A handover that's waiting goes on waiting if the sponsor then earns the right, and one that's done stays done if they lose it.
@@ -33,7 +36,8 @@ There are none.
 - A stand-in who has accepted a place only gets it with a sponsor. The caterer has to approve or refuse, and can't just give it to them.
 - Only someone on the list is given a place, and nobody leaves the list with a place still to come, or with an offer to them still open.
 - Nobody has two places at the same time.
-- Once a party has begun or is called off, its details, its offers and who is responsible for each place are fixed. The late steps and their taking back are the only exceptions.
+- Once a party has begun, and while it's called off, its details, its offers and who is responsible for each place are fixed. The late steps and their taking back are the only exceptions.
+- A party is only put back on before its reporting time, with the details, places, holders and sponsors that it had. That changes no other party's roster, and nobody's turnout or sponsor record.
 - A party is never set for a time that has passed.
 - Nobody is marked before the party begins, or for a party that's called off.
 - A mark stays with its holder and its sponsor, and its party is fixed, even if the server's clock is set back. Only taking back a late step removes a mark together with its holder.
@@ -55,7 +59,10 @@ There are none.
 - When a party is edited, its bookings, offers and finished handovers stand, and everyone who has a place or an offer there is told.
 - A move is also told to each place's sponsor, but not to earlier passers. Each person gets one line for it, which always gives that move's old and new day and hours, and says if other details changed too. A sponsor isn't told of any other edit.
 - A move turns each accepted handover at that party back into an unanswered offer, with its note, and tells the holder and the stand-in that a new yes is needed. That uses none of the holder's 10 offers, and the new yes is like any other. Any other edit leaves a yes alone.
-- A party can be called off until somebody has been marked for it. That can't be undone.
+- A party can be called off until somebody has been marked for it. The question says that it can be put back until reporting time, or once it has begun, that this can't be undone.
+- Putting a party back on asks first, and can be done any number of times. If it's already on, nothing happens. The history keeps the call-off and gains one line, which goes once to each holder, stand-in and sponsor. A sponsor isn't told of the call-off itself.
+- Putting it back reopens its offers, with their notes. An accepted one goes back to unanswered, and its holder and stand-in are told that a new yes is needed. That uses none of the holder's 10 offers.
+- A stand-in isn't shown a lapsed offer while they have a place at that party. If they sponsor the place that was offered, they see it as one that they've sent someone to. Their news keeps its lines about the offer.
 - Until a handover is done, the holder can withdraw it, the stand-in can back out, and the caterer can refuse it.
 - A stand-in who has accepted one place can't accept another at the same time, even while the caterer is deciding.
 - A place may go back to someone who had it before. That's a handover like any other, and whoever passes it back is its sponsor.
