@@ -149,6 +149,49 @@ test "a stand-in who is called in gets a new place, which is on nobody's record"
   })
 }
 
+test "a stand-in isn't shown a lapsed offer while they have a place at that party" with test_tabs {
+  play(() => {
+    (team, wedding) = wedding_team()
+    team.caterer.send(Server.bookings.book(wedding, [team.id("Efe")]))
+    bisi_accepts(team, wedding)
+    _ = team.party(plan("Dinner", 6, from: 18, until: 22), ["Bisi"])
+    move_clock(until_noon + 30m)
+    (bisi, stay_home) = (
+      team.client("Bisi").open_tab("/"),
+      "The handover wasn't finished in time, so you needn't come.",
+    )
+    expect bisi.is_visible(stay_home)
+
+    team.call_in(wedding, "Bisi")
+    wait(5s)
+    expect bisi.texts(css(".ticket footer"))[0] == "The caterer has marked you: Came"
+    expect bisi.texts(css(".ticket h3")) == ["Wedding", "Dinner"]
+    expect bisi.count(css(".offered")) == 0 and not bisi.screen().contains("needn't come")
+    expect team.caterer.open_tab("/parties/{wedding}")
+      .is_visible("The handover to Bisi wasn't finished in time.")
+
+    team.take_back(wedding, "Bisi")
+    wait(5s)
+    expect bisi.is_visible(stay_home)
+  })
+}
+
+test "an offer back to a sponsor who has a place there is shown until it lapses" with test_tabs {
+  play(() => {
+    (team, wedding) = wedding_team()
+    team.pass(wedding, "Bisi")
+    team.offer(wedding, "Ada")
+    team.caterer.send(Server.bookings.book(wedding, [team.id("Ada")]))
+    ada = team.client("Ada").open_tab("/")
+    expect ada.is_visible("Bisi asks you to stand in.") and ada.count(css(".passed")) == 0
+
+    move_clock(until_noon)
+    ada.reload()
+    expect ada.count(css(".offered")) == 0
+    expect ada.texts(css(".passed strong")) == ["Bisi is responsible for this place."]
+  })
+}
+
 // Efe came and Ada didn't. Chidi is at a naming from 5pm, and Dayo at a dinner from 6pm. It's 1pm.
 fn one_short() -> (Team, Text) {
   (team, wedding) = wedding_team()

@@ -18,12 +18,16 @@ pub data Mine {
 }
 
 export query mine(user: User, db: State, now: Now) -> Mine {
+  held = current(db, user, :holder, now)
+
+  // A lapsed offer says that they needn't come, which is wrong if they have a place there.
   offered = current(db, user, :stand_in, now)
+    .filter(it => it.party.stage != :begun or held.all(own => own.party.id != it.party.id))
 
   // A place that's being offered back to its sponsor is only listed as an offer.
   passed_on = current(db, user, :sponsor, now).filter(it => offered.all(other => other.id != it.id))
   Mine {
-    held: current(db, user, :holder, now),
+    held,
     offered,
     passed_on,
     standing: Standing(db, user.id),

@@ -371,8 +371,11 @@ fn Real.expect_agreement(self, model: Model, party: Int, name: Str) {
   if not model.listed.has(name) { return }
   mine = @team.client(name).send(Server.places.mine())
   current = model.jobs.filter(it => model.slots[it.party].until > model.now)
-  offered = current.filter(it => it.stand_in == name)
-  sent = current.filter(it => it.sponsor == name and it.stand_in != name)
+  due_at = current.filter(it => it.holder == name).map(it => it.party)
+  offered = current.filter(
+    it => it.stand_in == name and not (model.has_begun(it.party) and due_at.has(it.party))
+  )
+  sent = current.filter(it => it.sponsor == name and not offered.has(it))
   @expect_same(mine.held, current.filter(it => it.holder == name))
   @expect_same(mine.offered, offered.map(it => Job { ..it, sponsor: none, mark: none }))
   @expect_same(mine.passed_on, sent.map(it => it.unoffered()))
