@@ -25,6 +25,11 @@ pub fn check_upcoming(db: State, party_id: Str, now: Moment) {
   }
 }
 
+// This is for a party that's called off, whose stage doesn't say what time it is.
+pub fn is_before_start(db: State, party_id: Str, now: Moment) -> Bool {
+  now < db.party(party_id).starts and db.places.count_by(it => it.marked, party_id) == 0
+}
+
 pub fn check_begun(db: State, party_id: Str, now: Moment) {
   match db.party(party_id).stage(now) {
     :begun => {}

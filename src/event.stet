@@ -1,7 +1,7 @@
 // One line of a party's history, as it's saved.
 import server/store
 
-pub type PartyStep = changed | called_off
+pub type PartyStep = changed | called_off | put_back
 
 pub type PersonStep =
   | booked
@@ -27,6 +27,7 @@ pub type HandoverStep =
   | asked_again
   | came_instead
   | taken_back
+  | reopened
 
 // When a party was to be. A move keeps its own copies, since the party may move again.
 pub data Hours { starts: Moment, ends: Moment }

@@ -158,6 +158,22 @@ pub fn ask_again(edit db: State, edit tx: Tx, party_id: Str) {
   }
 }
 
+// For a party that's back on. A stand-in may have made other plans since they said yes, and an
+// offer to one who has left the list ends, as it would have then.
+pub fn reopen_offers(edit db: State, edit tx: Tx, party_id: Str) {
+  ids = db.places.all_with_key(it => it.party, party_id).keys()
+  for id in ids {
+    saved = db.places.get(id) else continue
+    pending = saved.offer else continue
+    if not db.is_listed(pending.stand_in_id) {
+      end_offer(edit db, edit tx, id, saved, :refused)
+    } else if pending.is_accepted {
+      db.places.put(id, saved.unanswered())
+      history.note_handover(edit db, edit tx, saved, :reopened, pending.stand_in_id)
+    }
+  }
+}
+
 fn pending_offer(saved: Place) -> Offer {
   saved.offer else fail calls.invalid("That place isn't on offer.")
 }

@@ -16,14 +16,20 @@ pub fn note_party(edit db: State, edit tx: Tx, party_id: Str, step: PartyStep) {
 
 // Sponsors are told of this too, so that they can remind whoever they answer for.
 pub fn note_move(edit db: State, edit tx: Tx, party_id: Str, was: Party, party: Party) {
-  told = concerned_by_move(db, party_id)
+  told = all_concerned(db, party_id)
   (from, to) =
     (Hours { starts: was.starts, ends: was.ends }, Hours { starts: party.starts, ends: party.ends })
   has_other_changes = party != Party { ..was, starts: party.starts, ends: party.ends }
   add(edit db, edit tx, party_id, :moved(from, to, has_other_changes), told)
 }
 
-fn concerned_by_move(db: State, party_id: Str) -> List<Text> {
+// Sponsors are told of this as well, since they answer for their stand-ins again.
+pub fn note_put_back(edit db: State, edit tx: Tx, party_id: Str) {
+  told = all_concerned(db, party_id)
+  add(edit db, edit tx, party_id, :to_party(:put_back), told)
+}
+
+fn all_concerned(db: State, party_id: Str) -> List<Text> {
   claim valid.has_all_concerned(result, db, party_id)
 
   places = db.places.all_with_key(it => it.party, party_id).values()
@@ -76,6 +82,7 @@ pub fn News.new(db: State, id: Str, saved: Event, reader_id: Str) -> News {
   text = match saved.what {
     :to_party(:changed) => "The caterer changed the party's details."
     :to_party(:called_off) => "The caterer called the party off."
+    :to_party(:put_back) => "The party is back on."
     :moved(from, to, has_other_changes) => move_text(from, to, has_other_changes)
     :to_person(step, person_id) => person_text(step, mention(db, person_id, reader_id))
     :between(step, from_id, to_id) =>
@@ -128,6 +135,7 @@ fn handover_text(step: HandoverStep, from: Mention, to: Mention) -> Text {
       "The offer from {from.later} to {to.later} ended, since the caterer changed the booking."
     :asked_again =>
       "The party moved, so a new yes is needed for {to.later} to stand in for {from.later}."
+    :reopened => "The call-off ended the earlier yes, so a new yes is needed for {to.later} to stand in for {from.later}."
     :rebooked => "The caterer moved the place from {from.later} to {to.later}."
     :came_instead => "The caterer recorded that {to.later} came instead of {from.later}."
     :taken_back =>

@@ -155,3 +155,45 @@ export mutation call_off(staff: Staff, edit db: State, edit tx: Tx, seen: Seen<P
   db.parties.put(id, Party { ..saved, is_called_off: true })
   history.note_party(edit db, edit tx, id, :called_off)
 }
+
+export mutation put_back(staff: Staff, edit db: State, edit tx: Tx, seen: Seen<PartyView>) {
+  id = seen.value.id
+  saved = access.any_party(db, staff, id)
+  if not saved.is_called_off { return }
+  if not access.is_before_start(db, id, tx.now) {
+    fail calls.invalid("It can't be put back on, since its reporting time has passed.")
+  }
+
+  seen.check_unchanged(party_view(db, id, tx.now))
+  db.parties.put(id, Party { ..saved, is_called_off: false })
+  check_holders(db, id)
+  history.note_put_back(edit db, edit tx, id)
+  handovers.reopen_offers(edit db, edit tx, id)
+}
+
+// While a party is off, its servers are free to leave the list or to work elsewhere.
+fn check_holders(db: State, party_id: Str) {
+  ids = db.places.all_with_key(it => it.party, party_id).keys()
+  unlisted =
+    ids.filter(id => db.places.get(id) is some(place) and not db.is_listed(place.holder_id))
+  if not unlisted.is_empty() {
+    fail calls.invalid(
+      "It can't be put back on while a server there is off the list: {holder_names(db, unlisted)}."
+    )
+  }
+
+  clashing = ids.filter(id => schedule.clashes(db, id))
+  if not clashing.is_empty() {
+    fail calls.invalid(
+      "It can't be put back on while a server there has another place at that time: {holder_names(db, clashing)}."
+    )
+  }
+}
+
+fn holder_names(db: State, place_ids: [Text]) -> Text {
+  place_ids
+    .filter_map(id => db.places.get(id))
+    .map(it => db.name_of(it.holder_id))
+    .sorted()
+    .join(", ")
+}

@@ -46,6 +46,16 @@ pub inline fn leavers_are_offered_nothing(before: State, after: State, tx: Tx) -
   })
 }
 
+pub inline fn only_the_listed_are_put_back(before: State, after: State) -> Bool {
+  after.parties.all_changes(before.parties, (id, _, _) => {
+    not is_put_back(before, after, id)
+      or after.places.all_with_key(it => it.party, id).values().all(place => {
+        after.is_listed(place.holder_id)
+          and (place.offer is not some(offer) or after.is_listed(offer.stand_in_id))
+      })
+  })
+}
+
 // Places and the history go on naming someone who has left.
 pub inline fn people_are_kept(before: State, after: State) -> Bool {
   after.people.all_changes(before.people, (_, _, now_is) => now_is is not none)
@@ -57,12 +67,15 @@ pub inline fn caterer_plans(before: State, after: State, tx: Tx) -> Bool {
   is_caterer(tx.role) or after.parties.all_changes(before.parties, (_, _, _) => false)
 }
 
-// Once a party has begun, all that can happen to it is being called off.
+// Once a party has begun, all that can happen to it is being called off. One that's off can only be
+// put back on as it was, and only before its reporting time.
 pub inline fn parties_stay_fixed(before: State, after: State, tx: Tx) -> Bool {
   after.parties.all_changes(before.parties, (_, was, now_is) => {
     earlier = was else return true
     later = now_is else return false
-    earlier.stage(tx.now) == :upcoming or later == Party { ..earlier, is_called_off: true }
+    earlier.stage(tx.now) == :upcoming
+      or later == Party { ..earlier, is_called_off: true }
+      or (later == Party { ..earlier, is_called_off: false } and tx.now < earlier.starts)
   })
 }
 
@@ -150,7 +163,7 @@ fn stage(db: State, place: Place, tx: Tx) -> Stage? {
 // ## Handovers
 
 // The holder makes an offer, and the stand-in accepts it. Either of them or a caterer can end it.
-// Only a move of the party takes back a yes and leaves the offer.
+// Only moving the party or putting it back on takes back a yes and leaves the offer.
 pub inline fn offers_are_fair(before: State, after: State, tx: Tx) -> Bool {
   after.places.all_changes(before.places, (_, was, now_is) => {
     later = now_is else return true
@@ -163,7 +176,7 @@ pub inline fn offers_are_fair(before: State, after: State, tx: Tx) -> Bool {
       some(offer) if offer.is_accepted => is_stand_in
         and earlier.offer == Offer { ..offer, is_accepted: false }
       some(offer) if earlier.offer == Offer { ..offer, is_accepted: true } =>
-        is_moved(before, after, later.party_id)
+        is_moved(before, after, later.party_id) or is_put_back(before, after, later.party_id)
       some(offer) => is_holder and earlier.offer is none and before.is_listed(offer.stand_in_id)
     }
   })
@@ -176,7 +189,16 @@ pub inline fn offers_are_in_time(before: State, after: State, tx: Tx) -> Bool {
     later.offer == was?.offer
       or stage(before, later, tx) == :upcoming
       or is_late_change(was, now_is)
+      or (is_put_back(before, after, later.party_id)
+        and is_reopened(after, was?.offer, later.offer))
   })
+}
+
+// It's the same offer, unanswered. It only ends if its stand-in is off the list.
+fn is_reopened(db: State, was: Offer?, now_is: Offer?) -> Bool {
+  earlier = was else return false
+  later = now_is else return not db.is_listed(earlier.stand_in_id)
+  later == Offer { ..earlier, is_accepted: false }
 }
 
 // A yes is to a day and its hours. So a change that moves a party leaves no yes there, and doesn't
@@ -202,6 +224,22 @@ fn is_moved(before: State, after: State, party_id: Str) -> Bool {
   (some(was), some(party)) =
     (before.parties.get(party_id), after.parties.get(party_id)) else return false
   party.starts != was.starts or party.ends != was.ends
+}
+
+// Nobody gets a place while its party is off, so this leaves no way to act on an earlier yes.
+pub inline fn no_yes_outlives_a_call_off(before: State, after: State) -> Bool {
+  after.parties.all_changes(before.parties, (id, _, _) => {
+    not is_put_back(before, after, id)
+      or after.places
+        .all_with_key(it => it.party, id)
+        .keys()
+        .all(place_id => { after.places.get(place_id)?.offer?.is_accepted != true })
+  })
+}
+
+fn is_put_back(before: State, after: State, party_id: Str) -> Bool {
+  before.parties.get(party_id)?.is_called_off == true
+    and after.parties.get(party_id)?.is_called_off == false
 }
 
 // Offers are counted from the history, so each has to be written there.
@@ -309,6 +347,14 @@ pub inline fn moves_are_told(before: State, after: State) -> Bool {
         and (from.starts, from.ends) == (earlier.starts, earlier.ends)
         and (to.starts, to.ends) == (later.starts, later.ends)
         and is_told_to_all(line, before, id)
+    })
+  })
+}
+
+pub inline fn putting_back_is_told(before: State, after: State) -> Bool {
+  after.parties.all_changes(before.parties, (id, _, _) => {
+    not is_put_back(before, after, id) or is_recorded(before, after, id, line => {
+      line.what == :to_party(:put_back) and is_told_to_all(line, before, id)
     })
   })
 }

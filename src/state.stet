@@ -127,6 +127,12 @@ pub State is saved_state.Stored {
     )
     proved require kept_answers
 
+    kept_call_offs = tx.keeps_rule(
+      "no yes outlives a call-off of its party",
+      rules.no_yes_outlives_a_call_off(before, after),
+    )
+    proved require kept_call_offs
+
     kept_limit = tx.keeps_rule(
       "each offer is in the history, and there's a limit to them",
       rules.offers_are_limited(before, after),
@@ -179,7 +185,7 @@ pub State is saved_state.Stored {
     )
     proved require kept_phones
 
-    // These two are checked on each change. `relies_on_the_listed` proves them of all the rows.
+    // These three are checked on each change. `relies_on_the_listed` proves them of all the rows.
     tx.guard_rule(
       "nobody leaves the list with a place still to come",
       rules.leavers_hold_nothing(before, after, tx),
@@ -188,11 +194,19 @@ pub State is saved_state.Stored {
       "nobody leaves the list with an offer still open",
       rules.leavers_are_offered_nothing(before, after, tx),
     )
+    tx.guard_rule(
+      "a party only goes back on with holders and stand-ins who are on the list",
+      rules.only_the_listed_are_put_back(before, after),
+    )
 
     // This is checked on each change too, and `has_news_of_each_move` proves it.
     tx.guard_rule(
       "a move is told to each holder, stand-in and sponsor",
       rules.moves_are_told(before, after),
+    )
+    tx.guard_rule(
+      "putting a party back on is told to each holder, stand-in and sponsor",
+      rules.putting_back_is_told(before, after),
     )
 
     if not tx.skips_proof {

@@ -110,11 +110,6 @@ test "a party is never set for a time that has passed" {
     == "a party is never set for a time that has passed"
 }
 
-test "calling a party off can't be undone" {
-  expect broken_by("caterer", party: called_off, db => db.parties.put("wedding", wedding))
-    == "a party is fixed once it has begun or is called off"
-}
-
 test "only a caterer adds or removes a place, and only beforehand" {
   bisis = Place { ..adas_place, holder_id: "bisi" }
   expect broken_by("caterer", db => db.places.put("2", bisis)) == ""
@@ -526,4 +521,67 @@ test "a late step and its taking back are told to everyone concerned" {
     lines,
     told: each(["ada", "bisi"], ["ada", "chidi"], ["bisi", "chidi"]),
   ) == untold
+}
+
+// ## Putting a party back on
+
+// The wedding is off. This gives it these details, changes its place, and writes in its history.
+fn broken_by_putting_back(
+  from: Place = adas_place,
+  to: Place = adas_place,
+  party: Party = wedding,
+  user_id: Str = "caterer",
+  at: Moment = starts - 1ms,
+  what: Happening = :to_party(:put_back),
+  told: [Text] = ["ada", "bisi", "chidi", "newcomer"],
+) -> Text {
+  broken_by(user_id, at: at, party: called_off, from: from, db => {
+    db.parties.put("wedding", party)
+    db.places.put("1", to)
+    db.events.put("2", Event { party_id: "wedding", at, what, told })
+  })
+}
+
+test "only a caterer puts a party back on, as it was, and before its reporting time" {
+  rule = "a party is fixed once it has begun or is called off"
+  expect broken_by_putting_back() == ""
+  expect broken_by_putting_back(user_id: "ada") == "only a caterer plans parties"
+  expect broken_by_putting_back(at: starts) == rule
+  expect broken_by_putting_back(party: each(moves[0], Party { ..wedding, pay: 1 })) == rule
+  expect broken_by_putting_back(from: accepted, to: passed) == frozen
+}
+
+test "no yes outlives a call-off, and the same offer is left" {
+  expect broken_by_putting_back(from: each(accepted, offered), to: offered) == ""
+  expect broken_by_putting_back(from: accepted, to: accepted)
+    == "no yes outlives a call-off of its party"
+  expect broken_by_putting_back(from: accepted, to: adas_place)
+    == "offers are fixed once their party has begun or is called off"
+  expect broken_by_putting_back(from: accepted, to: offered, party: called_off)
+    == "only its holder offers a place, and only the stand-in accepts"
+}
+
+test "a party only goes back on with people who are on the list, and holders who are free" {
+  to_leaver = Place { ..adas_place, offer: Offer { stand_in_id: "newcomer", note: "" } }
+  place = each(to_leaver, Place { ..adas_place, holder_id: "newcomer" })
+  expect broken_by_putting_back(from: to_leaver, to: adas_place) == ""
+  expect broken_by_putting_back(from: place, to: place)
+    == "a party only goes back on with holders and stand-ins who are on the list"
+
+  var before = sample_state(called_off, adas_place)
+  before.parties.put("naming", wedding)
+  before.places.put("2", Place { ..adas_place, party_id: "naming" })
+  line = Event { party_id: "wedding", at: starts, what: :to_party(:put_back), told: ["ada"] }
+  expect broken_in(before, "caterer", Moment.epoch(), db => {
+    db.parties.put("wedding", wedding)
+    db.events.put("2", line)
+  }) == "nobody has two places at the same time"
+}
+
+test "putting a party back on is told to each holder, stand-in and sponsor" {
+  rule = "putting a party back on is told to each holder, stand-in and sponsor"
+  place = Place { ..offered, sponsor_id: "chidi" }
+  told: List<Text> = each(["ada", "bisi"], ["ada", "chidi"], ["bisi", "chidi"])
+  expect broken_by_putting_back(from: place, to: place, told: told) == rule
+  expect broken_by_putting_back(what: :to_party(:changed)) == rule
 }

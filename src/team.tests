@@ -5,7 +5,7 @@ import server/scenarios { TestClient, move_clock }
 import ./account { signed_in }
 import ./contacts { Contact }
 import ./handovers { Acceptance }
-import ./parties { Plan }
+import ./parties { Plan, seen_party }
 import ./people { invited }
 import ./person { Phone }
 import ./attendance { Turnout }
@@ -37,6 +37,14 @@ pub fn Team.party(self, plan: Plan, booked: [Str]) -> Text {
 pub fn Team.replan(self, party_id: Str, plan: Plan) {
   saved = @caterer.send(Server.parties.plan_of(party_id))
   _ = @caterer.send(Server.parties.update(party_id, Edit.of(saved, plan)))
+}
+
+pub fn Team.call_off(self, party_id: Str) {
+  @caterer.send(Server.parties.call_off(seen_party(@caterer, party_id)))
+}
+
+pub fn Team.put_back(self, party_id: Str) {
+  @caterer.send(Server.parties.put_back(seen_party(@caterer, party_id)))
 }
 
 pub fn Team.set_phone(self, name: Str, phone: Phone) {

@@ -1,0 +1,212 @@
+// Calling off a wedding on Saturday 6 March, 12pm to 6pm, and putting it back on.
+import test_tabs { css }
+import server/scenarios { checkpoint, move_clock, wait }
+import ./bookings
+import ./desk
+import ./handovers
+import ./late_steps { bisi_accepts, until_noon }
+import ./main { play }
+import ./news_mail { mail_to }
+import ./parties { plan, seen_party }
+import ./people { account_of }
+import ./team { Team }
+
+with scenarios
+
+const called_off = "The caterer called the party off."
+const back_on = "The party is back on."
+const too_late = "It can't be put back on, since its reporting time has passed."
+
+fn ada_and_efe() -> (Team, Text) {
+  team = Team(["Ada", "Bisi", "Chidi", "Dayo", "Efe"])
+  (copy team, team.party(plan("Wedding", 6), ["Ada", "Efe"]))
+}
+
+// Oldest first.
+fn history_of(team: Team, party_id: Str) -> List<Text> {
+  team.caterer.send(Server.parties.get(party_id)).news.map(it => it.text).reversed()
+}
+
+// Takes a step, and returns the news that it gave each server, which has to match their mail.
+fn told_by(team: Team, step: fn()) -> List<List<Text>> {
+  wait(10s)
+  names = team.servers.keys()
+  (since, earlier) = (checkpoint(), names.map(name => team.news(name).size))
+  step()
+  wait(10s)
+  var told = List<List<Text>>()
+  for i, name in names {
+    told.push(team.news(name)[earlier[i]..])
+    expect mail_to(name, since).sorted() == told[i].sorted()
+  }
+
+  told
+}
+
+test "a place that was passed on keeps its sponsor, who is told and still answers for it" {
+  play(() => {
+    (team, wedding) = ada_and_efe()
+    team.pass(wedding, "Chidi")
+    team.call_off(wedding)
+    expect told_by(team, () => team.put_back(wedding)) == [[back_on], [], [back_on], [], [back_on]]
+    expect team.roster(wedding) == ["Chidi sent by Ada: unmarked", "Efe: unmarked"]
+    expect team.servers.keys().all(name => team.results(name) == [])
+
+    move_clock(until_noon)
+    team.mark_one(wedding, "Chidi", :no_show)
+    expect team.results("Ada") == [false]
+  })
+}
+
+test "someone who holds, sponsors and is offered places there is told once" {
+  play(() => {
+    (team, wedding) = ada_and_efe()
+    team.pass(wedding, "Chidi")
+    team.offer(wedding, "Ada")
+    team.caterer.send(Server.bookings.book(wedding, [team.id("Ada")]))
+    team.call_off(wedding)
+    expect told_by(team, () => team.put_back(wedding))[0] == [back_on]
+  })
+}
+
+test "offers are open again with their notes, and an earlier yes no longer counts" with test_tabs {
+  play(() => {
+    (team, wedding) = ada_and_efe()
+    for (from, to, note) in [("Ada", "Bisi", "White shirt"), ("Efe", "Dayo", "")] {
+      team.client(from)
+        .send(Server.handovers.offer(team.place_of(wedding, from), team.id(to), note))
+    }
+
+    _ = team.accept(wedding, "Bisi")
+    team.call_off(wedding)
+    needed = "The call-off ended the earlier yes, so a new yes is needed for"
+    expect told_by(team, () => team.put_back(wedding)) == [
+      [back_on, "{needed} Bisi to stand in for you."],
+      [back_on, "{needed} you to stand in for Ada."],
+      [],
+      [back_on],
+      [back_on],
+    ]
+    expect team.caterer.send(Server.desk.get()).requests.is_empty()
+    expect team.approve(wedding) fails e and e.message == "Bisi hasn't accepted yet."
+    expect team.client("Dayo").open_tab("/").is_visible("Efe asks you to stand in.")
+    bisi = team.client("Bisi").open_tab("/")
+    expect bisi.is_visible("Ada asks you to stand in.") and bisi.texts(css("q")) == ["White shirt"]
+
+    if each(true, false) {
+      bisi.click("Accept Wedding")
+      team.approve(wedding)
+      expect team.roster(wedding) == ["Bisi sent by Ada: unmarked", "Efe: unmarked"]
+    } else {
+      move_clock(until_noon)
+      expect team.came_instead(wedding, of: "Ada") fails e
+        and e.message == "Bisi hadn't accepted that place."
+    }
+  })
+}
+
+test "a holder has all of their other offers left after a party is put back ten times" {
+  play(() => {
+    (team, wedding) = ada_and_efe()
+    bisi_accepts(team, wedding)
+    for _ in 0..10 {
+      team.call_off(wedding)
+      team.put_back(wedding)
+      _ = team.accept(wedding, "Bisi")
+    }
+
+    for _ in 0..9 {
+      team.client("Ada").send(Server.handovers.withdraw(team.place(wedding)))
+      team.offer(wedding, "Bisi")
+    }
+  })
+}
+
+// ## What can change while it's off
+
+test "it stays off while a holder has another place at that time, which is left alone" {
+  play(() => {
+    (team, wedding) = ada_and_efe()
+    bisi_accepts(team, wedding)
+    team.call_off(wedding)
+    naming = team.party(plan("Naming", 6, from: 17, until: 21), ["Efe", "Ada", "Dayo"])
+    _ = team.party(plan("Breakfast", 6, from: 8, until: 12), ["Ada"])
+    refusal = "It can't be put back on while a server there has another place at that time"
+    expect team.put_back(wedding) fails e and e.message == "{refusal}: Ada, Efe."
+    expect team.holders(naming) == ["Ada", "Dayo", "Efe"]
+    expect history_of(team, wedding).last() == called_off
+
+    team.caterer.send(Server.bookings.remove(team.place_of(naming, "Ada")))
+    expect team.put_back(wedding) fails e and e.message == "{refusal}: Efe."
+    team.caterer.send(Server.bookings.give_to(team.place_of(naming, "Efe"), team.id("Bisi")))
+    team.put_back(wedding)
+    expect team.holders(wedding) == ["Ada", "Efe"] and team.holders(naming) == ["Bisi", "Dayo"]
+    expect team.accept(wedding, "Bisi") fails e
+      and e.message == "You already have a place at that time."
+  })
+}
+
+test "a holder's yes to another party stands, but can't be approved once this one is back on" {
+  play(() => {
+    (team, wedding) = ada_and_efe()
+    team.call_off(wedding)
+    naming = team.party(plan("Naming", 6), ["Dayo"])
+    team.offer(naming, "Ada")
+    _ = team.accept(naming, "Ada")
+    earlier = team.caterer.send(Server.parties.get(naming))
+    team.put_back(wedding)
+    expect team.caterer.send(Server.parties.get(naming)) == earlier
+    expect team.approve(naming) fails e and e.message == "Ada already has a place at that time."
+  })
+}
+
+test "it stays off while a holder is off the list, or is a caterer" {
+  play(() => {
+    (team, wedding) = ada_and_efe()
+    team.call_off(wedding)
+    efe = account_of(team.caterer, "Efe")
+    team.caterer.send(each(Server.people.take_off(efe), Server.people.admit(efe, :caterer)))
+    expect team.put_back(wedding) fails e
+      and e.message == "It can't be put back on while a server there is off the list: Efe."
+    team.caterer.send(Server.people.admit(account_of(team.caterer, "Efe"), :server))
+    team.put_back(wedding)
+    expect team.holders(wedding) == ["Ada", "Efe"]
+  })
+}
+
+test "an offer to someone who has left the list ends, and a sponsor who has left stays one" {
+  play(() => {
+    (team, wedding) = ada_and_efe()
+    team.pass(wedding, "Chidi")
+    if each(true, false) { bisi_accepts(team, wedding) } else { team.offer(wedding, "Bisi") }
+    team.call_off(wedding)
+    for name in ["Ada", "Bisi"] {
+      team.caterer.send(Server.people.take_off(account_of(team.caterer, name)))
+    }
+
+    team.put_back(wedding)
+    expect team.roster(wedding) == ["Chidi sent by Ada: unmarked", "Efe: unmarked"]
+    expect team.place(wedding).value.offer is none
+    expect team.news("Chidi").reversed()[..3] == [
+      "The caterer refused the handover to Bisi, so the place stayed with you.",
+      back_on,
+      called_off,
+    ]
+  })
+}
+
+test "a party is only put back before its reporting time, by a caterer who has seen it as it is" {
+  play(() => {
+    (team, wedding) = ada_and_efe()
+    team.call_off(wedding)
+    putting_back = Server.parties.put_back(seen_party(team.caterer, wedding))
+    expect team.client("Ada").send(putting_back) fails e and e.kind == :forbidden
+
+    team.put_back(wedding)
+    team.replan(wedding, plan("Wedding", 6, until: 19))
+    team.call_off(wedding)
+    expect team.caterer.send(putting_back) fails e and e.code == "changed_elsewhere"
+    move_clock(until_noon)
+    expect team.put_back(wedding) fails e and e.message == too_late
+  })
+}
