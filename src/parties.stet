@@ -60,6 +60,7 @@ pub data Summary {
   came: Int,
   missed: Int,
   to_mark: Int,
+  can_be_put_back: Bool,
 }
 
 pub Summary is fields.Fields
@@ -77,6 +78,7 @@ pub fn Summary.new(db: State, id: Str, now: Moment) -> Summary {
     came: places.count(it => it.mark == :came),
     missed: places.count(it => it.mark == :no_show),
     to_mark: if shown_party.stage is :begun { places.count(it => it.mark is none) } else { 0 },
+    can_be_put_back: shown_party.stage is :called_off and access.is_before_start(db, id, now),
     party: shown_party,
   }
 }

@@ -8,7 +8,7 @@ import ./late_steps { bisi_accepts, until_noon }
 import ./main { play }
 import ./news_mail { mail_to }
 import ./parties { plan, seen_party }
-import ./people { account_of }
+import ./people { account_of, invited }
 import ./team { Team }
 
 with scenarios
@@ -208,5 +208,117 @@ test "a party is only put back before its reporting time, by a caterer who has s
     expect team.caterer.send(putting_back) fails e and e.code == "changed_elsewhere"
     move_clock(until_noon)
     expect team.put_back(wedding) fails e and e.message == too_late
+  })
+}
+
+// ## The party's screen
+
+const freed = "Everyone who is booked will be freed."
+
+test "the caterer puts a party back on, and it's then like any other" with test_tabs {
+  play(() => {
+    (team, wedding) = ada_and_efe()
+    tab = team.caterer.open_tab("/parties/{wedding}")
+    tabs = ["Ada", "Efe"].map(name => team.client(name).open_tab("/"))
+    expect not tab.is_visible("Put back on")
+    tab.click("Call off")
+    expect tab.is_visible("{freed} The party can be put back on until reporting time.")
+    tab.click("Call it off")
+    booking = Server.bookings.book(wedding, [team.id("Dayo")])
+    expect team.caterer.send(booking) fails e and e.message == "That party has been called off."
+    expect team.replan(wedding, plan("Wedding", 7)) fails e
+      and e.message == "That party has been called off."
+
+    tab.click("Put back on")
+    tab.click("Leave it off")
+    expect tab.is_visible("This party was called off.")
+    wait(5s)
+    expect tabs.all(it => it.is_visible("Called off. Nobody needs to come."))
+
+    tab.click("Put back on")
+    expect told_by(team, () => tab.click("Put it back on")) == [[back_on], [], [], [], [back_on]]
+    for own in tabs {
+      expect own.texts(css(".ticket footer p")) == ["You're responsible for this place."]
+      expect own.count(css(".called-off")) == 0
+    }
+
+    expect tab.texts(css(".news p"))[..2] == [back_on, called_off]
+    expect tab.is_visible("Edit") and not tab.is_visible("Put back on")
+    expect not tab.is_visible("This party was called off.")
+    expect team.caterer.open_tab("/").texts(css(".upcoming strong")) == ["Wedding"]
+
+    team.caterer.send(booking)
+    move_clock(until_noon)
+    tab.reload()
+    tab.click("Mark the rest as Came")
+    tab.click("Mark as Came")
+    expect tab.is_visible("You owe ₦45,000")
+  })
+}
+
+test "the button works until reporting time, and then leaves a screen that's open" with test_tabs {
+  play(() => {
+    (team, wedding) = ada_and_efe()
+    team.call_off(wedding)
+    move_clock(until_noon - 1m)
+    tab = team.caterer.open_tab("/parties/{wedding}")
+    for button in ["Put back on", "Put it back on"] { tab.click(button) }
+    expect history_of(team, wedding).last() == back_on
+
+    for button in ["Call off", "Call it off"] { tab.click(button) }
+    putting_back = Server.parties.put_back(seen_party(team.caterer, wedding))
+    expect tab.is_visible("Put back on")
+    wait(70s)
+    expect not tab.is_visible("Put back on")
+    expect team.caterer.send(putting_back) fails e and e.message == too_late
+  })
+}
+
+test "calling off a party that has begun can't be undone, and the question says so" with test_tabs {
+  play(() => {
+    (team, wedding) = ada_and_efe()
+    move_clock(until_noon + 30m)
+    tab = team.caterer.open_tab("/parties/{wedding}")
+    tab.click("Call off")
+    expect tab.is_visible("{freed} You can't undo this.")
+    tab.click("Call it off")
+    expect tab.is_visible("This party was called off.") and not tab.is_visible("Put back on")
+    expect team.put_back(wedding) fails e and e.message == too_late
+  })
+}
+
+test "a party that begins while she's told that it can be put back isn't called off"
+    with test_tabs {
+  play(() => {
+    (team, wedding) = ada_and_efe()
+    move_clock(until_noon - 1m)
+    tab = team.caterer.open_tab("/parties/{wedding}")
+    tab.click("Call off")
+    wait(70s)
+    tab.click("Call it off")
+    expect not history_of(team, wedding).has(called_off)
+    tab.click("Call off")
+    expect tab.is_visible("{freed} You can't undo this.")
+  })
+}
+
+test "two caterers who both put it back leave one line, and it can be done again" with test_tabs {
+  play(() => {
+    ((team, wedding), (kemi, _)) = (ada_and_efe(), invited("Kemi", :caterer))
+    team.call_off(wedding)
+    tabs = [team.caterer.open_tab("/parties/{wedding}"), kemi.open_tab("/parties/{wedding}")]
+    for tab in tabs { tab.click("Put back on") }
+    told = told_by(team, () => {
+      for tab in tabs { tab.click("Put it back on") }
+    })
+
+    expect told[0] == [back_on] and history_of(team, wedding)[2..] == [called_off, back_on]
+    expect tabs[0].screen().cut_text("[Sign out]").1 == tabs[1].screen().cut_text("[Sign out]").1
+
+    for button in ["Call off", "Call it off", "Put back on", "Put it back on"] {
+      tabs[0].click(button)
+    }
+
+    expect history_of(team, wedding)[2..] == [called_off, back_on, called_off, back_on]
   })
 }

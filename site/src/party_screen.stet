@@ -17,11 +17,11 @@ view PartyScreen(id: Text) at "/parties/{id}" in Shell {
   live summary = @roster.summary
   live party = @summary.party
 
-  // Nothing is saved when a party begins, so the page has to ask for the buttons that mark it.
+  // Nothing is saved when a party begins, so the page has to ask which buttons it has from then on.
   task watch_for_start {
     restart on @party.starts
 
-    while @party.stage is :upcoming {
+    while @party.stage is :upcoming or @summary.can_be_put_back {
       await sleep((@party.starts - Clock.now()).clamp(5s, 1h))
       Server.refresh()
     }
@@ -90,15 +90,32 @@ view PartyHeader(summary: Summary) {
   action call_off() {
     skip if running
 
-    detail = "Everyone who is booked will be freed. You can't undo this."
+    undoing = if @party.stage is :upcoming {
+      "The party can be put back on until reporting time."
+    } else {
+      "You can't undo this."
+    }
+
     is_sure = await dialog.confirm(
       "Call off {@party.title}?",
-      detail,
+      "Everyone who is booked will be freed. {undoing}",
       accept: "Call it off",
       decline: "Keep it",
       is_destructive: true,
     )
     if is_sure { await Server.parties.call_off(@decision.seen) }
+  }
+
+  action put_back() {
+    skip if running
+
+    is_sure = await dialog.confirm(
+      "Put {@party.title} back on?",
+      "Everyone who was booked has their place again, and will be told. Any handover that was waiting for approval needs a new yes.",
+      accept: "Put it back on",
+      decline: "Leave it off",
+    )
+    if is_sure { await Server.parties.put_back(@decision.seen) }
   }
 
   <header>
@@ -109,5 +126,6 @@ view PartyHeader(summary: Summary) {
     if @party.stage is not :called_off and summary.came + summary.missed == 0 {
       <button on.click={call_off()}>"Call off"</button>
     }
+    if summary.can_be_put_back { <button on.click={put_back()}>"Put back on"</button> }
   </header>
 }
