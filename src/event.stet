@@ -44,6 +44,7 @@ pub data Event { party_id: Text, at: Moment, what: Happening, told: List<Text> }
 pub data EventIndexes {
   party: store.Index<Text>,
   told: store.Index<Text>,
+  put_back: store.Index<Text>,  // by party
   offered: store.Index<(Text, Text, Text)>,  // by party, holder and stand-in
 }
 
@@ -51,6 +52,7 @@ pub EventIndexes is store.Indexes<Text, Event> {
   fn add_keys(edit self, _id: Text, saved: Event) {
     @party.add(saved.party_id)
     for id in saved.told { @told.add(id) }
+    if saved.what is :to_party(:put_back) { @put_back.add(saved.party_id) }
     if saved.what is :between(:offered, from, to) { @offered.add((saved.party_id, from, to)) }
   }
 }

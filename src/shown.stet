@@ -24,7 +24,14 @@ pub data Named { key id: Text, name: Text }
 
 pub fn Named.new(db: State, id: Str) -> Named { Named { id, name: db.name_of(id) } }
 
-pub data OfferView { stand_in: Named, note: Text, is_accepted: Bool }
+pub data OfferView {
+  stand_in: Named,
+  note: Text,
+  is_accepted: Bool,
+
+  // Without this, a yes that was sent before a call-off would fit once the party is back on.
+  times_put_back: Int,
+}
 
 // This leaves out the earlier sponsor, whom the holder and their sponsor aren't told of.
 pub table LateStepView | label: Str {
@@ -55,6 +62,7 @@ pub fn place_view(db: State, id: Str, now: Moment) -> PlaceView {
       stand_in: Named(db, it.stand_in_id),
       note: it.note,
       is_accepted: it.is_accepted,
+      times_put_back: db.events.count_by(line => line.put_back, saved.party_id),
     }),
     mark: saved.mark,
     late_step: match saved.late_step {
