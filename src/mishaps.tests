@@ -7,7 +7,7 @@ import ./bookings
 import ./handovers
 import ./late_steps { bisi_accepts, until_noon, wedding_team }
 import ./main { play }
-import ./parties { plan }
+import ./parties { plan, seen_party }
 import ./people { account_of, invited }
 import ./team { Team }
 
@@ -176,5 +176,50 @@ test "someone is called in once, whatever the network does" with test_tabs {
     wait(45s)
     expect tab.texts(css(".holder")) == ["Ada", "Dayo"] and tab.count(css(".call-in")) == 0
     expect team.news("Dayo") == ["The caterer called you in."]
+  })
+}
+
+// ## Putting a party back on
+
+test "two caterers race to put a party back on, and there's one line for it" {
+  play(() => {
+    ((team, wedding), (kemi, _)) = (wedding_team(), invited("Kemi", :caterer))
+    team.call_off(wedding)
+    putting_back = Server.parties.put_back(seen_party(kemi, wedding))
+    racing = [team.caterer.new_call(putting_back), kemi.new_call(putting_back)]
+    won = simulate(only: [], () => tasks.map_index(2, i => racing[i].send().status() == 200))
+    expect won == [true, true] and team.news("Ada")[2..] == ["The party is back on."]
+  })
+}
+
+test "putting a party back races booking its holder elsewhere or taking them off, and one happens" {
+  set_time_limit(5m)
+  play(() => {
+    (team, wedding) = wedding_team()
+    team.call_off(wedding)
+    naming = team.party(plan("Naming", 6), [])
+    racing = [
+      team.caterer.new_call(Server.parties.put_back(seen_party(team.caterer, wedding))),
+      team.caterer.new_call(Server.bookings.book(naming, [team.id("Ada")])),
+      team.caterer.new_call(Server.people.take_off(account_of(team.caterer, "Ada"))),
+    ]
+    statuses = simulate(only: [], () => tasks.map_index(3, i => racing[i].send().status()))
+    expect statuses.sorted() == [200, 400, 400]
+    expect (seen_party(team.caterer, wedding).value.stage == :upcoming) == (statuses[0] == 200)
+  })
+}
+
+test "putting a party back races an approval of an earlier yes, which never goes through" {
+  play(() => {
+    (team, wedding) = wedding_team()
+    bisi_accepts(team, wedding)
+    approving = Server.handovers.approve(team.place(wedding))
+    team.call_off(wedding)
+    racing = [
+      team.caterer.new_call(Server.parties.put_back(seen_party(team.caterer, wedding))),
+      team.caterer.new_call(approving),
+    ]
+    won = simulate(only: [], () => tasks.map_index(2, i => racing[i].send().status() == 200))
+    expect won == [true, false] and team.holders(wedding) == ["Ada"]
   })
 }

@@ -26,7 +26,8 @@ table Kind     | actor: Actor | weight: Int {
   add_party    | :caterer     | 2
   move_party   | :caterer     | 3
   edit_party   | :caterer     | 1
-  call_off     | :caterer     | 1
+  call_off     | :caterer     | 2
+  put_back     | :caterer     | 2
   book         | :caterer     | 5
   take_off     | :caterer     | 1
   admit        | :caterer     | 3
@@ -123,6 +124,16 @@ fn Model.after(self, step: Step) -> Model? {
     :edit_party if @is_to_come(party) => next.slots[party] = slot
     :call_off if @jobs.all(it => it.party != party or it.mark is none) =>
       next.slots[party].is_called_off = true
+    :put_back if not @slots[party].is_called_off => {}
+    :put_back if @slots[party].from > @now => {
+      next.slots[party].is_called_off = false
+      for edit job in next.jobs {
+        if job.party != party { continue }
+        if not @listed.has(job.holder) { return none }
+        job.is_accepted = false
+        if not @listed.has(job.stand_in else "") { job.stand_in = none }
+      }
+    }
     :book if @is_to_come(party) and @is_free(name, party) =>
       next.jobs.push(Job { party, holder: name })
     :take_off if @jobs.all(it => it.holder != name or not @is_to_come(it.party)) => {
@@ -210,16 +221,19 @@ fn Model.job_after(self, step: Step) -> Job? {
 
 fn Job.unoffered(self) -> Job { Job { ..self, stand_in: none, is_accepted: false } }
 
-// How many lines of news someone gets from this edit of a party.
+// How many lines of news someone gets from editing a party, or putting it back on.
 fn Model.lines_for(self, name: Str, step: Step) -> Int {
   jobs = @jobs.filter(it => it.party == step.party)
   is_due_or_asked = jobs.any(it => it.holder == name or it.stand_in == name)
-  if not step.slot.is_move_from(@slots[step.party]) {
+  if step.kind is :put_back {
+    if not @slots[step.party].is_called_off { return 0 }
+  } else if not step.slot.is_move_from(@slots[step.party]) {
     return if is_due_or_asked and step.slot != @slots[step.party] { 1 } else { 0 }
   }
 
-  asked_again = jobs.count(it => it.is_accepted and (it.holder == name or it.stand_in == name))
-  asked_again + if is_due_or_asked or jobs.any(it => it.sponsor == name) { 1 } else { 0 }
+  changed_offers = jobs.filter(it => it.is_accepted or not @listed.has(it.stand_in else it.holder))
+  changed_offers.count(it => it.holder == name or it.stand_in == name)
+    + if is_due_or_asked or jobs.any(it => it.sponsor == name) { 1 } else { 0 }
 }
 
 // A yes is usually settled within the hour, so few would lapse if the clock never jumped.
@@ -246,7 +260,15 @@ fn Model.draw_step(self, edit dice: Rng) -> Step {
   (anyone, from) = ((names + ["caterer"])[dice.below(names.size + 1)], @now + dice.below(9))
   is_about_party =
     kind is (:call_off | :book) or (kind is (:move_party | :edit_party) and dice.below(2) == 0)
-  party = if is_about_party { @slots.size - 1 - dice.below(3) } else { @jobs[place].party }
+  off = List.filled_by(@slots.size, i => i).filter(i => @slots[i].is_called_off)
+  party = if kind is :put_back and not off.is_empty() and dice.below(4) > 0 {
+    off[off.size - 1 - dice.below(min(3, off.size))]
+  } else if is_about_party {
+    @slots.size - 1 - dice.below(3)
+  } else {
+    @jobs[place].party
+  }
+
   until = from + if dice.below(20) == 0 { 24 } else { 1 + dice.below(3) }
   hours = if kind is :edit_party { @slots[party] } else { Slot { from, until } }
   Step {
@@ -309,6 +331,7 @@ fn Real.send(edit self, step: Step, job: Job) {
       _ = user.send(Server.parties.update(party_id, Edit.of(saved, step.slot.plan())))
     }
     :call_off => user.send(Server.parties.call_off(seen_party(caterer, party_id)))
+    :put_back => user.send(Server.parties.put_back(seen_party(caterer, party_id)))
     :book => user.send(Server.bookings.book(party_id, [id]))
     :take_off => user.send(Server.people.take_off(account_of(caterer, step.name)))
     :admit => {
@@ -337,9 +360,12 @@ fn Real.news_ids(self, name: Str) -> List<Text> {
   @team.client(name).send(Server.places.mine()).news.map(it => it.id)
 }
 
-// Takes a step that's allowed. If it edits a party, this also compares who hears of that.
+// Takes a step that's allowed. If it edits a party or puts it back, this compares who hears of
+// that.
 fn Real.take_step(edit self, model: Model, step: Step) {
-  readers = names.filter(it => step.kind is (:move_party | :edit_party) and model.listed.has(it))
+  readers = names.filter(
+    it => step.kind is (:move_party | :edit_party | :put_back) and model.listed.has(it)
+  )
   earlier = Map.of(readers, it => (it, @news_ids(it)))
   @send(step, model.jobs[step.place])
   for name, ids in earlier {
