@@ -44,7 +44,7 @@ pub data Event { party_id: Text, at: Moment, what: Happening, told: List<Text> }
 pub data EventIndexes {
   party: store.Index<Text>,
   told: store.Index<Text>,
-  put_back: store.Index<Text>,  // by party
+  put_back: store.Index<Text>,               // by party
   offered: store.Index<(Text, Text, Text)>,  // by party, holder and stand-in
 }
 

@@ -162,7 +162,24 @@ pub fn ask_again(edit db: State, edit tx: Tx, party_id: Str) {
 // offer to one who has left the list ends, as it would have then.
 pub fn reopen_offers(edit db: State, edit tx: Tx, party_id: Str) {
   ids = db.places.all_with_key(it => it.party, party_id).keys()
-  for id in ids {
+  for done, id in ids {
+    invariant every other: Text {
+      if (old db).places.row(other) is some(was) {
+        db.places.row(other)
+          == if ids[..done].has(other) {
+            Place { ..was, offer: valid.reopened(old db, was.offer) }
+          } else {
+            was
+          }
+      } else {
+        db.places.row(other) is none
+      }
+    }
+
+    invariant every line_id: Text {
+      if (old db).events.row(line_id) is some(line) { db.events.row(line_id) == line }
+    }
+
     saved = db.places.get(id) else continue
     pending = saved.offer else continue
     if not db.is_listed(pending.stand_in_id) {

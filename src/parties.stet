@@ -11,6 +11,7 @@ import ./party { Naira, Note, Party, Title, Venue }
 import ./schedule
 import ./shown { party_view, PartyView, place_view, PlaceView }
 import ./state { State }
+import ./valid
 
 // A party as its form has it, in Lagos time.
 pub data Plan {
@@ -159,6 +160,16 @@ export mutation call_off(staff: Staff, edit db: State, edit tx: Tx, seen: Seen<P
 }
 
 export mutation put_back(staff: Staff, edit db: State, edit tx: Tx, seen: Seen<PartyView>) {
+  claim if succeeds and (old db).parties.row(seen.value.id) is some(was) {
+    db.parties.row(seen.value.id) == Party { ..was, is_called_off: false }
+      and (not was.is_called_off or valid.has_reopened_offers(old db, db, seen.value.id))
+  }
+
+  claim if succeeds {
+    valid.changes_only_party(old db, db, seen.value.id)
+      and valid.keeps_holders_sponsors_and_marks(old db, db)
+  }
+
   id = seen.value.id
   saved = access.any_party(db, staff, id)
   if not saved.is_called_off { return }
@@ -175,6 +186,12 @@ export mutation put_back(staff: Staff, edit db: State, edit tx: Tx, seen: Seen<P
 
 // While a party is off, its servers are free to leave the list or to work elsewhere.
 fn check_holders(db: State, party_id: Str) {
+  claim every id: Text {
+    if succeeds and db.places.row(id) is some(place) and place.party_id == party_id {
+      db.is_listed(place.holder_id) and valid.is_only_place(db, id)
+    }
+  }
+
   ids = db.places.all_with_key(it => it.party, party_id).keys()
   unlisted =
     ids.filter(id => db.places.get(id) is some(place) and not db.is_listed(place.holder_id))

@@ -199,7 +199,7 @@ pub State is saved_state.Stored {
       rules.only_the_listed_are_put_back(before, after),
     )
 
-    // This is checked on each change too, and `has_news_of_each_move` proves it.
+    // These are checked on each change too, and the two `has_news` lines below prove them.
     tx.guard_rule(
       "a move is told to each holder, stand-in and sponsor",
       rules.moves_are_told(before, after),
@@ -211,6 +211,7 @@ pub State is saved_state.Stored {
 
     if not tx.skips_proof {
       proved require valid.has_news_of_each_move(before, after)
+      proved require valid.has_news_of_each_put_back(before, after)
       proved require valid.blames_only_the_answerable(before, after, tx.now)
 
       proved require if valid.is_valid(before) and valid.relies_on_the_listed(before, tx.now) {

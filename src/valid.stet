@@ -1,6 +1,6 @@
 // What has to be true of all the saved rows together. This is only for proofs, and calls none of
 // the code that it judges.
-import ./place { Place }
+import ./place { Offer, Place }
 import ./state { State }
 
 // Every place has a party, and nobody has two places at the same time.
@@ -152,6 +152,53 @@ pub spec fn has_news_of_each_move(before: State, after: State) -> Bool {
       }
     }
   }
+}
+
+// Each party that's back on has a new line of history that says so, and reaches everyone.
+pub spec fn has_news_of_each_put_back(before: State, after: State) -> Bool {
+  every id: Text {
+    if before.parties.row(id)?.is_called_off == true
+        and after.parties.row(id)?.is_called_off == false {
+      any line_id: Text {
+        before.events.row(line_id) is none
+          and after.events.row(line_id) is some(line)
+          and line.party_id == id
+          and line.what == :to_party(:put_back)
+          and has_all_concerned(line.told, before, id)
+      }
+    }
+  }
+}
+
+// Turnout and sponsor records are worked out from these, so none of those can differ either.
+pub spec fn keeps_holders_sponsors_and_marks(before: State, after: State) -> Bool {
+  every id: Text {
+    (was, row) = (before.places.row(id), after.places.row(id))
+    (row?.party_id, row?.holder_id, row?.sponsor_id, row?.mark)
+      == (was?.party_id, was?.holder_id, was?.sponsor_id, was?.mark)
+  }
+}
+
+pub spec fn changes_only_party(before: State, after: State, party_id: Str) -> Bool {
+  every id: Text {
+    (id == party_id or after.parties.row(id) == before.parties.row(id))
+      and (before.places.row(id)?.party_id == party_id
+        or after.places.row(id) == before.places.row(id))
+  }
+}
+
+pub spec fn has_reopened_offers(before: State, after: State, party_id: Str) -> Bool {
+  every id: Text {
+    if before.places.row(id) is some(was) and was.party_id == party_id {
+      after.places.row(id)?.offer == reopened(before, was.offer)
+    }
+  }
+}
+
+// An offer waits for its stand-in again, with its note, unless they're off the list.
+pub spec fn reopened(db: State, was: Offer?) -> Offer? {
+  offer = was else return none
+  if is_listed(db, offer.stand_in_id) { Offer { ..offer, is_accepted: false } } else { none }
 }
 
 // Everyone who had a name still has it, spelled as it was.
