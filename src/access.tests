@@ -124,14 +124,22 @@ fn set_up_users(name: Str) -> Customer {
 
 // The search sends these calls again, each with the row as its sender first saw it. So each is
 // undone here, and all that can end an offer are sent for the same one, which is left accepted.
+// The search sends these calls again, singly or in order, on the server that they've set up. Each
+// has to match the row as its sender saw it.
 fn set_up_search(name: Str) -> Customer {
   (friend, spare) = ("friend-{name}", "spare-{name}")
   team = Team([name, friend])
   caterer = team.caterer
+
+  // This comes before the clock moves. A replay doesn't move it, and once it has seen a party that
+  // was upcoming come back as begun, it sends every party as begun.
+  pass_around(team, name)
+
   caterer.send(Server.people.invite(spare, address_of(spare), :server))
   caterer.send(Server.people.take_off(account_of(caterer, spare)))
   caterer.send(Server.people.admit(account_of(caterer, spare), :server))
 
+  // Each step of the day is undone, so that it can be sent again.
   tea = lapsing_party(team, name, from: 18)
   lunch = begun_party(team, name)
   team.mark(lunch, :came)
@@ -143,14 +151,26 @@ fn set_up_search(name: Str) -> Customer {
   team.came_instead(tea, of: name)
   team.take_back(tea, friend)
 
-  wedding = edited_party(team, name)
+  // This leaves a yes that's waiting, for other requests to disturb.
+  _ = team.accept(offered_party(team, name, day: 7), friend)
+  as_customer(team, name)
+}
+
+// Takes every step that comes before a party. It ends called off, so that a replay can book the
+// same server for a new party at that time, and take them all again.
+fn pass_around(team: Team, name: Str) {
+  (caterer, friend, wedding) = (team.caterer, "friend-{name}", edited_party(team, name))
+  caterer.send(Server.bookings.remove(team.place(wedding)))
+  caterer.send(Server.bookings.book(wedding, [team.id(name)]))
+  caterer.send(Server.handovers.refuse(accepted(team, wedding, friend)))
   team.client(name).send(Server.handovers.withdraw(accepted(team, wedding, friend)))
   team.client(friend).send(Server.handovers.decline(accepted(team, wedding, friend)))
-  caterer.send(Server.handovers.refuse(accepted(team, wedding, friend)))
   caterer.send(Server.handovers.approve(accepted(team, wedding, friend)))
   caterer.send(Server.bookings.give_to(team.place(wedding), team.id(name)))
   _ = accepted(team, wedding, friend)
-  as_customer(team, name)
+  team.call_off(wedding)
+  team.put_back(wedding)
+  team.call_off(wedding)
 }
 
 fn accepted(team: Team, party_id: Str, stand_in: Str) -> Seen<PlaceView> {
