@@ -65,7 +65,7 @@ Open http://127.0.0.1:8081 and sign in with those, as the caterer. Invite server
 - Who is shown as free to call in, the numbers on a roster, and what's owed.
 - The turnout figures, the three results that a record shows, the history's other lines and who is told of them, what the mail says, even after an outage, and everything on the page.
 - Races, lost replies and crashes.
-- That every route keeps servers apart, and that no generated request gets a 500 (src/access.tests). That search runs with the usual tests, or alone by `stet test src/access.tests --only "no request"`, which takes under two minutes. With `--thorough` it takes about 15 on 8 cores. It saves every kind of step, including a refused handover, a rebooking and putting a party back on, and prints a "not tested" note for any that it stops reaching. It never sets a password, which a scene tests.
+- That every route keeps servers apart, and that no generated request gets a 500 (src/access.tests). That search runs with the usual tests, or alone by `stet test src/access.tests --only "no request"`, which takes under two minutes. With `--thorough` it takes about 20 minutes on 8 cores. It saves every kind of step, including a refused handover, a rebooking and putting a party back on, and prints a "not tested" note for any that it stops reaching. It never sets a password, which a scene tests.
 
 ## Where things are
 - src/ is the server. Start at place.stet, handovers.stet and late_steps.stet. state.stet has the tables and names the rules, valid.stet says what's true of all the rows, and access.stet says who may see what.
