@@ -18,52 +18,78 @@ Open http://127.0.0.1:8081 and sign in with those, as the caterer. Invite server
 
 ## What's proved, and what's only tested
 
-**Proved for every change that the server can make,** and checked again as each is made (src/rules.stet):
-- Before its party begins, a place changes hands in only three ways: the stand-in accepts a trusted holder's offer, a caterer approves an offer that was accepted, or a caterer rebooks it. Its type has room for exactly one holder.
-- Each of those is written in the history. A handover, direct or approved, makes the previous holder the sponsor, and only what the history calls a rebooking leaves none. Nothing else changes a sponsor, apart from a late step or its taking back. A place is never rebooked to a stand-in whose acceptance is waiting for approval.
-- Only its holder offers a place, only to someone on the list, and only that person accepts. Each offer is written in the history, and none is made once 10 are counted there for the same holder, stand-in and party. The index that counts them is only tested. Taking back a late step restores a lapsed offer, and makes no new one.
-- A change that moves a party leaves no accepted offer there, and gives none of its places to someone else. So a handover always rests on a yes that came after the latest move, or on one that an earlier release saved. Nothing but a move, or putting the party back on, turns a yes back into an offer.
-- Each move is written in the history with the old hours and the new, and addressed to every holder, stand-in and sponsor at that party. That it reaches their news and their mail, once each, and nobody else's, is only tested.
-- Only a caterer puts a party back on, only before its reporting time, and only with the details that it had. No place changes hands while it's off or as it goes back on, and no accepted offer is left there. So a handover never rests on a yes that was saved before a call-off. Refusing a yes that was still on its way then is only tested.
-- Putting a party back on is written in the history, and addressed to every holder, stand-in and sponsor there. That it reaches their news and their mail, once each, and nobody else's, is only tested.
-- Only a caterer puts people on the list, plans parties, adds or removes places, and marks who came. Only someone on the list is given a place.
-- A party is never set for a time that has passed. Once it has begun, and while it's called off, its details, its holders and its offers are fixed, apart from the late steps and their taking back. Nobody is marked before it begins, or while it's called off.
-- A place that's marked keeps its holder and its sponsor, unless its late step is taken back, and its party keeps its details, whatever the clock says.
-- Only a caterer makes a late step or takes one back, at a party that has begun and isn't called off. A stand-in only comes instead at an unmarked place that they had accepted, and its earlier holder becomes its sponsor. A called-in place has no sponsor. Either is marked Came, and nothing changes it but taking the whole step back.
-- Each late step and each taking back is written in the history, and addressed to whoever gains or loses the place, or starts or stops being its sponsor. That it reaches their news and their mail is only tested.
-- No change gives two people on the list the same name, though two that an earlier release saved can stay. Which names count as the same is only tested.
+A place's *holder* is the person responsible for it, and its *sponsor* is whoever last passed it on. A party is *moved* when its day or hours change. The two *late steps* are recording that a stand-in came instead, and calling someone in. REVIEWS.md lists the bugs that a review has found.
+
+These rules are **proved** for every change that the server can make, within the limits under "Where the proofs stop". Those in src/rules.stet are also checked again as each change is made.
+
+**Handovers** (src/rules.stet, src/handovers.stet)
+- Every place has exactly one holder, even while a handover is pending.
+- Before its party begins, a place changes hands in only three ways: the stand-in accepts a trusted holder's offer, a caterer approves an offer that was accepted, or a caterer rebooks it.
+- When an offer is accepted, the place changes hands at once if its holder is trusted, and otherwise waits for approval. Approving gives it to the stand-in.
+- A handover makes the previous holder the sponsor, and a rebooking leaves no sponsor. Nothing else changes a sponsor, apart from a late step or taking one back.
+- A place is never rebooked to a stand-in whose yes to it is waiting for approval.
+- Only its holder offers a place, only to someone on the list, and only that person accepts.
+- A holder asks the same person at most 10 times for one party. Counting their earlier offers is only tested.
+
+**Sponsors and trust** (src/sponsors.stet, src/trust.stet, src/valid.stet)
+- A marked place counts once, toward the trust of its sponsor and nobody else. The record's screen lists and totals those places separately, which is only tested.
+- A sponsor is trusted exactly when their last three marked stand-ins all came, going by when the parties began.
+- From reporting time on, a no-show can only fall on whoever held the place at that time, and on whoever was its sponsor then.
+
+**Parties** (src/rules.stet, src/valid.stet, src/parties.stet)
+- Only a caterer plans parties, adds or removes places, and marks who came.
+- Nobody has two places at the same time, not counting parties that are called off. A new release also checks this on the data that it starts with.
+- A party is never set for a time that has passed.
+- Once a party has begun, and while it's called off, its details, holders and offers are fixed, apart from late steps and taking them back.
+- Nobody is marked before a party begins, and a party that's called off has no marks.
+- A marked place keeps its holder and its sponsor unless its late step is taken back, and its party keeps its details. This holds even if the clock is set back.
+- Only a caterer puts a party back on, and only before its reporting time. That changes none of its details, no holder, sponsor or mark, and no other party or its places.
+- Putting a party back on leaves each of its offers unanswered, with its note. An offer ends instead if its stand-in is off the list.
+- Nobody takes over a place on a yes that they gave before the party was moved or called off. **This is proved only for a yes that had already reached the server.** Refusing one that was still on its way is only tested, and fails if the party is moved and then moved back (REVIEWS.md, bug 1).
+- Nothing but moving a party, or putting it back on, turns a yes back into an unanswered offer.
+
+**On the day** (src/rules.stet, src/late_steps.stet, src/attendance.stet)
+- Only a caterer makes a late step or takes one back, at a party that has begun and isn't called off.
+- A stand-in only comes instead at an unmarked place that they had accepted, and its earlier holder becomes its sponsor. A called-in place has no sponsor.
+- A late step changes just one place, and marks it Came. Nothing changes that place again but taking the step back, which leaves it exactly as it was, or removes it if it was called in.
+- "Mark the rest" marks as Came just those of the chosen places that have no mark and no accepted handover. Which places the page chooses is only tested.
+
+**The list** (src/rules.stet, src/valid.stet, src/people.stet)
+- Only a caterer puts people on the list, and only someone on the list is given a place.
+- Whoever holds a place at a party to come, or has been offered one, is on the list.
+- No change gives two people on the list the same name. Which names count as the same is only tested.
+- Inviting someone, letting them in, changing their role and taking them off never change anyone's name.
+- No person or party is ever removed.
+
+**The history** (src/rules.stet, src/valid.stet)
+- It records every offer and every change of holder.
+- It records each move, with the old hours and the new, and each time that a party is put back on. Those lines are addressed to every holder, stand-in and sponsor there.
+- It records each late step and each taking back, addressed to whoever gains or loses the place, or starts or stops being its sponsor.
+- No line is ever changed or removed. Lines show people's present names, so renaming someone changes how the old ones read.
+
+**Privacy** (src/privacy.stet, src/access.stet)
 - Only its owner or a caterer changes a phone number.
-- The history is never rewritten, and no person or party is removed.
+- A server or a newcomer learns nothing of another person's phone number from the five queries that they can use, or from editing a name or number, even by being refused. That doesn't cover how long a reply takes.
+- In a server's lists of places, an offer is only given to its holder and its stand-in. A sponsor, a mark or a late step is only given to the holder and that sponsor. That the screens use those lists is only tested.
+- A line of the history is only written up as a mail for a caterer, or for a server to whom it's addressed.
 
-**Proved of all the saved rows together** (src/valid.stet). These are true of a new server, and every change keeps them true:
-- Nobody has two places at the same time. A new release also checks this on the rows that it starts with.
-- Whoever holds a place at a party to come, or has been offered one, is on the list. This supposes that the server's clock is never set back past the start of a party. If it is, someone who has since left the list still holds their place there.
-- A party that's called off has no marks.
+**Where the proofs stop**
+- They're about what the server saves and works out. What the page shows, pay and turnout are only tested. So is turning the day and hours that a caterer types into Lagos time.
+- That a line of the history is worded rightly, and reaches the news and the mailbox of just the right people, once each, is only tested.
+- They go by the server's clock. If it's set back to before a party began, that party counts as still to come, so its holders and offers can change again, and someone who has since left the list can hold a place there. Only marked places and their party's details are proved to stay put.
+- They don't cover data that an earlier release or other code saved, or that an upgrade converts. So two people who already had one name can keep it, and a yes that an old release kept through a move still counts.
+- They take Stet's store, sign-in and Unicode functions on trust, including who is calling and in what role.
+- They say what can't happen, but not that an allowed step goes through.
 
-**Also proved:**
-- A record has the result of every marked place that its owner sponsors, once each, and no others (src/sponsors.stet).
-- A sponsor is trusted, and is sent a standing that says so, exactly when that record has at least three results and every no-show in it was followed by three who came (src/trust.stet).
-- When an offer is accepted, the place changes hands at once exactly if its holder is trusted. When one is approved, the stand-in holds the place and the holder sponsors it (src/handovers.stet).
-- From reporting time on, no change alters who was responsible for a place then, or who was its sponsor, and a no-show falls on just those two (`valid.blames_only_the_answerable`). If the server's clock is set back before a party that has no marks, that party counts as still to come.
-- A late step changes one place and no party, and taking it back leaves that place exactly as it was before the step, or removes it if it was called in (src/late_steps.stet). Pay, turnout and records aren't saved, but are worked out from the places. That the pay and the turnout follow is only tested.
-- Putting a party back on changes no other party or its places, and no holder, sponsor or mark anywhere. Each of its offers is left unanswered, with its note, or ends if its stand-in is off the list (`parties.put_back`). Turnout and sponsor records are worked out from those holders, sponsors and marks.
-- Marking the rest marks as Came just those of the places it's given that have no mark and no accepted handover, and leaves every other place alone (src/attendance.stet). Which places the page gives it is only tested.
-- Inviting someone, letting them in, changing their role and taking them off never change anyone's name (src/people.stet).
-- Another person's phone number makes no difference to what a server or a newcomer gets from any query, or from editing a name or number, refusals included (src/privacy.stet). That covers the queries listed there, and not timing. The compiler checks that just one function can open a saved number.
-- A server's lists of places only give an offer to its holder and its stand-in, and only give a sponsor, a mark or a late step to the holder and that sponsor (`access.places_of`). That the queries use those lists is only tested.
-- A line of the history is only written up as a mail for a caterer, or for a server who was to be told of it (`access.news_for`). The compiler checks that only access.stet puts those lines into words. Addressing the mail is only tested.
-
-**Where the proofs stop.** They take Stet's store and sign-in on trust, including who is calling and in what role, and suppose that its Unicode functions return. They don't cover rows that an upgrade converts or that other code saved. And they say what can't happen, but not that an allowed step goes through.
-
-**Only tested:**
+**Also only tested**
 - That each allowed step goes through. Three plain models check this on random steps: every kind of step with parties and places in src/weekend.tests, a month of earning and losing trust in src/season.tests, and names on the list in src/list.tests.
 - That a caterer can't be booked, and that a stand-in can't accept two offers for the same time.
 - That a move keeps the offer for the stand-in to answer again, tells both servers so, and uses none of the 10 offers.
 - That putting a party back on tells both servers when a new yes is needed, uses none of the 10 offers, and names whoever stands in its way.
 - That a lapsed offer is hidden from a stand-in who has a place at that party.
 - The rest of who sees what. Scenes that are played with and without a secret cover email addresses, offers, sponsor records and bookings.
-- Who is shown as free to call in, the numbers on a roster, and what's owed.
-- The turnout figures, the three results that a record shows, the history's other lines and who is told of them, what the mail says, even after an outage, and everything on the page.
+- Who is shown as free to call in, and the numbers on a roster.
+- The history's other lines and who is told of them, and what the mail says, even after an outage.
 - Races, lost replies and crashes.
 - That every route keeps servers apart, and that no generated request gets a 500 (src/access.tests). That search runs with the usual tests, or alone by `stet test src/access.tests --only "no request"`, which takes under two minutes. With `--thorough` it takes about 20 minutes on 8 cores. It saves every kind of step, including a refused handover, a rebooking and putting a party back on, and prints a "not tested" note for any that it stops reaching. It never sets a password, which a scene tests.
 
