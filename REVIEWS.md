@@ -46,3 +46,37 @@ Each of these was seen, and may be deliberate.
 - **A sponsor hears that a party is back on, without having heard that it was off.**
 - **A lapsed offer hides that its stand-in is the place's sponsor.** Ada sends Bisi, Bisi offers the place back, and that lapses. Ada's page says "you needn't come", and no longer lists the place under "You've sent someone to", though Bisi's no-show counts against her. NOTES.md can be read either way.
 - **Setting the server's clock back reopens a party that has no marks.** A lapsed handover can be approved, a call-off that "can't be undone" can be undone, and someone who has left the list holds a place to come.
+
+## 8 January 2027, a second look, of ee98908
+The code is the same as in the review above, so its six bugs are still open, and the numbers go on from those.
+
+### What was tried
+- **Earlier releases' data:** I built each of the five, saved offers, yeses, a call-off, twin names, an open invitation and unsent mail with it, and went on with this one. Nothing was lost. Going back after that is refused, as README.md says, and harms no data.
+- **Running it:** `stet run --watch`, `stet release`, DATA_THERE, a changed ADMIN_EMAIL, and missing or wrong mail settings. With 500 servers and 2,100 parties of 30, and one of 501 that was booked, called off, put back, moved and marked, no call that I timed took over 51 ms.
+- **Accounts and mail:** 18 odd addresses, an invitee who asks to join, is taken off or changes role, and a relay that's down or refuses one person. One bad mailbox holds up nobody else's mail.
+- **The page, by `stet eval`:** searching and ordering names, two people editing one form, a change under an open dialog, marking with no signal, Back after a save, and a phone in dark mode with 40 servers.
+- **A backup and a deploy are still untried.** `stet deploy docker` stops here with "stet-service-files isn't beside this stet", so there's no out/backup. `stet release --verify` passed but couldn't verify, for want of Stet's extra tools, which README.md doesn't mention.
+
+Each case starts as above. I found no lost data, no wrong holder or record, and no leak.
+
+### Bugs, worst first
+7. **A space after a name hides that person when choosing a server.**
+   - Input: Bisi, Bisi Okafor and Zainab are on the list, and free. Ada presses "Send someone" and types "Zainab ", with the space that a phone's keyboard adds after a suggested word. The caterer types "Bisi " under "Add servers who are free", presses Enter and then Book.
+   - Right: Zainab is found, and Bisi is offered first. NOTES.md says that spaces at either end don't make a different name, and the search on "The list" ignores them.
+   - Seen: Ada reads "No matches", as if Zainab weren't free. The caterer is offered only Bisi Okafor, and books her. "Give to someone else" finds nobody for "Zainab " too. A space in front, or two between the words, also finds nothing.
+8. **Names with tone marks or dots are out of alphabetical order.**
+   - Input: book Ada, Àbíkẹ́, Ọla, Ṣade and Zainab, and open the roster.
+   - Right: Àbíkẹ́, Ada, Ọla, Ṣade, Zainab, as "The list" has them. README.md invites such names, and the roster has no search.
+   - Seen: Ada, Zainab, Àbíkẹ́, Ṣade, Ọla. The choice of a stand-in, the booking box and "Call someone in" have the same order, and Bísí comes after Bukola.
+
+### For the owner to decide
+Each of these was seen, and may be deliberate.
+- **A delayed tap undoes another caterer's later decision.** One caterer confirms "Call off" with no signal. Another calls the wedding off and puts it back on. The signal returns 13 seconds after the tap, and the wedding is off again and Ada is mailed so, with no warning to either caterer. A delayed "Put back on" undoes a later call-off in the same way. This resembles bug 1.
+- **Nobody is told when a handover lapses.** Bisi accepts, and the caterer never answers. At 12pm there's no mail and no line of news. Only the place's ticket says so, and Ada may be a no-show without having heard anything since "Bisi agreed to stand in for you, if the caterer approves".
+- **Someone who hasn't accepted their invitation looks like anyone else.** They can be booked or offered a place even after their link has expired, and get no mail. The roster doesn't mark them, and says only "Offered to Ọla, who hasn't answered yet". "The list" says "Invited", expired or not.
+- **An invitation can be hard to renew.** Taking an invitee off and putting them back ends their link and sends no new one, though they still read "Invited". An invited caterer reads "Caterer" and has no "Invite again", and inviting her again by the form makes her a server unless the role is chosen again.
+- **A no-show that's corrected to Came is never taken back by mail.** The last mail to Bisi and her sponsor says that she was a no-show. If the relay was down, it's sent even after the correction.
+- **Mail is dropped once the relay has been down for three days.** After a 74-hour outage Ada was never mailed that the wedding was off. README.md and NOTES.md don't give that limit.
+- **A yes that one of the first three releases kept through a move still takes the place.** README.md names this gap. After the upgrade Chidi had two yeses for the same time, and the caterer could approve the one that he gave for another day.
+- **A party that's under way is listed as "Past and called off".** Once everyone is marked it leaves the desk too, even at 12:05pm, when she may still need to call someone in.
+- **A phone number that looks right can be refused.** One with the unseen marks or no-break spaces that come from an address book gets "Enter a number such as 0803 123 4567", and so does "+234 (0) 803 123 4567", which is one character too long.
