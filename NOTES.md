@@ -80,6 +80,7 @@ A *server* here is a person who serves at parties. A *place* is one server's job
 - Anyone can ask to join, and then waits for the caterer. Someone whom the caterer invites is on the list at once.
 - Inviting an address that's already invited sends a new link if the name is the same, and keeps the name's first spelling. Under any other name it's refused, saying whose address it is, and the first link still works.
 - Two names are the same if they differ only in capitals, in spaces at either end, or in how many spaces part the words.
+- Every search for a person ignores spaces at either end, and how many part the words, both in what's typed and in the name.
 - Putting someone on the list, or renaming someone on it, is refused if another person there has that name. The refusal names them and suggests a surname, changes nothing and sends no mail. The caterer renames a newcomer before letting them in.
 - Two who were saved with one name before that rule both work as before, until the caterer renames one. A change of capitals alone is refused for them, and one who is taken off has to be renamed before coming back.
 - Taking someone off the list signs them out, ends the offers made to them, and keeps their record. They can be put back.

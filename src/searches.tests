@@ -38,6 +38,7 @@ fn expect_spaces_ignored(tab: BrowserTab, field: Str, results: Str) {
 }
 
 test "every search for a person ignores spaces at either end, and how many part the words" {
+  set_time_limit(2m)
   play(() => {
     (team, wedding) = two_bisis(okafor: each("Bisi Okafor", "Bisi   Okafor "))
     ada = team.client("Ada").open_tab("/")

@@ -1,6 +1,7 @@
 // Choosing from the servers who are free for a party.
 import avatar { Avatar }
 import text_search
+import unicode
 import widgets/combobox { Combobox, MultiSelect, Option }
 import ../../src/bookings
 import ../../src/places { Candidate }
@@ -8,8 +9,12 @@ import ../../src/shown { Named }
 import ./marks { turnout_text }
 
 fn matching(candidates: List<Candidate>?, typed: Str) -> List<Candidate> {
-  (candidates else []).filter(it => text_search.contains(it.person.name, typed))
+  wanted = single_spaced(typed)
+  (candidates else []).filter(it => text_search.contains(single_spaced(it.person.name), wanted))
 }
+
+// A phone's keyboard adds spaces, both to a search and to a name as it's first given.
+fn single_spaced(text: Str) -> Text { unicode.words(text).join(" ") }
 
 pub view ServerPicker(party_id: Text, edit chosen: Named?) {
   live candidates = Server.places.candidates(party_id)
