@@ -343,3 +343,16 @@ test "two caterers who both put it back leave one line, and it can be done again
     expect history_of(team, wedding)[2..] == [called_off, back_on, called_off, back_on]
   })
 }
+
+test "a called-off party's handover is on hold until reporting time" with test_tabs {
+  play(() => {
+    (team, wedding) = ada_and_efe()
+    bisi_accepts(team, wedding)
+    team.call_off(wedding)
+    move_clock(until_noon - 1m)
+    tab = team.caterer.open_tab("/parties/{wedding}")
+    expect tab.is_visible("The handover to Bisi is on hold while the party is off.")
+    wait(70s)
+    expect tab.is_visible("The handover to Bisi wasn't finished in time.")
+  })
+}
