@@ -60,6 +60,7 @@ A *server* here is a person who serves at parties. A *place* is one server's job
 - A move is also told to each place's sponsor, but not to earlier passers. Each person gets one line for it, which always gives that move's old and new day and hours, and says if other details changed too. A sponsor isn't told of any other edit.
 - A move turns each accepted handover at that party back into an unanswered offer, with its note, and tells the holder and the stand-in that a new yes is needed. That uses none of the holder's 10 offers, and the new yes is like any other. Any other edit leaves a yes alone.
 - A party can be called off until somebody has been marked for it. The question says that it can be put back until reporting time, or once it has begun, that this can't be undone.
+- A called-off party's roster says that a pending handover is on hold until reporting time, and from then on that it wasn't finished in time.
 - Putting a party back on asks first, and can be done any number of times. If it's already on, nothing happens. The history keeps the call-off and gains one line, which goes once to each holder, stand-in and sponsor. A sponsor isn't told of the call-off itself.
 - Putting it back reopens its offers, with their notes. An accepted one goes back to unanswered, and its holder and stand-in are told that a new yes is needed. That uses none of the holder's 10 offers.
 - A stand-in isn't shown a lapsed offer while they have a place at that party. If they sponsor the place that was offered, they see it as one that they've sent someone to. Their news keeps its lines about the offer.

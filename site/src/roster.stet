@@ -13,7 +13,7 @@ import ./marks { MarkBadge, MarkButtons }
 import ./phone_link { PhoneLink }
 import ./picker { ServerPicker }
 
-pub view RosterRow(place: PlaceView, phones: Map<Text, Text>) {
+pub view RosterRow(place: PlaceView, phones: Map<Text, Text>, can_be_put_back: Bool) {
   <li>
     <Avatar name={place.holder.name}/>
     <div class="who">
@@ -26,7 +26,7 @@ pub view RosterRow(place: PlaceView, phones: Map<Text, Text>) {
         <span>"Sent by {sponsor.name}"</span><Number person={sponsor} phones={phones}/>
       </p>
     }
-    if place.offer is some(offer) and offer_status(place) is some(status) {
+    if place.offer is some(offer) and offer_status(place, can_be_put_back: can_be_put_back) is some(status) {
       <p class="tie"><span>{status}</span><Number person={offer.stand_in} phones={phones}/></p>
     }
     if place.party.stage is :upcoming { <ApprovalButtons place={place}/> }

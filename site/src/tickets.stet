@@ -39,14 +39,16 @@ pub view HeldTicket(place: PlaceView, is_trusted: Bool) {
   }
 }
 
-// How far a pending handover has got, for its holder or the caterer.
-pub fn offer_status(place: PlaceView) -> Text? {
+// How far a pending handover has got, for its holder or the caterer. Only a roster shows this for a
+// party that's off.
+pub fn offer_status(place: PlaceView, can_be_put_back: Bool = false) -> Text? {
   offer = try place.offer
   name = offer.stand_in.name
   match place.party.stage {
     :upcoming if offer.is_accepted => "{name} has accepted, and it's waiting for approval."
     :upcoming => "Offered to {name}, who hasn't answered yet."
-    else => "The handover to {name} wasn't finished in time."
+    :called_off if can_be_put_back => "The handover to {name} is on hold while the party is off."
+    :called_off | :begun => "The handover to {name} wasn't finished in time."
   }
 }
 
