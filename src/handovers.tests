@@ -1,9 +1,10 @@
 import calls { Edit, Seen }
-import server/scenarios { anonymous, move_clock }
+import server/scenarios { anonymous, checkpoint, move_clock, wait }
 import ./account { joined }
 import ./bookings
 import ./people { account_of }
 import ./main { play }
+import ./news_mail { mail_to }
 import ./parties { plan, seen_party }
 import ./team { Team }
 import ./places
@@ -233,5 +234,23 @@ test "taking someone off the list ends the offers made to them" {
     team.offer(wedding, "Bisi")
     team.caterer.send(Server.people.take_off(account_of(team.caterer, "Bisi")))
     expect team.place(wedding).value.offer is none
+  })
+}
+
+test "a holder is told that an offer ended because its stand-in left, and not that it was refused" {
+  play(() => {
+    team = Team(["Ada", "Bisi"])
+    (wedding, is_off) = (team.party(plan("Wedding", 6), ["Ada"]), each(false, true))
+    team.offer(wedding, "Bisi")
+    if is_off { team.call_off(wedding) }
+    (since, bisi) = (checkpoint(), account_of(team.caterer, "Bisi"))
+    team.caterer.send(each(Server.people.take_off(bisi), Server.people.admit(bisi, :caterer)))
+    if is_off { team.put_back(wedding) }
+    wait(10s)
+
+    ended = "The offer ended because Bisi is no longer on the list, so the place stayed with you."
+    expect team.news("Ada").last() == ended and mail_to("Ada", since).count(it => it == ended) == 1
+    lines = team.caterer.send(Server.parties.get(wedding)).news.map(it => it.text)
+    expect (lines + mail_to("Ada", since)).all(it => not it.contains("refused"))
   })
 }
