@@ -7,6 +7,7 @@ import ./account { signed_in }
 import ./attendance { Turnout }
 import ./bookings
 import ./handovers
+import ./history { News }
 import ./late_steps
 import ./main { play }
 import ./parties { Plan, plan, seen_party }
@@ -236,6 +237,35 @@ fn Model.lines_for(self, name: Str, step: Step) -> Int {
     + if is_due_or_asked or jobs.any(it => it.sponsor == name) { 1 } else { 0 }
 }
 
+// Why a holder can't count on their stand-in, and the words by which their news says so.
+table Setback | words: Str {
+  withdrawn   | "withdrew"
+  declined    | "declined"
+  refused     | "refused"
+  overtaken   | "changed the booking"
+  left        | "no longer on the list"
+}
+
+// What a step that's allowed does to this job's offer, if that's a setback.
+fn Model.setback(self, job: Job, step: Step) -> Setback? {
+  stand_in = try job.stand_in
+  is_chosen = job == @jobs[step.place]
+  is_put_back = job.party == step.party and @slots[job.party].is_called_off
+  match step.kind {
+    :withdraw if is_chosen => :withdrawn
+    :decline if is_chosen => :declined
+    :refuse if is_chosen => :refused
+    :give_to | :remove if is_chosen => :overtaken
+    :take_off if stand_in == step.name and @is_to_come(job.party) => :left
+    :put_back if is_put_back and not @listed.has(stand_in) => :left
+    else => none
+  }
+}
+
+fn Model.setbacks_for(self, name: Str, step: Step) -> List<Setback> {
+  @jobs.filter(it => it.holder == name or it.stand_in == name).filter_map(it => @setback(it, step))
+}
+
 // A yes is usually settled within the hour, so few would lapse if the clock never jumped.
 fn Model.hours_until_a_lapse(self) -> Int? {
   waiting = @jobs.filter(it => it.is_accepted and @is_to_come(it.party))
@@ -356,20 +386,21 @@ fn Real.send(edit self, step: Step, job: Job) {
   }
 }
 
-fn Real.news_ids(self, name: Str) -> List<Text> {
-  @team.client(name).send(Server.places.mine()).news.map(it => it.id)
-}
+fn Real.news(self, name: Str) -> List<News> { @team.client(name).send(Server.places.mine()).news }
 
-// Takes a step that's allowed. If it edits a party or puts it back, this compares who hears of
-// that.
-fn Real.take_step(edit self, model: Model, step: Step) {
-  readers = names.filter(
-    it => step.kind is (:move_party | :edit_party | :put_back) and model.listed.has(it)
-  )
-  earlier = Map.of(readers, it => (it, @news_ids(it)))
+// Takes a step that's allowed, and compares the setbacks that each server is told of. If it edits a
+// party or puts it back, this also compares who hears of that.
+fn Real.take_step(edit self, model: Model, step: Step, next: Model) {
+  readers = names.filter(it => model.listed.has(it) and next.listed.has(it))
+  earlier = Map.of(readers, name => (name, @news(name).map(it => it.id)))
   @send(step, model.jobs[step.place])
   for name, ids in earlier {
-    expect @news_ids(name).count(it => not ids.has(it)) == model.lines_for(name, step)
+    lines = @news(name).filter(it => not ids.has(it.id))
+    told = lines.flat_map(line => Setback.all.filter(it => line.text.contains(it.words)))
+    expect told.sorted_by(it => Int(it)) == model.setbacks_for(name, step).sorted_by(it => Int(it))
+    if step.kind is (:move_party | :edit_party | :put_back) {
+      expect lines.size == model.lines_for(name, step)
+    }
   }
 }
 
@@ -426,7 +457,7 @@ test "the server allows just what the model does, and ends up the same" with sce
     for turn in 1..=500 {
       step = model.next_step(edit dice)
       if model.after(step) is some(next) {
-        real.take_step(model, step)
+        real.take_step(model, step, next)
         if next != model { _ = saved.add(step.kind) }
         model = next
       } else {
