@@ -85,4 +85,5 @@ A *server* here is a person who serves at parties. A *place* is one server's job
 - Putting someone on the list, or renaming someone on it, is refused if another person there has that name. The refusal names them and suggests a surname, changes nothing and sends no mail. The caterer renames a newcomer before letting them in.
 - Two who were saved with one name before that rule both work as before, until the caterer renames one. A change of capitals alone is refused for them, and one who is taken off has to be renamed before coming back.
 - Taking someone off the list signs them out, ends the offers made to them, and keeps their record. They can be put back.
+- When an offer ends because its stand-in was taken off the list or made a caterer, the holder is told that they're no longer on the list. If the party was off, that happens when it's put back on. Lines that were saved as a refusal before this rule stay so.
 - Only a caterer changes a name once it has been given.

@@ -28,6 +28,7 @@ pub type HandoverStep =
   | came_instead
   | taken_back
   | reopened
+  | stand_in_left
 
 // When a party was to be. A move keeps its own copies, since the party may move again.
 pub data Hours { starts: Moment, ends: Moment }

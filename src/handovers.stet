@@ -104,7 +104,7 @@ export mutation refuse(staff: Staff, edit db: State, edit tx: Tx, seen: Seen<Pla
 }
 
 // For someone who is leaving the list, so that nobody goes on waiting for their answer.
-pub fn refuse_offers_to(edit db: State, edit tx: Tx, person_id: Str) {
+pub fn end_offers_to(edit db: State, edit tx: Tx, person_id: Str) {
   ids = db.places.all_with_key(it => it.stand_in, person_id).keys()
   for done, id in ids {
     invariant every other: Text {
@@ -122,7 +122,7 @@ pub fn refuse_offers_to(edit db: State, edit tx: Tx, person_id: Str) {
 
     saved = db.places.get(id) else continue
     if db.party(saved.party_id).stage(tx.now) is :upcoming {
-      end_offer(edit db, edit tx, id, saved, :refused)
+      end_offer(edit db, edit tx, id, saved, :stand_in_left)
     }
   }
 }
@@ -183,7 +183,7 @@ pub fn reopen_offers(edit db: State, edit tx: Tx, party_id: Str) {
     saved = db.places.get(id) else continue
     pending = saved.offer else continue
     if not db.is_listed(pending.stand_in_id) {
-      end_offer(edit db, edit tx, id, saved, :refused)
+      end_offer(edit db, edit tx, id, saved, :stand_in_left)
     } else if pending.is_accepted {
       db.places.put(id, saved.unanswered())
       history.note_handover(edit db, edit tx, saved, :reopened, pending.stand_in_id)

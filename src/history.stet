@@ -98,12 +98,12 @@ fn move_text(from: Hours, to: Hours, has_other_changes: Bool) -> Text {
   "The caterer moved the party from {was}, to {is_now}.{more}"
 }
 
-// What to call someone at the start of a sentence, and later in one.
-data Mention { first: Text, later: Text }
+// What to call someone at the start of a sentence, and later in one, and their form of "to be".
+data Mention { first: Text, later: Text, verb: Text }
 
 fn mention(db: State, person_id: Str, reader_id: Str) -> Mention {
-  if person_id == reader_id { return Mention { first: "You", later: "you" } }
-  Mention { first: db.name_of(person_id), later: db.name_of(person_id) }
+  if person_id == reader_id { return Mention { first: "You", later: "you", verb: "are" } }
+  Mention { first: db.name_of(person_id), later: db.name_of(person_id), verb: "is" }
 }
 
 fn person_text(step: PersonStep, who: Mention) -> Text {
@@ -129,6 +129,8 @@ fn handover_text(step: HandoverStep, from: Mention, to: Mention) -> Text {
     :accepted => "{to.first} agreed to stand in for {from.later}, if the caterer approves."
     :refused =>
       "The caterer refused the handover to {to.later}, so the place stayed with {from.later}."
+    :stand_in_left =>
+      "The offer ended because {to.later} {to.verb} no longer on the list, so the place stayed with {from.later}."
     :approved => "The caterer approved, and {to.later} took over from {from.later}."
     :handed_over => "{to.first} took over from {from.later}, with no approval needed."
     :overtaken =>

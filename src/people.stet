@@ -165,6 +165,6 @@ fn unlist(edit db: State, edit tx: Tx, id: Str) {
     )
   }
 
-  handovers.refuse_offers_to(edit db, edit tx, id)
+  handovers.end_offers_to(edit db, edit tx, id)
   _ = db.people.update(id, saved => { saved.listing = :unlisted })
 }

@@ -209,7 +209,7 @@ test "an offer to someone who has left the list ends, and a sponsor who has left
     expect team.roster(wedding) == ["Chidi sent by Ada: unmarked", "Efe: unmarked"]
     expect team.place(wedding).value.offer is none
     expect team.news("Chidi").reversed()[..3] == [
-      "The caterer refused the handover to Bisi, so the place stayed with you.",
+      "The offer ended because Bisi is no longer on the list, so the place stayed with you.",
       back_on,
       called_off,
     ]
