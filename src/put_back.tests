@@ -15,6 +15,7 @@ with scenarios
 
 const called_off = "The caterer called the party off."
 const back_on = "The party is back on."
+const is_off = "That party has been called off."
 const too_late = "It can't be put back on, since its reporting time has passed."
 
 fn ada_and_efe() -> (Team, Text) {
@@ -164,6 +165,64 @@ test "it stays off while a holder has another place at that time, which is left 
     expect team.holders(wedding) == ["Ada", "Efe"] and team.holders(naming) == ["Bisi", "Dayo"]
     expect team.accept(wedding, "Bisi") fails e
       and e.message == "You already have a place at that time."
+  })
+}
+
+test "a holder who is at another party by now is removed, and it goes back on" with test_tabs {
+  play(() => {
+    (team, wedding) = ada_and_efe()
+    team.call_off(wedding)
+    breakfast = team.party(plan("Breakfast", 6, from: 8, until: 13), ["Ada"])
+    move_clock(until_noon - 3h)
+    earlier = team.caterer.send(Server.parties.get(breakfast))
+    expect team.put_back(wedding) fails e and e.message.ends_with(": Ada (Breakfast).")
+    expect team.replan(wedding, plan("Wedding", 7)) fails e and e.message == is_off
+    for call in [
+      Server.bookings.book(wedding, [team.id("Dayo")]),
+      Server.bookings.give_to(team.place(wedding), team.id("Dayo")),
+    ] {
+      expect team.caterer.send(call) fails e and e.message == is_off
+    }
+
+    tab = team.caterer.open_tab("/parties/{wedding}")
+    tab.click("More for Ada")
+    expect tab.texts(css("[role=menuitem]")) == ["Remove this place"]
+    tab.click("Remove this place")
+    expect tab.is_visible("Remove Ada's place?")
+    expect told_by(team, () => tab.click("Remove"))
+      == [["The caterer no longer needs you."], [], [], [], []]
+    tab.click("Put back on")
+    expect told_by(team, () => tab.click("Put it back on")) == [[], [], [], [], [back_on]]
+    expect team.holders(wedding) == ["Efe"]
+    expect team.caterer.send(Server.parties.get(breakfast)) == earlier
+  })
+}
+
+test "removing the place of someone who has left the list lets it go back on" {
+  play(() => {
+    (team, wedding) = ada_and_efe()
+    team.call_off(wedding)
+    team.caterer.send(Server.people.take_off(account_of(team.caterer, "Efe")))
+    team.caterer.send(Server.bookings.remove(team.place_of(wedding, "Efe")))
+    team.put_back(wedding)
+    expect team.holders(wedding) == ["Ada"]
+  })
+}
+
+test "a place is only removed from a called-off party until its reporting time" with test_tabs {
+  play(() => {
+    (team, wedding) = ada_and_efe()
+    team.call_off(wedding)
+    move_clock(until_noon - 1m)
+    tab = team.caterer.open_tab("/parties/{wedding}")
+    expect tab.is_visible("More for Ada")
+    removing = Server.bookings.remove(team.place(wedding))
+    expect team.client("Ada").send(removing) fails e and e.kind == :forbidden
+    wait(1m)
+    expect team.caterer.send(removing) fails e
+      and e.message == "It's too late for that, since the party's reporting time has passed."
+    wait(10s)
+    expect not tab.is_visible("More for Ada") and team.holders(wedding) == ["Ada", "Efe"]
   })
 }
 
