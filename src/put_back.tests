@@ -226,6 +226,41 @@ test "a place is only removed from a called-off party until its reporting time" 
   })
 }
 
+type Obstacle = booked | given_a_place | standing_in | called_in | taken_off | made_caterer
+
+// The wedding is off. This ends at `then`, which is counted from the start of the scene.
+fn obstruct(team: Team, name: Str, obstacle: Obstacle, then: Duration) {
+  breakfast = team.party(plan("Breakfast", 6, from: 8, until: 13), ["Dayo"])
+  (caterer, account) = (team.caterer, account_of(team.caterer, name))
+  match obstacle {
+    :booked => caterer.send(Server.bookings.book(breakfast, [team.id(name)]))
+    :given_a_place => caterer.send(Server.bookings.give_to(team.place(breakfast), team.id(name)))
+    :standing_in => team.pass(breakfast, name)
+    :called_in => {}
+    :taken_off => caterer.send(Server.people.take_off(account))
+    :made_caterer => caterer.send(Server.people.admit(account, :caterer))
+  }
+
+  move_clock(then)
+  if obstacle is :called_in { team.call_in(breakfast, name) }
+}
+
+test "whatever has become of one holder, the party can go back on for the others" {
+  obstacle = Obstacle.all[each(0..Obstacle.all.size)]
+  play(() => {
+    (team, wedding) = ada_and_efe()
+    team.pass(wedding, "Chidi")
+    bisi_accepts(team, wedding)
+    team.call_off(wedding)
+    (name, other) = each(("Chidi", "Efe"), ("Efe", "Chidi"))
+    obstruct(team, name, obstacle, then: until_noon - each(3h, 1m))
+    expect team.put_back(wedding) fails e and e.message.contains(name)
+    team.caterer.send(Server.bookings.remove(team.place_of(wedding, name)))
+    team.put_back(wedding)
+    expect team.holders(wedding) == [other] and team.news(other).has(back_on)
+  })
+}
+
 test "a holder's yes to another party stands, but can't be approved once this one is back on" {
   play(() => {
     (team, wedding) = ada_and_efe()
