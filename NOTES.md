@@ -3,9 +3,7 @@
 A *server* here is a person who serves at parties. A *place* is one server's job at one party, and its *holder* is the person responsible for it. A holder who passes a place on is its *sponsor*, and whoever takes it is their *stand-in*. A party is *moved* when an edit changes its day, its reporting time or its closing time. The two *late steps* are recording that a stand-in *came instead*, and *calling someone in*.
 
 ## Open questions
-- **What should putting a party back on do if things changed while it was off?** The ticket doesn't say, and restoring everything would break two rules under "Places". For now:
-  - It's refused, naming them, while any holder has another place at that time or is off the list. The caterer frees them from the other party, or puts them back on the list, and tries again. The alternative is to put the party back without their places.
-  - An offer to someone who is now off the list ends, as it would have when they left, and the party goes back on.
+None.
 
 ## Rules that always hold
 ### Who may see and do what
@@ -36,8 +34,8 @@ A *server* here is a person who serves at parties. A *place* is one server's job
 - A stand-in who has accepted a place only gets it with a sponsor. The caterer has to approve or refuse, and can't just give it to them.
 - Only someone on the list is given a place, and nobody leaves the list with a place still to come, or with an offer to them still open.
 - Nobody has two places at the same time.
-- Once a party has begun, and while it's called off, its details, its offers and who is responsible for each place are fixed. The late steps and their taking back are the only exceptions.
-- A party is only put back on before its reporting time, with the details, places, holders and sponsors that it had. That changes no other party's roster, and nobody's turnout or sponsor record.
+- Once a party has begun, and while it's called off, its details, its offers and who is responsible for each place are fixed. The only exceptions are the late steps, their taking back, and removing a place from a called-off party before its reporting time.
+- A party is only put back on before its reporting time, with the details, places, holders and sponsors that it had, apart from any place that was removed. That changes no other party's roster, and nobody's turnout or sponsor record.
 - A party is never set for a time that has passed.
 - Nobody is marked before the party begins, or for a party that's called off.
 - A mark stays with its holder and its sponsor, and its party is fixed, even if the server's clock is set back. Only taking back a late step removes a mark together with its holder.
@@ -62,7 +60,8 @@ A *server* here is a person who serves at parties. A *place* is one server's job
 - A party can be called off until somebody has been marked for it. The question says that it can be put back until reporting time, or once it has begun, that this can't be undone.
 - A called-off party's roster says that a pending handover is on hold until reporting time, and from then on that it wasn't finished in time.
 - Putting a party back on asks first, and can be done any number of times. If it's already on, nothing happens. The history keeps the call-off and gains one line, which goes once to each holder, stand-in and sponsor. A sponsor isn't told of the call-off itself.
-- Putting it back reopens its offers, with their notes. An accepted one goes back to unanswered, and its holder and stand-in are told that a new yes is needed. That uses none of the holder's 10 offers.
+- Putting it back is refused while a holder is off the list or has another place at that time. The refusal names them, and each other party. The caterer can remove their place while the party is off, with the usual question and news, and try again.
+- Putting it back reopens its offers, with their notes, and ends any to someone who is now off the list. An accepted one goes back to unanswered, and its holder and stand-in are told that a new yes is needed. That uses none of the holder's 10 offers.
 - A stand-in isn't shown a lapsed offer while they have a place at that party. If they sponsor the place that was offered, they see it as one that they've sent someone to. Their news keeps its lines about the offer.
 - Until a handover is done, the holder can withdraw it, the stand-in can back out, and the caterer can refuse it.
 - A stand-in who has accepted one place can't accept another at the same time, even while the caterer is deciding.

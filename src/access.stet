@@ -171,6 +171,20 @@ pub fn place_to_arrange(db: State, _: Staff, seen: Seen<PlaceView>, now: Moment)
   saved
 }
 
+// A party that's called off can still lose a place, so that one server can't keep it off.
+pub fn place_to_remove(db: State, staff: Staff, seen: Seen<PlaceView>, now: Moment) -> Place {
+  if db.places.get(seen.value.id) is some(saved) and db.party(saved.party_id).is_called_off {
+    if not is_before_start(db, saved.party_id, now) {
+      fail calls.invalid("It's too late for that, since the party's reporting time has passed.")
+    }
+
+    seen.check_unchanged(place_view(db, seen.value.id, now))
+    return saved
+  }
+
+  place_to_arrange(db, staff, seen, now)
+}
+
 pub fn place_on_the_day(db: State, _: Staff, seen: Seen<PlaceView>, now: Moment) -> Place {
   saved = db.places.get(seen.value.id) else fail calls.not_found("That place has been removed.")
   check_begun(db, saved.party_id, now)

@@ -51,9 +51,9 @@ export mutation give_to(
   history.note_handover(edit db, edit tx, saved, :rebooked, holder_id)
 }
 
-// For a party that needs fewer servers than were booked.
+// For a party that needs fewer servers than were booked, or that can't go back on with this one.
 export mutation remove(staff: Staff, edit db: State, edit tx: Tx, seen: Seen<PlaceView>) {
-  saved = access.place_to_arrange(db, staff, seen, tx.now)
+  saved = access.place_to_remove(db, staff, seen, tx.now)
   db.places.remove(seen.value.id)
   note_ended_offer(edit db, edit tx, saved)
   history.note_holder(edit db, edit tx, saved, :removed)

@@ -204,7 +204,7 @@ fn check_holders(db: State, party_id: Str) {
   clashing = ids.filter(id => schedule.clashes(db, id))
   if not clashing.is_empty() {
     fail calls.invalid(
-      "It can't be put back on while a server there has another place at that time: {holder_names(db, clashing)}."
+      "It can't be put back on while a server there has another place at that time: {clash_names(db, clashing)}."
     )
   }
 }
@@ -213,6 +213,18 @@ fn holder_names(db: State, place_ids: [Text]) -> Text {
   place_ids
     .filter_map(id => db.places.get(id))
     .map(it => db.name_of(it.holder_id))
+    .sorted()
+    .join(", ")
+}
+
+// Each holder, with the other parties that they're due at, as in "Ada (Breakfast), Efe (Naming)".
+fn clash_names(db: State, place_ids: [Text]) -> Text {
+  place_ids
+    .filter_map(id => db.places.get(id))
+    .map(place => {
+      others = schedule.other_parties_during(db, place.holder_id, place.party_id)
+      "{db.name_of(place.holder_id)} ({others.map(it => Text(it.title)).join(" and ")})"
+    })
     .sorted()
     .join(", ")
 }

@@ -153,13 +153,16 @@ test "it stays off while a holder has another place at that time, which is left 
     team.call_off(wedding)
     naming = team.party(plan("Naming", 6, from: 17, until: 21), ["Efe", "Ada", "Dayo"])
     _ = team.party(plan("Breakfast", 6, from: 8, until: 12), ["Ada"])
+    lunch = team.party(plan("Lunch", 6, from: 13, until: 15), ["Efe"])
     refusal = "It can't be put back on while a server there has another place at that time"
-    expect team.put_back(wedding) fails e and e.message == "{refusal}: Ada, Efe."
+    expect team.put_back(wedding) fails e
+      and e.message == "{refusal}: Ada (Naming), Efe (Lunch and Naming)."
+    team.call_off(lunch)
     expect team.holders(naming) == ["Ada", "Dayo", "Efe"]
     expect history_of(team, wedding).last() == called_off
 
     team.caterer.send(Server.bookings.remove(team.place_of(naming, "Ada")))
-    expect team.put_back(wedding) fails e and e.message == "{refusal}: Efe."
+    expect team.put_back(wedding) fails e and e.message == "{refusal}: Efe (Naming)."
     team.caterer.send(Server.bookings.give_to(team.place_of(naming, "Efe"), team.id("Bisi")))
     team.put_back(wedding)
     expect team.holders(wedding) == ["Ada", "Efe"] and team.holders(naming) == ["Bisi", "Dayo"]

@@ -97,13 +97,15 @@ pub inline fn holders_are_listed(before: State, after: State) -> Bool {
 }
 
 // A place stays at its party, and can only be added, removed or given to someone else beforehand.
-// The late steps and their taking back are the exceptions.
+// While the party is off, it can only be removed. The late steps and their taking back are the
+// exceptions.
 pub inline fn places_stay_fixed(before: State, after: State, tx: Tx) -> Bool {
   after.places.all_changes(before.places, (_, was, now_is) => match (was, now_is) {
     _ if is_late_change(was, now_is) => true
     (some(earlier), some(later)) => earlier.party_id == later.party_id
       and (earlier.holder_id == later.holder_id or stage(before, earlier, tx) == :upcoming)
-    (some(place), none) | (none, some(place)) => stage(before, place, tx) == :upcoming
+    (none, some(place)) => stage(before, place, tx) == :upcoming
+    (some(place), none) => before.parties.get(place.party_id) is some(party) and tx.now < party.starts
     (none, none) => true
   })
 }

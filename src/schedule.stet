@@ -61,6 +61,13 @@ pub fn clashes(db: State, place_id: Text) -> Bool {
   is_busy(db, place.holder_id, place.party_id, apart_from: place_id)
 }
 
+// The other parties where someone has a place during this one, soonest first.
+pub fn other_parties_during(db: State, person_id: Str, party_id: Str) -> List<Party> {
+  parties_near(db, party_id)
+    .filter(id => id != party_id and overlap(db, id, party_id) and has_place_at(db, person_id, id, none))
+    .map(id => db.party(id))
+}
+
 pub fn has_place_to_come(db: State, person_id: Str, now: Moment) -> Bool {
   claim result == any id: Text {
     db.places.row(id) is some(place)

@@ -122,6 +122,16 @@ test "only a caterer adds or removes a place, and only beforehand" {
   expect broken_by("caterer", at: starts, db => db.places.remove("1")) == too_late
 }
 
+test "a party that's off can lose a place until its reporting time, but not gain or change one" {
+  expect broken_by("caterer", at: starts - 1ms, party: called_off, db => db.places.remove("1"))
+    == ""
+  expect broken_by("caterer", at: starts, party: called_off, db => db.places.remove("1")) == frozen
+
+  bisis = Place { ..adas_place, holder_id: "bisi" }
+  expect broken_by("caterer", party: called_off, db => db.places.put(each("1", "2"), bisis))
+    == frozen
+}
+
 test "whoever has a place to come is on the list" {
   unlisted = Place { ..adas_place, holder_id: each("newcomer", "nobody") }
   expect broken_by("caterer", db => db.places.put("1", unlisted))

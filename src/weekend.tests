@@ -146,7 +146,7 @@ fn Model.after(self, step: Step) -> Model? {
     :admit => _ = next.listed.add(name)
     :mark if @has_begun(party) and not @jobs[place].is_late => next.jobs[place].mark = mark
     :came_instead | :call_in | :take_back | :mark_rest => next = try @after_late(step)
-    :remove if @is_to_come(party) => _ = next.jobs.remove(place)
+    :remove if @slots[party].from > @now => _ = next.jobs.remove(place)
     _ if @is_to_come(party) => next.jobs[place] = try @job_after(step)
     else => return none
   }

@@ -36,7 +36,7 @@ pub view RosterRow(place: PlaceView, phones: Map<Text, Text>, can_be_put_back: B
       <MarkButtons place={place}/>
       <CameInsteadButton place={place}/>
     }
-    <PlaceMenu place={place}/>
+    <PlaceMenu place={place} can_be_put_back={can_be_put_back}/>
   </li>
 }
 
@@ -46,7 +46,7 @@ view Number(person: Named, phones: Map<Text, Text>) {
   <PhoneLink name={person.name} phone={phone}/>
 }
 
-view PlaceMenu(place: PlaceView) {
+view PlaceMenu(place: PlaceView, can_be_put_back: Bool) {
   live decision = calls.deciding_on(place)
   var is_giving = false
 
@@ -60,10 +60,12 @@ view PlaceMenu(place: PlaceView) {
     }
   }
 
-  if place.party.stage is :upcoming {
+  if place.party.stage is :upcoming or can_be_put_back {
     <Menu aria-label="More for {place.holder.name}" class="ghost icon">
       view label() { <Icon name={icons.ellipsis}/> }
-      <MenuItem on.click={@is_giving = true}>"Give to someone else"</MenuItem>
+      if place.party.stage is :upcoming {
+        <MenuItem on.click={@is_giving = true}>"Give to someone else"</MenuItem>
+      }
       <MenuItem on.click={remove()}>"Remove this place"</MenuItem>
     </Menu>
   }
