@@ -13,18 +13,18 @@ import ./team { Team }
 
 with scenarios
 
-const called_off = "The caterer called the party off."
-const back_on = "The party is back on."
+pub const called_off = "The caterer called the party off."
+pub const back_on = "The party is back on."
 const is_off = "That party has been called off."
 const too_late = "It can't be put back on, since its reporting time has passed."
 
-fn ada_and_efe() -> (Team, Text) {
+pub fn ada_and_efe() -> (Team, Text) {
   team = Team(["Ada", "Bisi", "Chidi", "Dayo", "Efe"])
   (copy team, team.party(plan("Wedding", 6), ["Ada", "Efe"]))
 }
 
 // Oldest first.
-fn history_of(team: Team, party_id: Str) -> List<Text> {
+pub fn history_of(team: Team, party_id: Str) -> List<Text> {
   team.caterer.send(Server.parties.get(party_id)).news.map(it => it.text).reversed()
 }
 
