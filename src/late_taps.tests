@@ -1,11 +1,18 @@
 // A tap that the network holds up while other people change things, and change them back.
+import calls { Seen }
+import random { Rng }
 import test_tabs { BrowserTab }
-import server/scenarios { wait }
+import server/scenarios { move_clock, wait }
+import ./attendance
+import ./bookings
 import ./desk
+import ./handovers
+import ./late_steps { bisi_accepts }
 import ./main { play }
 import ./parties { plan, seen_party }
-import ./people { invited }
+import ./people { Account, account_of, invited }
 import ./put_back { ada_and_efe, back_on, called_off, history_of }
+import ./shown { PlaceView }
 import ./team { Team }
 
 with scenarios
@@ -18,8 +25,7 @@ fn hold_up(tab: BrowserTab, button: Str, meanwhile: fn()) {
   wait(7s)
 }
 
-const changed =
-  "That didn't go through, because this has changed since you saw it. Please check it and try again."
+const changed = "That didn't go through, because this has changed since you saw it. Please check it and try again."
 
 test "a yes that's held up while the party is moved and moved back is refused" with test_tabs {
   play(() => {
@@ -86,5 +92,124 @@ test "a late call-off of a party that's off by then does nothing" with test_tabs
     hold_up(kemi, "Call it off", () => team.call_off(wedding))
     expect history_of(team, wedding)[2..] == [called_off]
     expect kemi.is_visible("This party was called off.") and not kemi.is_visible(changed)
+  })
+}
+
+// ## Any tap, after any steps
+
+type Subject = party | place | account
+
+table Tap      | about: Subject {
+  call_off     | :party
+  put_back     | :party
+  offer        | :place
+  withdraw     | :place
+  accept       | :place
+  decline      | :place
+  approve      | :place
+  refuse       | :place
+  give_to      | :place
+  remove       | :place
+  mark         | :place
+  clear_mark   | :place
+  came_instead | :place
+  take_back    | :place
+  take_off     | :account
+  admit        | :account
+  make_caterer | :account
+}
+
+// What was on the screens at one moment. The place is Ada's or Bisi's, and the account is Chidi's.
+data Screens { place: PlaceView, account: Account }
+
+fn Screens.new(team: Team, wedding: Str) -> Screens {
+  Screens { place: team.place(wedding).value, account: account_of(team.caterer, "Chidi").value }
+}
+
+fn Screens.differs_from(self, other: Screens, about: Subject) -> Bool {
+  match about {
+    :party => @place.party != other.place.party
+    :place => @place != other.place
+    :account => @account != other.account
+  }
+}
+
+// The right person taps on these screens. It may be refused.
+fn Screens.send(self, team: Team, tap: Tap) {
+  (party, place, account) = (Seen.of(@place.party), Seen.of(@place), Seen.of(@account))
+  other = if @place.holder.name == "Ada" { "Bisi" } else { "Ada" }
+  (caterer, holder, stand_in) = (team.caterer, team.client(@place.holder.name), team.client(other))
+  reply = match tap {
+    :call_off => caterer.post_call(Server.parties.call_off(party))
+    :put_back => caterer.post_call(Server.parties.put_back(party))
+    :offer => holder.post_call(Server.handovers.offer(place, team.id(other), ""))
+    :withdraw => holder.post_call(Server.handovers.withdraw(place))
+    :accept => stand_in.post_call(Server.handovers.accept(place))
+    :decline => stand_in.post_call(Server.handovers.decline(place))
+    :approve => caterer.post_call(Server.handovers.approve(place))
+    :refuse => caterer.post_call(Server.handovers.refuse(place))
+    :give_to => caterer.post_call(Server.bookings.give_to(place, team.id(other)))
+    :remove => caterer.post_call(Server.bookings.remove(place))
+    :mark => caterer.post_call(Server.attendance.set_mark(place, :no_show))
+    :clear_mark => caterer.post_call(Server.attendance.set_mark(place, none))
+    :came_instead => caterer.post_call(Server.late_steps.came_instead(place))
+    :take_back => caterer.post_call(Server.late_steps.take_back(place))
+    :take_off => caterer.post_call(Server.people.take_off(account))
+    :admit => caterer.post_call(Server.people.admit(account, :server))
+    :make_caterer => caterer.post_call(Server.people.admit(account, :caterer))
+  }
+
+  expect reply.status() < 500
+}
+
+// Sends each tap from each of the last few moments, if what it's about has changed at all since.
+fn expect_late_taps_refused(team: Team, wedding: Str, moments: [Screens]) {
+  for i in max(0, moments.size - 7)..moments.size {
+    for tap in Tap.all {
+      if moments[i..].all(it => not it.differs_from(moments[i], tap.about)) { continue }
+      moments[i].send(team, tap)
+      went_through = if Screens(team, wedding) == moments.last() { none } else { some(tap) }
+      expect went_through == none
+    }
+  }
+}
+
+// Takes steps at random, each on fresh screens, and returns the taps that changed something.
+fn wander(team: Team, wedding: Str, edit dice: Rng, taps: [Tap], turns: Int) -> List<Tap> {
+  var moments: List<Screens> = [Screens(team, wedding)], worked = List<Tap>()
+  for _ in 0..turns {
+    (earlier, tap) = (Screens(team, wedding), taps.get(dice.below(taps.size + 1)))
+    if tap is some(chosen) {
+      earlier.send(team, chosen)
+    } else if earlier.place.party.stage is :upcoming {
+      team.replan(wedding, plan("Wedding", 6, until: 18 + dice.below(2)))
+    }
+
+    if Screens(team, wedding) == earlier { continue }
+    if tap is some(chosen) { worked.push(chosen) }
+    moments.push(Screens(team, wedding))
+    expect_late_taps_refused(team, wedding, moments)
+  }
+
+  worked
+}
+
+test "no tap changes anything if what it's about has changed since, even if it has changed back" {
+  set_time_limit(5m)
+  var dice = random.new(each(1..=2))
+  play(() => {
+    team = Team(["Ada", "Bisi", "Chidi"])
+    wedding = team.party(plan("Wedding", 6), ["Ada"])
+    (lunch, handing_over) =
+      (team.party(plan("Lunch", 1), ["Ada"]), [Tap.offer, Tap.accept, Tap.put_back])
+    bisi_accepts(team, lunch)
+    move_clock(2h)
+
+    // Removing the one place, or calling off a party that has begun, would leave nothing to do.
+    beforehand = Tap.all.filter(it => it != :remove and it.about != :account) + handing_over
+    on_the_day = Tap.all.filter(it => it != :call_off)
+    worked = wander(team, wedding, edit dice, beforehand, turns: 250)
+      + wander(team, lunch, edit dice, on_the_day, turns: 150)
+    expect Tap.all.filter(it => not worked.has(it)) == [:remove]
   })
 }
