@@ -45,7 +45,7 @@ pub data Event { party_id: Text, at: Moment, what: Happening, told: List<Text> }
 pub data EventIndexes {
   party: store.Index<Text>,
   told: store.Index<Text>,
-  put_back: store.Index<Text>,               // by party
+  about_party: store.Index<Text>,  // its edits, moves, call-offs and puttings back
   offered: store.Index<(Text, Text, Text)>,  // by party, holder and stand-in
 }
 
@@ -53,7 +53,7 @@ pub EventIndexes is store.Indexes<Text, Event> {
   fn add_keys(edit self, _id: Text, saved: Event) {
     @party.add(saved.party_id)
     for id in saved.told { @told.add(id) }
-    if saved.what is :to_party(:put_back) { @put_back.add(saved.party_id) }
+    if saved.what is (:to_party(_) | :moved(_, _, _)) { @about_party.add(saved.party_id) }
     if saved.what is :between(:offered, from, to) { @offered.add((saved.party_id, from, to)) }
   }
 }

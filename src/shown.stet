@@ -1,4 +1,7 @@
 // What the page is sent about a saved row. access.stet decides who is sent which.
+//
+// A mutation is passed a view back, and refuses if any of it has changed. A tap may arrive after a
+// change has been undone, so each view also has a `revision`, which is a count that never goes back.
 import ./party { Stage }
 import ./place { Mark }
 import ./state { State }
@@ -12,12 +15,14 @@ pub data PartyView {
   pay: Int,
   note: Text,
   stage: Stage,
+  revision: Int,
 }
 
 pub fn party_view(db: State, id: Str, now: Moment) -> PartyView {
   saved = db.party(id)
   party.Party { title, venue, starts, ends, pay, note, .. } = saved
-  PartyView { id, title, venue, starts, ends, pay, note, stage: saved.stage(now) }
+  revision = db.events.count_by(it => it.about_party, id)
+  PartyView { id, title, venue, starts, ends, pay, note, stage: saved.stage(now), revision }
 }
 
 pub data Named { key id: Text, name: Text }
@@ -28,9 +33,6 @@ pub data OfferView {
   stand_in: Named,
   note: Text,
   is_accepted: Bool,
-
-  // Without this, a yes that was sent before a call-off would fit once the party is back on.
-  times_put_back: Int,
 }
 
 // This leaves out the earlier sponsor, whom the holder and their sponsor aren't told of.
@@ -39,8 +41,7 @@ pub table LateStepView | label: Str {
   called_in            | "Called in"
 }
 
-// A mutation is passed this back, and refuses if any of it has changed. So it has all that a
-// decision about the place depends on.
+// This has all that a decision about the place depends on.
 pub data PlaceView {
   key id: Text,
   party: PartyView,
@@ -62,7 +63,6 @@ pub fn place_view(db: State, id: Str, now: Moment) -> PlaceView {
       stand_in: Named(db, it.stand_in_id),
       note: it.note,
       is_accepted: it.is_accepted,
-      times_put_back: db.events.count_by(line => line.put_back, saved.party_id),
     }),
     mark: saved.mark,
     late_step: match saved.late_step {
