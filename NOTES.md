@@ -3,7 +3,7 @@
 A *server* here is a person who serves at parties. A *place* is one server's job at one party, and its *holder* is the person responsible for it. A holder who passes a place on is its *sponsor*, and whoever takes it is their *stand-in*. A party is *moved* when an edit changes its day, its reporting time or its closing time. The two *late steps* are recording that a stand-in *came instead*, and *calling someone in*.
 
 ## Open questions
-None.
+- **Should a booking, a call-in or an edit that arrives late be refused too?** For now, a booking, a call-in or "Mark the rest" goes through if it's still allowed when it arrives, and an edit goes through if the details are as its form first showed them. So one that the network holds up can redo what another caterer has just done and undone.
 
 ## Rules that always hold
 ### Who may see and do what
@@ -23,7 +23,7 @@ None.
 - Only its holder can offer a place, to one other person on the list at a time.
 - A server can ask the same person at most 10 times for one party, since each offer is saved and mailed. They can still ask anyone else.
 - Nobody is handed a place by another server without accepting it themselves.
-- Nobody takes over a place on a yes that they gave before the party was moved, even if it's moved back. A yes that was saved before this rule counts for the party's present time.
+- Nobody takes over a place on a yes that they gave before the party was moved, even if it's moved back, and however late the yes arrives. A yes that was saved before this rule counts for the party's present time.
 - Nobody takes over a place on a yes that they gave before the party was called off, even one that only reaches the server once it's back on.
 - A handover waits for the caterer, unless the sponsor's last three stand-ins all came. A server with fewer than three isn't trusted, and sending the same friend three times counts as three.
 - The last three go by when the parties began, and not by when they were marked. A stand-in who isn't marked yet doesn't count either way. If two began at the same moment, a no-show counts as the later one.
@@ -63,6 +63,7 @@ None.
 - Putting it back is refused while a holder is off the list or has another place at that time. The refusal names them, and each other party. The caterer can remove their place while the party is off, with the usual question and news, and try again.
 - Putting it back reopens its offers, with their notes, and ends any to someone who is now off the list. An accepted one goes back to unanswered, and its holder and stand-in are told that a new yes is needed. That uses none of the holder's 10 offers.
 - A stand-in isn't shown a lapsed offer while they have a place at that party. If they sponsor the place that was offered, they see it as one that they've sent someone to. Their news keeps its lines about the offer.
+- A tap that decides about a party, a place, an offer or someone's place on the list is refused if that has changed since it was shown, even if it has changed back. The refusal says so. A change to a party counts for its places and offers too. Calling off a party that's already off does nothing.
 - Until a handover is done, the holder can withdraw it, the stand-in can back out, and the caterer can refuse it.
 - A stand-in who has accepted one place can't accept another at the same time, even while the caterer is deciding.
 - A place may go back to someone who had it before. That's a handover like any other, and whoever passes it back is its sponsor.

@@ -90,9 +90,11 @@ pub fn check_may_rename(tx: Tx) {
 pub type Tie = holder | stand_in | sponsor
 
 // An offer is between the holder and the stand-in, and a result between the holder and the sponsor.
+// A place's revision counts both, so it's only for the holder.
 spec fn is_fit_for(place: PlaceView, reader_id: Str) -> Bool {
   place.holder.id == reader_id
-    or ((place.offer is none or place.offer?.stand_in.id == reader_id)
+    or (place.revision == 0
+      and (place.offer is none or place.offer?.stand_in.id == reader_id)
       and (place.sponsor?.id == reader_id
         or (place.sponsor is none and place.mark is none and place.late_step is none)))
 }
@@ -112,8 +114,8 @@ pub fn places_of(db: State, subject: Subject, tie: Tie, now: Moment) -> List<Pla
 fn shown_to(tie: Tie, take place: PlaceView) -> PlaceView {
   match tie {
     :holder => place
-    :stand_in => PlaceView { ..place, sponsor: none, mark: none, late_step: none }
-    :sponsor => PlaceView { ..place, offer: none }
+    :stand_in => PlaceView { ..place, sponsor: none, mark: none, late_step: none, revision: 0 }
+    :sponsor => PlaceView { ..place, offer: none, revision: 0 }
   }
 }
 
@@ -156,9 +158,10 @@ pub fn offered_place(db: State, tx: Tx, seen: Seen<PlaceView>) -> Place {
   if db.places.get(seen.value.id) is some(saved) and saved.offer?.stand_in_id == tx.user_id {
     check_upcoming(db, saved.party_id, tx.now)
 
-    // A stand-in isn't sent the sponsor, so a guess at that mustn't change the answer.
+    // A stand-in isn't sent these fields, so a guess at them mustn't change the answer.
     current = place_view(db, seen.value.id, tx.now)
-    seen.check_unchanged(PlaceView { ..current, sponsor: seen.value.sponsor })
+    PlaceView { sponsor, revision, .. } = seen.value
+    seen.check_unchanged(PlaceView { ..current, sponsor, revision })
     return saved
   }
 

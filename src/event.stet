@@ -45,7 +45,8 @@ pub data Event { party_id: Text, at: Moment, what: Happening, told: List<Text> }
 pub data EventIndexes {
   party: store.Index<Text>,
   told: store.Index<Text>,
-  about_party: store.Index<Text>,  // its edits, moves, call-offs and puttings back
+  about_party: store.Index<Text>,            // its edits, moves, call-offs and puttings back
+  about_place: store.Index<(Text, Text)>,    // its handovers and marks, by party and holder
   offered: store.Index<(Text, Text, Text)>,  // by party, holder and stand-in
 }
 
@@ -54,6 +55,11 @@ pub EventIndexes is store.Indexes<Text, Event> {
     @party.add(saved.party_id)
     for id in saved.told { @told.add(id) }
     if saved.what is (:to_party(_) | :moved(_, _, _)) { @about_party.add(saved.party_id) }
+    if saved.what is (:between(_, holder_id, _)
+        | :to_person(:came | :no_show | :unmarked, holder_id)) {
+      @about_place.add((saved.party_id, holder_id))
+    }
+
     if saved.what is :between(:offered, from, to) { @offered.add((saved.party_id, from, to)) }
   }
 }

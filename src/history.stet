@@ -129,8 +129,7 @@ fn handover_text(step: HandoverStep, from: Mention, to: Mention) -> Text {
     :accepted => "{to.first} agreed to stand in for {from.later}, if the caterer approves."
     :refused =>
       "The caterer refused the handover to {to.later}, so the place stayed with {from.later}."
-    :stand_in_left =>
-      "The offer ended because {to.later} {to.verb} no longer on the list, so the place stayed with {from.later}."
+    :stand_in_left => "The offer ended because {to.later} {to.verb} no longer on the list, so the place stayed with {from.later}."
     :approved => "The caterer approved, and {to.later} took over from {from.later}."
     :handed_over => "{to.first} took over from {from.later}, with no approval needed."
     :overtaken =>

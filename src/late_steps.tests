@@ -31,6 +31,11 @@ pub fn bisi_accepts(team: Team, wedding: Str) {
   expect team.accept(wedding, "Bisi") == :awaiting_approval
 }
 
+// All is as it was but the revision, by which a tap from back then is refused.
+fn is_as_before(place: PlaceView, before: PlaceView) -> Bool {
+  place == PlaceView { ..before, revision: place.revision } and place.revision > before.revision
+}
+
 const no_turnout = Turnout { came: 0, missed: 0 }
 const too_early = "You can mark who came once the party has begun."
 const locked = "That mark can't be changed. Take back the step that made it."
@@ -281,7 +286,7 @@ test "taking back returns the place as it was, and all three are told of both st
     expect tab.is_visible("The place returns to Chidi, unmarked.")
     tab.click("Take it back")
     expect team.roster(wedding) == ["Chidi sent by Ada: unmarked"]
-      and team.place(wedding).value == before
+      and is_as_before(team.place(wedding).value, before)
     expect team.servers.keys()
       .all(name => team.results(name) == [] and team.turnout(name) == no_turnout)
     expect tab.is_visible("Bisi came instead of Chidi") and tab.is_visible("You owe ₦0")
@@ -400,7 +405,7 @@ test "a place that was offered back to its sponsor returns with its note and tha
       kill()
       start([])
       team.take_back(wedding, "Ada")
-      expect team.place(wedding).value == before
+      expect is_as_before(team.place(wedding).value, before)
     }
   })
 }

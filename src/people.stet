@@ -12,7 +12,7 @@ import ./account_mail
 import ./attendance { Turnout }
 import ./handovers
 import ./names
-import ./person { Name, name_key, Person }
+import ./person { Listing, Name, name_key, Person }
 import ./roles { Role }
 import ./schedule
 import ./sponsors { Standing }
@@ -27,7 +27,7 @@ pub table Status | label: Str {
   left           | "Off the list"
 }
 
-pub data Account { key id: Text, name: Text, email: Text, status: Status }
+pub data Account { key id: Text, name: Text, email: Text, status: Status, revision: Int }
 
 fn Account.new(db: State, member: Member) -> Account {
   status = status_of(
@@ -37,7 +37,8 @@ fn Account.new(db: State, member: Member) -> Account {
     member.invited,
   )
 
-  Account { id: member.id, name: db.name_of(member.id), email: member.name, status }
+  Person { name, revision, .. } = db.people.get(member.id) else panic("every account has a person")
+  Account { id: member.id, name, email: member.name, status, revision }
 }
 
 table status_of(is_disabled: Bool, is_caterer: Bool, is_listed: Bool, is_invited: Bool) -> Status {
@@ -154,7 +155,7 @@ fn give_role(staff: Staff, edit db: State, edit tx: Tx, id: Str, role: Role) {
 fn enlist(edit db: State, id: Str) {
   // Two who were saved with one name can each still be sent a new link.
   if db.is_listed(id) { return }
-  _ = db.people.update(id, saved => { saved.listing = :listed })
+  set_listing(edit db, id, :listed)
   names.check_not_taken(db, id)
 }
 
@@ -166,5 +167,12 @@ fn unlist(edit db: State, edit tx: Tx, id: Str) {
   }
 
   handovers.end_offers_to(edit db, edit tx, id)
-  _ = db.people.update(id, saved => { saved.listing = :unlisted })
+  set_listing(edit db, id, :unlisted)
+}
+
+fn set_listing(edit db: State, id: Str, listing: Listing) {
+  _ = db.people.update(id, saved => {
+    saved.listing = listing
+    saved.revision += 1
+  })
 }

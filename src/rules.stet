@@ -105,7 +105,8 @@ pub inline fn places_stay_fixed(before: State, after: State, tx: Tx) -> Bool {
     (some(earlier), some(later)) => earlier.party_id == later.party_id
       and (earlier.holder_id == later.holder_id or stage(before, earlier, tx) == :upcoming)
     (none, some(place)) => stage(before, place, tx) == :upcoming
-    (some(place), none) => before.parties.get(place.party_id) is some(party) and tx.now < party.starts
+    (some(place), none) =>
+      before.parties.get(place.party_id) is some(party) and tx.now < party.starts
     (none, none) => true
   })
 }

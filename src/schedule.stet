@@ -64,7 +64,9 @@ pub fn clashes(db: State, place_id: Text) -> Bool {
 // The other parties where someone has a place during this one, soonest first.
 pub fn other_parties_during(db: State, person_id: Str, party_id: Str) -> List<Party> {
   parties_near(db, party_id)
-    .filter(id => id != party_id and overlap(db, id, party_id) and has_place_at(db, person_id, id, none))
+    .filter(
+      id => id != party_id and overlap(db, id, party_id) and has_place_at(db, person_id, id, none)
+    )
     .map(id => db.party(id))
 }
 

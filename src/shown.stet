@@ -1,7 +1,8 @@
 // What the page is sent about a saved row. access.stet decides who is sent which.
 //
 // A mutation is passed a view back, and refuses if any of it has changed. A tap may arrive after a
-// change has been undone, so each view also has a `revision`, which is a count that never goes back.
+// change has been undone, so each view also has a `revision`, which is a count that never goes
+// back.
 import ./party { Stage }
 import ./place { Mark }
 import ./state { State }
@@ -29,11 +30,7 @@ pub data Named { key id: Text, name: Text }
 
 pub fn Named.new(db: State, id: Str) -> Named { Named { id, name: db.name_of(id) } }
 
-pub data OfferView {
-  stand_in: Named,
-  note: Text,
-  is_accepted: Bool,
-}
+pub data OfferView { stand_in: Named, note: Text, is_accepted: Bool, revision: Int }
 
 // This leaves out the earlier sponsor, whom the holder and their sponsor aren't told of.
 pub table LateStepView | label: Str {
@@ -50,6 +47,7 @@ pub data PlaceView {
   offer: OfferView?,
   mark: Mark?,
   late_step: LateStepView?,
+  revision: Int,
 }
 
 pub fn place_view(db: State, id: Str, now: Moment) -> PlaceView {
@@ -63,6 +61,10 @@ pub fn place_view(db: State, id: Str, now: Moment) -> PlaceView {
       stand_in: Named(db, it.stand_in_id),
       note: it.note,
       is_accepted: it.is_accepted,
+      revision: db.events.count_by(
+        line => line.offered,
+        (saved.party_id, saved.holder_id, it.stand_in_id),
+      ),
     }),
     mark: saved.mark,
     late_step: match saved.late_step {
@@ -70,5 +72,6 @@ pub fn place_view(db: State, id: Str, now: Moment) -> PlaceView {
       some(:called_in) => :called_in
       none => none
     },
+    revision: db.events.count_by(line => line.about_place, (saved.party_id, saved.holder_id)),
   }
 }

@@ -66,7 +66,9 @@ view Places(roster: Roster) {
     if summary.party.stage is :begun { <DayTools roster={roster}/> }
     if roster.places.is_empty() { <p class="empty">"Nobody is booked."</p> }
     <ul class="list roster">
-      for place in roster.places { <RosterRow place={place} phones={roster.phones} can_be_put_back={summary.can_be_put_back}/> }
+      for place in roster.places {
+        <RosterRow place={place} phones={roster.phones} can_be_put_back={summary.can_be_put_back}/>
+      }
     </ul>
   </section>
 }

@@ -26,7 +26,8 @@ pub view RosterRow(place: PlaceView, phones: Map<Text, Text>, can_be_put_back: B
         <span>"Sent by {sponsor.name}"</span><Number person={sponsor} phones={phones}/>
       </p>
     }
-    if place.offer is some(offer) and offer_status(place, can_be_put_back: can_be_put_back) is some(status) {
+    if place.offer is some(offer)
+        and offer_status(place, can_be_put_back: can_be_put_back) is some(status) {
       <p class="tie"><span>{status}</span><Number person={offer.stand_in} phones={phones}/></p>
     }
     if place.party.stage is :upcoming { <ApprovalButtons place={place}/> }
