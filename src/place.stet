@@ -34,6 +34,11 @@ pub data Place {
     and (late_step is none or (mark == :came and offer is none and sponsor_id != holder_id))
     and (late_step is none or (sponsor_id is none) == (late_step == :called_in))
 
+// What its sponsor wrote for its holder.
+pub fn Place.sponsors_note(self) -> Note {
+  if @late_step is some(:came_instead(_, note)) { note } else { "" }
+}
+
 pub fn Place.passed_to(self, stand_in_id: Str) -> Place {
   claim result.holder_id == stand_in_id and result.sponsor_id == @holder_id
 

@@ -213,6 +213,7 @@ pub State is saved_state.Stored {
       proved require valid.has_news_of_each_move(before, after)
       proved require valid.has_news_of_each_put_back(before, after)
       proved require valid.blames_only_the_answerable(before, after, tx.now)
+      proved require valid.keeps_notes_with_their_stand_ins(before, after)
 
       proved require if valid.is_valid(before) and valid.relies_on_the_listed(before, tx.now) {
         valid.relies_on_the_listed(after, tx.now)

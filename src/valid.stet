@@ -108,6 +108,27 @@ spec fn has_begun(db: State, row: Place?, now: Moment) -> Bool {
   row is some(place) and db.parties.row(place.party_id) is some(party) and party.starts <= now
 }
 
+// A holder has the note of the offer that brought them the place, for as long as they hold it, and
+// never has anyone else's. Taking a late step back is left to `is_undoable_step`.
+pub spec fn keeps_notes_with_their_stand_ins(before: State, after: State) -> Bool {
+  every id: Text {
+    was = before.places.row(id)
+    if after.places.row(id) is some(place)
+        and (was?.late_step is none or place.late_step is not none) {
+      has_right_note(was, place)
+    }
+  }
+}
+
+spec fn has_right_note(row: Place?, place: Place) -> Bool {
+  match row {
+    some(was) if was.holder_id == place.holder_id => place.sponsors_note() == was.sponsors_note()
+    some(was) if place.sponsor_id is not none =>
+      was.offer?.stand_in_id == place.holder_id and was.offer?.note == place.sponsors_note()
+    else => place.sponsors_note() == ""
+  }
+}
+
 // The roster, the pay, turnout and sponsor records are all worked out from the places and parties.
 pub spec fn changes_only_place(before: State, after: State, place_id: Str) -> Bool {
   every id: Text {
