@@ -10,6 +10,7 @@ A *server* here is a person who serves at parties. A *place* is one server's job
 - A **caterer** keeps the list, plans parties, calls them off and puts them back on, books servers, approves or refuses handovers, marks who came, and makes or takes back late steps. Nobody else does any of those. Caterers see everything, and can't be booked.
 - A **server on the list** offers their own places, and answers the offers made to them. They see those places, the ones they've passed on, and their own record.
 - Of another server, they see the name, how often they've turned up, and whether they're free for the party in question. A stand-in also finds out whether the handover needs approval. Someone who has only been offered a place isn't told its sponsor or its mark.
+- A handover's note is only seen by the caterers, its writer and the stand-in for whom it was written.
 - Only its owner and the caterers see a phone number or an email address.
 - **Anyone else,** including someone who has asked to join and is still waiting, sees nothing but their own account.
 
@@ -64,6 +65,7 @@ A *server* here is a person who serves at parties. A *place* is one server's job
 - Putting it back reopens its offers, with their notes, and ends any to someone who is now off the list. An accepted one goes back to unanswered, and its holder and stand-in are told that a new yes is needed. That uses none of the holder's 10 offers.
 - A stand-in isn't shown a lapsed offer while they have a place at that party. If they sponsor the place that was offered, they see it as one that they've sent someone to. Their news keeps its lines about the offer.
 - A tap that decides about a party, a place, an offer or someone's place on the list is refused if that has changed since it was shown, even if it has changed back. The refusal says so. A change to a party counts for its places and offers too. Calling off a party that's already off does nothing.
+- The roster and the stand-in's page show a note with its offer, and then for as long as that stand-in holds the place, even while the party is off. Coming instead counts as holding it, and taking that back restores the earlier note. A note that was lost before this rule stays lost.
 - Until a handover is done, the holder can withdraw it, the stand-in can back out, and the caterer can refuse it.
 - A stand-in who has accepted one place can't accept another at the same time, even while the caterer is deciding.
 - A place may go back to someone who had it before. That's a handover like any other, and whoever passes it back is its sponsor.

@@ -83,6 +83,9 @@ main > .facts { margin-block: -.75rem 2.25rem }
 .ticket.asking { border-color: var(--gold); box-shadow: 0 0 0 3px color-mix(in srgb, var(--gold) 22%, transparent) }
 .ticket.asking > footer { background: var(--warning-soft) }
 .ticket.called-off h3 { text-decoration: line-through }
+.handover-note { display: block; flex-basis: 100%; color: var(--muted-foreground); overflow-wrap: anywhere }
+.handover-note q { color: var(--foreground) }
+.ticket .handover-note { margin-top: .6rem }
 
 /* Choosing servers */
 .booking { display: grid; grid-template-columns: 1fr auto; align-items: start; gap: .5rem }

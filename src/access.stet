@@ -99,8 +99,16 @@ spec fn is_fit_for(place: PlaceView, reader_id: Str) -> Bool {
         or (place.sponsor is none and place.mark is none and place.late_step is none)))
 }
 
+// Each note is the one that's saved, and the reader either wrote it or is whom it was written for.
+spec fn has_only_notes_for(db: State, place: PlaceView, reader_id: Str) -> Bool {
+  db.places.row(place.id) is some(saved)
+    and (place.sponsors_note == "" or (place.sponsors_note == saved.sponsors_note() and (saved.holder_id == reader_id or saved.sponsor_id == reader_id)))
+    and (place.offer is none or (place.offer?.note == saved.offer?.note and (saved.holder_id == reader_id or saved.offer?.stand_in_id == reader_id)))
+}
+
 pub fn places_of(db: State, subject: Subject, tie: Tie, now: Moment) -> List<PlaceView> {
   claim every place in result { is_fit_for(place, subject.id) }
+  claim every place in result { has_only_notes_for(db, place, subject.id) }
 
   ids = match tie {
     :holder => db.places.all_with_key(it => it.holder, subject.id).keys()
@@ -114,7 +122,7 @@ pub fn places_of(db: State, subject: Subject, tie: Tie, now: Moment) -> List<Pla
 fn shown_to(tie: Tie, take place: PlaceView) -> PlaceView {
   match tie {
     :holder => place
-    :stand_in => PlaceView { ..place, sponsor: none, mark: none, late_step: none, revision: 0 }
+    :stand_in => PlaceView { ..place, sponsor: none, sponsors_note: "", mark: none, late_step: none, revision: 0 }
     :sponsor => PlaceView { ..place, offer: none, revision: 0 }
   }
 }
@@ -160,8 +168,8 @@ pub fn offered_place(db: State, tx: Tx, seen: Seen<PlaceView>) -> Place {
 
     // A stand-in isn't sent these fields, so a guess at them mustn't change the answer.
     current = place_view(db, seen.value.id, tx.now)
-    PlaceView { sponsor, revision, .. } = seen.value
-    seen.check_unchanged(PlaceView { ..current, sponsor, revision })
+    PlaceView { sponsor, sponsors_note, revision, .. } = seen.value
+    seen.check_unchanged(PlaceView { ..current, sponsor, sponsors_note, revision })
     return saved
   }
 

@@ -67,7 +67,7 @@ export mutation accept(edit db: State, edit tx: Tx, seen: Seen<PlaceView>) -> Ac
   if pending.is_accepted { return :awaiting_approval }
   schedule.check_may_accept(db, tx.user_id, saved.party_id, tx.now)
   if sponsors.is_trusted(db, saved.holder_id) {
-    db.places.put(seen.value.id, saved.passed_to(pending.stand_in_id))
+    db.places.put(seen.value.id, saved.passed_on(pending))
     history.note_handover(edit db, edit tx, saved, :handed_over, pending.stand_in_id)
     :handed_over
   } else {
@@ -87,14 +87,15 @@ export mutation approve(staff: Staff, edit db: State, edit tx: Tx, seen: Seen<Pl
   claim if succeeds { is_passed_on(old db, db, seen.value.id) }
 
   saved = access.place_to_arrange(db, staff, seen, tx.now)
-  Offer { stand_in_id, is_accepted, .. } = pending_offer(saved)
+  pending = pending_offer(saved)
+  Offer { stand_in_id, is_accepted, .. } = pending
   if not is_accepted {
     fail calls.invalid("{db.name_of(stand_in_id)} hasn't accepted yet.")
   }
 
   // They may have been booked elsewhere since they accepted.
   schedule.check_free(db, stand_in_id, saved.party_id)
-  db.places.put(seen.value.id, saved.passed_to(stand_in_id))
+  db.places.put(seen.value.id, saved.passed_on(pending))
   history.note_handover(edit db, edit tx, saved, :approved, stand_in_id)
 }
 

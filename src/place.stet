@@ -29,6 +29,10 @@ pub data Place {
   offer: Offer? = none,
   mark: Mark? = none,
   late_step: LateStep? = none,
+
+  // The note of the last handover that was finished in time. Coming instead leaves this for taking
+  // back, so read it with `sponsors_note`.
+  handover_note: Note = "",
 }
   where offer?.stand_in_id != holder_id
     and (late_step is none or (mark == :came and offer is none and sponsor_id != holder_id))
@@ -36,21 +40,22 @@ pub data Place {
 
 // What its sponsor wrote for its holder.
 pub fn Place.sponsors_note(self) -> Note {
-  if @late_step is some(:came_instead(_, note)) { note } else { "" }
+  if @late_step is some(:came_instead(_, note)) { note } else { @handover_note }
 }
 
-pub fn Place.passed_to(self, stand_in_id: Str) -> Place {
-  claim result.holder_id == stand_in_id and result.sponsor_id == @holder_id
+pub fn Place.passed_on(self, taken: Offer) -> Place {
+  claim result.holder_id == taken.stand_in_id and result.sponsor_id == @holder_id
 
-  Place { ..self, holder_id: stand_in_id, sponsor_id: @holder_id, offer: none }
+  Place { ..self, holder_id: taken.stand_in_id, sponsor_id: @holder_id, offer: none, handover_note: taken.note }
 }
 
 // The same place, once the stand-in of its lapsed handover has come instead.
 pub fn Place.filled_by(self, lapsed: Offer) -> Place {
   Place {
-    ..@passed_to(lapsed.stand_in_id),
+    ..@passed_on(lapsed),
     mark: :came,
     late_step: :came_instead(@sponsor_id, lapsed.note),
+    handover_note: @handover_note,
   }
 }
 

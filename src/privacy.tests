@@ -1,5 +1,6 @@
 // What's private but isn't proved so. Each scene is played twice, changing only its secret, and
 // fails if any route then sends an outsider something different. access.tests has two more.
+import calls { Seen }
 import server/scenarios { anonymous, move_clock }
 import server/two_worlds
 import ./account { joined }
@@ -30,6 +31,30 @@ test "nobody else can tell that a place has been offered, not even its sponsor" 
       _ = team.client(name).post_call(Server.handovers.withdraw(seen))
       _ = team.client(name).post_call(Server.handovers.decline(seen))
     }
+  })
+}
+
+test "a note is hidden from the sponsor before its writer, and the stand-in after its reader" {
+  set_time_limit(5m)
+  two_worlds.run(play, worlds => {
+    team = Team(["Ada", "Bisi", "Chidi", "Dayo"])
+    wedding = team.party(plan("Wedding", 6), ["Ada"])
+    team.pass(wedding, "Bisi")
+    (seen, bisi, chidi) = (team.place(wedding), team.client("Bisi"), team.id("Chidi"))
+    _ = worlds.secretly_either(
+      owner: team.client("Chidi"),
+      outsiders: [team.client("Ada"), team.client("Dayo")],
+      () => bisi.post_call(Server.handovers.offer(seen, chidi, "Back gate")),
+      () => bisi.post_call(Server.handovers.offer(seen, chidi, "Side gate")),
+    )
+    _ = team.accept(wedding, "Chidi")
+    team.approve(wedding)
+    team.offer(wedding, "Dayo")
+
+    // This would tell if it compared Dayo's guess with the note.
+    var guess = copy team.place(wedding).value
+    guess.sponsors_note = "Back gate"
+    _ = team.client("Dayo").post_call(Server.handovers.accept(Seen.of(guess)))
   })
 }
 

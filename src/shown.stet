@@ -44,6 +44,7 @@ pub data PlaceView {
   party: PartyView,
   holder: Named,
   sponsor: Named?,
+  sponsors_note: Text,
   offer: OfferView?,
   mark: Mark?,
   late_step: LateStepView?,
@@ -57,6 +58,7 @@ pub fn place_view(db: State, id: Str, now: Moment) -> PlaceView {
     party: party_view(db, saved.party_id, now),
     holder: Named(db, saved.holder_id),
     sponsor: saved.sponsor_id.map(sponsor_id => Named(db, sponsor_id)),
+    sponsors_note: saved.sponsors_note(),
     offer: saved.offer.map(it => OfferView {
       stand_in: Named(db, it.stand_in_id),
       note: it.note,

@@ -2,7 +2,7 @@
 import icons { Icon }
 import ../../share/lagos
 import ../../src/parties { Summary }
-import ../../src/shown { PartyView }
+import ../../src/shown { Named, PartyView }
 
 pub view Facts(party: PartyView) {
   <ul class="facts">
@@ -24,12 +24,19 @@ pub view DateTile(at: Moment) {
   </span>
 }
 
-// A party, with a stub below it that says where the reader stands.
-pub view Ticket(party: PartyView, children: view(), ...article) {
+// What a server wrote for their stand-in and the caterer.
+pub view HandoverNote(writer: Named?, note: Str) {
+  if writer is some(person) and not note.is_blank() {
+    <span class="handover-note">"{person.name} wrote: "<q>{note}</q></span>
+  }
+}
+
+// A party and any note for the reader, with a stub below it that says where they stand.
+pub view Ticket(party: PartyView, writer: Named? = none, note: Str = "", children: view(), ...article) {
   <article class="ticket" class.called-off={party.stage is :called_off} ...>
     <div class="face">
       <DateTile at={party.starts}/>
-      <div><h3>{party.title}</h3><Facts party={party}/></div>
+      <div><h3>{party.title}</h3><Facts party={party}/><HandoverNote writer={writer} note={note}/></div>
     </div>
     <footer>
       if party.stage is :called_off { "Called off. Nobody needs to come." } else { children() }

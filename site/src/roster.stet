@@ -10,6 +10,7 @@ import ./approvals { ApprovalButtons }
 import ./tickets { offer_status }
 import ./late_buttons { CameInsteadButton, TakeBackButton }
 import ./marks { MarkBadge, MarkButtons }
+import ./party_parts { HandoverNote }
 import ./phone_link { PhoneLink }
 import ./picker { ServerPicker }
 
@@ -24,11 +25,15 @@ pub view RosterRow(place: PlaceView, phones: Map<Text, Text>, can_be_put_back: B
     if place.sponsor is some(sponsor) {
       <p class="tie">
         <span>"Sent by {sponsor.name}"</span><Number person={sponsor} phones={phones}/>
+        <HandoverNote writer={sponsor} note={place.sponsors_note}/>
       </p>
     }
     if place.offer is some(offer)
         and offer_status(place, can_be_put_back: can_be_put_back) is some(status) {
-      <p class="tie"><span>{status}</span><Number person={offer.stand_in} phones={phones}/></p>
+      <p class="tie">
+        <span>{status}</span><Number person={offer.stand_in} phones={phones}/>
+        <HandoverNote writer={place.holder} note={offer.note}/>
+      </p>
     }
     if place.party.stage is :upcoming { <ApprovalButtons place={place}/> }
     if place.late_step is not none {

@@ -10,7 +10,7 @@ pub view HeldTicket(place: PlaceView, is_trusted: Bool) {
   live decision = calls.deciding_on(place)
   var is_offering = false
 
-  <Ticket party={place.party}>
+  <Ticket party={place.party} writer={place.sponsor} note={place.sponsors_note}>
     <p>
       if place.mark is some(mark) {
         <strong>"The caterer has marked you: {mark.label}"</strong>
@@ -58,7 +58,7 @@ pub view OfferedTicket(place: PlaceView) {
 
   offer = place.offer else return
 
-  <Ticket party={place.party} class.asking={not offer.is_accepted}>
+  <Ticket party={place.party} writer={place.holder} note={offer.note} class.asking={not offer.is_accepted}>
     if place.party.stage is :begun {
       <p>
         <strong>"{@holder} is responsible for this place."</strong>
@@ -76,10 +76,7 @@ pub view OfferedTicket(place: PlaceView) {
         "Back out"
       </button>
     } else {
-      <p>
-        <strong>"{@holder} asks you to stand in."</strong>
-        if not offer.note.is_blank() { <q>{offer.note}</q> }
-      </p>
+      <p><strong>"{@holder} asks you to stand in."</strong></p>
       <button
         aria-label="Decline {place.party.title}"
         on.click={await Server.handovers.decline(@decision.seen)}
