@@ -29,7 +29,7 @@ pub fn history_of(team: Team, party_id: Str) -> List<Text> {
 }
 
 // Takes a step, and returns the news that it gave each server, which has to match their mail.
-fn told_by(team: Team, step: fn()) -> List<List<Text>> {
+pub fn told_by(team: Team, step: fn()) -> List<List<Text>> {
   wait(10s)
   names = team.servers.keys()
   (since, earlier) = (checkpoint(), names.map(name => team.news(name).size))

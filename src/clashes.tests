@@ -1,0 +1,128 @@
+// Bisi has accepted Ada's place at a wedding, and then gets another place at that time.
+import test_tabs { css }
+import server/scenarios { checkpoint, move_clock, wait }
+import ./bookings
+import ./late_steps { bisi_accepts, until_noon }
+import ./main { play }
+import ./parties { Plan, plan }
+import ./put_back { ada_and_efe, told_by }
+import ./team { Team }
+
+with scenarios
+
+const not_free = "Bisi is no longer free, so the place is still with you."
+
+fn evening() -> Plan { plan("Naming", 6, from: 17, until: 21) }
+fn morning() -> Plan { plan("Breakfast", 6, from: 8, until: 13) }
+
+fn book(team: Team, party_id: Str, name: Str) {
+  team.caterer.send(Server.bookings.book(party_id, [team.id(name)]))
+}
+
+fn expect_ada_told(team: Team, wedding: Str, step: fn()) {
+  told = told_by(team, step)
+  expect told[0] == [not_free] and told[1..].all(lines => lines.all(it => not it.contains("free")))
+  expect team.place_of(wedding, "Ada").value.offer?.is_accepted == true
+}
+
+test "the holder is told once, and every page says so until the clash ends" with test_tabs {
+  play(() => {
+    (team, wedding) = ada_and_efe()
+    bisi_accepts(team, wedding)
+    (naming, since) = (team.party(evening(), []), checkpoint())
+    (ada, bisi) = (team.client("Ada").open_tab("/"), team.client("Bisi").open_tab("/"))
+    expect told_by(team, () => book(team, naming, "Bisi"))
+      == [[not_free], ["The caterer booked you."], [], [], []]
+    expect since.outgoing_calls("MAIL ada@example.com").all(it => not it.body.contains("Naming"))
+    expect not ada.screen().contains("Naming")
+
+    (desk, roster) = (team.caterer.open_tab("/"), team.caterer.open_tab("/parties/{wedding}"))
+    expect ada.has_text(css(".ticket"), "Bisi is no longer free")
+    expect bisi.has_text(css(".offered .ticket"), "You're no longer free")
+    expect desk.has_text(css(".ticket"), "Bisi is no longer free")
+    expect roster.has_text(css(".roster"), "Bisi is no longer free")
+    desk.click("Approve Bisi for Ada")
+    expect desk.is_visible("Bisi already has a place at that time.")
+    expect told_by(team, () => book(team, naming, "Dayo"))[0] == []
+
+    team.caterer.send(Server.bookings.remove(team.place_of(naming, "Bisi")))
+    wait(5s)
+    expect ada.is_visible("Bisi has accepted, and it's waiting for approval.")
+    team.approve(wedding)
+    expect team.holders(wedding) == ["Bisi", "Efe"]
+  })
+}
+
+test "the holder isn't told of a place that doesn't clash, or if there's no yes" {
+  play(() => {
+    ((team, wedding), is_accepted) = (ada_and_efe(), each(true, false))
+    if is_accepted { bisi_accepts(team, wedding) } else { team.offer(wedding, "Bisi") }
+    naming = team.party(plan("Naming", 6, from: if is_accepted { 18 } else { 17 }, until: 21), [])
+    expect told_by(team, () => book(team, naming, "Bisi"))[0] == []
+    if is_accepted { team.approve(wedding) }
+  })
+}
+
+test "the holder is told again of a new clash, but not of a second at once, or after a lapse" {
+  play(() => {
+    (team, wedding) = ada_and_efe()
+    bisi_accepts(team, wedding)
+    (naming, breakfast) = (team.party(evening(), ["Bisi"]), team.party(morning(), []))
+    expect told_by(team, () => book(team, breakfast, "Bisi"))[0] == []
+    for id in [naming, breakfast] { team.call_off(id) }
+    expect_ada_told(team, wedding, () => team.put_back(naming))
+
+    team.call_off(naming)
+    move_clock(until_noon)
+    expect told_by(team, () => team.put_back(naming))[0] == []
+  })
+}
+
+type Way = same_party | given | moved | put_back | called_in | came_instead | taken_back
+
+test "the holder is told whichever step gives their stand-in the other place" {
+  way = Way.all[each(0..Way.all.size)]
+  play(() => {
+    (team, wedding) = ada_and_efe()
+    other = match way {
+      :same_party => copy wedding
+      :given => team.party(evening(), ["Dayo"])
+      :moved => team.party(plan("Naming", 7), ["Bisi"])
+      :put_back => team.party(evening(), ["Bisi"])
+      :called_in | :came_instead => team.party(morning(), ["Dayo"])
+      :taken_back => team.party(morning(), ["Bisi"])
+    }
+
+    if way is :put_back { team.call_off(other) }
+    if way is :came_instead { bisi_accepts(team, other) }
+    if way is :taken_back {
+      team.offer(other, "Dayo")
+      _ = team.accept(other, "Dayo")
+    }
+
+    move_clock(until_noon - 3h)
+    if way is :taken_back { team.came_instead(other, of: "Bisi") }
+    bisi_accepts(team, wedding)
+    expect_ada_told(team, wedding, () => match way {
+      :same_party => book(team, other, "Bisi")
+      :given => team.caterer.send(Server.bookings.give_to(team.place(other), team.id("Bisi")))
+      :moved => team.replan(other, evening())
+      :put_back => team.put_back(other)
+      :called_in => team.call_in(other, "Bisi")
+      :came_instead => team.came_instead(other, of: "Dayo")
+      :taken_back => team.take_back(other, "Dayo")
+    })
+  })
+}
+
+test "a stand-in who is booked just after accepting doesn't read that it's waiting" with test_tabs {
+  play(() => {
+    (team, wedding) = ada_and_efe()
+    team.offer(wedding, "Bisi")
+    bisi = team.client("Bisi").open_tab("/")
+    bisi.click("Accept Wedding")
+    book(team, wedding, "Bisi")
+    wait(2s)
+    expect bisi.screen().contains("no longer free") and not bisi.screen().contains("waiting")
+  })
+}
