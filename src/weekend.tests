@@ -244,6 +244,7 @@ table Setback | words: Str {
   refused     | "refused"
   overtaken   | "changed the booking"
   left        | "no longer on the list"
+  not_free    | "no longer free"
 }
 
 // What a step that's allowed does to this job's offer, if that's a setback.
@@ -262,8 +263,20 @@ fn Model.setback(self, job: Job, step: Step) -> Setback? {
   }
 }
 
-fn Model.setbacks_for(self, name: Str, step: Step) -> List<Setback> {
+// The places of this holder's whose stand-in has a yes waiting, and another place at that time.
+fn Model.blocked_jobs(self, name: Str) -> List<Job> {
+  @jobs.filter(it => {
+    it.holder == name
+      and it.is_accepted
+      and @is_to_come(it.party)
+      and @jobs_during(it.stand_in else "", it.party) > 0
+  })
+}
+
+fn Model.setbacks_for(self, name: Str, step: Step, next: Model) -> List<Setback> {
+  newly_blocked = next.blocked_jobs(name).filter(it => not @blocked_jobs(name).has(it))
   @jobs.filter(it => it.holder == name or it.stand_in == name).filter_map(it => @setback(it, step))
+    + newly_blocked.map(_ => Setback.not_free)
 }
 
 // A yes is usually settled within the hour, so few would lapse if the clock never jumped.
@@ -397,9 +410,10 @@ fn Real.take_step(edit self, model: Model, step: Step, next: Model) {
   for name, ids in earlier {
     lines = @news(name).filter(it => not ids.has(it.id))
     told = lines.flat_map(line => Setback.all.filter(it => line.text.contains(it.words)))
-    expect told.sorted_by(it => Int(it)) == model.setbacks_for(name, step).sorted_by(it => Int(it))
+    expect told.sorted_by(it => Int(it))
+      == model.setbacks_for(name, step, next).sorted_by(it => Int(it))
     if step.kind is (:move_party | :edit_party | :put_back) {
-      expect lines.size == model.lines_for(name, step)
+      expect lines.size == model.lines_for(name, step) + told.count(it => it == :not_free)
     }
   }
 }
