@@ -29,6 +29,7 @@ A *server* here is a person who serves at parties. A *place* is one server's job
 - A handover waits for the caterer, unless the sponsor's last three stand-ins all came. A server with fewer than three isn't trusted, and sending the same friend three times counts as three.
 - The last three go by when the parties began, and not by when they were marked. A stand-in who isn't marked yet doesn't count either way. If two began at the same moment, a no-show counts as the later one.
 - The sponsor's record is looked at when the stand-in accepts. A handover that's waiting goes on waiting if the sponsor then earns the right, and one that's done stays done if they lose it.
+- No page says that a handover is waiting for approval while its stand-in has another place at that time.
 - A handover that's still pending when the party begins lapses, and the holder stays responsible unless the stand-in is recorded as having come instead.
 - A result counts once, toward the record of only the last person who passed the place on, whether that was direct, approved or by coming instead.
 - A sponsor still answers for their stand-in if the party is moved, and is told of the move.
@@ -68,6 +69,8 @@ A *server* here is a person who serves at parties. A *place* is one server's job
 - The roster and the stand-in's page show a note with its offer, and then for as long as that stand-in holds the place, even while the party is off. Coming instead counts as holding it, and taking that back restores the earlier note. A note that was lost before this rule stays lost.
 - Until a handover is done, the holder can withdraw it, the stand-in can back out, and the caterer can refuse it.
 - A stand-in who has accepted one place can't accept another at the same time, even while the caterer is deciding.
+- When any step leaves a stand-in whose yes is waiting with another place at that time, the holder gets one line of news and one mail, which don't name the other party. They aren't told of a second clash while the first lasts, or that a clash has ended, but are told of a new one after that.
+- While that clash lasts, both servers' pages, the desk and the roster say that the stand-in is no longer free, and approving is refused. The yes stays, and can be approved once it ends. A clash from before this rule is shown too, but brings no news.
 - A place may go back to someone who had it before. That's a handover like any other, and whoever passes it back is its sponsor.
 - When the caterer gives a place to someone else, any pending handover ends, and the place has no sponsor. That includes giving it to someone who was offered it but hasn't accepted (or hasn't since a move), who was refused, or who said yes to her by phone.
 - The caterer can correct or clear an ordinary mark at any time, and the sponsor's record follows.

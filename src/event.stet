@@ -29,6 +29,7 @@ pub type HandoverStep =
   | taken_back
   | reopened
   | stand_in_left
+  | blocked
 
 // When a party was to be. A move keeps its own copies, since the party may move again.
 pub data Hours { starts: Moment, ends: Moment }

@@ -70,6 +70,19 @@ pub fn note_return(edit db: State, edit tx: Tx, saved: Place, restored: Place) {
   }
 }
 
+// Only each holder is told, since the stand-in hears of their other place.
+pub fn note_blocked(edit db: State, edit tx: Tx, places: [Place]) {
+  for saved in places {
+    invariant every line_id: Text {
+      if (old db).events.row(line_id) is some(line) { db.events.row(line_id) == line }
+    }
+
+    Place { party_id, holder_id, .. } = saved
+    offer = saved.offer else panic("only a handover can be blocked")
+    add(edit db, edit tx, party_id, :between(:blocked, holder_id, offer.stand_in_id), [holder_id])
+  }
+}
+
 fn add(edit db: State, edit tx: Tx, party_id: Str, what: Happening, people: [Text]) {
   (id, added) = (tx.new_id(), Event { party_id, at: tx.now, what, told: once_each(people) })
   news_mail.queue(edit tx, id, added)
@@ -130,6 +143,7 @@ fn handover_text(step: HandoverStep, from: Mention, to: Mention) -> Text {
     :refused =>
       "The caterer refused the handover to {to.later}, so the place stayed with {from.later}."
     :stand_in_left => "The offer ended because {to.later} {to.verb} no longer on the list, so the place stayed with {from.later}."
+    :blocked => "{to.first} {to.verb} no longer free, so the place is still with {from.later}."
     :approved => "The caterer approved, and {to.later} took over from {from.later}."
     :handed_over => "{to.first} took over from {from.later}, with no approval needed."
     :overtaken =>

@@ -271,9 +271,14 @@ test "a holder's yes to another party stands, but can't be approved once this on
     naming = team.party(plan("Naming", 6), ["Dayo"])
     team.offer(naming, "Ada")
     _ = team.accept(naming, "Ada")
-    earlier = team.caterer.send(Server.parties.get(naming))
+    var expected = team.caterer.send(Server.parties.get(naming))
     team.put_back(wedding)
-    expect team.caterer.send(Server.parties.get(naming)) == earlier
+    roster = team.caterer.send(Server.parties.get(naming))
+    expect roster.news[0].text == "Ada is no longer free, so the place is still with Dayo."
+    expected.news.insert(0, roster.news[0])
+    expected.places[0].revision += 1
+    if edit expected.places[0].offer is some(offer) { offer.is_blocked = true }
+    expect roster == expected
     expect team.approve(naming) fails e and e.message == "Ada already has a place at that time."
   })
 }

@@ -3,6 +3,7 @@
 // A mutation is passed a view back, and refuses if any of it has changed. A tap may arrive after a
 // change has been undone, so each view also has a `revision`, which is a count that never goes
 // back.
+import ./blocked
 import ./party { Stage }
 import ./place { Mark }
 import ./state { State }
@@ -30,7 +31,7 @@ pub data Named { key id: Text, name: Text }
 
 pub fn Named.new(db: State, id: Str) -> Named { Named { id, name: db.name_of(id) } }
 
-pub data OfferView { stand_in: Named, note: Text, is_accepted: Bool, revision: Int }
+pub data OfferView { stand_in: Named, note: Text, is_accepted: Bool, is_blocked: Bool, revision: Int }
 
 // This leaves out the earlier sponsor, whom the holder and their sponsor aren't told of.
 pub table LateStepView | label: Str {
@@ -63,6 +64,7 @@ pub fn place_view(db: State, id: Str, now: Moment) -> PlaceView {
       stand_in: Named(db, it.stand_in_id),
       note: it.note,
       is_accepted: it.is_accepted,
+      is_blocked: blocked.is_blocked(db, id, now),
       revision: db.events.count_by(
         line => line.offered,
         (saved.party_id, saved.holder_id, it.stand_in_id),

@@ -3,7 +3,9 @@ import server/members
 import server/private_rows { Private }
 import server/saved_state
 import server/store
+import ./blocked
 import ./event { Event, EventIndexes }
+import ./history
 import ./party { Party }
 import ./place { Place, PlaceIndexes }
 import ./rules
@@ -42,6 +44,12 @@ pub State is saved_state.Stored {
   keeps_members = true
   keeps_jobs = true
   staff_role = Role.caterer.rank()
+
+  // Many kinds of step can give a stand-in another place, so every change is looked at for that.
+  fn add_to_change(before: State, edit after: State, edit tx: saved_state.Tx) {
+    places = blocked.by_change(before, after, tx.now)
+    history.note_blocked(edit after, edit tx, places)
+  }
 
   // This runs after every change, whichever mutation made it. If a rule is broken, nothing is
   // saved.

@@ -45,6 +45,7 @@ pub fn offer_status(place: PlaceView, can_be_put_back: Bool = false) -> Text? {
   offer = try place.offer
   name = offer.stand_in.name
   match place.party.stage {
+    :upcoming if offer.is_blocked => "{name} is no longer free, so the handover can't be approved."
     :upcoming if offer.is_accepted => "{name} has accepted, and it's waiting for approval."
     :upcoming => "Offered to {name}, who hasn't answered yet."
     :called_off if can_be_put_back => "The handover to {name} is on hold while the party is off."
@@ -66,8 +67,13 @@ pub view OfferedTicket(place: PlaceView) {
       </p>
     } else if offer.is_accepted {
       <p>
-        <strong>"You've accepted."</strong>
-        <small>"{@holder} is responsible until the caterer approves."</small>
+        if offer.is_blocked {
+          <strong>"You're no longer free at that time."</strong>
+          <small>"{@holder} is still responsible. Your yes stays, in case you're free again."</small>
+        } else {
+          <strong>"You've accepted."</strong>
+          <small>"{@holder} is responsible until the caterer approves."</small>
+        }
       </p>
       <button
         aria-label="Back out of {place.party.title}"
@@ -94,10 +100,11 @@ pub view OfferedTicket(place: PlaceView) {
   </Ticket>
 }
 
+// A toast stays up whatever happens next, so it doesn't say that the handover is waiting.
 fn announce(acceptance: handovers.Acceptance) {
   match acceptance {
     :handed_over => toasts.show("The place is yours.", kind: :success)
-    :awaiting_approval => toasts.show("Now it's waiting for the caterer's approval.")
+    :awaiting_approval => toasts.show("Your yes has gone to the caterer.")
   }
 }
 
