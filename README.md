@@ -10,7 +10,7 @@ Everyone on the list has a name of their own, ignoring capitals and extra spaces
 
     ADMIN_EMAIL=you@example.com ADMIN_PASSWORD=choose-one stet run --watch
 
-Open http://127.0.0.1:8081 and sign in with those, as the caterer. Invite servers from **The list**, or have them ask to join, and then plan a party. Mail is printed in the terminal until there's a relay. The app also starts with no settings, but then has no caterer to let anyone in. This and the tests need Node 22.15 or later, and two tests need Chromium too.
+Open http://127.0.0.1:8081 and sign in with those, as the caterer. Invite servers from **The list**, or have them ask to join, and then plan a party. Mail is printed in the terminal until there's a relay. The app also starts with no settings, but then has no caterer to let anyone in. This and the tests need Node 22.15 or later, and a few tests need Chromium too.
 
     stet prove --thorough
     stet test --thorough --scripts
@@ -18,7 +18,7 @@ Open http://127.0.0.1:8081 and sign in with those, as the caterer. Invite server
 
 ## What's proved, and what's only tested
 
-A place's *holder* is the person responsible for it, and its *sponsor* is whoever last passed it on. A party is *moved* when its day or hours change. The two *late steps* are recording that a stand-in came instead, and calling someone in. REVIEWS.md lists the bugs that a review has found.
+A place's *holder* is the person responsible for it, and its *sponsor* is whoever last passed it on. A party is *moved* when its day or hours change. The two *late steps* are recording that a stand-in came instead, and calling someone in. REVIEWS.md lists the bugs that reviews have found, and which are still open.
 
 These rules are **proved** for every change that the server can make, within the limits under "Where the proofs stop". Those in src/rules.stet are also checked again as each change is made.
 
@@ -28,6 +28,7 @@ These rules are **proved** for every change that the server can make, within the
 - When an offer is accepted, the place changes hands at once if its holder is trusted, and otherwise waits for approval. Approving gives it to the stand-in.
 - A handover makes the previous holder the sponsor, and a rebooking leaves no sponsor. Nothing else changes a sponsor, apart from a late step or taking one back.
 - A place is never rebooked to a stand-in whose yes to it is waiting for approval.
+- A stand-in who gets a place keeps its offer's note for as long as they hold it. Someone who is booked, rebooked or called in has no note.
 - Only its holder offers a place, only to someone on the list, and only that person accepts.
 - A holder asks the same person at most 10 times for one party. Counting their earlier offers is only tested.
 
@@ -40,12 +41,12 @@ These rules are **proved** for every change that the server can make, within the
 - Only a caterer plans parties, adds or removes places, and marks who came.
 - Nobody has two places at the same time, not counting parties that are called off. A new release also checks this on the data that it starts with.
 - A party is never set for a time that has passed.
-- Once a party has begun, and while it's called off, its details, holders and offers are fixed, apart from late steps and taking them back.
+- Once a party has begun, and while it's called off, its details, holders and offers are fixed, apart from late steps, taking them back, and removing a place from a called-off party before its reporting time.
 - Nobody is marked before a party begins, and a party that's called off has no marks.
 - A marked place keeps its holder and its sponsor unless its late step is taken back, and its party keeps its details. This holds even if the clock is set back.
 - Only a caterer puts a party back on, and only before its reporting time. That changes none of its details, no holder, sponsor or mark, and no other party or its places.
 - Putting a party back on leaves each of its offers unanswered, with its note. An offer ends instead if its stand-in is off the list.
-- Nobody takes over a place on a yes that they gave before the party was moved or called off. **This is proved only for a yes that had already reached the server.** Refusing one that was still on its way is only tested, and fails if the party is moved and then moved back (REVIEWS.md, bug 1).
+- Nobody takes over a place on a yes that they gave before the party was moved or called off. **This is proved only for a yes that had already reached the server.** Refusing one that was still on its way is only tested.
 - Nothing but moving a party, or putting it back on, turns a yes back into an unanswered offer.
 
 **On the day** (src/rules.stet, src/late_steps.stet, src/attendance.stet)
@@ -71,6 +72,7 @@ These rules are **proved** for every change that the server can make, within the
 - Only its owner or a caterer changes a phone number.
 - A server or a newcomer learns nothing of another person's phone number from the five queries that they can use, or from editing a name or number, even by being refused. That doesn't cover how long a reply takes.
 - In a server's lists of places, an offer is only given to its holder and its stand-in. A sponsor, a mark or a late step is only given to the holder and that sponsor. That the screens use those lists is only tested.
+- In those lists, an offer's note is only given to the holder and the stand-in, and the note that came with a place only to its holder and its sponsor.
 - A line of the history is only written up as a mail for a caterer, or for a server to whom it's addressed.
 
 **Where the proofs stop**
@@ -85,9 +87,13 @@ These rules are **proved** for every change that the server can make, within the
 - That each allowed step goes through. Three plain models check this on random steps: every kind of step with parties and places in src/weekend.tests, a month of earning and losing trust in src/season.tests, and names on the list in src/list.tests.
 - That a caterer can't be booked, and that a stand-in can't accept two offers for the same time.
 - That a move keeps the offer for the stand-in to answer again, tells both servers so, and uses none of the 10 offers.
-- That putting a party back on tells both servers when a new yes is needed, uses none of the 10 offers, and names whoever stands in its way.
+- That putting a party back on tells both servers when a new yes is needed, uses none of the 10 offers, and names whoever stands in its way and their other party. Removing their place lets it go back on.
+- That a holder is told once when their stand-in is no longer free, whichever step caused that, and is given the true reason when an offer ends. The weekend model checks both after every step.
+- What each page says of a pending handover, in every state (src/pending.tests), and where notes are shown.
+- That a late tap is refused once its party, place, offer or account has changed, even if that has changed back (src/late_taps.tests).
+- That every search for a person ignores extra spaces.
 - That a lapsed offer is hidden from a stand-in who has a place at that party.
-- The rest of who sees what. Scenes that are played with and without a secret cover email addresses, offers, sponsor records and bookings.
+- The rest of who sees what. Scenes that are played with and without a secret cover email addresses, offers, notes, sponsor records and bookings.
 - Who is shown as free to call in, and the numbers on a roster.
 - The history's other lines and who is told of them, and what the mail says, even after an outage.
 - Races, lost replies and crashes.
@@ -101,7 +107,7 @@ These rules are **proved** for every change that the server can make, within the
 ## Putting it online
 Stet's pages are experimental, and `stet doc KNOWN.pages` lists their known bugs.
 
-Back up before you upgrade, since an earlier release can't read the data once it has something that's new to it, such as a late step, a move of a party, or a party that was put back on.
+Back up before you upgrade, since an earlier release can't read the data once it has something that's new to it, such as a late step, a move of a party, a party that was put back on, or a person or a place that this release has saved.
 
 For a hosting service, run `stet release --verify --target x86_64-linux-gnu` and then `stet deploy docker`, which adds a Dockerfile and out/backup. Ship everything in out/, and give it these settings. `stet doc DEPLOY BACKUPS` has the rest.
 - HOST=0.0.0.0 serves other machines, and PORT is 8080 by default. HOSTS lists the names that people call it by, separated by commas, such as notes.example.com or a router's nas.lan or nas.fritz.box. The server refuses any other, apart from an address or a local name such as localhost.

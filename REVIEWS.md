@@ -1,5 +1,7 @@
 # Reviews
 
+Bugs 4, 5, 6 and 8 are still open. Bugs 1, 2, 3 and 7 are fixed, and so are four of the cases for the owner: a clash that keeps a party off, a stand-in who is no longer free, a note that a stand-in can't read again, and a delayed tap.
+
 ## 8 January 2027, of 3cdbe2a
 
 ### What was tried
