@@ -97,7 +97,7 @@ These rules are **proved** for every change that the server can make, within the
 - Who is shown as free to call in, and the numbers on a roster.
 - The history's other lines and who is told of them, and what the mail says, even after an outage.
 - Races, lost replies and crashes.
-- That every route keeps servers apart, and that no generated request gets a 500 (src/access.tests). That search runs with the usual tests, or alone by `stet test src/access.tests --only "no request"`, which takes under two minutes. With `--thorough` it takes about 20 minutes on 8 cores. It saves every kind of step, including a refused handover, a rebooking and putting a party back on, and prints a "not tested" note for any that it stops reaching. It never sets a password, which a scene tests.
+- That every route keeps servers apart, and that no generated request gets a 500 (src/access.tests). That search runs with the usual tests, or alone by `stet test src/access.tests --only "no request"`, which takes under two minutes. With `--thorough` it takes about 20 minutes on 8 cores. It prints a "not tested" note for each step that it doesn't reach. Its replays count as late taps, so it may only get refusals for setting a mark, coming instead, and taking someone off the list or putting them back. The models take those steps. It never sets a password, which a scene tests.
 
 ## Where things are
 - src/ is the server. Start at place.stet, handovers.stet and late_steps.stet. state.stet has the tables and names the rules, valid.stet says what's true of all the rows, and access.stet says who may see what.

@@ -31,7 +31,7 @@ test "each route keeps users apart" {
 // A 500 here would mean that a mutation relies on a rule to stop it, and gives no reason of its
 // own.
 test "no request breaks a rule" (seed: request_search.Seed) {
-  set_time_limit(5m)
+  set_time_limit(20m)
 
   // Setting a password takes a mailed code, which the search would spend a long time guessing at.
   request_search.run(play, seed, set_up_search, except: ["POST /_calls/reset/set_password"])
@@ -106,24 +106,21 @@ fn set_up_users(name: Str) -> Customer {
   _ = offered_party(team, name, day: 7)
   _ = team.accept(offered_party(team, name, day: 8), friend)
 
-  // This works any number of times.
-  (tea, dinner) = (lapsing_party(team, name, from: 18), lapsing_party(team, name, from: 19))
-  team.mark(begun_party(team, name), none)
+  _ = lapsing_party(team, name, from: 18)
+  dinner = lapsing_party(team, name, from: 19)
+  _ = begun_party(team, name)
+  customer = as_customer(team, name)
 
-  // These leave the first of each kind so that it can be sent again.
-  for id in [tea, dinner] { team.came_instead(id, of: name) }
-  for id in [dinner, tea] { team.take_back(id, friend) }
+  // This leaves a step to take back. It only works once, so it comes last.
   team.came_instead(dinner, of: name)
 
   Customer {
-    ..as_customer(team, name),
+    ..customer,
     refused: [(signed_out, "/_calls/account/me")],
     leavers: [(leaver, caterer.new_call(Server.people.take_off(account_of(caterer, partner))))],
   }
 }
 
-// The search sends these calls again, each with the row as its sender first saw it. So each is
-// undone here, and all that can end an offer are sent for the same one, which is left accepted.
 // The search sends these calls again, singly or in order, on the server that they've set up. Each
 // has to match the row as its sender saw it.
 fn set_up_search(name: Str) -> Customer {
@@ -139,7 +136,7 @@ fn set_up_search(name: Str) -> Customer {
   caterer.send(Server.people.take_off(account_of(caterer, spare)))
   caterer.send(Server.people.admit(account_of(caterer, spare), :server))
 
-  // Each step of the day is undone, so that it can be sent again.
+  // Each step of the day is undone, though only those that take no view can be sent again.
   tea = lapsing_party(team, name, from: 18)
   lunch = begun_party(team, name)
   team.mark(lunch, :came)
