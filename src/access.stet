@@ -102,8 +102,12 @@ spec fn is_fit_for(place: PlaceView, reader_id: Str) -> Bool {
 // Each note is the one that's saved, and the reader either wrote it or is whom it was written for.
 spec fn has_only_notes_for(db: State, place: PlaceView, reader_id: Str) -> Bool {
   db.places.row(place.id) is some(saved)
-    and (place.sponsors_note == "" or (place.sponsors_note == saved.sponsors_note() and (saved.holder_id == reader_id or saved.sponsor_id == reader_id)))
-    and (place.offer is none or (place.offer?.note == saved.offer?.note and (saved.holder_id == reader_id or saved.offer?.stand_in_id == reader_id)))
+    and (place.sponsors_note == ""
+      or (place.sponsors_note == saved.sponsors_note()
+        and (saved.holder_id == reader_id or saved.sponsor_id == reader_id)))
+    and (place.offer is none
+      or (place.offer?.note == saved.offer?.note
+        and (saved.holder_id == reader_id or saved.offer?.stand_in_id == reader_id)))
 }
 
 pub fn places_of(db: State, subject: Subject, tie: Tie, now: Moment) -> List<PlaceView> {
@@ -122,7 +126,14 @@ pub fn places_of(db: State, subject: Subject, tie: Tie, now: Moment) -> List<Pla
 fn shown_to(tie: Tie, take place: PlaceView) -> PlaceView {
   match tie {
     :holder => place
-    :stand_in => PlaceView { ..place, sponsor: none, sponsors_note: "", mark: none, late_step: none, revision: 0 }
+    :stand_in => PlaceView {
+      ..place,
+      sponsor: none,
+      sponsors_note: "",
+      mark: none,
+      late_step: none,
+      revision: 0,
+    }
     :sponsor => PlaceView { ..place, offer: none, revision: 0 }
   }
 }

@@ -6,11 +6,14 @@ import ./state { State }
 import ./valid
 
 pub fn is_blocked(db: State, place_id: Str, now: Moment) -> Bool {
-  claim result == (db.places.row(place_id) is some(place)
-    and place.offer is some(offer)
-    and offer.is_accepted
-    and valid.is_to_come(db, place, now)
-    and any id: Text { valid.is_held_during(db, id, offer.stand_in_id, place.party_id) })
+  claim result
+    == (db.places.row(place_id) is some(place)
+      and place.offer is some(offer)
+      and offer.is_accepted
+      and valid.is_to_come(db, place, now)
+      and any id: Text {
+        valid.is_held_during(db, id, offer.stand_in_id, place.party_id)
+      })
 
   db.places.get(place_id) is some(place)
     and place.offer is some(offer)
@@ -31,12 +34,18 @@ pub fn by_change(before: State, after: State, now: Moment) -> List<Place> {
 fn rescheduled(before: State, after: State) -> List<Text> {
   var people = Set<Text>()
   _ = after.places.all_changes(before.places, (_, was, now_is) => {
-    if now_is is some(place) and was?.holder_id != place.holder_id { _ = people.add(place.holder_id) }
+    if now_is is some(place) and was?.holder_id != place.holder_id {
+      _ = people.add(place.holder_id)
+    }
+
     true
   })
 
   _ = after.parties.all_changes(before.parties, (id, _, _) => {
-    for place in after.places.all_with_key(it => it.party, id).values() { _ = people.add(place.holder_id) }
+    for place in after.places.all_with_key(it => it.party, id).values() {
+      _ = people.add(place.holder_id)
+    }
+
     true
   })
 

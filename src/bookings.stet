@@ -19,6 +19,13 @@ export mutation book(
   _ = access.any_party(db, staff, party_id)
   access.check_upcoming(db, party_id, tx.now)
   for holder_id in person_ids {
+    invariant every id: Text {
+      db.places.row(id) == (old db).places.row(id)
+        or ((old db).places.row(id) is none
+          and db.places.row(id) is some(place)
+          and place == Place { party_id, holder_id: place.holder_id })
+    }
+
     schedule.check_free(db, holder_id, party_id)
     booked = Place { party_id, holder_id }
     db.places.insert(tx.new_id(), booked)

@@ -121,6 +121,11 @@ pub fn end_offers_to(edit db: State, edit tx: Tx, person_id: Str) {
 
     invariant if valid.is_valid(old db) { valid.is_valid(db) }
 
+    invariant every line_id: Text {
+      (old db).events.row(line_id) is none
+        or identical(db.events.row(line_id), (old db).events.row(line_id))
+    }
+
     saved = db.places.get(id) else continue
     if db.party(saved.party_id).stage(tx.now) is :upcoming {
       end_offer(edit db, edit tx, id, saved, :stand_in_left)

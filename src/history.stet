@@ -74,7 +74,8 @@ pub fn note_return(edit db: State, edit tx: Tx, saved: Place, restored: Place) {
 pub fn note_blocked(edit db: State, edit tx: Tx, places: [Place]) {
   for saved in places {
     invariant every line_id: Text {
-      if (old db).events.row(line_id) is some(line) { db.events.row(line_id) == line }
+      (old db).events.row(line_id) is none
+        or identical(db.events.row(line_id), (old db).events.row(line_id))
     }
 
     Place { party_id, holder_id, .. } = saved

@@ -46,7 +46,13 @@ pub fn Place.sponsors_note(self) -> Note {
 pub fn Place.passed_on(self, taken: Offer) -> Place {
   claim result.holder_id == taken.stand_in_id and result.sponsor_id == @holder_id
 
-  Place { ..self, holder_id: taken.stand_in_id, sponsor_id: @holder_id, offer: none, handover_note: taken.note }
+  Place {
+    ..self,
+    holder_id: taken.stand_in_id,
+    sponsor_id: @holder_id,
+    offer: none,
+    handover_note: taken.note,
+  }
 }
 
 // The same place, once the stand-in of its lapsed handover has come instead.

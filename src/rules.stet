@@ -245,15 +245,25 @@ fn is_put_back(before: State, after: State, party_id: Str) -> Bool {
     and after.parties.get(party_id)?.is_called_off == false
 }
 
-// Offers are counted from the history, so each has to be written there.
 pub inline fn offers_are_limited(before: State, after: State) -> Bool {
+  all_new_offers(before, after, (party_id, from, to) => {
+    before.events.count_by(it => it.offered, (party_id, from, to)) < most_offers
+  })
+}
+
+// Offers are counted from the history, so each has to be written there.
+pub inline fn offers_are_recorded(before: State, after: State) -> Bool {
+  all_new_offers(before, after, (party_id, from, to) => {
+    is_recorded(before, after, party_id, line => line.what == :between(:offered, from, to))
+  })
+}
+
+// `rule` is passed the ids of the party, the holder and the stand-in.
+inline fn all_new_offers(before: State, after: State, rule: fn(Text, Text, Text) -> Bool) -> Bool {
   after.places.all_changes(before.places, (_, was, now_is) => {
     (none, some(later)) = (was?.offer, now_is) else return true
     offer = later.offer else return true
-    if is_taking_back(was, now_is) { return true }
-    (party_id, from, to) = (later.party_id, later.holder_id, offer.stand_in_id)
-    before.events.count_by(it => it.offered, (party_id, from, to)) < most_offers
-      and is_recorded(before, after, party_id, line => line.what == :between(:offered, from, to))
+    is_taking_back(was, now_is) or rule(later.party_id, later.holder_id, offer.stand_in_id)
   })
 }
 

@@ -31,7 +31,13 @@ pub data Named { key id: Text, name: Text }
 
 pub fn Named.new(db: State, id: Str) -> Named { Named { id, name: db.name_of(id) } }
 
-pub data OfferView { stand_in: Named, note: Text, is_accepted: Bool, is_blocked: Bool, revision: Int }
+pub data OfferView {
+  stand_in: Named,
+  note: Text,
+  is_accepted: Bool,
+  is_blocked: Bool,
+  revision: Int,
+}
 
 // This leaves out the earlier sponsor, whom the holder and their sponsor aren't told of.
 pub table LateStepView | label: Str {

@@ -141,10 +141,7 @@ pub State is saved_state.Stored {
     )
     proved require kept_call_offs
 
-    kept_limit = tx.keeps_rule(
-      "each offer is in the history, and there's a limit to them",
-      rules.offers_are_limited(before, after),
-    )
+    kept_limit = tx.keeps_rule("there's a limit to offers", rules.offers_are_limited(before, after))
     proved require kept_limit
 
     kept_handovers = tx.keeps_rule(
@@ -165,23 +162,11 @@ pub State is saved_state.Stored {
     )
     proved require kept_vouching
 
-    kept_approvals = tx.keeps_rule(
-      "only a rebooking leaves no sponsor, and the history says which it was",
-      rules.handovers_leave_a_sponsor(before, after),
-    )
-    proved require kept_approvals
-
     kept_late_steps = tx.keeps_rule(
       "a late step is only made or taken back whole, by a caterer, once its party has begun",
       rules.late_steps_are_fair(before, after, tx),
     )
     proved require kept_late_steps
-
-    kept_late_news = tx.keeps_rule(
-      "a late step and its taking back are told to everyone concerned",
-      rules.late_steps_are_told(before, after),
-    )
-    proved require kept_late_news
 
     kept_history =
       tx.keeps_rule("the history is never rewritten", rules.history_stays(before, after))
@@ -207,7 +192,16 @@ pub State is saved_state.Stored {
       rules.only_the_listed_are_put_back(before, after),
     )
 
-    // These are checked on each change too, and the two `has_news` lines below prove them.
+    // These are checked on each change too, and the `has_news` lines below prove them.
+    tx.guard_rule("each offer is in the history", rules.offers_are_recorded(before, after))
+    tx.guard_rule(
+      "only a rebooking leaves no sponsor, and the history says which it was",
+      rules.handovers_leave_a_sponsor(before, after),
+    )
+    tx.guard_rule(
+      "a late step and its taking back are told to everyone concerned",
+      rules.late_steps_are_told(before, after),
+    )
     tx.guard_rule(
       "a move is told to each holder, stand-in and sponsor",
       rules.moves_are_told(before, after),
@@ -218,6 +212,9 @@ pub State is saved_state.Stored {
     )
 
     if not tx.skips_proof {
+      proved require valid.has_news_of_each_offer(before, after)
+      proved require valid.has_news_of_each_new_holder(before, after)
+      proved require valid.has_news_of_each_late_step(before, after)
       proved require valid.has_news_of_each_move(before, after)
       proved require valid.has_news_of_each_put_back(before, after)
       proved require valid.blames_only_the_answerable(before, after, tx.now)

@@ -308,8 +308,8 @@ test "a move's line has the old hours and the new" {
 }
 
 test "each offer is in the history, and there's a limit to them" {
-  rule = "each offer is in the history, and there's a limit to them"
-  expect broken_by("ada", db => db.places.put("1", offered)) == rule
+  rule = "there's a limit to offers"
+  expect broken_by("ada", db => db.places.put("1", offered)) == "each offer is in the history"
 
   var before = sample_state(wedding, adas_place)
   for earlier in 0..=10 {

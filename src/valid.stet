@@ -1,5 +1,6 @@
 // What has to be true of all the saved rows together. This is only for proofs, and calls none of
 // the code that it judges.
+import ./event { Happening }
 import ./place { Offer, Place }
 import ./state { State }
 
@@ -153,6 +154,100 @@ pub spec fn has_all_concerned(people: [Text], db: State, party_id: Str) -> Bool 
         and (place.sponsor_id is not some(sponsor_id) or people.has(sponsor_id))
         and (place.offer is not some(offer) or people.has(offer.stand_in_id))
     }
+  }
+}
+
+// The party's history has this new line, addressed to whichever of the two people are given.
+spec fn has_line(
+  before: State,
+  after: State,
+  party_id: Str,
+  what: Happening,
+  one: Text?,
+  other: Text?,
+) -> Bool {
+  any line_id: Text {
+    before.events.row(line_id) is none
+      and after.events.row(line_id) is some(line)
+      and line.party_id == party_id
+      and line.what == what
+      and (one is not some(id) or line.told.has(id))
+      and (other is not some(other_id) or line.told.has(other_id))
+  }
+}
+
+// An offer that returns when a late step is taken back isn't a new one.
+pub spec fn has_news_of_each_offer(before: State, after: State) -> Bool {
+  every id: Text {
+    was = before.places.row(id)
+    if after.places.row(id) is some(place)
+        and place.offer is some(offer)
+        and was?.offer is none
+        and was?.late_step is none {
+      has_line(
+        before,
+        after,
+        place.party_id,
+        :between(:offered, place.holder_id, offer.stand_in_id),
+        none,
+        none,
+      )
+    }
+  }
+}
+
+// Only a rebooking leaves no sponsor, and the history says which it was.
+pub spec fn has_news_of_each_new_holder(before: State, after: State) -> Bool {
+  every id: Text {
+    if before.places.row(id) is some(was)
+        and after.places.row(id) is some(place)
+        and was.holder_id != place.holder_id
+        and was.late_step is none
+        and place.late_step is none {
+      (party_id, from, to) = (place.party_id, was.holder_id, place.holder_id)
+      if place.sponsor_id is none {
+        has_line(before, after, party_id, :between(:rebooked, from, to), none, none)
+      } else {
+        has_line(before, after, party_id, :between(:approved, from, to), none, none)
+          or has_line(before, after, party_id, :between(:handed_over, from, to), none, none)
+      }
+    }
+  }
+}
+
+// Whoever gains or loses the place is told, and so is a sponsor who is freed or counts again.
+pub spec fn has_news_of_each_late_step(before: State, after: State) -> Bool {
+  every id: Text {
+    (was, row) = (before.places.row(id), after.places.row(id))
+    (was?.late_step is not none or tells_of_late_step(before, after, row))
+      and (row?.late_step is not none or tells_of_taking_back(before, after, was))
+  }
+}
+
+spec fn tells_of_late_step(before: State, after: State, row: Place?) -> Bool {
+  place = row else return true
+  (party_id, came) = (place.party_id, place.holder_id)
+  match place.late_step {
+    none => true
+    some(:called_in) => has_line(before, after, party_id, :to_person(:called_in, came), came, none)
+    some(:came_instead(earlier_sponsor_id, _)) => place.sponsor_id is some(asker)
+      and has_line(before, after, party_id, :between(:came_instead, asker, came), asker, came)
+      and (earlier_sponsor_id is not some(id)
+        or has_line(before, after, party_id, :to_person(:freed_as_sponsor, id), id, none))
+  }
+}
+
+spec fn tells_of_taking_back(before: State, after: State, was: Place?) -> Bool {
+  place = was else return true
+  (party_id, came) = (place.party_id, place.holder_id)
+  match place.late_step {
+    none => true
+    some(:called_in) =>
+      has_line(before, after, party_id, :to_person(:call_in_taken_back, came), came, none)
+    some(:came_instead(earlier_sponsor_id, _)) => place.sponsor_id is some(asker)
+      and has_line(before, after, party_id, :between(:taken_back, came, asker), asker, came)
+      and (earlier_sponsor_id is not some(id)
+        or has_line(before, after, party_id, :to_person(:sponsor_again, id), id, none))
   }
 }
 

@@ -19,7 +19,9 @@ pub view RequestTicket(request: Request) {
       <span><Icon name={icons.move_right}/><span class="sr-only">"would send"</span></span>
       <p><strong>{offer.stand_in.name}</strong><small>{turnout_text(request.turnout)}</small></p>
       if not offer.note.is_blank() { <p class="note"><q>{offer.note}</q></p> }
-      if offer.is_blocked and offer_status(place) is some(status) { <p class="note"><b>{status}</b></p> }
+      if offer.is_blocked and offer_status(place) is some(status) {
+        <p class="note"><b>{status}</b></p>
+      }
     </div>
     <ApprovalButtons place={place}/>
   </Ticket>

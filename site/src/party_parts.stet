@@ -32,11 +32,19 @@ pub view HandoverNote(writer: Named?, note: Str) {
 }
 
 // A party and any note for the reader, with a stub below it that says where they stand.
-pub view Ticket(party: PartyView, writer: Named? = none, note: Str = "", children: view(), ...article) {
+pub view Ticket(
+  party: PartyView,
+  writer: Named? = none,
+  note: Str = "",
+  children: view(),
+  ...article,
+) {
   <article class="ticket" class.called-off={party.stage is :called_off} ...>
     <div class="face">
       <DateTile at={party.starts}/>
-      <div><h3>{party.title}</h3><Facts party={party}/><HandoverNote writer={writer} note={note}/></div>
+      <div>
+        <h3>{party.title}</h3><Facts party={party}/><HandoverNote writer={writer} note={note}/>
+      </div>
     </div>
     <footer>
       if party.stage is :called_off { "Called off. Nobody needs to come." } else { children() }

@@ -59,7 +59,12 @@ pub view OfferedTicket(place: PlaceView) {
 
   offer = place.offer else return
 
-  <Ticket party={place.party} writer={place.holder} note={offer.note} class.asking={not offer.is_accepted}>
+  <Ticket
+    party={place.party}
+    writer={place.holder}
+    note={offer.note}
+    class.asking={not offer.is_accepted}
+  >
     if place.party.stage is :begun {
       <p>
         <strong>"{@holder} is responsible for this place."</strong>
@@ -69,7 +74,9 @@ pub view OfferedTicket(place: PlaceView) {
       <p>
         if offer.is_blocked {
           <strong>"You're no longer free at that time."</strong>
-          <small>"{@holder} is still responsible. Your yes stays, in case you're free again."</small>
+          <small>
+            "{@holder} is still responsible. Your yes stays, in case you're free again."
+          </small>
         } else {
           <strong>"You've accepted."</strong>
           <small>"{@holder} is responsible until the caterer approves."</small>
