@@ -7,6 +7,7 @@ import ./history
 import ./place { Mark, Place }
 import ./shown { PlaceView }
 import ./state { State }
+import ./valid
 
 // Passing none clears a mark that was made by mistake.
 export mutation set_mark(
@@ -53,6 +54,8 @@ export mutation mark_rest(
   access.check_begun(db, party_id, tx.now)
   var marked = 0
   for id in place_ids {
+    invariant valid.keeps_history(old db, db)
+
     saved = access.place_at(db, staff, party_id, id)
     if saved.mark is not none or saved.offer?.is_accepted == true { continue }
     db.places.put(id, Place { ..saved, mark: :came })

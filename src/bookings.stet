@@ -7,6 +7,7 @@ import ./place { Place }
 import ./schedule
 import ./shown { PlaceView }
 import ./state { State }
+import ./valid
 
 // If any of them can't be booked, none is.
 export mutation book(
@@ -19,6 +20,7 @@ export mutation book(
   _ = access.any_party(db, staff, party_id)
   access.check_upcoming(db, party_id, tx.now)
   for holder_id in person_ids {
+    invariant valid.keeps_history(old db, db)
     invariant every id: Text {
       db.places.row(id) == (old db).places.row(id)
         or ((old db).places.row(id) is none

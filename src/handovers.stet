@@ -106,6 +106,8 @@ export mutation refuse(staff: Staff, edit db: State, edit tx: Tx, seen: Seen<Pla
 
 // For someone who is leaving the list, so that nobody goes on waiting for their answer.
 pub fn end_offers_to(edit db: State, edit tx: Tx, person_id: Str) {
+  claim valid.keeps_history(old db, db)
+
   ids = db.places.all_with_key(it => it.stand_in, person_id).keys()
   for done, id in ids {
     invariant every other: Text {
@@ -119,12 +121,9 @@ pub fn end_offers_to(edit db: State, edit tx: Tx, person_id: Str) {
       }
     }
 
+    invariant every other: Text { db.places.has(other) == (old db).places.has(other) }
     invariant if valid.is_valid(old db) { valid.is_valid(db) }
-
-    invariant every line_id: Text {
-      (old db).events.row(line_id) is none
-        or identical(db.events.row(line_id), (old db).events.row(line_id))
-    }
+    invariant valid.keeps_history(old db, db)
 
     saved = db.places.get(id) else continue
     if db.party(saved.party_id).stage(tx.now) is :upcoming {

@@ -72,11 +72,10 @@ pub fn note_return(edit db: State, edit tx: Tx, saved: Place, restored: Place) {
 
 // Only each holder is told, since the stand-in hears of their other place.
 pub fn note_blocked(edit db: State, edit tx: Tx, places: [Place]) {
+  claim valid.keeps_history(old db, db)
+
   for saved in places {
-    invariant every line_id: Text {
-      (old db).events.row(line_id) is none
-        or identical(db.events.row(line_id), (old db).events.row(line_id))
-    }
+    invariant valid.keeps_history(old db, db)
 
     Place { party_id, holder_id, .. } = saved
     offer = saved.offer else panic("only a handover can be blocked")

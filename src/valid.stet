@@ -157,6 +157,13 @@ pub spec fn has_all_concerned(people: [Text], db: State, party_id: Str) -> Bool 
   }
 }
 
+// No line is changed or removed.
+pub spec fn keeps_history(before: State, after: State) -> Bool {
+  every id: Text {
+    before.events.row(id) is none or identical(after.events.row(id), before.events.row(id))
+  }
+}
+
 // The party's history has this new line, addressed to whichever of the two people are given.
 spec fn has_line(
   before: State,
