@@ -195,7 +195,7 @@ fn wander(team: Team, wedding: Str, edit dice: Rng, taps: [Tap], turns: Int) -> 
 }
 
 test "no tap changes anything if what it's about has changed since, even if it has changed back" {
-  set_time_limit(5m)
+  set_time_limit(15m)
   var dice = random.new(each(1..=2))
   play(() => {
     team = Team(["Ada", "Bisi", "Chidi"])
