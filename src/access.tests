@@ -11,7 +11,6 @@ import ./main { play }
 import ./parties { plan }
 import ./people { account_of, invited }
 import ./handovers
-import ./shown { PlaceView }
 import ./team { Team }
 
 with scenarios
@@ -159,21 +158,19 @@ fn pass_around(team: Team, name: Str) {
   (caterer, friend, wedding) = (team.caterer, "friend-{name}", edited_party(team, name))
   caterer.send(Server.bookings.remove(team.place(wedding)))
   caterer.send(Server.bookings.book(wedding, [team.id(name)]))
-  caterer.send(Server.handovers.refuse(accepted(team, wedding, friend)))
-  team.client(name).send(Server.handovers.withdraw(accepted(team, wedding, friend)))
-  team.client(friend).send(Server.handovers.decline(accepted(team, wedding, friend)))
-  caterer.send(Server.handovers.approve(accepted(team, wedding, friend)))
+  team.agree(wedding, friend)
+  caterer.send(Server.handovers.refuse(team.place(wedding)))
+  team.agree(wedding, friend)
+  team.client(name).send(Server.handovers.withdraw(team.place(wedding)))
+  team.agree(wedding, friend)
+  team.client(friend).send(Server.handovers.decline(team.place(wedding)))
+  team.agree(wedding, friend)
+  caterer.send(Server.handovers.approve(team.place(wedding)))
   caterer.send(Server.bookings.give_to(team.place(wedding), team.id(name)))
-  _ = accepted(team, wedding, friend)
+  team.agree(wedding, friend)
   team.call_off(wedding)
   team.put_back(wedding)
   team.call_off(wedding)
-}
-
-fn accepted(team: Team, party_id: Str, stand_in: Str) -> Seen<PlaceView> {
-  team.offer(party_id, stand_in)
-  _ = team.accept(party_id, stand_in)
-  team.place(party_id)
 }
 
 fn early_day(name: Str) -> Int {
@@ -189,7 +186,7 @@ fn begun_party(team: Team, name: Str) -> Text {
 // The friend's yes here lapses when `begun_party` moves the clock.
 fn lapsing_party(team: Team, name: Str, from: Int) -> Text {
   id = team.party(plan("{name}'s tea", early_day(name), from: from, until: from + 1), [name])
-  _ = accepted(team, id, "friend-{name}")
+  team.agree(id, "friend-{name}")
   id
 }
 

@@ -1,7 +1,6 @@
 import calls { Edit }
 import test_tabs { css }
 import server/scenarios { move_clock, wait }
-import ./late_steps { bisi_accepts, wedding_team }
 import ./main { play }
 import ./parties { plan, seen_party }
 import ./people { invited }
@@ -9,6 +8,7 @@ import ./records
 import ./team { Team }
 import ./handovers
 import ./bookings
+import ./wedding { wedding_for }
 
 with scenarios
 
@@ -68,8 +68,7 @@ test "a no-show stays with its server and sponsor, even if the clock is set back
     team = Team(["Ada", "Bisi", "Chidi"])
     wedding = team.party(plan("Wedding", 1), ["Ada"])
     team.pass(wedding, "Bisi")
-    team.offer(wedding, "Chidi")
-    _ = team.accept(wedding, "Chidi")
+    team.agree(wedding, "Chidi")
     move_clock(2h)
     team.mark(wedding, :no_show)
 
@@ -121,10 +120,10 @@ test "from reporting time, the party's screen shows what's owed and what isn't c
 // Ada has sent two stand-ins who came. At the wedding, Bisi's yes to her has lapsed, Chidi and Efe
 // are unmarked, and Dayo is a no-show.
 fn half_marked() -> (Team, Text) {
-  (team, wedding) = wedding_team()
+  (team, wedding) = wedding_for(["Ada"])
   _ = team.build_record("Ada", "Bisi", [:came, :came])
   team.caterer.send(Server.bookings.book(wedding, ["Chidi", "Dayo", "Efe"].map(it => team.id(it))))
-  bisi_accepts(team, wedding)
+  team.agree(wedding, "Bisi")
 
   // An offer that was never accepted is no reason to skip a place.
   team.client("Efe")

@@ -2,11 +2,10 @@
 import test_tabs { css }
 import server/scenarios { checkpoint, move_clock, wait }
 import ./bookings
-import ./late_steps { bisi_accepts, until_noon }
 import ./main { play }
 import ./parties { Plan, plan }
-import ./put_back { ada_and_efe, told_by }
 import ./team { Team }
+import ./wedding { until_noon, wedding_for }
 
 with scenarios
 
@@ -20,18 +19,18 @@ fn book(team: Team, party_id: Str, name: Str) {
 }
 
 fn expect_ada_told(team: Team, wedding: Str, step: fn()) {
-  told = told_by(team, step)
+  told = team.told_by(step)
   expect told[0] == [not_free] and told[1..].all(lines => lines.all(it => not it.contains("free")))
   expect team.place_of(wedding, "Ada").value.offer?.is_accepted == true
 }
 
 test "the holder is told once, and every page says so until the clash ends" with test_tabs {
   play(() => {
-    (team, wedding) = ada_and_efe()
-    bisi_accepts(team, wedding)
+    (team, wedding) = wedding_for(["Ada", "Efe"])
+    team.agree(wedding, "Bisi")
     (naming, since) = (team.party(evening(), []), checkpoint())
     (ada, bisi) = (team.client("Ada").open_tab("/"), team.client("Bisi").open_tab("/"))
-    expect told_by(team, () => book(team, naming, "Bisi"))
+    expect team.told_by(() => book(team, naming, "Bisi"))
       == [[not_free], ["The caterer booked you."], [], [], []]
     expect since.outgoing_calls("MAIL ada@example.com").all(it => not it.body.contains("Naming"))
     expect not ada.screen().contains("Naming")
@@ -43,7 +42,7 @@ test "the holder is told once, and every page says so until the clash ends" with
     expect roster.has_text(css(".roster"), "Bisi is no longer free")
     desk.click("Approve Bisi for Ada")
     expect desk.is_visible("Bisi already has a place at that time.")
-    expect told_by(team, () => book(team, naming, "Dayo"))[0] == []
+    expect team.told_by(() => book(team, naming, "Dayo"))[0] == []
 
     team.caterer.send(Server.bookings.remove(team.place_of(naming, "Bisi")))
     wait(5s)
@@ -55,26 +54,26 @@ test "the holder is told once, and every page says so until the clash ends" with
 
 test "the holder isn't told of a place that doesn't clash, or if there's no yes" {
   play(() => {
-    ((team, wedding), is_accepted) = (ada_and_efe(), each(true, false))
-    if is_accepted { bisi_accepts(team, wedding) } else { team.offer(wedding, "Bisi") }
+    ((team, wedding), is_accepted) = (wedding_for(["Ada", "Efe"]), each(true, false))
+    if is_accepted { team.agree(wedding, "Bisi") } else { team.offer(wedding, "Bisi") }
     naming = team.party(plan("Naming", 6, from: if is_accepted { 18 } else { 17 }, until: 21), [])
-    expect told_by(team, () => book(team, naming, "Bisi"))[0] == []
+    expect team.told_by(() => book(team, naming, "Bisi"))[0] == []
     if is_accepted { team.approve(wedding) }
   })
 }
 
 test "the holder is told again of a new clash, but not of a second at once, or after a lapse" {
   play(() => {
-    (team, wedding) = ada_and_efe()
-    bisi_accepts(team, wedding)
+    (team, wedding) = wedding_for(["Ada", "Efe"])
+    team.agree(wedding, "Bisi")
     (naming, breakfast) = (team.party(evening(), ["Bisi"]), team.party(morning(), []))
-    expect told_by(team, () => book(team, breakfast, "Bisi"))[0] == []
+    expect team.told_by(() => book(team, breakfast, "Bisi"))[0] == []
     for id in [naming, breakfast] { team.call_off(id) }
     expect_ada_told(team, wedding, () => team.put_back(naming))
 
     team.call_off(naming)
     move_clock(until_noon)
-    expect told_by(team, () => team.put_back(naming))[0] == []
+    expect team.told_by(() => team.put_back(naming))[0] == []
   })
 }
 
@@ -83,7 +82,7 @@ type Way = same_party | given | moved | put_back | called_in | came_instead | ta
 test "the holder is told whichever step gives their stand-in the other place" {
   way = Way.all[each(0..Way.all.size)]
   play(() => {
-    (team, wedding) = ada_and_efe()
+    (team, wedding) = wedding_for(["Ada", "Efe"])
     other = match way {
       :same_party => copy wedding
       :given => team.party(evening(), ["Dayo"])
@@ -94,15 +93,12 @@ test "the holder is told whichever step gives their stand-in the other place" {
     }
 
     if way is :put_back { team.call_off(other) }
-    if way is :came_instead { bisi_accepts(team, other) }
-    if way is :taken_back {
-      team.offer(other, "Dayo")
-      _ = team.accept(other, "Dayo")
-    }
+    if way is :came_instead { team.agree(other, "Bisi") }
+    if way is :taken_back { team.agree(other, "Dayo") }
 
     move_clock(until_noon - 3h)
     if way is :taken_back { team.came_instead(other, of: "Bisi") }
-    bisi_accepts(team, wedding)
+    team.agree(wedding, "Bisi")
     expect_ada_told(team, wedding, () => match way {
       :same_party => book(team, other, "Bisi")
       :given => team.caterer.send(Server.bookings.give_to(team.place(other), team.id("Bisi")))
@@ -117,7 +113,7 @@ test "the holder is told whichever step gives their stand-in the other place" {
 
 test "a stand-in who is booked just after accepting doesn't read that it's waiting" with test_tabs {
   play(() => {
-    (team, wedding) = ada_and_efe()
+    (team, wedding) = wedding_for(["Ada", "Efe"])
     team.offer(wedding, "Bisi")
     bisi = team.client("Bisi").open_tab("/")
     bisi.click("Accept Wedding")

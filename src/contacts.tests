@@ -1,10 +1,17 @@
 import test_tabs { css }
-import server/scenarios { move_clock }
+import server/scenarios { TestClient, move_clock }
 import ./main { play }
-import ./parties { plan }
+import ./people { account_at }
 import ./team { Team }
+import ./wedding { until_noon, wedding_with_numbers }
 
 with scenarios
+
+pub fn rename(caterer: TestClient, mailbox: Str, name: Str) {
+  id = account_at(caterer, mailbox).value.id
+  saved = caterer.send(Server.contacts.get(id))
+  _ = caterer.send(Server.contacts.update(id, Edit.of(saved, Contact { ..saved, name })))
+}
 
 test "a server gives their number, and the caterer calls it and corrects their name"
     with test_tabs {
@@ -42,23 +49,12 @@ test "a server can't rename themselves, or read or change another's number" {
   })
 }
 
-// Ada passes her place at the wedding to Chidi, who has no number, and he offers it to Bisi.
-pub fn wedding_with_numbers(team: Team) -> Text {
-  team.set_phone("Ada", "0803 111 2222")
-  team.set_phone("Bisi", "0805 333 4444")
-  team.set_phone("Dayo", "0807 555 6666")
-  wedding = team.party(plan("Wedding", 6), ["Ada"])
-  team.pass(wedding, "Chidi")
-  team.offer(wedding, "Bisi")
-  wedding
-}
-
 test "the roster dials each holder, sponsor and stand-in, or says there's no number"
     with test_tabs {
   play(() => {
     team = Team(["Ada", "Bisi", "Chidi", "Dayo"])
     wedding = wedding_with_numbers(team)
-    move_clock(each(0h, 122h))
+    move_clock(each(0h, until_noon))
     tab = team.caterer.open_tab("/parties/{wedding}")
     tab.resize(390, 800)
     expect tab.texts(css(".who > *")) == ["Chidi", "No number"]

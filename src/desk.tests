@@ -13,8 +13,7 @@ test "the desk lists just the accepted handovers that can still happen, soonest 
     _ = team.build_record("Ada", "Bisi", [:came, :no_show])
     for (title, day) in [("Naming", 7), ("Wedding", 6), ("Lunch", 5)] {
       id = team.party(plan(title, day), ["Ada"])
-      team.offer(id, "Bisi")
-      _ = team.accept(id, "Bisi")
+      team.agree(id, "Bisi")
     }
 
     team.offer(team.party(plan("Burial", 13), ["Ada"]), "Bisi")
@@ -34,8 +33,7 @@ test "the caterer sees both records, and approves from the desk" {
     team = Team(["Ada", "Bisi"])
     _ = team.build_record("Ada", "Bisi", [:came, :no_show])
     wedding = team.party(plan("Wedding", 6), ["Ada"])
-    team.offer(wedding, "Bisi")
-    _ = team.accept(wedding, "Bisi")
+    team.agree(wedding, "Bisi")
     tab = team.caterer.open_tab("/")
     expect tab.texts(css(".handover strong")) == ["Ada", "Bisi"]
       and tab.is_visible("Came to 1 of 2")

@@ -73,8 +73,7 @@ test "any of the three can end a pending handover, and the place stays with its 
     team = Team(["Ada", "Bisi"])
     wedding = team.party(plan("Wedding", 6), ["Ada"])
     for who in ["holder", "stand-in", "caterer"] {
-      team.offer(wedding, "Bisi")
-      _ = team.accept(wedding, "Bisi")
+      team.agree(wedding, "Bisi")
       seen = team.place(wedding)
       match who {
         "holder" => team.client("Ada").send(Server.handovers.withdraw(seen))
@@ -95,8 +94,7 @@ test "a stand-in who has accepted can't be given the place behind their sponsor'
   play(() => {
     team = Team(["Ada", "Bisi"])
     wedding = team.party(plan("Wedding", 1), ["Ada"])
-    team.offer(wedding, "Bisi")
-    _ = team.accept(wedding, "Bisi")
+    team.agree(wedding, "Bisi")
     expect team.caterer.send(Server.bookings.give_to(team.place(wedding), team.id("Bisi"))) fails e
       and e.message == "Bisi has agreed to stand in for Ada. Approve that, or refuse it first."
 
@@ -191,8 +189,7 @@ test "a pending handover lapses when the party begins or is called off" {
   play(() => {
     team = Team(["Ada", "Bisi", "Chidi"])
     wedding = team.party(plan("Wedding", 1), ["Ada"])
-    team.offer(wedding, "Bisi")
-    _ = team.accept(wedding, "Bisi")
+    team.agree(wedding, "Bisi")
     reason = each("the party has begun.", "has been called off.")
     if reason.contains("begun") {
       move_clock(2h)

@@ -4,7 +4,6 @@ import test_tabs { css }
 import server/scenarios { TestClient, checkpoint, kill, move_clock, start, wait }
 import ./attendance { Turnout }
 import ./bookings
-import ./contacts { wedding_with_numbers }
 import ./handovers
 import ./main { play }
 import ./news_mail { mail_to }
@@ -14,22 +13,9 @@ import ./place { Mark }
 import ./places
 import ./records
 import ./team { Team }
+import ./wedding { until_noon, wedding_for, wedding_with_numbers }
 
 with scenarios
-
-pub fn wedding_team() -> (Team, Text) {
-  team = Team(["Ada", "Bisi", "Chidi", "Dayo", "Efe"])
-  (copy team, team.party(plan("Wedding", 6), ["Ada"]))
-}
-
-// From the start of a scene until the wedding's reporting time.
-pub const until_noon = 122h
-
-// Bisi accepts the wedding's first place, and nobody approves that.
-pub fn bisi_accepts(team: Team, wedding: Str) {
-  team.offer(wedding, "Bisi")
-  expect team.accept(wedding, "Bisi") == :awaiting_approval
-}
 
 // All is as it was but the revision, by which a tap from back then is refused.
 fn is_as_before(place: PlaceView, before: PlaceView) -> Bool {
@@ -44,8 +30,8 @@ const locked = "That mark can't be changed. Take back the step that made it."
 
 test "a stand-in who came instead holds the place, and counts for whoever asked" with test_tabs {
   play(() => {
-    (team, wedding) = wedding_team()
-    bisi_accepts(team, wedding)
+    (team, wedding) = wedding_for(["Ada"])
+    team.agree(wedding, "Bisi")
     move_clock(until_noon - 1m)
     expect team.came_instead(wedding, of: "Ada") fails e and e.message == too_early
     expect team.call_in(wedding, "Dayo") fails e and e.message == too_early
@@ -79,9 +65,9 @@ test "a stand-in who came instead holds the place, and counts for whoever asked"
 
 // Ada has passed the place to Chidi, and Bisi's yes to him has lapsed.
 fn twice_passed() -> (Team, Text) {
-  (team, wedding) = wedding_team()
+  (team, wedding) = wedding_for(["Ada"])
   team.pass(wedding, "Chidi")
-  bisi_accepts(team, wedding)
+  team.agree(wedding, "Bisi")
   move_clock(until_noon)
   (team, wedding)
 }
@@ -102,8 +88,8 @@ test "a mark has to be cleared first, and the result then leaves the earlier spo
 
 // Bisi's yes to Ada was taken away by a move, and Dayo never answered Efe. It's 12:30pm.
 fn unanswered() -> (Team, Text) {
-  (team, wedding) = wedding_team()
-  bisi_accepts(team, wedding)
+  (team, wedding) = wedding_for(["Ada"])
+  team.agree(wedding, "Bisi")
   team.replan(wedding, plan("Wedding", 6, until: 19))
   team.caterer.send(Server.bookings.book(wedding, [team.id("Efe")]))
   team.client("Efe")
@@ -125,8 +111,8 @@ test "nobody comes instead on an offer that's unanswered, or whose yes a move to
 
 test "a stand-in who came instead has to be free and on the list, even days later" {
   play(() => {
-    (team, wedding) = wedding_team()
-    bisi_accepts(team, wedding)
+    (team, wedding) = wedding_for(["Ada"])
+    team.agree(wedding, "Bisi")
     naming = team.party(plan("Naming", 6, from: 14, until: 20), ["Bisi"])
     move_clock(until_noon + 30m)
     expect team.came_instead(wedding, of: "Ada") fails e
@@ -156,9 +142,9 @@ test "a stand-in who is called in gets a new place, which is on nobody's record"
 
 test "a stand-in isn't shown a lapsed offer while they have a place at that party" with test_tabs {
   play(() => {
-    (team, wedding) = wedding_team()
+    (team, wedding) = wedding_for(["Ada"])
     team.caterer.send(Server.bookings.book(wedding, [team.id("Efe")]))
-    bisi_accepts(team, wedding)
+    team.agree(wedding, "Bisi")
     _ = team.party(plan("Dinner", 6, from: 18, until: 22), ["Bisi"])
     move_clock(until_noon + 30m)
     (bisi, stay_home) = (
@@ -183,7 +169,7 @@ test "a stand-in isn't shown a lapsed offer while they have a place at that part
 
 test "an offer back to a sponsor who has a place there is shown until it lapses" with test_tabs {
   play(() => {
-    (team, wedding) = wedding_team()
+    (team, wedding) = wedding_for(["Ada"])
     team.pass(wedding, "Bisi")
     team.offer(wedding, "Ada")
     team.caterer.send(Server.bookings.book(wedding, [team.id("Ada")]))
@@ -199,7 +185,7 @@ test "an offer back to a sponsor who has a place there is shown until it lapses"
 
 // Efe came and Ada didn't. Chidi is at a naming from 5pm, and Dayo at a dinner from 6pm. It's 1pm.
 fn one_short() -> (Team, Text) {
-  (team, wedding) = wedding_team()
+  (team, wedding) = wedding_for(["Ada"])
   team.caterer.send(Server.bookings.book(wedding, [team.id("Efe")]))
   _ = team.party(plan("Naming", 6, from: 17, until: 21), ["Chidi"])
   _ = team.party(plan("Dinner", 6, from: 18, until: 22), ["Dayo"])
@@ -356,8 +342,8 @@ test "taking back a call-in removes its place, even of someone who has left" wit
 
 test "a place doesn't return to someone who is busy or off the list" {
   play(() => {
-    (team, wedding) = wedding_team()
-    bisi_accepts(team, wedding)
+    (team, wedding) = wedding_for(["Ada"])
+    team.agree(wedding, "Bisi")
     move_clock(until_noon + 30m)
     team.came_instead(wedding, of: "Ada")
     naming = team.party(plan("Naming", 6, from: 17, until: 21), ["Ada"])
@@ -392,7 +378,7 @@ test "a late step stays as it is while the clock is set back before the party" {
 
 test "a place that was offered back to its sponsor returns with its note and that sponsor" {
   play(() => {
-    (team, wedding) = wedding_team()
+    (team, wedding) = wedding_for(["Ada"])
     team.pass(wedding, "Chidi")
     team.client("Chidi")
       .send(Server.handovers.offer(team.place(wedding), team.id("Ada"), "I'm ill."))
@@ -430,8 +416,8 @@ fn expect_closed_to_servers(team: Team, wedding: Str) {
 test "a server can never do any of this, and nobody can at a party that's called off"
     with test_tabs {
   play(() => {
-    (team, wedding) = wedding_team()
-    bisi_accepts(team, wedding)
+    (team, wedding) = wedding_for(["Ada"])
+    team.agree(wedding, "Bisi")
     expect_closed_to_servers(team, wedding)
     move_clock(until_noon + 30m)
     expect_closed_to_servers(team, wedding)

@@ -7,13 +7,13 @@ import ./attendance
 import ./bookings
 import ./desk
 import ./handovers
-import ./late_steps { bisi_accepts }
+import ./late_steps
 import ./main { play }
 import ./parties { plan, seen_party }
 import ./people { Account, account_of, invited }
-import ./put_back { ada_and_efe, back_on, called_off, history_of }
 import ./shown { PlaceView }
 import ./team { Team }
+import ./wedding { back_on, called_off, wedding_for }
 
 with scenarios
 
@@ -57,14 +57,14 @@ fn kemi_asked(wedding: Str, button: Str) -> BrowserTab {
 
 test "a late call-off doesn't undo putting the party back on" with test_tabs {
   play(() => {
-    (team, wedding) = ada_and_efe()
+    (team, wedding) = wedding_for(["Ada", "Efe"])
     kemi = kemi_asked(wedding, "Call off")
     hold_up(kemi, "Call it off", () => {
       team.call_off(wedding)
       team.put_back(wedding)
     })
 
-    expect history_of(team, wedding)[2..] == [called_off, back_on] and kemi.is_visible(changed)
+    expect team.history(wedding)[2..] == [called_off, back_on] and kemi.is_visible(changed)
     for button in ["Call off", "Call it off"] { kemi.click(button) }
     expect seen_party(team.caterer, wedding).value.stage == :called_off
   })
@@ -72,7 +72,7 @@ test "a late call-off doesn't undo putting the party back on" with test_tabs {
 
 test "putting a party back on late doesn't undo a later call-off" with test_tabs {
   play(() => {
-    (team, wedding) = ada_and_efe()
+    (team, wedding) = wedding_for(["Ada", "Efe"])
     team.call_off(wedding)
     kemi = kemi_asked(wedding, "Put back on")
     hold_up(kemi, "Put it back on", () => {
@@ -80,17 +80,17 @@ test "putting a party back on late doesn't undo a later call-off" with test_tabs
       team.call_off(wedding)
     })
 
-    expect history_of(team, wedding)[2..] == [called_off, back_on, called_off]
+    expect team.history(wedding)[2..] == [called_off, back_on, called_off]
     expect kemi.is_visible(changed) and kemi.is_visible("This party was called off.")
   })
 }
 
 test "a late call-off of a party that's off by then does nothing" with test_tabs {
   play(() => {
-    (team, wedding) = ada_and_efe()
+    (team, wedding) = wedding_for(["Ada", "Efe"])
     kemi = kemi_asked(wedding, "Call off")
     hold_up(kemi, "Call it off", () => team.call_off(wedding))
-    expect history_of(team, wedding)[2..] == [called_off]
+    expect team.history(wedding)[2..] == [called_off]
     expect kemi.is_visible("This party was called off.") and not kemi.is_visible(changed)
   })
 }
@@ -202,7 +202,7 @@ test "no tap changes anything if what it's about has changed since, even if it h
     wedding = team.party(plan("Wedding", 6), ["Ada"])
     (lunch, handing_over) =
       (team.party(plan("Lunch", 1), ["Ada"]), [Tap.offer, Tap.accept, Tap.put_back])
-    bisi_accepts(team, lunch)
+    team.agree(lunch, "Bisi")
     move_clock(2h)
 
     // Removing the one place, or calling off a party that has begun, would leave nothing to do.

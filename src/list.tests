@@ -3,8 +3,8 @@
 import random { Rng }
 import server/scenarios { TestClient }
 import ./account { address_of, joined_as, signed_in }
+import ./contacts { rename }
 import ./main { play }
-import ./names { rename }
 import ./people { account_at }
 import ./roles { Role }
 

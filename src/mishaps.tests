@@ -5,11 +5,12 @@ import server/scenarios { kill, move_clock, start, wait }
 import ./attendance
 import ./bookings
 import ./handovers
-import ./late_steps { bisi_accepts, until_noon, wedding_team }
+import ./late_steps
 import ./main { play }
 import ./parties { plan, seen_party }
 import ./people { account_of, invited }
 import ./team { Team }
+import ./wedding { until_noon, wedding_for }
 
 with scenarios
 
@@ -34,8 +35,7 @@ test "an approval races a withdrawal and a change of mind, and just one of them 
   play(() => {
     team = Team(["Ada", "Bisi"])
     wedding = team.party(plan("Wedding", 6), ["Ada"])
-    team.offer(wedding, "Bisi")
-    _ = team.accept(wedding, "Bisi")
+    team.agree(wedding, "Bisi")
     seen = team.place(wedding)
     racing = [
       team.caterer.new_call(Server.handovers.approve(seen)),
@@ -53,8 +53,7 @@ test "an approval, a booking for the same time and leaving the list race, and ju
   play(() => {
     team = Team(["Ada", "Bisi"])
     (wedding, naming) = (team.party(plan("Wedding", 6), ["Ada"]), team.party(plan("Naming", 6), []))
-    team.offer(wedding, "Bisi")
-    _ = team.accept(wedding, "Bisi")
+    team.agree(wedding, "Bisi")
     racing = [
       team.caterer.new_call(Server.handovers.approve(team.place(wedding))),
       team.caterer.new_call(Server.bookings.book(naming, [team.id("Bisi")])),
@@ -100,8 +99,7 @@ test "an approval is saved once, even if the server crashes or its disk fails" {
   play(() => {
     team = Team(["Ada", "Bisi"])
     wedding = team.party(plan("Wedding", 6), ["Ada"])
-    team.offer(wedding, "Bisi")
-    _ = team.accept(wedding, "Bisi")
+    team.agree(wedding, "Bisi")
     approving = Server.handovers.approve(team.place(wedding))
     same_call = team.caterer.with_header("idempotency-key", "approval")
     _ = simulate(() => same_call.post_call(approving))
@@ -116,8 +114,8 @@ test "an approval is saved once, even if the server crashes or its disk fails" {
 test "coming instead races a no-show and a call-in, and nobody is blamed or paid wrongly" {
   set_time_limit(5m)
   play(() => {
-    ((team, wedding), (kemi, _)) = (wedding_team(), invited("Kemi", :caterer))
-    bisi_accepts(team, wedding)
+    ((team, wedding), (kemi, _)) = (wedding_for(["Ada"]), invited("Kemi", :caterer))
+    team.agree(wedding, "Bisi")
     move_clock(until_noon)
     seen = team.place(wedding)
     racing = [
@@ -134,8 +132,8 @@ test "coming instead races a no-show and a call-in, and nobody is blamed or paid
 
 test "taking a step back races a call-in of the earlier holder, and just one happens" {
   play(() => {
-    ((team, wedding), (kemi, _)) = (wedding_team(), invited("Kemi", :caterer))
-    bisi_accepts(team, wedding)
+    ((team, wedding), (kemi, _)) = (wedding_for(["Ada"]), invited("Kemi", :caterer))
+    team.agree(wedding, "Bisi")
     move_clock(until_noon)
     team.came_instead(wedding, of: "Ada")
     racing = [
@@ -167,7 +165,7 @@ test "marking the rest races a no-show, and never replaces one that was saved" {
 
 test "someone is called in once, whatever the network does" with test_tabs {
   play(() => {
-    (team, wedding) = wedding_team()
+    (team, wedding) = wedding_for(["Ada"])
     move_clock(until_noon)
     tab = team.caterer.open_tab("/parties/{wedding}")
     tab.click("Call someone in")
@@ -183,7 +181,7 @@ test "someone is called in once, whatever the network does" with test_tabs {
 
 test "two caterers race to put a party back on, and there's one line for it" {
   play(() => {
-    ((team, wedding), (kemi, _)) = (wedding_team(), invited("Kemi", :caterer))
+    ((team, wedding), (kemi, _)) = (wedding_for(["Ada"]), invited("Kemi", :caterer))
     team.call_off(wedding)
     putting_back = Server.parties.put_back(seen_party(kemi, wedding))
     racing = [team.caterer.new_call(putting_back), kemi.new_call(putting_back)]
@@ -195,7 +193,7 @@ test "two caterers race to put a party back on, and there's one line for it" {
 test "putting a party back races booking its holder elsewhere or taking them off, and one happens" {
   set_time_limit(5m)
   play(() => {
-    (team, wedding) = wedding_team()
+    (team, wedding) = wedding_for(["Ada"])
     team.call_off(wedding)
     naming = team.party(plan("Naming", 6), [])
     racing = [
@@ -211,8 +209,8 @@ test "putting a party back races booking its holder elsewhere or taking them off
 
 test "putting a party back races an approval of an earlier yes, which never goes through" {
   play(() => {
-    (team, wedding) = wedding_team()
-    bisi_accepts(team, wedding)
+    (team, wedding) = wedding_for(["Ada"])
+    team.agree(wedding, "Bisi")
     approving = Server.handovers.approve(team.place(wedding))
     team.call_off(wedding)
     racing = [

@@ -19,19 +19,12 @@ fn requests(team: Team) -> List<Text> {
   team.caterer.send(Server.desk.get()).requests.map(it => it.place.party.title)
 }
 
-// Adds a party, at which Bisi has accepted the holder's place and waits for approval.
-fn accepted_by_bisi(team: Team, planned: Plan, holder: Str) -> Text {
-  id = team.party(planned, [holder])
-  team.client(holder).send(Server.handovers.offer(team.place(id), team.id("Bisi"), "I'm away."))
-  expect team.accept(id, "Bisi") == :awaiting_approval
-  id
-}
-
 test "a move asks the stand-in again, even if it's undone, and another edit doesn't"
     with test_tabs {
   play(() => {
     team = Team(["Ada", "Bisi", "Chidi"])
-    wedding = accepted_by_bisi(team, plan("Wedding", 6), "Ada")
+    wedding = team.party(plan("Wedding", 6), ["Ada"])
+    team.agree(wedding, "Bisi", note: "I'm away.")
     grander = Plan { ..plan("Wedding", 6), venue: "Eko Hotel", pay: 20_000 }
     team.replan(wedding, grander)
     expect requests(team) == ["Wedding"]
@@ -71,8 +64,7 @@ test "new hours are a move too, and asking again isn't one of the ten offers" {
       team.client("Ada").send(Server.handovers.withdraw(team.place(wedding)))
     }
 
-    team.offer(wedding, "Bisi")
-    _ = team.accept(wedding, "Bisi")
+    team.agree(wedding, "Bisi")
     team.replan(wedding, each(plan("Wedding", 6, until: 20), plan("Wedding", 6, from: 11)))
     expect team.approve(wedding) fails e and e.message == "Bisi hasn't accepted yet."
     _ = team.accept(wedding, "Bisi")
@@ -84,7 +76,8 @@ test "new hours are a move too, and asking again isn't one of the ten offers" {
 test "a holder has all of their other offers left after ten moves" {
   play(() => {
     team = Team(["Ada", "Bisi"])
-    wedding = accepted_by_bisi(team, plan("Wedding", 6), "Ada")
+    wedding = team.party(plan("Wedding", 6), ["Ada"])
+    team.agree(wedding, "Bisi")
     for day in 7..17 {
       team.replan(wedding, plan("Wedding", day))
       _ = team.accept(wedding, "Bisi")
@@ -100,8 +93,10 @@ test "a holder has all of their other offers left after ten moves" {
 test "a move leaves a yes at another party alone, and the new yes can't clash with that" {
   play(() => {
     team = Team(["Ada", "Bisi", "Chidi"])
-    wedding = accepted_by_bisi(team, plan("Wedding", 6), "Ada")
-    naming = accepted_by_bisi(team, plan("Naming", 7), "Chidi")
+    wedding = team.party(plan("Wedding", 6), ["Ada"])
+    team.agree(wedding, "Bisi")
+    naming = team.party(plan("Naming", 7), ["Chidi"])
+    team.agree(naming, "Bisi")
     team.replan(wedding, plan("Wedding", 7))
     expect requests(team) == ["Naming"]
     expect team.accept(wedding, "Bisi") fails e
@@ -116,7 +111,8 @@ test "the sponsor's record is looked at when the new yes is given" {
     team = Team(["Ada", "Bisi", "Chidi"])
     third = team.build_record("Ada", "Chidi", [:came, :came, :came])[2]
     team.mark(third, none)
-    wedding = accepted_by_bisi(team, plan("Wedding", 6), "Ada")
+    wedding = team.party(plan("Wedding", 6), ["Ada"])
+    team.agree(wedding, "Bisi")
     team.mark(third, :came)
     team.replan(wedding, plan("Wedding", 13))
     expect team.holders(wedding) == ["Ada"]

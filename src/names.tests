@@ -6,7 +6,7 @@ import server/saved_state
 import server/scenarios { TestClient, anonymous, checkpoint, wait }
 import ./account { joined, joined_as, mailed_code, signed_in }
 import ./bookings
-import ./contacts { Contact }
+import ./contacts { Contact, rename }
 import ./main { play }
 import ./parties { plan }
 import ./people { account_of, account_at }
@@ -60,12 +60,6 @@ test "inviting someone again sends a new link, and keeps their name as it was fi
 
 fn taken(name: Str) -> Text {
   "{name} is already on the list. Add a surname to tell them apart."
-}
-
-pub fn rename(caterer: TestClient, mailbox: Str, name: Str) {
-  id = account_at(caterer, mailbox).value.id
-  saved = caterer.send(Server.contacts.get(id))
-  _ = caterer.send(Server.contacts.update(id, Edit.of(saved, Contact { ..saved, name })))
 }
 
 fn listed_names(caterer: TestClient) -> List<Text> {
@@ -181,7 +175,7 @@ test "a newcomer who tries to take a name gets the same answer whether or not it
 // ## Saved before the rule
 
 // This release can't save these, so they're tested without a server.
-pub fn two_bisis() -> State {
+pub fn saved_namesakes() -> State {
   var saved = State {}
   for id in ["first", "second"] {
     saved.people.insert(id, Person { name: "Bisi", listing: :listed })
@@ -191,10 +185,10 @@ pub fn two_bisis() -> State {
 }
 
 fn after_editing(user_id: Str, role: Role, contact: Contact) -> State {
-  var db = two_bisis(), tx = saved_state.fake_tx(user_id, Moment.epoch(), role.rank())
+  var db = saved_namesakes(), tx = saved_state.fake_tx(user_id, Moment.epoch(), role.rank())
   change = Edit.of(Contact { name: "Bisi", phone: "" }, contact)
   _ = contacts.update(edit db, edit tx, "second", change)
-  saved_state.run_rules(two_bisis(), db, edit tx)
+  saved_state.run_rules(saved_namesakes(), db, edit tx)
   expect tx.broken_rule is none
   db
 }

@@ -1,10 +1,10 @@
 // What every page says of Ada's handover to Bisi, in each state that it can be in.
 import test_tabs { BrowserTab, css }
 import server/scenarios { move_clock }
-import ./late_steps { until_noon }
 import ./main { play }
 import ./parties { plan }
 import ./team { Team }
+import ./wedding { until_noon }
 
 with scenarios, test_tabs
 

@@ -133,7 +133,7 @@ test "an invitation can be sent again, but not to someone who has joined or been
 }
 
 test "one of two who were saved with the same name can be invited again, which leaves them listed" {
-  var db = names.two_bisis()
+  var db = names.saved_namesakes()
   enlist(edit db, "second")
   expect db.is_listed("first") and db.is_listed("second")
 }

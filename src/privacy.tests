@@ -63,8 +63,7 @@ test "another server can't tell whether a no-show is on someone's record as a sp
   two_worlds.run(play, worlds => {
     team = Team(["Ada", "Bisi", "Chidi"])
     lunch = team.party(plan("Lunch", 1), ["Ada", "Chidi"])
-    team.offer(lunch, "Bisi")
-    _ = team.accept(lunch, "Bisi")
+    team.agree(lunch, "Bisi")
     seen = team.place(lunch)
     _ = worlds.secretly_either(
       owner: team.client("Ada"),

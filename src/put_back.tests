@@ -4,52 +4,23 @@ import server/scenarios { checkpoint, move_clock, wait }
 import ./bookings
 import ./desk
 import ./handovers
-import ./late_steps { bisi_accepts, until_noon }
 import ./main { play }
-import ./news_mail { mail_to }
 import ./parties { plan, seen_party }
 import ./people { account_of, invited }
 import ./team { Team }
+import ./wedding { back_on, called_off, until_noon, wedding_for }
 
 with scenarios
 
-pub const called_off = "The caterer called the party off."
-pub const back_on = "The party is back on."
 const is_off = "That party has been called off."
 const too_late = "It can't be put back on, since its reporting time has passed."
 
-pub fn ada_and_efe() -> (Team, Text) {
-  team = Team(["Ada", "Bisi", "Chidi", "Dayo", "Efe"])
-  (copy team, team.party(plan("Wedding", 6), ["Ada", "Efe"]))
-}
-
-// Oldest first.
-pub fn history_of(team: Team, party_id: Str) -> List<Text> {
-  team.caterer.send(Server.parties.get(party_id)).news.map(it => it.text).reversed()
-}
-
-// Takes a step, and returns the news that it gave each server, which has to match their mail.
-pub fn told_by(team: Team, step: fn()) -> List<List<Text>> {
-  wait(10s)
-  names = team.servers.keys()
-  (since, earlier) = (checkpoint(), names.map(name => team.news(name).size))
-  step()
-  wait(10s)
-  var told = List<List<Text>>()
-  for i, name in names {
-    told.push(team.news(name)[earlier[i]..])
-    expect mail_to(name, since).sorted() == told[i].sorted()
-  }
-
-  told
-}
-
 test "a place that was passed on keeps its sponsor, who is told and still answers for it" {
   play(() => {
-    (team, wedding) = ada_and_efe()
+    (team, wedding) = wedding_for(["Ada", "Efe"])
     team.pass(wedding, "Chidi")
     team.call_off(wedding)
-    expect told_by(team, () => team.put_back(wedding)) == [[back_on], [], [back_on], [], [back_on]]
+    expect team.told_by(() => team.put_back(wedding)) == [[back_on], [], [back_on], [], [back_on]]
     expect team.roster(wedding) == ["Chidi sent by Ada: unmarked", "Efe: unmarked"]
     expect team.servers.keys().all(name => team.results(name) == [])
 
@@ -61,18 +32,18 @@ test "a place that was passed on keeps its sponsor, who is told and still answer
 
 test "someone who holds, sponsors and is offered places there is told once" {
   play(() => {
-    (team, wedding) = ada_and_efe()
+    (team, wedding) = wedding_for(["Ada", "Efe"])
     team.pass(wedding, "Chidi")
     team.offer(wedding, "Ada")
     team.caterer.send(Server.bookings.book(wedding, [team.id("Ada")]))
     team.call_off(wedding)
-    expect told_by(team, () => team.put_back(wedding))[0] == [back_on]
+    expect team.told_by(() => team.put_back(wedding))[0] == [back_on]
   })
 }
 
 test "offers are open again with their notes, and an earlier yes no longer counts" with test_tabs {
   play(() => {
-    (team, wedding) = ada_and_efe()
+    (team, wedding) = wedding_for(["Ada", "Efe"])
     for (from, to, note) in [("Ada", "Bisi", "White shirt"), ("Efe", "Dayo", "")] {
       team.client(from)
         .send(Server.handovers.offer(team.place_of(wedding, from), team.id(to), note))
@@ -81,7 +52,7 @@ test "offers are open again with their notes, and an earlier yes no longer count
     _ = team.accept(wedding, "Bisi")
     team.call_off(wedding)
     needed = "The call-off ended the earlier yes, so a new yes is needed for"
-    expect told_by(team, () => team.put_back(wedding)) == [
+    expect team.told_by(() => team.put_back(wedding)) == [
       [back_on, "{needed} Bisi to stand in for you."],
       [back_on, "{needed} you to stand in for Ada."],
       [],
@@ -129,8 +100,8 @@ test "a yes that was on its way at the call-off is refused once the party is bac
 
 test "a holder has all of their other offers left after a party is put back ten times" {
   play(() => {
-    (team, wedding) = ada_and_efe()
-    bisi_accepts(team, wedding)
+    (team, wedding) = wedding_for(["Ada", "Efe"])
+    team.agree(wedding, "Bisi")
     for _ in 0..10 {
       team.call_off(wedding)
       team.put_back(wedding)
@@ -148,8 +119,8 @@ test "a holder has all of their other offers left after a party is put back ten 
 
 test "it stays off while a holder has another place at that time, which is left alone" {
   play(() => {
-    (team, wedding) = ada_and_efe()
-    bisi_accepts(team, wedding)
+    (team, wedding) = wedding_for(["Ada", "Efe"])
+    team.agree(wedding, "Bisi")
     team.call_off(wedding)
     naming = team.party(plan("Naming", 6, from: 17, until: 21), ["Efe", "Ada", "Dayo"])
     _ = team.party(plan("Breakfast", 6, from: 8, until: 12), ["Ada"])
@@ -159,7 +130,7 @@ test "it stays off while a holder has another place at that time, which is left 
       and e.message == "{refusal}: Ada (Naming), Efe (Lunch and Naming)."
     team.call_off(lunch)
     expect team.holders(naming) == ["Ada", "Dayo", "Efe"]
-    expect history_of(team, wedding).last() == called_off
+    expect team.history(wedding).last() == called_off
 
     team.caterer.send(Server.bookings.remove(team.place_of(naming, "Ada")))
     expect team.put_back(wedding) fails e and e.message == "{refusal}: Efe (Naming)."
@@ -173,7 +144,7 @@ test "it stays off while a holder has another place at that time, which is left 
 
 test "a holder who is at another party by now is removed, and it goes back on" with test_tabs {
   play(() => {
-    (team, wedding) = ada_and_efe()
+    (team, wedding) = wedding_for(["Ada", "Efe"])
     team.call_off(wedding)
     breakfast = team.party(plan("Breakfast", 6, from: 8, until: 13), ["Ada"])
     move_clock(until_noon - 3h)
@@ -192,10 +163,10 @@ test "a holder who is at another party by now is removed, and it goes back on" w
     expect tab.texts(css("[role=menuitem]")) == ["Remove this place"]
     tab.click("Remove this place")
     expect tab.is_visible("Remove Ada's place?")
-    expect told_by(team, () => tab.click("Remove"))
+    expect team.told_by(() => tab.click("Remove"))
       == [["The caterer no longer needs you."], [], [], [], []]
     tab.click("Put back on")
-    expect told_by(team, () => tab.click("Put it back on")) == [[], [], [], [], [back_on]]
+    expect team.told_by(() => tab.click("Put it back on")) == [[], [], [], [], [back_on]]
     expect team.holders(wedding) == ["Efe"]
     expect team.caterer.send(Server.parties.get(breakfast)) == earlier
   })
@@ -203,7 +174,7 @@ test "a holder who is at another party by now is removed, and it goes back on" w
 
 test "removing the place of someone who has left the list lets it go back on" {
   play(() => {
-    (team, wedding) = ada_and_efe()
+    (team, wedding) = wedding_for(["Ada", "Efe"])
     team.call_off(wedding)
     team.caterer.send(Server.people.take_off(account_of(team.caterer, "Efe")))
     team.caterer.send(Server.bookings.remove(team.place_of(wedding, "Efe")))
@@ -214,7 +185,7 @@ test "removing the place of someone who has left the list lets it go back on" {
 
 test "a place is only removed from a called-off party until its reporting time" with test_tabs {
   play(() => {
-    (team, wedding) = ada_and_efe()
+    (team, wedding) = wedding_for(["Ada", "Efe"])
     team.call_off(wedding)
     move_clock(until_noon - 1m)
     tab = team.caterer.open_tab("/parties/{wedding}")
@@ -251,9 +222,9 @@ fn obstruct(team: Team, name: Str, obstacle: Obstacle, then: Duration) {
 test "whatever has become of one holder, the party can go back on for the others" {
   obstacle = Obstacle.all[each(0..Obstacle.all.size)]
   play(() => {
-    (team, wedding) = ada_and_efe()
+    (team, wedding) = wedding_for(["Ada", "Efe"])
     team.pass(wedding, "Chidi")
-    bisi_accepts(team, wedding)
+    team.agree(wedding, "Bisi")
     team.call_off(wedding)
     (name, other) = each(("Chidi", "Efe"), ("Efe", "Chidi"))
     obstruct(team, name, obstacle, then: until_noon - each(3h, 1m))
@@ -266,11 +237,10 @@ test "whatever has become of one holder, the party can go back on for the others
 
 test "a holder's yes to another party stands, but can't be approved once this one is back on" {
   play(() => {
-    (team, wedding) = ada_and_efe()
+    (team, wedding) = wedding_for(["Ada", "Efe"])
     team.call_off(wedding)
     naming = team.party(plan("Naming", 6), ["Dayo"])
-    team.offer(naming, "Ada")
-    _ = team.accept(naming, "Ada")
+    team.agree(naming, "Ada")
     var expected = team.caterer.send(Server.parties.get(naming))
     team.put_back(wedding)
     roster = team.caterer.send(Server.parties.get(naming))
@@ -285,7 +255,7 @@ test "a holder's yes to another party stands, but can't be approved once this on
 
 test "it stays off while a holder is off the list, or is a caterer" {
   play(() => {
-    (team, wedding) = ada_and_efe()
+    (team, wedding) = wedding_for(["Ada", "Efe"])
     team.call_off(wedding)
     efe = account_of(team.caterer, "Efe")
     team.caterer.send(each(Server.people.take_off(efe), Server.people.admit(efe, :caterer)))
@@ -299,9 +269,9 @@ test "it stays off while a holder is off the list, or is a caterer" {
 
 test "an offer to someone who has left the list ends, and a sponsor who has left stays one" {
   play(() => {
-    (team, wedding) = ada_and_efe()
+    (team, wedding) = wedding_for(["Ada", "Efe"])
     team.pass(wedding, "Chidi")
-    if each(true, false) { bisi_accepts(team, wedding) } else { team.offer(wedding, "Bisi") }
+    if each(true, false) { team.agree(wedding, "Bisi") } else { team.offer(wedding, "Bisi") }
     team.call_off(wedding)
     for name in ["Ada", "Bisi"] {
       team.caterer.send(Server.people.take_off(account_of(team.caterer, name)))
@@ -320,7 +290,7 @@ test "an offer to someone who has left the list ends, and a sponsor who has left
 
 test "a party is only put back before its reporting time, by a caterer who has seen it as it is" {
   play(() => {
-    (team, wedding) = ada_and_efe()
+    (team, wedding) = wedding_for(["Ada", "Efe"])
     team.call_off(wedding)
     putting_back = Server.parties.put_back(seen_party(team.caterer, wedding))
     expect team.client("Ada").send(putting_back) fails e and e.kind == :forbidden
@@ -340,7 +310,7 @@ const freed = "Everyone who is booked will be freed."
 
 test "the caterer puts a party back on, and it's then like any other" with test_tabs {
   play(() => {
-    (team, wedding) = ada_and_efe()
+    (team, wedding) = wedding_for(["Ada", "Efe"])
     tab = team.caterer.open_tab("/parties/{wedding}")
     tabs = ["Ada", "Efe"].map(name => team.client(name).open_tab("/"))
     expect not tab.is_visible("Put back on")
@@ -359,7 +329,7 @@ test "the caterer puts a party back on, and it's then like any other" with test_
     expect tabs.all(it => it.is_visible("Called off. Nobody needs to come."))
 
     tab.click("Put back on")
-    expect told_by(team, () => tab.click("Put it back on")) == [[back_on], [], [], [], [back_on]]
+    expect team.told_by(() => tab.click("Put it back on")) == [[back_on], [], [], [], [back_on]]
     for own in tabs {
       expect own.texts(css(".ticket footer p")) == ["You're responsible for this place."]
       expect own.count(css(".called-off")) == 0
@@ -381,12 +351,12 @@ test "the caterer puts a party back on, and it's then like any other" with test_
 
 test "the button works until reporting time, and then leaves a screen that's open" with test_tabs {
   play(() => {
-    (team, wedding) = ada_and_efe()
+    (team, wedding) = wedding_for(["Ada", "Efe"])
     team.call_off(wedding)
     move_clock(until_noon - 1m)
     tab = team.caterer.open_tab("/parties/{wedding}")
     for button in ["Put back on", "Put it back on"] { tab.click(button) }
-    expect history_of(team, wedding).last() == back_on
+    expect team.history(wedding).last() == back_on
 
     for button in ["Call off", "Call it off"] { tab.click(button) }
     putting_back = Server.parties.put_back(seen_party(team.caterer, wedding))
@@ -399,7 +369,7 @@ test "the button works until reporting time, and then leaves a screen that's ope
 
 test "calling off a party that has begun can't be undone, and the question says so" with test_tabs {
   play(() => {
-    (team, wedding) = ada_and_efe()
+    (team, wedding) = wedding_for(["Ada", "Efe"])
     move_clock(until_noon + 30m)
     tab = team.caterer.open_tab("/parties/{wedding}")
     tab.click("Call off")
@@ -413,13 +383,13 @@ test "calling off a party that has begun can't be undone, and the question says 
 test "a party that begins while she's told that it can be put back isn't called off"
     with test_tabs {
   play(() => {
-    (team, wedding) = ada_and_efe()
+    (team, wedding) = wedding_for(["Ada", "Efe"])
     move_clock(until_noon - 1m)
     tab = team.caterer.open_tab("/parties/{wedding}")
     tab.click("Call off")
     wait(70s)
     tab.click("Call it off")
-    expect not history_of(team, wedding).has(called_off)
+    expect not team.history(wedding).has(called_off)
     tab.click("Call off")
     expect tab.is_visible("{freed} You can't undo this.")
   })
@@ -427,29 +397,29 @@ test "a party that begins while she's told that it can be put back isn't called 
 
 test "two caterers who both put it back leave one line, and it can be done again" with test_tabs {
   play(() => {
-    ((team, wedding), (kemi, _)) = (ada_and_efe(), invited("Kemi", :caterer))
+    ((team, wedding), (kemi, _)) = (wedding_for(["Ada", "Efe"]), invited("Kemi", :caterer))
     team.call_off(wedding)
     tabs = [team.caterer.open_tab("/parties/{wedding}"), kemi.open_tab("/parties/{wedding}")]
     for tab in tabs { tab.click("Put back on") }
-    told = told_by(team, () => {
+    told = team.told_by(() => {
       for tab in tabs { tab.click("Put it back on") }
     })
 
-    expect told[0] == [back_on] and history_of(team, wedding)[2..] == [called_off, back_on]
+    expect told[0] == [back_on] and team.history(wedding)[2..] == [called_off, back_on]
     expect tabs[0].screen().cut_text("[Sign out]").1 == tabs[1].screen().cut_text("[Sign out]").1
 
     for button in ["Call off", "Call it off", "Put back on", "Put it back on"] {
       tabs[0].click(button)
     }
 
-    expect history_of(team, wedding)[2..] == [called_off, back_on, called_off, back_on]
+    expect team.history(wedding)[2..] == [called_off, back_on, called_off, back_on]
   })
 }
 
 test "a called-off party's handover is on hold until reporting time" with test_tabs {
   play(() => {
-    (team, wedding) = ada_and_efe()
-    bisi_accepts(team, wedding)
+    (team, wedding) = wedding_for(["Ada", "Efe"])
+    team.agree(wedding, "Bisi")
     team.call_off(wedding)
     move_clock(until_noon - 1m)
     tab = team.caterer.open_tab("/parties/{wedding}")

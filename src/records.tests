@@ -46,8 +46,7 @@ test "an accepted stand-in counts for the holder if approved, and not if refused
   play(() => {
     team = Team(["Ada", "Bisi"])
     wedding = team.party(plan("Wedding", 1), ["Ada"])
-    team.offer(wedding, "Bisi")
-    _ = team.accept(wedding, "Bisi")
+    team.agree(wedding, "Bisi")
     is_approved = each(true, false)
     if is_approved {
       team.approve(wedding)

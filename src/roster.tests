@@ -2,12 +2,12 @@
 import test_tabs { css }
 import server/scenarios { move_clock }
 import ./bookings
-import ./late_steps { until_noon }
 import ./main { play }
 import ./parties { plan }
 import ./people
 import ./team { Team }
 import ./places
+import ./wedding { until_noon }
 
 with scenarios, test_tabs
 

@@ -1,16 +1,16 @@
 // Every search for a person, typed with the spaces that a phone's keyboard adds.
 import test_tabs { BrowserTab, css }
 import server/scenarios { move_clock }
-import ./late_steps { until_noon }
 import ./main { play }
 import ./parties { plan }
 import ./people
 import ./team { Team }
+import ./wedding { until_noon }
 
 with scenarios, test_tabs
 
 // Ada is booked, and the other three are free. A name is saved with the spaces that it was given.
-fn two_bisis(okafor: Text = "Bisi Okafor") -> (Team, Text) {
+fn similar_names(okafor: Text = "Bisi Okafor") -> (Team, Text) {
   team = Team(["Ada", "Bisi", "Zainab"])
   team.caterer.send(Server.people.invite(okafor, "okafor@example.com", :server))
   (copy team, team.party(plan("Wedding", 6), ["Ada"]))
@@ -40,7 +40,7 @@ fn expect_spaces_ignored(tab: BrowserTab, field: Str, results: Str) {
 test "every search for a person ignores spaces at either end, and how many part the words" {
   set_time_limit(2m)
   play(() => {
-    (team, wedding) = two_bisis(okafor: each("Bisi Okafor", "Bisi   Okafor "))
+    (team, wedding) = similar_names(okafor: each("Bisi Okafor", "Bisi   Okafor "))
     ada = team.client("Ada").open_tab("/")
     ada.click("Send someone to Wedding")
     expect_spaces_ignored(ada, ".picker input", "[role=option] .name")
@@ -61,7 +61,7 @@ test "every search for a person ignores spaces at either end, and how many part 
 
 test "a name with a space after it, and then Enter, books that person" {
   play(() => {
-    (team, wedding) = two_bisis()
+    (team, wedding) = similar_names()
     office = team.caterer.open_tab("/parties/{wedding}")
     office.type("Servers to book", "Bisi ")
     office.press("enter")

@@ -1,11 +1,13 @@
 // A caterer and her servers, for scenes to start from. Everyone is known by their name.
 import calls { Edit, Seen }
 import test_tabs { BrowserTab, css }
-import server/scenarios { TestClient, move_clock }
+import server/scenarios { TestClient, checkpoint, move_clock, wait }
 import ./account { signed_in }
 import ./contacts { Contact }
 import ./handovers { Acceptance }
+import ./news_mail { mail_to }
 import ./parties { Plan, seen_party }
+import ./party { Note }
 import ./people { invited }
 import ./person { Phone }
 import ./attendance { Turnout }
@@ -57,6 +59,27 @@ pub fn Team.news(self, name: Str) -> List<Text> {
   @client(name).send(Server.places.mine()).news.map(it => it.text).reversed()
 }
 
+// A party's history, oldest first.
+pub fn Team.history(self, party_id: Str) -> List<Text> {
+  @caterer.send(Server.parties.get(party_id)).news.map(it => it.text).reversed()
+}
+
+// Takes a step, and returns the news that it gave each server, which has to match their mail.
+pub fn Team.told_by(self, step: fn()) -> List<List<Text>> {
+  wait(10s)
+  names = @servers.keys()
+  (since, earlier) = (checkpoint(), names.map(name => @news(name).size))
+  step()
+  wait(10s)
+  var told = List<List<Text>>()
+  for i, name in names {
+    told.push(@news(name)[earlier[i]..])
+    expect mail_to(name, since).sorted() == told[i].sorted()
+  }
+
+  told
+}
+
 // A party's first place, as it is now.
 pub fn Team.place(self, party_id: Str) -> Seen<PlaceView> {
   Seen.of(@caterer.send(Server.parties.get(party_id)).places[0])
@@ -76,13 +99,19 @@ pub fn Team.mark(self, party_id: Str, mark: Mark?) {
 }
 
 // The holder of the party's first place offers it.
-pub fn Team.offer(self, party_id: Str, to: Str) {
+pub fn Team.offer(self, party_id: Str, to: Str, note: Note = "") {
   seen = @place(party_id)
-  @client(seen.value.holder.name).send(Server.handovers.offer(seen, @id(to), ""))
+  @client(seen.value.holder.name).send(Server.handovers.offer(seen, @id(to), note))
 }
 
 pub fn Team.accept(self, party_id: Str, name: Str) -> Acceptance {
   @client(name).send(Server.handovers.accept(@place(party_id)))
+}
+
+// The stand-in is offered the party's first place and accepts it, which then waits for approval.
+pub fn Team.agree(self, party_id: Str, stand_in: Str, note: Note = "") {
+  @offer(party_id, stand_in, note: note)
+  expect @accept(party_id, stand_in) == :awaiting_approval
 }
 
 pub fn Team.approve(self, party_id: Str) {
