@@ -5,12 +5,10 @@ import server/scenarios { anonymous, move_clock }
 import server/two_worlds
 import ./account { address_of, joined, signed_in }
 import ./attendance
-import ./bookings
 import ./contacts { Contact }
 import ./main { play }
 import ./parties { plan }
 import ./people { account_of, invited }
-import ./handovers
 import ./team { Team }
 
 with scenarios
@@ -63,7 +61,7 @@ test "another server can't tell what someone's phone number is" {
     wedding = team.party(plan("Wedding", 6), ["Ada"])
     team.pass(wedding, "Bisi")
     team.offer(wedding, "Ada")
-    team.client("Bisi").send(Server.handovers.withdraw(team.place(wedding)))
+    team.withdraw(wedding)
     (ada, blank) = (team.client("Ada"), Contact { name: "Ada", phone: "" })
     _ = worlds.secretly(
       owner: ada,
@@ -99,9 +97,9 @@ fn set_up_users(name: Str) -> Customer {
 
   wedding = edited_party(team, name)
   team.offer(wedding, friend)
-  team.client(name).send(Server.handovers.withdraw(team.place(wedding)))
+  team.withdraw(wedding)
   team.offer(wedding, friend)
-  team.client(friend).send(Server.handovers.decline(team.place(wedding)))
+  team.decline(wedding, friend)
   _ = offered_party(team, name, day: 7)
   _ = team.accept(offered_party(team, name, day: 8), friend)
 
@@ -132,8 +130,8 @@ fn set_up_search(name: Str) -> Customer {
   pass_around(team, name)
 
   caterer.send(Server.people.invite(spare, address_of(spare), :server))
-  caterer.send(Server.people.take_off(account_of(caterer, spare)))
-  caterer.send(Server.people.admit(account_of(caterer, spare), :server))
+  team.take_off(spare)
+  team.admit(spare)
 
   // Each step of the day is undone, though only those that take no view can be sent again.
   tea = lapsing_party(team, name, from: 18)
@@ -156,17 +154,17 @@ fn set_up_search(name: Str) -> Customer {
 // same server for a new party at that time, and take them all again.
 fn pass_around(team: Team, name: Str) {
   (caterer, friend, wedding) = (team.caterer, "friend-{name}", edited_party(team, name))
-  caterer.send(Server.bookings.remove(team.place(wedding)))
-  caterer.send(Server.bookings.book(wedding, [team.id(name)]))
+  team.remove(wedding)
+  team.book(wedding, [name])
   team.agree(wedding, friend)
-  caterer.send(Server.handovers.refuse(team.place(wedding)))
+  team.refuse(wedding)
   team.agree(wedding, friend)
-  team.client(name).send(Server.handovers.withdraw(team.place(wedding)))
+  team.withdraw(wedding)
   team.agree(wedding, friend)
-  team.client(friend).send(Server.handovers.decline(team.place(wedding)))
+  team.decline(wedding, friend)
   team.agree(wedding, friend)
-  caterer.send(Server.handovers.approve(team.place(wedding)))
-  caterer.send(Server.bookings.give_to(team.place(wedding), team.id(name)))
+  team.approve(wedding)
+  team.give_to(wedding, name)
   team.agree(wedding, friend)
   team.call_off(wedding)
   team.put_back(wedding)

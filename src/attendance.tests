@@ -2,7 +2,7 @@ import calls { Edit }
 import test_tabs { css }
 import server/scenarios { move_clock, wait }
 import ./main { play }
-import ./parties { plan, seen_party }
+import ./parties { plan }
 import ./people { invited }
 import ./records
 import ./team { Team }
@@ -19,7 +19,7 @@ test "nobody is marked before the party begins, or once it's called off" {
     expect team.mark(wedding, :came) fails e
       and e.message == "You can mark who came once the party has begun."
     move_clock(2h)
-    team.caterer.send(Server.parties.call_off(seen_party(team.caterer, wedding)))
+    team.call_off(wedding)
     expect team.mark(wedding, :no_show) fails e and e.message == "That party has been called off."
   })
 }
@@ -35,8 +35,7 @@ test "only a caterer marks, and a party that's marked can't be called off" {
     team.mark(wedding, :no_show)
     expect team.caterer.send(Server.attendance.set_mark(unmarked, :came)) fails e
       and e.code == "changed_elsewhere"
-    expect team.caterer.send(Server.parties.call_off(seen_party(team.caterer, wedding))) fails e
-      and e.message.starts_with("Someone has been marked")
+    expect team.call_off(wedding) fails e and e.message.starts_with("Someone has been marked")
   })
 }
 
@@ -122,14 +121,13 @@ test "from reporting time, the party's screen shows what's owed and what isn't c
 fn half_marked() -> (Team, Text) {
   (team, wedding) = wedding_for(["Ada"])
   _ = team.build_record("Ada", "Bisi", [:came, :came])
-  team.caterer.send(Server.bookings.book(wedding, ["Chidi", "Dayo", "Efe"].map(it => team.id(it))))
+  team.book(wedding, ["Chidi", "Dayo", "Efe"])
   team.agree(wedding, "Bisi")
 
   // An offer that was never accepted is no reason to skip a place.
-  team.client("Efe")
-    .send(Server.handovers.offer(team.place_of(wedding, "Efe"), team.id("Bisi"), ""))
+  team.offer(wedding, "Bisi", of: "Efe")
   move_clock(26h)
-  team.mark_one(wedding, "Dayo", :no_show)
+  team.mark(wedding, :no_show, of: "Dayo")
   (team, wedding)
 }
 
@@ -173,8 +171,8 @@ test "what another caterer does while the question is open stays" with test_tabs
     (kemi, _) = invited("Kemi", :caterer)
     tab = team.caterer.open_tab("/parties/{wedding}")
     tab.click("Mark the rest as Came")
-    kemi.send(Server.attendance.set_mark(team.place_of(wedding, "Efe"), :no_show))
-    kemi.send(Server.attendance.set_mark(team.place_of(wedding, "Dayo"), none))
+    kemi.send(Server.attendance.set_mark(team.place(wedding, of: "Efe"), :no_show))
+    kemi.send(Server.attendance.set_mark(team.place(wedding, of: "Dayo"), none))
     wait(each(0s, 10s))
     tab.click("Mark as Came")
     expect team.roster(wedding)
@@ -187,7 +185,7 @@ test "the server skips a lapsed yes and a repeat by itself, and refuses another 
   play(() => {
     (team, wedding) = half_marked()
     naming = team.party(plan("Naming", 7), ["Ada"])
-    ids = ["Ada", "Chidi", "Chidi", "Dayo"].map(it => team.place_of(wedding, it).value.id)
+    ids = ["Ada", "Chidi", "Chidi", "Dayo"].map(it => team.place(wedding, of: it).value.id)
     other = team.place(naming).value.id
     expect team.caterer.send(Server.attendance.mark_rest(wedding, ids + [other])) fails e
       and e.kind is :not_found

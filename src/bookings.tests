@@ -3,7 +3,7 @@ import test_tabs { css }
 import server/scenarios { TestClient, move_clock }
 import ./account { joined }
 import ./main { play }
-import ./parties { plan, seen_party }
+import ./parties { plan }
 import ./people { account_of }
 import ./team { pick, Team }
 import ./places
@@ -40,7 +40,7 @@ test "a party can't be moved onto another of its servers', unless that's called 
     moving = Server.parties.update(naming, Edit.of(plan("Naming", 7), plan("Naming", 6)))
     expect team.caterer.send(moving) fails e
       and e.message == "Ada has a place at another party at that time."
-    team.caterer.send(Server.parties.call_off(seen_party(team.caterer, wedding)))
+    team.call_off(wedding)
     _ = team.caterer.send(moving)
   })
 }
@@ -61,7 +61,7 @@ test "only someone on the list is booked, and they stay on it until their places
     }
 
     expect team.caterer.send(leaving) fails e and e.message.starts_with("Ada is booked for a party")
-    team.caterer.send(Server.bookings.give_to(team.place(wedding), team.id("Bisi")))
+    team.give_to(wedding, "Bisi")
     team.caterer.send(leaving)
   })
 }
@@ -69,7 +69,7 @@ test "only someone on the list is booked, and they stay on it until their places
 test "a caterer can't be booked, however they became one" {
   play(() => {
     team = Team(["Ada"])
-    team.caterer.send(Server.people.admit(account_of(team.caterer, "Ada"), :caterer))
+    team.admit("Ada", role: :caterer)
     team.caterer.send(Server.people.invite("Bisi", "bisi@example.com", :server))
     team.caterer.send(Server.people.invite("Bisi", "bisi@example.com", :caterer))
     wedding = team.party(plan("Wedding", 6), [])

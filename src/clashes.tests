@@ -1,7 +1,6 @@
 // Bisi has accepted Ada's place at a wedding, and then gets another place at that time.
 import test_tabs { css }
 import server/scenarios { checkpoint, move_clock, wait }
-import ./bookings
 import ./main { play }
 import ./parties { Plan, plan }
 import ./team { Team }
@@ -14,14 +13,10 @@ const not_free = "Bisi is no longer free, so the place is still with you."
 fn evening() -> Plan { plan("Naming", 6, from: 17, until: 21) }
 fn morning() -> Plan { plan("Breakfast", 6, from: 8, until: 13) }
 
-fn book(team: Team, party_id: Str, name: Str) {
-  team.caterer.send(Server.bookings.book(party_id, [team.id(name)]))
-}
-
 fn expect_ada_told(team: Team, wedding: Str, step: fn()) {
   told = team.told_by(step)
   expect told[0] == [not_free] and told[1..].all(lines => lines.all(it => not it.contains("free")))
-  expect team.place_of(wedding, "Ada").value.offer?.is_accepted == true
+  expect team.place(wedding, of: "Ada").value.offer?.is_accepted == true
 }
 
 test "the holder is told once, and every page says so until the clash ends" with test_tabs {
@@ -30,7 +25,7 @@ test "the holder is told once, and every page says so until the clash ends" with
     team.agree(wedding, "Bisi")
     (naming, since) = (team.party(evening(), []), checkpoint())
     (ada, bisi) = (team.client("Ada").open_tab("/"), team.client("Bisi").open_tab("/"))
-    expect team.told_by(() => book(team, naming, "Bisi"))
+    expect team.told_by(() => team.book(naming, ["Bisi"]))
       == [[not_free], ["The caterer booked you."], [], [], []]
     expect since.outgoing_calls("MAIL ada@example.com").all(it => not it.body.contains("Naming"))
     expect not ada.screen().contains("Naming")
@@ -42,9 +37,9 @@ test "the holder is told once, and every page says so until the clash ends" with
     expect roster.has_text(css(".roster"), "Bisi is no longer free")
     desk.click("Approve Bisi for Ada")
     expect desk.is_visible("Bisi already has a place at that time.")
-    expect team.told_by(() => book(team, naming, "Dayo"))[0] == []
+    expect team.told_by(() => team.book(naming, ["Dayo"]))[0] == []
 
-    team.caterer.send(Server.bookings.remove(team.place_of(naming, "Bisi")))
+    team.remove(naming, of: "Bisi")
     wait(5s)
     expect ada.is_visible("Bisi has accepted, and it's waiting for approval.")
     team.approve(wedding)
@@ -57,7 +52,7 @@ test "the holder isn't told of a place that doesn't clash, or if there's no yes"
     ((team, wedding), is_accepted) = (wedding_for(["Ada", "Efe"]), each(true, false))
     if is_accepted { team.agree(wedding, "Bisi") } else { team.offer(wedding, "Bisi") }
     naming = team.party(plan("Naming", 6, from: if is_accepted { 18 } else { 17 }, until: 21), [])
-    expect team.told_by(() => book(team, naming, "Bisi"))[0] == []
+    expect team.told_by(() => team.book(naming, ["Bisi"]))[0] == []
     if is_accepted { team.approve(wedding) }
   })
 }
@@ -67,7 +62,7 @@ test "the holder is told again of a new clash, but not of a second at once, or a
     (team, wedding) = wedding_for(["Ada", "Efe"])
     team.agree(wedding, "Bisi")
     (naming, breakfast) = (team.party(evening(), ["Bisi"]), team.party(morning(), []))
-    expect team.told_by(() => book(team, breakfast, "Bisi"))[0] == []
+    expect team.told_by(() => team.book(breakfast, ["Bisi"]))[0] == []
     for id in [naming, breakfast] { team.call_off(id) }
     expect_ada_told(team, wedding, () => team.put_back(naming))
 
@@ -100,8 +95,8 @@ test "the holder is told whichever step gives their stand-in the other place" {
     if way is :taken_back { team.came_instead(other, of: "Bisi") }
     team.agree(wedding, "Bisi")
     expect_ada_told(team, wedding, () => match way {
-      :same_party => book(team, other, "Bisi")
-      :given => team.caterer.send(Server.bookings.give_to(team.place(other), team.id("Bisi")))
+      :same_party => team.book(other, ["Bisi"])
+      :given => team.give_to(other, "Bisi")
       :moved => team.replan(other, evening())
       :put_back => team.put_back(other)
       :called_in => team.call_in(other, "Bisi")
@@ -117,7 +112,7 @@ test "a stand-in who is booked just after accepting doesn't read that it's waiti
     team.offer(wedding, "Bisi")
     bisi = team.client("Bisi").open_tab("/")
     bisi.click("Accept Wedding")
-    book(team, wedding, "Bisi")
+    team.book(wedding, ["Bisi"])
     wait(2s)
     expect bisi.screen().contains("no longer free") and not bisi.screen().contains("waiting")
   })

@@ -1,11 +1,10 @@
 import calls { Edit, Seen }
 import server/scenarios { anonymous, checkpoint, move_clock, wait }
 import ./account { joined }
-import ./bookings
 import ./people { account_of }
 import ./main { play }
 import ./news_mail { mail_to }
-import ./parties { plan, seen_party }
+import ./parties { plan }
 import ./team { Team }
 import ./places
 
@@ -95,7 +94,7 @@ test "a stand-in who has accepted can't be given the place behind their sponsor'
     team = Team(["Ada", "Bisi"])
     wedding = team.party(plan("Wedding", 1), ["Ada"])
     team.agree(wedding, "Bisi")
-    expect team.caterer.send(Server.bookings.give_to(team.place(wedding), team.id("Bisi"))) fails e
+    expect team.give_to(wedding, "Bisi") fails e
       and e.message == "Bisi has agreed to stand in for Ada. Approve that, or refuse it first."
 
     team.approve(wedding)
@@ -129,7 +128,7 @@ test "nobody is asked over ten times by one server for one party, which stops no
     for name in ["Bisi", "Chidi", "Dayo"] {
       for _ in 0..10 {
         team.offer(wedding, name)
-        team.client("Ada").send(Server.handovers.withdraw(team.place(wedding)))
+        team.withdraw(wedding)
       }
 
       expect team.offer(wedding, name) fails e
@@ -137,7 +136,7 @@ test "nobody is asked over ten times by one server for one party, which stops no
     }
 
     team.pass(team.party(plan("Naming", 7), ["Ada"]), "Bisi")
-    team.caterer.send(Server.bookings.give_to(team.place(wedding), team.id("Chidi")))
+    team.give_to(wedding, "Chidi")
     team.pass(wedding, "Bisi")
   })
 }
@@ -177,9 +176,7 @@ test "an offer can't be accepted unread after the party has moved" {
     wedding = team.party(plan("Wedding", 6), ["Ada"])
     team.offer(wedding, "Bisi")
     seen = team.place(wedding)
-    _ = team.caterer.send(
-      Server.parties.update(wedding, Edit.of(plan("Wedding", 6), plan("Wedding", 7)))
-    )
+    team.replan(wedding, plan("Wedding", 7))
     expect team.client("Bisi").send(Server.handovers.accept(seen)) fails e
       and e.code == "changed_elsewhere"
   })
@@ -191,11 +188,7 @@ test "a pending handover lapses when the party begins or is called off" {
     wedding = team.party(plan("Wedding", 1), ["Ada"])
     team.agree(wedding, "Bisi")
     reason = each("the party has begun.", "has been called off.")
-    if reason.contains("begun") {
-      move_clock(2h)
-    } else {
-      team.caterer.send(Server.parties.call_off(seen_party(team.caterer, wedding)))
-    }
+    if reason.contains("begun") { move_clock(2h) } else { team.call_off(wedding) }
 
     expect team.accept(wedding, "Bisi") fails e and e.message.ends_with(reason)
     expect team.approve(wedding) fails e and e.message.ends_with(reason)
@@ -229,7 +222,7 @@ test "taking someone off the list ends the offers made to them" {
     team = Team(["Ada", "Bisi"])
     wedding = team.party(plan("Wedding", 6), ["Ada"])
     team.offer(wedding, "Bisi")
-    team.caterer.send(Server.people.take_off(account_of(team.caterer, "Bisi")))
+    team.take_off("Bisi")
     expect team.place(wedding).value.offer is none
   })
 }
@@ -247,7 +240,7 @@ test "a holder is told that an offer ended because its stand-in left, and not th
 
     ended = "The offer ended because Bisi is no longer on the list, so the place stayed with you."
     expect team.news("Ada").last() == ended and mail_to("Ada", since).count(it => it == ended) == 1
-    lines = team.caterer.send(Server.parties.get(wedding)).news.map(it => it.text)
+    lines = team.history(wedding)
     expect (lines + mail_to("Ada", since)).all(it => not it.contains("refused"))
   })
 }

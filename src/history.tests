@@ -1,10 +1,8 @@
 import calls { Edit }
 import test_tabs { css }
 import server/scenarios { move_clock }
-import ./bookings
-import ./handovers
 import ./main { play }
-import ./parties { plan, seen_party }
+import ./parties { plan }
 import ./team { Team }
 
 with scenarios, test_tabs
@@ -39,14 +37,14 @@ test "a server is told why an offer or a place has gone" {
     team = Team(["Ada", "Bisi"])
     wedding = team.party(plan("Wedding", 6), ["Ada"])
     team.offer(wedding, "Bisi")
-    team.client("Ada").send(Server.handovers.withdraw(team.place(wedding)))
+    team.withdraw(wedding)
     team.offer(wedding, "Bisi")
-    team.client("Bisi").send(Server.handovers.decline(team.place(wedding)))
+    team.decline(wedding, "Bisi")
     team.offer(wedding, "Bisi")
-    team.caterer.send(Server.handovers.refuse(team.place(wedding)))
-    team.caterer.send(Server.bookings.give_to(team.place(wedding), team.id("Bisi")))
+    team.refuse(wedding)
+    team.give_to(wedding, "Bisi")
     team.offer(wedding, "Ada")
-    team.caterer.send(Server.bookings.remove(team.place(wedding)))
+    team.remove(wedding)
     expect news_for(team, "Bisi").filter(it => not it.contains("asked")) == [
       "Ada withdrew the offer to you.",
       "You declined, so the place stayed with Ada.",
@@ -71,7 +69,7 @@ test "those with a place or an offer hear once that a party has changed or is ca
       _ = team.caterer.send(Server.parties.update(wedding, change))
     }
 
-    team.caterer.send(Server.parties.call_off(seen_party(team.caterer, wedding)))
+    team.call_off(wedding)
     (name, earlier_lines) = each(("Ada", 2), ("Bisi", 1))
     expect news_for(team, name)[earlier_lines..] == [
       "The caterer changed the party's details.",
@@ -87,8 +85,7 @@ test "a stand-in who has taken over hears that the party has changed" {
     team = Team(["Ada", "Bisi"])
     wedding = team.party(plan("Wedding", 6), ["Ada"])
     team.pass(wedding, "Bisi")
-    moving = Edit.of(plan("Wedding", 6), plan("Wedding", 7))
-    _ = team.caterer.send(Server.parties.update(wedding, moving))
+    team.replan(wedding, plan("Wedding", 7))
     expect news_for(team, "Bisi").last() == moved_a_day
   })
 }
@@ -99,11 +96,11 @@ test "a server sees their last 20 lines, and the caterer all of a party's" {
     wedding = team.party(plan("Wedding", 6), ["Ada"])
     for _ in 0..10 {
       team.offer(wedding, "Bisi")
-      team.client("Bisi").send(Server.handovers.decline(team.place(wedding)))
+      team.decline(wedding, "Bisi")
     }
 
     lines = news_for(team, "Ada")
     expect lines.size == 20 and not lines.has("The caterer booked you.")
-    expect team.caterer.send(Server.parties.get(wedding)).news.size == 21
+    expect team.history(wedding).size == 21
   })
 }

@@ -3,12 +3,9 @@ import calls { CallError }
 import test_tabs { css }
 import server/scenarios { TestClient, checkpoint, kill, move_clock, start, wait }
 import ./attendance { Turnout }
-import ./bookings
-import ./handovers
 import ./main { play }
 import ./news_mail { mail_to }
 import ./parties { plan, seen_party }
-import ./people { account_of }
 import ./place { Mark }
 import ./places
 import ./records
@@ -91,9 +88,8 @@ fn unanswered() -> (Team, Text) {
   (team, wedding) = wedding_for(["Ada"])
   team.agree(wedding, "Bisi")
   team.replan(wedding, plan("Wedding", 6, until: 19))
-  team.caterer.send(Server.bookings.book(wedding, [team.id("Efe")]))
-  team.client("Efe")
-    .send(Server.handovers.offer(team.place_of(wedding, "Efe"), team.id("Dayo"), ""))
+  team.book(wedding, ["Efe"])
+  team.offer(wedding, "Dayo", of: "Efe")
   move_clock(until_noon + 30m)
   (team, wedding)
 }
@@ -117,13 +113,13 @@ test "a stand-in who came instead has to be free and on the list, even days late
     move_clock(until_noon + 30m)
     expect team.came_instead(wedding, of: "Ada") fails e
       and e.message == "Bisi already has a place at that time."
-    team.caterer.send(Server.parties.call_off(seen_party(team.caterer, naming)))
+    team.call_off(naming)
 
     move_clock(each(0h, 72h))
-    team.caterer.send(Server.people.take_off(account_of(team.caterer, "Bisi")))
+    team.take_off("Bisi")
     expect team.came_instead(wedding, of: "Ada") fails e
       and e.message == "That person isn't on the list."
-    team.caterer.send(Server.people.admit(account_of(team.caterer, "Bisi"), :server))
+    team.admit("Bisi")
     team.came_instead(wedding, of: "Ada")
     expect team.roster(wedding) == ["Bisi sent by Ada: Came"]
   })
@@ -143,7 +139,7 @@ test "a stand-in who is called in gets a new place, which is on nobody's record"
 test "a stand-in isn't shown a lapsed offer while they have a place at that party" with test_tabs {
   play(() => {
     (team, wedding) = wedding_for(["Ada"])
-    team.caterer.send(Server.bookings.book(wedding, [team.id("Efe")]))
+    team.book(wedding, ["Efe"])
     team.agree(wedding, "Bisi")
     _ = team.party(plan("Dinner", 6, from: 18, until: 22), ["Bisi"])
     move_clock(until_noon + 30m)
@@ -172,7 +168,7 @@ test "an offer back to a sponsor who has a place there is shown until it lapses"
     (team, wedding) = wedding_for(["Ada"])
     team.pass(wedding, "Bisi")
     team.offer(wedding, "Ada")
-    team.caterer.send(Server.bookings.book(wedding, [team.id("Ada")]))
+    team.book(wedding, ["Ada"])
     ada = team.client("Ada").open_tab("/")
     expect ada.is_visible("Bisi asks you to stand in.") and ada.count(css(".passed")) == 0
 
@@ -186,12 +182,12 @@ test "an offer back to a sponsor who has a place there is shown until it lapses"
 // Efe came and Ada didn't. Chidi is at a naming from 5pm, and Dayo at a dinner from 6pm. It's 1pm.
 fn one_short() -> (Team, Text) {
   (team, wedding) = wedding_for(["Ada"])
-  team.caterer.send(Server.bookings.book(wedding, [team.id("Efe")]))
+  team.book(wedding, ["Efe"])
   _ = team.party(plan("Naming", 6, from: 17, until: 21), ["Chidi"])
   _ = team.party(plan("Dinner", 6, from: 18, until: 22), ["Dayo"])
   move_clock(until_noon + 1h)
-  team.mark_one(wedding, "Ada", :no_show)
-  team.mark_one(wedding, "Efe", :came)
+  team.mark(wedding, :no_show, of: "Ada")
+  team.mark(wedding, :came, of: "Efe")
   (team, wedding)
 }
 
@@ -212,7 +208,7 @@ test "the caterer calls in someone who is free, and a no-show stays one" with te
     expect tab.texts(css(".roster .badge")) == ["Called in", "Came"]
       and not tab.is_visible("Dayo: No-show")
     expect team.turnout("Dayo") == Turnout { came: 1, missed: 0 }
-    expect team.mark_one(wedding, "Dayo", each(some(Mark.no_show), none)) fails e
+    expect team.mark(wedding, each(some(Mark.no_show), none), of: "Dayo") fails e
       and e.message == locked
     expect team.party(plan("Tea", 6, from: 15, until: 16), ["Dayo"]) fails e
       and e.message == "Dayo already has a place at that time."
@@ -316,7 +312,7 @@ test "taking back a call-in removes its place, even of someone who has left" wit
   play(() => {
     (team, wedding) = one_short()
     team.call_in(wedding, "Dayo")
-    team.mark_one(wedding, "Ada", :came)
+    team.mark(wedding, :came, of: "Ada")
     expect team.take_back(wedding, "Ada") fails e
       and e.message == "That place has no late step to take back."
     wait(10s)
@@ -334,7 +330,7 @@ test "taking back a call-in removes its place, even of someone who has left" wit
       == ["The caterer took back calling you in, so that place is removed."]
 
     team.call_in(wedding, "Bisi")
-    team.caterer.send(Server.people.take_off(account_of(team.caterer, "Bisi")))
+    team.take_off("Bisi")
     team.take_back(wedding, "Bisi")
     expect team.holders(wedding) == ["Ada", "Efe"]
   })
@@ -347,17 +343,17 @@ test "a place doesn't return to someone who is busy or off the list" {
     move_clock(until_noon + 30m)
     team.came_instead(wedding, of: "Ada")
     naming = team.party(plan("Naming", 6, from: 17, until: 21), ["Ada"])
-    expect team.caterer.send(Server.bookings.book(naming, [team.id("Bisi")])) fails e
+    expect team.book(naming, ["Bisi"]) fails e
       and e.message == "Bisi already has a place at that time."
     expect team.take_back(wedding, "Bisi") fails e
       and e.message == "The place can't go back to Ada, who has another place at that time."
 
-    team.caterer.send(Server.bookings.remove(team.place(naming)))
-    team.caterer.send(Server.people.take_off(account_of(team.caterer, "Ada")))
+    team.remove(naming)
+    team.take_off("Ada")
     expect team.take_back(wedding, "Bisi") fails e
       and e.message == "The place can't go back to Ada, who is off the list."
 
-    team.caterer.send(Server.people.admit(account_of(team.caterer, "Ada"), :server))
+    team.admit("Ada")
     team.take_back(wedding, "Bisi")
     expect team.roster(wedding) == ["Ada: unmarked"]
   })
@@ -370,7 +366,7 @@ test "a late step stays as it is while the clock is set back before the party" {
     move_clock(0h - 1h)
     expect team.take_back(wedding, "Bisi") fails e and e.message == too_early
     expect team.mark(wedding, none) fails e and e.message == too_early
-    expect team.caterer.send(Server.bookings.give_to(team.place(wedding), team.id("Dayo"))) fails e
+    expect team.give_to(wedding, "Dayo") fails e
       and e.message == "It's too late for that, since the party has begun."
     expect team.roster(wedding) == ["Bisi sent by Chidi: Came"]
   })
@@ -380,9 +376,7 @@ test "a place that was offered back to its sponsor returns with its note and tha
   play(() => {
     (team, wedding) = wedding_for(["Ada"])
     team.pass(wedding, "Chidi")
-    team.client("Chidi")
-      .send(Server.handovers.offer(team.place(wedding), team.id("Ada"), "I'm ill."))
-    _ = team.accept(wedding, "Ada")
+    team.agree(wedding, "Ada", note: "I'm ill.")
     move_clock(until_noon)
     before = team.place(wedding).value
     for _ in 0..2 {

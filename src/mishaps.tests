@@ -78,7 +78,7 @@ test "a place changes hands once, whatever the network does" with test_tabs {
     tab.click("Accept Wedding")
     wait(45s)
     expect tab.texts(css(".held h3")) == ["Wedding"] and not tab.screen().contains("isn't on offer")
-    expect team.caterer.send(Server.parties.get(wedding)).news.size == 3
+    expect team.history(wedding).size == 3
   })
 }
 
@@ -105,7 +105,7 @@ test "an approval is saved once, even if the server crashes or its disk fails" {
     _ = simulate(() => same_call.post_call(approving))
     same_call.send(approving)
     expect team.holders(wedding) == ["Bisi"]
-    expect team.caterer.send(Server.parties.get(wedding)).news.size == 4
+    expect team.history(wedding).size == 4
   })
 }
 
@@ -152,7 +152,7 @@ test "marking the rest races a no-show, and never replaces one that was saved" {
     (team, (kemi, _)) = (Team(["Ada", "Bisi"]), invited("Kemi", :caterer))
     wedding = team.party(plan("Wedding", 6), ["Ada", "Bisi"])
     move_clock(until_noon)
-    ids = ["Ada", "Bisi"].map(name => team.place_of(wedding, name).value.id)
+    ids = ["Ada", "Bisi"].map(name => team.place(wedding, of: name).value.id)
     racing = [
       team.caterer.new_call(Server.attendance.mark_rest(wedding, ids)),
       kemi.new_call(Server.attendance.set_mark(team.place(wedding), :no_show)),

@@ -3,7 +3,6 @@ import calls { Edit }
 import tasks
 import test_tabs { css }
 import server/scenarios { checkpoint, move_clock, set_peer, wait }
-import ./bookings
 import ./desk
 import ./handovers
 import ./main { play }
@@ -61,7 +60,7 @@ test "new hours are a move too, and asking again isn't one of the ten offers" {
     wedding = team.party(plan("Wedding", 6), ["Ada"])
     for _ in 0..9 {
       team.offer(wedding, "Bisi")
-      team.client("Ada").send(Server.handovers.withdraw(team.place(wedding)))
+      team.withdraw(wedding)
     }
 
     team.agree(wedding, "Bisi")
@@ -84,7 +83,7 @@ test "a holder has all of their other offers left after ten moves" {
     }
 
     for _ in 0..9 {
-      team.client("Ada").send(Server.handovers.withdraw(team.place(wedding)))
+      team.withdraw(wedding)
       team.offer(wedding, "Bisi")
     }
   })
@@ -101,7 +100,7 @@ test "a move leaves a yes at another party alone, and the new yes can't clash wi
     expect requests(team) == ["Naming"]
     expect team.accept(wedding, "Bisi") fails e
       and e.message == "You've already accepted another place at that time."
-    team.client("Bisi").send(Server.handovers.decline(team.place(naming)))
+    team.decline(naming, "Bisi")
     expect team.accept(wedding, "Bisi") == :awaiting_approval and requests(team) == ["Wedding"]
   })
 }
@@ -174,9 +173,9 @@ test "someone who holds, sponsors and is offered places at a party hears of its 
     team = Team(["Ada", "Bisi", "Chidi"])
     wedding = team.party(plan("Wedding", 6), ["Ada"])
     team.pass(wedding, "Chidi")
-    team.caterer.send(Server.bookings.book(wedding, [team.id("Bisi")]))
+    team.book(wedding, ["Bisi"])
     team.offer(wedding, "Ada")
-    team.caterer.send(Server.bookings.book(wedding, [team.id("Ada")]))
+    team.book(wedding, ["Ada"])
     wait(10s)
     since = checkpoint()
     team.replan(wedding, plan("Wedding", 13, from: 14, until: 20))

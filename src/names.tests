@@ -9,7 +9,7 @@ import ./bookings
 import ./contacts { Contact, rename }
 import ./main { play }
 import ./parties { plan }
-import ./people { account_of, account_at }
+import ./people { account_at, account_of }
 import ./person { Person }
 import ./reset
 import ./roles { Role }

@@ -3,7 +3,7 @@ import server/scenarios { Checkpoint, checkpoint, kill, last_as_reply, set_peer,
 import ./account { address_of }
 import ./bookings
 import ./main { play }
-import ./parties { plan, seen_party }
+import ./parties { plan }
 import ./people { account_of, invited }
 import ./team { Team }
 import ./place
@@ -84,7 +84,7 @@ test "a booking whose mail was held up doesn't send someone to a place that has 
     wait(30m)
     set_peer("smtp", :ok)
     since = checkpoint()
-    team.caterer.send(Server.bookings.remove(team.place(wedding)))
+    team.remove(wedding)
     wait(20m)
     expect mail_to("Ada", since) == ["The caterer no longer needs you.", "The caterer booked you."]
     expect last_mail_to("Ada", since).contains("As we send this, you aren't booked for that party.")
@@ -103,10 +103,10 @@ test "whatever the relay does, each server's last mail says whether they're due"
       name = others[dice.below(others.size)]
       match dice.below(3) {
         0 => team.pass(wedding, name)
-        1 => team.caterer.send(Server.bookings.give_to(team.place(wedding), team.id(name)))
+        1 => team.give_to(wedding, name)
         else => {
-          team.caterer.send(Server.bookings.remove(team.place(wedding)))
-          team.caterer.send(Server.bookings.book(wedding, [team.id(name)]))
+          team.remove(wedding)
+          team.book(wedding, [name])
         }
       }
 
@@ -115,9 +115,7 @@ test "whatever the relay does, each server's last mail says whether they're due"
 
     set_peer("smtp", :ok, optional: true)
     is_called_off = dice.below(4) == 0
-    if is_called_off {
-      team.caterer.send(Server.parties.call_off(seen_party(team.caterer, wedding)))
-    }
+    if is_called_off { team.call_off(wedding) }
 
     wait(30m)
     for name in team.servers.keys().filter(it => not mail_to(it, since).is_empty()) {
@@ -136,7 +134,7 @@ test "a mail that's slow to go isn't overtaken by the next one to that person" {
     wedding = team.party(plan("Wedding", 6), ["Ada"])
     wait(1s)
     set_peer("smtp", :ok)
-    team.caterer.send(Server.bookings.remove(team.place(wedding)))
+    team.remove(wedding)
     wait(1m)
     calls = since.outgoing_calls("MAIL ada@example.com")
     expect calls.size == 2 and calls[1].at - calls[0].at >= 5s.ms()

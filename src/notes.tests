@@ -1,8 +1,6 @@
 // "A word for them and the caterer", which Ada writes as she offers her place at a wedding.
 import test_tabs { css }
 import server/scenarios { move_clock }
-import ./bookings
-import ./handovers
 import ./main { play }
 import ./parties { plan }
 import ./team { Team }
@@ -26,14 +24,14 @@ fn offered_to_bisi() -> (Team, Text) {
   team = Team(["Ada", "Bisi", "Chidi", "Dayo"])
   _ = team.build_record("Ada", "Bisi", [:came, :came, :came])
   wedding = team.party(plan("Wedding", 6), ["Ada"])
-  team.client("Ada").send(Server.handovers.offer(team.place(wedding), team.id("Bisi"), until_four))
+  team.offer(wedding, "Bisi", note: until_four)
   (team, wedding)
 }
 
 fn offered_on_to_chidi() -> (Team, Text) {
   (team, wedding) = offered_to_bisi()
   _ = team.accept(wedding, "Bisi")
-  team.client("Bisi").send(Server.handovers.offer(team.place(wedding), team.id("Chidi"), back_gate))
+  team.offer(wedding, "Chidi", note: back_gate)
   (team, wedding)
 }
 
@@ -56,7 +54,7 @@ test "a note is shown for just as long as its stand-in holds the place" {
     expect notes_shown(team, wedding) == [[until_four, back_gate], [], [until_four], [back_gate]]
     team.approve(wedding)
     expect notes_shown(team, wedding) == [[back_gate], [], [], [back_gate]]
-    team.caterer.send(Server.bookings.give_to(team.place(wedding), team.id("Dayo")))
+    team.give_to(wedding, "Dayo")
     expect notes_shown(team, wedding) == [[], [], [], []]
     expect team.client("Dayo").open_tab("/").count(css("q")) == 0
   })

@@ -2,7 +2,7 @@
 import test_tabs { BrowserTab, css }
 import server/scenarios { becomes_true, move_clock, wait }
 import ./main { play }
-import ./parties { plan, seen_party }
+import ./parties { plan }
 import ./team { pick, Team }
 
 with scenarios, test_tabs
@@ -93,7 +93,7 @@ test "a server is told when a party is called off" {
   play(() => {
     team = Team(["Ada"])
     wedding = team.party(plan("Wedding", 6), ["Ada"])
-    team.caterer.send(Server.parties.call_off(seen_party(team.caterer, wedding)))
+    team.call_off(wedding)
     expect team.client("Ada").open_tab("/").texts(css(".ticket footer"))
       == ["Called off. Nobody needs to come."]
   })

@@ -3,7 +3,6 @@ import test_tabs { css }
 import server/scenarios { checkpoint, move_clock, wait }
 import ./bookings
 import ./desk
-import ./handovers
 import ./main { play }
 import ./parties { plan, seen_party }
 import ./people { account_of, invited }
@@ -25,7 +24,7 @@ test "a place that was passed on keeps its sponsor, who is told and still answer
     expect team.servers.keys().all(name => team.results(name) == [])
 
     move_clock(until_noon)
-    team.mark_one(wedding, "Chidi", :no_show)
+    team.mark(wedding, :no_show, of: "Chidi")
     expect team.results("Ada") == [false]
   })
 }
@@ -35,7 +34,7 @@ test "someone who holds, sponsors and is offered places there is told once" {
     (team, wedding) = wedding_for(["Ada", "Efe"])
     team.pass(wedding, "Chidi")
     team.offer(wedding, "Ada")
-    team.caterer.send(Server.bookings.book(wedding, [team.id("Ada")]))
+    team.book(wedding, ["Ada"])
     team.call_off(wedding)
     expect team.told_by(() => team.put_back(wedding))[0] == [back_on]
   })
@@ -44,12 +43,8 @@ test "someone who holds, sponsors and is offered places there is told once" {
 test "offers are open again with their notes, and an earlier yes no longer counts" with test_tabs {
   play(() => {
     (team, wedding) = wedding_for(["Ada", "Efe"])
-    for (from, to, note) in [("Ada", "Bisi", "White shirt"), ("Efe", "Dayo", "")] {
-      team.client(from)
-        .send(Server.handovers.offer(team.place_of(wedding, from), team.id(to), note))
-    }
-
-    _ = team.accept(wedding, "Bisi")
+    team.agree(wedding, "Bisi", note: "White shirt")
+    team.offer(wedding, "Dayo", of: "Efe")
     team.call_off(wedding)
     needed = "The call-off ended the earlier yes, so a new yes is needed for"
     expect team.told_by(() => team.put_back(wedding)) == [
@@ -109,7 +104,7 @@ test "a holder has all of their other offers left after a party is put back ten 
     }
 
     for _ in 0..9 {
-      team.client("Ada").send(Server.handovers.withdraw(team.place(wedding)))
+      team.withdraw(wedding)
       team.offer(wedding, "Bisi")
     }
   })
@@ -132,9 +127,9 @@ test "it stays off while a holder has another place at that time, which is left 
     expect team.holders(naming) == ["Ada", "Dayo", "Efe"]
     expect team.history(wedding).last() == called_off
 
-    team.caterer.send(Server.bookings.remove(team.place_of(naming, "Ada")))
+    team.remove(naming, of: "Ada")
     expect team.put_back(wedding) fails e and e.message == "{refusal}: Efe (Naming)."
-    team.caterer.send(Server.bookings.give_to(team.place_of(naming, "Efe"), team.id("Bisi")))
+    team.give_to(naming, "Bisi", of: "Efe")
     team.put_back(wedding)
     expect team.holders(wedding) == ["Ada", "Efe"] and team.holders(naming) == ["Bisi", "Dayo"]
     expect team.accept(wedding, "Bisi") fails e
@@ -176,8 +171,8 @@ test "removing the place of someone who has left the list lets it go back on" {
   play(() => {
     (team, wedding) = wedding_for(["Ada", "Efe"])
     team.call_off(wedding)
-    team.caterer.send(Server.people.take_off(account_of(team.caterer, "Efe")))
-    team.caterer.send(Server.bookings.remove(team.place_of(wedding, "Efe")))
+    team.take_off("Efe")
+    team.remove(wedding, of: "Efe")
     team.put_back(wedding)
     expect team.holders(wedding) == ["Ada"]
   })
@@ -205,14 +200,13 @@ type Obstacle = booked | given_a_place | standing_in | called_in | taken_off | m
 // The wedding is off. This ends at `then`, which is counted from the start of the scene.
 fn obstruct(team: Team, name: Str, obstacle: Obstacle, then: Duration) {
   breakfast = team.party(plan("Breakfast", 6, from: 8, until: 13), ["Dayo"])
-  (caterer, account) = (team.caterer, account_of(team.caterer, name))
   match obstacle {
-    :booked => caterer.send(Server.bookings.book(breakfast, [team.id(name)]))
-    :given_a_place => caterer.send(Server.bookings.give_to(team.place(breakfast), team.id(name)))
+    :booked => team.book(breakfast, [name])
+    :given_a_place => team.give_to(breakfast, name)
     :standing_in => team.pass(breakfast, name)
     :called_in => {}
-    :taken_off => caterer.send(Server.people.take_off(account))
-    :made_caterer => caterer.send(Server.people.admit(account, :caterer))
+    :taken_off => team.take_off(name)
+    :made_caterer => team.admit(name, role: :caterer)
   }
 
   move_clock(then)
@@ -229,7 +223,7 @@ test "whatever has become of one holder, the party can go back on for the others
     (name, other) = each(("Chidi", "Efe"), ("Efe", "Chidi"))
     obstruct(team, name, obstacle, then: until_noon - each(3h, 1m))
     expect team.put_back(wedding) fails e and e.message.contains(name)
-    team.caterer.send(Server.bookings.remove(team.place_of(wedding, name)))
+    team.remove(wedding, of: name)
     team.put_back(wedding)
     expect team.holders(wedding) == [other] and team.news(other).has(back_on)
   })
@@ -261,7 +255,7 @@ test "it stays off while a holder is off the list, or is a caterer" {
     team.caterer.send(each(Server.people.take_off(efe), Server.people.admit(efe, :caterer)))
     expect team.put_back(wedding) fails e
       and e.message == "It can't be put back on while a server there is off the list: Efe."
-    team.caterer.send(Server.people.admit(account_of(team.caterer, "Efe"), :server))
+    team.admit("Efe")
     team.put_back(wedding)
     expect team.holders(wedding) == ["Ada", "Efe"]
   })
@@ -273,9 +267,7 @@ test "an offer to someone who has left the list ends, and a sponsor who has left
     team.pass(wedding, "Chidi")
     if each(true, false) { team.agree(wedding, "Bisi") } else { team.offer(wedding, "Bisi") }
     team.call_off(wedding)
-    for name in ["Ada", "Bisi"] {
-      team.caterer.send(Server.people.take_off(account_of(team.caterer, name)))
-    }
+    for name in ["Ada", "Bisi"] { team.take_off(name) }
 
     team.put_back(wedding)
     expect team.roster(wedding) == ["Chidi sent by Ada: unmarked", "Efe: unmarked"]

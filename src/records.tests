@@ -1,10 +1,8 @@
 import test_tabs { css }
 import server/scenarios { move_clock }
-import ./bookings
 import ./main { play }
-import ./parties { plan, seen_party }
+import ./parties { plan }
 import ./team { Team }
-import ./handovers
 
 with scenarios
 
@@ -34,8 +32,8 @@ test "a sponsor answers for neither the caterer's own choice nor a party that's 
     (wedding, naming) =
       (team.party(plan("Wedding", 1), ["Ada"]), team.party(plan("Naming", 2), ["Ada"]))
     for id in [copy wedding, copy naming] { team.pass(id, "Bisi") }
-    team.caterer.send(Server.bookings.give_to(team.place(wedding), team.id("Chidi")))
-    team.caterer.send(Server.parties.call_off(seen_party(team.caterer, naming)))
+    team.give_to(wedding, "Chidi")
+    team.call_off(naming)
     move_clock(2h)
     team.mark(wedding, :no_show)
     expect record_of(team, each("Ada", "Bisi")).sent.is_empty()
@@ -51,8 +49,8 @@ test "an accepted stand-in counts for the holder if approved, and not if refused
     if is_approved {
       team.approve(wedding)
     } else {
-      team.caterer.send(Server.handovers.refuse(team.place(wedding)))
-      team.caterer.send(Server.bookings.give_to(team.place(wedding), team.id("Bisi")))
+      team.refuse(wedding)
+      team.give_to(wedding, "Bisi")
     }
 
     move_clock(2h)

@@ -1,7 +1,6 @@
 // Plays a month of random handovers on the real server, beside a plain model of the brief.
 import random
 import server/scenarios { move_clock }
-import ./handovers
 import ./main { play }
 import ./parties { plan }
 import ./records
@@ -54,7 +53,7 @@ fn send(team: Team, party_id: Str, step: Step, name: Str) {
     :offer => team.offer(party_id, name)
     :accept => _ = team.accept(party_id, name)
     :approve => team.approve(party_id)
-    :decline => team.client(name).send(Server.handovers.decline(team.place(party_id)))
+    :decline => team.decline(party_id, name)
   }
 }
 
