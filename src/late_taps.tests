@@ -13,17 +13,10 @@ import ./parties { plan, seen_party }
 import ./people { Account, account_of, invited }
 import ./shown { PlaceView }
 import ./team { Team }
+import ./timing { hold_up }
 import ./wedding { back_on, called_off, wedding_for }
 
 with scenarios
-
-fn hold_up(tab: BrowserTab, button: Str, meanwhile: fn()) {
-  tab.set_network(:late_request(5s))
-  tab.click(button)
-  meanwhile()
-  tab.set_network(:ok)
-  wait(7s)
-}
 
 const changed = "That didn't go through, because this has changed since you saw it. Please check it and try again."
 
@@ -44,6 +37,28 @@ test "a yes that's held up while the party is moved and moved back is refused" w
 
     bisi.click("Accept Wedding")
     if not is_trusted { team.approve(wedding) }
+    expect team.roster(wedding) == ["Bisi sent by Ada: unmarked"]
+  })
+}
+
+test "a yes that was on its way at the call-off is refused once the party is back on"
+    with test_tabs {
+  play(() => {
+    team = Team(["Ada", "Bisi"])
+    _ = team.build_record("Ada", "Bisi", [:came, :came, :came])
+    wedding = team.party(plan("Wedding", 6), ["Ada"])
+    team.offer(wedding, "Bisi")
+    bisi = team.client("Bisi").open_tab("/")
+    hold_up(bisi, "Accept Wedding", () => {
+      team.call_off(wedding)
+      team.put_back(wedding)
+    })
+
+    expect bisi.is_visible(changed)
+    wait(45s)  // The page might still be sending it again.
+    expect team.holders(wedding) == ["Ada"]
+
+    bisi.click("Accept Wedding")
     expect team.roster(wedding) == ["Bisi sent by Ada: unmarked"]
   })
 }

@@ -10,6 +10,7 @@ import ./main { play }
 import ./parties { plan, seen_party }
 import ./people { account_of, invited }
 import ./team { Team }
+import ./timing { race, race_statuses }
 import ./wedding { until_noon, wedding_for }
 
 with scenarios
@@ -21,11 +22,10 @@ test "a withdrawal races a direct acceptance, and just one of them happens" {
     wedding = team.party(plan("Wedding", 6), ["Ada"])
     team.offer(wedding, "Bisi")
     seen = team.place(wedding)
-    racing = [
+    won = race([
       team.client("Ada").new_call(Server.handovers.withdraw(seen)),
       team.client("Bisi").new_call(Server.handovers.accept(seen)),
-    ]
-    won = simulate(only: [], () => tasks.map_index(2, i => racing[i].send().status() == 200))
+    ])
     expect won[0] != won[1]
     expect team.holders(wedding) == [if won[0] { "Ada" } else { "Bisi" }]
   })
@@ -37,12 +37,11 @@ test "an approval races a withdrawal and a change of mind, and just one of them 
     wedding = team.party(plan("Wedding", 6), ["Ada"])
     team.agree(wedding, "Bisi")
     seen = team.place(wedding)
-    racing = [
+    won = race([
       team.caterer.new_call(Server.handovers.approve(seen)),
       team.client("Ada").new_call(Server.handovers.withdraw(seen)),
       team.client("Bisi").new_call(Server.handovers.decline(seen)),
-    ]
-    won = simulate(only: [], () => tasks.map_index(3, i => racing[i].send().status() == 200))
+    ])
     expect won.count(it => it) == 1
     expect team.holders(wedding) == [if won[0] { "Bisi" } else { "Ada" }]
   })
@@ -54,12 +53,11 @@ test "an approval, a booking for the same time and leaving the list race, and ju
     team = Team(["Ada", "Bisi"])
     (wedding, naming) = (team.party(plan("Wedding", 6), ["Ada"]), team.party(plan("Naming", 6), []))
     team.agree(wedding, "Bisi")
-    racing = [
+    won = race([
       team.caterer.new_call(Server.handovers.approve(team.place(wedding))),
       team.caterer.new_call(Server.bookings.book(naming, [team.id("Bisi")])),
       team.caterer.new_call(Server.people.take_off(account_of(team.caterer, "Bisi"))),
-    ]
-    won = simulate(only: [], () => tasks.map_index(3, i => racing[i].send().status() == 200))
+    ])
     expect won.count(it => it) == 1
     expect team.holders(wedding).has("Bisi") == won[0]
       and team.holders(naming).has("Bisi") == won[1]
@@ -118,12 +116,11 @@ test "coming instead races a no-show and a call-in, and nobody is blamed or paid
     team.agree(wedding, "Bisi")
     move_clock(until_noon)
     seen = team.place(wedding)
-    racing = [
+    won = race([
       team.caterer.new_call(Server.late_steps.came_instead(seen)),
       kemi.new_call(Server.attendance.set_mark(seen, :no_show)),
       kemi.new_call(Server.late_steps.call_in(wedding, team.id("Bisi"))),
-    ]
-    won = simulate(only: [], () => tasks.map_index(3, i => racing[i].send().status() == 200))
+    ])
     expect won[1] != won[0] and won[2] != won[0]
     expect team.roster(wedding)
       == if won[0] { ["Bisi sent by Ada: Came"] } else { ["Ada: No-show", "Bisi: Came"] }
@@ -136,11 +133,10 @@ test "taking a step back races a call-in of the earlier holder, and just one hap
     team.agree(wedding, "Bisi")
     move_clock(until_noon)
     team.came_instead(wedding, of: "Ada")
-    racing = [
+    won = race([
       team.caterer.new_call(Server.late_steps.take_back(team.place(wedding))),
       kemi.new_call(Server.late_steps.call_in(wedding, team.id("Ada"))),
-    ]
-    won = simulate(only: [], () => tasks.map_index(2, i => racing[i].send().status() == 200))
+    ])
     expect won[0] != won[1]
     expect team.roster(wedding)
       == if won[0] { ["Ada: unmarked"] } else { ["Ada: Came", "Bisi sent by Ada: Came"] }
@@ -153,11 +149,10 @@ test "marking the rest races a no-show, and never replaces one that was saved" {
     wedding = team.party(plan("Wedding", 6), ["Ada", "Bisi"])
     move_clock(until_noon)
     ids = ["Ada", "Bisi"].map(name => team.place(wedding, of: name).value.id)
-    racing = [
+    won = race([
       team.caterer.new_call(Server.attendance.mark_rest(wedding, ids)),
       kemi.new_call(Server.attendance.set_mark(team.place(wedding), :no_show)),
-    ]
-    won = simulate(only: [], () => tasks.map_index(2, i => racing[i].send().status() == 200))
+    ])
     expect won[0]
     expect team.roster(wedding) == [if won[1] { "Ada: No-show" } else { "Ada: Came" }, "Bisi: Came"]
   })
@@ -184,8 +179,7 @@ test "two caterers race to put a party back on, and there's one line for it" {
     ((team, wedding), (kemi, _)) = (wedding_for(["Ada"]), invited("Kemi", :caterer))
     team.call_off(wedding)
     putting_back = Server.parties.put_back(seen_party(kemi, wedding))
-    racing = [team.caterer.new_call(putting_back), kemi.new_call(putting_back)]
-    won = simulate(only: [], () => tasks.map_index(2, i => racing[i].send().status() == 200))
+    won = race([team.caterer.new_call(putting_back), kemi.new_call(putting_back)])
     expect won == [true, true] and team.news("Ada")[2..] == ["The party is back on."]
   })
 }
@@ -196,12 +190,11 @@ test "putting a party back races booking its holder elsewhere or taking them off
     (team, wedding) = wedding_for(["Ada"])
     team.call_off(wedding)
     naming = team.party(plan("Naming", 6), [])
-    racing = [
+    statuses = race_statuses([
       team.caterer.new_call(Server.parties.put_back(seen_party(team.caterer, wedding))),
       team.caterer.new_call(Server.bookings.book(naming, [team.id("Ada")])),
       team.caterer.new_call(Server.people.take_off(account_of(team.caterer, "Ada"))),
-    ]
-    statuses = simulate(only: [], () => tasks.map_index(3, i => racing[i].send().status()))
+    ])
     expect statuses.sorted() == [200, 400, 400]
     expect (seen_party(team.caterer, wedding).value.stage == :upcoming) == (statuses[0] == 200)
   })
@@ -213,11 +206,10 @@ test "putting a party back races an approval of an earlier yes, which never goes
     team.agree(wedding, "Bisi")
     approving = Server.handovers.approve(team.place(wedding))
     team.call_off(wedding)
-    racing = [
+    won = race([
       team.caterer.new_call(Server.parties.put_back(seen_party(team.caterer, wedding))),
       team.caterer.new_call(approving),
-    ]
-    won = simulate(only: [], () => tasks.map_index(2, i => racing[i].send().status() == 200))
+    ])
     expect won == [true, false] and team.holders(wedding) == ["Ada"]
   })
 }

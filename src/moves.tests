@@ -10,6 +10,7 @@ import ./news_mail { mail_to }
 import ./parties { Plan, plan }
 import ./places
 import ./team { Team }
+import ./timing { race }
 
 with scenarios
 
@@ -126,11 +127,10 @@ test "a move races an acceptance, and leaves no yes whichever comes first" {
     wedding = team.party(plan("Wedding", 6), ["Ada"])
     team.offer(wedding, "Bisi")
     moving = Server.parties.update(wedding, Edit.of(plan("Wedding", 6), plan("Wedding", 13)))
-    racing = [
+    won = race([
       team.client("Bisi").new_call(Server.handovers.accept(team.place(wedding))),
       team.caterer.new_call(moving),
-    ]
-    won = simulate(only: [], () => tasks.map_index(2, i => racing[i].send().status() == 200))
+    ])
     expect won[1] and team.place(wedding).value.offer?.is_accepted == false
   })
 }

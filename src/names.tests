@@ -14,6 +14,7 @@ import ./person { Person }
 import ./reset
 import ./roles { Role }
 import ./team { Team }
+import ./timing { race_statuses }
 
 with scenarios
 
@@ -151,12 +152,11 @@ test "an invitation, an admission and a renaming race for a name, and just one g
   play(() => {
     (team, _) = (Team(["Ada"]), joined("Bisi"))
     renaming = Edit.of(Contact { name: "Ada", phone: "" }, Contact { name: "Bisi", phone: "" })
-    racing = [
+    statuses = race_statuses([
       team.caterer.new_call(Server.people.invite("Bisi", "new@example.com", :server)),
       team.caterer.new_call(Server.people.admit(account_at(team.caterer, "bisi"), :server)),
       team.caterer.new_call(Server.contacts.update(team.id("Ada"), renaming)),
-    ]
-    statuses = simulate(only: [], () => tasks.map_index(3, i => racing[i].send().status()))
+    ])
     expect statuses.sorted() == [200, 400, 400]
     expect listed_names(team.caterer).count(it => it == "Bisi") == 1
   })

@@ -4,6 +4,7 @@ import server/scenarios { TestClient, anonymous, becomes_true, checkpoint, wait 
 import ./account { address_of, join_by_form, joined, mailed_code, signed_in }
 import ./main { play }
 import ./reset
+import ./timing { race }
 
 with scenarios
 
@@ -101,11 +102,10 @@ test "two caterers who remove each other at once leave one of them in charge" {
   play(() => {
     (first, (ada, _)) = (signed_in("caterer"), invited("Ada", :caterer))
     (adas, firsts) = (account_of(first, "Ada"), account_of(first, "Caterer"))
-    racing = [
+    won = race([
       first.new_call(each(Server.people.take_off(adas), Server.people.admit(adas, :server))),
       ada.new_call(Server.people.admit(firsts, :server)),
-    ]
-    won = simulate(only: [], () => tasks.map_index(2, i => racing[i].send().status() == 200))
+    ])
     expect won[0] != won[1]
     expect (if won[0] { first } else { ada }).send(Server.account.me()).is_caterer
   })

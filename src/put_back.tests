@@ -72,27 +72,6 @@ test "offers are open again with their notes, and an earlier yes no longer count
   })
 }
 
-test "a yes that was on its way at the call-off is refused once the party is back on"
-    with test_tabs {
-  play(() => {
-    team = Team(["Ada", "Bisi"])
-    _ = team.build_record("Ada", "Bisi", [:came, :came, :came])
-    wedding = team.party(plan("Wedding", 6), ["Ada"])
-    team.offer(wedding, "Bisi")
-    bisi = team.client("Bisi").open_tab("/")
-    bisi.set_network(:late_request(5s))
-    bisi.click("Accept Wedding")
-    team.call_off(wedding)
-    team.put_back(wedding)
-    bisi.set_network(:ok)
-    wait(45s)
-    expect team.holders(wedding) == ["Ada"]
-
-    bisi.click("Accept Wedding")
-    expect team.roster(wedding) == ["Bisi sent by Ada: unmarked"]
-  })
-}
-
 test "a holder has all of their other offers left after a party is put back ten times" {
   play(() => {
     (team, wedding) = wedding_for(["Ada", "Efe"])
