@@ -1,7 +1,7 @@
 // A tap that the network holds up while other people change things, and change them back.
 import calls { Seen }
 import random { Rng }
-import test_tabs { BrowserTab }
+import test_tabs { BrowserTab, css }
 import server/scenarios { move_clock, wait }
 import ./attendance
 import ./bookings
@@ -107,6 +107,39 @@ test "a late call-off of a party that's off by then does nothing" with test_tabs
     hold_up(kemi, "Call it off", () => team.call_off(wedding))
     expect team.history(wedding)[2..] == [called_off]
     expect kemi.is_visible("This party was called off.") and not kemi.is_visible(changed)
+  })
+}
+
+test "a late booking goes through if it's still allowed when it arrives" with test_tabs {
+  play(() => {
+    ((team, wedding), is_undone) = (wedding_for(["Ada", "Efe"]), each(true, false))
+    kemi = invited("Kemi", :caterer).0.open_tab("/parties/{wedding}")
+    kemi.type("Servers to book", "Dayo")
+    kemi.click(css("[role=option]"))
+    hold_up(kemi, "Book", () => {
+      team.book(wedding, ["Dayo"])
+      if is_undone { team.remove(wedding, of: "Dayo") }
+    })
+
+    expect team.holders(wedding) == ["Ada", "Dayo", "Efe"]
+    expect team.history(wedding).count(it => it == "The caterer booked Dayo.")
+      == if is_undone { 2 } else { 1 }
+    expect kemi.is_visible("Dayo already has a place at that time.") != is_undone
+  })
+}
+
+test "a yes that's held up isn't refused for changes to the party's other places" with test_tabs {
+  play(() => {
+    (team, wedding) = wedding_for(["Ada", "Efe"])
+    team.offer(wedding, "Bisi")
+    bisi = team.client("Bisi").open_tab("/")
+    hold_up(bisi, "Accept Wedding", () => {
+      team.give_to(wedding, "Dayo", of: "Efe")
+      team.book(wedding, ["Chidi"])
+    })
+
+    expect bisi.is_visible("You've accepted.") and not bisi.is_visible(changed)
+    expect team.caterer.open_tab("/").texts(css(".handover strong")) == ["Ada", "Bisi"]
   })
 }
 

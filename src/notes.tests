@@ -1,9 +1,11 @@
 // "A word for them and the caterer", which Ada writes as she offers her place at a wedding.
 import test_tabs { css }
 import server/scenarios { move_clock }
+import ./contacts { rename }
 import ./main { play }
 import ./parties { plan }
 import ./team { Team }
+import ./wedding { wedding_for }
 
 with scenarios, test_tabs
 
@@ -69,5 +71,21 @@ test "a stand-in who came instead keeps their note, and taking that back restore
     expect notes_shown(team, wedding) == [[back_gate], [], [], [back_gate]]
     team.take_back(wedding, "Chidi")
     expect notes_shown(team, wedding) == [[until_four, back_gate], [], [until_four], [back_gate]]
+  })
+}
+
+test "a note is plain text under its writer's present name, and a blank one isn't shown" {
+  play(() => {
+    ((team, wedding), note) = (wedding_for(["Ada", "Efe"]), "<b>Ask for Ṣadé</b>")
+    team.offer(wedding, "Dayo", of: "Efe", note: "   ")
+    team.pass(wedding, "Bisi", note: note)
+    rename(team.caterer, "Ada", "Ada Obi")
+    for tab in [team.caterer.open_tab("/parties/{wedding}"), team.client("Bisi").open_tab("/")] {
+      expect tab.texts(css(".handover-note")) == ["Ada Obi wrote: {note}"]
+      expect tab.count(css("q b")) == 0
+    }
+
+    dayo = team.client("Dayo").open_tab("/")
+    expect dayo.is_visible("Efe asks you to stand in.") and dayo.count(css(".handover-note")) == 0
   })
 }

@@ -146,6 +146,24 @@ test "a holder who is at another party by now is removed, and it goes back on" w
   })
 }
 
+test "removing a place while it's off is told to its holder, its sponsor and its stand-in" {
+  play(() => {
+    (team, wedding) = wedding_for(["Ada", "Efe"])
+    team.pass(wedding, "Chidi")
+    team.agree(wedding, "Bisi")
+    team.call_off(wedding)
+    ended = "ended, since the caterer changed the booking."
+    expect team.told_by(() => team.remove(wedding, of: "Chidi")) == [
+      ["The caterer no longer needs Chidi."],
+      ["The offer from Chidi to you {ended}"],
+      ["The offer from you to Bisi {ended}", "The caterer no longer needs you."],
+      [],
+      [],
+    ]
+    expect team.told_by(() => team.put_back(wedding)) == [[], [], [], [], [back_on]]
+  })
+}
+
 test "removing the place of someone who has left the list lets it go back on" {
   play(() => {
     (team, wedding) = wedding_for(["Ada", "Efe"])

@@ -9,6 +9,7 @@ import ./wedding { until_noon, wedding_for }
 with scenarios
 
 const not_free = "Bisi is no longer free, so the place is still with you."
+const no_requests = "No handover is waiting for you."
 
 fn evening() -> Plan { plan("Naming", 6, from: 17, until: 21) }
 fn morning() -> Plan { plan("Breakfast", 6, from: 8, until: 13) }
@@ -69,6 +70,57 @@ test "the holder is told again of a new clash, but not of a second at once, or a
     team.call_off(naming)
     move_clock(until_noon)
     expect team.told_by(() => team.put_back(naming))[0] == []
+  })
+}
+
+test "a move takes a blocked yes back, and a new one needs the clash to end" with test_tabs {
+  play(() => {
+    (team, wedding) = wedding_for(["Ada", "Efe"])
+    team.agree(wedding, "Bisi")
+    _ = team.party(evening(), ["Bisi"])
+    team.replan(wedding, plan("Wedding", 6, until: 19))
+    expect team.client("Ada").open_tab("/").is_visible("Offered to Bisi, who hasn't answered yet.")
+    expect team.caterer.open_tab("/").is_visible(no_requests)
+    expect team.accept(wedding, "Bisi") fails e
+      and e.message == "You already have a place at that time."
+
+    team.replan(wedding, plan("Wedding", 6, until: 17))
+    expect team.accept(wedding, "Bisi") == :awaiting_approval
+    team.approve(wedding)
+    expect team.roster(wedding) == ["Bisi sent by Ada: unmarked", "Efe: unmarked"]
+    expect team.news("Ada").count(it => it == not_free) == 1
+  })
+}
+
+test "any of the three can end a blocked handover, and the holder can then ask someone else"
+    with test_tabs {
+  play(() => {
+    (team, wedding) = wedding_for(["Ada", "Efe"])
+    team.agree(wedding, "Bisi")
+    naming = team.party(evening(), ["Bisi"])
+    (user, button) = each(
+      (team.client("Bisi"), "Back out of Wedding"),
+      (team.client("Ada"), "Withdraw the offer for Wedding"),
+      (copy team.caterer, "Refuse Bisi for Ada"),
+    )
+    user.open_tab("/").click(button)
+    expect team.place(wedding).value.offer is none
+    expect team.holders(wedding) == ["Ada", "Efe"] and team.holders(naming) == ["Bisi"]
+    expect team.caterer.open_tab("/").is_visible(no_requests)
+
+    team.pass(wedding, "Chidi")
+    expect team.roster(wedding) == ["Chidi sent by Ada: unmarked", "Efe: unmarked"]
+  })
+}
+
+test "one booking that blocks two handovers is told once to each holder" {
+  play(() => {
+    (team, wedding) = wedding_for(["Ada", "Efe"])
+    team.agree(wedding, "Bisi")
+    team.agree(wedding, "Dayo", of: "Efe")
+    (naming, booked) = (team.party(evening(), []), "The caterer booked you.")
+    expect team.told_by(() => team.book(naming, ["Bisi", "Dayo"]))
+      == [[not_free], [booked], [], [booked], [not_free.replace("Bisi", "Dayo")]]
   })
 }
 
