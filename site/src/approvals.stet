@@ -4,24 +4,22 @@ import icons { Icon }
 import ../../src/desk { Request }
 import ../../src/handovers
 import ../../src/shown { PlaceView }
+import ./handover { handover_of }
 import ./marks { turnout_text }
 import ./party_parts { Ticket }
 import ./standing { Beads }
-import ./tickets { offer_status }
 
 pub view RequestTicket(request: Request) {
   place = request.place
-  offer = place.offer else return
+  handover = handover_of(place) else return
 
   <Ticket party={place.party} class="asking">
     <div class="handover">
       <p><strong>{place.holder.name}</strong><small><Beads standing={request.standing}/></small></p>
       <span><Icon name={icons.move_right}/><span class="sr-only">"would send"</span></span>
-      <p><strong>{offer.stand_in.name}</strong><small>{turnout_text(request.turnout)}</small></p>
-      if not offer.note.is_blank() { <p class="note"><q>{offer.note}</q></p> }
-      if offer.is_blocked and offer_status(place) is some(status) {
-        <p class="note"><b>{status}</b></p>
-      }
+      <p><strong>{handover.stand_in.name}</strong><small>{turnout_text(request.turnout)}</small></p>
+      if not handover.note.is_blank() { <p class="note"><q>{handover.note}</q></p> }
+      if handover.progress is :not_free { <p class="note"><b>{handover.status()}</b></p> }
     </div>
     <ApprovalButtons place={place}/>
   </Ticket>

@@ -5,6 +5,7 @@ import widgets/dialog
 import ../../share/lagos
 import ../../src/parties { Roster, Summary }
 import ./call_in_dialog { CallInDialog }
+import ./handover { handover_of }
 import ./layout { Shell }
 import ./mark_rest { MarkRestButton }
 import ./news_list { NewsList }
@@ -21,7 +22,7 @@ view PartyScreen(id: Text) at "/parties/{id}" in Shell {
   task watch_for_start {
     restart on @party.starts
 
-    while @party.stage is :upcoming or @summary.can_be_put_back {
+    while is_before_start(@summary) {
       await sleep((@party.starts - Clock.now()).clamp(5s, 1h))
       Server.refresh()
     }
@@ -38,6 +39,11 @@ view PartyScreen(id: Text) at "/parties/{id}" in Shell {
     </div>
     <aside><NewsList title="History" news={@roster.news} names_party={false}/></aside>
   </div>
+}
+
+// Whether its reporting time is still to come, even if it's called off.
+fn is_before_start(summary: Summary) -> Bool {
+  summary.party.stage is :upcoming or summary.can_be_put_back
 }
 
 view Pay(summary: Summary) {
@@ -67,7 +73,12 @@ view Places(roster: Roster) {
     if roster.places.is_empty() { <p class="empty">"Nobody is booked."</p> }
     <ul class="list roster">
       for place in roster.places {
-        <RosterRow place={place} phones={roster.phones} can_be_put_back={summary.can_be_put_back}/>
+        <RosterRow
+          place={place}
+          handover={handover_of(place, summary: summary)}
+          phones={roster.phones}
+          can_remove={is_before_start(summary)}
+        />
       }
     </ul>
   </section>

@@ -7,14 +7,19 @@ import widgets/menus { Menu, MenuItem }
 import ../../src/bookings
 import ../../src/shown { Named, PlaceView }
 import ./approvals { ApprovalButtons }
-import ./tickets { offer_status }
+import ./handover { Handover }
 import ./late_buttons { CameInsteadButton, TakeBackButton }
 import ./marks { MarkBadge, MarkButtons }
 import ./party_parts { HandoverNote }
 import ./phone_link { PhoneLink }
 import ./picker { ServerPicker }
 
-pub view RosterRow(place: PlaceView, phones: Map<Text, Text>, can_be_put_back: Bool) {
+pub view RosterRow(
+  place: PlaceView,
+  handover: Handover?,
+  phones: Map<Text, Text>,
+  can_remove: Bool,
+) {
   <li>
     <Avatar name={place.holder.name}/>
     <div class="who">
@@ -28,11 +33,10 @@ pub view RosterRow(place: PlaceView, phones: Map<Text, Text>, can_be_put_back: B
         <HandoverNote writer={sponsor} note={place.sponsors_note}/>
       </p>
     }
-    if place.offer is some(offer)
-        and offer_status(place, can_be_put_back: can_be_put_back) is some(status) {
+    if handover is some(pending) {
       <p class="tie">
-        <span>{status}</span><Number person={offer.stand_in} phones={phones}/>
-        <HandoverNote writer={place.holder} note={offer.note}/>
+        <span>{pending.status()}</span><Number person={pending.stand_in} phones={phones}/>
+        <HandoverNote writer={place.holder} note={pending.note}/>
       </p>
     }
     if place.party.stage is :upcoming { <ApprovalButtons place={place}/> }
@@ -42,7 +46,7 @@ pub view RosterRow(place: PlaceView, phones: Map<Text, Text>, can_be_put_back: B
       <MarkButtons place={place}/>
       <CameInsteadButton place={place}/>
     }
-    <PlaceMenu place={place} can_be_put_back={can_be_put_back}/>
+    <PlaceMenu place={place} can_remove={can_remove}/>
   </li>
 }
 
@@ -52,7 +56,7 @@ view Number(person: Named, phones: Map<Text, Text>) {
   <PhoneLink name={person.name} phone={phone}/>
 }
 
-view PlaceMenu(place: PlaceView, can_be_put_back: Bool) {
+view PlaceMenu(place: PlaceView, can_remove: Bool) {
   live decision = calls.deciding_on(place)
   var is_giving = false
 
@@ -66,7 +70,7 @@ view PlaceMenu(place: PlaceView, can_be_put_back: Bool) {
     }
   }
 
-  if place.party.stage is :upcoming or can_be_put_back {
+  if can_remove {
     <Menu aria-label="More for {place.holder.name}" class="ghost icon">
       view label() { <Icon name={icons.ellipsis}/> }
       if place.party.stage is :upcoming {

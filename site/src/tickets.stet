@@ -3,6 +3,7 @@ import calls
 import widgets/toasts
 import ../../src/handovers
 import ../../src/shown { PlaceView }
+import ./handover { handover_of }
 import ./offer_dialog { OfferDialog }
 import ./party_parts { Ticket }
 
@@ -16,7 +17,7 @@ pub view HeldTicket(place: PlaceView, is_trusted: Bool) {
         <strong>"The caterer has marked you: {mark.label}"</strong>
       } else {
         <strong>"You're responsible for this place."</strong>
-        if offer_status(place) is some(status) { <small>{status}</small> }
+        if handover_of(place) is some(handover) { <small>{handover.status()}</small> }
       }
     </p>
     if place.party.stage is :upcoming {
@@ -39,70 +40,59 @@ pub view HeldTicket(place: PlaceView, is_trusted: Bool) {
   }
 }
 
-// How far a pending handover has got, for its holder or the caterer. Only a roster shows this for a
-// party that's off.
-pub fn offer_status(place: PlaceView, can_be_put_back: Bool = false) -> Text? {
-  offer = try place.offer
-  name = offer.stand_in.name
-  match place.party.stage {
-    :upcoming if offer.is_blocked => "{name} is no longer free, so the handover can't be approved."
-    :upcoming if offer.is_accepted => "{name} has accepted, and it's waiting for approval."
-    :upcoming => "Offered to {name}, who hasn't answered yet."
-    :called_off if can_be_put_back => "The handover to {name} is on hold while the party is off."
-    :called_off | :begun => "The handover to {name} wasn't finished in time."
-  }
-}
-
 pub view OfferedTicket(place: PlaceView) {
   live decision = calls.deciding_on(place)
   live holder = place.holder.name
 
-  offer = place.offer else return
+  handover = handover_of(place) else return
 
   <Ticket
     party={place.party}
     writer={place.holder}
-    note={offer.note}
-    class.asking={not offer.is_accepted}
+    note={handover.note}
+    class.asking={place.offer?.is_accepted == false}
   >
-    if place.party.stage is :begun {
-      <p>
+    match handover.progress {
+      :unanswered => {
+        <p><strong>"{@holder} asks you to stand in."</strong></p>
+        <button
+          aria-label="Decline {place.party.title}"
+          on.click={await Server.handovers.decline(@decision.seen)}
+        >
+          "Decline"
+        </button>
+        <button
+          class="primary"
+          aria-label="Accept {place.party.title}"
+          on.click={announce(await Server.handovers.accept(@decision.seen))}
+        >
+          "Accept"
+        </button>
+      }
+      :waiting | :not_free => {
+        <p>
+          if handover.progress is :not_free {
+            <strong>"You're no longer free at that time."</strong>
+            <small>
+              "{@holder} is still responsible. Your yes stays, in case you're free again."
+            </small>
+          } else {
+            <strong>"You've accepted."</strong>
+            <small>"{@holder} is responsible until the caterer approves."</small>
+          }
+        </p>
+        <button
+          aria-label="Back out of {place.party.title}"
+          on.click={await Server.handovers.decline(@decision.seen)}
+        >
+          "Back out"
+        </button>
+      }
+      :lapsed => <p>
         <strong>"{@holder} is responsible for this place."</strong>
         <small>"The handover wasn't finished in time, so you needn't come."</small>
       </p>
-    } else if offer.is_accepted {
-      <p>
-        if offer.is_blocked {
-          <strong>"You're no longer free at that time."</strong>
-          <small>
-            "{@holder} is still responsible. Your yes stays, in case you're free again."
-          </small>
-        } else {
-          <strong>"You've accepted."</strong>
-          <small>"{@holder} is responsible until the caterer approves."</small>
-        }
-      </p>
-      <button
-        aria-label="Back out of {place.party.title}"
-        on.click={await Server.handovers.decline(@decision.seen)}
-      >
-        "Back out"
-      </button>
-    } else {
-      <p><strong>"{@holder} asks you to stand in."</strong></p>
-      <button
-        aria-label="Decline {place.party.title}"
-        on.click={await Server.handovers.decline(@decision.seen)}
-      >
-        "Decline"
-      </button>
-      <button
-        class="primary"
-        aria-label="Accept {place.party.title}"
-        on.click={announce(await Server.handovers.accept(@decision.seen))}
-      >
-        "Accept"
-      </button>
+      :on_hold => {}  // The ticket itself says that the party is off.
     }
   </Ticket>
 }
