@@ -16,18 +16,24 @@ pub fn any_party(db: State, _: Staff, id: Str) -> Party {
   db.parties.get(id) else fail calls.not_found("There's no such party.")
 }
 
-// A mark shows that a party has begun, even if the clock has since been set back.
-pub fn check_upcoming(db: State, party_id: Str, now: Moment) {
-  match db.party(party_id).stage(now) {
-    :upcoming if db.places.count_by(it => it.marked, party_id) == 0 => {}
-    :upcoming | :begun => fail calls.invalid("It's too late for that, since the party has begun.")
-    :called_off => fail calls.invalid("That party has been called off.")
-  }
+// Whether its reporting time is still to come, even if it's called off. A mark shows that a party
+// has begun, even if the clock has since been set back.
+pub fn is_before_start(db: State, party_id: Str, now: Moment) -> Bool {
+  now < db.party(party_id).starts and not db.has_marks(party_id)
 }
 
-// This is for a party that's called off, whose stage doesn't say what time it is.
-pub fn is_before_start(db: State, party_id: Str, now: Moment) -> Bool {
-  now < db.party(party_id).starts and db.places.count_by(it => it.marked, party_id) == 0
+fn check_before_start(db: State, party_id: Str, now: Moment) {
+  if is_before_start(db, party_id, now) { return }
+  if db.party(party_id).is_called_off {
+    fail calls.invalid("It's too late for that, since the party's reporting time has passed.")
+  }
+
+  fail calls.invalid("It's too late for that, since the party has begun.")
+}
+
+pub fn check_upcoming(db: State, party_id: Str, now: Moment) {
+  if db.party(party_id).is_called_off { fail calls.invalid("That party has been called off.") }
+  check_before_start(db, party_id, now)
 }
 
 pub fn check_begun(db: State, party_id: Str, now: Moment) {
@@ -138,6 +144,15 @@ fn shown_to(tie: Tie, take place: PlaceView) -> PlaceView {
   }
 }
 
+// A stand-in's guess at what `shown_to` hides from them mustn't change the answer, so that isn't
+// compared. The mark and the late step can be, since an offer is only answered at a party that has
+// neither. A list also has lapsed offers, whose places may be marked.
+fn check_unchanged_for_stand_in(db: State, seen: Seen<PlaceView>, now: Moment) {
+  PlaceView { sponsor, sponsors_note, revision, .. } = seen.value
+  current = place_view(db, seen.value.id, now)
+  seen.check_unchanged(PlaceView { ..current, sponsor, sponsors_note, revision })
+}
+
 pub fn own_news(db: State, user: User, count: Int) -> List<News> {
   newest = db.events.all_with_key(it => it.told, user.id).reversed().limit(count)
   newest.map(row => News(db, row.key(), row.value(), user.id))
@@ -166,7 +181,8 @@ pub fn news_for(db: State, reader: Member, event_id: Str) -> News? {
 
 pub fn own_place(db: State, tx: Tx, seen: Seen<PlaceView>) -> Place {
   if db.places.get(seen.value.id) is some(saved) and saved.holder_id == tx.user_id {
-    check_open(db, saved, seen, tx.now)
+    check_upcoming(db, saved.party_id, tx.now)
+    check_unchanged(db, seen, tx.now)
     return saved
   }
 
@@ -176,41 +192,32 @@ pub fn own_place(db: State, tx: Tx, seen: Seen<PlaceView>) -> Place {
 pub fn offered_place(db: State, tx: Tx, seen: Seen<PlaceView>) -> Place {
   if db.places.get(seen.value.id) is some(saved) and saved.offer?.stand_in_id == tx.user_id {
     check_upcoming(db, saved.party_id, tx.now)
-
-    // A stand-in isn't sent these fields, so a guess at them mustn't change the answer.
-    current = place_view(db, seen.value.id, tx.now)
-    PlaceView { sponsor, sponsors_note, revision, .. } = seen.value
-    seen.check_unchanged(PlaceView { ..current, sponsor, sponsors_note, revision })
+    check_unchanged_for_stand_in(db, seen, tx.now)
     return saved
   }
 
   fail calls.not_found("That place isn't on offer to you. The offer may have been withdrawn.")
 }
 
-pub fn place_to_arrange(db: State, _: Staff, seen: Seen<PlaceView>, now: Moment) -> Place {
-  saved = db.places.get(seen.value.id) else fail calls.not_found("That place has been removed.")
-  check_open(db, saved, seen, now)
+pub fn place_to_arrange(db: State, staff: Staff, seen: Seen<PlaceView>, now: Moment) -> Place {
+  saved = any_place(db, staff, seen.value.id)
+  check_upcoming(db, saved.party_id, now)
+  check_unchanged(db, seen, now)
   saved
 }
 
 // A party that's called off can still lose a place, so that one server can't keep it off.
 pub fn place_to_remove(db: State, staff: Staff, seen: Seen<PlaceView>, now: Moment) -> Place {
-  if db.places.get(seen.value.id) is some(saved) and db.party(saved.party_id).is_called_off {
-    if not is_before_start(db, saved.party_id, now) {
-      fail calls.invalid("It's too late for that, since the party's reporting time has passed.")
-    }
-
-    seen.check_unchanged(place_view(db, seen.value.id, now))
-    return saved
-  }
-
-  place_to_arrange(db, staff, seen, now)
+  saved = any_place(db, staff, seen.value.id)
+  check_before_start(db, saved.party_id, now)
+  check_unchanged(db, seen, now)
+  saved
 }
 
-pub fn place_on_the_day(db: State, _: Staff, seen: Seen<PlaceView>, now: Moment) -> Place {
-  saved = db.places.get(seen.value.id) else fail calls.not_found("That place has been removed.")
+pub fn place_on_the_day(db: State, staff: Staff, seen: Seen<PlaceView>, now: Moment) -> Place {
+  saved = any_place(db, staff, seen.value.id)
   check_begun(db, saved.party_id, now)
-  seen.check_unchanged(place_view(db, seen.value.id, now))
+  check_unchanged(db, seen, now)
   saved
 }
 
@@ -219,7 +226,10 @@ pub fn place_at(db: State, _: Staff, party_id: Str, id: Str) -> Place {
   fail calls.not_found("That party has no such place.")
 }
 
-fn check_open(db: State, saved: Place, seen: Seen<PlaceView>, now: Moment) {
-  check_upcoming(db, saved.party_id, now)
+fn any_place(db: State, _: Staff, id: Str) -> Place {
+  db.places.get(id) else fail calls.not_found("That place has been removed.")
+}
+
+fn check_unchanged(db: State, seen: Seen<PlaceView>, now: Moment) {
   seen.check_unchanged(place_view(db, seen.value.id, now))
 }

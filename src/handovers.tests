@@ -7,6 +7,7 @@ import ./news_mail { mail_to }
 import ./parties { plan }
 import ./team { Team }
 import ./places
+import ./wedding { wedding_for }
 
 with scenarios
 
@@ -167,6 +168,28 @@ test "nobody can take a step that's someone else's, even with a forged view of t
         .send(Server.handovers.offer(Seen.of(forged), team.id("Bisi"), "")) fails e
       and e.kind is :not_found
     expect anonymous().send(Server.handovers.accept(seen)) fails e and e.kind is :signed_out
+  })
+}
+
+test "a stand-in's guess at what they aren't sent doesn't change the answer to their yes" {
+  play(() => {
+    (team, wedding) = wedding_for(["Ada"])
+    team.pass(wedding, "Chidi", note: "Back gate")
+    team.offer(wedding, "Bisi")
+    bisi = team.client("Bisi")
+    [sent] = bisi.send(Server.places.mine()).offered else never
+
+    // No place has a mark before its party, so this refusal gives nothing away.
+    expect bisi.send(Server.handovers.accept(Seen.of(PlaceView { ..sent, mark: :came }))) fails e
+      and e.code == "changed_elsewhere"
+
+    guess = each(
+      team.place(wedding).value,
+      PlaceView { ..sent, sponsor: sent.holder },
+      PlaceView { ..sent, sponsors_note: "Side gate" },
+      PlaceView { ..sent, revision: 99 },
+    )
+    expect bisi.send(Server.handovers.accept(Seen.of(guess))) == :awaiting_approval
   })
 }
 

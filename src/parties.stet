@@ -151,7 +151,7 @@ export mutation call_off(staff: Staff, edit db: State, edit tx: Tx, seen: Seen<P
   saved = access.any_party(db, staff, id)
   if saved.is_called_off { return }
   seen.check_unchanged(party_view(db, id, tx.now))
-  if db.places.count_by(it => it.marked, id) > 0 {
+  if db.has_marks(id) {
     fail calls.invalid("Someone has been marked for this party, so it can't be called off.")
   }
 

@@ -254,3 +254,8 @@ pub fn State.is_listed(self, person_id: Str) -> Bool {
 pub fn State.party(self, id: Str) -> Party {
   @parties.get(id) else panic("no party is ever removed")
 }
+
+// The rules count marks for themselves, so that one slip can't change both.
+pub fn State.has_marks(self, party_id: Str) -> Bool {
+  @places.count_by(it => it.marked, party_id) > 0
+}
