@@ -46,8 +46,10 @@ pub data Event { party_id: Text, at: Moment, what: Happening, told: List<Text> }
 pub data EventIndexes {
   party: store.Index<Text>,
   told: store.Index<Text>,
-  about_party: store.Index<Text>,            // its edits, moves, call-offs and puttings back
-  about_place: store.Index<(Text, Text)>,    // its handovers and marks, by party and holder
+
+  // revisions.stet counts these three.
+  about_party: store.Index<Text>,
+  about_place: store.Index<(Text, Text)>,    // by party and holder
   offered: store.Index<(Text, Text, Text)>,  // by party, holder and stand-in
 }
 

@@ -13,6 +13,7 @@ import ./attendance { Turnout }
 import ./handovers
 import ./names
 import ./person { Listing, Name, name_key, Person }
+import ./revisions
 import ./roles { Role }
 import ./schedule
 import ./sponsors { Standing }
@@ -37,8 +38,9 @@ fn Account.new(db: State, member: Member) -> Account {
     member.invited,
   )
 
-  Person { name, revision, .. } = db.people.get(member.id) else panic("every account has a person")
-  Account { id: member.id, name, email: member.name, status, revision }
+  saved = db.people.get(member.id) else panic("every account has a person")
+  revision = revisions.of_account(saved)
+  Account { id: member.id, name: saved.name, email: member.name, status, revision }
 }
 
 table status_of(is_disabled: Bool, is_caterer: Bool, is_listed: Bool, is_invited: Bool) -> Status {

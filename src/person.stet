@@ -17,6 +17,5 @@ pub type Phone = Text
 // Only someone who is `listed` can hold a place. Caterers and those who have left are `unlisted`.
 pub type Listing = waiting | listed | unlisted
 
-// `revision` goes up whenever they're given a role or taken off, so that a caterer's tap from
-// before that is refused even if it has been undone.
+// See `revisions.of_account` for what `revision` counts.
 pub data Person { name: Name, listing: Listing, revision: Int = 0 }

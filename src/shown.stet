@@ -1,11 +1,9 @@
-// What the page is sent about a saved row. access.stet decides who is sent which.
-//
-// A mutation is passed a view back, and refuses if any of it has changed. A tap may arrive after a
-// change has been undone, so each view also has a `revision`, which is a count that never goes
-// back.
+// What the page is sent about a saved row. access.stet decides who is sent which, and
+// revisions.stet says what each `revision` counts.
 import ./blocked
 import ./party { Stage }
 import ./place { Mark }
+import ./revisions
 import ./state { State }
 
 pub data PartyView {
@@ -23,7 +21,7 @@ pub data PartyView {
 pub fn party_view(db: State, id: Str, now: Moment) -> PartyView {
   saved = db.party(id)
   party.Party { title, venue, starts, ends, pay, note, .. } = saved
-  revision = db.events.count_by(it => it.about_party, id)
+  revision = revisions.of_party(db, id)
   PartyView { id, title, venue, starts, ends, pay, note, stage: saved.stage(now), revision }
 }
 
@@ -71,10 +69,7 @@ pub fn place_view(db: State, id: Str, now: Moment) -> PlaceView {
       note: it.note,
       is_accepted: it.is_accepted,
       is_blocked: blocked.is_blocked(db, id, now),
-      revision: db.events.count_by(
-        line => line.offered,
-        (saved.party_id, saved.holder_id, it.stand_in_id),
-      ),
+      revision: revisions.of_offer(db, saved, it),
     }),
     mark: saved.mark,
     late_step: match saved.late_step {
@@ -82,6 +77,6 @@ pub fn place_view(db: State, id: Str, now: Moment) -> PlaceView {
       some(:called_in) => :called_in
       none => none
     },
-    revision: db.events.count_by(line => line.about_place, (saved.party_id, saved.holder_id)),
+    revision: revisions.of_place(db, saved),
   }
 }
