@@ -4,8 +4,8 @@ import calls { Seen }
 import server/backend { Staff, Tx, User }
 import server/members { Member }
 import server/private_rows
+import ./news { News }
 import ./person { Phone }
-import ./history { News }
 import ./party { Party }
 import ./place { Place }
 import ./roles

@@ -29,7 +29,7 @@ export mutation set_mark(
     none => :unmarked
   }
 
-  history.note_holder(edit db, edit tx, saved, step)
+  history.record_holder(edit db, edit tx, saved, step)
 }
 
 // Marks the places that the caterer was asked about as Came, and returns how many that was. It
@@ -59,7 +59,7 @@ export mutation mark_rest(
     saved = access.place_at(db, staff, party_id, id)
     if saved.mark is not none or saved.offer?.is_accepted == true { continue }
     db.places.put(id, Place { ..saved, mark: :came })
-    history.note_holder(edit db, edit tx, saved, :came)
+    history.record_holder(edit db, edit tx, saved, :came)
     marked += 1
   }
 

@@ -30,7 +30,9 @@ pub fn by_change(before: State, after: State, now: Moment) -> List<Place> {
     .filter_map(id => after.places.get(id))
 }
 
-// Whoever has been given a place by this change, or has one at a party that it changed.
+// Whoever has been given a place by this change, or has one at a party that it changed. Only
+// they can have become busy. `all_changes` is used as a loop, by always answering true, since it
+// walks just this change's rows. Comparing whole tables would slow every change.
 fn rescheduled(before: State, after: State) -> List<Text> {
   var people = Set<Text>()
   _ = after.places.all_changes(before.places, (_, was, now_is) => {

@@ -31,7 +31,7 @@ export mutation book(
     schedule.check_free(db, holder_id, party_id)
     booked = Place { party_id, holder_id }
     db.places.insert(tx.new_id(), booked)
-    history.note_holder(edit db, edit tx, booked, :booked)
+    history.record_holder(edit db, edit tx, booked, :booked)
   }
 }
 
@@ -56,19 +56,19 @@ export mutation give_to(
 
   schedule.check_free(db, holder_id, party_id)
   db.places.put(seen.value.id, Place { party_id, holder_id })
-  note_ended_offer(edit db, edit tx, saved)
-  history.note_handover(edit db, edit tx, saved, :rebooked, holder_id)
+  record_ended_offer(edit db, edit tx, saved)
+  history.record_new_holder(edit db, edit tx, saved, :rebooked, holder_id)
 }
 
 // For a party that needs fewer servers than were booked, or that can't go back on with this one.
 export mutation remove(staff: Staff, edit db: State, edit tx: Tx, seen: Seen<PlaceView>) {
   saved = access.place_to_remove(db, staff, seen, tx.now)
   db.places.remove(seen.value.id)
-  note_ended_offer(edit db, edit tx, saved)
-  history.note_holder(edit db, edit tx, saved, :removed)
+  record_ended_offer(edit db, edit tx, saved)
+  history.record_holder(edit db, edit tx, saved, :removed)
 }
 
-fn note_ended_offer(edit db: State, edit tx: Tx, saved: Place) {
+fn record_ended_offer(edit db: State, edit tx: Tx, saved: Place) {
   offer = saved.offer else return
-  history.note_handover(edit db, edit tx, saved, :overtaken, offer.stand_in_id)
+  history.record_handover(edit db, edit tx, saved, :overtaken, offer.stand_in_id)
 }

@@ -36,7 +36,7 @@ export mutation offer(
   }
 
   db.places.put(seen.value.id, Place { ..saved, offer: Offer { stand_in_id, note } })
-  history.note_handover(edit db, edit tx, saved, :offered, stand_in_id)
+  history.record_handover(edit db, edit tx, saved, :offered, stand_in_id)
 }
 
 export mutation withdraw(edit db: State, edit tx: Tx, seen: Seen<PlaceView>) {
@@ -68,11 +68,11 @@ export mutation accept(edit db: State, edit tx: Tx, seen: Seen<PlaceView>) -> Ac
   schedule.check_may_accept(db, tx.user_id, saved.party_id, tx.now)
   if sponsors.is_trusted(db, saved.holder_id) {
     db.places.put(seen.value.id, saved.passed_on(pending))
-    history.note_handover(edit db, edit tx, saved, :handed_over, pending.stand_in_id)
+    history.record_new_holder(edit db, edit tx, saved, :handed_over, pending.stand_in_id)
     :handed_over
   } else {
     db.places.put(seen.value.id, Place { ..saved, offer: Offer { ..pending, is_accepted: true } })
-    history.note_handover(edit db, edit tx, saved, :accepted, pending.stand_in_id)
+    history.record_handover(edit db, edit tx, saved, :accepted, pending.stand_in_id)
     :awaiting_approval
   }
 }
@@ -96,7 +96,7 @@ export mutation approve(staff: Staff, edit db: State, edit tx: Tx, seen: Seen<Pl
   // They may have been booked elsewhere since they accepted.
   schedule.check_free(db, stand_in_id, saved.party_id)
   db.places.put(seen.value.id, saved.passed_on(pending))
-  history.note_handover(edit db, edit tx, saved, :approved, stand_in_id)
+  history.record_new_holder(edit db, edit tx, saved, :approved, stand_in_id)
 }
 
 export mutation refuse(staff: Staff, edit db: State, edit tx: Tx, seen: Seen<PlaceView>) {
@@ -158,7 +158,7 @@ pub fn ask_again(edit db: State, edit tx: Tx, party_id: Str) {
     saved = db.places.get(id) else continue
     if saved.offer is some(offer) and offer.is_accepted {
       db.places.put(id, saved.unanswered())
-      history.note_handover(edit db, edit tx, saved, :asked_again, offer.stand_in_id)
+      history.record_handover(edit db, edit tx, saved, :asked_again, offer.stand_in_id)
     }
   }
 }
@@ -191,7 +191,7 @@ pub fn reopen_offers(edit db: State, edit tx: Tx, party_id: Str) {
       end_offer(edit db, edit tx, id, saved, :stand_in_left)
     } else if pending.is_accepted {
       db.places.put(id, saved.unanswered())
-      history.note_handover(edit db, edit tx, saved, :reopened, pending.stand_in_id)
+      history.record_handover(edit db, edit tx, saved, :reopened, pending.stand_in_id)
     }
   }
 }
@@ -201,6 +201,6 @@ fn pending_offer(saved: Place) -> Offer {
 }
 
 fn end_offer(edit db: State, edit tx: Tx, id: Str, saved: Place, step: HandoverStep) {
-  history.note_handover(edit db, edit tx, saved, step, pending_offer(saved).stand_in_id)
+  history.record_handover(edit db, edit tx, saved, step, pending_offer(saved).stand_in_id)
   db.places.put(id, Place { ..saved, offer: none })
 }

@@ -27,7 +27,7 @@ export mutation came_instead(staff: Staff, edit db: State, edit tx: Tx, seen: Se
 
   schedule.check_free(db, lapsed.stand_in_id, saved.party_id)
   db.places.put(seen.value.id, saved.filled_by(lapsed))
-  history.note_handover(edit db, edit tx, saved, :came_instead, lapsed.stand_in_id)
+  history.record_new_holder(edit db, edit tx, saved, :came_instead, lapsed.stand_in_id)
 }
 
 // Someone who is free to be called in. Servers are sent candidates too, so the number is kept
@@ -62,7 +62,7 @@ export mutation call_in(
   schedule.check_free(db, holder_id, party_id)
   added = Place { party_id, holder_id, mark: :came, late_step: :called_in }
   db.places.insert(tx.new_id(), added)
-  history.note_holder(edit db, edit tx, added, :called_in)
+  history.record_holder(edit db, edit tx, added, :called_in)
 }
 
 export mutation take_back(staff: Staff, edit db: State, edit tx: Tx, seen: Seen<PlaceView>) {
@@ -77,10 +77,10 @@ export mutation take_back(staff: Staff, edit db: State, edit tx: Tx, seen: Seen<
   if saved.taken_back() is some(restored) {
     check_may_return(db, restored)
     db.places.put(seen.value.id, restored)
-    history.note_return(edit db, edit tx, saved, restored)
+    history.record_return(edit db, edit tx, saved, restored)
   } else {
     db.places.remove(seen.value.id)
-    history.note_holder(edit db, edit tx, saved, :call_in_taken_back)
+    history.record_holder(edit db, edit tx, saved, :call_in_taken_back)
   }
 }
 

@@ -13,7 +13,7 @@ import server/http
 import server/private_rows
 import server/saved_state
 import ./access
-import ./history
+import ./news
 import ./people
 import ./privacy
 import ./routes
@@ -23,7 +23,7 @@ import ./state { database }
 claim never uses private_rows.read_as except [access.phone_of]
 
 // Only access.stet puts the history into words, whether for the page or for a mail.
-claim never uses history.News.new except [access.own_news, access.party_news, access.news_for]
+claim never uses news.News.new except [access.own_news, access.party_news, access.news_for]
 
 fn main() {
   system.private_file_modes()  // so that this machine's other users can't read what it saves

@@ -8,8 +8,8 @@ import server/mail
 import ../share/lagos
 import ./access
 import ./event { Event }
-import ./history { News }
 import ./mail_settings
+import ./news { News }
 import ./roles
 import ./state { database, State }
 

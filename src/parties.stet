@@ -6,7 +6,8 @@ import server/backend { Now, Staff, Tx }
 import ../share/lagos
 import ./access
 import ./handovers
-import ./history { News }
+import ./history
+import ./news { News }
 import ./party { Naira, Note, Party, Title, Venue }
 import ./schedule
 import ./shown { party_view, PartyView, place_view, PlaceView }
@@ -137,10 +138,10 @@ export mutation update(
   }
 
   if changed.is_moved_from(saved) {
-    history.note_move(edit db, edit tx, id, saved, changed)
+    history.record_move(edit db, edit tx, id, saved, changed)
     handovers.ask_again(edit db, edit tx, id)
   } else if changed != saved {
-    history.note_party(edit db, edit tx, id, :changed)
+    history.record_party(edit db, edit tx, id, :changed)
   }
 
   Plan(changed)
@@ -156,7 +157,7 @@ export mutation call_off(staff: Staff, edit db: State, edit tx: Tx, seen: Seen<P
   }
 
   db.parties.put(id, Party { ..saved, is_called_off: true })
-  history.note_party(edit db, edit tx, id, :called_off)
+  history.record_party(edit db, edit tx, id, :called_off)
 }
 
 export mutation put_back(staff: Staff, edit db: State, edit tx: Tx, seen: Seen<PartyView>) {
@@ -180,7 +181,7 @@ export mutation put_back(staff: Staff, edit db: State, edit tx: Tx, seen: Seen<P
   seen.check_unchanged(party_view(db, id, tx.now))
   db.parties.put(id, Party { ..saved, is_called_off: false })
   check_holders(db, id)
-  history.note_put_back(edit db, edit tx, id)
+  history.record_put_back(edit db, edit tx, id)
   handovers.reopen_offers(edit db, edit tx, id)
 }
 

@@ -2,7 +2,7 @@
 import server/backend { Now, User }
 import ./access
 import ./attendance { Turnout }
-import ./history { News }
+import ./news { News }
 import ./schedule
 import ./shown { Named, PlaceView }
 import ./sponsors { Standing }

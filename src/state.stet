@@ -48,7 +48,7 @@ pub State is saved_state.Stored {
   // Many kinds of step can give a stand-in another place, so every change is looked at for that.
   fn add_to_change(before: State, edit after: State, edit tx: saved_state.Tx) {
     places = blocked.by_change(before, after, tx.now)
-    history.note_blocked(edit after, edit tx, places)
+    history.record_blocked(edit after, edit tx, places)
   }
 
   // This runs after every change, whichever mutation made it. If a rule is broken, nothing is

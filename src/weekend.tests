@@ -7,9 +7,9 @@ import ./account { signed_in }
 import ./attendance { Turnout }
 import ./bookings
 import ./handovers
-import ./history { News }
 import ./late_steps
 import ./main { play }
+import ./news { News }
 import ./parties { Plan, plan, seen_party }
 import ./party { Naira }
 import ./people { account_of }

@@ -1,6 +1,6 @@
 // What has happened lately, with the newest first.
 import widgets/relative_time { RelativeTime }
-import ../../src/history { News }
+import ../../src/news { News }
 
 pub view NewsList(title: Str, news: List<News>, names_party: Bool) {
   if news.is_empty() { return }
