@@ -45,7 +45,7 @@ export mutation withdraw(edit db: State, edit tx: Tx, seen: Seen<PlaceView>) {
 }
 
 // The place is now its stand-in's, and its sponsor is whoever held it.
-spec fn is_passed_on(before: State, after: State, id: Str) -> Bool {
+spec fn is_taken_over(before: State, after: State, id: Str) -> Bool {
   before.places.row(id) is some(was)
     and after.places.row(id) is some(place)
     and was.offer?.stand_in_id == place.holder_id
@@ -59,7 +59,7 @@ export mutation accept(edit db: State, edit tx: Tx, seen: Seen<PlaceView>) -> Ac
   claim if succeeds and (old db).places.row(seen.value.id) is some(was) {
     is_direct =
       was.offer?.is_accepted == false and trust.is_earned(sponsors.record_of(old db, was.holder_id))
-    (result == :handed_over) == is_direct and is_passed_on(old db, db, seen.value.id) == is_direct
+    (result == :handed_over) == is_direct and is_taken_over(old db, db, seen.value.id) == is_direct
   }
 
   saved = access.offered_place(db, tx, seen)
@@ -67,7 +67,7 @@ export mutation accept(edit db: State, edit tx: Tx, seen: Seen<PlaceView>) -> Ac
   if pending.is_accepted { return :awaiting_approval }
   schedule.check_may_accept(db, tx.user_id, saved.party_id, tx.now)
   if sponsors.is_trusted(db, saved.holder_id) {
-    db.places.put(seen.value.id, saved.passed_on(pending))
+    db.places.put(seen.value.id, saved.taken_over(pending))
     history.record_new_holder(edit db, edit tx, saved, :handed_over, pending.stand_in_id)
     :handed_over
   } else {
@@ -84,7 +84,7 @@ export mutation decline(edit db: State, edit tx: Tx, seen: Seen<PlaceView>) {
 }
 
 export mutation approve(staff: Staff, edit db: State, edit tx: Tx, seen: Seen<PlaceView>) {
-  claim if succeeds { is_passed_on(old db, db, seen.value.id) }
+  claim if succeeds { is_taken_over(old db, db, seen.value.id) }
 
   saved = access.place_to_arrange(db, staff, seen, tx.now)
   pending = pending_offer(saved)
@@ -95,7 +95,7 @@ export mutation approve(staff: Staff, edit db: State, edit tx: Tx, seen: Seen<Pl
 
   // They may have been booked elsewhere since they accepted.
   schedule.check_free(db, stand_in_id, saved.party_id)
-  db.places.put(seen.value.id, saved.passed_on(pending))
+  db.places.put(seen.value.id, saved.taken_over(pending))
   history.record_new_holder(edit db, edit tx, saved, :approved, stand_in_id)
 }
 

@@ -30,20 +30,23 @@ pub data Place {
   mark: Mark? = none,
   late_step: LateStep? = none,
 
-  // The note of the last handover that was finished in time. Coming instead leaves this for taking
-  // back, so read it with `sponsors_note`.
-  handover_note: Note = "",
+  // The note of the last handover that was finished before the party began. A stand-in who came
+  // instead has theirs in `late_step`, so use `sponsors_note` to get the holder's.
+  timely_note: Note = "",
 }
   where offer?.stand_in_id != holder_id
     and (late_step is none or (mark == :came and offer is none and sponsor_id != holder_id))
     and (late_step is none or (sponsor_id is none) == (late_step == :called_in))
 
+pub Place is store.Row { timely_note as "handover_note" }
+
 // What its sponsor wrote for its holder.
 pub fn Place.sponsors_note(self) -> Note {
-  if @late_step is some(:came_instead(_, note)) { note } else { @handover_note }
+  if @late_step is some(:came_instead(_, note)) { note } else { @timely_note }
 }
 
-pub fn Place.passed_on(self, taken: Offer) -> Place {
+// The same place, once its handover has been finished in time.
+pub fn Place.taken_over(self, taken: Offer) -> Place {
   claim result.holder_id == taken.stand_in_id and result.sponsor_id == @holder_id
 
   Place {
@@ -51,17 +54,19 @@ pub fn Place.passed_on(self, taken: Offer) -> Place {
     holder_id: taken.stand_in_id,
     sponsor_id: @holder_id,
     offer: none,
-    handover_note: taken.note,
+    timely_note: taken.note,
   }
 }
 
 // The same place, once the stand-in of its lapsed handover has come instead.
 pub fn Place.filled_by(self, lapsed: Offer) -> Place {
   Place {
-    ..@passed_on(lapsed),
+    ..self,
+    holder_id: lapsed.stand_in_id,
+    sponsor_id: @holder_id,
+    offer: none,
     mark: :came,
     late_step: :came_instead(@sponsor_id, lapsed.note),
-    handover_note: @handover_note,
   }
 }
 

@@ -344,7 +344,7 @@ fn is_late_step(from: Place?, to: Place?) -> Bool {
     and later.party_id == earlier.party_id
     and later.holder_id == lapsed.stand_in_id
     and later.sponsor_id == earlier.holder_id
-    and later.handover_note == earlier.handover_note
+    and later.timely_note == earlier.timely_note
     and later.late_step == :came_instead(earlier.sponsor_id, lapsed.note)
 }
 

@@ -440,7 +440,7 @@ test "coming instead takes a yes and no mark, and keeps what it replaced" {
     (lapsed, Place { ..filled, holder_id: "chidi" }),
     (lapsed, Place { ..filled, sponsor_id: "chidi" }),
     (lapsed, Place { ..filled, late_step: none }),
-    (Place { ..lapsed, handover_note: "From Chidi" }, filled),
+    (Place { ..lapsed, timely_note: "From Chidi" }, filled),
     (lapsed, Place { ..filled, late_step: :came_instead(none, "") }),
     (lapsed, Place { ..filled, late_step: :came_instead("chidi", "Another note") }),
   )
@@ -498,7 +498,7 @@ test "only a caterer takes a step back, and it leaves the place as it was" {
     Place { ..lapsed, mark: :no_show },
     Place { ..lapsed, sponsor_id: none },
     Place { ..lapsed, offer: none },
-    Place { ..lapsed, handover_note: "Another note" },
+    Place { ..lapsed, timely_note: "Another note" },
     Place { ..offered, sponsor_id: "chidi" },
     Place { ..lapsed, holder_id: "chidi" },
   )
