@@ -4,6 +4,7 @@ import calls { Seen }
 import server/backend { Staff, Tx, User }
 import server/members { Member }
 import server/private_rows
+import ./changes
 import ./news { News }
 import ./person { Phone }
 import ./party { Party }
@@ -109,7 +110,7 @@ spec fn is_fit_for(place: PlaceView, reader_id: Str) -> Bool {
 spec fn has_only_notes_for(db: State, place: PlaceView, reader_id: Str) -> Bool {
   db.places.row(place.id) is some(saved)
     and (place.sponsors_note == ""
-      or (place.sponsors_note == saved.sponsors_note()
+      or (place.sponsors_note == changes.holders_note(saved)
         and (saved.holder_id == reader_id or saved.sponsor_id == reader_id)))
     and (place.offer is none
       or (place.offer?.note == saved.offer?.note

@@ -5,6 +5,7 @@ import ./access
 import ./event { PersonStep }
 import ./history
 import ./place { Mark, Place }
+import ./recorded
 import ./shown { PlaceView }
 import ./state { State }
 import ./valid
@@ -54,7 +55,7 @@ export mutation mark_rest(
   access.check_begun(db, party_id, tx.now)
   var marked = 0
   for id in place_ids {
-    invariant valid.keeps_history(old db, db)
+    invariant recorded.keeps_history(old db, db)
 
     saved = access.place_at(db, staff, party_id, id)
     if saved.mark is not none or saved.offer?.is_accepted == true { continue }

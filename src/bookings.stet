@@ -4,6 +4,7 @@ import server/backend { Staff, Tx }
 import ./access
 import ./history
 import ./place { Place }
+import ./recorded
 import ./schedule
 import ./shown { PlaceView }
 import ./state { State }
@@ -20,7 +21,7 @@ export mutation book(
   _ = access.any_party(db, staff, party_id)
   access.check_upcoming(db, party_id, tx.now)
   for holder_id in person_ids {
-    invariant valid.keeps_history(old db, db)
+    invariant recorded.keeps_history(old db, db)
     invariant every id: Text {
       db.places.row(id) == (old db).places.row(id)
         or ((old db).places.row(id) is none

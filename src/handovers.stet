@@ -3,10 +3,12 @@
 import calls { Seen }
 import server/backend { Staff, Tx }
 import ./access
+import ./changes
 import ./event { HandoverStep }
 import ./history
 import ./party { Note }
 import ./place { most_offers, Offer, Place }
+import ./recorded
 import ./schedule
 import ./shown { PlaceView }
 import ./sponsors
@@ -106,7 +108,7 @@ export mutation refuse(staff: Staff, edit db: State, edit tx: Tx, seen: Seen<Pla
 
 // For someone who is leaving the list, so that nobody goes on waiting for their answer.
 pub fn end_offers_to(edit db: State, edit tx: Tx, person_id: Str) {
-  claim valid.keeps_history(old db, db)
+  claim recorded.keeps_history(old db, db)
 
   ids = db.places.all_with_key(it => it.stand_in, person_id).keys()
   for done, id in ids {
@@ -123,7 +125,7 @@ pub fn end_offers_to(edit db: State, edit tx: Tx, person_id: Str) {
 
     invariant every other: Text { db.places.has(other) == (old db).places.has(other) }
     invariant if valid.is_valid(old db) { valid.is_valid(db) }
-    invariant valid.keeps_history(old db, db)
+    invariant recorded.keeps_history(old db, db)
 
     saved = db.places.get(id) else continue
     if db.party(saved.party_id).stage(tx.now) is :upcoming {
@@ -151,9 +153,7 @@ pub fn ask_again(edit db: State, edit tx: Tx, party_id: Str) {
       }
     }
 
-    invariant every line_id: Text {
-      if (old db).events.row(line_id) is some(line) { db.events.row(line_id) == line }
-    }
+    invariant recorded.keeps_history(old db, db)
 
     saved = db.places.get(id) else continue
     if saved.offer is some(offer) and offer.is_accepted {
@@ -172,7 +172,7 @@ pub fn reopen_offers(edit db: State, edit tx: Tx, party_id: Str) {
       if (old db).places.row(other) is some(was) {
         db.places.row(other)
           == if ids[..done].has(other) {
-            Place { ..was, offer: valid.reopened(old db, was.offer) }
+            Place { ..was, offer: changes.reopened(old db, was.offer) }
           } else {
             was
           }
@@ -181,9 +181,7 @@ pub fn reopen_offers(edit db: State, edit tx: Tx, party_id: Str) {
       }
     }
 
-    invariant every line_id: Text {
-      if (old db).events.row(line_id) is some(line) { db.events.row(line_id) == line }
-    }
+    invariant recorded.keeps_history(old db, db)
 
     saved = db.places.get(id) else continue
     pending = saved.offer else continue

@@ -4,6 +4,7 @@ import ./event { Event, HandoverStep, Happening, Hours, PartyStep, PersonStep }
 import ./news_mail
 import ./party { Party }
 import ./place { Place }
+import ./recorded
 import ./state { State }
 import ./valid
 
@@ -29,7 +30,7 @@ pub fn record_put_back(edit db: State, edit tx: Tx, party_id: Str) {
 }
 
 fn all_concerned(db: State, party_id: Str) -> List<Text> {
-  claim valid.has_all_concerned(result, db, party_id)
+  claim recorded.has_all_concerned(result, db, party_id)
 
   places = db.places.all_with_key(it => it.party, party_id).values()
   holders_and_stand_ins(places) + places.filter_map(it => it.sponsor_id)
@@ -84,10 +85,10 @@ fn record_for_sponsor(edit db: State, edit tx: Tx, saved: Place, step: PersonSte
 
 // Only each holder is told, since the stand-in hears of their other place.
 pub fn record_blocked(edit db: State, edit tx: Tx, places: [Place]) {
-  claim valid.keeps_history(old db, db)
+  claim recorded.keeps_history(old db, db)
 
   for saved in places {
-    invariant valid.keeps_history(old db, db)
+    invariant recorded.keeps_history(old db, db)
 
     Place { party_id, holder_id, .. } = saved
     offer = saved.offer else panic("only a handover can be blocked")

@@ -3,6 +3,7 @@ import calls { Seen }
 import fields
 import server/backend { Now, Staff, Tx }
 import ./access
+import ./changes
 import ./history
 import ./place { Place }
 import ./places { Candidate }
@@ -13,7 +14,7 @@ import ./valid
 
 // For a stand-in who had accepted, and who turned up although the handover lapsed.
 export mutation came_instead(staff: Staff, edit db: State, edit tx: Tx, seen: Seen<PlaceView>) {
-  claim if succeeds { valid.is_undoable_step(old db, db, seen.value.id) }
+  claim if succeeds { changes.is_undoable_step(old db, db, seen.value.id) }
 
   saved = access.place_on_the_day(db, staff, seen, tx.now)
   lapsed = saved.offer else fail calls.invalid("No handover of that place has lapsed.")
@@ -52,7 +53,7 @@ export mutation call_in(
 ) {
   claim if succeeds {
     any id: Text {
-      valid.is_undoable_step(old db, db, id)
+      changes.is_undoable_step(old db, db, id)
         and db.places.row(id) == Place { party_id, holder_id, mark: :came, late_step: :called_in }
     }
   }
@@ -67,7 +68,7 @@ export mutation call_in(
 
 export mutation take_back(staff: Staff, edit db: State, edit tx: Tx, seen: Seen<PlaceView>) {
   // It's a late step with its two states swapped.
-  claim if succeeds { valid.is_undoable_step(db, old db, seen.value.id) }
+  claim if succeeds { changes.is_undoable_step(db, old db, seen.value.id) }
 
   saved = access.place_on_the_day(db, staff, seen, tx.now)
   if saved.late_step is none {

@@ -5,6 +5,7 @@ import time { Date, TimeOfDay }
 import server/backend { Now, Staff, Tx }
 import ../share/lagos
 import ./access
+import ./changes
 import ./handovers
 import ./history
 import ./news { News }
@@ -163,12 +164,12 @@ export mutation call_off(staff: Staff, edit db: State, edit tx: Tx, seen: Seen<P
 export mutation put_back(staff: Staff, edit db: State, edit tx: Tx, seen: Seen<PartyView>) {
   claim if succeeds and (old db).parties.row(seen.value.id) is some(was) {
     db.parties.row(seen.value.id) == Party { ..was, is_called_off: false }
-      and (not was.is_called_off or valid.has_reopened_offers(old db, db, seen.value.id))
+      and (not was.is_called_off or changes.has_reopened_offers(old db, db, seen.value.id))
   }
 
   claim if succeeds {
-    valid.changes_only_party(old db, db, seen.value.id)
-      and valid.keeps_holders_sponsors_and_marks(old db, db)
+    changes.touches_only_party(old db, db, seen.value.id)
+      and changes.keeps_holders_sponsors_and_marks(old db, db)
   }
 
   id = seen.value.id

@@ -10,6 +10,7 @@ import server/members { Member }
 import server/password_reset
 import ./account_mail
 import ./attendance { Turnout }
+import ./changes
 import ./handovers
 import ./names
 import ./person { Listing, Name, name_key, Person }
@@ -96,7 +97,7 @@ data Invitation { name: Name, email: Text, role: Role }
 
 Invitation is backend.Change {
   fn save(self, staff: Staff, edit db: State, edit tx: Tx) {
-    claim valid.keeps_names(old db, db)
+    claim changes.keeps_names(old db, db)
 
     if tx.members.by_name(@email) is some(known) and (known.disabled or not known.invited) {
       fail calls.invalid("That address already has an account. Look for it on the list.")
@@ -120,7 +121,7 @@ Invitation is backend.Change {
 
 // Lets in someone who is waiting, takes back someone who has left, or changes a role.
 export mutation admit(staff: Staff, edit db: State, edit tx: Tx, seen: Seen<Account>, role: Role) {
-  claim valid.keeps_names(old db, db)
+  claim changes.keeps_names(old db, db)
 
   id = checked_id(db, tx, seen)
   members.enable(edit tx, id, members.as_staff(staff), database)
@@ -129,7 +130,7 @@ export mutation admit(staff: Staff, edit db: State, edit tx: Tx, seen: Seen<Acco
 
 // They're signed out and can't sign in, and their record stays.
 export mutation take_off(staff: Staff, edit db: State, edit tx: Tx, seen: Seen<Account>) {
-  claim valid.keeps_names(old db, db)
+  claim changes.keeps_names(old db, db)
 
   id = checked_id(db, tx, seen)
   members.disable(edit tx, id, members.as_staff(staff), database)

@@ -1,5 +1,6 @@
 // A place, as it's saved: one server's job at one party.
 import server/store
+import ./changes
 import ./party { Note }
 
 pub table Mark | label: Str {
@@ -42,6 +43,8 @@ pub Place is store.Row { timely_note as "handover_note" }
 
 // What its sponsor wrote for its holder.
 pub fn Place.sponsors_note(self) -> Note {
+  claim result == changes.holders_note(self)
+
   if @late_step is some(:came_instead(_, note)) { note } else { @timely_note }
 }
 

@@ -302,7 +302,7 @@ pub inline fn accepted_stand_ins_are_sponsored(before: State, after: State) -> B
 
 // The history has to name each change of holder, and only a rebooking leaves no sponsor.
 // `late_steps_are_told` has the lines for a late step.
-pub inline fn handovers_leave_a_sponsor(before: State, after: State) -> Bool {
+pub inline fn new_holders_are_recorded(before: State, after: State) -> Bool {
   after.places.all_changes(before.places, (_, was, now_is) => {
     (some(earlier), some(later)) = (was, now_is) else return true
     (from, to) = (earlier.holder_id, later.holder_id)

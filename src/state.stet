@@ -4,10 +4,12 @@ import server/private_rows { Private }
 import server/saved_state
 import server/store
 import ./blocked
+import ./changes
 import ./event { Event, EventIndexes }
 import ./history
 import ./party { Party }
 import ./place { Place, PlaceIndexes }
+import ./recorded
 import ./rules
 import ./person { Person, Phone }
 import ./roles { Role }
@@ -192,11 +194,11 @@ pub State is saved_state.Stored {
       rules.only_the_listed_are_put_back(before, after),
     )
 
-    // These are checked on each change too, and the `has_news` lines below prove them.
+    // These are checked on each change too, and the claims of the same names prove them.
     tx.guard_rule("each offer is in the history", rules.offers_are_recorded(before, after))
     tx.guard_rule(
       "only a rebooking leaves no sponsor, and the history says which it was",
-      rules.handovers_leave_a_sponsor(before, after),
+      rules.new_holders_are_recorded(before, after),
     )
     tx.guard_rule(
       "a late step and its taking back are told to everyone concerned",
@@ -212,13 +214,13 @@ pub State is saved_state.Stored {
     )
 
     if not tx.skips_proof {
-      proved require valid.has_news_of_each_offer(before, after)
-      proved require valid.has_news_of_each_new_holder(before, after)
-      proved require valid.has_news_of_each_late_step(before, after)
-      proved require valid.has_news_of_each_move(before, after)
-      proved require valid.has_news_of_each_put_back(before, after)
-      proved require valid.blames_only_the_answerable(before, after, tx.now)
-      proved require valid.keeps_notes_with_their_stand_ins(before, after)
+      proved require recorded.offers_are_recorded(before, after)
+      proved require recorded.new_holders_are_recorded(before, after)
+      proved require recorded.late_steps_are_told(before, after)
+      proved require recorded.moves_are_told(before, after)
+      proved require recorded.putting_back_is_told(before, after)
+      proved require changes.blames_only_the_answerable(before, after, tx.now)
+      proved require changes.keeps_notes_with_their_stand_ins(before, after)
 
       proved require if valid.is_valid(before) and valid.relies_on_the_listed(before, tx.now) {
         valid.relies_on_the_listed(after, tx.now)
