@@ -371,7 +371,7 @@ test "a stand-in who has accepted a place only gets it with a sponsor" {
 }
 
 test "an approval can't pass as a rebooking, or a rebooking as an approval" {
-  rule = "only a rebooking leaves no sponsor, and the history says which it was"
+  rule = "each change of holder is in the history, which says whether it was a rebooking"
   rebooked = Place { ..adas_place, holder_id: "chidi" }
   expect broken_by_caterer(rebooked, recorded_as: :rebooked) == ""
   expect broken_by_caterer(rebooked, recorded_as: each(:approved, :handed_over)) == rule
