@@ -26,7 +26,7 @@ test "each route keeps users apart" {
 }
 
 // A 500 here would mean that a mutation relies on a rule to stop it, and gives no reason of its
-// own.
+// own. The search notes four steps that it can't save, and drawn_requests.tests has those.
 test "no request breaks a rule" (seed: request_search.Seed) {
   set_time_limit(20m)
 
@@ -107,14 +107,16 @@ fn set_up_users(name: Str) -> Customer {
   dinner = lapsing_party(team, name, from: 19)
   _ = begun_party(team, name)
   customer = as_customer(team, name)
+  leaving = caterer.new_call(Server.people.take_off(account_of(caterer, partner)))
 
-  // This leaves a step to take back. It only works once, so it comes last.
+  // This leaves a step to take back. It only works once, and the test only has this pair try it
+  // first if nothing is sent after it, not even a read.
   team.came_instead(dinner, of: name)
 
   Customer {
     ..customer,
     refused: [(signed_out, "/_calls/account/me")],
-    leavers: [(leaver, caterer.new_call(Server.people.take_off(account_of(caterer, partner))))],
+    leavers: [(leaver, leaving)],
   }
 }
 
