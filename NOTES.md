@@ -1,6 +1,6 @@
 # Notes
 
-A *server* here is a person who serves at parties. A *place* is one server's job at one party, and its *holder* is the person responsible for it. A holder who passes a place on is its *sponsor*, and whoever takes it is their *stand-in*. A party *begins* at its reporting time, and is *moved* when an edit changes its day or hours. The two *late steps* are recording that a stand-in *came instead*, and *calling someone in*.
+A *server* here is a person who serves at parties. A *place* is one server's job at one party, and its *holder* is the person responsible for it. Whoever last passed a place on is its *sponsor*, and the person whom a holder asks to take it is their *stand-in*. A party *begins* at its reporting time, and is *moved* when an edit changes its day or hours. The two *late steps* are recording that a stand-in *came instead*, and *calling someone in*.
 
 ## Rules that always hold
 ### Who may do what
@@ -25,7 +25,7 @@ A *server* here is a person who serves at parties. A *place* is one server's job
 - Nobody has two places at the same time, not counting parties that are called off.
 - A party is never set for a time that has passed.
 - Once a party has begun, and while it's called off, its details, offers and holders are fixed. The only exceptions are the late steps, their taking back, and removing a place from a called-off party before its reporting time.
-- A party is only put back on before its reporting time, with the details, holders and sponsors that it had, apart from any place that was removed. That changes no other party's roster, and nobody's turnout or record.
+- A party is only put back on before its reporting time, with the details, holders, sponsors and offers that it had, apart from any place that was removed, and any offer to someone who has left the list. That changes no other party's roster, and nobody's turnout or record.
 
 ### Handovers
 - Every place has exactly one holder. While a handover is pending, that's still the person who offered it, and so it stays if the party begins first and the handover *lapses*.
@@ -61,7 +61,7 @@ A *server* here is a person who serves at parties. A *place* is one server's job
 ### Parties
 - All times are Lagos time, wherever the reader is.
 - A party may be on any day, since public holidays are busy too, and up to two years ahead. If its closing time isn't after its reporting time, it ends the next day.
-- An edit or a call-off is told to each holder and stand-in, but a sponsor only hears of a move or a putting back. Each person gets one line, and a move's says if other details changed too.
+- An edit keeps the party's bookings, offers and finished handovers. An edit or a call-off is told to each holder and stand-in, but a sponsor only hears of a move or a putting back. Each person gets one line, and a move's says if other details changed too.
 - A party can be called off until somebody is marked, and put back on any number of times. Each asks first, and does nothing if it's already so. The question says whether a call-off can be undone.
 - Putting a party back on is refused while a holder is off the list or has another place at that time. The refusal names them and each other party, and the caterer can remove their place and try again.
 - Once a party has begun, unless it's called off, its screen shows what's owed, which is its pay times the places marked Came, and how many unmarked places aren't counted yet.

@@ -33,12 +33,12 @@ The proofs are about the "Rules that always hold" in NOTES.md, and cover every c
 |-|-|-|
 | Who may do what | Nobody can take a step that these rules give to someone else. | A caterer can't be booked. |
 | Who may see what | A server or a newcomer learns nothing of another's phone number from any query, or from editing a name or number, even by being refused. The lists of places that are made for a server have no offer, sponsor, mark or note that isn't theirs to see. A line of history is only mailed to a caterer, or to someone to whom it's addressed. | The screens use those lists, and email addresses, records and bookings stay private. |
-| The list | No step gives two people one name or breaks the other three rules. | Which names count as the same is right. |
+| The list | No step gives two people on the list one name, or leaves a place to come with someone who is off it. Inviting, admitting and taking off change no name, and nothing removes a person or a party. | Which names count as the same is right. |
 | Parties | Nobody is booked twice at once, no party is set in the past, and one that has begun or is off only changes as these rules allow. | The day and hours that a caterer types become the right time in Lagos. |
-| Handovers | A place has one holder, and only changes hands in the three ways, with the right sponsor and note. A trusted holder's offer goes through at once. A yes that had reached the server doesn't outlast a move or a call-off. No offer is made once ten have been counted. | A yes that was still on its way is refused, a move keeps the offer, and earlier offers are counted rightly. Each page says what's true of a handover. |
-| Marks and trust | A mark falls on the right holder and sponsor, stays with them, and counts once toward trust, which goes exactly by the last three. | The record's screen, turnout and pay add the marks up rightly. |
+| Handovers | A place has one holder, and only changes hands in the three ways, with the right sponsor and note. A yes to a trusted holder needs no approval. A yes that had reached the server doesn't outlast a move or a call-off. No offer is made once ten have been counted. | A yes that was still on its way is refused, a move keeps the offer, and earlier offers are counted rightly. Each page says what's true of a handover. |
+| Marks and trust | Nobody is marked early, and a no-show only falls on the holder and sponsor at reporting time. A mark stays with them, and counts once toward trust, which goes exactly by the last three. | The record's screen, turnout and pay add the marks up rightly. |
 | Late steps | Each changes just one place, as these rules say, and taking it back leaves that place as it was. "Mark the rest" marks just those of the chosen places that it may. | The page chooses the right places for "Mark the rest". |
-| The history | Each of those lines is saved and addressed to the right people, and no line is ever changed. | A line is worded rightly, and reaches the news and the mailbox of just those people, once each. |
+| The history | Each of those lines is saved, and is addressed to everyone whom its rule names, and no line is ever changed. | A line is worded rightly, and reaches the news and the mailbox of just the right people, once each. |
 
 The proofs stop in these places:
 - They say what can't happen, but not that an allowed step goes through. Three plain models test that on random steps: src/weekend.tests for parties and places, src/season.tests for trust, and src/list.tests for names.
